@@ -1,0 +1,229 @@
+// Reads a folder's name as words and a date.
+import time
+import unicode
+
+pub type Year = Int where 1900 <= it <= 2099
+
+// What a folder's name and the names above it say about when its files are from.
+pub data Period { year: Year? = none, month: time.Month? = none }
+
+// Which parts of a period are known.
+pub data Dating { has_year: Bool = false, has_month: Bool = false }
+
+pub fn Period.dating(self) -> Dating {
+  Dating { has_year: @year is not none, has_month: @month is not none }
+}
+
+// A name with its date taken out.
+pub data Label {
+  words: List<Text> = [],  // in lower case, and empty if the name is only a date
+  key: Text = "",          // the same for names that differ only in case, punctuation or date
+  period: Period = Period {},
+  tokens: List<Token> = [],
+}
+
+pub type Role = gap | word | number | year | month
+pub data Token { text: Text, role: Role }
+
+fn role_of(letter: Char) -> Role {
+  match letter {
+    '0'..='9' => :number
+    'a'..='z' | 'A'..='Z' => :word
+    else => if Int(letter) < 128 or letter.is_space() or letter is '‐'..='…' { :gap } else { :word }
+  }
+}
+
+// Splits a name into runs of letters, of digits and of anything else.
+fn tokenize(name: Str) -> List<Token> {
+  var tokens = List<Token>()
+  for letter in name.chars {
+    role = role_of(letter)
+    if tokens.last()?.role != role { tokens.push(Token { text: "", role }) }
+    tokens[tokens.size - 1].text.push_char(letter)
+  }
+
+  tokens
+}
+
+fn words_in(tokens: [Token]) -> List<Text> {
+  tokens.filter_map(token => match token.role {
+    :word | :number => some(unicode.name_key(token.text))
+    :gap => if token.text.trim() == "&" { some("and") } else { none }
+    :year | :month => none
+  })
+}
+
+pub fn is_number(word: Str) -> Bool { not word.is_empty() and word.bytes.all(b => b.is_digit()) }
+
+// "Pay roll" and "Payroll" share a key, but "1-1" and "11" don't.
+fn key_of(words: [Text]) -> Text {
+  words.map(word => if is_number(word) { "#{word}" } else { word }).join("")
+}
+
+fn year_of(digits: Str) -> Year? {
+  if digits.size == 4 { Year.of(try digits.parse_digits(10)) } else { none }
+}
+
+fn month_numbered(digits: Str) -> time.Month? {
+  if digits.size <= 2 { time.Month.of(try digits.parse_digits(10)) } else { none }
+}
+
+pub fn month_named(word: Str) -> time.Month? {
+  lower = word.lower_ascii()
+  if lower == "sept" { return 9 }
+  if lower.size < 3 { return none }
+  at = try time.month_names.find_where(full => {
+    word.equals_no_case_ascii(full) or word.equals_no_case_ascii(full.first_bytes(3))
+  })
+
+  at + 1
+}
+
+// A salon is likely to have a folder for a stylist with one of these names.
+const first_names: List<Text> = ["jan", "april", "may", "june", "august"]
+
+// Words that add nothing to a date, as in "FY2023".
+const date_words: List<Text> = ["fy", "year", "month"]
+
+// What a name alone can't tell: "April" may be a person, and "7" a week or a chair.
+pub data Surroundings { above: Period, has_month_words: Bool, has_month_numbers: Bool }
+
+// `siblings` are the names of all the folders in one folder, whose own period is `above`.
+pub fn Surroundings.new(above: Period, siblings: [Str]) -> Surroundings {
+  var is_past_twelve = false, is_padded = false, has_sure_month = false
+  for name in siblings {
+    words = words_in(tokenize(name)).filter(word => year_of(word) is none)
+    if words is [only] and is_number(only) and only.size <= 2 {
+      if month_numbered(only) is none { is_past_twelve = true }
+      if only.starts_with("0") { is_padded = true }
+    }
+
+    if words.any(word => month_named(word) is not none and not first_names.has(word)) {
+      has_sure_month = true
+    }
+  }
+
+  has_year = above.year is not none or siblings.any(name => has_year_in(name))
+  Surroundings {
+    above,
+    has_month_words: has_sure_month,
+    has_month_numbers: not is_past_twelve and (has_year or is_padded),
+  }
+}
+
+fn has_year_in(name: Str) -> Bool { dated_tokens(name).any(token => token.role is :year) }
+
+// Tokenizes a name and marks its first year. "202303" is a year and a number.
+fn dated_tokens(name: Str) -> List<Token> {
+  var tokens = tokenize(name)
+  for at in 0..tokens.size {
+    digits = copy tokens[at].text
+    if tokens[at].role is not :number or year_of(digits.first_bytes(4)) is none { continue }
+    if digits.size == 6 and month_numbered(digits[4..]) is not none {
+      tokens.insert(at + 1, Token { text: digits[4..], role: :number })
+    } else if digits.size != 4 {
+      continue
+    }
+
+    tokens[at] = Token { text: digits[..4], role: :year }
+    break
+  }
+
+  tokens
+}
+
+fn positions_of(tokens: [Token], role: Role) -> List<Int> {
+  var found = List<Int>()
+  for at, token in tokens {
+    if token.role == role { found.push(at) }
+  }
+
+  found
+}
+
+fn is_date_word(word: Str) -> Bool { date_words.has(word.lower_ascii()) }
+
+// Marks the tokens that spell a month, and returns the month.
+fn mark_month(edit tokens: List<Token>, around: Surroundings) -> time.Month? {
+  year_at = positions_of(tokens, :year).first()
+  numbers = positions_of(tokens, :number)
+  words = positions_of(tokens, :word).filter(at => not is_date_word(tokens[at].text))
+  has_year = year_at is not none or around.above.year is not none
+
+  if words.filter(at => month_named(tokens[at].text) is not none) is [at] {
+    month = try month_named(tokens[at].text)
+    if not has_year and not (words.size == 1 and around.has_month_words) { return none }
+
+    // "05 May" and "2023-05 May" number the month, but "5 May 2023" and "May 5" are days.
+    if numbers.size > 1 { return none }
+    if numbers is [number_at] {
+      is_in_order = (year_at else -1) < number_at < at
+      if not is_in_order or month_numbered(tokens[number_at].text) != month { return none }
+      tokens[number_at].role = :month
+    }
+
+    tokens[at].role = :month
+    return month
+  }
+
+  [at] = numbers else return none
+  month = try month_numbered(tokens[at].text)
+  is_month = if year_at is some(year) {
+    // Beside other words it has to follow the year, or "Week 5 2023" would be May.
+    follows_year = year < at and not words.any(word => year < word < at)
+    if words.is_empty() {
+      around.has_month_numbers
+    } else {
+      follows_year and tokens[at].text.size == 2
+    }
+  } else {
+    words.is_empty() and around.has_month_numbers and around.above.month is none
+  }
+
+  if not is_month { return none }
+  tokens[at].role = :month
+  month
+}
+
+// Returns none if the name has no date, or one that contradicts the folders above it.
+fn read_dated(name: Str, around: Surroundings) -> Label? {
+  claim if result is some(label) { label.period.is_within(around.above) }
+
+  var tokens = dated_tokens(name)
+  month = mark_month(edit tokens, around)
+  year = if tokens.first_where(token => token.role is :year) is some(token) {
+    year_of(token.text)
+  } else {
+    none
+  }
+
+  if year is none and month is none { return none }
+  period = Period { year: year else around.above.year, month: month else around.above.month }
+  if not period.is_within(around.above) { return none }
+
+  var words = words_in(tokens)
+  if words.all(word => is_date_word(word)) { words.clear() }
+
+  // "2023-24" and "2023-03-15" aren't a year or a month.
+  if not words.is_empty() and words.all(word => is_number(word) or is_date_word(word)) {
+    return none
+  }
+
+  Label { key: key_of(words), words, period, tokens }
+}
+
+pub fn Period.is_within(self, outer: Period) -> Bool {
+  (outer.year is none or @year == outer.year) and (outer.month is none or @month == outer.month)
+}
+
+pub fn read_label(name: Str, around: Surroundings) -> Label {
+  // A folder keeps the year and the month of the folder that it's in.
+  claim if around.above.year is some(year) { result.period.year == year }
+  claim if around.above.month is some(month) { result.period.month == month }
+
+  if read_dated(name, around) is some(label) { return label }
+  tokens = tokenize(name)
+  var words = words_in(tokens)
+  if words.is_empty() { words.push(name) }
+  Label { key: key_of(words), words, period: around.above, tokens }
+}
