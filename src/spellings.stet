@@ -1,0 +1,96 @@
+// How a folder's name is written, apart from its date, so that it can be written for another date.
+import time
+import ./names { Label, Period }
+
+// Where several fit a name, as for "10" or "May", the earlier one is preferred.
+pub table MonthStyle | placeholder: Str {
+  padded             | "<MM>"
+  number             | "<M>"
+  full               | "<Month>"
+  short              | "<Mon>"
+  full_upper         | "<MONTH>"
+  short_upper        | "<MON>"
+  full_lower         | "<month>"
+  short_lower        | "<mon>"
+}
+
+fn MonthStyle.spell(self, month: time.Month) -> Text {
+  name = time.month_names[month - 1]
+  match self {
+    :padded => month.zero_pad(2)
+    :number => "{month}"
+    :full => name
+    :short => name.first_bytes(3)
+    :full_upper => name.upper_ascii()
+    :short_upper => name.first_bytes(3).upper_ascii()
+    :full_lower => name.lower_ascii()
+    :short_lower => name.first_bytes(3).lower_ascii()
+  }
+}
+
+pub type Piece = text(Text) | year | month(MonthStyle)
+pub data Spelling { pieces: List<Piece> }
+
+// The period has to have each part that the spelling uses.
+pub fn Spelling.name_for(self, period: Period) -> Text {
+  @pieces
+    .map(piece => match piece {
+      :text(text) => text
+      :year => "{period.year else panic("a year's folder is only named for a known year")}"
+      :month(style) => {
+        style.spell(period.month else panic("a month's folder is only named for a known month"))
+      }
+    })
+    .join("")
+}
+
+// Returns the spelling as people read it, such as "<YYYY>-<MM>".
+pub fn Spelling.pattern(self) -> Text {
+  @pieces
+    .map(piece => match piece {
+      :text(text) => text
+      :year => "<YYYY>"
+      :month(style) => style.placeholder
+    })
+    .join("")
+}
+
+// Returns every spelling that this name may be an example of. There's always at least one.
+pub fn spellings_of(label: Label) -> List<Spelling> {
+  var found: List<Spelling> = [Spelling { pieces: [] }]
+  for token in label.tokens {
+    choices: List<Piece> = match token.role {
+      :gap | :word | :number => [:text(token.text)]
+      :year => [:year]
+      :month => {
+        month = label.period.month else panic("a name with a month in it has that month")
+        styles = MonthStyle.all.filter(style => style.spell(month) == token.text)
+        if styles.is_empty() { [:month(:short)] } else { styles.map(style => Piece.month(style)) }
+      }
+    }
+
+    found =
+      found.flat_map(start => choices.map(piece => Spelling { pieces: start.pieces + [piece] }))
+  }
+
+  found
+}
+
+// Returns the spelling that most branches use, given each branch's folders of one kind. A branch
+// has one vote, however many years of folders it keeps, and splits it if it spells them in several
+// ways.
+pub fn usual_spelling(labels_by_branch: [List<Label>]) -> Spelling? {
+  var votes = Map<Spelling, F64>()
+  for labels in labels_by_branch {
+    var uses = Map<Spelling, Int>()
+    for label in labels {
+      for spelling in spellings_of(label) { uses.increment(spelling) }
+    }
+
+    for spelling, count in uses {
+      votes.get_or_insert(spelling, 0.0) += F64(count) / F64(labels.size)
+    }
+  }
+
+  votes.entry_list().max_by(entry => entry.value)?.key
+}
