@@ -1,0 +1,73 @@
+// Infers the template from the branches, a level at a time.
+import ./branches { Branch, FolderId }
+import ./names { Dating }
+import ./spellings
+import ./templates { Share, Slot, SlotId, Template }
+
+// Folders are the same folder, in different branches or years, if they agree on all of this.
+data Kind { parent: SlotId?, key: Text, dating: Dating }
+
+// The folders of one kind, by the position of their branch.
+type Sightings = Map<Size, List<FolderId>>
+
+pub fn learn(branches: [Branch], share: Share) -> Template {
+  claim result.share == share and result.branch_count == branches.size
+
+  var template = Template(share, branches.size)
+  var first_new: SlotId? = none
+  loop {
+    found = sight_next_level(branches, template, first_new)
+    known = template.slots.size
+    for kind, sightings in found { template.consider(slot_for(kind, sightings, branches)) }
+    if template.slots.size == known { return template }
+    first_new = known
+  }
+}
+
+// Finds the folders that are directly inside the slots from `first_new` on, or else at the top.
+fn sight_next_level(
+  branches: [Branch],
+  template: Template,
+  first_new: SlotId?,
+) -> Map<Kind, Sightings> {
+  var found = Map<Kind, Sightings>()
+  for position, branch in branches {
+    slots = slots_of(branch, template)
+    for id, folder in branch.folders {
+      parent = if folder.parent is some(above) { some(slots[above] else continue) } else { none }
+      if first_new is some(first) and (parent else -1) < first { continue }
+      kind = Kind { parent, key: folder.label.key, dating: folder.label.period.dating() }
+      found.get_or_insert(kind, Map()).get_or_insert(position, []).push(id)
+    }
+  }
+
+  found
+}
+
+// Returns the slot that each folder fills, if any.
+fn slots_of(branch: Branch, template: Template) -> List<SlotId?> {
+  var slots = List<SlotId?>()
+  for folder in branch.folders {
+    parent = if folder.parent is some(above) { slots[above] } else { none }
+    is_reached = folder.parent is none or parent is not none
+    slots.push(template.slots.find_where(slot => {
+      is_reached
+        and slot.parent == parent
+        and slot.key == folder.label.key
+        and slot.dating == folder.label.period.dating()
+    }))
+  }
+
+  slots
+}
+
+fn slot_for(kind: Kind, sightings: Sightings, branches: [Branch]) -> Slot {
+  labels = sightings.map((position, ids) => ids.map(id => branches[position].folders[id].label))
+  Slot {
+    parent: kind.parent,
+    key: kind.key,
+    dating: kind.dating,
+    spelling: spellings.usual_spelling(labels) else panic("a kind has at least one folder"),
+    backers: Set.of(sightings.keys()),
+  }
+}

@@ -1,0 +1,65 @@
+// The common layout. Only this module can add a folder to it.
+import ./names { Dating }
+import ./spellings { Spelling }
+import ./trees
+
+// The percentage of branches that a folder needs behind it, which has to be a majority.
+pub type Share = Int where 51 <= it <= 100
+
+// A position in a template's `slots`.
+pub type SlotId = Size
+
+// A folder of the template. One with a date in its name stands for every year or month.
+pub data Slot {
+  parent: SlotId?,
+  key: Text,
+  dating: Dating,  // including what the folders above it say
+  spelling: Spelling,
+  backers: Set<Size>,  // the positions of the branches that have it
+}
+
+pub type Template {
+  pub readonly share: Share,
+  pub readonly branch_count: Size,
+  pub readonly slots: List<Slot>,     // each after its parent
+  pub readonly left_out: List<Slot>,  // those with too few branches behind them
+}
+  // Every folder has the required share of branches behind it, each of them real and counted once.
+  claim every slot in @slots { slot.backers.size * 100 >= @share * @branch_count }
+  claim every slot in @slots {
+    every backer in slot.backers { backer < @branch_count }
+  }
+
+  // No folder gets in on half of the branches or fewer.
+  claim every slot in @slots {
+    @branch_count == 0 or slot.backers.size > @branch_count - slot.backers.size
+  }
+
+pub fn Template.new(share: Share, branch_count: Size) -> Template {
+  claim result.share == share and result.branch_count == branch_count
+
+  Template { share, branch_count, slots: [], left_out: [] }
+}
+
+pub fn Template.consider(edit self, take slot: Slot) {
+  require every backer in slot.backers { backer < @branch_count }
+
+  // A folder that has the share always gets in.
+  claim if (old slot).backers.size * 100 >= @share * @branch_count {
+    @slots == old @slots + [old slot]
+  } else {
+    @slots == old @slots
+  }
+
+  claim @share == old @share and @branch_count == old @branch_count
+
+  if slot.backers.size >= @backers_needed() { @slots.push(slot) } else { @left_out.push(slot) }
+}
+
+pub fn Template.backers_needed(self) -> Int { (@share * @branch_count).ceil_div(100) }
+
+// Returns a slot's path as people read it, such as "Finance/Invoices/<YYYY>".
+pub fn Template.pattern_of(self, slot: Slot) -> Text {
+  above = if slot.parent is some(id) { @pattern_of(@slots[id]) } else { "" }
+  trees.join(above, slot.spelling.pattern())
+}

@@ -1,0 +1,23 @@
+// Paths inside one branch, such as "Finance/Invoices". The branch's own folder is "".
+
+// Anything that isn't a folder counts as a file, including a link to a folder.
+pub data Entry { path: Text, is_folder: Bool }
+
+pub fn parent_of(path: Str) -> Str { path[..path.find_last('/') else 0] }
+
+pub fn name_of(path: Str) -> Str { path.cut_last('/').1 else path }
+
+pub fn join(folder: Str, name: Str) -> Text {
+  if folder.is_empty() { name } else { "{folder}/{name}" }
+}
+
+// Hidden files and folders belong to programs, and aren't part of anyone's layout.
+pub fn is_hidden(path: Str) -> Bool { path.starts_with(".") or path.contains("/.") }
+
+test "a path comes apart and goes together again" {
+  path = each("a", "a/b", "a/b/c.pdf")
+  expect join(parent_of(path), name_of(path)) == path
+  expect not name_of(path).has('/')
+}
+
+expect is_hidden(".git/hooks") and is_hidden("a/.DS_Store") and not is_hidden("a.b/c.pdf")
