@@ -1,4 +1,5 @@
 // One branch's folders, with their names read.
+import ./contents { Contents, Tally }
 import ./names { Label, Period, Surroundings }
 import ./trees { Entry }
 
@@ -9,6 +10,7 @@ pub data Folder {
   path: Text,
   parent: FolderId?,  // none at the top of the branch
   label: Label,
+  contents: Contents,  // left empty for a year or a month, whose name is all that matters
 }
 
 pub type Branch {
@@ -20,34 +22,49 @@ pub type Branch {
 // `entries` lists everything in the branch, in any order.
 pub fn Branch.new(name: Str, take entries: List<Entry>) -> Branch {
   entries.sort_by(entry => entry.path[..])
-  var subfolders = Map<Text, List<Text>>()
+  var index = Index { branch_words: names.words_of(name) }
   for entry in entries {
-    if entry.is_folder and not trees.is_hidden(entry.path) {
-      subfolders.get_or_insert(trees.parent_of(entry.path), []).push(trees.name_of(entry.path))
-    }
+    if trees.is_hidden(entry.path) { continue }
+    edit lists = if entry.is_folder { index.subfolders } else { index.files }
+    lists.get_or_insert(trees.parent_of(entry.path), []).push(trees.name_of(entry.path))
   }
 
   var folders = List<Folder>()
-  add_subfolders(edit folders, subfolders, none)
+  _ = add_subfolders(edit folders, index, none)
   Branch { name, entries, folders }
 }
 
-fn add_subfolders(
-  edit folders: List<Folder>,
-  subfolders: Map<Text, List<Text>>,
-  parent: FolderId?,
-) {
+// The names in each folder, by its path.
+data Index {
+  branch_words: List<Text>,
+  subfolders: Map<Text, List<Text>> = Map(),
+  files: Map<Text, List<Text>> = Map(),
+}
+
+// Adds all the folders below `parent`, and returns a tally of what it holds.
+fn add_subfolders(edit folders: List<Folder>, index: Index, parent: FolderId?) -> Tally {
   path: Text = if parent is some(id) { folders[id].path } else { "" }
   period = if parent is some(id) { folders[id].label.period } else { Period {} }
-  siblings = subfolders.get(path) else return
+  var tally = Tally {}
+  if index.files.get(path) is some(files) {
+    for file in files {
+      tally.add_file(contents.features_of(file, index.branch_words))
+    }
+  }
+
+  siblings = index.subfolders.get(path) else return tally
   around = Surroundings(period, siblings.map(name => name[..]))
   for name in siblings {
-    folders.push(Folder {
-      path: trees.join(path, name),
-      parent,
-      label: names.read_label(name, around),
-    })
-
-    add_subfolders(edit folders, subfolders, folders.size - 1)
+    label = names.read_label(name, around)
+    id = folders.size
+    folders.push(Folder { path: trees.join(path, name), parent, label, contents: Contents() })
+    below = add_subfolders(edit folders, index, id)
+    tally.add_all(below)
+    if not label.key.is_empty() {
+      tally.add_subfolder(label.key)
+      folders[id].contents = below.contents()
+    }
   }
+
+  tally
 }

@@ -53,6 +53,9 @@ fn words_in(tokens: [Token]) -> List<Text> {
   })
 }
 
+// Returns the words and numbers in a name, in lower case.
+pub fn words_of(name: Str) -> List<Text> { words_in(tokenize(name)) }
+
 pub fn is_number(word: Str) -> Bool { not word.is_empty() and word.bytes.all(b => b.is_digit()) }
 
 // "Pay roll" and "Payroll" share a key, but "1-1" and "11" don't.
@@ -92,7 +95,7 @@ pub data Surroundings { above: Period, has_month_words: Bool, has_month_numbers:
 pub fn Surroundings.new(above: Period, siblings: [Str]) -> Surroundings {
   var is_past_twelve = false, is_padded = false, has_sure_month = false
   for name in siblings {
-    words = words_in(tokenize(name)).filter(word => year_of(word) is none)
+    words = words_of(name).filter(word => year_of(word) is none)
     if words is [only] and is_number(only) and only.size <= 2 {
       if month_numbered(only) is none { is_past_twelve = true }
       if only.starts_with("0") { is_padded = true }

@@ -1,0 +1,91 @@
+// What a folder typically holds, judged by the names of everything below it.
+import ./names
+
+pub type Percent = Int where 0 <= it <= 100
+
+pub type Feature = extension(Text) | word(Text) | subfolder(Text)
+
+// Rarer features, such as the names of single clients, say little about a folder.
+const features_kept = 40
+
+// A weight for each feature, as a vector of length 1. It's empty if nothing is known.
+pub type Contents { weights: Map<Feature, F64> }
+
+pub fn Contents.new() -> Contents { Contents { weights: Map() } }
+
+fn Contents.of(weights: Map<Feature, F64>) -> Contents {
+  ranked = weights.entry_list().sorted_by(entry => -entry.value)
+  kept = ranked.first_items(features_kept)
+  var squares = 0.0
+  for entry in kept { squares += entry.value * entry.value }
+  Contents { weights: Map.of(kept, entry => (entry.key, entry.value / squares.sqrt())) }
+}
+
+// Returns what's typical of all of these, with the same weight for each.
+pub fn average(all: [Contents]) -> Contents {
+  var total = Map<Feature, F64>()
+  for each in all {
+    for feature, weight in each.weights { total.get_or_insert(feature, 0.0) += weight }
+  }
+
+  Contents.of(total)
+}
+
+// Returns none if either is empty, since that's no evidence for or against.
+pub fn Contents.likeness(self, other: Contents) -> Percent? {
+  if @weights.is_empty() or other.weights.is_empty() { return none }
+  var cosine = 0.0
+  for feature, weight in @weights {
+    if other.weights.get(feature) is some(other_weight) { cosine += weight * other_weight }
+  }
+
+  (cosine * 100.0).round().to_int(0, 100) else panic("both vectors have length 1")
+}
+
+// Dates and serial numbers differ from file to file, and `branch_words` from branch to branch.
+pub fn features_of(file_name: Str, branch_words: [Text]) -> List<Feature> {
+  (stem, extension) = file_name.cut_last('.')
+  var features = List<Feature>()
+  if extension is some(text) { features.push(:extension(text.lower_ascii())) }
+  for word in names.words_of(stem) {
+    if names.is_number(word) or names.month_named(word) is not none or branch_words.has(word) {
+      continue
+    }
+
+    features.push_unique(:word(word))
+  }
+
+  features
+}
+
+// Counts what's below one folder.
+pub data Tally { counts: Map<Feature, Int> = Map(), files: Int = 0, subfolders: Int = 0 }
+
+pub fn Tally.add_file(edit self, features: [Feature]) {
+  @files += 1
+  for feature in features { @counts.increment(feature) }
+}
+
+pub fn Tally.add_subfolder(edit self, key: Str) {
+  @subfolders += 1
+  @counts.increment(:subfolder(key))
+}
+
+pub fn Tally.add_all(edit self, other: Tally) {
+  @files += other.files
+  @subfolders += other.subfolders
+  for feature, count in other.counts { @counts.get_or_insert(feature, 0) += count }
+}
+
+pub fn Tally.contents(self) -> Contents {
+  var weights = Map<Feature, F64>()
+  for feature, count in @counts {
+    weights[feature] = match feature {
+      :word(_) => F64(count) / F64(@files)
+      :extension(_) => 0.5 * F64(count) / F64(@files)  // All sorts of folders hold PDFs.
+      :subfolder(_) => F64(count) / F64(@subfolders)
+    }
+  }
+
+  Contents.of(weights)
+}
