@@ -1,0 +1,94 @@
+// How closely a folder's name resembles one in the template.
+import ./names { Label }
+
+pub table NameMatch | points: Int | description: Str {
+  same              | 40          | "same name"
+  nearly            | 35          | "nearly the same name"
+  partly            | 20          | "partly the same name"
+  different         | 0           | "different name"
+}
+
+// Words that people add to a name without meaning another folder.
+const filler: List<Text> = [
+  "all", "and", "copy", "docs", "documents", "files", "folder", "my", "new", "of", "old", "our",
+  "the",
+]
+
+// A name's words, less any filler, a number for sorting ("01 Finance") or a copy's ("Finance (2)").
+pub data Gist { key: Text, words: List<Text> }
+
+pub fn Gist.new(label: Label) -> Gist {
+  var words = copy label.words
+  if words is [first, _, ..] and names.is_number(first) and first.size <= 2 { _ = words.remove(0) }
+  if label.tokens is [_, .., open, number, close]
+      and open.text.ends_with("(")
+      and close.text == ")" {
+    if number.role is :number and words.size > 1 { _ = words.pop() }
+  }
+
+  if not words.all(word => filler.has(word)) { words.retain(word => not filler.has(word)) }
+  Gist { key: label.key, words }
+}
+
+// Returns none if the names can't mean the same folder, whatever it holds, as with "Q1" and "Q2".
+pub fn compare(found: Gist, usual: Gist) -> NameMatch? {
+  if found.key == usual.key { return :same }
+  if found.words.any(word => names.is_number(word) and not usual.words.has(word)) { return none }
+  if found.words.is_empty() or usual.words.is_empty() { return none }
+
+  is_reworded = found.words.size == usual.words.size
+    and found.words.all(word => usual.words.any(other => is_misspelling(word, other)))
+    and usual.words.all(word => found.words.any(other => is_misspelling(word, other)))
+  if is_reworded or found.words.join("") == usual.words.join("") { return :nearly }
+  if is_part_of(found.words, usual.words) or is_part_of(usual.words, found.words) {
+    :partly
+  } else {
+    :different
+  }
+}
+
+// True for "Inv" and "Supplier invoices", and for "HR" and "Human resources".
+fn is_part_of(short: [Text], long: [Text]) -> Bool {
+  if long.size > 1 and short.join("") == long.map(word => word.first_bytes(1)).join("") {
+    return true
+  }
+
+  short.size <= long.size and short.all(word => long.any(other => {
+    is_misspelling(word, other) or (word.size >= 3 and other.starts_with(word))
+  }))
+}
+
+// Also true for equal words and for a plural. Short words have to be exact, since "tax" isn't
+// "fax".
+fn is_misspelling(first: Str, second: Str) -> Bool {
+  if singular(first) == singular(second) { return true }
+  if names.is_number(first) or names.is_number(second) { return false }
+  a = first.char_list()
+  b = second.char_list()
+  allowed = if min(a.size, b.size) >= 9 { 2 } else if max(a.size, b.size) >= 5 { 1 } else { 0 }
+  is_within_edits(a, b, allowed)
+}
+
+fn singular(word: Str) -> Text {
+  if word.size <= 3 { return word }
+  if word.strip_suffix("ies") is some(stem) { return "{stem}y" }
+  if word.strip_suffix("xes") is some(stem) { return "{stem}x" }
+  word.trim_suffix("s")
+}
+
+// An edit adds, drops or changes one letter, or swaps two neighbors.
+fn is_within_edits(first: [Char], second: [Char], edits: Int) -> Bool {
+  if (first.size - second.size).abs() > edits { return false }
+  var shared = 0
+  while shared < min(first.size, second.size) and first[shared] == second[shared] { shared += 1 }
+  a = first[shared..]
+  b = second[shared..]
+  if a.is_empty() or b.is_empty() { return true }
+  if edits == 0 { return false }
+
+  is_swap = a.size >= 2 and b.size >= 2 and a[0] == b[1] and a[1] == b[0]
+  (is_swap and is_within_edits(a[2..], b[2..], edits - 1))
+    or is_within_edits(a[1..], b[1..], edits - 1)
+    or is_within_edits(a[1..], b, edits - 1)
+    or is_within_edits(a, b[1..], edits - 1)
+}
