@@ -61,7 +61,7 @@ fn add_subfolders(edit folders: List<Folder>, index: Index, parent: FolderId?) -
     below = add_subfolders(edit folders, index, id)
     tally.add_all(below)
     if not label.key.is_empty() {
-      tally.add_subfolder(label.key)
+      tally.add_subfolder(label.key, below.files)
       folders[id].contents = below.contents()
     }
   }

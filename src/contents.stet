@@ -66,9 +66,10 @@ pub fn Tally.add_file(edit self, features: [Feature]) {
   for feature in features { @counts.increment(feature) }
 }
 
-pub fn Tally.add_subfolder(edit self, key: Str) {
+// A subfolder's name weighs as much as it and the files in it, so a small local one changes little.
+pub fn Tally.add_subfolder(edit self, key: Str, files_in_it: Int) {
   @subfolders += 1
-  @counts.increment(:subfolder(key))
+  @counts.get_or_insert(:subfolder(key), 0) += 1 + files_in_it
 }
 
 pub fn Tally.add_all(edit self, other: Tally) {
@@ -83,7 +84,7 @@ pub fn Tally.contents(self) -> Contents {
     weights[feature] = match feature {
       :word(_) => F64(count) / F64(@files)
       :extension(_) => 0.5 * F64(count) / F64(@files)  // All sorts of folders hold PDFs.
-      :subfolder(_) => F64(count) / F64(@subfolders)
+      :subfolder(_) => 0.5 * F64(count) / F64(@files + @subfolders)  // It may be renamed too.
     }
   }
 

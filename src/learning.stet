@@ -1,6 +1,8 @@
 // Infers the template from the branches, a level at a time.
 import ./branches { Branch, FolderId }
+import ./contents
 import ./names { Dating }
+import ./resemblance { Gist }
 import ./spellings
 import ./templates { Share, Slot, SlotId, Template }
 
@@ -63,11 +65,21 @@ fn slots_of(branch: Branch, template: Template) -> List<SlotId?> {
 
 fn slot_for(kind: Kind, sightings: Sightings, branches: [Branch]) -> Slot {
   labels = sightings.map((position, ids) => ids.map(id => branches[position].folders[id].label))
+  spelling = spellings.usual_spelling(labels) else panic("a kind has at least one folder")
+  all_labels = labels.flat_map(each => each)
+  example = all_labels.first_where(label => spellings.spellings_of(label).has(spelling))
+    else panic("some folder has the usual spelling")
+  contents_by_branch = sightings.map((position, ids) => {
+    contents.average(ids.map(id => branches[position].folders[id].contents))
+  })
+
   Slot {
     parent: kind.parent,
     key: kind.key,
     dating: kind.dating,
-    spelling: spellings.usual_spelling(labels) else panic("a kind has at least one folder"),
+    spelling,
+    gist: Gist(example),
+    contents: contents.average(contents_by_branch),
     backers: Set.of(sightings.keys()),
   }
 }

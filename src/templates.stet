@@ -1,5 +1,7 @@
 // The common layout. Only this module can add a folder to it.
+import ./contents { Contents }
 import ./names { Dating }
+import ./resemblance { Gist }
 import ./spellings { Spelling }
 import ./trees
 
@@ -15,6 +17,8 @@ pub data Slot {
   key: Text,
   dating: Dating,  // including what the folders above it say
   spelling: Spelling,
+  gist: Gist,
+  contents: Contents,  // what it typically holds
   backers: Set<Size>,  // the positions of the branches that have it
 }
 

@@ -11,6 +11,12 @@ pub fn join(folder: Str, name: Str) -> Text {
   if folder.is_empty() { name } else { "{folder}/{name}" }
 }
 
+// Is `path` this folder, or below it?
+pub fn is_within(path: Str, folder: Str) -> Bool {
+  rest = path.strip_prefix(folder) else return false
+  folder.is_empty() or rest.is_empty() or rest.starts_with("/")
+}
+
 // Hidden files and folders belong to programs, and aren't part of anyone's layout.
 pub fn is_hidden(path: Str) -> Bool { path.starts_with(".") or path.contains("/.") }
 
@@ -21,3 +27,8 @@ test "a path comes apart and goes together again" {
 }
 
 expect is_hidden(".git/hooks") and is_hidden("a/.DS_Store") and not is_hidden("a.b/c.pdf")
+
+expect is_within("a/b", "a")
+  and is_within("a", "a")
+  and is_within("a", "")
+  and not is_within("ab", "a")

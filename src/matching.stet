@@ -1,0 +1,173 @@
+// Works out which template folder each of a branch's folders is.
+import ./branches { Branch, Folder, FolderId }
+import ./evidence { Doubt, Evidence, Position }
+import ./resemblance { Gist }
+import ./templates { SlotId, Template }
+import ./trees
+
+// A topic is a path of keys with the dates left out. "Finance/Invoices/2023" and
+// "2023/Finance/Invoices" are both about "finance/invoices", and the top of a branch is about "".
+// A folder's topic and its period together decide its slot, however the branch nests them.
+pub type Topic = Text
+
+fn topic_below(parent: Str, key: Str) -> Topic {
+  if key.is_empty() { parent } else { trees.join(parent, key) }
+}
+
+pub data Candidate { topic: Topic, evidence: Evidence }
+
+pub type Finding =
+  | expected                   // the template has this name here, or it's a date
+  | matched(Candidate)         // an odd folder with a convincing match
+  | doubted(Candidate, Doubt)  // an odd folder, and its best match
+  | unmatched                  // nothing in the template could be this folder
+
+// A local folder has no topic. Another has no slot if the template doesn't date it that way.
+pub data Match { finding: Finding, topic: Topic? = none, slot: SlotId? = none }
+
+// A template, indexed by topic.
+pub type Matcher { template: read Template, slots: Map<Topic, List<SlotId>> }
+
+pub fn Matcher.new(template: Template) -> Matcher {
+  var topics = List<Topic>(), slots = Map<Topic, List<SlotId>>()
+  for id, slot in template.slots {
+    topic = topic_below(if slot.parent is some(parent) { topics[parent] } else { "" }, slot.key)
+    slots.get_or_insert(topic, []).push(id)
+    topics.push(topic)
+  }
+
+  Matcher { template, slots }
+}
+
+// Returns a match for each of the branch's folders, in their order.
+pub fn Matcher.match_folders(self, branch: Branch) -> List<Match> {
+  survey = Survey(branch)
+  var matches = List<Match>()
+  for id, folder in branch.folders {
+    around: Topic? = if folder.parent is some(parent) { matches[parent].topic } else { "" }
+    own_topic = around.map(topic => topic_below(topic, folder.label.key))
+    var found = if own_topic is some(topic) and (folder.label.key.is_empty() or @slots.has(topic)) {
+      Match { finding: :expected, topic }
+    } else {
+      @match_odd(survey, id, around, matches)
+    }
+
+    if found.topic is some(topic) {
+      found.slot = @slot_for(
+        topic,
+        folder,
+        if folder.parent is some(parent) { matches[parent].slot } else { none },
+      )
+    }
+
+    matches.push(found)
+  }
+
+  matches
+}
+
+// Where the template has two slots that would do, a folder stays in the one that it's in.
+pub fn Matcher.slot_for(self, topic: Str, folder: Folder, parent: SlotId?) -> SlotId? {
+  // A folder's slot has a year and a month only if the folder has them, and drops neither.
+  claim if result is some(id) { @template.slots[id].dating == folder.label.period.dating() }
+
+  fitting =
+    (try @slots.get(topic)).filter(id => @template.slots[id].dating == folder.label.period.dating())
+  fitting.first_where(id => @template.slots[id].parent == parent) else fitting.first()
+}
+
+// What's worked out once for each folder of a branch.
+type Survey {
+  folders: [Folder],
+  gists: List<Gist>,
+  // The topics that the folders' own names spell. "2023/Bills" and "2024/Bills" have the same one,
+  // so they count as one folder and aren't rivals.
+  own_topics: List<Topic>,
+}
+
+fn Survey.new(branch: Branch) -> Survey {
+  var own_topics = List<Topic>()
+  for folder in branch.folders {
+    above = if folder.parent is some(parent) { own_topics[parent] } else { "" }
+    own_topics.push(topic_below(above, folder.label.key))
+  }
+
+  Survey {
+    folders: branch.folders,
+    gists: branch.folders.map(folder => Gist(folder.label)),
+    own_topics,
+  }
+}
+
+// `around` is the topic of the folder's parent, and `earlier` has the matches of all its ancestors.
+fn Matcher.match_odd(
+  self,
+  survey: Survey,
+  id: FolderId,
+  around: Topic?,
+  earlier: [Match],
+) -> Match {
+  var candidates = List<Candidate>()
+  for topic, _ in @slots {
+    if @weigh(survey, id, topic, position_of(around, topic)) is some(evidence) {
+      candidates.push(Candidate { topic, evidence })
+    }
+  }
+
+  best_at = candidates.find_max_by(each => each.evidence.score())
+    else return Match { finding: :unmatched }
+  best = candidates.swap_remove(best_at)
+  others = candidates.map(each => each.evidence)
+
+  // Looking for a rival is slow, and can't help a match that's in doubt without one.
+  has_rival = evidence.doubt(best.evidence, others, false) is none
+    and (is_inside(survey, id, best.topic, earlier) or @has_rival(survey, id, best))
+  match evidence.doubt(best.evidence, others, has_rival) {
+    some(doubt) => Match { finding: :doubted(best, doubt) }
+    none => Match { topic: best.topic, finding: :matched(best) }
+  }
+}
+
+fn position_of(around: Topic?, topic: Str) -> Position {
+  parent = around else return :elsewhere
+  if parent == trees.parent_of(topic) { return :usual }
+  if trees.is_within(topic, parent) { :nearby } else { :elsewhere }
+}
+
+// Returns none if the folder can't be about this topic.
+fn Matcher.weigh(self, survey: Survey, id: FolderId, topic: Str, position: Position) -> Evidence? {
+  // The first slot of a topic is the one that names it, and the others are dates.
+  slot = @template.slots[(try @slots.get(topic))[0]]
+  folder = survey.folders[id]
+  if slot.key.is_empty() or folder.label.key.is_empty() { return none }
+  name = try resemblance.compare(survey.gists[id], slot.gist)
+  Evidence { name, position, contents: folder.contents.likeness(slot.contents) }
+}
+
+// Is one of the folder's ancestors already matched to this topic?
+fn is_inside(survey: Survey, id: FolderId, topic: Str, earlier: [Match]) -> Bool {
+  parent = survey.folders[id].parent else return false
+  earlier[parent].topic == topic or is_inside(survey, parent, topic, earlier)
+}
+
+// Is another folder the template's, or about as like it as this one?
+fn Matcher.has_rival(self, survey: Survey, id: FolderId, best: Candidate) -> Bool {
+  mine = survey.own_topics[id]
+  for other, theirs in survey.own_topics {
+    if theirs == best.topic { return true }
+    if trees.is_within(mine, theirs) or @slots.has(theirs) { continue }
+    rival = @weigh(survey, other, best.topic, :elsewhere) else continue
+
+    // A folder shares its contents with its own subfolders, so one of those has to be well ahead.
+    lead = rival.likeness() - best.evidence.likeness()
+    is_close = if trees.is_within(theirs, mine) {
+      lead >= evidence.margin
+    } else {
+      lead > -evidence.margin
+    }
+
+    if is_close or rival.name is :same { return true }
+  }
+
+  false
+}

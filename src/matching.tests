@@ -1,0 +1,88 @@
+import ./learning
+import ./samples { branch_of, renamed, usual }
+
+// Returns the template folder that `path` is matched to, or else why it isn't.
+fn place_of(path: Str, files: [Text], model: [Text] = usual) -> Text {
+  template = learning.learn([branch_of(model), branch_of(model)], 60)
+  branch = branch_of(files)
+  id = branch.folders.find_where(folder => folder.path == path) else panic("there's no {path}")
+  found = Matcher(template).match_folders(branch)[id]
+  if found.slot is some(slot) { return template.pattern_of(template.slots[slot]) }
+  if found.finding is :doubted(_, doubt) { doubt.name } else { "no place" }
+}
+
+test "a folder is matched by its name" {
+  name = each("ROTAS", "Rota", "Rotsa", "1. Rotas")
+  expect place_of("Staff/{name}", renamed([("Rotas/rota-week-1.csv", "{name}/")])) == "Staff/Rotas"
+}
+
+test "a renamed folder is matched by its position and contents" {
+  files = renamed([("Finance", "Money"), ("Invoices", "Bills"), ("Photos", "Pics")])
+  expect place_of("Money", files) == "Finance"
+  expect place_of("Money/Bills", files) == "Finance/Invoices"
+  expect place_of("Money/Bills/2023/03", files) == "Finance/Invoices/<YYYY>/<MM>"
+  expect place_of("Marketing/Pics", files) == "Marketing/Photos"
+}
+
+test "a moved folder is found" {
+  path = each("Payroll", "Wages", "Staff/Payroll", "Office/Desk/Payroll")
+  expect place_of(path, renamed([("Finance/Payroll", path)])) == "Finance/Payroll"
+}
+
+test "dates are matched however they're nested" {
+  path = each(
+    "Finance/Invoices/2021-05",
+    "Finance/Invoices/May/2021",
+    "Finance/Invoices 2021/5",
+    "2021/Finance/Invoices/May",
+  )
+
+  expect place_of(path, usual + ["{path}/invoice.pdf", "Finance/Invoices/March/"])
+    == "Finance/Invoices/<YYYY>/<MM>"
+}
+
+test "a date that the template has no level for is never dropped" {
+  path = each("Staff/Rotas/2021", "Staff/Rotas 2021", "2021/Staff", "Finance/Invoices/March")
+  expect place_of(path, usual + ["{path}/rota.csv"]) == "no place"
+}
+
+test "a local folder isn't matched" {
+  expect place_of("Raffle", usual + ["Raffle/tickets.pdf"]) == "weak"
+  expect place_of("Raffle/2023", usual + ["Raffle/2023/"]) == "no place"
+  expect place_of("Staff/Contacts", usual + ["Staff/Contacts/plumber.docx"]) == "contested"
+}
+
+test "a local folder isn't merged into one that holds the same sort of files" {
+  path = each("Marketing/Party", "Marketing/Party photos", "Marketing/Photos/Party", "Staff/Photos")
+  expect place_of(path, usual + ["{path}/IMG_9.jpg"]) == "contested"
+}
+
+test "a subfolder isn't merged into its renamed parent" {
+  files = renamed([("Photos", "Pics")]) + ["Marketing/Pics/Party/IMG_9.jpg"]
+  expect place_of("Marketing/Pics", files) == "Marketing/Photos"
+  expect place_of("Marketing/Pics/Party", files) == "contested"
+}
+
+test "a second copy is merged, but a backup isn't" {
+  path = each("Finance/Old payroll", "Payroll", "Finance/Payroll/Payroll")
+  expect place_of(path, usual + ["{path}/payslip-cy.xlsx"]) == "Finance/Payroll"
+
+  backed_up = usual + usual.map(file => "Backup/{file}")
+  expect place_of(each("Backup/Finance", "Backup/Finance/Payroll"), backed_up) == "contested"
+}
+
+test "two folders that could each be the missing one both stay" {
+  files = renamed([("Photos", "Pics")]) + ["Marketing/Party/IMG_9.jpg"]
+  expect place_of(each("Marketing/Pics", "Marketing/Party"), files) == "contested"
+}
+
+test "a folder that wraps the template's isn't taken for it" {
+  files = renamed([("Finance", "Office/Finance")])
+  expect place_of("Office/Finance", files) == "Finance"
+  expect place_of("Office", files) == "contested"
+}
+
+test "a folder that fits two places stays" {
+  model: List<Text> = ["Staff/Photos/IMG_1.jpg", "Salon/Photos/IMG_2.jpg"]
+  expect place_of("Photos", ["Photos/IMG_3.jpg"], model) == "torn"
+}
