@@ -1,6 +1,7 @@
 // Infers the template from the branches, a level at a time.
 import ./branches { Branch, FolderId }
 import ./contents
+import ./matching { Matcher }
 import ./names { Dating }
 import ./resemblance { Gist }
 import ./spellings
@@ -27,16 +28,24 @@ pub fn learn(branches: [Branch], share: Share) -> Template {
 }
 
 // Finds the folders that are directly inside the slots from `first_new` on, or else at the top.
+// A renamed folder fills its slot too, so a branch with "Money/Payroll" is behind
+// "Finance/Payroll", though not behind "Finance".
 fn sight_next_level(
   branches: [Branch],
   template: Template,
   first_new: SlotId?,
 ) -> Map<Kind, Sightings> {
+  matcher = Matcher(template)
   var found = Map<Kind, Sightings>()
   for position, branch in branches {
-    slots = slots_of(branch, template)
+    matches = matcher.match_folders(branch)
     for id, folder in branch.folders {
-      parent = if folder.parent is some(above) { some(slots[above] else continue) } else { none }
+      parent = if folder.parent is some(above) {
+        some(matches[above].slot else continue)
+      } else {
+        none
+      }
+
       if first_new is some(first) and (parent else -1) < first { continue }
       kind = Kind { parent, key: folder.label.key, dating: folder.label.period.dating() }
       found.get_or_insert(kind, Map()).get_or_insert(position, []).push(id)
@@ -44,23 +53,6 @@ fn sight_next_level(
   }
 
   found
-}
-
-// Returns the slot that each folder fills, if any.
-fn slots_of(branch: Branch, template: Template) -> List<SlotId?> {
-  var slots = List<SlotId?>()
-  for folder in branch.folders {
-    parent = if folder.parent is some(above) { slots[above] } else { none }
-    is_reached = folder.parent is none or parent is not none
-    slots.push(template.slots.find_where(slot => {
-      is_reached
-        and slot.parent == parent
-        and slot.key == folder.label.key
-        and slot.dating == folder.label.period.dating()
-    }))
-  }
-
-  slots
 }
 
 fn slot_for(kind: Kind, sightings: Sightings, branches: [Branch]) -> Slot {

@@ -45,3 +45,33 @@ test "hidden folders and files aren't in the template" {
   expect learned([[".git/hooks/", "Tax"], [".git/hooks/", "Tax"]]).is_empty()
   expect learned([]).is_empty()
 }
+
+test "a branch that renamed a folder is still behind the folders in it" {
+  money = renamed([("Finance", "Money")])
+  wages = renamed([("Payroll", "Wages")])
+  template = learned([usual, money, money, wages, wages])
+  expect template.has("Finance 3") and template.has("Finance/Payroll 3")
+  expect template.has("Finance/Invoices/<YYYY>/<MM> 5")
+}
+
+test "a folder inside a local one isn't behind anything" {
+  local = renamed([("Rotas", "Shifts")]) + ["Raffle/Rotas/"]
+  expect not learned([usual, local, renamed([("Rotas", "Hours")])])
+    .any(line => line.contains("Rotas"))
+}
+
+type Name = tax | photos | rotas
+type FolderPath = List<Name> where 1 <= it.size <= 2
+type Layout = List<FolderPath> where it.size <= 4
+
+test "the top of the template matches a plain count" (layouts: List<Layout>, share: Share) {
+  chain: List<List<Text>> =
+    layouts.map(layout => layout.map(path => path.map(name => "{name.name}/").join("")))
+  var expected = List<Text>()
+  for name in Name.all {
+    having = layouts.count(layout => layout.any(path => path[0] == name))
+    if having > 0 and having * 100 >= share * layouts.size { expected.push("{name.name} {having}") }
+  }
+
+  expect learned(chain, share).filter(line => not line.has('/')) == expected.sorted()
+}
