@@ -26,7 +26,7 @@ pub type Finding =
 pub data Match { finding: Finding, topic: Topic? = none, slot: SlotId? = none }
 
 // A template, indexed by topic.
-pub type Matcher { template: read Template, slots: Map<Topic, List<SlotId>> }
+pub type Matcher { pub readonly template: read Template, slots: Map<Topic, List<SlotId>> }
 
 pub fn Matcher.new(template: Template) -> Matcher {
   var topics = List<Topic>(), slots = Map<Topic, List<SlotId>>()

@@ -1,6 +1,6 @@
 // The common layout. Only this module can add a folder to it.
 import ./contents { Contents }
-import ./names { Dating }
+import ./names { Dating, Period }
 import ./resemblance { Gist }
 import ./spellings { Spelling }
 import ./trees
@@ -66,4 +66,11 @@ pub fn Template.backers_needed(self) -> Int { (@share * @branch_count).ceil_div(
 pub fn Template.pattern_of(self, slot: Slot) -> Text {
   above = if slot.parent is some(id) { @pattern_of(@slots[id]) } else { "" }
   trees.join(above, slot.spelling.pattern())
+}
+
+// Returns the path of a slot's folder for one period, which has to have the slot's dating.
+pub fn Template.path_for(self, id: SlotId, period: Period) -> Text {
+  slot = @slots[id]
+  above = if slot.parent is some(parent) { @path_for(parent, period) } else { "" }
+  trees.join(above, slot.spelling.name_for(period))
 }

@@ -1,0 +1,77 @@
+// Turns a branch's matches into moves, and says why the other odd folders stay.
+import ./branches { Branch, Folder }
+import ./evidence { Evidence }
+import ./matching { Match, Matcher }
+import ./moves { Moves }
+import ./templates { SlotId }
+import ./trees
+
+// `closest` is where the folder would go if a reviewer thought better of its best match.
+pub data Stay { path: Text, reason: Text, closest: Text? = none }
+
+pub data Proposal {
+  moves: Moves = Moves {},
+  evidence: Map<Text, Evidence> = Map(),  // for each odd folder that was matched
+  stays: List<Stay> = [],
+}
+
+// A weaker match isn't worth a reviewer's time.
+const score_to_mention = 35
+
+// `wanted` has the template's folders that head office kept.
+pub fn propose(branch: Branch, matcher: Matcher, wanted: Set<SlotId>) -> Proposal {
+  matches = matcher.match_folders(branch)
+  var proposal = Proposal {}
+  for id, folder in branch.folders {
+    found = matches[id]
+    if found.slot is some(slot) {
+      if not wanted.has(slot) { continue }
+      target = matcher.template.path_for(slot, folder.label.period)
+      if target != proposal.moves.destination_of(folder.path) {
+        proposal.moves.targets[folder.path] = target
+      }
+
+      if found.finding is :matched(best) { proposal.evidence[folder.path] = best.evidence }
+      continue
+    }
+
+    // What's said about a folder that stays covers its subfolders too.
+    if folder.parent is some(parent) and matches[parent].slot is none { continue }
+    proposal.stays.push(explain_stay(folder, found, matcher, wanted))
+  }
+
+  proposal.drop_obstructed(branch)
+  proposal
+}
+
+fn explain_stay(folder: Folder, found: Match, matcher: Matcher, wanted: Set<SlotId>) -> Stay {
+  if found.topic is not none {
+    return Stay { path: folder.path, reason: "the template has no folder that's dated this way" }
+  }
+
+  if found.finding is :doubted(best, doubt)
+      and best.evidence.score() >= score_to_mention
+      and matcher.slot_for(best.topic, folder, none) is some(slot)
+      and wanted.has(slot) {
+    return Stay {
+      path: folder.path,
+      reason: "{doubt.description} ({best.evidence.description()})",
+      closest: matcher.template.path_for(slot, folder.label.period),
+    }
+  }
+
+  Stay { path: folder.path, reason: "no convincing match" }
+}
+
+// Without one move, another may be obstructed, so this repeats until none is.
+fn Proposal.drop_obstructed(edit self, branch: Branch) {
+  loop {
+    obstacles = @moves.obstacles(branch.entries)
+    if obstacles.is_empty() { return }
+    for path, obstacle in obstacles {
+      @stays.push(Stay { path, reason: "it can't be moved, since {obstacle.description}" })
+    }
+
+    @moves.targets.retain((source, _) => not obstacles.has(source))
+  }
+}

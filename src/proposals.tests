@@ -1,0 +1,95 @@
+import ./learning
+import ./names { Period }
+import ./samples { branch_of, renamed, usual }
+
+// `struck` is a folder that head office has deleted from the template.
+fn proposal_for(files: [Text], model: [Text] = usual, struck: Str = "") -> Proposal {
+  template = learning.learn([branch_of(model), branch_of(model)], 60)
+  var wanted = Set<SlotId>()
+  for id, slot in template.slots {
+    if template.pattern_of(slot) != struck { wanted.add(id) }
+  }
+
+  propose(branch_of(files), Matcher(template), wanted)
+}
+
+fn Proposal.lines(self) -> List<Text> {
+  moved: List<Text> = @moves.targets.map((from, to) => "{from} -> {to}")
+  moved + @stays.map(stay => "{stay.path} stays")
+}
+
+test "a branch that's in line has nothing to do" {
+  expect proposal_for(usual + ["Finance/Invoices/2031/12/"]).lines().is_empty()
+}
+
+test "a renamed folder takes along the subfolders that are in line, and the local ones" {
+  files = renamed([("Finance", "Money"), ("Payroll", "Payrol")]) + ["Money/Raffle/2023/"]
+  expect proposal_for(files).lines()
+    == ["Money -> Finance", "Money/Payrol -> Finance/Payroll", "Money/Raffle stays"]
+}
+
+test "dates are spelled and nested as the template's are" {
+  files = renamed([("2023/03", "FY2023/March"), ("2023/04", "2023-04")])
+  expect proposal_for(files).lines() == [
+    "Finance/Invoices/2023-04 -> Finance/Invoices/2023/04",
+    "Finance/Invoices/FY2023 -> Finance/Invoices/2023",
+    "Finance/Invoices/FY2023/March -> Finance/Invoices/2023/03",
+  ]
+}
+
+test "nothing is moved to a folder that head office struck out" {
+  expect proposal_for(renamed([("Rotas", "Rota")]), struck: "Staff/Rotas").lines().is_empty()
+}
+
+test "a near miss is shown to the reviewer" {
+  proposal = proposal_for(usual + ["Finance/Bills/invoice-7.pdf"])
+  expect proposal.lines() == ["Finance/Bills stays"]
+  expect proposal.stays[0].closest == "Finance/Invoices"
+}
+
+test "a folder stays if a file has its new name" {
+  expect proposal_for(renamed([("Rotas", "Rota")]) + ["Staff/Rotas"]).stays == [
+    Stay { path: "Staff/Rota", reason: "it can't be moved, since a file or a link is in the way" },
+  ]
+}
+
+// Names that match the usual layout in every way, and some that don't.
+table Name   | text: Str {
+  finance    | "Finance"
+  finanse    | "Finanse"
+  invoices   | "Invoices"
+  bills      | "Bills"
+  with_year  | "invoices 2024"
+  year       | "2023"
+  other_year | "FY2024"
+  month      | "03"
+  month_name | "April"
+  both       | "2023-04"
+  local      | "Raffle"
+}
+
+type FolderPath = List<Name> where 1 <= it.size <= 5
+type Layout = List<FolderPath> where it.size <= 6
+
+fn period_at(path: Str, branch: Branch) -> Period {
+  (branch.folders.first_where(folder => folder.path == path)
+    else panic("there's no {path}")).label.period
+}
+
+test "any branch gets moves that can be made, and that keep each file's date" (layout: Layout) {
+  files: List<Text> = layout.map(path => "{path.map(name => name.text).join("/")}/invoice.pdf")
+  moves = proposal_for(files).moves
+  before = branch_of(files)
+  after = branch_of(files.map(file => moves.destination_of(file)))
+  expect moves.obstacles(before.entries).is_empty()
+  for source, target in moves.targets {
+    if after.folders.any(folder => folder.path == target) {
+      expect period_at(target, after) == period_at(source, before)
+    }
+  }
+
+  for file in files {
+    was = period_at(trees.parent_of(file), before)
+    expect period_at(trees.parent_of(moves.destination_of(file)), after).is_within(was)
+  }
+}
