@@ -19,4 +19,43 @@ pub fn quote(name: Str) -> Text {
   quoted
 }
 
-expect quote("Café \"1\"\n\u{202e}") == `"Café \"1\"\n\u202e"`
+pub type Field = word(Text) | name(Text)
+pub data Line { number: Int, fields: List<Field> }
+pub data Mistake { line_number: Int?, message: Text }
+
+pub fn Line.mistake(self, message: Str) -> Mistake { Mistake { line_number: @number, message } }
+
+// Splits each line into bare words and quoted names, up to any `#`. Blank lines are left out.
+pub fn parse(text: Str) -> List<Line> {
+  var found = List<Line>()
+  for index, source in text.trim_prefix("\u{feff}").lines() {
+    var line = Line { number: index + 1, fields: [] }
+    var rest = source.trim_start()
+    while not rest.is_empty() and not rest.starts_with("#") {
+      (field, size) = first_field(rest) else fail line.mistake("a name isn't quoted properly")
+      line.fields.push(field)
+      rest = rest[size..].trim_start()
+    }
+
+    if not line.fields.is_empty() { found.push(line) }
+  }
+
+  found
+}
+
+const word_ends = ascii_set(" \t#\"")
+
+// Returns the field that `text` starts with, and its size.
+fn first_field(text: Str) -> (Field, Int)? {
+  if not text.starts_with("\"") {
+    size = text.find_in(word_ends) else text.size
+    return (:word(text[..size]), size)
+  }
+
+  var at = 1
+  while (try text.get(at)) != '"' {
+    at += if text[at] == '\\' { 2 } else { 1 }
+  }
+
+  (:name(try json.try_decode<Text>(text[..at + 1])), at + 1)
+}

@@ -1,7 +1,7 @@
 // The template as head office reviews it.
 import unicode
-import ./lines { quote }
-import ./templates { Slot, Template }
+import ./lines { Mistake, quote }
+import ./templates { Share, Slot, SlotId, Template }
 
 const introduction = """
   # The usual folder layout. <YYYY> stands for each year, and <MM> or the like for each month.
@@ -33,4 +33,49 @@ fn list(template: Template, slots: [Slot], keyword: Str) -> Text {
   ])
 
   unicode.format_table(rows, [])
+}
+
+// What's left of a template file after its review. Each folder has the number of its line.
+pub data Reviewed { share: Share, folders: Map<Text, Int> }
+
+pub fn parse(text: Str) -> Reviewed {
+  var share: Share? = none
+  var folders = Map<Text, Int>()
+  for line in lines.parse(text) {
+    match line.fields {
+      [:word("share"), :word(digits)] if share is none => {
+        share = Share.of(digits.to_int() else fail line.mistake("the share isn't a number"))
+          else fail line.mistake("the share has to be 51 to 100")
+      }
+      [:word("folder"), :name(pattern)] => folders[pattern] = line.number
+      else => fail line.mistake(`expected one share, and lines like: folder "PATH"`)
+    }
+  }
+
+  Reviewed {
+    share: share else fail Mistake { line_number: none, message: "it has no share line" },
+    folders,
+  }
+}
+
+// Returns the slots that the file still lists, along with all the folders above them. A reviewer
+// can take a folder out of the template, but can't put one in that the branches aren't behind.
+pub fn Reviewed.wanted_slots(self, template: Template) -> Set<SlotId> {
+  patterns = template.slots.map(slot => template.pattern_of(slot))
+  for pattern, line_number in @folders {
+    if not patterns.has(pattern) {
+      fail Mistake {
+        line_number,
+        message: "{quote(pattern)} doesn't have {@share}% of the branches behind it",
+      }
+    }
+  }
+
+  var wanted = Set<SlotId>()
+  for id, slot in template.slots {
+    if slot.parent is some(parent) and not wanted.has(parent) { continue }
+    if @folders.has(patterns[id]) { wanted.add(id) }
+  }
+
+  wanted
 }
