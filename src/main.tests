@@ -1,5 +1,5 @@
 // These tests run the real main on a simulated machine.
-import server/scenarios { CommandResult, main_host, run_command, write_file }
+import server/scenarios { CommandResult, main_host, read_file, run_command, write_file }
 import ./samples { renamed, usual }
 
 // Each file holds the path that it started at, so that a test can tell where it came from.
@@ -60,5 +60,77 @@ test "learn refuses a minority share, and branches that it can't read" with scen
 
     main_host().edit_disk(disk => disk.denied.push("all/York/Staff"))
     expect run_command("learn all") == refused("all/York: access is denied")
+  })
+}
+
+fn learn_and_plan() -> CommandResult {
+  write_file("template.txt", run_command("learn all").stdout)
+  run_command("plan all template.txt plans")
+}
+
+// A branch with a renamed folder, a second copy of another, an odd month and two local folders.
+fn stray() -> List<Text> {
+  renamed([("Finance", "Money"), ("2023/04", "2023/April")]) + [
+    "Marketing/Party/IMG_7.jpg",
+    "Raffle/tickets.txt",
+    "Staff/Old rotas/rota-week-1.csv",
+    "Staff/Old rotas/rota-week-2.csv",
+  ]
+}
+
+test "plan writes a plan for each branch" with scenarios {
+  with_york(stray(), () => {
+    summary = """
+      Bath   0 to move  0 staying
+      Hull   0 to move  0 staying
+      Leeds  0 to move  0 staying
+      York   3 to move  2 staying
+
+      """
+    expected = """
+      # Nothing is moved until "approved no" is changed to "approved yes". Delete or correct any line.
+      # Each move names a folder as it is now, and takes along all in it that has no move of its own.
+
+      branch "York"
+      approved no
+
+      # Moves 4 files: different name, usual position, contents 100% alike
+      move "Money" -> "Finance"
+
+      # Moves 1 file: written or nested another way in the template
+      move "Money/Invoices/2023/April" -> "Finance/Invoices/2023/04"
+
+      # MERGES 2 files, numbering 1 name that clashes: nearly the same name, usual position, contents 100% alike
+      move "Staff/Old rotas" -> "Staff/Rotas"
+
+      # "Marketing/Party" stays: another folder has as good a claim to that place (different name, usual position, contents 100% alike)
+      # move "Marketing/Party" -> "Marketing/Photos"
+
+      # "Raffle" stays: no convincing match
+
+      """
+    expect learn_and_plan() == CommandResult { stdout: summary }
+    expect read_file("plans/York.txt") == expected
+    expect (read_file("plans/Bath.txt") else "").ends_with("no\n\n# There's nothing to move.\n")
+  })
+}
+
+test "plan replaces no plan, and writes nothing among the branches" with scenarios {
+  with_york(stray(), () => {
+    write_file("plans/York.txt", "reviewed")
+    expect learn_and_plan() == refused("plans: it isn't empty")
+    expect read_file("plans/York.txt") == "reviewed"
+
+    place = each("all", "all/plans", "all/York/plans")
+    expect run_command("plan all template.txt {place}")
+      == refused("{place}: the plans can't go among the branches")
+  })
+}
+
+test "plan refuses a template folder that the branches aren't behind" with scenarios {
+  with_york(stray(), () => {
+    write_file("template.txt", "share 60\nfolder \"Raffle\"\n")
+    expect run_command("plan all template.txt plans")
+      == refused(`template.txt:2: "Raffle" doesn't have 60% of the branches behind it`)
   })
 }
