@@ -1,7 +1,7 @@
 // A branch's plan as head office reviews it.
 import ./branches { Branch }
-import ./lines { quote }
-import ./moves { Effect }
+import ./lines { Line, Mistake, quote }
+import ./moves { Effect, InnerPath, Moves }
 import ./proposals { Proposal, Stay }
 
 const introduction = """
@@ -40,4 +40,41 @@ fn describe_stay(stay: Stay) -> Text {
   var text = "# {quote(stay.path)} stays: {stay.reason}\n"
   if stay.closest is some(target) { text.add("# {move_line(stay.path, target)}\n") }
   text
+}
+
+// One folder's name. "" or "Bath/.." would put other branches within a plan's reach.
+pub type BranchName = Text where not it.is_empty() and not it.has('/') and not it.starts_with(".")
+
+pub data Plan { branch: BranchName, is_approved: Bool, moves: Moves }
+
+pub fn parse(text: Str) -> Plan {
+  var branch: BranchName? = none
+  var is_approved: Bool? = none
+  var moves = Moves {}
+  for line in lines.parse(text) {
+    match line.fields {
+      [:word("branch"), :name(name)] if branch is none => {
+        branch = BranchName.of(name) else fail line.mistake("{quote(name)} isn't a branch's name")
+      }
+      [:word("approved"), :word("yes")] if is_approved is none => is_approved = true
+      [:word("approved"), :word("no")] if is_approved is none => is_approved = false
+      [:word("move"), :name(source), :word("->"), :name(target)] => {
+        if moves.targets.has(source) { fail line.mistake("{quote(source)} is moved twice") }
+        moves.targets[inner_path(source, line)] = inner_path(target, line)
+      }
+      else =>
+        fail line.mistake(`expected one branch, one "approved yes" or "approved no", and moves`)
+    }
+  }
+
+  Plan {
+    branch: branch else fail Mistake { line_number: none, message: "it has no branch line" },
+    is_approved: is_approved
+      else fail Mistake { line_number: none, message: "it has no approved line" },
+    moves,
+  }
+}
+
+fn inner_path(path: Str, line: Line) -> InnerPath {
+  InnerPath.of(path) else fail line.mistake("{quote(path)} isn't a path inside the branch")
 }
