@@ -2,11 +2,12 @@
 import cli
 import io
 import unicode
+import ./applying { Outcome, Problem }
 import ./branches { Branch }
 import ./learning
-import ./lines { Mistake }
+import ./lines { Mistake, quote }
 import ./matching { Matcher }
-import ./plan_files
+import ./plan_files { Plan }
 import ./proposals
 import ./scanning
 import ./template_files
@@ -18,6 +19,9 @@ type Command =
   | learn(branches: cli.File, LearnOptions)  // print the layout that most branches share
   // write a plan for each branch in a new folder
   | plan(branches: cli.File, template: cli.File, plans: cli.File)
+  | apply(branches: cli.File, plan: PlanFiles)  // carry out those plans that are approved
+
+type PlanFiles = List<cli.File> where it.size > 0
 
 data LearnOptions {
   share: Share = 60,  // the percentage of branches that a folder needs behind it
@@ -102,6 +106,51 @@ fn plan(root: cli.File, template_file: cli.File, plans: cli.File) {
   io.write_stdout(unicode.format_table(rows, [:left, :right, :right]))
 }
 
+fn read_plan(file: cli.File) -> Plan {
+  plan_files.parse(io.read_text(file.path())) catch Mistake(mistake) {
+    fail refusal_for(file, mistake)
+  }
+}
+
+fn report(plan: Plan, outcome: Outcome) {
+  moved = outcome.moved.with_noun("folder", "folders")
+  Console.print(
+    "{quote(plan.branch)}: moved {moved}, and it still has {outcome.files.with_noun("file", "files")}"
+  )
+  for source in outcome.gone { Console.print("  {quote(source)} had already gone") }
+  for (from, to) in outcome.numbered { Console.print("  {quote(from)} is now {quote(to)}") }
+}
+
+// One branch's failure doesn't hold up the others.
+fn apply(root: cli.File, files: [cli.File]) {
+  plans = files.map(file => read_plan(file))
+  chain = io.Folder.open_to_edit(root.path())
+  var failures = 0
+  for each in plans {
+    if not each.is_approved {
+      Console.print("{quote(each.branch)}: skipped, since its plan isn't approved")
+      continue
+    }
+
+    outcome = applying.carry_out(chain, each) catch e {
+      reason = match e {
+        Problem(problem) => problem.description()
+        io.Error(error) => "{error}. Run the plan again to finish it"
+      }
+
+      complain("{quote(each.branch)}: {reason}")
+      failures += 1
+      continue
+    }
+
+    report(each, outcome)
+  }
+
+  if failures > 0 {
+    fail Refusal { message: "{failures.with_noun("plan", "plans")} failed" }
+  }
+}
+
 fn complain(message: Str) { io.print_error("mender: {message}") }
 
 fn main() -> u8 {
@@ -109,6 +158,7 @@ fn main() -> u8 {
   match command {
     :learn(root, options) => learn(root, options.share)
     :plan(root, template, plans) => plan(root, template, plans)
+    :apply(root, files) => apply(root, files)
   } catch e {
     complain(match e {
       Refusal(refusal) => refusal.message

@@ -134,3 +134,122 @@ test "plan refuses a template folder that the branches aren't behind" with scena
       == refused(`template.txt:2: "Raffle" doesn't have 60% of the branches behind it`)
   })
 }
+
+// Returns each file of each branch, with the path that it started at.
+fn all_files() -> Map<Text, Text> {
+  main_host().edit_disk(disk => {
+    var files = Map<Text, Text>()
+    for path, bytes in disk.files {
+      if path.strip_prefix("all/") is some(inner) { files[inner] = bytes.utf8_lossy() }
+    }
+
+    files
+  })
+}
+
+// Returns where each file that has moved came from, and where it is.
+fn changes() -> List<Text> {
+  all_files()
+    .filter((path, origin) => path != origin)
+    .map((path, origin) => "{origin} -> {path}")
+    .sorted()
+}
+
+fn approve_york() {
+  _ = learn_and_plan()
+  text = read_file("plans/York.txt") else panic("York has no plan")
+  write_file("plans/York.txt", text.replace("\napproved no", "\napproved yes"))
+}
+
+fn write_plan(moves: Str) {
+  write_file("plan.txt", "branch \"York\"\napproved yes\n{moves}")
+}
+
+test "apply carries out an approved plan, and a second run changes nothing" with scenarios {
+  with_york(stray(), () => {
+    before = all_files()
+    approve_york()
+    printed = """
+      "Bath": skipped, since its plan isn't approved
+      "York": moved 3 folders, and it still has 14 files
+        "Staff/Old rotas/rota-week-1.csv" is now "Staff/Rotas/rota-week-1 (2).csv"
+
+      """
+    expect run_command("apply all plans/Bath.txt plans/York.txt")
+      == CommandResult { stdout: printed }
+    expect all_files().size == before.size
+    expect changes() == [
+      "York/Money/Invoices/2023/03/invoice-101.pdf -> York/Finance/Invoices/2023/03/invoice-101.pdf",
+      "York/Money/Invoices/2023/April/invoice-102.pdf -> York/Finance/Invoices/2023/04/invoice-102.pdf",
+      "York/Money/Invoices/2024/03/invoice-103.pdf -> York/Finance/Invoices/2024/03/invoice-103.pdf",
+      "York/Money/Payroll/payslip-ann.xlsx -> York/Finance/Payroll/payslip-ann.xlsx",
+      "York/Money/Payroll/payslip-bob.xlsx -> York/Finance/Payroll/payslip-bob.xlsx",
+      "York/Staff/Old rotas/rota-week-1.csv -> York/Staff/Rotas/rota-week-1 (2).csv",
+      "York/Staff/Old rotas/rota-week-2.csv -> York/Staff/Rotas/rota-week-2.csv",
+    ]
+
+    after = all_files()
+    expect run_command("apply all plans/York.txt").stdout.contains(`"Money" had already gone`)
+    expect all_files() == after
+    expect run_command("plan all template.txt again").stdout.contains("York   0 to move  2 staying")
+  })
+}
+
+test "nothing moves without approval" with scenarios {
+  with_york(stray(), () => {
+    before = all_files()
+    _ = learn_and_plan()
+    expect run_command("apply all plans/York.txt")
+      == CommandResult { stdout: "\"York\": skipped, since its plan isn't approved\n" }
+    expect all_files() == before
+  })
+}
+
+test "nothing moves if any plan is damaged" with scenarios {
+  with_york(stray(), () => {
+    approve_york()
+    write_plan(`move "Raffle" -> "../Hull/Raffle"`)
+    expect run_command("apply all plans/York.txt plan.txt")
+      == refused(`plan.txt:3: "../Hull/Raffle" isn't a path inside the branch`)
+    expect changes().is_empty()
+  })
+}
+
+test "a plan that's out of date is refused, and the other plans go ahead" with scenarios {
+  with_york(stray(), () => {
+    write_plan("move \"Raffle\" -> \"Fun\"\nmove \"Cash\" -> \"Finance\"")
+    write_file("hull.txt", "branch \"Hull\"\napproved yes\nmove \"Staff/Rotas\" -> \"Rotas\"")
+    result = run_command("apply all plan.txt hull.txt")
+    expect result.exit_code == 1
+    expect result.stderr
+      == `mender: "York": nothing was moved, because of "Cash": there's no such folder`
+        + "\nmender: 1 plan failed\n"
+    expect changes() == ["Hull/Staff/Rotas/rota-week-1.csv -> Hull/Rotas/rota-week-1.csv"]
+  })
+}
+
+test "a merge keeps both of whatever clashes" with scenarios {
+  with_york(
+    ["a/f", "a/f (2)", "a/m/g", "a/n/g", "a/.git/x", "b/f", "b/m/h", "b/n", "b/.git/y"],
+    () => {
+      write_plan(`move "a" -> "b"`)
+      expect run_command("apply all plan.txt").exit_code == 0
+      expect changes() == [
+        "York/a/.git/x -> York/b/.git (2)/x",
+        "York/a/f (2) -> York/b/f (2)",
+        "York/a/f -> York/b/f (3)",
+        "York/a/m/g -> York/b/m/g",
+        "York/a/n/g -> York/b/n (2)/g",
+      ]
+    },
+  )
+}
+
+test "a disk that ignores case doesn't merge a folder with itself" with scenarios {
+  with_york(renamed([("Rotas", "ROTAS")]), () => {
+    main_host().edit_disk(disk => { disk.ignores_case = true })
+    approve_york()
+    expect run_command("apply all plans/York.txt").exit_code == 0
+    expect changes() == ["York/Staff/ROTAS/rota-week-1.csv -> York/Staff/Rotas/rota-week-1.csv"]
+  })
+}

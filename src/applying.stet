@@ -1,0 +1,120 @@
+// Carries out one branch's plan. Every step is a rename that replaces nothing, or the making or
+// removal of an empty folder. So a run that's cut short loses no file, and the next one finishes
+// it.
+import io
+import ./lines { quote }
+import ./moves { Obstacle }
+import ./plan_files { Plan }
+import ./scanning
+import ./trees { Entry }
+
+pub data Outcome {
+  files: Int,
+  moved: Int = 0,
+  gone: List<Text> = [],              // the folders that weren't there any more
+  numbered: List<(Text, Text)> = [],  // what had to take a new name, and its new path
+}
+
+pub type Problem = obstructed(source: Text, Obstacle) | recounted(before: Int, after: Int)
+
+pub fn Problem.description(self) -> Text {
+  match self {
+    :obstructed(source, obstacle) =>
+      "nothing was moved, because of {quote(source)}: {obstacle.description}"
+    :recounted(before, after) => {
+      "the plan was carried out, but there were {before} files and now there are {after}. Was someone working there?"
+    }
+  }
+}
+
+fn file_count(entries: [Entry]) -> Int { entries.count(entry => not entry.is_folder) }
+
+// `chain` is the folder that holds all the branches.
+pub fn carry_out(chain: io.Folder, plan: Plan) -> Outcome {
+  // No path can lead out of an io.Folder, and it follows no link.
+  branch = chain.subfolder(plan.branch)
+  _lock = branch.lock()
+  before = scanning.entries_in(branch)
+  for source, obstacle in plan.moves.obstacles(before) { fail Problem.obstructed(source, obstacle) }
+
+  var outcome = Outcome { files: file_count(before) }
+  present = Set.of(before.map(entry => entry.path))
+
+  // Inner folders go first, while they're still where the plan says.
+  for source in plan.moves.targets.keys().sorted_by(path => -path.count("/")) {
+    if not present.has(source) {
+      outcome.gone.push(source)
+      continue
+    }
+
+    move_folder(branch, source, plan.moves.targets[source], edit outcome)
+    outcome.moved += 1
+  }
+
+  after = scanning.entries_in(branch)
+  if file_count(after) != outcome.files { fail Problem.recounted(outcome.files, file_count(after)) }
+
+  // An earlier run may have been killed between a step and its sync.
+  branch.sync_all(after.filter(entry => entry.is_folder).map(entry => entry.path) + [""])
+  outcome
+}
+
+fn move_folder(branch: io.Folder, source: Str, target: Str, edit outcome: Outcome) {
+  existing = branch.stat(target) else {
+    if target.has('/') { branch.make_folders(trees.parent_of(target)) }
+    return branch.rename_new(source, target)
+  }
+
+  // On a disk that ignores case, "invoices" is already "Invoices", and mustn't merge with itself.
+  if existing.is_same_file(branch.stat(source) else fail branch.error(source, :missing)) {
+    return branch.rename(source, target)
+  }
+
+  merge(branch, source, target, edit outcome)
+}
+
+fn merge(branch: io.Folder, source: Str, target: Str, edit outcome: Outcome) {
+  var clashing = List<Entry>()
+  for item in branch.list(source) {
+    entry = Entry { path: trees.join(source, item.name), is_folder: item.stat.kind is :folder }
+    destination = trees.join(target, item.name)
+    match branch.stat(destination) {
+      none => branch.rename_new(entry.path, destination)
+      some(other) if other.kind is :folder and moves.can_merge(entry) => {
+        merge(branch, entry.path, destination, edit outcome)
+      }
+      some(_) => clashing.push(entry)
+    }
+  }
+
+  // These come last, so that a numbered name can't be one that another file was about to keep.
+  for entry in clashing {
+    var number = 2
+    while branch.exists(trees.join(target, numbered_name(entry, number))) { number += 1 }
+    destination = trees.join(target, numbered_name(entry, number))
+    branch.rename_new(entry.path, destination)
+    outcome.numbered.push((entry.path, destination))
+  }
+
+  if not branch.remove_folder_if_empty(source) { fail branch.error(source, :not_empty) }
+}
+
+const max_name_bytes = 255  // the limit of the usual file systems
+
+// Returns "rota (2).csv" for "rota.csv", and shortens a name that would be too long.
+fn numbered_name(entry: Entry, number: Int) -> Text {
+  name = trees.name_of(entry.path)
+  dot = name.find_last('.') else 0
+  has_extension = not entry.is_folder and dot > 0 and name.size - dot < max_name_bytes / 2
+  stem = if has_extension { name[..dot] } else { name }
+  ending = " ({number}){name[stem.size..]}"
+  "{stem.first_bytes(max_name_bytes - ending.size)}{ending}"
+}
+
+test "a number goes before a file's extension" {
+  expect numbered_name(Entry { path: "a/b.tar.gz", is_folder: false }, 2) == "b.tar (2).gz"
+  expect numbered_name(Entry { path: "a/.env", is_folder: false }, 3) == ".env (3)"
+  expect numbered_name(Entry { path: "v1.2", is_folder: true }, 2) == "v1.2 (2)"
+  expect numbered_name(Entry { path: "{"é".repeat(125)}.pdf", is_folder: false }, 2)
+    == "{"é".repeat(123)} (2).pdf"
+}
