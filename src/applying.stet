@@ -3,7 +3,7 @@
 // it.
 import io
 import ./lines { quote }
-import ./moves { Obstacle }
+import ./moves { Moves, Obstacle }
 import ./plan_files { Plan }
 import ./scanning
 import ./trees { Entry }
@@ -47,7 +47,8 @@ pub fn carry_out(chain: io.Folder, plan: Plan) -> Outcome {
       continue
     }
 
-    move_folder(branch, source, plan.moves.targets[source], edit outcome)
+    target = first_stop(branch, plan.moves, plan.moves.targets[source])
+    move_folder(branch, source, target, edit outcome)
     outcome.moved += 1
   }
 
@@ -57,6 +58,25 @@ pub fn carry_out(chain: io.Folder, plan: Plan) -> Outcome {
   // An earlier run may have been killed between a step and its sync.
   branch.sync_all(after.filter(entry => entry.is_folder).map(entry => entry.path) + [""])
   outcome
+}
+
+// If "Money" is still to become "Finance", then a folder that's bound for "Finance/Invoices" goes
+// to "Money/Invoices". Making a new "Finance" for it would lose the permissions that "Money" has.
+fn first_stop(branch: io.Folder, planned: Moves, target: Str) -> Text {
+  var above = trees.parent_of(target)
+  while not above.is_empty() and not branch.exists(above) {
+    for carrier, arrival in planned.targets {
+      if arrival == above
+          and branch.exists(carrier)
+          and planned.stopover(target, carrier) is some(path) {
+        return path
+      }
+    }
+
+    above = trees.parent_of(above)
+  }
+
+  target
 }
 
 fn move_folder(branch: io.Folder, source: Str, target: Str, edit outcome: Outcome) {

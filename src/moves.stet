@@ -30,6 +30,19 @@ pub fn Moves.destination_of(self, path: Str) -> Text {
   "{@targets[source]}{path[source.size..]}"
 }
 
+// Returns the path in the folder `carrier` that its move takes to `target`, if something can be
+// left there without getting mixed up in any other move.
+pub fn Moves.stopover(self, target: Str, carrier: Str) -> Text? {
+  arrival = try @targets.get(carrier)
+  if target == arrival or not trees.is_within(target, arrival) { return none }
+  path = "{carrier}{target[arrival.size..]}"
+  if @carrier_of(path) != carrier or @targets.any((source, _) => trees.is_within(source, path)) {
+    return none
+  }
+
+  path
+}
+
 pub table Obstacle | description: Str {
   missing          | "there's no such folder"
   blocked          | "a file or a link is in the way"

@@ -22,6 +22,12 @@ test "the innermost move decides where something goes" {
   expect moves.destination_of("ab/f") == "ab/f"
 }
 
+test "a stopover leads to the target" {
+  moves = moves_of([("a", "x"), ("a/b", "x/c"), ("a/d/e", "y")])
+  expect moves.stopover("x/c", "a") == "a/c"
+  expect moves.stopover(each("x", "y/c", "x/b", "x/b/c", "x/d"), "a") is none
+}
+
 test "moves that can be made, or have been" {
   expect obstacles([("a", "x"), ("a/b", "x/c")], each(["a/b/f"], ["a/c/f"], ["x/c/f"])).is_empty()
   expect obstacles([("a/a", "a")], ["a/a/f"]).is_empty()
