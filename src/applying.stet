@@ -39,17 +39,21 @@ pub fn carry_out(chain: io.Folder, plan: Plan) -> Outcome {
 
   var outcome = Outcome { files: file_count(before) }
   present = Set.of(before.map(entry => entry.path))
+  paths = Set.of(plan.moves.targets.keys() + plan.emptied)
 
   // Inner folders go first, while they're still where the plan says.
-  for source in plan.moves.targets.keys().sorted_by(path => -path.count("/")) {
-    if not present.has(source) {
-      outcome.gone.push(source)
+  for path in paths.keys().sorted_by(each => -each.count("/")) {
+    target = plan.moves.targets.get(path) else {
+      if present.has(path) { _ = branch.remove_folder_if_empty(path) }
       continue
     }
 
-    target = first_stop(branch, plan.moves, plan.moves.targets[source])
-    move_folder(branch, source, target, edit outcome)
-    outcome.moved += 1
+    if present.has(path) {
+      move_folder(branch, path, first_stop(branch, plan.moves, target), edit outcome)
+      outcome.moved += 1
+    } else {
+      outcome.gone.push(path)
+    }
   }
 
   after = scanning.entries_in(branch)

@@ -15,7 +15,7 @@ pub data Folder {
 
 pub type Branch {
   pub readonly name: Text,
-  pub readonly entries: List<Entry>,
+  pub readonly entries: List<Entry>,   // sorted by path
   pub readonly folders: List<Folder>,  // those that aren't hidden, each after its parent
 }
 

@@ -245,6 +245,16 @@ test "a merge keeps both of whatever clashes" with scenarios {
   )
 }
 
+test "a folder is only removed if it's still empty" with scenarios {
+  with_york(renamed([("2023/03", "March/2023"), ("2023/04", "April/2023")]), () => {
+    approve_york()
+    add_branch("York", ["Finance/Invoices/April/new.pdf"])
+    expect run_command("apply all plans/York.txt").exit_code == 0
+    expect changes().size == 2 and all_files().has("York/Finance/Invoices/April/new.pdf")
+    expect not main_host().edit_disk(disk => disk.is_folder("all/York/Finance/Invoices/March"))
+  })
+}
+
 test "a disk that ignores case doesn't merge a folder with itself" with scenarios {
   with_york(renamed([("Rotas", "ROTAS")]), () => {
     main_host().edit_disk(disk => { disk.ignores_case = true })

@@ -20,6 +20,8 @@ pub fn write(branch: Branch, proposal: Proposal) -> Text {
     text.add("\n# {describe(effects[source])}: {reason}\n{move_line(source, target)}\n")
   }
 
+  if not proposal.emptied.is_empty() { text.add("\n# The moves leave these empty.\n") }
+  for path in proposal.emptied { text.add("remove-if-empty {quote(path)}\n") }
   for stay in proposal.stays { text.add("\n{describe_stay(stay)}") }
   text
 }
@@ -45,12 +47,12 @@ fn describe_stay(stay: Stay) -> Text {
 // One folder's name. "" or "Bath/.." would put other branches within a plan's reach.
 pub type BranchName = Text where not it.is_empty() and not it.has('/') and not it.starts_with(".")
 
-pub data Plan { branch: BranchName, is_approved: Bool, moves: Moves }
+pub data Plan { branch: BranchName, is_approved: Bool, moves: Moves, emptied: List<InnerPath> = [] }
 
 pub fn parse(text: Str) -> Plan {
   var branch: BranchName? = none
   var is_approved: Bool? = none
-  var moves = Moves {}
+  var moves = Moves {}, emptied = List<InnerPath>()
   for line in lines.parse(text) {
     match line.fields {
       [:word("branch"), :name(name)] if branch is none => {
@@ -62,6 +64,7 @@ pub fn parse(text: Str) -> Plan {
         if moves.targets.has(source) { fail line.mistake("{quote(source)} is moved twice") }
         moves.targets[inner_path(source, line)] = inner_path(target, line)
       }
+      [:word("remove-if-empty"), :name(path)] => emptied.push(inner_path(path, line))
       else =>
         fail line.mistake(`expected one branch, one "approved yes" or "approved no", and moves`)
     }
@@ -72,6 +75,7 @@ pub fn parse(text: Str) -> Plan {
     is_approved: is_approved
       else fail Mistake { line_number: none, message: "it has no approved line" },
     moves,
+    emptied,
   }
 }
 

@@ -13,6 +13,7 @@ pub data Proposal {
   moves: Moves = Moves {},
   evidence: Map<Text, Evidence> = Map(),  // for each odd folder that was matched
   stays: List<Stay> = [],
+  emptied: List<Text> = [],  // such as "March", once "March/2023" has become "2023/03"
 }
 
 // A weaker match isn't worth a reviewer's time.
@@ -41,6 +42,7 @@ pub fn propose(branch: Branch, matcher: Matcher, wanted: Set<SlotId>) -> Proposa
   }
 
   proposal.drop_obstructed(branch)
+  proposal.clear_emptied(branch, matches)
   proposal
 }
 
@@ -74,4 +76,24 @@ fn Proposal.drop_obstructed(edit self, branch: Branch) {
 
     @moves.targets.retain((source, _) => not obstacles.has(source))
   }
+}
+
+// Finds the folders that were only there to nest dates another way. A local folder is never one of
+// them, even if all that's in it moves out.
+fn Proposal.clear_emptied(edit self, branch: Branch, matches: [Match]) {
+  var placeless = Set<Text>()
+  for id, found in matches {
+    if found.topic is not none and found.slot is none { placeless.add(branch.folders[id].path) }
+  }
+
+  var is_emptied = Map<Text, Bool>()  // for each folder that holds anything
+  for entry in reverse branch.entries {
+    is_cleared = placeless.has(entry.path) and is_emptied.get(entry.path) == true
+    if is_cleared { @emptied.push(entry.path) }
+    edit parent = is_emptied.get_or_insert(trees.parent_of(entry.path), true)
+    parent = parent and (is_cleared or @moves.targets.has(entry.path))
+  }
+
+  @emptied.reverse()
+  @stays.retain(stay => not @emptied.has(stay.path))
 }

@@ -15,7 +15,7 @@ fn proposal_for(files: [Text], model: [Text] = usual, struck: Str = "") -> Propo
 
 fn Proposal.lines(self) -> List<Text> {
   moved: List<Text> = @moves.targets.map((from, to) => "{from} -> {to}")
-  moved + @stays.map(stay => "{stay.path} stays")
+  moved + @emptied.map(path => "{path} goes") + @stays.map(stay => "{stay.path} stays")
 }
 
 test "a branch that's in line has nothing to do" {
@@ -34,6 +34,28 @@ test "dates are spelled and nested as the template's are" {
     "Finance/Invoices/2023-04 -> Finance/Invoices/2023/04",
     "Finance/Invoices/FY2023 -> Finance/Invoices/2023",
     "Finance/Invoices/FY2023/March -> Finance/Invoices/2023/03",
+  ]
+}
+
+test "a folder that only nested dates goes once it's empty, but a local one doesn't" {
+  files: List<Text> = [
+    "2022/Finance/Invoices/05/invoice.pdf",
+    "Finance/Invoices/June/2021/invoice.pdf",
+    "Finance/Invoices/March/2021/invoice.pdf",
+    "Finance/Invoices/March/notes.txt",
+    "Office/Rotas/rota-week-1.csv",
+  ]
+
+  expect proposal_for(files).lines() == [
+    "2022/Finance/Invoices -> Finance/Invoices/2022",
+    "Finance/Invoices/June/2021 -> Finance/Invoices/2021/06",
+    "Finance/Invoices/March/2021 -> Finance/Invoices/2021/03",
+    "Office/Rotas -> Staff/Rotas",
+    "2022 goes",
+    "2022/Finance goes",
+    "Finance/Invoices/June goes",
+    "Finance/Invoices/March stays",
+    "Office stays",
   ]
 }
 
