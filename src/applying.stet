@@ -15,14 +15,20 @@ pub data Outcome {
   numbered: List<(Text, Text)> = [],  // what had to take a new name, and its new path
 }
 
-pub type Problem = obstructed(source: Text, Obstacle) | recounted(before: Int, after: Int)
+pub type Problem =
+  | obstructed(source: Text, Obstacle)
+  | doubled(source: Text, destination: Text)
+  | recounted(before: Int, after: Int)
 
 pub fn Problem.description(self) -> Text {
   match self {
     :obstructed(source, obstacle) =>
       "nothing was moved, because of {quote(source)}: {obstacle.description}"
+    :doubled(source, destination) => {
+      "{quote(source)} and {quote(destination)} are one file. If an interrupted move left both names, delete the first, or else rename it. Then run the plan again"
+    }
     :recounted(before, after) => {
-      "the plan was carried out, but there were {before} files and now there are {after}. Was someone working there?"
+      "the plan was carried out, but the number of files went from {before} to {after}. Was someone working there?"
     }
   }
 }
@@ -113,14 +119,26 @@ fn merge(branch: io.Folder, source: Str, target: Str, edit outcome: Outcome) {
 
   // These come last, so that a numbered name can't be one that another file was about to keep.
   for entry in clashing {
-    var number = 2
-    while branch.exists(trees.join(target, numbered_name(entry, number))) { number += 1 }
-    destination = trees.join(target, numbered_name(entry, number))
+    destination = free_path(branch, entry, target)
     branch.rename_new(entry.path, destination)
     outcome.numbered.push((entry.path, destination))
   }
 
   if not branch.remove_folder_if_empty(source) { fail branch.error(source, :not_empty) }
+}
+
+// On some disks, a move that's interrupted can leave a file with both its names. Moving it again
+// would add a file to the branch, and it can't be told from a hard link, so a person has to decide.
+fn free_path(branch: io.Folder, entry: Entry, target: Str) -> Text {
+  own = branch.stat(entry.path) else fail branch.error(entry.path, :missing)
+  var path = trees.join(target, trees.name_of(entry.path)), number = 1
+  while branch.stat(path) is some(other) {
+    if other.is_same_file(own) { fail Problem.doubled(entry.path, path) }
+    number += 1
+    path = trees.join(target, numbered_name(entry, number))
+  }
+
+  path
 }
 
 const max_name_bytes = 255  // the limit of the usual file systems

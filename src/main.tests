@@ -1,5 +1,8 @@
 // These tests run the real main on a simulated machine.
-import server/scenarios { CommandResult, main_host, read_file, run_command, write_file }
+import sim
+import server/scenarios {
+  CommandResult, check_concurrent, power_loss, main_host, read_file, run_command, write_file,
+}
 import ./samples { renamed, usual }
 
 // Each file holds the path that it started at, so that a test can tell where it came from.
@@ -261,5 +264,167 @@ test "a disk that ignores case doesn't merge a folder with itself" with scenario
     approve_york()
     expect run_command("apply all plans/York.txt").exit_code == 0
     expect changes() == ["York/Staff/ROTAS/rota-week-1.csv -> York/Staff/Rotas/rota-week-1.csv"]
+  })
+}
+
+// Each file is there once, in the branch that it started in.
+fn expect_same_files_as(before: Map<Text, Text>) {
+  now = all_files()
+  expect now.values().sorted() == before.values().sorted()
+  expect now.all((path, origin) => path.cut('/').0 == origin.cut('/').0)
+}
+
+// A renamed folder with a renamed one in it, and a merge with a clash and a subfolder.
+const tangle: List<Text> = ["a/b/f", "a/g", "c/f", "c/g", "c/m/f", "d/f", "d/m/g"]
+const untangling = "move \"a\" -> \"x/y\"\nmove \"a/b\" -> \"x/y/z\"\nmove \"c\" -> \"d\""
+
+fn with_tangle(scene: fn()) {
+  scenarios.run(main, autostart: false, () => {
+    add_branch("Hull", ["a/f"])
+    add_branch("York", tangle)
+    write_plan(untangling)
+    scene()
+  })
+}
+
+test "whatever fails, no file is lost, and a second run finishes the plan" with scenarios {
+  with_tangle(() => {
+    before = all_files()
+    first = simulate(() => run_command("apply all plan.txt"))
+    expect Set.of(all_files().values()) == Set.of(before.values())
+
+    if first.exit_code != 0 {
+      var second = run_command("apply all plan.txt")
+
+      // A power cut in the middle of a rename can leave both names. This does as the message says.
+      if second.stderr.contains("are one file") {
+        leftover = second.stderr.split('"').get(3) else panic("the message names the file")
+        _ = main_host().edit_disk(disk => disk.files.swap_remove("all/York/{leftover}"))
+        second = run_command("apply all plan.txt")
+      }
+
+      expect second.exit_code == 0
+    }
+
+    power_loss()
+    expect_same_files_as(before)
+    expect changes() == [
+      "York/a/b/f -> York/x/y/z/f",
+      "York/a/g -> York/x/y/g",
+      "York/c/f -> York/d/f (2)",
+      "York/c/g -> York/d/g",
+      "York/c/m/f -> York/d/m/f",
+    ]
+  })
+}
+
+test "two commands at once act as if one ran after the other" with scenarios {
+  with_tangle(() => {
+    write_file("other.txt", "branch \"York\"\napproved yes\nmove \"d\" -> \"e\"")
+    check_concurrent(
+      "apply all plan.txt",
+      each("apply all plan.txt", "apply all other.txt", "learn all"),
+    )
+  })
+}
+
+test "a file that someone saves during a merge is never replaced" with scenarios {
+  set_time_limit(120s)
+  with_york(["c/f", "d/g"], () => {
+    write_plan(`move "c" -> "d"`)
+    path = each("c/new", "d/f")
+    operation = each(1..=100)
+    (result, paused) = sim.pause_at_file_operation(
+      operation,
+      1m,
+      () => run_command("apply all plan.txt"),
+      _ => {
+        is_free = read_file("all/York/{path}") is none
+        if is_free { add_branch("York", [path]) }
+        is_free
+      },
+    )
+
+    is_saved = paused == true
+    if operation == 100 { expect paused is none }  // So no operation was left out.
+    origins = all_files().values()
+    expect origins.has("York/c/f") and origins.has("York/d/g")
+    expect origins.has("York/{path}") == is_saved
+    if not is_saved { expect result.exit_code == 0 }
+  })
+}
+
+test "a change in the number of files is reported" with scenarios {
+  with_york(["c/f"], () => {
+    write_plan(`move "c" -> "d"`)
+    var complaints = Set<Text>()
+    for operation in 1..=40 {
+      _ = main_host().edit_disk(disk => disk.files.swap_remove("all/York/new"))
+      (result, _) = sim.pause_at_file_operation(
+        operation,
+        1m,
+        () => run_command("apply all plan.txt"),
+        _ => add_branch("York", ["new"]),
+      )
+
+      if result.exit_code != 0 { complaints.add(result.stderr.lines()[0]) }
+    }
+
+    expect complaints.keys() == [
+      `mender: "York": the plan was carried out, but the number of files went from 1 to 2. Was someone working there?`,
+    ]
+  })
+}
+
+// Files and folders share a few names, so that they often clash.
+type Letter = a | b | c
+type ShortPath = List<Letter> where 1 <= it.size <= 3
+type SomePaths = List<ShortPath> where it.size <= 8
+type SomeMoves = List<(u8, ShortPath)> where it.size <= 4
+
+fn spelled(path: [Letter]) -> Text { path.map(letter => letter.name).join("/") }
+
+test "any plan is either refused or followed" (
+  paths: SomePaths,
+  drawn: SomeMoves,
+  ends: List<Letter>,
+) with scenarios {
+  var files: List<Text> = ["a/a/f"], folders: List<Text> = ["a", "a/a"]
+  for at, path in paths {
+    file = "{spelled(path)}/{ends.get(at)?.name else "f"}"
+    if files.any(other => "{other}/".starts_with("{file}/") or file.starts_with("{other}/")) {
+      continue
+    }
+
+    files.push(file)
+    for depth in 1..=path.size { folders.push(spelled(path[..depth])) }
+  }
+
+  moves = Map.of(drawn, ((pick, target)) => (folders[Int(pick) % folders.size], spelled(target)))
+  scenarios.run(main, autostart: false, () => {
+    add_branch("York", files)
+    before = all_files()
+    write_plan(moves.map((from, to) => "move \"{from}\" -> \"{to}\"\n").join(""))
+    result = run_command("apply all plan.txt")
+    expect_same_files_as(before)
+    if result.exit_code != 0 {
+      expect result.stderr.contains("nothing was moved") and all_files() == before
+      return
+    }
+
+    after = all_files()
+    for path, origin in after {
+      file = origin.trim_prefix("York/")
+      expected = match moves.keys()
+          .filter(from => file.starts_with("{from}/"))
+          .max_by(from => from.size) {
+        some(from) => "York/{moves[from]}{file[from.size..]}"
+        none => origin
+      }
+
+      expect path.split('/').map(name => name.cut(' ').0).join("/") == expected
+    }
+
+    expect run_command("apply all plan.txt").exit_code == 0 and all_files() == after
   })
 }

@@ -51,3 +51,10 @@ expect_refused York Staff Shared/York
 expect_refused York Shared Staff
 expect_refused Shortcut Staff People
 ls -R all | diff before -
+
+# Two names for one file aren't made into two files, or into one name.
+mkdir all/York/People
+ln all/York/Staff/rota.csv all/York/People/rota.csv
+ls -R all > before
+expect_refused York People Staff
+ls -R all | diff before -
