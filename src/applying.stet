@@ -37,6 +37,27 @@ fn file_count(entries: [Entry]) -> Int { entries.count(entry => not entry.is_fol
 
 // `chain` is the folder that holds all the branches.
 pub fn carry_out(chain: io.Folder, plan: Plan) -> Outcome {
+  proved require plan.is_approved
+
+  // It opens only the plan's own branch, and never renames into another open folder.
+  claim before io.Folder.subfolder(_, name) { name == plan.branch }
+  claim io.Folder.subfolder.calls.size <= 1
+  claim before io.Folder.rename_new(_, _, _, _, into) { into is none }
+  claim before io.Folder.rename(_, _, _, _, into) { into is none }
+
+  // It has no way to write, copy or delete a file. The one rename that could replace something is
+  // only made when both names are already the same folder.
+  claim never uses files except [
+    files.read,
+    io.Folder.lock,
+    io.Folder.sync_all,
+    io.Folder.make_folders,
+    io.Folder.remove_folder_if_empty,
+    io.Folder.rename_new,
+    io.Folder.rename,
+  ]
+  claim before io.Folder.rename(_, from, to, _, _) { last is_one_folder(_, from, to) returned true }
+
   // No path can lead out of an io.Folder, and it follows no link.
   branch = chain.subfolder(plan.branch)
   _lock = branch.lock()
@@ -90,17 +111,21 @@ fn first_stop(branch: io.Folder, planned: Moves, target: Str) -> Text {
 }
 
 fn move_folder(branch: io.Folder, source: Str, target: Str, edit outcome: Outcome) {
-  existing = branch.stat(target) else {
+  if not branch.exists(target) {
     if target.has('/') { branch.make_folders(trees.parent_of(target)) }
-    return branch.rename_new(source, target)
+    branch.rename_new(source, target)
+  } else if is_one_folder(branch, source, target) {
+    branch.rename(source, target)
+  } else {
+    merge(branch, source, target, edit outcome)
   }
+}
 
-  // On a disk that ignores case, "invoices" is already "Invoices", and mustn't merge with itself.
-  if existing.is_same_file(branch.stat(source) else fail branch.error(source, :missing)) {
-    return branch.rename(source, target)
-  }
-
-  merge(branch, source, target, edit outcome)
+// On a disk that ignores case, "invoices" is already "Invoices", and mustn't merge with itself.
+fn is_one_folder(branch: io.Folder, source: Str, target: Str) -> Bool {
+  first = branch.stat(source) else fail branch.error(source, :missing)
+  second = branch.stat(target) else fail branch.error(target, :missing)
+  first.kind is :folder and first.is_same_file(second)
 }
 
 fn merge(branch: io.Folder, source: Str, target: Str, edit outcome: Outcome) {

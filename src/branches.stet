@@ -45,7 +45,7 @@ data Index {
 fn add_subfolders(edit folders: List<Folder>, index: Index, parent: FolderId?) -> Tally {
   path: Text = if parent is some(id) { folders[id].path } else { "" }
   period = if parent is some(id) { folders[id].label.period } else { Period {} }
-  var tally = Tally {}
+  var tally = Tally()
   if index.files.get(path) is some(files) {
     for file in files {
       tally.add_file(contents.features_of(file, index.branch_words))

@@ -59,7 +59,9 @@ pub fn features_of(file_name: Str, branch_words: [Text]) -> List<Feature> {
 }
 
 // Counts what's below one folder.
-pub data Tally { counts: Map<Feature, Int> = Map(), files: Int = 0, subfolders: Int = 0 }
+pub type Tally { counts: Map<Feature, Int>, pub readonly files: Int, subfolders: Int }
+
+pub fn Tally.new() -> Tally { Tally { counts: Map(), files: 0, subfolders: 0 } }
 
 pub fn Tally.add_file(edit self, features: [Feature]) {
   @files += 1

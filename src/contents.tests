@@ -1,7 +1,7 @@
 import ./samples { branch_of, renamed, usual }
 
 fn holding(files: [Str]) -> Contents {
-  var tally = Tally {}
+  var tally = Tally()
   for file in files { tally.add_file(features_of(file, ["leeds"])) }
   tally.contents()
 }

@@ -123,6 +123,8 @@ fn report(plan: Plan, outcome: Outcome) {
 
 // One branch's failure doesn't hold up the others.
 fn apply(root: cli.File, files: [cli.File]) {
+  claim never uses files except [files.read, io.Folder.open_to_edit, applying.carry_out]
+
   plans = files.map(file => read_plan(file))
   chain = io.Folder.open_to_edit(root.path())
   var failures = 0

@@ -22,6 +22,10 @@ pub type Finding =
   | doubted(Candidate, Doubt)  // an odd folder, and its best match
   | unmatched                  // nothing in the template could be this folder
 
+spec fn is_convincing(finding: Finding) -> Bool {
+  finding is :expected or (finding is :matched(best) and best.evidence.score() >= 50)
+}
+
 // A local folder has no topic. Another has no slot if the template doesn't date it that way.
 pub data Match { finding: Finding, topic: Topic? = none, slot: SlotId? = none }
 
@@ -41,6 +45,13 @@ pub fn Matcher.new(template: Template) -> Matcher {
 
 // Returns a match for each of the branch's folders, in their order.
 pub fn Matcher.match_folders(self, branch: Branch) -> List<Match> {
+  claim result.size == branch.folders.size
+
+  // A folder only gets a slot if it's expected there, or if its match has half of the points.
+  claim every found in result {
+    if found.slot is not none { is_convincing(found.finding) }
+  }
+
   survey = Survey(branch)
   var matches = List<Match>()
   for id, folder in branch.folders {
@@ -107,6 +118,9 @@ fn Matcher.match_odd(
   around: Topic?,
   earlier: [Match],
 ) -> Match {
+  claim result.slot is none
+  claim if result.topic is not none { is_convincing(result.finding) }
+
   var candidates = List<Candidate>()
   for topic, _ in @slots {
     if @weigh(survey, id, topic, position_of(around, topic)) is some(evidence) {

@@ -21,6 +21,13 @@ const score_to_mention = 35
 
 // `wanted` has the template's folders that head office kept.
 pub fn propose(branch: Branch, matcher: Matcher, wanted: Set<SlotId>) -> Proposal {
+  // Only a folder with a slot gets a move, and only if head office kept that slot.
+  claim every source, _ in result.moves.targets {
+    any id, found in matcher.match_folders(branch) {
+      branch.folders[id].path == source and found.slot is some(slot) and wanted.has(slot)
+    }
+  }
+
   matches = matcher.match_folders(branch)
   var proposal = Proposal {}
   for id, folder in branch.folders {

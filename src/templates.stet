@@ -50,9 +50,9 @@ pub fn Template.consider(edit self, take slot: Slot) {
 
   // A folder that has the share always gets in.
   claim if (old slot).backers.size * 100 >= @share * @branch_count {
-    @slots == old @slots + [old slot]
+    identical(@slots, old @slots + [old slot])
   } else {
-    @slots == old @slots
+    identical(@slots, old @slots)
   }
 
   claim @share == old @share and @branch_count == old @branch_count
