@@ -59,11 +59,8 @@ fn add_subfolders(edit folders: List<Folder>, index: Index, parent: FolderId?) -
     id = folders.size
     folders.push(Folder { path: trees.join(path, name), parent, label, contents: Contents() })
     below = add_subfolders(edit folders, index, id)
-    tally.add_all(below)
-    if not label.key.is_empty() {
-      tally.add_subfolder(label.key, below.files)
-      folders[id].contents = below.contents()
-    }
+    tally.add_subfolder(label.key, below)
+    if not label.key.is_empty() { folders[id].contents = below.contents() }
   }
 
   tally

@@ -9,26 +9,29 @@ pub type Feature = extension(Text) | word(Text) | subfolder(Text)
 const features_kept = 40
 
 // A weight for each feature, as a vector of length 1. It's empty if nothing is known.
-pub type Contents { weights: Map<Feature, F64> }
+// `nested` is the fraction of the files that are in named subfolders.
+pub type Contents { weights: Map<Feature, F64>, nested: F64 }
 
-pub fn Contents.new() -> Contents { Contents { weights: Map() } }
+pub fn Contents.new() -> Contents { Contents { weights: Map(), nested: 0.0 } }
 
-fn Contents.of(weights: Map<Feature, F64>) -> Contents {
+fn Contents.of(weights: Map<Feature, F64>, nested: F64) -> Contents {
   ranked = weights.entry_list().sorted_by(entry => -entry.value)
   kept = ranked.first_items(features_kept)
   var squares = 0.0
   for entry in kept { squares += entry.value * entry.value }
-  Contents { weights: Map.of(kept, entry => (entry.key, entry.value / squares.sqrt())) }
+  Contents { weights: Map.of(kept, entry => (entry.key, entry.value / squares.sqrt())), nested }
 }
 
 // Returns what's typical of all of these, with the same weight for each.
 pub fn average(all: [Contents]) -> Contents {
-  var total = Map<Feature, F64>()
-  for each in all {
+  known = all.filter(each => not each.weights.is_empty())
+  var total = Map<Feature, F64>(), nested = 0.0
+  for each in known {
+    nested += each.nested / F64(known.size)
     for feature, weight in each.weights { total.get_or_insert(feature, 0.0) += weight }
   }
 
-  Contents.of(total)
+  Contents.of(total, nested)
 }
 
 // Returns none if either is empty, since that's no evidence for or against.
@@ -39,7 +42,9 @@ pub fn Contents.likeness(self, other: Contents) -> Percent? {
     if other.weights.get(feature) is some(other_weight) { cosine += weight * other_weight }
   }
 
-  (cosine * 100.0).round().to_int(0, 100) else panic("both vectors have length 1")
+  // "Finance" may hold little but invoices, and then only this tells it from "Invoices".
+  same_shape = 1.0 - 0.3 * (@nested - other.nested).abs()
+  (cosine * same_shape * 100.0).round().to_int(0, 100) else panic("both vectors have length 1")
 }
 
 // Dates and serial numbers differ from file to file, and `branch_words` from branch to branch.
@@ -59,25 +64,28 @@ pub fn features_of(file_name: Str, branch_words: [Text]) -> List<Feature> {
 }
 
 // Counts what's below one folder.
-pub type Tally { counts: Map<Feature, Int>, pub readonly files: Int, subfolders: Int }
+pub type Tally { counts: Map<Feature, Int>, files: Int, nested_files: Int, subfolders: Int }
 
-pub fn Tally.new() -> Tally { Tally { counts: Map(), files: 0, subfolders: 0 } }
+pub fn Tally.new() -> Tally {
+  Tally { counts: Map(), files: 0, nested_files: 0, subfolders: 0 }
+}
 
 pub fn Tally.add_file(edit self, features: [Feature]) {
   @files += 1
   for feature in features { @counts.increment(feature) }
 }
 
-// A subfolder's name weighs as much as it and the files in it, so a small local one changes little.
-pub fn Tally.add_subfolder(edit self, key: Str, files_in_it: Int) {
-  @subfolders += 1
-  @counts.get_or_insert(:subfolder(key), 0) += 1 + files_in_it
-}
+// `key` is empty for a year or a month, whose files count as this folder's own.
+pub fn Tally.add_subfolder(edit self, key: Str, below: Tally) {
+  @files += below.files
+  @subfolders += below.subfolders
+  @nested_files += if key.is_empty() { below.nested_files } else { below.files }
+  for feature, count in below.counts { @counts.get_or_insert(feature, 0) += count }
+  if key.is_empty() { return }
 
-pub fn Tally.add_all(edit self, other: Tally) {
-  @files += other.files
-  @subfolders += other.subfolders
-  for feature, count in other.counts { @counts.get_or_insert(feature, 0) += count }
+  // Its name weighs as much as it and the files in it, so a small local subfolder changes little.
+  @subfolders += 1
+  @counts.get_or_insert(:subfolder(key), 0) += 1 + below.files
 }
 
 pub fn Tally.contents(self) -> Contents {
@@ -90,5 +98,5 @@ pub fn Tally.contents(self) -> Contents {
     }
   }
 
-  Contents.of(weights)
+  Contents.of(weights, if @files == 0 { 1.0 } else { F64(@nested_files) / F64(@files) })
 }

@@ -32,7 +32,7 @@ test "a folder's contents include all that's below it, except what's hidden" {
   finance = branch_of(usual).folders[0]
   money = branch_of(["Finance/.cache/a.tmp"] + renamed([("2023", "2019")])).folders[0]
   expect finance.path == "Finance" and finance.contents.likeness(money.contents) == 100
-  expect finance.contents.likeness(holding(invoices)) == 72
+  expect finance.contents.likeness(holding(invoices)) == 51
 }
 
 test "likeness is the same both ways" (first: List<Text>, second: List<Text>) {

@@ -24,6 +24,13 @@ test "a renamed folder is matched by its position and contents" {
   expect place_of("Marketing/Pics", files) == "Marketing/Photos"
 }
 
+test "a renamed folder isn't confused with the subfolder that has all its files" {
+  model: List<Text> = ["Finance/Invoices/invoice-1.pdf", "Finance/Payroll/"]
+  files: List<Text> = ["Money/Bills/invoice-2.pdf"]
+  expect place_of("Money", files, model) == "Finance"
+  expect place_of("Money/Bills", files, model) == "Finance/Invoices"
+}
+
 test "a moved folder is found" {
   path = each("Payroll", "Wages", "Staff/Payroll", "Office/Desk/Payroll")
   expect place_of(path, renamed([("Finance/Payroll", path)])) == "Finance/Payroll"
