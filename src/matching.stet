@@ -181,6 +181,14 @@ fn Matcher.has_rival(self, survey: Survey, id: FolderId, best: Candidate) -> Boo
     }
 
     if is_close or rival.name is :same { return true }
+
+    // "Party/Photos" may have the name, but "Pics" could still be the real one.
+    could_convince = rival.likeness() + Position.usual.points >= evidence.score_to_move
+    if best.evidence.position is :elsewhere
+        and could_convince
+        and not trees.is_within(theirs, mine) {
+      return true
+    }
   }
 
   false

@@ -83,6 +83,11 @@ test "two folders that could each be the missing one both stay" {
   expect place_of(each("Marketing/Pics", "Marketing/Party"), files) == "contested"
 }
 
+test "a local folder's subfolder doesn't take a renamed folder's place" {
+  files = renamed([("Photos", "Pics")]) + ["Party/Photos/IMG_9.jpg"]
+  expect place_of("Party/Photos", files) == "contested"
+}
+
 test "a folder that wraps the template's isn't taken for it" {
   files = renamed([("Finance", "Office/Finance")])
   expect place_of("Office/Finance", files) == "Finance"
