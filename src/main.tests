@@ -100,11 +100,11 @@ test "plan writes a plan for each branch" with scenarios {
       # Moves 4 files: different name, usual position, contents 100% alike
       move "Money" -> "Finance"
 
-      # Moves 1 file: written or nested another way in the template
-      move "Money/Invoices/2023/April" -> "Finance/Invoices/2023/04"
-
       # MERGES 2 files, numbering 1 name that clashes: nearly the same name, usual position, contents 100% alike
       move "Staff/Old rotas" -> "Staff/Rotas"
+
+      # The template only spells or nests these another way.
+      move "Money/Invoices/2023/April" -> "Finance/Invoices/2023/04"  # 1 file
 
       # "Marketing/Party" stays: another folder has as good a claim to that place (different name, usual position, contents 100% alike)
       # move "Marketing/Party" -> "Marketing/Photos"

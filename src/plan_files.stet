@@ -13,11 +13,23 @@ pub fn write(branch: Branch, proposal: Proposal) -> Text {
   var text = "{introduction}\n\nbranch {quote(branch.name)}\napproved no\n"
   if proposal.moves.targets.is_empty() { text.add("\n# There's nothing to move.\n") }
 
+  // The moves that take some judgment come first, where they aren't lost among years of months.
   effects = proposal.moves.effects(branch.entries)
+  var routine = ""
   for source, target in proposal.moves.targets {
+    effect = effects[source]
     reason = proposal.evidence.get(source)?.description()
-      else "written or nested another way in the template"
-    text.add("\n# {describe(effects[source])}: {reason}\n{move_line(source, target)}\n")
+    if reason is none and not effect.is_merge {
+      routine.add("{move_line(source, target)}  # {effect.files.with_noun("file", "files")}\n")
+    } else {
+      text.add(
+        "\n# {describe(effect)}: {reason else "same name or date"}\n{move_line(source, target)}\n"
+      )
+    }
+  }
+
+  if not routine.is_empty() {
+    text.add("\n# The template only spells or nests these another way.\n{routine}")
   }
 
   if not proposal.emptied.is_empty() { text.add("\n# The moves leave these empty.\n") }
