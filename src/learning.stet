@@ -21,6 +21,8 @@ pub fn learn(branches: [Branch], share: Share) -> Template {
   loop {
     found = sight_next_level(branches, template, first_new)
     known = template.slots.size
+
+    // allow(slow-guard): It reads each backer once, which is little next to finding them.
     for kind, sightings in found { template.consider(slot_for(kind, sightings, branches)) }
     if template.slots.size == known { return template }
     first_new = known

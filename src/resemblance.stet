@@ -15,7 +15,19 @@ const filler: List<Text> = [
 ]
 
 // A name's words, less any filler, a number for sorting ("01 Finance") or a copy's ("Finance (2)").
-pub data Gist { key: Text, words: List<Text> }
+// Each is compared with the whole template, so it keeps every form that a comparison needs.
+pub type Gist { key: Text, words: List<Word>, joined: Text, initials: Text }
+
+data Word { text: Text, singular: Text, letters: List<Char>, is_number: Bool }
+
+fn Word.new(text: Str) -> Word {
+  Word {
+    text,
+    singular: singular(text),
+    letters: text.char_list(),
+    is_number: names.is_number(text),
+  }
+}
 
 pub fn Gist.new(label: Label) -> Gist {
   var words = copy label.words
@@ -27,44 +39,42 @@ pub fn Gist.new(label: Label) -> Gist {
   }
 
   if not words.all(word => filler.has(word)) { words.retain(word => not filler.has(word)) }
-  Gist { key: label.key, words }
+  Gist {
+    key: label.key,
+    words: words.map(word => Word(word)),
+    joined: words.join(""),
+    initials: words.map(word => word.first_bytes(1)).join(""),
+  }
 }
 
 // Returns none if the names can't mean the same folder, whatever it holds, as with "Q1" and "Q2".
 pub fn compare(found: Gist, usual: Gist) -> NameMatch? {
   if found.key == usual.key { return :same }
-  if found.words.any(word => names.is_number(word) and not usual.words.has(word)) { return none }
+  if found.words.any(word => word.is_number and not usual.words.has(word)) { return none }
   if found.words.is_empty() or usual.words.is_empty() { return none }
 
   is_reworded = found.words.size == usual.words.size
     and found.words.all(word => usual.words.any(other => is_misspelling(word, other)))
     and usual.words.all(word => found.words.any(other => is_misspelling(word, other)))
-  if is_reworded or found.words.join("") == usual.words.join("") { return :nearly }
-  if is_part_of(found.words, usual.words) or is_part_of(usual.words, found.words) {
-    :partly
-  } else {
-    :different
-  }
+  if is_reworded or found.joined == usual.joined { return :nearly }
+  if is_part_of(found, usual) or is_part_of(usual, found) { :partly } else { :different }
 }
 
 // True for "Inv" and "Supplier invoices", and for "HR" and "Human resources".
-fn is_part_of(short: [Text], long: [Text]) -> Bool {
-  if long.size > 1 and short.join("") == long.map(word => word.first_bytes(1)).join("") {
-    return true
-  }
-
-  short.size <= long.size and short.all(word => long.any(other => {
-    is_misspelling(word, other) or (word.size >= 3 and other.starts_with(word))
+fn is_part_of(short: Gist, long: Gist) -> Bool {
+  if long.words.size > 1 and short.joined == long.initials { return true }
+  short.words.size <= long.words.size and short.words.all(word => long.words.any(other => {
+    is_misspelling(word, other) or (word.text.size >= 3 and other.text.starts_with(word.text))
   }))
 }
 
 // Also true for equal words and for a plural. Short words have to be exact, since "tax" isn't
 // "fax".
-fn is_misspelling(first: Str, second: Str) -> Bool {
-  if singular(first) == singular(second) { return true }
-  if names.is_number(first) or names.is_number(second) { return false }
-  a = first.char_list()
-  b = second.char_list()
+fn is_misspelling(first: Word, second: Word) -> Bool {
+  if first.singular == second.singular { return true }
+  if first.is_number or second.is_number { return false }
+  a = first.letters
+  b = second.letters
   allowed = if min(a.size, b.size) >= 9 { 2 } else if max(a.size, b.size) >= 5 { 1 } else { 0 }
   is_within_edits(a, b, allowed)
 }

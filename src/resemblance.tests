@@ -37,7 +37,7 @@ test "another number rules a match out" {
 }
 
 type Letter = Char where 'a' <= it <= 'c'
-type Word = List<Letter> where it.size <= 5
+type Letters = List<Letter> where it.size <= 5
 
 // The textbook recurrence.
 fn distance(a: [Char], b: [Char]) -> Int {
@@ -48,7 +48,7 @@ fn distance(a: [Char], b: [Char]) -> Int {
   if is_swap { min(best, 1 + distance(a[2..], b[2..])) } else { best }
 }
 
-test "edits are counted as the textbook does" (first: Word, second: Word) {
+test "edits are counted as the textbook does" (first: Letters, second: Letters) {
   a: List<Char> = first.map(letter => letter)
   b: List<Char> = second.map(letter => letter)
   for edits in 0..3 {
