@@ -137,7 +137,7 @@ fn apply(root: cli.File, files: [cli.File]) {
     outcome = applying.carry_out(chain, each) catch e {
       reason = match e {
         Problem(problem) => problem.description()
-        io.Error(error) => "{error}. Run the plan again to finish it"
+        io.Error(error) => "{error}. Once that's put right, run the plan again"
       }
 
       complain("{quote(each.branch)}: {reason}")

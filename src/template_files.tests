@@ -30,3 +30,9 @@ test "a damaged template is refused" {
   text = each("", "share 50", "share most", "share 60\nshare 70", "share 60\nfolder Staff")
   expect parse(text) fails Mistake { .. }
 }
+
+test "a folder with invisible characters in its name reads back" {
+  branch = branch_of(["a{each("\u{200e}", "\u{200f}", "\u{61c}", "\u{202e}", "\t", "\n")}b/"])
+  template = learning.learn([branch, branch], 60)
+  expect parse(write(template)).wanted_slots(template).size == 1
+}
