@@ -13,3 +13,20 @@
 4. A folder of our own, with no convincing match, stays where we put it.
 5. Nothing is merged or moved until head office has approved that branch's plan, and then only what the plan says.
 6. A proposed move never files something under another year or month.
+
+## Other rules
+- A branch is each folder in BRANCHES that isn't hidden. A link there is skipped with a warning. If any folder can't be read, `learn` and `plan` stop, since the shares would be wrong.
+- Anything that isn't a folder counts as a file, including a link.
+- Hidden files and folders are counted and move with their parent, but are never matched or learned from. Two hidden folders are never merged, and one is numbered.
+- A branch is behind a folder if it has that name, apart from case and punctuation, in the template's parent or in a folder that's matched to it. A typo doesn't count.
+- The template spells each folder as most branches do. A tie goes to the first branch by name.
+- `plan` learns the template again, and refuses a template file that lists a folder without the share. A folder can be struck out by hand, but not added or renamed.
+- Years are 1900 to 2099, and month names are English. `FY2026` is taken for 2026, but `2025-26`, two-digit years and full dates aren't dates.
+- April, May, June, Jan and August may be stylists, so they're only months with a year or beside another month. Bare numbers are only months if none of their neighbors is over 12, and there's a year or they have leading zeros.
+- A dated folder stays if the template has no level for its date. A folder that only nested dates another way is removed once it's empty, but an emptied local folder stays.
+- A name with a number that the template's name lacks, such as `Q4` for `Q3`, is never matched. A number for sorting (`01 Finance`) or a copy's (`Finance (2)`) is allowed.
+- Template folders that a branch lacks aren't created, unless a move needs them. Loose files are never sorted into folders.
+- A plan is about folders, so files that were added since its review move too, and a move becomes a merge if its target has appeared since.
+- A move whose folder has gone is reported and skipped if its target exists. Otherwise the whole plan is refused, as it is if a file is in the way or if it would put something in a folder that moves. Other branches' plans still go ahead, but a plan that can't be read stops them all.
+- A folder that's moved keeps its permissions. In a merge, the target's apply.
+- On some disks, an interrupted move can leave one file with both its names. That looks like a hard link, so when a merge meets such a pair it stops and names them, and a person deletes or renames one.
