@@ -97,7 +97,7 @@ test "plan writes a plan for each branch" with scenarios {
       branch "York"
       approved no
 
-      # Moves 4 files: different name, usual position, contents 100% alike
+      # Moves 5 files: different name, usual position, contents 100% alike
       move "Money" -> "Finance"
 
       # MERGES 2 files, numbering 1 name that clashes: nearly the same name, usual position, contents 100% alike

@@ -78,7 +78,7 @@ pub fn Moves.obstacles(self, entries: [Entry]) -> Map<Text, Obstacle> {
 
 // What one move does, for its reviewer.
 pub data Effect {
-  files: Int = 0,
+  files: Int = 0,  // all that are in the folder now, even in subfolders with moves of their own
   is_merge: Bool = false,
   clashes: Int = 0,  // the names that it brings which something else will have too
 }
@@ -98,8 +98,13 @@ pub fn Moves.effects(self, entries: [Entry]) -> Map<Text, Effect> {
   var effects = Map<Text, Effect>()
   for entry in entries {
     source = @carrier_of(entry.path) else continue
+    var holder: Text? = source
+    while not entry.is_folder and holder is some(folder) {
+      effects.get_or_insert(folder, Effect {}).files += 1
+      holder = @carrier_of(trees.parent_of(folder))
+    }
+
     edit effect = effects.get_or_insert(source, Effect {})
-    if not entry.is_folder { effect.files += 1 }
     together = arrivals[@destination_of(entry.path)]
     if together.size == 1 or trees.is_hidden(trees.parent_of(entry.path)) { continue }
     if entry.path == source {

@@ -52,6 +52,6 @@ test "nothing may end up in a folder that moves" {
 test "a move's files, merges and clashes are counted" {
   entries = entries_of(["a/f", "a/g", "a/m/f", "a/.git/x", "a/b/f", "x/f", "x/m/g", "x/.git/x"])
   effects = moves_of([("a", "x"), ("a/b", "y")]).effects(entries)
-  expect effects["a"] == Effect { files: 4, is_merge: true, clashes: 2 }
+  expect effects["a"] == Effect { files: 5, is_merge: true, clashes: 2 }
   expect effects["a/b"] == Effect { files: 1 }
 }
