@@ -22,9 +22,9 @@
 - The template spells each folder as most branches do. A tie goes to the first branch by name.
 - `plan` learns the template again, and refuses a template file that lists a folder without the share. A folder can be struck out by hand, but not added or renamed.
 - Years are 1900 to 2099, and month names are English. `FY2026` is taken for 2026, but `2025-26`, two-digit years and full dates aren't dates.
-- April, May, June, Jan and August may be stylists, so they're only months with a year or beside another month. Bare numbers are only months if none of their neighbors is over 12, and there's a year or they have leading zeros.
+- April, May, June, Jan and August may be stylists, so they're only months with a year or beside another month. Bare numbers are only months if none of their neighbors is over 12, and there's a year or they have leading zeros. A copy's number, as in `2023 (2)`, is never a month.
 - A dated folder stays if the template has no level for its date. A folder that only nested dates another way is removed once it's empty, but an emptied local folder stays.
-- A name with a number that the template's name lacks, such as `Q4` for `Q3`, is never matched. A number for sorting (`01 Finance`) or a copy's (`Finance (2)`) is allowed.
+- A name with a number that the template's name lacks, such as `Q4` for `Q3`, is never matched. A number for sorting (`01 Finance`) or a copy's, of up to three digits (`Finance (2)`), is allowed.
 - Template folders that a branch lacks aren't created, unless a move needs them. Loose files are never sorted into folders.
 - A plan is about folders, so files that were added since its review move too, and a move becomes a merge if its target has appeared since.
 - A move whose folder has gone is reported and skipped if its target exists. Otherwise the whole plan is refused, as it is if a file is in the way or if it would put something in a folder that moves. Other branches' plans still go ahead, but a plan that can't be read stops them all.

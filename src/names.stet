@@ -146,6 +146,15 @@ fn positions_of(tokens: [Token], role: Role) -> List<Int> {
 
 fn is_date_word(word: Str) -> Bool { date_words.has(word.lower_ascii()) }
 
+// Does the name end as "Finance (2)" does?
+pub fn has_copy_number(tokens: [Token]) -> Bool {
+  tokens is [_, .., open, number, close]
+    and open.text.ends_with("(")
+    and close.text == ")"
+    and number.role is :number
+    and number.text.size <= 3
+}
+
 // Marks the tokens that spell a month, and returns the month.
 fn mark_month(edit tokens: List<Token>, around: Surroundings) -> time.Month? {
   year_at = positions_of(tokens, :year).first()
@@ -170,6 +179,7 @@ fn mark_month(edit tokens: List<Token>, around: Surroundings) -> time.Month? {
   }
 
   [at] = numbers else return none
+  if has_copy_number(tokens) { return none }  // "2023 (2)" isn't February.
   month = try month_numbered(tokens[at].text)
   is_month = if year_at is some(year) {
     // Beside other words it has to follow the year, or "Week 5 2023" would be May.

@@ -44,8 +44,14 @@ test "a year and a month in one name" {
 test "spans of years, days and other numbers aren't dates" {
   expect read_one(each("2023-24", "2022-2023", "FY 2023-24", "2023-03-15", "1234", "20231"))
     .ends_with(" - -")
-  expect read_one(each("5 May 2023", "May 5 2023")).ends_with(" 2023 -")
+  expect read_one(each("5 May 2023", "May 5 2023", "05 May 5 2023", "2023 week 05"))
+    .ends_with(" 2023 -")
   expect read_one("05", Period { year: 2023, month: 5 }) == "#05 2023 5"
+}
+
+test "a copy's number isn't a month" {
+  expect read_one("2023 (2)") == "#2023#2 - -"
+  expect read_one("Invoices 2023 (10)") == "invoices#10 2023 -"
 }
 
 test "stylists, chairs and weeks aren't months" {

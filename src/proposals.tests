@@ -59,6 +59,11 @@ test "a folder that only nested dates goes once it's empty, but a local one does
   ]
 }
 
+test "a copy of a year's folder isn't filed under February" {
+  expect proposal_for(usual + ["Finance/Invoices/2023 (2)/invoice-7.pdf"]).lines()
+    == ["Finance/Invoices/2023 (2) stays"]
+}
+
 test "nothing is moved to a folder that head office struck out" {
   expect proposal_for(renamed([("Rotas", "Rota")]), struck: "Staff/Rotas").lines().is_empty()
 }

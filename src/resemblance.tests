@@ -34,6 +34,7 @@ test "other names are different" {
 test "another number rules a match out" {
   expect compared("Q4", "Q3") is none
   expect compared(each("Invoices 2023-24", "Invoices 2", "2023"), "Invoices") is none
+  expect compared("Invoices 2024 (2023)", "Invoices") is none
 }
 
 type Letter = Char where 'a' <= it <= 'c'
