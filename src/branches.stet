@@ -1,5 +1,6 @@
 // One branch's folders, with their names read.
 import ./contents { Contents, Tally }
+import ./date_hints { DateHint }
 import ./names { Label, Period, Surroundings }
 import ./trees { Entry }
 
@@ -10,7 +11,8 @@ pub data Folder {
   path: Text,
   parent: FolderId?,  // none at the top of the branch
   label: Label,
-  contents: Contents,  // left empty for a year or a month, whose name is all that matters
+  date_hints: List<DateHint>,  // including those of the folders above it
+  contents: Contents,          // left empty for a year or a month, whose name is all that matters
 }
 
 pub type Branch {
@@ -45,6 +47,7 @@ data Index {
 fn add_subfolders(edit folders: List<Folder>, index: Index, parent: FolderId?) -> Tally {
   path: Text = if parent is some(id) { folders[id].path } else { "" }
   period = if parent is some(id) { folders[id].label.period } else { Period {} }
+  hints: List<DateHint> = if parent is some(id) { folders[id].date_hints } else { [] }
   var tally = Tally()
   if index.files.get(path) is some(files) {
     for file in files {
@@ -57,7 +60,14 @@ fn add_subfolders(edit folders: List<Folder>, index: Index, parent: FolderId?) -
   for name in siblings {
     label = names.read_label(name, around)
     id = folders.size
-    folders.push(Folder { path: trees.join(path, name), parent, label, contents: Contents() })
+    folders.push(Folder {
+      path: trees.join(path, name),
+      parent,
+      date_hints: hints + date_hints.hints_in(label),
+      label,
+      contents: Contents(),
+    })
+
     below = add_subfolders(edit folders, index, id)
     tally.add_subfolder(label.key, below)
     if not label.key.is_empty() { folders[id].contents = below.contents() }

@@ -1,6 +1,7 @@
 // Infers the template from the branches, a level at a time.
 import ./branches { Branch, FolderId }
 import ./contents
+import ./date_hints { DateHint }
 import ./matching { Matcher }
 import ./names { Dating }
 import ./resemblance { Gist }
@@ -23,7 +24,10 @@ pub fn learn(branches: [Branch], share: Share) -> Template {
     known = template.slots.size
 
     // allow(slow-guard): It reads each backer once, which is little next to finding them.
-    for kind, sightings in found { template.consider(slot_for(kind, sightings, branches)) }
+    for kind, sightings in found {
+      template.consider(slot_for(kind, sightings, branches, template))
+    }
+
     if template.slots.size == known { return template }
     first_new = known
   }
@@ -57,7 +61,7 @@ fn sight_next_level(
   found
 }
 
-fn slot_for(kind: Kind, sightings: Sightings, branches: [Branch]) -> Slot {
+fn slot_for(kind: Kind, sightings: Sightings, branches: [Branch], template: Template) -> Slot {
   labels = sightings.map((position, ids) => ids.map(id => branches[position].folders[id].label))
   spelling = spellings.usual_spelling(labels) else panic("a kind has at least one folder")
   all_labels = labels.flat_map(each => each)
@@ -67,10 +71,12 @@ fn slot_for(kind: Kind, sightings: Sightings, branches: [Branch]) -> Slot {
     contents.average(ids.map(id => branches[position].folders[id].contents))
   })
 
+  hints: List<DateHint> = if kind.parent is some(id) { template.slots[id].date_hints } else { [] }
   Slot {
     parent: kind.parent,
     key: kind.key,
     dating: kind.dating,
+    date_hints: hints + date_hints.hints_in(example),
     spelling,
     gist: Gist(example),
     contents: contents.average(contents_by_branch),

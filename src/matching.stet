@@ -1,8 +1,9 @@
 // Works out which template folder each of a branch's folders is.
 import ./branches { Branch, Folder, FolderId }
+import ./date_hints
 import ./evidence { Doubt, Evidence, Position }
 import ./resemblance { Gist }
-import ./templates { SlotId, Template }
+import ./templates { Slot, SlotId, Template }
 import ./trees
 
 // A topic is a path of keys with the dates left out. "Finance/Invoices/2023" and
@@ -133,6 +134,11 @@ fn Matcher.match_odd(
   best = candidates.swap_remove(best_at)
   others = candidates.map(each => each.evidence)
 
+  // "2022-23/Invoices" isn't "2025-26/Invoices", however alike they are.
+  if not date_hints.agree(survey.folders[id].date_hints, @slot_naming(best.topic).date_hints) {
+    return Match { finding: :unmatched }
+  }
+
   // Looking for a rival is slow, and can't help a match that's in doubt without one.
   has_rival = evidence.doubt(best.evidence, others, false) is none
     and (is_inside(survey, id, best.topic, earlier) or @has_rival(survey, id, best))
@@ -148,10 +154,12 @@ fn position_of(around: Topic?, topic: Str) -> Position {
   if trees.is_within(topic, parent) { :nearby } else { :elsewhere }
 }
 
+// The first slot of a topic is the one that names it, and the others are dates.
+fn Matcher.slot_naming(self, topic: Str) -> read Slot { @template.slots[@slots[topic][0]] }
+
 // Returns none if the folder can't be about this topic.
 fn Matcher.weigh(self, survey: Survey, id: FolderId, topic: Str, position: Position) -> Evidence? {
-  // The first slot of a topic is the one that names it, and the others are dates.
-  slot = @template.slots[(try @slots.get(topic))[0]]
+  slot = @slot_naming(topic)
   folder = survey.folders[id]
   if slot.key.is_empty() or folder.label.key.is_empty() { return none }
   name = try resemblance.compare(survey.gists[id], slot.gist)

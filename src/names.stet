@@ -63,7 +63,7 @@ fn key_of(words: [Text]) -> Text {
   words.map(word => if is_number(word) { "#{word}" } else { word }).join("")
 }
 
-fn year_of(digits: Str) -> Year? {
+pub fn year_of(digits: Str) -> Year? {
   if digits.size == 4 { Year.of(try digits.parse_digits(10)) } else { none }
 }
 

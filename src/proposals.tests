@@ -64,6 +64,40 @@ test "a copy of a year's folder isn't filed under February" {
     == ["Finance/Invoices/2023 (2) stays"]
 }
 
+test "a date that isn't read is never swapped for another, dropped or added" {
+  (folder, usual_folder) = each(
+    ("Tax/2022-23/Invoices", "Tax/2025-26/Invoices"),
+    ("FY23/Invoices", "FY26/Invoices"),
+    ("Q4 2023/Invoices", "Q1 2023/Invoices"),
+    ("Till/2023-03-04", "Till/2023-04-03"),
+    ("Till/03-15-2023", "Till/04-15-2023"),
+    ("Till/5 May 2023", "Till/5 March 2023"),
+    ("Till/October takings", "Till/March takings"),
+    ("Till/2023/03 Takings", "Till/2023/04 Takings"),
+    ("Archive 2025/2023/Invoices", "Invoices/2023"),
+    ("2024/Invoices (2023)", "Invoices/2023"),
+    ("2023/03/April invoices", "Invoices/2023/03"),
+    ("Tax/Older", "Tax/2025-26"),
+  )
+
+  proposal = proposal_for(["{folder}/invoice.pdf"], ["{usual_folder}/invoice.pdf"])
+  expect proposal.moves.targets.is_empty()
+}
+
+test "a folder is still matched beside such a date, or a plain number" {
+  (folder, usual_folder) = each(
+    ("Tax/2025-26/Bills", "Tax/2025-26/Invoices"),
+    ("Till/Mar takings", "Till/March takings"),
+    ("Salon 12/Invoices", "Invoices"),
+    ("2023/01 Invoices", "Invoices/2023"),
+    ("FY2023 Invoces", "Invoices/2023"),
+    ("Covid", "Covid 19"),
+  )
+
+  proposal = proposal_for(["{folder}/invoice.pdf"], ["{usual_folder}/invoice.pdf"])
+  expect proposal.moves.destination_of(folder) == usual_folder
+}
+
 test "nothing is moved to a folder that head office struck out" {
   expect proposal_for(renamed([("Rotas", "Rota")]), struck: "Staff/Rotas").lines().is_empty()
 }

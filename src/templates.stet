@@ -1,5 +1,6 @@
 // The common layout. Only this module can add a folder to it.
 import ./contents { Contents }
+import ./date_hints { DateHint }
 import ./names { Dating, Period }
 import ./resemblance { Gist }
 import ./spellings { Spelling }
@@ -15,7 +16,8 @@ pub type SlotId = Size
 pub data Slot {
   parent: SlotId?,
   key: Text,
-  dating: Dating,  // including what the folders above it say
+  dating: Dating,              // including what the folders above it say
+  date_hints: List<DateHint>,  // the same
   spelling: Spelling,
   gist: Gist,
   contents: Contents,  // what it typically holds

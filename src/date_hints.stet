@@ -1,0 +1,49 @@
+// What a name such as "2022-23", "FY23" or "March takings" may say about when its files are from.
+// These aren't read as a year or a month, so a match has to leave them as they are.
+import time
+import ./names { Label }
+
+pub type DateHint = year(Text) | month(time.Month) | fiscal_year | number(Text)
+
+// Returns the hints in one folder's own name, in their order.
+pub fn hints_in(label: Label) -> List<DateHint> {
+  var words = label.words[..]
+  if names.has_copy_number(label.tokens) and words.size > 1 { words = words[..words.size - 1] }
+
+  // "01 Finance" is numbered for sorting, but "2023/03 Takings" and "03-15-2023" may be March.
+  if words is [first, second, ..]
+      and names.is_number(first)
+      and first.size <= 2
+      and hint_for(second) is none
+      and label.period.year is none {
+    words = words[1..]
+  }
+
+  words.filter_map(word => hint_for(word))
+}
+
+fn hint_for(word: Str) -> DateHint? {
+  if names.month_named(word) is some(month) { return :month(month) }
+  if word == "fy" { return :fiscal_year }
+  if not names.is_number(word) { return none }
+  if names.year_of(word.first_bytes(4)) is none { :number(word) } else { :year(word) }
+}
+
+// Can a folder with the hints `found` in its path go to one with `usual`? They may only differ by
+// one hint that names no date by itself, as "Covid" and "Covid 19" do.
+pub fn agree(found: [DateHint], usual: [DateHint]) -> Bool {
+  claim if found == usual { result }
+
+  // No hint is swapped for another, and no year or month is dropped or added.
+  claim if result and found.size > 0 and usual.size > 0 { found == usual }
+  claim if result
+      and (found.any(hint => hint is :year(_) | :month(_))
+        or usual.any(hint => hint is :year(_) | :month(_))) {
+    found == usual
+  }
+
+  match (found, usual) {
+    ([], [only]) | ([only], []) => only is :number(_) | :fiscal_year
+    else => found == usual
+  }
+}
