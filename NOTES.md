@@ -23,6 +23,7 @@
 - `plan` learns the template again, and refuses a template file that lists a folder without the share. A folder can be struck out by hand, but not added or renamed.
 - Years are 1900 to 2099, and month names are English. `FY2026` is taken for 2026, but `2025-26`, two-digit years and full dates aren't dates.
 - April, May, June, Jan and August may be stylists, so they're only months with a year or beside another month. Bare numbers are only months if none of their neighbors is over 12, and there's a year or they have leading zeros. A copy's number, as in `2023 (2)`, is never a month.
+- No move is proposed that would merge folders with different dates, such as week `2023/05` and the month `2023/05`.
 - A dated folder stays if the template has no level for its date. A folder that only nested dates another way is removed once it's empty, but an emptied local folder stays.
 - A name with a number that the template's name lacks, such as `Q4` for `Q3`, is never matched. A number for sorting (`01 Finance`) or a copy's, of up to three digits (`Finance (2)`), is allowed.
 - Other numbers and month names in a path, as in `2022-23/Invoices`, `FY23` or `March takings`, may be dates. So an odd folder is only matched to one whose path has the same ones, in the same order. The exception is a single plain number that only one of the two paths has, as in `Covid 19`. A number for sorting doesn't count unless the folder has a year, and nor does a copy's.

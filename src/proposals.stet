@@ -3,6 +3,7 @@ import ./branches { Branch, Folder }
 import ./evidence { Evidence }
 import ./matching { Match, Matcher }
 import ./moves { Moves }
+import ./names { Period }
 import ./templates { SlotId }
 import ./trees
 
@@ -75,14 +76,40 @@ fn explain_stay(folder: Folder, found: Match, matcher: Matcher, wanted: Set<Slot
 // Without one move, another may be obstructed, so this repeats until none is.
 fn Proposal.drop_obstructed(edit self, branch: Branch) {
   loop {
-    obstacles = @moves.obstacles(branch.entries)
-    if obstacles.is_empty() { return }
-    for path, obstacle in obstacles {
-      @stays.push(Stay { path, reason: "it can't be moved, since {obstacle.description}" })
+    var reasons = Map<Text, Text>()
+    for source, obstacle in @moves.obstacles(branch.entries) {
+      reasons[source] = "it can't be moved, since {obstacle.description}"
     }
 
-    @moves.targets.retain((source, _) => not obstacles.has(source))
+    for path in mixed_up(@moves, branch) {
+      source = @moves.carrier_of(path) else continue
+      reasons[source] = "it would merge folders that are dated differently"
+    }
+
+    if reasons.is_empty() { return }
+    for path, reason in reasons { @stays.push(Stay { path, reason }) }
+    @moves.targets.retain((source, _) => not reasons.has(source))
   }
+}
+
+// Returns the folders that would become one with a folder of another period. "2023/05" is May in
+// one place, and may be a week in another.
+fn mixed_up(moves: Moves, branch: Branch) -> List<Text> {
+  destinations = branch.folders.map(folder => moves.destination_of(folder.path))
+  var periods = Map<Text, Period>(), mixed = Set<Text>()
+  for id, folder in branch.folders {
+    if periods.put(destinations[id], folder.label.period) is some(other)
+        and other != folder.label.period {
+      mixed.add(destinations[id])
+    }
+  }
+
+  var found = List<Text>()
+  for id, folder in branch.folders {
+    if mixed.has(destinations[id]) { found.push(folder.path) }
+  }
+
+  found
 }
 
 // Finds the folders that were only there to nest dates another way. A local folder is never one of

@@ -1,5 +1,4 @@
 import ./learning
-import ./names { Period }
 import ./samples { branch_of, renamed, usual }
 
 // `struck` is a folder that head office has deleted from the template.
@@ -96,6 +95,18 @@ test "a folder is still matched beside such a date, or a plain number" {
 
   proposal = proposal_for(["{folder}/invoice.pdf"], ["{usual_folder}/invoice.pdf"])
   expect proposal.moves.destination_of(folder) == usual_folder
+}
+
+test "a week isn't merged with the month that has its number" {
+  (odd, in_line) = each(("03 13", "03 04"), ("03 04", "03 13"))
+  files: List<Text> = odd.words().map(name => "Old invoices/2023/{name}/invoice.pdf")
+    + in_line.words().map(name => "Invoices/2023/{name}/invoice.pdf")
+  proposal = proposal_for(files, ["Invoices/2023/03/invoice.pdf"])
+  expect proposal.moves.targets.is_empty()
+  expect proposal.stays.has(Stay {
+    path: "Old invoices",
+    reason: "it would merge folders that are dated differently",
+  })
 }
 
 test "nothing is moved to a folder that head office struck out" {
