@@ -11,7 +11,13 @@ import ./trees
 // A folder's topic and its period together decide its slot, however the branch nests them.
 pub type Topic = Text
 
+pub spec fn topic_in(parent: [u8], key: [u8]) -> [u8] {
+  if key.size == 0 { parent } else if parent.size == 0 { key } else { parent + "/" + key }
+}
+
 fn topic_below(parent: Str, key: Str) -> Topic {
+  claim result == topic_in(parent, key)
+
   if key.is_empty() { parent } else { trees.join(parent, key) }
 }
 
@@ -31,9 +37,31 @@ spec fn is_convincing(finding: Finding) -> Bool {
 pub data Match { finding: Finding, topic: Topic? = none, slot: SlotId? = none }
 
 // A template, indexed by topic.
-pub type Matcher { pub readonly template: read Template, slots: Map<Topic, List<SlotId>> }
+pub type Matcher {
+  pub readonly template: read Template,
+  pub readonly topics: List<Topic>,  // one for each slot
+  slots: Map<Topic, List<SlotId>>,
+}
+  // A slot's topic is the keys of the folders that lead to it.
+  claim @topics.size == @template.slots.size
+  claim every id, slot in @template.slots { has_topic(slot, id, @topics) }
+
+  // The index lists each slot under its topic, and has nothing else.
+  claim every topic in @topics { @slots.has(topic) }
+  claim every topic, ids in @slots {
+    ids.size > 0 and every id in ids { @topics.get(id) == topic }
+  }
+
+spec fn has_topic(slot: Slot, id: Int, topics: [Topic]) -> Bool {
+  0 <= id < topics.size and match slot.parent {
+    some(parent) => parent < id and topics[id] == topic_in(topics[parent], slot.key)
+    none => topics[id] == slot.key
+  }
+}
 
 pub fn Matcher.new(template: Template) -> Matcher {
+  claim identical(result.template, template)
+
   var topics = List<Topic>(), slots = Map<Topic, List<SlotId>>()
   for id, slot in template.slots {
     topic = topic_below(if slot.parent is some(parent) { topics[parent] } else { "" }, slot.key)
@@ -41,7 +69,40 @@ pub fn Matcher.new(template: Template) -> Matcher {
     topics.push(topic)
   }
 
-  Matcher { template, slots }
+  Matcher { template, topics, slots }
+}
+
+// The topic of the folder that this one is in. `earlier` has the matches of the folders before it.
+pub spec fn topic_around(folder: Folder, earlier: [Match]) -> Topic? {
+  if folder.parent is some(parent) { earlier.get(parent)?.topic } else { "" }
+}
+
+// A folder needs no evidence if the template has its name in its place, or if it's only a date.
+// Nothing directly inside a local folder is expected.
+pub spec fn Matcher.expects(self, folder: Folder, earlier: [Match]) -> Bool {
+  topic_around(folder, earlier) is some(around)
+    and (folder.label.key.size == 0
+      or any topic in @topics { topic == topic_in(around, folder.label.key) })
+}
+
+// An expected folder has the topic that its own name spells, a matched one has its match's, and no
+// other has any. Any slot that it gets is about that topic, and is dated as the folder is.
+pub spec fn Matcher.is_placed(self, folder: Folder, earlier: [Match], found: Match) -> Bool {
+  has_its_topic = match found.finding {
+    :expected => found.topic is some(topic)
+      and topic_around(folder, earlier) is some(around)
+      and topic == topic_in(around, folder.label.key)
+    :matched(best) => found.topic == best.topic
+    :doubted(_, _) | :unmatched => found.topic is none
+  }
+
+  has_its_topic
+    and (found.finding is :expected) == @expects(folder, earlier)
+    and if found.slot is some(slot) {
+      slot < @topics.size
+        and found.topic == @topics[slot]
+        and @template.slots[slot].dating == folder.label.period.dating()
+    }
 }
 
 // Returns a match for each of the branch's folders, in their order.
@@ -53,9 +114,14 @@ pub fn Matcher.match_folders(self, branch: Branch) -> List<Match> {
     if found.slot is not none { is_convincing(found.finding) }
   }
 
+  claim every id, folder in branch.folders { @is_placed(folder, result[..id], result[id]) }
+
   survey = Survey(branch)
   var matches = List<Match>()
   for id, folder in branch.folders {
+    invariant matches.size == id
+    invariant every at in 0..id { @is_placed(branch.folders[at], matches[..at], matches[at]) }
+
     around: Topic? = if folder.parent is some(parent) { matches[parent].topic } else { "" }
     own_topic = around.map(topic => topic_below(topic, folder.label.key))
     var found = if own_topic is some(topic) and (folder.label.key.is_empty() or @slots.has(topic)) {
@@ -72,7 +138,10 @@ pub fn Matcher.match_folders(self, branch: Branch) -> List<Match> {
       )
     }
 
+    prove @is_placed(folder, matches, found)
+    spec before = matches
     matches.push(found)
+    prove every at in 0..=id { identical(matches[..at], before[..at]) }
   }
 
   matches
@@ -82,6 +151,7 @@ pub fn Matcher.match_folders(self, branch: Branch) -> List<Match> {
 pub fn Matcher.slot_for(self, topic: Str, folder: Folder, parent: SlotId?) -> SlotId? {
   // A folder's slot has a year and a month only if the folder has them, and drops neither.
   claim if result is some(id) { @template.slots[id].dating == folder.label.period.dating() }
+  claim if result is some(id) { @topics[id] == topic }
 
   fitting =
     (try @slots.get(topic)).filter(id => @template.slots[id].dating == folder.label.period.dating())
@@ -119,7 +189,8 @@ fn Matcher.match_odd(
   around: Topic?,
   earlier: [Match],
 ) -> Match {
-  claim result.slot is none
+  claim result.slot is none and result.finding is not :expected
+  claim result.topic == if result.finding is :matched(best) { some(best.topic) } else { none }
   claim if result.topic is not none { is_convincing(result.finding) }
 
   var candidates = List<Candidate>()
