@@ -37,29 +37,34 @@ pub table Doubt | description: Str {
   contested     | "another folder has as good a claim to that place"
 }
 
+// It has half of the points. A folder with a name of its own has to be in the right area, and hold
+// the right things.
+pub spec fn Evidence.is_strong(self) -> Bool {
+  @score() >= 50
+    and if @name is :different {
+      @position is not :elsewhere and @contents is some(percent) and percent >= 80
+    }
+}
+
+pub spec fn Evidence.leads(self, other: Evidence) -> Bool { @score() >= other.score() + 10 }
+
+// A merge is hard to undo, so it takes more points, and a like name in the right area.
+pub spec fn Evidence.outweighs_rival(self) -> Bool {
+  @score() >= 60 and @name is :same | :nearly and @position is not :elsewhere
+}
+
 // Returns none if `best` is convincing. `others` is the evidence for each other template folder.
 // `has_rival` says whether another of the branch's folders is, or may be, the template folder.
 pub fn doubt(best: Evidence, others: [Evidence], has_rival: Bool) -> Doubt? {
-  // A convincing match has at least half of the points, and a clear lead.
-  claim if result is none { best.score() >= 50 }
   claim if result is none {
-    every other in others { best.score() >= other.score() + 10 }
+    best.is_strong() and every other in others { best.leads(other) }
   }
 
-  // A folder with a name of its own only moves if it's in the right area and holds the right
-  // things.
-  claim if result is none and best.name is :different {
-    best.position is not :elsewhere and best.contents is some(percent) and percent >= 80
-  }
+  claim if result is none and has_rival { best.outweighs_rival() }
 
   // A name alone never moves a folder that holds quite different things.
   claim if result is none and best.contents is some(percent) {
     percent > 0 or (best.name is :same and best.position is :usual)
-  }
-
-  // A merge is hard to undo, so it takes a like name in the right area.
-  claim if result is none and has_rival {
-    best.name is :same | :nearly and best.position is not :elsewhere
   }
 
   // A clear leader with a like name and like contents is accepted, if it has no rival.

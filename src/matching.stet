@@ -29,10 +29,6 @@ pub type Finding =
   | doubted(Candidate, Doubt)  // an odd folder, and its best match
   | unmatched                  // nothing in the template could be this folder
 
-spec fn is_convincing(finding: Finding) -> Bool {
-  finding is :expected or (finding is :matched(best) and best.evidence.score() >= 50)
-}
-
 // A local folder has no topic. Another has no slot if the template doesn't date it that way.
 pub data Match { finding: Finding, topic: Topic? = none, slot: SlotId? = none }
 
@@ -44,7 +40,7 @@ pub type Matcher {
 }
   // A slot's topic is the keys of the folders that lead to it.
   claim @topics.size == @template.slots.size
-  claim every id, slot in @template.slots { has_topic(slot, id, @topics) }
+  claim every id, slot in @template.slots { has_topic(id, slot.parent, slot.key, @topics) }
 
   // The index lists each slot under its topic, and has nothing else.
   claim every topic in @topics { @slots.has(topic) }
@@ -52,10 +48,10 @@ pub type Matcher {
     ids.size > 0 and every id in ids { @topics.get(id) == topic }
   }
 
-spec fn has_topic(slot: Slot, id: Int, topics: [Topic]) -> Bool {
-  0 <= id < topics.size and match slot.parent {
-    some(parent) => parent < id and topics[id] == topic_in(topics[parent], slot.key)
-    none => topics[id] == slot.key
+spec fn has_topic(id: Int, parent: Size?, key: Str, topics: [Topic]) -> Bool {
+  0 <= id < topics.size and match parent {
+    some(above) => above < id and topics[id] == topic_in(topics[above], key)
+    none => topics[id] == key
   }
 }
 
@@ -105,13 +101,76 @@ pub spec fn Matcher.is_placed(self, folder: Folder, earlier: [Match], found: Mat
     }
 }
 
+// The evidence is this folder's own, and it's strong. It leads that for every other template
+// folder, and is enough for a merge if there's a rival. The two paths hint at the same dates.
+pub spec fn Matcher.is_convincing(
+  self,
+  survey: Survey,
+  id: Int,
+  earlier: [Match],
+  best: Candidate,
+) -> Bool {
+  if not (0 <= id < survey.folders.size) { return false }
+  around = topic_around(survey.folders[id], earlier)
+  @slots.has(best.topic)
+    and @weigh(survey, id, best.topic, position_of(around, best.topic)) == best.evidence
+    and best.evidence.is_strong()
+    and every topic in @topics {
+      if topic != best.topic
+          and @weigh(survey, id, topic, position_of(around, topic)) is some(other) {
+        best.evidence.leads(other)
+      }
+    }
+    and (best.evidence.outweighs_rival() or not @is_contested(survey, id, earlier, best))
+    and any at, slot in @template.slots {
+      @topics[at] == best.topic and date_hints.agree(survey.folders[id].date_hints, slot.date_hints)
+    }
+}
+
+// The folder is inside one that's matched to the same topic, or another folder is a rival.
+pub spec fn Matcher.is_contested(
+  self,
+  survey: Survey,
+  id: FolderId,
+  earlier: [Match],
+  best: Candidate,
+) -> Bool {
+  lies_in(survey.folders, id, best.topic, earlier)
+    or any other in 0..survey.own_topics.size { @is_rival(survey, id, other, best) }
+}
+
+pub spec fn lies_in(folders: [Folder], id: Int, topic: Str, earlier: [Match]) -> Bool {
+  decreases id
+
+  parent = folders.get(id)?.parent else return false
+  parent < id and (earlier.get(parent)?.topic == topic or lies_in(folders, parent, topic, earlier))
+}
+
+// `other` has the template folder's own name and place. Or else it's another odd folder, neither
+// above nor below this one, which has that name or is less than 10 points behind.
+pub spec fn Matcher.is_rival(
+  self,
+  survey: Survey,
+  id: FolderId,
+  other: FolderId,
+  best: Candidate,
+) -> Bool {
+  mine = survey.own_topics.get(id) else return false
+  theirs = survey.own_topics.get(other) else return false
+  theirs == best.topic
+    or (not @slots.has(theirs)
+      and not trees.is_within(mine, theirs)
+      and not trees.is_within(theirs, mine)
+      and @weigh(survey, other, best.topic, :elsewhere) is some(rival)
+      and (rival.name is :same or rival.likeness() + 10 > best.evidence.likeness()))
+}
+
 // Returns a match for each of the branch's folders, in their order.
 pub fn Matcher.match_folders(self, branch: Branch) -> List<Match> {
   claim result.size == branch.folders.size
 
-  // A folder only gets a slot if it's expected there, or if its match has half of the points.
-  claim every found in result {
-    if found.slot is not none { is_convincing(found.finding) }
+  claim every id, found in result {
+    if found.finding is :matched(best) { @is_convincing(Survey(branch), id, result[..id], best) }
   }
 
   claim every id, folder in branch.folders { @is_placed(folder, result[..id], result[id]) }
@@ -121,6 +180,9 @@ pub fn Matcher.match_folders(self, branch: Branch) -> List<Match> {
   for id, folder in branch.folders {
     invariant matches.size == id
     invariant every at in 0..id { @is_placed(branch.folders[at], matches[..at], matches[at]) }
+    invariant every at in 0..id {
+      if matches[at].finding is :matched(best) { @is_convincing(survey, at, matches[..at], best) }
+    }
 
     around: Topic? = if folder.parent is some(parent) { matches[parent].topic } else { "" }
     own_topic = around.map(topic => topic_below(topic, folder.label.key))
@@ -159,7 +221,7 @@ pub fn Matcher.slot_for(self, topic: Str, folder: Folder, parent: SlotId?) -> Sl
 }
 
 // What's worked out once for each folder of a branch.
-type Survey {
+pub type Survey {
   folders: [Folder],
   gists: List<Gist>,
   // The topics that the folders' own names spell. "2023/Bills" and "2024/Bills" have the same one,
@@ -167,7 +229,14 @@ type Survey {
   own_topics: List<Topic>,
 }
 
-fn Survey.new(branch: Branch) -> Survey {
+pub fn Survey.new(branch: Branch) -> Survey {
+  claim identical(result.folders, branch.folders)
+  claim result.own_topics.size == branch.folders.size and result.gists.size == branch.folders.size
+  claim every id, folder in branch.folders {
+    result.gists[id] == Gist(folder.label)
+      and has_topic(id, folder.parent, folder.label.key, result.own_topics)
+  }
+
   var own_topics = List<Topic>()
   for folder in branch.folders {
     above = if folder.parent is some(parent) { own_topics[parent] } else { "" }
@@ -189,12 +258,24 @@ fn Matcher.match_odd(
   around: Topic?,
   earlier: [Match],
 ) -> Match {
+  proved require id < survey.folders.size and around == topic_around(survey.folders[id], earlier)
   claim result.slot is none and result.finding is not :expected
   claim result.topic == if result.finding is :matched(best) { some(best.topic) } else { none }
-  claim if result.topic is not none { is_convincing(result.finding) }
+  claim if result.finding is :matched(best) { @is_convincing(survey, id, earlier, best) }
 
   var candidates = List<Candidate>()
   for topic, _ in @slots {
+    invariant every each in candidates {
+      @slots.has(each.topic)
+        and @weigh(survey, id, each.topic, position_of(around, each.topic)) == each.evidence
+    }
+
+    invariant every done, _ in @slots {
+      if not _rest.has(done) and @weigh(survey, id, done, position_of(around, done)) is not none {
+        any each in candidates { each.topic == done }
+      }
+    }
+
     if @weigh(survey, id, topic, position_of(around, topic)) is some(evidence) {
       candidates.push(Candidate { topic, evidence })
     }
@@ -202,8 +283,17 @@ fn Matcher.match_odd(
 
   best_at = candidates.find_max_by(each => each.evidence.score())
     else return Match { finding: :unmatched }
+  spec all = candidates
   best = candidates.swap_remove(best_at)
   others = candidates.map(each => each.evidence)
+  prove every each in all { each.topic == best.topic or candidates.has(each) }
+  prove every each in all { each.topic == best.topic or others.has(each.evidence) }
+  prove every topic in @topics {
+    if topic != best.topic
+        and @weigh(survey, id, topic, position_of(around, topic)) is some(other) {
+      others.has(other)
+    }
+  }
 
   // "2022-23/Invoices" isn't "2025-26/Invoices", however alike they are.
   if not date_hints.agree(survey.folders[id].date_hints, @slot_naming(best.topic).date_hints) {
@@ -239,12 +329,16 @@ fn Matcher.weigh(self, survey: Survey, id: FolderId, topic: Str, position: Posit
 
 // Is one of the folder's ancestors already matched to this topic?
 fn is_inside(survey: Survey, id: FolderId, topic: Str, earlier: [Match]) -> Bool {
+  claim if lies_in(survey.folders, id, topic, earlier) { result }
+
   parent = survey.folders[id].parent else return false
   earlier[parent].topic == topic or is_inside(survey, parent, topic, earlier)
 }
 
 // Is another folder the template's, or about as like it as this one?
 fn Matcher.has_rival(self, survey: Survey, id: FolderId, best: Candidate) -> Bool {
+  claim if any other in 0..survey.own_topics.size { @is_rival(survey, id, other, best) } { result }
+
   mine = survey.own_topics[id]
   for other, theirs in survey.own_topics {
     if theirs == best.topic { return true }
