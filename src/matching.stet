@@ -165,6 +165,29 @@ pub spec fn Matcher.is_rival(
       and (rival.name is :same or rival.likeness() + 10 > best.evidence.likeness()))
 }
 
+// The slot has the topic that the folder is expected in or convincingly matched to, and it has a
+// year and a month just if the folder does.
+pub spec fn Matcher.belongs_in(
+  self,
+  survey: Survey,
+  id: Int,
+  matches: [Match],
+  slot: SlotId,
+) -> Bool {
+  if not (0 <= id < survey.folders.size and id < matches.size and slot < @topics.size) {
+    return false
+  }
+
+  folder = survey.folders[id]
+  earlier = matches[..id]
+  @template.slots[slot].dating == folder.label.period.dating() and match matches[id].finding {
+    :expected => topic_around(folder, earlier) is some(around)
+      and @topics[slot] == topic_in(around, folder.label.key)
+    :matched(best) => @topics[slot] == best.topic and @is_convincing(survey, id, earlier, best)
+    :doubted(_, _) | :unmatched => false
+  }
+}
+
 // Returns a match for each of the branch's folders, in their order.
 pub fn Matcher.match_folders(self, branch: Branch) -> List<Match> {
   claim result.size == branch.folders.size
@@ -174,6 +197,10 @@ pub fn Matcher.match_folders(self, branch: Branch) -> List<Match> {
   }
 
   claim every id, folder in branch.folders { @is_placed(folder, result[..id], result[id]) }
+
+  claim every id, found in result {
+    if found.slot is some(slot) { @belongs_in(Survey(branch), id, result, slot) }
+  }
 
   survey = Survey(branch)
   var matches = List<Match>()

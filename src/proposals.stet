@@ -1,7 +1,7 @@
 // Turns a branch's matches into moves, and says why the other odd folders stay.
 import ./branches { Branch, Folder }
 import ./evidence { Evidence }
-import ./matching { Match, Matcher }
+import ./matching { Match, Matcher, Survey }
 import ./moves { Moves }
 import ./names { Period }
 import ./templates { SlotId }
@@ -22,10 +22,15 @@ const score_to_mention = 35
 
 // `wanted` has the template's folders that head office kept.
 pub fn propose(branch: Branch, matcher: Matcher, wanted: Set<SlotId>) -> Proposal {
-  // Only a folder with a slot gets a move, and only if head office kept that slot.
-  claim every source, _ in result.moves.targets {
-    any id, found in matcher.match_folders(branch) {
-      branch.folders[id].path == source and found.slot is some(slot) and wanted.has(slot)
+  // A folder only gets a move if it's expected or has a convincing match. It goes to the slot that
+  // it was matched to, which head office kept, under its own year and month.
+  claim every source, target in result.moves.targets {
+    any id, folder in branch.folders {
+      folder.path == source
+        and matcher.match_folders(branch)[id].slot is some(slot)
+        and wanted.has(slot)
+        and matcher.belongs_in(Survey(branch), id, matcher.match_folders(branch), slot)
+        and target == matcher.template.path_for(slot, folder.label.period)
     }
   }
 
