@@ -20,6 +20,12 @@ pub data Proposal {
 // A weaker match isn't worth a reviewer's time.
 const score_to_mention = 35
 
+pub spec fn mixes(moves: Moves, folder: Folder, other: Folder) -> Bool {
+  moves.carrier_of(folder.path) is not none
+    and moves.destination_of(folder.path) == moves.destination_of(other.path)
+    and folder.label.period != other.label.period
+}
+
 // `wanted` has the template's folders that head office kept.
 pub fn propose(branch: Branch, matcher: Matcher, wanted: Set<SlotId>) -> Proposal {
   // A folder only gets a move if it's expected or has a convincing match. It goes to the slot that
@@ -30,8 +36,13 @@ pub fn propose(branch: Branch, matcher: Matcher, wanted: Set<SlotId>) -> Proposa
         and matcher.match_folders(branch)[id].slot is some(slot)
         and wanted.has(slot)
         and matcher.belongs_in(Survey(branch), id, matcher.match_folders(branch), slot)
-        and target == matcher.template.path_for(slot, folder.label.period)
+        and target == matcher.template.spelled_path(slot, folder.label.period)
     }
+  }
+
+  // No folder that moves, or is taken along, becomes one with a folder of another year or month.
+  claim every folder in branch.folders {
+    every other in branch.folders { not mixes(result.moves, folder, other) }
   }
 
   matches = matcher.match_folders(branch)
@@ -80,13 +91,23 @@ fn explain_stay(folder: Folder, found: Match, matcher: Matcher, wanted: Set<Slot
 
 // Without one move, another may be obstructed, so this repeats until none is.
 fn Proposal.drop_obstructed(edit self, branch: Branch) {
+  claim every source, target in @moves.targets { (old @moves).targets.get(source) == target }
+  claim every folder in branch.folders {
+    every other in branch.folders { not mixes(@moves, folder, other) }
+  }
+
   loop {
     var reasons = Map<Text, Text>()
     for source, obstacle in @moves.obstacles(branch.entries) {
       reasons[source] = "it can't be moved, since {obstacle.description}"
     }
 
-    for path in mixed_up(@moves, branch) {
+    mixed = mixed_up(@moves, branch)
+    for at, path in mixed {
+      invariant if reasons.is_empty() {
+        every done in mixed[..at] { @moves.carrier_of(done) is none }
+      }
+
       source = @moves.carrier_of(path) else continue
       reasons[source] = "it would merge folders that are dated differently"
     }
@@ -100,9 +121,21 @@ fn Proposal.drop_obstructed(edit self, branch: Branch) {
 // Returns the folders that would become one with a folder of another period. "2023/05" is May in
 // one place, and may be a week in another.
 fn mixed_up(moves: Moves, branch: Branch) -> List<Text> {
+  claim every folder in branch.folders {
+    every other in branch.folders {
+      if mixes(moves, folder, other) { result.has(folder.path) }
+    }
+  }
+
   destinations = branch.folders.map(folder => moves.destination_of(folder.path))
+  prove every id, folder in branch.folders { destinations[id] == moves.destination_of(folder.path) }
   var periods = Map<Text, Period>(), mixed = Set<Text>()
   for id, folder in branch.folders {
+    invariant every at in 0..id {
+      mixed.has(destinations[at])
+        or periods.get(destinations[at]) == branch.folders[at].label.period
+    }
+
     if periods.put(destinations[id], folder.label.period) is some(other)
         and other != folder.label.period {
       mixed.add(destinations[id])
@@ -111,6 +144,10 @@ fn mixed_up(moves: Moves, branch: Branch) -> List<Text> {
 
   var found = List<Text>()
   for id, folder in branch.folders {
+    invariant every at in 0..id {
+      if mixed.has(destinations[at]) { found.has(branch.folders[at].path) }
+    }
+
     if mixed.has(destinations[id]) { found.push(folder.path) }
   }
 

@@ -31,8 +31,23 @@ fn MonthStyle.spell(self, month: time.Month) -> Text {
 pub type Piece = text(Text) | year | month(MonthStyle)
 pub data Spelling { pieces: List<Piece> }
 
+// The name has the spelling's own text, and no year or month but the period's.
+pub spec fn Spelling.spelled(self, period: Period) -> [u8] {
+  @pieces.flat_map(piece => piece.spelled(period))
+}
+
+spec fn Piece.spelled(self, period: Period) -> [u8] {
+  match self {
+    :text(text) => text.bytes
+    :year => if period.year is some(year) { signed_decimal(year) } else { [] }
+    :month(style) => if period.month is some(month) { style.spell(month).bytes } else { [] }
+  }
+}
+
 // The period has to have each part that the spelling uses.
 pub fn Spelling.name_for(self, period: Period) -> Text {
+  claim result == @spelled(period)
+
   @pieces
     .map(piece => match piece {
       :text(text) => text

@@ -27,7 +27,7 @@ pub data Slot {
 pub type Template {
   pub readonly share: Share,
   pub readonly branch_count: Size,
-  pub readonly slots: List<Slot>,     // each after its parent
+  pub readonly slots: List<Slot>,
   pub readonly left_out: List<Slot>,  // those with too few branches behind them
 }
   // Every folder has the required share of branches behind it, each of them real and counted once.
@@ -35,6 +35,9 @@ pub type Template {
   claim every slot in @slots {
     every backer in slot.backers { backer < @branch_count }
   }
+
+  // Each folder comes after its parent.
+  claim every id, slot in @slots { (slot.parent else -1) < id }
 
   // No folder gets in on half of the branches or fewer.
   claim every slot in @slots {
@@ -49,6 +52,7 @@ pub fn Template.new(share: Share, branch_count: Size) -> Template {
 
 pub fn Template.consider(edit self, take slot: Slot) {
   require every backer in slot.backers { backer < @branch_count }
+  require (slot.parent else -1) < @slots.size
 
   // A folder that has the share always gets in.
   claim if (old slot).backers.size * 100 >= @share * @branch_count {
@@ -70,8 +74,28 @@ pub fn Template.pattern_of(self, slot: Slot) -> Text {
   trees.join(above, slot.spelling.pattern())
 }
 
+// The slot's own name, below those of the slots above it, each spelled for this one period.
+pub spec fn Template.spelled_path(self, id: Int, period: Period) -> [u8] {
+  decreases id
+
+  slot = @slots.get(id) else return []
+  above = if slot.parent is some(parent) and parent < id {
+    @spelled_path(parent, period)
+  } else {
+    []
+  }
+
+  if above.size == 0 {
+    slot.spelling.spelled(period)
+  } else {
+    above + "/" + slot.spelling.spelled(period)
+  }
+}
+
 // Returns the path of a slot's folder for one period, which has to have the slot's dating.
 pub fn Template.path_for(self, id: SlotId, period: Period) -> Text {
+  claim result == @spelled_path(id, period)
+
   slot = @slots[id]
   above = if slot.parent is some(parent) { @path_for(parent, period) } else { "" }
   trees.join(above, slot.spelling.name_for(period))
