@@ -30,6 +30,9 @@ data LearnOptions {
 Command is cli.Cli
 LearnOptions is cli.Cli { share as "--share PERCENT" }
 
+// Only the three commands use the disk, and each says what it may do there.
+claim never uses files except [learn, plan, apply]
+
 // A reason to stop, in words for the user.
 data Refusal { message: Text }
 
@@ -107,6 +110,15 @@ fn plan(root: cli.File, template_file: cli.File, plans: cli.File) {
 }
 
 fn read_plan(file: cli.File) -> Plan {
+  claim if succeeds {
+    any io.read_text(path, _) returned text {
+      path == file.path()
+        and lines.parse(text) succeeds
+        and result.is_read_from(lines.parse(text))
+        and (not result.is_approved or plan_files.has_approval(text))
+    }
+  }
+
   plan_files.parse(io.read_text(file.path())) catch Mistake(mistake) {
     fail refusal_for(file, mistake)
   }
@@ -125,7 +137,24 @@ fn report(plan: Plan, outcome: Outcome) {
 fn apply(root: cli.File, files: [cli.File]) {
   claim never uses files except [files.read, io.Folder.open_to_edit, applying.carry_out]
 
-  plans = files.map(file => read_plan(file))
+  // A plan is only carried out just as it was read from one of these files.
+  claim before read_plan(file) {
+    any given in files { identical(given, file) }
+  }
+
+  claim before applying.carry_out(_, plan) {
+    any read_plan(_) returned written { identical(written, plan) }
+  }
+
+  var plans = List<Plan>()
+  for file in files {
+    invariant every plan in plans {
+      any read_plan(_) returned written { identical(written, plan) }
+    }
+
+    plans.push(read_plan(file))
+  }
+
   chain = io.Folder.open_to_edit(root.path())
   var failures = 0
   for each in plans {

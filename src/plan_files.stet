@@ -61,11 +61,91 @@ pub type BranchName = Text where not it.is_empty() and not it.has('/') and not i
 
 pub data Plan { branch: BranchName, is_approved: Bool, moves: Moves, emptied: List<InnerPath> = [] }
 
+pub spec fn says_approved(line: Line, answer: Str) -> Bool {
+  line.fields is [:word(first), :word(second)] and first == "approved" and second == answer
+}
+
+pub spec fn says_branch(line: Line, branch: Str) -> Bool {
+  line.fields is [:word(first), :name(name)] and first == "branch" and name == branch
+}
+
+pub spec fn says_move(line: Line, source: Str, target: Str) -> Bool {
+  line.fields is [:word(first), :name(from), :word(arrow), :name(to)]
+    and first == "move"
+    and arrow == "->"
+    and from == source
+    and to == target
+}
+
+pub spec fn says_emptied(line: Line, path: Str) -> Bool {
+  line.fields is [:word(first), :name(name)] and first == "remove-if-empty" and name == path
+}
+
+// One of the text's lines begins with the words "approved yes".
+pub spec fn has_approval(text: Str) -> Bool {
+  any line in text.trim_prefix("\u{feff}").lines() {
+    line.trim_start().strip_prefix("approved") is some(rest)
+      and rest.trim_start().starts_with("yes")
+  }
+}
+
+// The plan has nothing that the lines don't say, and they say nothing else.
+pub spec fn Plan.is_read_from(self, written: [Line]) -> Bool {
+  any line in written { says_branch(line, @branch) }
+    and any line in written {
+      says_approved(line, if @is_approved { "yes" } else { "no" })
+    }
+    and every source, target in @moves.targets {
+      any line in written { says_move(line, source, target) }
+    }
+    and every path in @emptied {
+      any line in written { says_emptied(line, path) }
+    }
+    and every line in written {
+      says_branch(line, @branch)
+        or says_approved(line, if @is_approved { "yes" } else { "no" })
+        or any source, target in @moves.targets { says_move(line, source, target) }
+        or any path in @emptied { says_emptied(line, path) }
+    }
+}
+
 pub fn parse(text: Str) -> Plan {
+  claim if succeeds {
+    lines.parse(text) succeeds and result.is_read_from(lines.parse(text))
+  }
+
+  claim if succeeds and result.is_approved { has_approval(text) }
+
   var branch: BranchName? = none
   var is_approved: Bool? = none
   var moves = Moves {}, emptied = List<InnerPath>()
-  for line in lines.parse(text) {
+  written = lines.parse(text)
+  for at, line in written {
+    invariant if branch is some(name) {
+      any done in written[..at] { says_branch(done, name) }
+    }
+
+    invariant if is_approved is some(answer) {
+      any done in written[..at] {
+        says_approved(done, if answer { "yes" } else { "no" })
+      }
+    }
+
+    invariant every source, target in moves.targets {
+      any done in written[..at] { says_move(done, source, target) }
+    }
+
+    invariant every path in emptied {
+      any done in written[..at] { says_emptied(done, path) }
+    }
+
+    invariant every done in written[..at] {
+      (branch is some(name) and says_branch(done, name))
+        or (is_approved is some(answer) and says_approved(done, if answer { "yes" } else { "no" }))
+        or any source, target in moves.targets { says_move(done, source, target) }
+        or any path in emptied { says_emptied(done, path) }
+    }
+
     match line.fields {
       [:word("branch"), :name(name)] if branch is none => {
         branch = BranchName.of(name) else fail line.mistake("{quote(name)} isn't a branch's name")
