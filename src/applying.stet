@@ -35,6 +35,45 @@ pub fn Problem.description(self) -> Text {
 
 fn file_count(entries: [Entry]) -> Int { entries.count(entry => not entry.is_folder) }
 
+// The rename is a step of one of the moves, either to its target or to the place in another move's
+// folder that the other move takes to that target.
+pub spec fn is_planned(from: Str, to: Str, planned: Moves) -> Bool {
+  any source, target in planned.targets {
+    is_step(from, to, source, target) or any carrier, arrival in planned.targets {
+      target.starts_with(arrival + "/")
+        and is_step(from, to, source, carrier + target[arrival.size..])
+    }
+  }
+}
+
+// `from` is the folder `source` or is in it, and `to` is the same place in `landing`.
+pub spec fn is_step(from: [u8], to: [u8], source: [u8], landing: [u8]) -> Bool {
+  if from == source {
+    to == landing
+  } else {
+    from.starts_with(source + "/") and is_at_or_beside(to, landing + from[source.size..])
+  }
+}
+
+// Something only gets another name in the same folder if its own was found to be taken.
+pub spec fn is_at_or_beside(path: [u8], place: [u8]) -> Bool {
+  path == place or (folder_part(path) == folder_part(place) and was_taken(place))
+}
+
+pub spec fn folder_part(path: [u8]) -> [u8] { path[..path.find_last('/') else 0] }
+
+pub spec fn was_taken(place: [u8]) -> Bool {
+  any io.Folder.stat(_, path) returned found { path == place and found is not none }
+}
+
+pub spec fn is_moved(path: Str, planned: Moves) -> Bool {
+  any source: Text { planned.targets.has(source) and is_at_or_in(path, source) }
+}
+
+pub spec fn is_at_or_in(path: [u8], folder: [u8]) -> Bool {
+  path == folder or path.starts_with(folder + "/")
+}
+
 // `chain` is the folder that holds all the branches.
 pub fn carry_out(chain: io.Folder, plan: Plan) -> Outcome {
   proved require plan.is_approved
@@ -44,6 +83,24 @@ pub fn carry_out(chain: io.Folder, plan: Plan) -> Outcome {
   claim io.Folder.subfolder.calls.size <= 1
   claim before io.Folder.rename_new(_, _, _, _, into) { into is none }
   claim before io.Folder.rename(_, _, _, _, into) { into is none }
+
+  // Each rename is made in that branch's folder, and not in the one that holds them all.
+  claim before io.Folder.rename_new(folder, _, _, _, _) {
+    any io.Folder.subfolder(_, _) returned own { identical(own, folder) }
+  }
+
+  claim before io.Folder.rename(folder, _, _, _, _) {
+    any io.Folder.subfolder(_, _) returned own { identical(own, folder) }
+  }
+
+  // It only renames what the plan moves, to where the plan says.
+  claim before io.Folder.rename_new(_, from, to, _, _) { is_planned(from, to, plan.moves) }
+  claim before io.Folder.rename(_, from, to, _, _) { is_planned(from, to, plan.moves) }
+
+  // It only removes a folder that the plan lists, or that's part of one of its moves.
+  claim before io.Folder.remove_folder_if_empty(_, removed, _) {
+    is_moved(removed, plan.moves) or plan.emptied.has(removed)
+  }
 
   // It has no way to write, copy or delete a file. The one rename that could replace something is
   // only made when both names are already the same folder.
@@ -76,6 +133,7 @@ pub fn carry_out(chain: io.Folder, plan: Plan) -> Outcome {
     }
 
     if present.has(path) {
+      prove plan.moves.targets.has(path)
       move_folder(branch, path, first_stop(branch, plan.moves, target), edit outcome)
       outcome.moved += 1
     } else {
@@ -94,6 +152,12 @@ pub fn carry_out(chain: io.Folder, plan: Plan) -> Outcome {
 // If "Money" is still to become "Finance", then a folder that's bound for "Finance/Invoices" goes
 // to "Money/Invoices". Making a new "Finance" for it would lose the permissions that "Money" has.
 fn first_stop(branch: io.Folder, planned: Moves, target: Str) -> Text {
+  claim if succeeds {
+    result == target or any carrier, arrival in planned.targets {
+      target.starts_with(arrival + "/") and result == carrier + target[arrival.size..]
+    }
+  }
+
   var above = trees.parent_of(target)
   while not above.is_empty() and not branch.exists(above) {
     for carrier, arrival in planned.targets {
@@ -111,6 +175,8 @@ fn first_stop(branch: io.Folder, planned: Moves, target: Str) -> Text {
 }
 
 fn move_folder(branch: io.Folder, source: Str, target: Str, edit outcome: Outcome) {
+  claim before io.Folder.remove_folder_if_empty(_, path, _) { is_at_or_in(path, source) }
+
   if not branch.exists(target) {
     if target.has('/') { branch.make_folders(trees.parent_of(target)) }
     branch.rename_new(source, target)
@@ -123,28 +189,56 @@ fn move_folder(branch: io.Folder, source: Str, target: Str, edit outcome: Outcom
 
 // On a disk that ignores case, "invoices" is already "Invoices", and mustn't merge with itself.
 fn is_one_folder(branch: io.Folder, source: Str, target: Str) -> Bool {
+  claim if succeeds and result {
+    any io.Folder.stat(_, one) returned one_stat {
+      any io.Folder.stat(_, other) returned other_stat {
+        one == source
+          and other == target
+          and one_stat is some(a)
+          and other_stat is some(b)
+          and a.kind is :folder
+          and a.device == b.device
+          and a.inode == b.inode
+      }
+    }
+  }
+
   first = branch.stat(source) else fail branch.error(source, :missing)
   second = branch.stat(target) else fail branch.error(target, :missing)
   first.kind is :folder and first.is_same_file(second)
 }
 
 fn merge(branch: io.Folder, source: Str, target: Str, edit outcome: Outcome) {
-  var clashing = List<Entry>()
+  claim before io.Folder.rename_new(folder, from, to, _, _) {
+    identical(folder, branch) and from != source and is_step(from, to, source, target)
+  }
+
+  claim before io.Folder.remove_folder_if_empty(_, path, _) { is_at_or_in(path, source) }
+
+  var clashing = List<(Entry, Text)>()
   for item in branch.list(source) {
-    entry = Entry { path: trees.join(source, item.name), is_folder: item.stat.kind is :folder }
-    destination = trees.join(target, item.name)
+    invariant every pair in clashing {
+      pair.0.path.starts_with(source + "/")
+        and pair.1 == target + pair.0.path[source.size..]
+        and was_taken(pair.1)
+    }
+
+    entry = Entry { path: "{source}/{item.name}", is_folder: item.stat.kind is :folder }
+    destination = "{target}/{item.name}"
+    prove entry.path.starts_with(source + "/") and destination == target + entry.path[source.size..]
     match branch.stat(destination) {
       none => branch.rename_new(entry.path, destination)
       some(other) if other.kind is :folder and moves.can_merge(entry) => {
+        proof places_nest(source, target, item.name)
         merge(branch, entry.path, destination, edit outcome)
       }
-      some(_) => clashing.push(entry)
+      some(_) => clashing.push((entry, destination))
     }
   }
 
   // These come last, so that a numbered name can't be one that another file was about to keep.
-  for entry in clashing {
-    destination = free_path(branch, entry, target)
+  for (entry, taken) in clashing {
+    destination = free_path(branch, entry, taken)
     branch.rename_new(entry.path, destination)
     outcome.numbered.push((entry.path, destination))
   }
@@ -152,15 +246,28 @@ fn merge(branch: io.Folder, source: Str, target: Str, edit outcome: Outcome) {
   if not branch.remove_folder_if_empty(source) { fail branch.error(source, :not_empty) }
 }
 
+// A subfolder's merge takes what's in it to the same place as the whole merge does.
+proof fn places_nest(source: [u8], target: [u8], name: [u8]) {
+  claim every from: Text {
+    if from.starts_with(source + "/" + name + "/") {
+      from.starts_with(source + "/")
+        and target + "/" + name + from.bytes[(source + "/" + name).size..]
+          == target + from.bytes[source.size..]
+    }
+  }
+}
+
 // On some disks, a move that's interrupted can leave a file with both its names. Moving it again
 // would add a file to the branch, and it can't be told from a hard link, so a person has to decide.
-fn free_path(branch: io.Folder, entry: Entry, target: Str) -> Text {
+fn free_path(branch: io.Folder, entry: Entry, taken: Str) -> Text {
+  claim if succeeds { folder_part(result) == folder_part(taken) }
+
   own = branch.stat(entry.path) else fail branch.error(entry.path, :missing)
-  var path = trees.join(target, trees.name_of(entry.path)), number = 1
+  var path: Text = taken, number = 1
   while branch.stat(path) is some(other) {
     if other.is_same_file(own) { fail Problem.doubled(entry.path, path) }
     number += 1
-    path = trees.join(target, numbered_name(entry, number))
+    path = trees.join(trees.parent_of(taken), numbered_name(entry, number))
   }
 
   path
@@ -170,6 +277,8 @@ const max_name_bytes = 255  // the limit of the usual file systems
 
 // Returns "rota (2).csv" for "rota.csv", and shortens a name that would be too long.
 fn numbered_name(entry: Entry, number: Int) -> Text {
+  claim not result.has('/')
+
   name = trees.name_of(entry.path)
   dot = name.find_last('.') else 0
   has_extension = not entry.is_folder and dot > 0 and name.size - dot < max_name_bytes / 2

@@ -258,6 +258,14 @@ test "a folder is only removed if it's still empty" with scenarios {
   })
 }
 
+test "remove-if-empty never removes a file, or a folder that holds one" with scenarios {
+  with_york(["a/f"], () => {
+    before = all_files()
+    write_plan("remove-if-empty \"{each("a", "a/f")}\"")
+    expect run_command("apply all plan.txt").exit_code == 0 and all_files() == before
+  })
+}
+
 test "a disk that ignores case doesn't merge a folder with itself" with scenarios {
   with_york(renamed([("Rotas", "ROTAS")]), () => {
     main_host().edit_disk(disk => { disk.ignores_case = true })
