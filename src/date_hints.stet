@@ -3,7 +3,12 @@
 import time
 import ./names { Label }
 
-pub type DateHint = year(Text) | month(time.Month) | fiscal_year | number(Text)
+pub type DateHint =
+  | year(Text)
+  | month(time.Month)
+  | fiscal_year
+  | number(Text)
+  | numbered_folder(Text)  // A name that's only "23" is likely to be a year, a week or a day.
 
 // Returns the hints in one folder's own name, in their order.
 pub fn hints_in(label: Label) -> List<DateHint> {
@@ -17,6 +22,10 @@ pub fn hints_in(label: Label) -> List<DateHint> {
       and hint_for(second) is none
       and label.period.year is none {
     words = words[1..]
+  }
+
+  if words is [only] and hint_for(only) is some(:number(digits)) {
+    return [:numbered_folder(digits)]
   }
 
   words.filter_map(word => hint_for(word))

@@ -1,4 +1,5 @@
 import ./learning
+import ./plan_files
 import ./samples { branch_of, renamed, usual }
 
 // `struck` is a folder that head office has deleted from the template.
@@ -77,6 +78,9 @@ test "a date that isn't read is never swapped for another, dropped or added" {
     ("2024/Invoices (2023)", "Invoices/2023"),
     ("2023/03/April invoices", "Invoices/2023/03"),
     ("Tax/Older", "Tax/2025-26"),
+    ("Tax/Older", "Tax/26"),
+    ("09/Invoices", "07/07"),
+    ("Archive 2025/23/Invoices", "Invoices/2023"),
   )
 
   proposal = proposal_for(["{folder}/invoice.pdf"], ["{usual_folder}/invoice.pdf"])
@@ -164,4 +168,78 @@ test "any branch gets moves that can be made, and that keep each file's date" (l
     was = period_at(trees.parent_of(file), before)
     expect period_at(trees.parent_of(moves.destination_of(file)), after).is_within(was)
   }
+}
+
+// Dates that are read, dates that aren't, and names that only look like one.
+table DatedName | text: Str {
+  invoices      | "Invoices"
+  typo          | "Invoces"
+  year          | "2021"
+  other_year    | "FY2024"
+  copied_year   | "2021 (8)"
+  with_year     | "Invoices 2024"
+  in_brackets   | "Invoices (2021)"
+  archive       | "Archive 2024"
+  span          | "2055-56"
+  short_year    | "FY66"
+  month         | "07"
+  month_name    | "September"
+  both          | "2021-09"
+  with_month    | "July invoices"
+  day           | "2021-07-09"
+}
+
+type DatedPath = List<DatedName> where 1 <= it.size <= 3
+type DatedLayout = List<DatedPath> where 1 <= it.size <= 3
+
+fn invoices_in(layout: [DatedPath]) -> List<Text> {
+  layout.map(path => "{path.map(name => name.text).join("/")}/invoice.pdf")
+}
+
+// Finds the dates in a path made of those names, without the code that reads names.
+fn dates_in(path: Str) -> List<Bool> {
+  ["2021", "2024", "2055", "66", "7 Jul", "9 Sep", "08 /8 -8 Aug"].map(
+    spellings => spellings.words().any(spelling => path.contains(spelling))
+  )
+}
+
+fn expect_dates_kept(files: [Text], model: [Text]) {
+  moves = proposal_for(files, model).moves
+  for file in files {
+    expect dates_in(moves.destination_of(file)) == dates_in(file)
+  }
+}
+
+test "no file's path gains or loses a date, whatever the template" (
+  layout: DatedLayout,
+  model: DatedLayout,
+) {
+  expect_dates_kept(invoices_in(layout), invoices_in(model))
+}
+
+test "no file's path gains or loses a date, with any two names on each side" {
+  model = invoices_in([[each(DatedName.all), each(DatedName.all)]])
+  for outer in DatedName.all {
+    for inner in DatedName.all { expect_dates_kept(invoices_in([[outer, inner]]), model) }
+  }
+}
+
+test "a local folder keeps its name and its place, whatever is around it" (
+  layout: DatedLayout,
+  model: DatedLayout,
+) {
+  parents: List<Text> = invoices_in(layout).map(file => trees.parent_of(file))
+  tickets: List<Text> = parents.map(parent => "{parent}/Raffle/tickets.txt")
+  moves = proposal_for(invoices_in(layout) + tickets, invoices_in(model)).moves
+  for parent in parents {
+    expect moves.destination_of("{parent}/Raffle") == "{moves.destination_of(parent)}/Raffle"
+  }
+}
+
+test "the plan that's written is the one that was proposed, and isn't approved" (layout: Layout) {
+  files: List<Text> = layout.map(path => "{path.map(name => name.text).join("/")}/invoice.pdf")
+  proposal = proposal_for(files)
+  plan = plan_files.parse(plan_files.write(branch_of(files), proposal))
+  expect plan.branch == "Leeds" and not plan.is_approved and plan.moves == proposal.moves
+  expect plan.emptied.map(path => "{path}") == proposal.emptied
 }
