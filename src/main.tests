@@ -138,6 +138,24 @@ test "plan refuses a template folder that the branches aren't behind" with scena
   })
 }
 
+test "plan follows the template's review and its share" with scenarios {
+  with_york(renamed([("Rotas", "Rota"), ("Photos", "Photo")]), () => {
+    template = run_command("learn all").stdout
+    write_file("template.txt", template.replace(`folder "Staff/Rotas"`, ""))
+    expect run_command("plan all template.txt plans").exit_code == 0
+    expect (read_file("plans/York.txt") else "").lines().filter(line => line.starts_with("move"))
+      == [`move "Marketing/Photo" -> "Marketing/Photos"`]
+
+    write_file("template.txt", "share 76\nfolder \"Staff/Rotas\"\n")
+    expect run_command("plan all template.txt again")
+      == refused(`template.txt:2: "Staff/Rotas" doesn't have 76% of the branches behind it`)
+
+    write_file("template.txt", `folder "Staff"`)
+    expect run_command("plan all template.txt again")
+      == refused("template.txt: it has no share line")
+  })
+}
+
 // Returns each file of each branch, with the path that it started at.
 fn all_files() -> Map<Text, Text> {
   main_host().edit_disk(disk => {
@@ -205,6 +223,20 @@ test "nothing moves without approval" with scenarios {
     expect run_command("apply all plans/York.txt")
       == CommandResult { stdout: "\"York\": skipped, since its plan isn't approved\n" }
     expect all_files() == before
+  })
+}
+
+test "an approval or a move in a comment counts for nothing" with scenarios {
+  with_york(["a/f", "b/f"], () => {
+    write_file(
+      "plan.txt",
+      "branch \"York\"\n# approved yes\napproved no # yes\nmove \"a\" -> \"x\"",
+    )
+    expect run_command("apply all plan.txt").exit_code == 0 and changes().is_empty()
+
+    write_plan("move \"a\" -> \"x\"\n# move \"b\" -> \"y\"")
+    expect run_command("apply all plan.txt").exit_code == 0
+    expect changes() == ["York/a/f -> York/x/f"]
   })
 }
 

@@ -10,6 +10,13 @@ test "a plan reads back unapproved, whatever its folders are called" (name: Text
     == Plan { branch: odd, is_approved: false, moves: proposal.moves }
 }
 
+test "a merge is pointed out, even if it only takes another spelling" {
+  var proposal = Proposal {}
+  proposal.moves.targets["TAX"] = "Tax"
+  expect write(Branch("York", entries_of(["TAX/f", "Tax/g"])), proposal)
+    .contains("# MERGES 1 file: same name or date\nmove \"TAX\" -> \"Tax\"\n")
+}
+
 test "a plan can be approved, and a suggested move taken up" {
   plan = plan_with(`move "Bills" -> "Finance/Invoices"  # checked by phone`)
   expect plan.is_approved and plan.moves.destination_of("Bills/f") == "Finance/Invoices/f"

@@ -61,6 +61,15 @@ pub fn parse(text: Str) -> Reviewed {
 // Returns the slots that the file still lists, along with all the folders above them. A reviewer
 // can take a folder out of the template, but can't put one in that the branches aren't behind.
 pub fn Reviewed.wanted_slots(self, template: Template) -> Set<SlotId> {
+  // A folder is only wanted if its own line is still there, and its parent is wanted too.
+  claim if succeeds {
+    every id in result {
+      template.slots.get(id) is some(slot)
+        and @folders.has(template.pattern_of(slot))
+        and if slot.parent is some(parent) { result.has(parent) }
+    }
+  }
+
   patterns = template.slots.map(slot => template.pattern_of(slot))
   for pattern, line_number in @folders {
     if not patterns.has(pattern) {
