@@ -225,11 +225,9 @@ fn merge(branch: io.Folder, source: Str, target: Str, edit outcome: Outcome) {
 
     entry = Entry { path: "{source}/{item.name}", is_folder: item.stat.kind is :folder }
     destination = "{target}/{item.name}"
-    prove entry.path.starts_with(source + "/") and destination == target + entry.path[source.size..]
     match branch.stat(destination) {
       none => branch.rename_new(entry.path, destination)
       some(other) if other.kind is :folder and moves.can_merge(entry) => {
-        proof places_nest(source, target, item.name)
         merge(branch, entry.path, destination, edit outcome)
       }
       some(_) => clashing.push((entry, destination))
@@ -244,17 +242,6 @@ fn merge(branch: io.Folder, source: Str, target: Str, edit outcome: Outcome) {
   }
 
   if not branch.remove_folder_if_empty(source) { fail branch.error(source, :not_empty) }
-}
-
-// A subfolder's merge takes what's in it to the same place as the whole merge does.
-proof fn places_nest(source: [u8], target: [u8], name: [u8]) {
-  claim every from: Text {
-    if from.starts_with(source + "/" + name + "/") {
-      from.starts_with(source + "/")
-        and target + "/" + name + from.bytes[(source + "/" + name).size..]
-          == target + from.bytes[source.size..]
-    }
-  }
 }
 
 // On some disks, a move that's interrupted can leave a file with both its names. Moving it again

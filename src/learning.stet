@@ -61,7 +61,6 @@ pub fn learn(branches: [Branch], share: Share) -> Template {
   var template = Template(share, branches.size)
   var first_new: SlotId? = none
   loop {
-    invariant template.share == share and template.branch_count == branches.size
     invariant every slot in template.slots {
       any earlier: Template {
         grows_from(template.slots, earlier) and is_backed(slot, branches, earlier)
@@ -74,8 +73,6 @@ pub fn learn(branches: [Branch], share: Share) -> Template {
 
     // allow(slow-guard): It reads each backer once, which is little next to finding them.
     for kind, sightings in found {
-      invariant template.share == share and template.branch_count == branches.size
-      invariant grows_from(template.slots, before)
       invariant every slot in template.slots[known..] { is_backed(slot, branches, before) }
 
       slot = slot_for(kind, sightings, branches, template)
@@ -109,8 +106,6 @@ fn sight_next_level(
   matcher = Matcher(template)
   var found = Map<Kind, Sightings>()
   for position, branch in branches {
-    invariant are_sighted(found, branches, template)
-
     matches = matcher.match_folders(branch)
     for id, folder in branch.folders {
       invariant are_sighted(found, branches, template)

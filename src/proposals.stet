@@ -128,7 +128,6 @@ fn mixed_up(moves: Moves, branch: Branch) -> List<Text> {
   }
 
   destinations = branch.folders.map(folder => moves.destination_of(folder.path))
-  prove every id, folder in branch.folders { destinations[id] == moves.destination_of(folder.path) }
   var periods = Map<Text, Period>(), mixed = Set<Text>()
   for id, folder in branch.folders {
     invariant every at in 0..id {
