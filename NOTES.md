@@ -5,6 +5,7 @@
 - **Does a local folder "stay put" when the folder around it is renamed?** Here it keeps its name and its place in that folder, so `Finanse/Raffle` becomes `Finance/Raffle`.
 - **What if a merge brings two files of one name together?** Both are kept, even if they're identical, since the branch has to keep its count. The one that arrives becomes `name (2).ext`.
 - **Should the command make the moves, or only propose them?** It does both, as separate commands, and only carries out a plan that someone has marked as approved.
+- **Do any branches number folders in a way that reads as a date, or the other way round?** Names alone can't tell, so rule 6 rests on these readings. `2023/1` to `2023/4` are taken for months and not quarters, and a lone `2011-12` for December. With no year, the `03` in `03 Takings` is taken for a sorting number, so it can be matched to `04 Takings`.
 
 ## Rules that must always hold
 1. My files never end up in another branch.

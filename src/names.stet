@@ -11,6 +11,9 @@ pub data Period { year: Year? = none, month: time.Month? = none }
 pub data Dating { has_year: Bool = false, has_month: Bool = false }
 
 pub fn Period.dating(self) -> Dating {
+  // The claims on where a folder goes rely on this.
+  claim result.has_year == (@year is not none) and result.has_month == (@month is not none)
+
   Dating { has_year: @year is not none, has_month: @month is not none }
 }
 
