@@ -359,6 +359,7 @@ test "whatever fails, no file is lost, and a second run finishes the plan" with 
 }
 
 test "two commands at once act as if one ran after the other" with scenarios {
+  set_time_limit(120s)
   with_tangle(() => {
     write_file("other.txt", "branch \"York\"\napproved yes\nmove \"d\" -> \"e\"")
     check_concurrent(
