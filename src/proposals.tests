@@ -64,6 +64,24 @@ test "a copy of a year's folder isn't filed under February" {
     == ["Finance/Invoices/2023 (2) stays"]
 }
 
+test "a week, a quarter, a tax year, a day or a copy isn't filed as a month" {
+  folders = each(
+    "Invoices/2026/01,Invoices/2026/52,Invoices/2027/01",
+    "Invoices 2026-05,Invoices 2026-52",
+    "Invoices/2026/1,Invoices/2026/2,Invoices/2026/3,Invoices/2026/4",
+    "Invoices/FY2011-12,Invoices/FY2012-13",
+    "Invoices 2011-12,Invoices 2012-13",
+    "Invoices/2010-11,Invoices/2011-12",
+    "Invoices/200105,Invoices/200113",
+    "Invoices/2026/March/02 Mar,Invoices/2026/March/03 Mar",
+    "Invoices/2026,Invoices/2026 2",
+    "Invoices/2026/Year 1,Invoices/2026/Year 5",
+  )
+
+  files: List<Text> = folders.split(',').map(folder => "{folder}/invoice.pdf")
+  expect proposal_for(files, ["Invoices/2025/October/invoice.pdf"]).moves.targets.is_empty()
+}
+
 test "a date that isn't read is never swapped for another, dropped or added" {
   (folder, usual_folder) = each(
     ("Tax/2022-23/Invoices", "Tax/2025-26/Invoices"),
