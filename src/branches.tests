@@ -1,0 +1,73 @@
+import ./names { Year }
+import ./samples { branch_of }
+
+// How a branch splits up a year, and the ways that it may write one of the parts.
+table Scheme   | parts: Int | is_padded: Bool {
+  months       | 12         | true
+  plain_months | 12         | false
+  weeks        | 52         | true
+  plain_weeks  | 52         | false
+  fortnights   | 26         | true
+  periods      | 13         | false
+  quarters     | 4          | false
+  halves       | 2          | false
+}
+
+table Layout  | pattern: Str {
+  nested      | "Takings/Y/N"
+  year_first  | "Y/Takings/N"
+  named_year  | "Takings Y/N"
+  dashed      | "Takings/Y-N"
+  spaced      | "Takings/Y N"
+  reversed    | "Takings/N.Y"
+  fiscal      | "Takings/FYY-N"
+  with_word   | "Takings/Y/Month N"
+  beside_name | "Takings Y-N"
+}
+
+fn Layout.path(self, year: Int, number: Str) -> Text {
+  @pattern.replace("FYY", "Fy{year}").replace("Y", "{year}").replace("N", number)
+}
+
+// Returns the month that each of these folders is read as, when a branch has them all.
+fn months_of(paths: [Text]) -> List<Int?> {
+  branch = branch_of(paths.map(path => "{path}/"))
+  months = Map.of(branch.folders, folder => (folder.path, folder.label.period.month))
+  paths.map(path => months[path].map(month => Int(month)))
+}
+
+type Percent = Int where 0 <= it <= 100
+type FirstYear = Year where 1995 <= it <= 2030
+
+// The branch has one whole year, and is some of the way through the next.
+test "the parts of a year are read as months just if they are" (
+  scheme: Scheme,
+  layout: Layout,
+  year: FirstYear,
+  elapsed: Percent,
+) {
+  var paths = List<Text>(), truth = List<Int?>()
+  for at in 0..scheme.parts + scheme.parts * elapsed / 100 {
+    part = at % scheme.parts + 1
+    number = if scheme.is_padded { part.zero_pad(2) } else { "{part}" }
+    paths.push(layout.path(year + at / scheme.parts, number))
+    truth.push(if scheme.parts == 12 { some(part) } else { none })
+  }
+
+  // One digit beside other words is never read, whatever it counts.
+  is_legible = layout is not :beside_name or scheme.is_padded
+  for at, month in months_of(paths) {
+    expect month == truth[at] or (month is none and not is_legible)
+  }
+}
+
+test "no run of tax years is read as months" {
+  layout = each(Layout.dashed, Layout.spaced, Layout.fiscal, Layout.beside_name)
+  first = each(1998..2014)
+  paths = List.filled_by(
+    each(1, 2, 15),
+    at => layout.path(first + at, ((first + at + 1) % 100).zero_pad(2)),
+  )
+
+  expect months_of(paths).all(month => month is none)
+}
