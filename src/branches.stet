@@ -1,7 +1,7 @@
 // One branch's folders, with their names read.
 import ./contents { Contents, Tally }
 import ./date_hints { DateHint }
-import ./names { Label, Period, Surroundings }
+import ./names { Dating, Label, Period, Surroundings }
 import ./trees { Entry }
 
 // A position in a branch's `folders`.
@@ -31,22 +31,48 @@ pub fn Branch.new(name: Str, take entries: List<Entry>) -> Branch {
     lists.get_or_insert(trees.parent_of(entry.path), []).push(trees.name_of(entry.path))
   }
 
+  read_labels(edit index, [("", Period {})])
   var folders = List<Folder>()
   _ = add_subfolders(edit folders, index, none)
   Branch { name, entries, folders }
 }
 
-// The names in each folder, by its path.
+// The names in each folder, and how its own name is read, by its path.
 data Index {
   branch_words: List<Text>,
   subfolders: Map<Text, List<Text>> = Map(),
   files: Map<Text, List<Text>> = Map(),
+  labels: Map<Text, Label> = Map(),
+}
+
+// Reads the names of all the folders below `parents`, which are the paths and periods of one folder
+// for each date, such as "2023/Rotas" and "2024/Rotas". The names in those are judged together.
+fn read_labels(edit index: Index, parents: [(Text, Period)]) {
+  var neighbors = List<Text>()
+  for (path, _) in parents {
+    if index.subfolders.get(path) is some(inside) { neighbors.extend(inside) }
+  }
+
+  if neighbors.is_empty() { return }
+  var around = Surroundings(parents[0].1, neighbors.map(name => name[..]))
+  var counterparts = Map<(Text, Dating), List<(Text, Period)>>()
+  for (parent, period) in parents {
+    around.above = period
+    inside = index.subfolders.get(parent) else continue
+    for name in inside {
+      path = trees.join(parent, name)
+      label = names.read_label(name, around)
+      counterparts.get_or_insert((label.key, label.period.dating()), []).push((path, label.period))
+      index.labels[path] = label
+    }
+  }
+
+  for _, group in counterparts { read_labels(edit index, group) }
 }
 
 // Adds all the folders below `parent`, and returns a tally of what it holds.
 fn add_subfolders(edit folders: List<Folder>, index: Index, parent: FolderId?) -> Tally {
   path: Text = if parent is some(id) { folders[id].path } else { "" }
-  period = if parent is some(id) { folders[id].label.period } else { Period {} }
   hints: List<DateHint> = if parent is some(id) { folders[id].date_hints } else { [] }
   var tally = Tally()
   if index.files.get(path) is some(files) {
@@ -56,12 +82,12 @@ fn add_subfolders(edit folders: List<Folder>, index: Index, parent: FolderId?) -
   }
 
   siblings = index.subfolders.get(path) else return tally
-  around = Surroundings(period, siblings.map(name => name[..]))
   for name in siblings {
-    label = names.read_label(name, around)
+    own_path = trees.join(path, name)
+    label = index.labels[own_path]
     id = folders.size
     folders.push(Folder {
-      path: trees.join(path, name),
+      path: own_path,
       parent,
       date_hints: hints + date_hints.hints_in(label),
       label,

@@ -91,33 +91,66 @@ const first_names: List<Text> = ["jan", "april", "may", "june", "august"]
 // Words that add nothing to a date, as in "FY2023".
 const date_words: List<Text> = ["fy", "year", "month"]
 
-// What a name alone can't tell: "April" may be a person, and "7" a week or a chair.
-pub data Surroundings { above: Period, has_month_words: Bool, has_month_numbers: Bool }
+// A name whose one number is short enough for a month's, such as "03" or "Takings 2023-03". Names
+// with the same other words are a series, whose numbers all count the same thing.
+data Numbered { series: Text, digits: Text, year_before: Year? }
 
-// `siblings` are the names of all the folders in one folder, whose own period is `above`.
-pub fn Surroundings.new(above: Period, siblings: [Str]) -> Surroundings {
-  var is_past_twelve = false, is_padded = false, has_sure_month = false
-  for name in siblings {
-    words = words_of(name).filter(word => year_of(word) is none)
-    if words is [only] and is_number(only) and only.size <= 2 {
-      if month_numbered(only) is none { is_past_twelve = true }
-      if only.starts_with("0") { is_padded = true }
-    }
-
-    if words.any(word => month_named(word) is not none and not first_names.has(word)) {
-      has_sure_month = true
-    }
-  }
-
-  has_year = above.year is not none or siblings.any(name => has_year_in(name))
-  Surroundings {
-    above,
-    has_month_words: has_sure_month,
-    has_month_numbers: not is_past_twelve and (has_year or is_padded),
+fn Numbered.of(tokens: [Token]) -> Numbered? {
+  [at] = positions_of(tokens, :number) else return none
+  if tokens[at].text.size > 2 or has_copy_number(tokens) { return none }
+  Numbered {
+    series: key_of(words_in(tokens.filter(token => token.role is :word))),
+    digits: tokens[at].text,
+    year_before: year_in(tokens[..at]),
   }
 }
 
-fn has_year_in(name: Str) -> Bool { dated_tokens(name).any(token => token.role is :year) }
+// "52" is a week, and "02 Mar" a day.
+fn Numbered.rules_out_months(self) -> Bool {
+  month = month_numbered(@digits) else return true
+  month_named(@series) is some(named) and named != month
+}
+
+// "3" may be a quarter, "2023 2" a copy and "2011-12" a tax year.
+fn Numbered.is_ambiguous(self) -> Bool {
+  @digits is "1" | "2" | "3" | "4"
+    or (@year_before is some(year) and @digits == ((year + 1) % 100).zero_pad(2))
+}
+
+// What a name alone can't tell: "April" may be a person, and "7" a week or a chair.
+pub data Surroundings {
+  above: Period,
+  has_month_words: Bool = false,
+  month_series: Set<(Text, Int)> = Set(),  // each with a number of digits that it uses for a month
+  other_series: Set<Text> = Set(),
+}
+
+// `neighbors` are the names of all the folders in one folder, whose own period is `above`, and in
+// its counterparts for other dates. A new year's first weeks would look like months by themselves.
+pub fn Surroundings.new(above: Period, neighbors: [Str]) -> Surroundings {
+  all_tokens = neighbors.map(name => dated_tokens(name))
+  has_year = above.year is not none or all_tokens.any(tokens => year_in(tokens) is not none)
+  var around = Surroundings { above }
+  for tokens in all_tokens {
+    if words_in(tokens).any(word => month_named(word) is not none and not first_names.has(word)) {
+      around.has_month_words = true
+    }
+
+    numbered = Numbered.of(tokens) else continue
+    if numbered.rules_out_months() {
+      around.other_series.add(numbered.series)
+    } else if not numbered.is_ambiguous() and (has_year or numbered.digits.starts_with("0")) {
+      around.month_series.add((numbered.series, numbered.digits.size))
+    }
+  }
+
+  around
+}
+
+fn Surroundings.counts_months(self, numbered: Numbered) -> Bool {
+  @month_series.has((numbered.series, numbered.digits.size))
+    and not @other_series.has(numbered.series)
+}
 
 // Tokenizes a name and marks its first year. "202303" is a year and a number.
 fn dated_tokens(name: Str) -> List<Token> {
@@ -125,7 +158,7 @@ fn dated_tokens(name: Str) -> List<Token> {
   for at in 0..tokens.size {
     digits = copy tokens[at].text
     if tokens[at].role is not :number or year_of(digits.first_bytes(4)) is none { continue }
-    if digits.size == 6 and month_numbered(digits[4..]) is not none {
+    if digits.size == 6 {
       tokens.insert(at + 1, Token { text: digits[4..], role: :number })
     } else if digits.size != 4 {
       continue
@@ -136,6 +169,10 @@ fn dated_tokens(name: Str) -> List<Token> {
   }
 
   tokens
+}
+
+fn year_in(tokens: [Token]) -> Year? {
+  year_of((try tokens.first_where(token => token.role is :year)).text)
 }
 
 fn positions_of(tokens: [Token], role: Role) -> List<Int> {
@@ -174,6 +211,7 @@ fn mark_month(edit tokens: List<Token>, around: Surroundings) -> time.Month? {
     if numbers is [number_at] {
       is_in_order = (year_at else -1) < number_at < at
       if not is_in_order or month_numbered(tokens[number_at].text) != month { return none }
+      if around.other_series.has((try Numbered.of(tokens)).series) { return none }
       tokens[number_at].role = :month
     }
 
@@ -182,23 +220,27 @@ fn mark_month(edit tokens: List<Token>, around: Surroundings) -> time.Month? {
   }
 
   [at] = numbers else return none
-  if has_copy_number(tokens) { return none }  // "2023 (2)" isn't February.
-  month = try month_numbered(tokens[at].text)
+  numbered = try Numbered.of(tokens)
+  if not around.counts_months(numbered) { return none }
+  month = try month_numbered(numbered.digits)
   is_month = if year_at is some(year) {
     // Beside other words it has to follow the year, or "Week 5 2023" would be May.
     follows_year = year < at and not words.any(word => year < word < at)
-    if words.is_empty() {
-      around.has_month_numbers
-    } else {
-      follows_year and tokens[at].text.size == 2
-    }
+    words.is_empty() or (follows_year and numbered.digits.size == 2)
   } else {
-    words.is_empty() and around.has_month_numbers and around.above.month is none
+    numbered.series is "" | "month" and around.above.month is none
   }
 
   if not is_month { return none }
   tokens[at].role = :month
   month
+}
+
+// In "Tax 2012-13" and "Till 200113", the year is only the start of a date that isn't read.
+fn year_runs_on(tokens: [Token]) -> Bool {
+  at = tokens.find_where(token => token.role is :year) else return false
+  tokens[at + 1..].first_where(token => token.role is not :gap)?.role == :number
+    and not has_copy_number(tokens[at..])
 }
 
 // Returns none if the name has no date, or one that contradicts the folders above it.
@@ -207,20 +249,15 @@ fn read_dated(name: Str, around: Surroundings) -> Label? {
 
   var tokens = dated_tokens(name)
   month = mark_month(edit tokens, around)
-  year = if tokens.first_where(token => token.role is :year) is some(token) {
-    year_of(token.text)
-  } else {
-    none
-  }
-
-  if year is none and month is none { return none }
+  year = year_in(tokens)
+  if (year is none and month is none) or year_runs_on(tokens) { return none }
   period = Period { year: year else around.above.year, month: month else around.above.month }
   if not period.is_within(around.above) { return none }
 
   var words = words_in(tokens)
   if words.all(word => is_date_word(word)) { words.clear() }
 
-  // "2023-24" and "2023-03-15" aren't a year or a month.
+  // "15-03-2023" and "2023 (2)" aren't a year or a month.
   if not words.is_empty() and words.all(word => is_number(word) or is_date_word(word)) {
     return none
   }

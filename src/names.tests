@@ -29,8 +29,9 @@ test "years" {
 }
 
 test "months under a year" {
-  expect read_one(each("03", "3", "Mar", "MARCH", "03 March", "3-mar", "2023-03"), in_2023)
-    == " 2023 3"
+  expect read_one(each("03", "Mar", "MARCH", "03 March", "3-mar", "2023-03"), in_2023) == " 2023 3"
+  expect read_all(["3", "5"], in_2023) == [" 2023 3", " 2023 5"]
+  expect read_one("3", in_2023) == "#3 2023 -"
   expect read_one("Sept", in_2023) == " 2023 9"
   expect read_one("April", in_2023) == " 2023 4"
   expect read_one("01 Invoices", in_2023) == "#01invoices 2023 -"

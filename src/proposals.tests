@@ -86,6 +86,7 @@ test "a date that isn't read is never swapped for another, dropped or added" {
   (folder, usual_folder) = each(
     ("Tax/2022-23/Invoices", "Tax/2025-26/Invoices"),
     ("FY23/Invoices", "FY26/Invoices"),
+    ("Tax 2012-13/Invoices", "Invoices/2012"),
     ("Q4 2023/Invoices", "Q1 2023/Invoices"),
     ("Till/2023-03-04", "Till/2023-04-03"),
     ("Till/03-15-2023", "Till/04-15-2023"),

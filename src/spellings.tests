@@ -1,7 +1,8 @@
 import ./names { Surroundings, Year, read_label }
 
+// The "5" beside it shows that "1" to "4" aren't quarters.
 fn label_of(name: Str, year: Year = 2023) -> Label {
-  read_label(name, Surroundings(Period { year }, [name]))
+  read_label(name, Surroundings(Period { year }, [name, "5"]))
 }
 
 // Each text is one branch's folders, with commas between them.
