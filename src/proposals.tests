@@ -82,6 +82,16 @@ test "a week, a quarter, a tax year, a day or a copy isn't filed as a month" {
   expect proposal_for(files, ["Invoices/2025/October/invoice.pdf"]).moves.targets.is_empty()
 }
 
+test "a stylist's folder isn't filed as a month" {
+  folders = each(
+    "Payroll/2026/April,Payroll/2026/Tom",
+    "Payroll/April/2026,Payroll/Tom/2026,Payroll/December bonus",
+  )
+
+  files: List<Text> = folders.split(',').map(folder => "{folder}/payslip.pdf")
+  expect proposal_for(files, ["Payroll/2025/10/payslip.pdf"]).moves.targets.is_empty()
+}
+
 test "a date that isn't read is never swapped for another, dropped or added" {
   (folder, usual_folder) = each(
     ("Tax/2022-23/Invoices", "Tax/2025-26/Invoices"),
