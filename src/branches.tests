@@ -71,3 +71,18 @@ test "no run of tax years is read as months" {
 
   expect months_of(paths).all(month => month is none)
 }
+
+const staff_layouts: List<Text> = ["Pay/N", "Pay/Y/N", "Y/Pay/N", "Pay Y/N", "Pay/N/Y", "Pay/N Y"]
+
+fn named_folders(layout: Str, people: [Str]) -> List<Text> {
+  people.map(name => layout.replace("Y", "2026").replace("N", name))
+}
+
+test "a name among people is a person, and among months a month" {
+  layout = each(staff_layouts)
+  (name, month) = each(("Jan", 1), ("April", 4), ("May", 5), ("June", 6), ("August", 8))
+  person = each("Tom", "Ann Lee")
+  other = each("Leavers", "December bonus", "Sept starters")
+  expect months_of(named_folders(layout, [name, person, other]))[0] is none
+  expect months_of(named_folders(layout, [name, "October", other]))[0] == month
+}
