@@ -120,7 +120,8 @@ fn Numbered.is_ambiguous(self) -> Bool {
 // What a name alone can't tell: "April" may be a person, and "7" a week or a chair.
 pub data Surroundings {
   above: Period,
-  has_month_words: Bool = false,
+  has_month_words: Bool = false,  // a folder for a month that isn't also a first name
+  has_plain_names: Bool = false,  // one with no month's name or number in it, such as "Tom"
   month_series: Set<(Text, Int)> = Set(),  // each with a number of digits that it uses for a month
   other_series: Set<Text> = Set(),
 }
@@ -132,8 +133,16 @@ pub fn Surroundings.new(above: Period, neighbors: [Str]) -> Surroundings {
   has_year = above.year is not none or all_tokens.any(tokens => year_in(tokens) is not none)
   var around = Surroundings { above }
   for tokens in all_tokens {
-    if words_in(tokens).any(word => month_named(word) is not none and not first_names.has(word)) {
+    words = words_in(tokens).filter(word => not is_date_word(word))
+    if words.filter(word => not is_number(word)) is [only]
+        and month_named(only) is not none
+        and not first_names.has(only) {
       around.has_month_words = true
+    }
+
+    if not words.is_empty()
+        and words.all(word => not is_number(word) and month_named(word) is none) {
+      around.has_plain_names = true
     }
 
     numbered = Numbered.of(tokens) else continue
@@ -150,6 +159,12 @@ pub fn Surroundings.new(above: Period, neighbors: [Str]) -> Surroundings {
 fn Surroundings.counts_months(self, numbered: Numbered) -> Bool {
   @month_series.has((numbered.series, numbered.digits.size))
     and not @other_series.has(numbered.series)
+}
+
+// Even with a year, "April" may be a stylist if she's beside "Tom" and no sure month.
+fn Surroundings.may_list_people(self) -> Bool {
+  has_month_numbers = @month_series.has(("", 2)) and not @other_series.has("")
+  @has_plain_names and not @has_month_words and not has_month_numbers
 }
 
 // Tokenizes a name and marks its first year. "202303" is a year and a number.
@@ -205,6 +220,8 @@ fn mark_month(edit tokens: List<Token>, around: Surroundings) -> time.Month? {
   if words.filter(at => month_named(tokens[at].text) is not none) is [at] {
     month = try month_named(tokens[at].text)
     if not has_year and not (words.size == 1 and around.has_month_words) { return none }
+    is_first_name = words.size == 1 and first_names.has(tokens[at].text.lower_ascii())
+    if is_first_name and numbers.is_empty() and around.may_list_people() { return none }
 
     // "05 May" and "2023-05 May" number the month, but "5 May 2023" and "May 5" are days.
     if numbers.size > 1 { return none }
