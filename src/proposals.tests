@@ -92,6 +92,12 @@ test "a stylist's folder isn't filed as a month" {
   expect proposal_for(files, ["Payroll/2025/10/payslip.pdf"]).moves.targets.is_empty()
 }
 
+test "a folder that covers other years isn't filed under the one in its name" {
+  folder = each("Invoices before 2020", "Invoices/2020+", "Restored 2025/Invoices/2023/03")
+  proposal = proposal_for(["{folder}/invoice.pdf"], ["Invoices/2025/10/invoice.pdf"])
+  expect proposal.moves.targets.is_empty()
+}
+
 test "a date that isn't read is never swapped for another, dropped or added" {
   (folder, usual_folder) = each(
     ("Tax/2022-23/Invoices", "Tax/2025-26/Invoices"),
