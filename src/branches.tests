@@ -1,4 +1,4 @@
-import ./names { Year }
+import ./names { Period, Year }
 import ./samples { branch_of }
 
 // How a branch splits up a year, and the ways that it may write one of the parts.
@@ -85,4 +85,38 @@ test "a name among people is a person, and among months a month" {
   other = each("Leavers", "December bonus", "Sept starters")
   expect months_of(named_folders(layout, [name, person, other]))[0] is none
   expect months_of(named_folders(layout, [name, "October", other]))[0] == month
+}
+
+fn period_of(path: Str, beside: [Text] = []) -> Period {
+  branch = branch_of(beside + ["{path}/"])
+  (branch.folders.first_where(folder => folder.path == path)
+    else panic("it was added")).label.period
+}
+
+test "an open-ended range isn't read as the date at its end" {
+  range = each(
+    "before D",
+    "Pre-D",
+    "up to D",
+    "until D",
+    "<D",
+    "after D",
+    "since D",
+    "from D",
+    "D onwards",
+    "D and older",
+    "D+",
+  )
+
+  name = each("", "Takings ") + range.replace("D", each("2020", "FY2020", "March 2020", "2020-03"))
+  expect period_of(name) == Period {}
+  expect period_of("Takings from Wella 2020") == Period { year: 2020 }
+}
+
+test "a named folder only has its year if the year folders in it agree" {
+  outer = each("Restored 2025", "2025 takings", "Backup March 2025")
+  between = each("", "Takings/", "Finance/Takings/")
+  inner = each("Y", "FyY", "Y-03", "March Y", "Takings Y", "03/Y")
+  expect period_of(outer, ["{outer}/{between}{inner.replace("Y", "2025")}/"]).year == 2025
+  expect period_of(outer, ["{outer}/{between}{inner.replace("Y", "2023")}/"]).year is none
 }
