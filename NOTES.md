@@ -23,6 +23,7 @@
 - The template spells each folder as most branches do. A tie goes to the first branch by name.
 - `plan` learns the template again, and refuses a template file that lists a folder without the share. A folder can be struck out by hand, but not added or renamed.
 - Years are 1900 to 2099, and month names are English. `FY2026` is taken for 2026, but `2025-26`, `Tax 2025-26`, two-digit years and full dates aren't dates.
+- A range such as `Before 2020` or `2020+` isn't a date either. Nor is the year beside a name, as in `Restored 2025`, if any folder in it mentions another year.
 - April, May, June, Jan and August may be stylists, so they're only months beside another month's folder, or if they have a year and no neighbor with a plain name, such as `Tom`.
 - Numbers are only months if there's a year or they have leading zeros, and no like-named neighbor is over 12. A folder's neighbors include those in the same place in other years. `1` to `4` may be quarters or copies, so they need a neighbor from `5` to `9`. `2011-12` may be a tax year, so it needs one such as `2011-11`. A copy's number, as in `2023 (2)`, is never a month.
 - No move is proposed that would merge folders with different dates, such as week `2023/05` and the month `2023/05`.

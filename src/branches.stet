@@ -1,7 +1,7 @@
 // One branch's folders, with their names read.
 import ./contents { Contents, Tally }
 import ./date_hints { DateHint }
-import ./names { Dating, Label, Period, Surroundings }
+import ./names { Dating, Label, Period, Surroundings, Year }
 import ./trees { Entry }
 
 // A position in a branch's `folders`.
@@ -29,6 +29,7 @@ pub fn Branch.new(name: Str, take entries: List<Entry>) -> Branch {
     if trees.is_hidden(entry.path) { continue }
     edit lists = if entry.is_folder { index.subfolders } else { index.files }
     lists.get_or_insert(trees.parent_of(entry.path), []).push(trees.name_of(entry.path))
+    if entry.is_folder { index.note_year_of(entry.path) }
   }
 
   read_labels(edit index, [("", Period {})])
@@ -43,6 +44,30 @@ data Index {
   subfolders: Map<Text, List<Text>> = Map(),
   files: Map<Text, List<Text>> = Map(),
   labels: Map<Text, Label> = Map(),
+  years_below: Map<Text, Set<Year>> = Map(),  // in the names of its folders, at any depth
+}
+
+fn Index.note_year_of(edit self, path: Str) {
+  year = names.year_mentioned(trees.name_of(path)) else return
+  var above = trees.parent_of(path)
+  while not above.is_empty() {
+    @years_below.get_or_insert(above, Set()).add(year)
+    above = trees.parent_of(above)
+  }
+}
+
+// If "Restored 2025" holds "2023", then its year doesn't say when its files are from.
+fn Index.label_for(self, path: Str, around: Surroundings) -> Label {
+  name = trees.name_of(path)
+  label = names.read_label(name, around)
+  if not label.key.is_empty()
+      and label.period.year is some(own)
+      and @years_below.get(path) is some(years)
+      and years.any(year => year != own) {
+    return names.undated_label(name, around.above)
+  }
+
+  label
 }
 
 // Reads the names of all the folders below `parents`, which are the paths and periods of one folder
@@ -61,7 +86,7 @@ fn read_labels(edit index: Index, parents: [(Text, Period)]) {
     inside = index.subfolders.get(parent) else continue
     for name in inside {
       path = trees.join(parent, name)
-      label = names.read_label(name, around)
+      label = index.label_for(path, around)
       counterparts.get_or_insert((label.key, label.period.dating()), []).push((path, label.period))
       index.labels[path] = label
     }

@@ -110,7 +110,7 @@ test "an open-ended range isn't read as the date at its end" {
 
   name = each("", "Takings ") + range.replace("D", each("2020", "FY2020", "March 2020", "2020-03"))
   expect period_of(name) == Period {}
-  expect period_of("Takings from Wella 2020") == Period { year: 2020 }
+  expect period_of(each("Takings from Wella 2020", "Cut + color 2020")) == Period { year: 2020 }
 }
 
 test "a named folder only has its year if the year folders in it agree" {

@@ -190,6 +190,8 @@ fn year_in(tokens: [Token]) -> Year? {
   year_of((try tokens.first_where(token => token.role is :year)).text)
 }
 
+pub fn year_mentioned(name: Str) -> Year? { year_in(dated_tokens(name)) }
+
 fn positions_of(tokens: [Token], role: Role) -> List<Int> {
   var found = List<Int>()
   for at, token in tokens {
@@ -260,6 +262,19 @@ fn year_runs_on(tokens: [Token]) -> Bool {
     and not has_copy_number(tokens[at..])
 }
 
+const range_openers: List<Text> = ["after", "before", "from", "pre", "since", "to", "until"]
+const range_closers: List<Text> = ["earlier", "later", "older", "onward", "onwards"]
+
+// The date in "Before 2020", "2020 onwards" or "2020+" is only one end of a range.
+fn is_open_range(tokens: [Token]) -> Bool {
+  at = tokens.find_where(token => token.role is :year | :month) else return false
+  opener = words_in(tokens[..at]).last_where(word => not is_date_word(word)) else ""
+  range_openers.has(opener)
+    or words_in(tokens[at..]).any(word => range_closers.has(word))
+    or tokens[..at].any(token => token.text.trim() is "<" | ">")
+    or tokens[tokens.size - 1].text.trim() == "+"
+}
+
 // Returns none if the name has no date, or one that contradicts the folders above it.
 fn read_dated(name: Str, around: Surroundings) -> Label? {
   claim if result is some(label) { label.period.is_within(around.above) }
@@ -267,7 +282,8 @@ fn read_dated(name: Str, around: Surroundings) -> Label? {
   var tokens = dated_tokens(name)
   month = mark_month(edit tokens, around)
   year = year_in(tokens)
-  if (year is none and month is none) or year_runs_on(tokens) { return none }
+  if year is none and month is none { return none }
+  if year_runs_on(tokens) or is_open_range(tokens) { return none }
   period = Period { year: year else around.above.year, month: month else around.above.month }
   if not period.is_within(around.above) { return none }
 
@@ -291,9 +307,15 @@ pub fn read_label(name: Str, around: Surroundings) -> Label {
   claim if around.above.year is some(year) { result.period.year == year }
   claim if around.above.month is some(month) { result.period.month == month }
 
-  if read_dated(name, around) is some(label) { return label }
+  read_dated(name, around) else undated_label(name, around.above)
+}
+
+// Reads all of a name as words, in a folder of the period `above`.
+pub fn undated_label(name: Str, above: Period) -> Label {
+  claim result.period == above
+
   tokens = tokenize(name)
   var words = words_in(tokens)
   if words.is_empty() { words.push(name) }
-  Label { key: key_of(words), words, period: around.above, tokens }
+  Label { key: key_of(words), words, period: above, tokens }
 }
