@@ -136,6 +136,13 @@ test "a folder is still matched beside such a date, or a plain number" {
   expect proposal.moves.destination_of(folder) == usual_folder
 }
 
+test "a folder isn't merged with the one that has the next number" {
+  (folder, usual_folder) =
+    each(("03 Takings", "04 Takings"), ("12 month reviews", "6 month reviews"))
+  model: List<Text> = ["{usual_folder}/report.pdf"]
+  expect proposal_for(model + ["{folder}/report.pdf"], model).lines() == ["{folder} stays"]
+}
+
 test "a week isn't merged with the month that has its number" {
   (odd, in_line) = each(("03 13", "03 04"), ("03 04", "03 13"))
   files: List<Text> = odd.words().map(name => "Old invoices/2023/{name}/invoice.pdf")
