@@ -143,6 +143,17 @@ test "a folder isn't merged with the one that has the next number" {
   expect proposal_for(model + ["{folder}/report.pdf"], model).lines() == ["{folder} stays"]
 }
 
+test "two folders that only a number tells apart never become one" {
+  pattern = each("N Takings", "N. Takings", "N-Takings", "Takings N", "Till N takings", "N", "QN")
+  (first, second) = each(("1", "2"), ("03", "04"), ("6", "12"), ("13", "52"), ("101", "102"))
+  above = each("", "2026/", "Finance/")
+  (one, other) = (above + pattern.replace("N", first), above + pattern.replace("N", second))
+  for usual_folder in [one, other, above + "Takings", above + pattern.replace("N", "09")] {
+    moves = proposal_for(["{one}/z.csv", "{other}/z.csv"], ["{usual_folder}/z.csv"]).moves
+    expect moves.destination_of(one) != moves.destination_of(other)
+  }
+}
+
 test "a week isn't merged with the month that has its number" {
   (odd, in_line) = each(("03 13", "03 04"), ("03 04", "03 13"))
   files: List<Text> = odd.words().map(name => "Old invoices/2023/{name}/invoice.pdf")
