@@ -5,7 +5,7 @@
 - **Does a local folder "stay put" when the folder around it is renamed?** Here it keeps its name and its place in that folder, so `Finanse/Raffle` becomes `Finance/Raffle`.
 - **What if a merge brings two files of one name together?** Both are kept, even if they're identical, since the branch has to keep its count. The one that arrives becomes `name (2).ext`.
 - **Should the command make the moves, or only propose them?** It does both, as separate commands, and only carries out a plan that someone has marked as approved.
-- **Do any branches number folders in a way that reads as a date, or the other way round?** Names alone can't tell, so rule 6 rests on these readings. `2023/01` to `2023/04` are taken for months and not quarters, and so are weeks, if the branch has none past 12. With no year, the `03` in `03 Takings` is taken for a sorting number, so it can be matched to `04 Takings`.
+- **Do any branches number folders in a way that reads as a date, or the other way round?** Names alone can't tell, so rule 6 rests on these readings. `2023/01` to `2023/04` are taken for months and not quarters, and so are weeks, if the branch has none past 12. With no year, the `03` in a lone `03 Takings` is taken for a sorting number, so it can be matched to `04 Takings`.
 
 ## Rules that must always hold
 1. My files never end up in another branch.
@@ -28,7 +28,7 @@
 - Numbers are only months if there's a year or they have leading zeros, and no like-named neighbor is over 12. A folder's neighbors include those in the same place in other years. `1` to `4` may be quarters or copies, so they need a neighbor from `5` to `9`. `2011-12` may be a tax year, so it needs one such as `2011-11`. A copy's number, as in `2023 (2)`, is never a month.
 - No move is proposed that would merge folders with different dates, such as week `2023/05` and the month `2023/05`.
 - A dated folder stays if the template has no level for its date. A folder that only nested dates another way is removed once it's empty, but an emptied local folder stays.
-- A name with a number that the template's name lacks, such as `Q4` for `Q3`, is never matched. A number for sorting (`01 Finance`) or a copy's, of up to three digits (`Finance (2)`), is allowed.
+- A name with a number that the template's name lacks, such as `Q4` for `Q3`, is never matched. A number for sorting (`01 Finance`) or a copy's, of up to three digits (`Finance (2)`), is allowed. A leading number isn't for sorting if a neighbor has the same name with another, as with `03 Takings` and `04 Takings`.
 - Other numbers and month names in a path, as in `2022-23/Invoices`, `FY23` or `March takings`, may be dates. So an odd folder is only matched to one whose path has the same ones, in the same order. The exception is a single number beside a word that only one of the two paths has, as in `Covid 19`, unless it could be a four-digit year. A number for sorting doesn't count unless the folder has a year, and nor does a copy's.
 - Template folders that a branch lacks aren't created, unless a move needs them. Loose files are never sorted into folders.
 - A plan is about folders, so files that were added since its review move too, and a move becomes a merge if its target has appeared since.

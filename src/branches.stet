@@ -64,7 +64,7 @@ fn Index.label_for(self, path: Str, around: Surroundings) -> Label {
       and label.period.year is some(own)
       and @years_below.get(path) is some(years)
       and years.any(year => year != own) {
-    return names.undated_label(name, around.above)
+    return names.undated_label(name, around)
   }
 
   label

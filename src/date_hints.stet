@@ -16,9 +16,8 @@ pub fn hints_in(label: Label) -> List<DateHint> {
   if names.has_copy_number(label.tokens) and words.size > 1 { words = words[..words.size - 1] }
 
   // "01 Finance" is numbered for sorting, but "2023/03 Takings" and "03-15-2023" may be March.
-  if words is [first, second, ..]
-      and names.is_number(first)
-      and first.size <= 2
+  if label.has_sort_number
+      and words is [_, second, ..]
       and hint_for(second) is none
       and label.period.year is none {
     words = words[1..]

@@ -23,6 +23,7 @@ pub data Label {
   key: Text = "",          // the same for names that differ only in case, punctuation or date
   period: Period = Period {},
   tokens: List<Token> = [],
+  has_sort_number: Bool = false,  // as the first of its words, as in "01 Finance"
 }
 
 pub type Role = gap | word | number | year | month
@@ -124,6 +125,7 @@ pub data Surroundings {
   has_plain_names: Bool = false,  // one with no month's name or number in it, such as "Tom"
   month_series: Set<(Text, Int)> = Set(),  // each with a number of digits that it uses for a month
   other_series: Set<Text> = Set(),
+  leading_numbers: Map<Text, Set<Text>> = Map(),  // by the key of the words that follow
 }
 
 // `neighbors` are the names of all the folders in one folder, whose own period is `above`, and in
@@ -145,6 +147,10 @@ pub fn Surroundings.new(above: Period, neighbors: [Str]) -> Surroundings {
       around.has_plain_names = true
     }
 
+    if split_leading_number(words_in(tokens)) is some((number, rest)) {
+      around.leading_numbers.get_or_insert(rest, Set()).add(number)
+    }
+
     numbered = Numbered.of(tokens) else continue
     if numbered.rules_out_months() {
       around.other_series.add(numbered.series)
@@ -159,6 +165,21 @@ pub fn Surroundings.new(above: Period, neighbors: [Str]) -> Surroundings {
 fn Surroundings.counts_months(self, numbered: Numbered) -> Bool {
   @month_series.has((numbered.series, numbered.digits.size))
     and not @other_series.has(numbered.series)
+}
+
+// Returns the short number that some words begin with, and the key of the others.
+fn split_leading_number(words: [Text]) -> (Text, Text)? {
+  [first, _, ..] = words else return none
+  if is_number(first) and first.size <= 2 { (first, key_of(words[1..])) } else { none }
+}
+
+// Beside "04 Takings", the number in "03 Takings" isn't for sorting, since it tells them apart.
+fn Surroundings.label_of(self, words: [Text], period: Period, tokens: [Token]) -> Label {
+  claim result.period == period
+
+  has_sort_number = split_leading_number(words) is some((_, rest))
+    and (@leading_numbers.get(rest)?.size else 0) <= 1
+  Label { key: key_of(words), words, period, tokens, has_sort_number }
 }
 
 // Even with a year, "April" may be a stylist if she's beside "Tom" and no sure month.
@@ -295,7 +316,7 @@ fn read_dated(name: Str, around: Surroundings) -> Label? {
     return none
   }
 
-  Label { key: key_of(words), words, period, tokens }
+  around.label_of(words, period, tokens)
 }
 
 pub fn Period.is_within(self, outer: Period) -> Bool {
@@ -307,15 +328,15 @@ pub fn read_label(name: Str, around: Surroundings) -> Label {
   claim if around.above.year is some(year) { result.period.year == year }
   claim if around.above.month is some(month) { result.period.month == month }
 
-  read_dated(name, around) else undated_label(name, around.above)
+  read_dated(name, around) else undated_label(name, around)
 }
 
-// Reads all of a name as words, in a folder of the period `above`.
-pub fn undated_label(name: Str, above: Period) -> Label {
-  claim result.period == above
+// Reads all of a name as words.
+pub fn undated_label(name: Str, around: Surroundings) -> Label {
+  claim result.period == around.above
 
   tokens = tokenize(name)
   var words = words_in(tokens)
   if words.is_empty() { words.push(name) }
-  Label { key: key_of(words), words, period: above, tokens }
+  around.label_of(words, around.above, tokens)
 }

@@ -31,7 +31,7 @@ fn Word.new(text: Str) -> Word {
 
 pub fn Gist.new(label: Label) -> Gist {
   var words = copy label.words
-  if words is [first, _, ..] and names.is_number(first) and first.size <= 2 { _ = words.remove(0) }
+  if label.has_sort_number { _ = words.remove(0) }
   if names.has_copy_number(label.tokens) and words.size > 1 { _ = words.pop() }
   if not words.all(word => filler.has(word)) { words.retain(word => not filler.has(word)) }
   Gist {
