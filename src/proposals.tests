@@ -154,6 +154,12 @@ test "two folders that only a number tells apart never become one" {
   }
 }
 
+test "a folder isn't merged with its opposite" {
+  (folder, usual_folder) = each(("Unreconciled", "Reconciled"), ("Old prices", "New prices"))
+  model: List<Text> = ["{usual_folder}/report.pdf"]
+  expect proposal_for(model + ["{folder}/report.pdf"], model).lines() == ["{folder} stays"]
+}
+
 test "a week isn't merged with the month that has its number" {
   (odd, in_line) = each(("03 13", "03 04"), ("03 04", "03 13"))
   files: List<Text> = odd.words().map(name => "Old invoices/2023/{name}/invoice.pdf")
