@@ -160,6 +160,29 @@ test "a folder isn't merged with its opposite" {
   expect proposal_for(model + ["{folder}/report.pdf"], model).lines() == ["{folder} stays"]
 }
 
+test "no folder is moved to its opposite, though each is still found under a typo" {
+  pair = each(
+    ("Paid", "Unpaid"),
+    ("Paid", "Not paid"),
+    ("Processed", "Unprocessed"),
+    ("Active", "Inactive"),
+    ("Completed", "Incompleted"),
+    ("Compliant", "Non-compliant"),
+    ("Continued", "Discontinued"),
+    ("New", "Old"),
+  )
+
+  (name, opposite) = each(pair, (pair.1, pair.0))
+  pattern = each("N orders", "Orders - N", "01 N orders", "N orders 2026")
+  model: List<Text> = ["{pattern.replace("N", name)}/order.pdf"]
+  own: List<Text> = ["{pattern.replace("N", opposite)}/order.pdf"]
+  expect proposal_for(own, model).moves.targets.is_empty()
+  expect proposal_for(own + model, model).moves.targets.is_empty()
+
+  misspelled = model[0].replace("rders", "rdres")
+  expect proposal_for(own + [misspelled], model).moves.destination_of(misspelled) == model[0]
+}
+
 test "a week isn't merged with the month that has its number" {
   (odd, in_line) = each(("03 13", "03 04"), ("03 04", "03 13"))
   files: List<Text> = odd.words().map(name => "Old invoices/2023/{name}/invoice.pdf")
