@@ -16,7 +16,14 @@ const filler: List<Text> = [
 
 // A name's words, less any filler, a number for sorting ("01 Finance") or a copy's ("Finance (2)").
 // Each is compared with the whole template, so it keeps every form that a comparison needs.
-pub type Gist { key: Text, words: List<Word>, joined: Text, initials: Text }
+pub type Gist {
+  key: Text,
+  words: List<Word>,
+  joined: Text,
+  initials: Text,
+  all_words: List<Text>,  // including the filler
+  denied: List<Text>,     // the words that it says the opposite of
+}
 
 data Word { text: Text, singular: Text, letters: List<Char>, is_number: Bool }
 
@@ -39,14 +46,38 @@ pub fn Gist.new(label: Label) -> Gist {
     words: words.map(word => Word(word)),
     joined: words.join(""),
     initials: words.map(word => word.first_bytes(1)).join(""),
+    all_words: label.words,
+    denied: denied_by(label.words),
   }
 }
 
-// Returns none if the names can't mean the same folder, whatever it holds, as with "Q1" and "Q2".
+const negations: List<Text> = ["dis", "in", "non", "not", "un"]
+
+// Returns "paid" for "Unpaid" or "Not paid", and "new" for "Old".
+fn denied_by(words: [Text]) -> List<Text> {
+  var denied = List<Text>()
+  for at, word in words {
+    if word == "old" { denied.push("new") }
+    if word is "non" | "not" | "un" and words.get(at + 1) is some(next) { denied.push(next) }
+    for prefix in negations {
+      if word.strip_prefix(prefix) is some(rest) and not rest.is_empty() { denied.push(rest) }
+    }
+  }
+
+  denied
+}
+
+fn Gist.contradicts(self, other: Gist) -> Bool {
+  @denied.any(word => other.all_words.has(word) and not other.denied.has(word))
+}
+
+// Returns none if the names can't mean the same folder, whatever it holds, as with "Q1" and "Q2",
+// or "Paid" and "Unpaid".
 pub fn compare(found: Gist, usual: Gist) -> NameMatch? {
   if found.key == usual.key { return :same }
   if found.words.any(word => word.is_number and not usual.words.has(word)) { return none }
   if found.words.is_empty() or usual.words.is_empty() { return none }
+  if found.contradicts(usual) or usual.contradicts(found) { return none }
 
   is_reworded = found.words.size == usual.words.size
     and found.words.all(word => usual.words.any(other => is_misspelling(word, other)))
