@@ -183,6 +183,18 @@ test "no folder is moved to its opposite, though each is still found under a typ
   expect proposal_for(own + [misspelled], model).moves.destination_of(misspelled) == model[0]
 }
 
+test "a partly named folder isn't merged with the template's, if that has a typo" {
+  files: List<Text> = [
+    "Invoice/wella credit.pdf",
+    "Invoice/wella invoice.pdf",
+    "Invoice/wella order.pdf",
+    "Disputed invoices/invoice.pdf",
+  ]
+
+  expect proposal_for(files, ["Invoices/invoice.pdf"]).lines()
+    == ["Invoice -> Invoices", "Disputed invoices stays"]
+}
+
 test "a week isn't merged with the month that has its number" {
   (odd, in_line) = each(("03 13", "03 04"), ("03 04", "03 13"))
   files: List<Text> = odd.words().map(name => "Old invoices/2023/{name}/invoice.pdf")
