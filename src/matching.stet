@@ -147,7 +147,7 @@ pub spec fn lies_in(folders: [Folder], id: Int, topic: Str, earlier: [Match]) ->
 }
 
 // `other` has the template folder's own name and place. Or else it's another odd folder, neither
-// above nor below this one, which has that name or is less than 10 points behind.
+// above nor below this one, which has that name or nearly, or is less than 10 points behind.
 pub spec fn Matcher.is_rival(
   self,
   survey: Survey,
@@ -162,7 +162,7 @@ pub spec fn Matcher.is_rival(
       and not trees.is_within(mine, theirs)
       and not trees.is_within(theirs, mine)
       and @weigh(survey, other, best.topic, :elsewhere) is some(rival)
-      and (rival.name is :same or rival.likeness() + 10 > best.evidence.likeness()))
+      and (rival.name is :same | :nearly or rival.likeness() + 10 > best.evidence.likeness()))
 }
 
 // The slot has the topic that the folder is expected in or convincingly matched to, and it has a

@@ -195,6 +195,33 @@ test "a partly named folder isn't merged with the template's, if that has a typo
     == ["Invoice -> Invoices", "Disputed invoices stays"]
 }
 
+table Alias | text: Str           | is_like: Bool {
+  plural    | "Invoice"           | true
+  typo      | "Invoces"           | true
+  copied    | "Invoices - Copy"   | true
+  disputed  | "Disputed invoices" | false
+  short     | "Inv"               | false
+  bills     | "Bills"             | false
+}
+
+type FileCount = Int where 0 <= it <= 4
+
+// How many of each folder's files are typical, and how many aren't.
+type Mixtures = List<(Alias, FileCount, FileCount)> where 2 <= it.size <= 4
+
+test "only folders with the template's name, or nearly, are merged" (mixtures: Mixtures) {
+  var files = List<Text>()
+  for (alias, typical, odd) in mixtures {
+    files.push("{alias.text}/")
+    for number in 0..typical { files.push("{alias.text}/invoice {number}.pdf") }
+    for number in 0..odd { files.push("{alias.text}/wella order {number}.pdf") }
+  }
+
+  moves = proposal_for(files, ["Invoices/invoice.pdf"]).moves
+  moved = Alias.all.filter(alias => moves.targets.has(alias.text))
+  expect moved.size <= 1 or moved.all(alias => alias.is_like)
+}
+
 test "a week isn't merged with the month that has its number" {
   (odd, in_line) = each(("03 13", "03 04"), ("03 04", "03 13"))
   files: List<Text> = odd.words().map(name => "Old invoices/2023/{name}/invoice.pdf")
