@@ -380,7 +380,7 @@ fn Matcher.has_rival(self, survey: Survey, id: FolderId, best: Candidate) -> Boo
       lead > -evidence.margin
     }
 
-    if is_close or rival.name is :same { return true }
+    if is_close or rival.name is :same | :nearly { return true }
 
     // "Party/Photos" may have the name, but "Pics" could still be the real one.
     could_convince = rival.likeness() + Position.usual.points >= evidence.score_to_move
