@@ -222,6 +222,13 @@ test "only folders with the template's name, or nearly, are merged" (mixtures: M
   expect moved.size <= 1 or moved.all(alias => alias.is_like)
 }
 
+test "a month's subfolder isn't moved into the week that has its number" {
+  weeks: List<Text> = ["Invoices/2026/03/invoice.pdf", "Invoices/2026/13/invoice.pdf"]
+  folder = each("Invoices/March 2026/PAID", "Invoices/Paid/March 2026")
+  proposal = proposal_for(weeks + ["{folder}/invoice.pdf"], ["Invoices/2026/03/Paid/invoice.pdf"])
+  expect proposal.moves.targets.is_empty()
+}
+
 test "a week isn't merged with the month that has its number" {
   (odd, in_line) = each(("03 13", "03 04"), ("03 04", "03 13"))
   files: List<Text> = odd.words().map(name => "Old invoices/2023/{name}/invoice.pdf")
