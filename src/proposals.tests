@@ -371,3 +371,18 @@ test "the plan that's written is the one that was proposed, and isn't approved" 
   expect plan.branch == "Leeds" and not plan.is_approved and plan.moves == proposal.moves
   expect plan.emptied.map(path => "{path}") == proposal.emptied
 }
+
+test "nothing is moved into a local folder that's only named like a month" {
+  // The name is April beside the template's other folder, but not beside the branch's.
+  (name, other_month, other_local) =
+    each(("04", "09", "13"), ("4", "9", "1"), ("April", "October", "Tom"))
+
+  top = each("Invoices", "Invoces")
+  stray = each("2026-04", "2026-04/PAID", "2026-04/Paid/Wela", "Paid/2026-04", "2026-04 Paid")
+  file = "{top}/{stray}/invoice.pdf"
+  files: List<Text> = [name, other_local].map(local => "{top}/2026/{local}/invoice.pdf")
+  model: List<Text> =
+    [name, other_month].map(month => "Invoices/2026/{month}/Paid/Wella/invoice.pdf")
+  moves = proposal_for(files + [file], model).moves
+  expect not trees.is_within(moves.destination_of(file), moves.destination_of("{top}/2026/{name}"))
+}
