@@ -26,7 +26,7 @@
 - A range such as `Before 2020` or `2020+` isn't a date either. Nor is the year beside a name, as in `Restored 2025`, if any folder in it mentions another year.
 - April, May, June, Jan and August may be stylists, so they're only months beside another month's folder, or if they have a year and no neighbor with a plain name, such as `Tom`.
 - Numbers are only months if there's a year or they have leading zeros, and no like-named neighbor is over 12. A folder's neighbors include those in the same place in other years. `1` to `4` may be quarters or copies, so they need a neighbor from `5` to `9`. `2011-12` may be a tax year, so it needs one such as `2011-11`. A copy's number, as in `2023 (2)`, is never a month.
-- No move is proposed that would merge folders with different dates, such as week `2023/05` and the month `2023/05`.
+- No move is proposed that would merge folders with different dates, such as week `2023/05` and the month `2023/05`, or that would put one of that month's subfolders in the week.
 - A dated folder stays if the template has no level for its date. A folder that only nested dates another way is removed once it's empty, but an emptied local folder stays.
 - A name with a number that the template's name lacks, such as `Q4` for `Q3`, is never matched. A number for sorting (`01 Finance`) or a copy's, of up to three digits (`Finance (2)`), is allowed. A leading number isn't for sorting if a neighbor has the same name with another, as with `03 Takings` and `04 Takings`.
 - A name is never matched to its opposite: `Old` and `New`, or a word with and without `un`, `in`, `dis`, `non` or `not` before it.

@@ -1,7 +1,7 @@
 // Turns a branch's matches into moves, and says why the other odd folders stay.
 import ./branches { Branch, Folder }
 import ./evidence { Evidence }
-import ./matching { Match, Matcher, Survey }
+import ./matching { Match, Matcher, Survey, Topic }
 import ./moves { Moves }
 import ./names { Period }
 import ./templates { SlotId }
@@ -65,7 +65,7 @@ pub fn propose(branch: Branch, matcher: Matcher, wanted: Set<SlotId>) -> Proposa
     proposal.stays.push(explain_stay(folder, found, matcher, wanted))
   }
 
-  proposal.drop_obstructed(branch)
+  proposal.drop_obstructed(branch, matches)
   proposal.clear_emptied(branch, matches)
   proposal
 }
@@ -90,7 +90,7 @@ fn explain_stay(folder: Folder, found: Match, matcher: Matcher, wanted: Set<Slot
 }
 
 // Without one move, another may be obstructed, so this repeats until none is.
-fn Proposal.drop_obstructed(edit self, branch: Branch) {
+fn Proposal.drop_obstructed(edit self, branch: Branch, matches: [Match]) {
   claim every source, target in @moves.targets { (old @moves).targets.get(source) == target }
   claim every folder in branch.folders {
     every other in branch.folders { not mixes(@moves, folder, other) }
@@ -100,6 +100,10 @@ fn Proposal.drop_obstructed(edit self, branch: Branch) {
     var reasons = Map<Text, Text>()
     for source, obstacle in @moves.obstacles(branch.entries) {
       reasons[source] = "it can't be moved, since {obstacle.description}"
+    }
+
+    for source in intruding(@moves, branch, matches) {
+      reasons[source] = "it would end up in a folder that's only named like the template's"
     }
 
     mixed = mixed_up(@moves, branch)
@@ -116,6 +120,32 @@ fn Proposal.drop_obstructed(edit self, branch: Branch) {
     for path, reason in reasons { @stays.push(Stay { path, reason }) }
     @moves.targets.retain((source, _) => not reasons.has(source))
   }
+}
+
+// Returns the moves that lead into a folder about something else, as "2023/05/Paid" does if the
+// branch's "2023/05" is a week.
+fn intruding(moves: Moves, branch: Branch, matches: [Match]) -> List<Text> {
+  var topics_at = Map<Text, List<Topic?>>()
+  for id, folder in branch.folders {
+    topics_at.get_or_insert(moves.destination_of(folder.path), []).push(matches[id].topic)
+  }
+
+  var found = List<Text>()
+  for id, folder in branch.folders {
+    target = moves.targets.get(folder.path) else continue
+    own = matches[id].topic else panic("only a folder with a topic gets a move")
+    var above = trees.parent_of(target)
+    while not above.is_empty() {
+      if topics_at.get(above) is some(topics)
+          and not topics.all(topic => topic is some(outer) and trees.is_within(own, outer)) {
+        found.push(folder.path)
+      }
+
+      above = trees.parent_of(above)
+    }
+  }
+
+  found
 }
 
 // Returns the folders that would become one with a folder of another period. "2023/05" is May in
