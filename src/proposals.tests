@@ -386,3 +386,14 @@ test "nothing is moved into a local folder that's only named like a month" {
   moves = proposal_for(files + [file], model).moves
   expect not trees.is_within(moves.destination_of(file), moves.destination_of("{top}/2026/{name}"))
 }
+
+fn plan_text(files: [Text], model: [Text]) -> Text {
+  plan_files.write(branch_of(files), proposal_for(files, model))
+}
+
+test "a move that rests on a guess isn't passed off as another spelling" {
+  model = each("2026/Invoices/03", "Invoices/2026/03")
+  text = plan_text(["Disputes/2026/March/invoice.pdf"], ["{model}/invoice.pdf"])
+  expect text.contains(`move "Disputes/2026/March"`) and not text.contains("only spells or nests")
+  expect text.contains("different name, usual position, contents 100% alike")
+}
