@@ -397,3 +397,25 @@ test "a move that rests on a guess isn't passed off as another spelling" {
   expect text.contains(`move "Disputes/2026/March"`) and not text.contains("only spells or nests")
   expect text.contains("different name, usual position, contents 100% alike")
 }
+
+// Returns the names in a path of those from `Name`, without their dates.
+fn subjects_in(path: Str) -> List<Text> {
+  path.lower_ascii()
+    .split('/')
+    .map(name => copy name.trim_suffix(" 2024"))
+    .filter(name => name is "finance" | "finanse" | "invoices" | "bills" | "raffle")
+}
+
+test "each move that changes more than a date's spelling is shown with evidence" (
+  layout: Layout,
+  is_year_first: Bool,
+) {
+  files: List<Text> = layout.map(path => "{path.map(name => name.text).join("/")}/invoice.pdf")
+  home = if is_year_first { "2023/Finance/Invoices/03" } else { "Finance/Invoices/2023/03" }
+  var comment = ""
+  for line in plan_text(files, ["{home}/invoice.pdf"]).lines() {
+    if line.starts_with("#") { comment = line }
+    ["move ", source, " -> ", target, ..] = line.split('"').list() else continue
+    expect subjects_in(source) == subjects_in(target) or comment.contains(" position, ")
+  }
+}
