@@ -103,7 +103,7 @@ test "plan writes a plan for each branch" with scenarios {
       # MERGES 2 files, numbering 1 name that clashes: nearly the same name, usual position, contents 100% alike
       move "Staff/Old rotas" -> "Staff/Rotas"
 
-      # The template only spells or nests these another way.
+      # Delete these if you reject the match for "Money" (different name, usual position, contents 100% alike).
       move "Money/Invoices/2023/April" -> "Finance/Invoices/2023/04"  # 1 file
 
       # "Marketing/Party" stays: another folder has as good a claim to that place (different name, usual position, contents 100% alike)

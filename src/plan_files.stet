@@ -3,6 +3,7 @@ import ./branches { Branch }
 import ./lines { Line, Mistake, quote }
 import ./moves { Effect, InnerPath, Moves }
 import ./proposals { Proposal, Stay }
+import ./trees
 
 const introduction = """
   # Nothing is moved until "approved no" is changed to "approved yes". Delete or correct any line.
@@ -15,18 +16,23 @@ pub fn write(branch: Branch, proposal: Proposal) -> Text {
 
   // The moves that take some judgment come first, where they aren't lost among years of months.
   effects = proposal.moves.effects(branch.entries)
-  var routine = ""
+  var dependent = Map<Text, Text>(), routine = ""  // `dependent` is by the match that they rest on
   for source, target in proposal.moves.targets {
     effect = effects[source]
-    reason = proposal.evidence.get(source)?.description()
-    if reason is none and not effect.is_merge {
-      routine.add("{move_line(source, target)}  # {effect.files.with_noun("file", "files")}\n")
+    line = move_line(source, target)
+    basis = describe_match_above(source, proposal)
+    if proposal.evidence.get(source) is some(own) {
+      text.add("\n# {describe(effect)}: {own.description()}\n{line}\n")
+    } else if effect.is_merge {
+      reason = if basis is some(guess) { "rests on {guess}" } else { "same name or date" }
+      text.add("\n# {describe(effect)}: {reason}\n{line}\n")
     } else {
-      text.add(
-        "\n# {describe(effect)}: {reason else "same name or date"}\n{move_line(source, target)}\n"
-      )
+      edit group = if basis is some(guess) { dependent.get_or_insert(guess, "") } else { routine }
+      group.add("{line}  # {effect.files.with_noun("file", "files")}\n")
     }
   }
+
+  for guess, group in dependent { text.add("\n# Delete these if you reject {guess}.\n{group}") }
 
   if not routine.is_empty() {
     text.add("\n# The template only spells or nests these another way.\n{routine}")
@@ -36,6 +42,15 @@ pub fn write(branch: Branch, proposal: Proposal) -> Text {
   for path in proposal.emptied { text.add("remove-if-empty {quote(path)}\n") }
   for stay in proposal.stays { text.add("\n{describe_stay(stay)}") }
   text
+}
+
+// A year or a month in an odd folder only moves because of that folder's match, which may have no
+// move of its own.
+fn describe_match_above(path: Str, proposal: Proposal) -> Text? {
+  above = trees.parent_of(path)
+  if above.is_empty() { return none }
+  evidence = proposal.evidence.get(above) else return describe_match_above(above, proposal)
+  "the match for {quote(above)} ({evidence.description()})"
 }
 
 fn move_line(source: Str, target: Str) -> Text { "move {quote(source)} -> {quote(target)}" }

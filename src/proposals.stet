@@ -12,7 +12,7 @@ pub data Stay { path: Text, reason: Text, closest: Text? = none }
 
 pub data Proposal {
   moves: Moves = Moves {},
-  evidence: Map<Text, Evidence> = Map(),  // for each odd folder that was matched
+  evidence: Map<Text, Evidence> = Map(),  // for each odd folder that was matched, moving or not
   stays: List<Stay> = [],
   emptied: List<Text> = [],  // such as "March", once "March/2023" has become "2023/03"
 }
@@ -49,6 +49,7 @@ pub fn propose(branch: Branch, matcher: Matcher, wanted: Set<SlotId>) -> Proposa
   var proposal = Proposal {}
   for id, folder in branch.folders {
     found = matches[id]
+    if found.finding is :matched(best) { proposal.evidence[folder.path] = best.evidence }
     if found.slot is some(slot) {
       if not wanted.has(slot) { continue }
       target = matcher.template.path_for(slot, folder.label.period)
@@ -56,7 +57,6 @@ pub fn propose(branch: Branch, matcher: Matcher, wanted: Set<SlotId>) -> Proposa
         proposal.moves.targets[folder.path] = target
       }
 
-      if found.finding is :matched(best) { proposal.evidence[folder.path] = best.evidence }
       continue
     }
 

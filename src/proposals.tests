@@ -419,3 +419,11 @@ test "each move that changes more than a date's spelling is shown with evidence"
     expect subjects_in(source) == subjects_in(target) or comment.contains(" position, ")
   }
 }
+
+test "a date's other spelling is routine, if nothing around it was guessed" {
+  expect plan_text(renamed([("2023/04", "2023/April")]), usual).ends_with("""
+    # The template only spells or nests these another way.
+    move "Finance/Invoices/2023/April" -> "Finance/Invoices/2023/04"  # 1 file
+
+    """)
+}
