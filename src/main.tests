@@ -280,6 +280,14 @@ test "a merge keeps both of whatever clashes" with scenarios {
   )
 }
 
+test "a numbered file is reported where it ends up" with scenarios {
+  with_york(["Money/Invoices/f", "Money/Old invoices/f"], () => {
+    write_plan("move \"Money\" -> \"Finance\"\nmove \"Money/Old invoices\" -> \"Finance/Invoices\"")
+    expect run_command("apply all plan.txt").stdout.lines()[1]
+      == `  "Money/Old invoices/f" is now "Finance/Invoices/f (2)"`
+  })
+}
+
 test "a folder is only removed if it's still empty" with scenarios {
   with_york(renamed([("2023/03", "March/2023"), ("2023/04", "April/2023")]), () => {
     approve_york()
