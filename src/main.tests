@@ -477,3 +477,26 @@ test "any plan is either refused or followed" (
     expect run_command("apply all plan.txt").exit_code == 0 and all_files() == after
   })
 }
+
+test "each file that takes a new name is reported, at the place where it is" with scenarios {
+  files: List<Text> = ["a/m/f", "a/n/f", "b/m/f", "b/n/f", "c/f"]
+  var moves = ""
+  for source in ["a", "b"] {
+    if each(true, false) { moves.add("move \"{source}\" -> \"x\"\n") }
+  }
+
+  for source in ["a/n", "b/n", "c"] {
+    if each(true, false) { moves.add("move \"{source}\" -> \"x/m\"\n") }
+  }
+
+  scenarios.run(main, autostart: false, () => {
+    add_branch("York", files)
+    write_plan(moves)
+    result = run_command("apply all plan.txt")
+    expect result.exit_code == 0
+    reported = result.stdout.lines()[1..].map(line => line.split('"').list())
+    numbered = all_files().filter((path, _) => not path.ends_with("/f"))
+    expect reported.map(fields => "York/{fields[1]} -> York/{fields[3]}").sorted()
+      == numbered.map((path, origin) => "{origin} -> {path}").sorted()
+  })
+}
