@@ -12,7 +12,13 @@ pub data Outcome {
   files: Int,
   moved: Int = 0,
   gone: List<Text> = [],              // the folders that weren't there any more
-  numbered: List<(Text, Text)> = [],  // what had to take a new name, and its new path
+  numbered: List<(Text, Text)> = [],  // where what had to take a new name was, and where it is
+}
+
+// One folder's move, as it was made. A later one may take what it left further.
+data MadeMove {
+  folder: Moves,
+  numbered: Moves,  // what took a new name in a merge
 }
 
 pub type Problem =
@@ -122,6 +128,7 @@ pub fn carry_out(chain: io.Folder, plan: Plan) -> Outcome {
   for source, obstacle in plan.moves.obstacles(before) { fail Problem.obstructed(source, obstacle) }
 
   var outcome = Outcome { files: file_count(before) }
+  var made = List<MadeMove>()
   present = Set.of(before.map(entry => entry.path))
   paths = Set.of(plan.moves.targets.keys() + plan.emptied)
 
@@ -134,19 +141,46 @@ pub fn carry_out(chain: io.Folder, plan: Plan) -> Outcome {
 
     if present.has(path) {
       prove plan.moves.targets.has(path)
-      move_folder(branch, path, first_stop(branch, plan.moves, target), edit outcome)
-      outcome.moved += 1
+      made.push(move_folder(branch, path, first_stop(branch, plan.moves, target)))
     } else {
       outcome.gone.push(path)
     }
   }
 
+  outcome.moved = made.size
+  outcome.numbered = follow_numbered(before, made)
   after = scanning.entries_in(branch)
   if file_count(after) != outcome.files { fail Problem.recounted(outcome.files, file_count(after)) }
 
   // An earlier run may have been killed between a step and its sync.
   branch.sync_all(after.filter(entry => entry.is_folder).map(entry => entry.path) + [""])
   outcome
+}
+
+// Returns the first and the last path of each entry that took a new name on its way.
+fn follow_numbered(entries: [Entry], made: [MadeMove]) -> List<(Text, Text)> {
+  var clashing_names = Set<Text>()
+  for each in made {
+    for path, _ in each.numbered.targets { clashing_names.add(trees.name_of(path)) }
+  }
+
+  var found = List<(Text, Text)>()
+  for entry in entries {
+    if not clashing_names.has(trees.name_of(entry.path)) { continue }
+    var path = entry.path, is_numbered = false
+    for each in made {
+      if each.numbered.targets.has(path) { is_numbered = true }
+      path = if each.numbered.carrier_of(path) is none {
+        each.folder.destination_of(path)
+      } else {
+        each.numbered.destination_of(path)
+      }
+    }
+
+    if is_numbered { found.push((entry.path, path)) }
+  }
+
+  found
 }
 
 // If "Money" is still to become "Finance", then a folder that's bound for "Finance/Invoices" goes
@@ -174,17 +208,21 @@ fn first_stop(branch: io.Folder, planned: Moves, target: Str) -> Text {
   target
 }
 
-fn move_folder(branch: io.Folder, source: Str, target: Str, edit outcome: Outcome) {
+fn move_folder(branch: io.Folder, source: Str, target: Str) -> MadeMove {
   claim before io.Folder.remove_folder_if_empty(_, path, _) { is_at_or_in(path, source) }
 
+  var made = MadeMove { folder: Moves {}, numbered: Moves {} }
+  made.folder.targets[source] = target
   if not branch.exists(target) {
     if target.has('/') { branch.make_folders(trees.parent_of(target)) }
     branch.rename_new(source, target)
   } else if is_one_folder(branch, source, target) {
     branch.rename(source, target)
   } else {
-    merge(branch, source, target, edit outcome)
+    merge(branch, source, target, edit made.numbered)
   }
+
+  made
 }
 
 // On a disk that ignores case, "invoices" is already "Invoices", and mustn't merge with itself.
@@ -208,7 +246,7 @@ fn is_one_folder(branch: io.Folder, source: Str, target: Str) -> Bool {
   first.kind is :folder and first.is_same_file(second)
 }
 
-fn merge(branch: io.Folder, source: Str, target: Str, edit outcome: Outcome) {
+fn merge(branch: io.Folder, source: Str, target: Str, edit numbered: Moves) {
   claim before io.Folder.rename_new(folder, from, to, _, _) {
     identical(folder, branch) and from != source and is_step(from, to, source, target)
   }
@@ -228,7 +266,7 @@ fn merge(branch: io.Folder, source: Str, target: Str, edit outcome: Outcome) {
     match branch.stat(destination) {
       none => branch.rename_new(entry.path, destination)
       some(other) if other.kind is :folder and moves.can_merge(entry) => {
-        merge(branch, entry.path, destination, edit outcome)
+        merge(branch, entry.path, destination, edit numbered)
       }
       some(_) => clashing.push((entry, destination))
     }
@@ -238,7 +276,7 @@ fn merge(branch: io.Folder, source: Str, target: Str, edit outcome: Outcome) {
   for (entry, taken) in clashing {
     destination = free_path(branch, entry, taken)
     branch.rename_new(entry.path, destination)
-    outcome.numbered.push((entry.path, destination))
+    numbered.targets[entry.path] = destination
   }
 
   if not branch.remove_folder_if_empty(source) { fail branch.error(source, :not_empty) }
