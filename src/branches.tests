@@ -120,3 +120,8 @@ test "a named folder only has its year if the year folders in it agree" {
   expect period_of(outer, ["{outer}/{between}{inner.replace("Y", "2025")}/"]).year == 2025
   expect period_of(outer, ["{outer}/{between}{inner.replace("Y", "2023")}/"]).year is none
 }
+
+test "if April may be a stylist, nothing in her folder is read as another month" {
+  inside = each("03", "March", "2023-03", "Takings/03")
+  expect period_of("2023/April/{inside}", ["2023/Tom/"]) == Period { year: 2023 }
+}
