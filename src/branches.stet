@@ -72,7 +72,7 @@ fn Index.label_for(self, path: Str, around: Surroundings) -> Label {
 
 // Reads the names of all the folders below `parents`, which are the paths and periods of one folder
 // for each date, such as "2023/Rotas" and "2024/Rotas". The names in those are judged together.
-fn read_labels(edit index: Index, parents: [(Text, Period)]) {
+fn read_labels(edit index: Index, parents: [(Text, Period)], is_month_unsure: Bool = false) {
   var neighbors = List<Text>()
   for (path, _) in parents {
     if index.subfolders.get(path) is some(inside) { neighbors.extend(inside) }
@@ -80,6 +80,7 @@ fn read_labels(edit index: Index, parents: [(Text, Period)]) {
 
   if neighbors.is_empty() { return }
   var around = Surroundings(parents[0].1, neighbors.map(name => name[..]))
+  around.is_month_unsure = is_month_unsure
   var counterparts = Map<(Text, Dating), List<(Text, Period)>>()
   for (parent, period) in parents {
     around.above = period
@@ -92,7 +93,10 @@ fn read_labels(edit index: Index, parents: [(Text, Period)]) {
     }
   }
 
-  for _, group in counterparts { read_labels(edit index, group) }
+  for (key, dating), group in counterparts {
+    may_be_month = dating.has_year and not dating.has_month and names.month_named(key) is not none
+    read_labels(edit index, group, is_month_unsure or may_be_month)
+  }
 }
 
 // Adds all the folders below `parent`, and returns a tally of what it holds.

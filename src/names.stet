@@ -121,6 +121,7 @@ fn Numbered.is_ambiguous(self) -> Bool {
 // What a name alone can't tell: "April" may be a person, and "7" a week or a chair.
 pub data Surroundings {
   above: Period,
+  is_month_unsure: Bool = false,  // a folder above may be a month, so none is read below it
   has_month_words: Bool = false,  // a folder for a month that isn't also a first name
   has_plain_names: Bool = false,  // one with no month's name or number in it, such as "Tom"
   month_series: Set<(Text, Int)> = Set(),  // each with a number of digits that it uses for a month
@@ -235,6 +236,7 @@ pub fn has_copy_number(tokens: [Token]) -> Bool {
 
 // Marks the tokens that spell a month, and returns the month.
 fn mark_month(edit tokens: List<Token>, around: Surroundings) -> time.Month? {
+  if around.is_month_unsure { return none }
   year_at = positions_of(tokens, :year).first()
   numbers = positions_of(tokens, :number)
   words = positions_of(tokens, :word).filter(at => not is_date_word(tokens[at].text))
