@@ -1,15 +1,8 @@
 # Notes
 
 ## Open questions
-- **What is "the required share"?** The spec gives no number. It's 60% unless `--share` says otherwise, and it has to be a majority (51 to 100).
-- **Does a local folder "stay put" when the folder around it is renamed?** Here it keeps its name and its place in that folder, so `Finanse/Raffle` becomes `Finance/Raffle`.
-- **What if a merge brings two files of one name together?** Both are kept, even if they're identical, since the branch has to keep its count. The one that arrives becomes `name (2).ext`.
-- **Should the command make the moves, or only propose them?** It does both, as separate commands, and only carries out a plan that someone has marked as approved.
-- **Do any branches number folders in a way that reads as a date, or the other way round?** Names alone can't tell, so rule 6 rests on these readings. `2023/01` to `2023/04` are taken for months and not quarters, and so are weeks, if the branch has none past 12. With no year, the `03` in a lone `03 Takings` is taken for a sorting number, so it can be matched to `04 Takings`. A quarter isn't kept either, so a lone `2026/Q4/Invoices` can go to `Invoices/2026`.
 - **Is the financial year the calendar year?** `FY2026` is taken for 2026, so `FY2026/Nov` goes to `2026/11`. If that November was in 2025, rule 6 is broken, and such folders should stay instead.
 - **Is `New clients` or `Old staff` just another `Clients` or `Staff`?** "Old" and "new" count as filler, so a merge is proposed if the contents are alike. The alternative is to only suggest it.
-- **Are position and contents alone convincing?** If a branch lacks `Marketing/Photos`, its `Xmas party` of photos is matched to that. One file is enough, even a `desktop.ini`. The alternative is to only suggest a match with a different name, which would leave every `Bills` for a reviewer to take up.
-- **Should an approved move go ahead if it has become a merge?** It does, without a warning, if its target has appeared since the review. The alternative is to refuse the plan until it's reviewed again.
 - **Does striking out a folder stop its parent's move from filling it?** It doesn't. With `Finance/Payroll` struck out, merging `Finanse` into `Finance` still merges their `Payroll` folders.
 
 ## Rules that must always hold
@@ -24,6 +17,7 @@
 - A branch is each folder in BRANCHES that isn't hidden. A link there is skipped with a warning. If any folder can't be read, `learn` and `plan` stop, since the shares would be wrong.
 - Anything that isn't a folder counts as a file, including a link. A link isn't rewritten, so a move can leave it pointing nowhere.
 - Hidden files and folders are counted and move with their parent, but are never matched or learned from. Two hidden folders are never merged, and one is numbered.
+- The share is 60% unless `--share` gives it, and is always a majority (51 to 100).
 - A branch is behind a folder if it has that name, apart from case and punctuation, in the template's parent or in a folder that's matched to it. A typo doesn't count.
 - The template spells each folder as most branches do. A tie goes to the first branch by name.
 - `plan` learns the template again, and refuses a template file that lists a folder without the share. A folder can be struck out by hand, but not added or renamed.
@@ -31,12 +25,17 @@
 - A range such as `Before 2020` or `2020+` isn't a date either. Nor is the year beside a name, as in `Restored 2025`, if any folder in it mentions another year.
 - April, May, June, Jan and August may be stylists, so they're only months beside another month's folder, or if they have a year and no neighbor with a plain name, such as `Tom`.
 - Numbers are only months if there's a year or they have leading zeros, and no like-named neighbor is over 12. A folder's neighbors include those in the same place in other years. `1` to `4` may be quarters or copies, so they need a neighbor from `5` to `9`. `2011-12` may be a tax year, so it needs one such as `2011-11`. A copy's number, as in `2023 (2)`, is never a month.
+- Quarters written `01` to `04` read as months, and so do weeks if the branch has none past 12. With no year, the `03` in a lone `03 Takings` is a number for sorting.
 - No move is proposed that would merge folders with different dates, such as week `2023/05` and the month `2023/05`, or that would put one of that month's subfolders in the week.
 - A dated folder stays if the template has no level for its date. A folder that only nested dates another way is removed once it's empty, but an emptied local folder stays.
 - A name with a number that the template's name lacks, such as `Q4` for `Q3`, is never matched. A number for sorting (`01 Finance`) or a copy's, of up to three digits (`Finance (2)`), is allowed. A leading number isn't for sorting if a neighbor has the same name with another, as with `03 Takings` and `04 Takings`.
 - A name is never matched to its opposite: `Old` and `New`, or a word with and without `un`, `in`, `dis`, `non` or `not` before it.
 - Other numbers and month names in a path, as in `2022-23/Invoices`, `FY23` or `March takings`, may be dates. So an odd folder is only matched to one whose path has the same ones, in the same order. The exception is a single number beside a word that only one of the two paths has, as in `Covid 19`, unless it could be a four-digit year. A number for sorting doesn't count unless the folder has a year, and nor does a copy's.
+- Position and contents alone can convince, even with one file.
+- A local folder goes along with a renamed parent, so `Finanse/Raffle` becomes `Finance/Raffle`.
 - Template folders that a branch lacks aren't created, unless a move needs them. Loose files are never sorted into folders.
+- `plan` only proposes, and `apply` carries out approved plans. A move goes ahead even if it has become a merge since the review.
+- A merge keeps both files of one name, even if they're identical. The one that arrives becomes `name (2).ext`.
 - A plan is about folders, so files that were added since its review move too.
 - A move whose folder has gone is reported and skipped if its target exists. Otherwise the whole plan is refused, as it is if a file is in the way or if it would put something in a folder that moves. Other branches' plans still go ahead, but a plan that can't be read stops them all.
 - A folder that's moved keeps its permissions. In a merge, the target's apply.
