@@ -156,6 +156,62 @@ test "plan follows the template's review and its share" with scenarios {
   })
 }
 
+// Plans for these branches and for others that each have the files in `model`, with a template that
+// lists `folders`. Returns the moves in their plans, and what's said to stay.
+fn planned(model: [Text], folders: [Text], strays: [(Text, List<Text>)]) -> List<Text> {
+  for name in ["Bath", "Hull", "Kent"] { add_branch(name, model) }
+  for (name, paths) in strays { add_branch(name, paths) }
+  write_file("template.txt", "share 60\n" + folders.map(path => "folder \"{path}\"\n").join(""))
+  expect run_command("plan all template.txt plans").exit_code == 0
+
+  var found = List<Text>()
+  for (name, _) in strays {
+    text = read_file("plans/{name}.txt") else panic("{name} has no plan")
+    for line in text.lines() {
+      if line.starts_with("move ") { found.push("{name}: {line.cut_text("  #").0}") }
+      if line.starts_with("# move ") { found.push("{name}: {line}") }
+      if line.cut_text(" stays: ") is (folder, some(_)) { found.push("{name}: {folder} stays") }
+    }
+  }
+
+  found
+}
+
+const salon: List<Text> = ["Clients/card amy.docx", "Marketing/Photos/IMG_1.jpg"]
+const salon_folders: List<Text> = ["Clients", "Marketing", "Marketing/Photos"]
+
+test "photos stay in a client's folder, and in a party's" with scenarios {
+  scenarios.run(main, autostart: false, () => {
+    lines = planned(salon, salon_folders, [
+      ("Leeds", ["Clients/card bo.docx", "Xmas party/Photos/IMG_2.jpg", "Xmas party/menu.pdf"]),
+      ("York", ["Clients/card bo.docx", "Clients/Amy/Photos/IMG_2.jpg"]),
+    ])
+
+    expect lines.filter(line => not line.contains("# move"))
+      == [`Leeds: # "Xmas party" stays`, `York: # "Clients/Amy" stays`]
+  })
+}
+
+test "folders leave a mere wrapper, but not a local folder in it" with scenarios {
+  scenarios.run(main, autostart: false, () => {
+    lines = planned(salon, salon_folders, [
+      ("Leeds", ["Admin/Clients/card bo.docx", "Admin/Amy/Photos/IMG_2.jpg"]),
+      (
+        "York",
+        ["Admin/.DS_Store", "Admin/Clients/card bo.docx", "Admin/Marketing/Photos/IMG_2.jpg"],
+      ),
+    ])
+
+    expect lines.filter(line => not line.contains("# move")) == [
+      `Leeds: move "Admin/Clients" -> "Clients"`,
+      `Leeds: # "Admin" stays`,
+      `York: move "Admin/Clients" -> "Clients"`,
+      `York: move "Admin/Marketing" -> "Marketing"`,
+      `York: # "Admin" stays`,
+    ]
+  })
+}
+
 // Returns each file of each branch, with the path that it started at.
 fn all_files() -> Map<Text, Text> {
   main_host().edit_disk(disk => {

@@ -59,6 +59,11 @@ test "a folder that only nested dates goes once it's empty, but a local one does
   ]
 }
 
+test "a quarter's invoices stay in the quarter" {
+  expect proposal_for(["2026/Q4/Invoices/invoice.pdf"], ["Invoices/2025/invoice.pdf"]).lines()
+    == ["2026 stays"]
+}
+
 test "a copy of a year's folder isn't filed under February" {
   expect proposal_for(usual + ["Finance/Invoices/2023 (2)/invoice-7.pdf"]).lines()
     == ["Finance/Invoices/2023 (2) stays"]
