@@ -12,6 +12,7 @@ pub data Folder {
   parent: FolderId?,  // none at the top of the branch
   label: Label,
   date_hints: List<DateHint>,  // including those of the folders above it
+  has_files: Bool,             // directly in it, hidden ones aside
   contents: Contents,          // left empty for a year or a month, whose name is all that matters
 }
 
@@ -120,6 +121,7 @@ fn add_subfolders(edit folders: List<Folder>, index: Index, parent: FolderId?) -
       parent,
       date_hints: hints + date_hints.hints_in(label),
       label,
+      has_files: index.files.has(own_path),
       contents: Contents(),
     })
 

@@ -26,10 +26,22 @@ pub spec fn mixes(moves: Moves, folder: Folder, other: Folder) -> Bool {
     and folder.label.period != other.label.period
 }
 
+// One of the folders above this one is local, and is below the top or has files of its own.
+pub spec fn is_enclosed(folders: [Folder], id: Int, matches: [Match]) -> Bool {
+  decreases id
+
+  parent = folders.get(id)?.parent else return false
+  outer = folders.get(parent) else return false
+  parent < id
+    and ((matches.get(parent)?.topic is none and (outer.parent is not none or outer.has_files))
+      or is_enclosed(folders, parent, matches))
+}
+
 // `wanted` has the template's folders that head office kept.
 pub fn propose(branch: Branch, matcher: Matcher, wanted: Set<SlotId>) -> Proposal {
   // A folder only gets a move if it's expected or has a convincing match. It goes to the slot that
-  // it was matched to, which head office kept, under its own year and month.
+  // it was matched to, which head office kept, under its own year and month. It never leaves a
+  // local folder, other than a mere wrapper.
   claim every source, target in result.moves.targets {
     any id, folder in branch.folders {
       folder.path == source
@@ -37,6 +49,7 @@ pub fn propose(branch: Branch, matcher: Matcher, wanted: Set<SlotId>) -> Proposa
         and wanted.has(slot)
         and matcher.belongs_in(Survey(branch), id, matcher.match_folders(branch), slot)
         and target == matcher.template.spelled_path(slot, folder.label.period)
+        and not is_enclosed(branch.folders, id, matcher.match_folders(branch))
     }
   }
 

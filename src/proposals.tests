@@ -383,6 +383,44 @@ test "a local folder keeps its name and its place, whatever is around it" (
   }
 }
 
+// The template's names, a date, and two names of a branch's own.
+table Place | text: Str   | file: Str {
+  marketing | "Marketing" | "leaflet.png"
+  photos    | "Photos"    | "IMG_1.jpg"
+  staff     | "Staff"     | "handbook.pdf"
+  rotas     | "Rota"      | "rota-week-1.csv"
+  invoices  | "Invoices"  | "invoice.pdf"
+  year      | "2023"      | "invoice.pdf"
+  client    | "Amy"       | "card.docx"
+  party     | "Party"     | ".DS_Store"
+}
+
+type PlacePath = List<Place> where 1 <= it.size <= 4
+type PlaceLayout = List<PlacePath> where it.size <= 5
+
+test "a folder of our own keeps all that's in it, unless it's a mere wrapper" (
+  layout: PlaceLayout,
+) {
+  files: List<Text> =
+    layout.map(path => "{path.map(place => place.text).join("/")}/{path[path.size - 1].file}")
+  proposal = proposal_for(files)
+  entries = branch_of(files).entries
+  for own in entries {
+    if trees.name_of(own.path) is not "Amy" | "Party" or proposal.evidence.has(own.path) {
+      continue
+    }
+
+    has_files = files.any(file => trees.parent_of(file) == own.path and not file.contains("/."))
+    if not own.path.has('/') and not has_files { continue }
+    home = proposal.moves.destination_of(own.path)
+    for entry in entries {
+      inner = entry.path.strip_prefix("{own.path}/") else continue
+      expect proposal.moves.destination_of(entry.path) == "{home}/{inner}"
+      expect not proposal.lines().any(line => line.starts_with("{entry.path} "))
+    }
+  }
+}
+
 test "the plan that's written is the one that was proposed, and isn't approved" (layout: Layout) {
   files: List<Text> = layout.map(path => "{path.map(name => name.text).join("/")}/invoice.pdf")
   proposal = proposal_for(files)
