@@ -9,7 +9,7 @@
 1. My files never end up in another branch.
 2. My branch has exactly as many files afterwards as before. None is deleted or overwritten, even if the power fails halfway.
 3. A folder is only in the template if the required share of branches is behind it.
-4. A folder of our own, with no convincing match, stays where we put it.
+4. A folder of our own, with no convincing match, stays where we put it. Unless it's a mere wrapper, it keeps everything that's in it.
 5. Nothing is merged or moved until head office has approved that branch's plan, and then only what the plan says.
 6. A proposed move never files something under another year or month.
 
@@ -27,12 +27,14 @@
 - Numbers are only months if there's a year or they have leading zeros, and no like-named neighbor is over 12. A folder's neighbors include those in the same place in other years. `1` to `4` may be quarters or copies, so they need a neighbor from `5` to `9`. `2011-12` may be a tax year, so it needs one such as `2011-11`. A copy's number, as in `2023 (2)`, is never a month.
 - Quarters written `01` to `04` read as months, and so do weeks if the branch has none past 12. With no year, the `03` in a lone `03 Takings` is a number for sorting.
 - No move is proposed that would merge folders with different dates, such as week `2023/05` and the month `2023/05`, or that would put one of that month's subfolders in the week.
-- A dated folder stays if the template has no level for its date. A folder that only nested dates another way is removed once it's empty, but an emptied local folder stays.
+- A dated folder stays if the template has no level for its date. A folder that only nested dates another way is removed once it's empty, but an emptied wrapper stays.
 - A name with a number that the template's name lacks, such as `Q4` for `Q3`, is never matched. A number for sorting (`01 Finance`) or a copy's, of up to three digits (`Finance (2)`), is allowed. A leading number isn't for sorting if a neighbor has the same name with another, as with `03 Takings` and `04 Takings`.
 - A name is never matched to its opposite: `Old` and `New`, or a word with and without `un`, `in`, `dis`, `non` or `not` before it.
 - Other numbers and month names in a path, as in `2022-23/Invoices`, `FY23` or `March takings`, may be dates. So an odd folder is only matched to one whose path has the same ones, in the same order. The exception is a single number beside a word that only one of the two paths has, as in `Covid 19`, unless it could be a four-digit year. A number for sorting doesn't count unless the folder has a year, and nor does a copy's.
 - Position and contents alone can convince, even with one file.
 - A local folder goes along with a renamed parent, so `Finanse/Raffle` becomes `Finance/Raffle`.
+- Nothing in a local folder gets a move or is listed in the plan, except in a mere wrapper: a local folder at the top of the branch with no files directly in it, hidden ones aside. A year's folder in a wrapper is local too, so nothing leaves `Admin/2026`.
+- What's in a local folder can still be another folder's rival, and is still matched when the template is learned.
 - Template folders that a branch lacks aren't created, unless a move needs them. Loose files are never sorted into folders.
 - `plan` only proposes, and `apply` carries out approved plans. A move goes ahead even if it has become a merge since the review.
 - A merge keeps both files of one name, even if they're identical. The one that arrives becomes `name (2).ext`.

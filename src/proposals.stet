@@ -1,5 +1,5 @@
 // Turns a branch's matches into moves, and says why the other odd folders stay.
-import ./branches { Branch, Folder }
+import ./branches { Branch, Folder, FolderId }
 import ./evidence { Evidence }
 import ./matching { Match, Matcher, Survey, Topic }
 import ./moves { Moves }
@@ -26,15 +26,13 @@ pub spec fn mixes(moves: Moves, folder: Folder, other: Folder) -> Bool {
     and folder.label.period != other.label.period
 }
 
-// One of the folders above this one is local, and is below the top or has files of its own.
-pub spec fn is_enclosed(folders: [Folder], id: Int, matches: [Match]) -> Bool {
+// This folder or one above it is local, and is below the top or has files of its own.
+pub spec fn is_closed(folders: [Folder], id: Int, matches: [Match]) -> Bool {
   decreases id
 
-  parent = folders.get(id)?.parent else return false
-  outer = folders.get(parent) else return false
-  parent < id
-    and ((matches.get(parent)?.topic is none and (outer.parent is not none or outer.has_files))
-      or is_enclosed(folders, parent, matches))
+  folder = folders.get(id) else return false
+  (matches.get(id)?.topic is none and (folder.parent is not none or folder.has_files))
+    or (folder.parent is some(parent) and parent < id and is_closed(folders, parent, matches))
 }
 
 // `wanted` has the template's folders that head office kept.
@@ -49,7 +47,7 @@ pub fn propose(branch: Branch, matcher: Matcher, wanted: Set<SlotId>) -> Proposa
         and wanted.has(slot)
         and matcher.belongs_in(Survey(branch), id, matcher.match_folders(branch), slot)
         and target == matcher.template.spelled_path(slot, folder.label.period)
-        and not is_enclosed(branch.folders, id, matcher.match_folders(branch))
+        and not is_closed(branch.folders, id, matcher.match_folders(branch))
     }
   }
 
@@ -60,8 +58,22 @@ pub fn propose(branch: Branch, matcher: Matcher, wanted: Set<SlotId>) -> Proposa
 
   matches = matcher.match_folders(branch)
   var proposal = Proposal {}
+  var closed = Set<FolderId>()  // the folders that nothing may leave
   for id, folder in branch.folders {
+    invariant every at in 0..id {
+      if is_closed(branch.folders, at, matches) { closed.has(at) }
+    }
+
+    if folder.parent is some(parent) and closed.has(parent) {
+      closed.add(id)
+      continue
+    }
+
+    // A local folder keeps all that's in it, unless it's a mere wrapper, such as "Admin".
     found = matches[id]
+    may_be_wrapper = folder.parent is none and not folder.has_files
+    if found.topic is none and not may_be_wrapper { closed.add(id) }
+
     if found.finding is :matched(best) { proposal.evidence[folder.path] = best.evidence }
     if found.slot is some(slot) {
       if not wanted.has(slot) { continue }
@@ -196,7 +208,7 @@ fn mixed_up(moves: Moves, branch: Branch) -> List<Text> {
   found
 }
 
-// Finds the folders that were only there to nest dates another way. A local folder is never one of
+// Finds the folders that were only there to nest dates another way. A wrapper is never one of
 // them, even if all that's in it moves out.
 fn Proposal.clear_emptied(edit self, branch: Branch, matches: [Match]) {
   var placeless = Set<Text>()

@@ -59,6 +59,19 @@ test "a folder that only nested dates goes once it's empty, but a local one does
   ]
 }
 
+test "only a folder at the top, with no files of its own, is a mere wrapper" {
+  (path, beside, is_moved) = each(
+    ("Office/Rotas", "Office/Desk/memo.txt", true),
+    ("Office/Rotas", "Office/.DS_Store", true),
+    ("Office/Rotas", "Office/memo.txt", false),
+    ("Office/Desk/Rotas", "Office/", false),
+    ("Finance/Office/Rotas", "Finance/", false),
+  )
+
+  moves = proposal_for(renamed([("Staff/Rotas", path)]) + [beside]).moves
+  expect moves.destination_of(path) == if is_moved { "Staff/Rotas" } else { path }
+}
+
 test "a quarter's invoices stay in the quarter" {
   expect proposal_for(["2026/Q4/Invoices/invoice.pdf"], ["Invoices/2025/invoice.pdf"]).lines()
     == ["2026 stays"]
