@@ -212,6 +212,47 @@ test "folders leave a mere wrapper, but not a local folder in it" with scenarios
   })
 }
 
+test "a financial year isn't filed as a calendar year" with scenarios {
+  scenarios.run(main, autostart: false, () => {
+    lines = planned(
+      ["Invoices/2026/03/invoice 1.pdf", "Invoices/2026/11/invoice 2.pdf"],
+      ["Invoices", "Invoices/<YYYY>", "Invoices/<YYYY>/<MM>"],
+      [
+        ("Leeds", ["Tax year 2026/Invoices/invoice 3.pdf"]),
+        (
+          "York",
+          [
+            "Invoices/FY2026/Nov/invoice 3.pdf",
+            "Invoices/FY2026/Mar/invoice 4.pdf",
+            "Invoices/2024/March/invoice 5.pdf",
+          ],
+        ),
+      ],
+    )
+
+    expect lines == [
+      `Leeds: # "Tax year 2026" stays`,
+      `York: move "Invoices/2024/March" -> "Invoices/2024/03"`,
+      `York: # "Invoices/FY2026" stays`,
+    ]
+  })
+}
+
+test "a financial year isn't learned as a year level" with scenarios {
+  scenarios.run(main, autostart: false, () => {
+    add_branch("Bath", ["Invoices/FY2026/invoice 1.pdf"])
+    add_branch("Hull", ["Invoices/FY2026/invoice 2.pdf"])
+    add_branch("York", ["Invoices/2026/invoice 3.pdf"])
+    expect run_command("learn all").stdout.ends_with("""
+      share 60  # a folder needs 2 of 3 branches
+
+      folder "Invoices"         # 3 branches
+      folder "Invoices/FY2026"  # 2 branches
+
+      """)
+  })
+}
+
 // Returns each file of each branch, with the path that it started at.
 fn all_files() -> Map<Text, Text> {
   main_host().edit_disk(disk => {
