@@ -384,6 +384,37 @@ test "no file's path gains or loses a date, with any two names on each side" {
   }
 }
 
+const financial_years: List<Text> = [
+  "FY2026",
+  "fy 2026",
+  "2026FY",
+  "F.Y. 2026",
+  "Financial year 2026",
+  "2026 (FISCAL-YEAR)",
+  "Tax_Year_2026",
+  "TaxYear2026",
+]
+
+// The last two aren't read as dates, but they're still about the calendar's year.
+const calendar_years: List<Text> = ["2026", "Year 2026", "2026 (2)", "Before 2026"]
+
+const year_layouts: List<Text> = [
+  "*", "Invoices/*", "Invoces/*/Nov", "*/Invoices/11", "Invoices *", "Invoices/Nov *", "Bills */03",
+]
+
+test "no move turns a financial year into a calendar year, or the other way round" {
+  (financial, calendar) = (each(financial_years), each(calendar_years))
+  (year, usual_year) = each((financial, calendar), (calendar, financial))
+  for layout in year_layouts {
+    for usual_layout in year_layouts {
+      file = "{layout.replace("*", year)}/invoice.pdf"
+      model: List<Text> = ["{usual_layout.replace("*", usual_year)}/invoice.pdf"]
+      destination = proposal_for([file], model).moves.destination_of(file)
+      expect destination.contains(financial) == file.contains(financial)
+    }
+  }
+}
+
 test "a local folder keeps its name and its place, whatever is around it" (
   layout: DatedLayout,
   model: DatedLayout,
