@@ -1,7 +1,6 @@
 # Notes
 
 ## Open questions
-- **Is the financial year the calendar year?** `FY2026` is taken for 2026, so `FY2026/Nov` goes to `2026/11`. If that November was in 2025, rule 6 is broken, and such folders should stay instead.
 - **Is `New clients` or `Old staff` just another `Clients` or `Staff`?** "Old" and "new" count as filler, so a merge is proposed if the contents are alike. The alternative is to only suggest it.
 - **Does striking out a folder stop its parent's move from filling it?** It doesn't. With `Finance/Payroll` struck out, merging `Finanse` into `Finance` still merges their `Payroll` folders.
 
@@ -12,6 +11,7 @@
 4. A folder of our own, with no convincing match, stays where we put it. Unless it's a mere wrapper, it keeps everything that's in it.
 5. Nothing is merged or moved until head office has approved that branch's plan, and then only what the plan says.
 6. A proposed move never files something under another year or month.
+7. No proposed move turns a financial year into a calendar year, or the other way round.
 
 ## Other rules
 - A branch is each folder in BRANCHES that isn't hidden. A link there is skipped with a warning. If any folder can't be read, `learn` and `plan` stop, since the shares would be wrong.
@@ -21,7 +21,8 @@
 - A branch is behind a folder if it has that name, apart from case and punctuation, in the template's parent or in a folder that's matched to it. A typo doesn't count.
 - The template spells each folder as most branches do. A tie goes to the first branch by name.
 - `plan` learns the template again, and refuses a template file that lists a folder without the share. A folder can be struck out by hand, but not added or renamed.
-- Years are 1900 to 2099, and month names are English. `FY2026` is taken for 2026, but `2025-26`, `Tax 2025-26`, two-digit years and full dates aren't dates.
+- Years are 1900 to 2099, and month names are English. `2025-26`, `Tax 2025-26`, two-digit years and full dates aren't dates.
+- Nor is a year whose name also has `FY`, `financial year`, `fiscal year` or `tax year`, in any case or punctuation, as in `F.Y. 2026` or `TaxYear2026`. It's an ordinary name, and is never matched to one with a calendar year that isn't read, such as `Before 2026`.
 - A range such as `Before 2020` or `2020+` isn't a date either. Nor is the year beside a name, as in `Restored 2025`, if any folder in it mentions another year.
 - April, May, June, Jan and August may be stylists, so they're only months beside another month's folder, or if they have a year and no neighbor with a plain name, such as `Tom`.
 - Numbers are only months if there's a year or they have leading zeros, and no like-named neighbor is over 12. A folder's neighbors include those in the same place in other years. `1` to `4` may be quarters or copies, so they need a neighbor from `5` to `9`. `2011-12` may be a tax year, so it needs one such as `2011-11`. A copy's number, as in `2023 (2)`, is never a month.

@@ -21,6 +21,7 @@ table Layout  | pattern: Str {
   spaced      | "Takings/Y N"
   reversed    | "Takings/N.Y"
   fiscal      | "Takings/FYY-N"
+  with_year   | "Takings/year Y-N"
   with_word   | "Takings/Y/Month N"
   beside_name | "Takings Y-N"
 }
@@ -51,7 +52,7 @@ test "the parts of a year are read as months just if they are" (
     part = at % scheme.parts + 1
     number = if scheme.is_padded { part.zero_pad(2) } else { "{part}" }
     paths.push(layout.path(year + at / scheme.parts, number))
-    truth.push(if scheme.parts == 12 { some(part) } else { none })
+    truth.push(if scheme.parts == 12 and layout is not :fiscal { some(part) } else { none })
   }
 
   // One digit beside other words is never read, whatever it counts.

@@ -5,6 +5,7 @@ import ./names { Label }
 
 pub type DateHint =
   | year(Text)
+  | financial_year(Text)  // "Tax year 2026" isn't "Before 2026".
   | month(time.Month)
   | fiscal_year
   | number(Text)
@@ -27,7 +28,15 @@ pub fn hints_in(label: Label) -> List<DateHint> {
     return [:numbered_folder(digits)]
   }
 
-  words.filter_map(word => hint_for(word))
+  hints = words.filter_map(word => hint_for(word))
+  if not names.has_financial_term(label.tokens) or is_span(hints) { return hints }
+  hints.map(hint => if hint is :year(digits) { DateHint.financial_year(digits) } else { hint })
+}
+
+// "2025-26" is no calendar year, so it's the same with "Tax year" before it as without.
+fn is_span(hints: [DateHint]) -> Bool {
+  [:year(first), :year(last) | :number(last)] = hints else return false
+  names.year_of(first) is some(year) and last.size >= 2 and "{year + 1}".ends_with(last)
 }
 
 fn hint_for(word: Str) -> DateHint? {
@@ -45,8 +54,8 @@ pub fn agree(found: [DateHint], usual: [DateHint]) -> Bool {
   // No hint is swapped for another, and no year or month is dropped or added.
   claim if result and found.size > 0 and usual.size > 0 { found == usual }
   claim if result
-      and (found.any(hint => hint is :year(_) | :month(_))
-        or usual.any(hint => hint is :year(_) | :month(_))) {
+      and (found.any(hint => hint is :year(_) | :financial_year(_) | :month(_))
+        or usual.any(hint => hint is :year(_) | :financial_year(_) | :month(_))) {
     found == usual
   }
 

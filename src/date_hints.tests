@@ -17,11 +17,19 @@ test "a date that isn't read leaves hints" {
 }
 
 test "a date that's read leaves none, and nor does a number for sorting or a copy's" {
-  expect hints_of(each("Marketing", "FY2023", "Takings March 2023", "01 Finance", "Finance (2)"))
+  expect hints_of(each("Marketing", "Year 2023", "Takings March 2023", "01 Finance", "Finance (2)"))
     .is_empty()
 }
 
 test "one plain number may come or go" {
   expect agree(hints_of("Covid"), hints_of("Covid 19")) and agree(hints_of("Salon 12"), [])
   expect not agree(hints_of("Q4"), hints_of("Q3")) and not agree(hints_of("FY23"), [])
+}
+
+test "a financial year only agrees with the same financial year" {
+  expect agree(hints_of("Tax year 2026"), hints_of("2026 tax-year"))
+  expect agree(hints_of("Tax year 2025-26"), hints_of("2025-26"))
+  other = each("Tax year 2025", "Before 2026", "2026 (2)", "Tax")
+  expect not agree(hints_of("Tax year 2026"), hints_of(other))
+  expect not agree(hints_of("Tax year 2026-53"), hints_of("2026-53"))
 }

@@ -23,7 +23,7 @@ test "the layout comes from the majority, with its year and month levels" {
 }
 
 test "branches that opened in different years share a year level" {
-  expect learned([["Tax/2019/Returns/"], ["Tax/2022/Returns/"], ["Tax/FY2024/"]])
+  expect learned([["Tax/2019/Returns/"], ["Tax/2022/Returns/"], ["Tax/Year 2024/"]])
     == ["Tax 3", "Tax/<YYYY> 3", "Tax/<YYYY>/Returns 2"]
   expect learned([["Tax 2019/"], ["Tax 2020/", "2020-01/"], ["2021-05/"]])
     == ["<YYYY>-<MM> 2", "Tax <YYYY> 2"]

@@ -89,8 +89,11 @@ pub fn month_named(word: Str) -> time.Month? {
 // A salon is likely to have a folder for a stylist with one of these names.
 const first_names: List<Text> = ["jan", "april", "may", "june", "august"]
 
-// Words that add nothing to a date, as in "FY2023".
+// Words that add nothing to a date, as in "Year 2023" or "FY March".
 const date_words: List<Text> = ["fy", "year", "month"]
+
+// Without their punctuation, so that "F.Y." and "TaxYear" count too.
+const financial_terms: List<Text> = ["fy", "financialyear", "fiscalyear", "taxyear"]
 
 // A name whose one number is short enough for a month's, such as "03" or "Takings 2023-03". Names
 // with the same other words are a series, whose numbers all count the same thing.
@@ -298,6 +301,19 @@ fn is_open_range(tokens: [Token]) -> Bool {
     or tokens[tokens.size - 1].text.trim() == "+"
 }
 
+// The year in "FY2026" or "Tax year 2026" isn't the calendar's.
+pub fn has_financial_term(tokens: [Token]) -> Bool {
+  var previous = ""
+  for token in tokens {
+    if token.role is :gap { continue }
+    word = token.text.lower_ascii()
+    if financial_terms.has(word) or financial_terms.has(previous + word) { return true }
+    previous = word
+  }
+
+  false
+}
+
 // Returns none if the name has no date, or one that contradicts the folders above it.
 fn read_dated(name: Str, around: Surroundings) -> Label? {
   claim if result is some(label) { label.period.is_within(around.above) }
@@ -307,6 +323,7 @@ fn read_dated(name: Str, around: Surroundings) -> Label? {
   year = year_in(tokens)
   if year is none and month is none { return none }
   if year_runs_on(tokens) or is_open_range(tokens) { return none }
+  if year is not none and has_financial_term(tokens) { return none }
   period = Period { year: year else around.above.year, month: month else around.above.month }
   if not period.is_within(around.above) { return none }
 

@@ -22,7 +22,7 @@ test "case, spacing and punctuation don't change a key" {
 }
 
 test "years" {
-  expect read_one(each("2023", "FY2023", "Year 2023", "_2023")) == " 2023 -"
+  expect read_one(each("2023", "Year 2023", "_2023")) == " 2023 -"
   expect read_one(each("Invoices 2023", "2023_invoices")) == "invoices 2023 -"
   expect read_one("Q1 2023") == "q#1 2023 -"
   expect read_one("Week 5 2023") == "week#5 2023 -"
@@ -48,6 +48,12 @@ test "spans of years, days and other numbers aren't dates" {
   expect read_one(each("5 May 2023", "May 5 2023", "05 May 5 2023", "2023 week 05"))
     .ends_with(" 2023 -")
   expect read_one("05", Period { year: 2023, month: 5 }) == "#05 2023 5"
+}
+
+test "a financial year isn't a date, and nor is a month in its name" {
+  expect read_one(each("FY2023", "f.y. 2023")) == "fy#2023 - -"
+  expect read_one(each("Tax year 2023", "Nov FY2023", "Fiscal-Year 2023-11")).ends_with(" - -")
+  expect read_one("FY2023", in_2023) == "fy#2023 2023 -"
 }
 
 test "a copy's number isn't a month" {

@@ -29,11 +29,11 @@ test "a renamed folder takes along the subfolders that are in line, and the loca
 }
 
 test "dates are spelled and nested as the template's are" {
-  files = renamed([("2023/03", "FY2023/March"), ("2023/04", "2023-04")])
+  files = renamed([("2023/03", "Year 2023/March"), ("2023/04", "2023-04")])
   expect proposal_for(files).lines() == [
     "Finance/Invoices/2023-04 -> Finance/Invoices/2023/04",
-    "Finance/Invoices/FY2023 -> Finance/Invoices/2023",
-    "Finance/Invoices/FY2023/March -> Finance/Invoices/2023/03",
+    "Finance/Invoices/Year 2023 -> Finance/Invoices/2023",
+    "Finance/Invoices/Year 2023/March -> Finance/Invoices/2023/03",
   ]
 }
 
@@ -146,7 +146,9 @@ test "a folder is still matched beside such a date, or a plain number" {
     ("Till/Mar takings", "Till/March takings"),
     ("Salon 12/Invoices", "Invoices"),
     ("2023/01 Invoices", "Invoices/2023"),
-    ("FY2023 Invoces", "Invoices/2023"),
+    ("2023 Invoces", "Invoices/2023"),
+    ("FY2023/Invoces", "FY2023/Invoices"),
+    ("fy 2023", "FY2023"),
     ("Covid", "Covid 19"),
   )
 
@@ -283,7 +285,7 @@ table Name   | text: Str {
   bills      | "Bills"
   with_year  | "invoices 2024"
   year       | "2023"
-  other_year | "FY2024"
+  other_year | "Year 2024"
   month      | "03"
   month_name | "April"
   both       | "2023-04"
@@ -335,7 +337,8 @@ table DatedName | text: Str {
   invoices      | "Invoices"
   typo          | "Invoces"
   year          | "2021"
-  other_year    | "FY2024"
+  other_year    | "Year 2024"
+  financial     | "FY2024"
   copied_year   | "2021 (8)"
   with_year     | "Invoices 2024"
   in_brackets   | "Invoices (2021)"
@@ -358,7 +361,7 @@ fn invoices_in(layout: [DatedPath]) -> List<Text> {
 
 // Finds the dates in a path made of those names, without the code that reads names.
 fn dates_in(path: Str) -> List<Bool> {
-  ["2021", "2024", "2055", "66", "7 Jul", "9 Sep", "08 /8 -8 Aug"].map(
+  ["2021", "2024", "FY", "2055", "66", "7 Jul", "9 Sep", "08 /8 -8 Aug"].map(
     spellings => spellings.words().any(spelling => path.contains(spelling))
   )
 }

@@ -35,7 +35,7 @@ LOCAL = {
 }
 ODD_DATES = [
     lambda year, month: f"{year}/{calendar.month_name[month]}",
-    lambda year, month: f"FY{year}/{month:02} {calendar.month_abbr[month]}",
+    lambda year, month: f"Year {year}/{month:02} {calendar.month_abbr[month]}",
     lambda year, month: f"{year}-{month:02}",
     lambda year, month: f"{calendar.month_abbr[month]}/{year}",
 ]
