@@ -253,6 +253,25 @@ test "a financial year isn't learned as a year level" with scenarios {
   })
 }
 
+test "merging old or new clients with the others is only suggested" with scenarios {
+  scenarios.run(main, autostart: false, () => {
+    files: List<Text> = [
+      "Clients/card bo.docx",
+      "Old clients/card cy.docx",
+      "New clients/card dee.docx",
+      "Clients - Copy/card eli.docx",
+    ]
+
+    expect planned(salon, salon_folders, [("York", files)]) == [
+      `York: move "Clients - Copy" -> "Clients"`,
+      `York: # "New clients" stays`,
+      `York: # move "New clients" -> "Clients"`,
+      `York: # "Old clients" stays`,
+      `York: # move "Old clients" -> "Clients"`,
+    ]
+  })
+}
+
 // Returns each file of each branch, with the path that it started at.
 fn all_files() -> Map<Text, Text> {
   main_host().edit_disk(disk => {
