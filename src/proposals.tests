@@ -242,6 +242,19 @@ test "only folders with the template's name, or nearly, are merged" (mixtures: M
   expect moved.size <= 1 or moved.all(alias => alias.is_like)
 }
 
+test "a word that picks out some of the staff gets the plan that \"former\" does" {
+  word = each("Old", "NEW", "Past", "Current")
+  pattern = each("* staff", "Staff (*)", "Our * staff", "* staf - Copy", "02 * staff")
+  beside: List<Text> = each(["Staff/contract.docx"], ["Staf/contract.docx"], ["Raffle/"])
+  held = each("", "contract.docx", "contract ann.pdf")
+  (name, former) = (pattern.replace("*", word), pattern.replace("*", "Former"))
+  proposal = proposal_for(beside + ["{name}/{held}"], ["Staff/contract.docx"])
+  expected = proposal_for(beside + ["{former}/{held}"], ["Staff/contract.docx"])
+  expect proposal.lines().sorted()
+    == expected.lines().map(line => line.replace(former, name)).sorted()
+  if beside[0] != "Raffle/" { expect not proposal.moves.targets.has(name) }
+}
+
 test "a month's subfolder isn't moved into the week that has its number" {
   weeks: List<Text> = ["Invoices/2026/03/invoice.pdf", "Invoices/2026/13/invoice.pdf"]
   folder = each("Invoices/March 2026/PAID", "Invoices/Paid/March 2026")
