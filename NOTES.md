@@ -1,7 +1,6 @@
 # Notes
 
 ## Open questions
-- **Is `New clients` or `Old staff` just another `Clients` or `Staff`?** "Old" and "new" count as filler, so a merge is proposed if the contents are alike. The alternative is to only suggest it.
 - **Does striking out a folder stop its parent's move from filling it?** It doesn't. With `Finance/Payroll` struck out, merging `Finanse` into `Finance` still merges their `Payroll` folders.
 
 ## Rules that must always hold
@@ -30,6 +29,7 @@
 - No move is proposed that would merge folders with different dates, such as week `2023/05` and the month `2023/05`, or that would put one of that month's subfolders in the week.
 - A dated folder stays if the template has no level for its date. A folder that only nested dates another way is removed once it's empty, but an emptied wrapper stays.
 - A name with a number that the template's name lacks, such as `Q4` for `Q3`, is never matched. A number for sorting (`01 Finance`) or a copy's, of up to three digits (`Finance (2)`), is allowed. A leading number isn't for sorting if a neighbor has the same name with another, as with `03 Takings` and `04 Takings`.
+- "Old" and "new" are extra words, as "former" is, and not filler. So merging `Old staff` into a `Staff` beside it is only suggested.
 - A name is never matched to its opposite: `Old` and `New`, or a word with and without `un`, `in`, `dis`, `non` or `not` before it.
 - Other numbers and month names in a path, as in `2022-23/Invoices`, `FY23` or `March takings`, may be dates. So an odd folder is only matched to one whose path has the same ones, in the same order. The exception is a single number beside a word that only one of the two paths has, as in `Covid 19`, unless it could be a four-digit year. A number for sorting doesn't count unless the folder has a year, and nor does a copy's.
 - Position and contents alone can convince, even with one file.

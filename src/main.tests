@@ -76,8 +76,8 @@ fn stray() -> List<Text> {
   renamed([("Finance", "Money"), ("2023/04", "2023/April")]) + [
     "Marketing/Party/IMG_7.jpg",
     "Raffle/tickets.txt",
-    "Staff/Old rotas/rota-week-1.csv",
-    "Staff/Old rotas/rota-week-2.csv",
+    "Staff/Our rotas/rota-week-1.csv",
+    "Staff/Our rotas/rota-week-2.csv",
   ]
 }
 
@@ -101,7 +101,7 @@ test "plan writes a plan for each branch" with scenarios {
       move "Money" -> "Finance"
 
       # MERGES 2 files, numbering 1 name that clashes: nearly the same name, usual position, contents 100% alike
-      move "Staff/Old rotas" -> "Staff/Rotas"
+      move "Staff/Our rotas" -> "Staff/Rotas"
 
       # Delete these if you reject the match for "Money" (different name, usual position, contents 100% alike).
       move "Money/Invoices/2023/April" -> "Finance/Invoices/2023/04"  # 1 file
@@ -309,7 +309,7 @@ test "apply carries out an approved plan, and a second run changes nothing" with
     printed = """
       "Bath": skipped, since its plan isn't approved
       "York": moved 3 folders, and it still has 14 files
-        "Staff/Old rotas/rota-week-1.csv" is now "Staff/Rotas/rota-week-1 (2).csv"
+        "Staff/Our rotas/rota-week-1.csv" is now "Staff/Rotas/rota-week-1 (2).csv"
 
       """
     expect run_command("apply all plans/Bath.txt plans/York.txt")
@@ -321,8 +321,8 @@ test "apply carries out an approved plan, and a second run changes nothing" with
       "York/Money/Invoices/2024/03/invoice-103.pdf -> York/Finance/Invoices/2024/03/invoice-103.pdf",
       "York/Money/Payroll/payslip-ann.xlsx -> York/Finance/Payroll/payslip-ann.xlsx",
       "York/Money/Payroll/payslip-bob.xlsx -> York/Finance/Payroll/payslip-bob.xlsx",
-      "York/Staff/Old rotas/rota-week-1.csv -> York/Staff/Rotas/rota-week-1 (2).csv",
-      "York/Staff/Old rotas/rota-week-2.csv -> York/Staff/Rotas/rota-week-2.csv",
+      "York/Staff/Our rotas/rota-week-1.csv -> York/Staff/Rotas/rota-week-1 (2).csv",
+      "York/Staff/Our rotas/rota-week-2.csv -> York/Staff/Rotas/rota-week-2.csv",
     ]
 
     after = all_files()

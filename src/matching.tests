@@ -71,7 +71,7 @@ test "a subfolder isn't merged into its renamed parent" {
 }
 
 test "a second copy is merged, but a backup isn't" {
-  path = each("Finance/Old payroll", "Payroll", "Finance/Payroll/Payroll")
+  path = each("Finance/Payroll - Copy", "Payroll", "Finance/Payroll/Payroll")
   expect place_of(path, usual + ["{path}/payslip-cy.xlsx"]) == "Finance/Payroll"
 
   backed_up = usual + usual.map(file => "Backup/{file}")

@@ -264,12 +264,12 @@ test "a month's subfolder isn't moved into the week that has its number" {
 
 test "a week isn't merged with the month that has its number" {
   (odd, in_line) = each(("03 13", "03 04"), ("03 04", "03 13"))
-  files: List<Text> = odd.words().map(name => "Old invoices/2023/{name}/invoice.pdf")
+  files: List<Text> = odd.words().map(name => "Our invoices/2023/{name}/invoice.pdf")
     + in_line.words().map(name => "Invoices/2023/{name}/invoice.pdf")
   proposal = proposal_for(files, ["Invoices/2023/03/invoice.pdf"])
   expect proposal.moves.targets.is_empty()
   expect proposal.stays.has(Stay {
-    path: "Old invoices",
+    path: "Our invoices",
     reason: "it would merge folders that are dated differently",
   })
 }

@@ -10,8 +10,7 @@ pub table NameMatch | points: Int | description: Str {
 
 // Words that people add to a name without meaning another folder.
 const filler: List<Text> = [
-  "all", "and", "copy", "docs", "documents", "files", "folder", "my", "new", "of", "old", "our",
-  "the",
+  "all", "and", "copy", "docs", "documents", "files", "folder", "my", "of", "our", "the",
 ]
 
 // A name's words, less any filler, a number for sorting ("01 Finance") or a copy's ("Finance (2)").
@@ -40,7 +39,12 @@ pub fn Gist.new(label: Label) -> Gist {
   var words = copy label.words
   if label.has_sort_number { _ = words.remove(0) }
   if names.has_copy_number(label.tokens) and words.size > 1 { _ = words.pop() }
-  if not words.all(word => filler.has(word)) { words.retain(word => not filler.has(word)) }
+
+  // A name with no subject keeps its filler, or "New folder" would be nearly "News".
+  if words.any(word => not filler.has(word) and word is not "new" | "old") {
+    words.retain(word => not filler.has(word))
+  }
+
   Gist {
     key: label.key,
     words: words.map(word => Word(word)),

@@ -9,7 +9,7 @@ test "case, punctuation and a date leave a name the same" {
 }
 
 test "typos, plurals, filler and word order leave it nearly the same" {
-  found = each("Invoces", "Invocies", "Invoice", "Old invoices", "Invoices - Copy", "Invoices (2)")
+  found = each("Invoces", "Invocies", "Invoice", "Our invoices", "Invoices - Copy", "Invoices (2)")
   expect compared(found, "Invoices") == :nearly
   expect compared(each("01 Finance", "2. Finance"), each("Finance", "03 Finance")) == :nearly
   expect compared("Rota staff", "Staff rotas") == :nearly
@@ -18,7 +18,9 @@ test "typos, plurals, filler and word order leave it nearly the same" {
 }
 
 test "another word or an abbreviation makes it partly the same" {
-  expect compared(each("Unpaid invoices", "Inv"), "Invoices") == :partly
+  expect compared(each("Unpaid invoices", "Old invoices", "New invoices", "Inv"), "Invoices")
+    == :partly
+  expect compared("New folder", "News") == :partly
   expect compared("Rotas", "Staff rotas") == :partly
   expect compared("H&S", "Health and Safety") == :partly
   expect compared("HR", "Human Resources") == :partly
@@ -26,6 +28,7 @@ test "another word or an abbreviation makes it partly the same" {
 
 test "other names are different" {
   expect compared("Bills", "Invoices") == :different
+  expect compared("New folder", "New starters") == :different
   expect compared("Fax", "Tax") == :different
   expect compared("Staff party", "Staff rotas") == :different
   expect compared("Supplier A", "Supplier B") == :different
