@@ -272,6 +272,22 @@ test "merging old or new clients with the others is only suggested" with scenari
   })
 }
 
+test "a parent's move doesn't merge the folders that head office struck out" with scenarios {
+  scenarios.run(main, autostart: false, () => {
+    model: List<Text> = ["Finance/Payroll/payslip 1.pdf", "Finance/Invoices/invoice 1.pdf"]
+    lines = planned(
+      model,
+      ["Finance", "Finance/Invoices"],
+      [
+        ("Leeds", ["Finance/Invoices/invoice 2.pdf", "Finanse/Payroll/payslip 2.pdf"]),
+        ("York", model + ["Finanse/Payroll/payslip 2.pdf"]),
+      ],
+    )
+
+    expect lines == [`Leeds: move "Finanse" -> "Finance"`, `York: # "Finanse" stays`]
+  })
+}
+
 // Returns each file of each branch, with the path that it started at.
 fn all_files() -> Map<Text, Text> {
   main_host().edit_disk(disk => {
