@@ -1,4 +1,5 @@
 // Turns a branch's matches into moves, and says why the other odd folders stay.
+import unicode
 import ./branches { Branch, Folder, FolderId }
 import ./evidence { Evidence }
 import ./matching { Match, Matcher, Survey, Topic }
@@ -25,6 +26,15 @@ pub spec fn mixes(moves: Moves, folder: Folder, other: Folder) -> Bool {
     and moves.destination_of(folder.path) == moves.destination_of(other.path)
     and folder.label.period != other.label.period
 }
+
+// Two folders come to one path by different moves, or one moves to where the other stays. A disk
+// that ignores case merges "PAYROLL" with "Payroll" too.
+pub spec fn meets(moves: Moves, path: Str, other: Str) -> Bool {
+  moves.carrier_of(path) != moves.carrier_of(other)
+    and landing_of(moves, path) == landing_of(moves, other)
+}
+
+fn landing_of(moves: Moves, path: Str) -> Text { unicode.lower(moves.destination_of(path)) }
 
 // This folder or one above it is local, and is below the top or has files of its own.
 pub spec fn is_closed(folders: [Folder], id: Int, matches: [Match]) -> Bool {
@@ -54,6 +64,13 @@ pub fn propose(branch: Branch, matcher: Matcher, wanted: Set<SlotId>) -> Proposa
   // No folder that moves, or is taken along, becomes one with a folder of another year or month.
   claim every folder in branch.folders {
     every other in branch.folders { not mixes(result.moves, folder, other) }
+  }
+
+  // A folder that head office struck out never becomes one with any other.
+  claim every id, folder in branch.folders {
+    if matcher.match_folders(branch)[id].slot is some(slot) and not wanted.has(slot) {
+      every other in branch.folders { not meets(result.moves, folder.path, other.path) }
+    }
   }
 
   matches = matcher.match_folders(branch)

@@ -2,12 +2,14 @@ import ./learning
 import ./plan_files
 import ./samples { branch_of, renamed, usual }
 
-// `struck` is a folder that head office has deleted from the template.
+// `struck` is a folder that head office has deleted from the template, with all that's below it.
 fn proposal_for(files: [Text], model: [Text] = usual, struck: Str = "") -> Proposal {
   template = learning.learn([branch_of(model), branch_of(model)], 60)
   var wanted = Set<SlotId>()
   for id, slot in template.slots {
-    if template.pattern_of(slot) != struck { wanted.add(id) }
+    if struck.is_empty() or not trees.is_within(template.pattern_of(slot), struck) {
+      wanted.add(id)
+    }
   }
 
   propose(branch_of(files), Matcher(template), wanted)
@@ -276,6 +278,49 @@ test "a week isn't merged with the month that has its number" {
 
 test "nothing is moved to a folder that head office struck out" {
   expect proposal_for(renamed([("Rotas", "Rota")]), struck: "Staff/Rotas").lines().is_empty()
+}
+
+table Top | text: Str {
+  usual   | "Finance"
+  lower   | "finance"
+  typo    | "Finanse"
+  plural  | "Finances"
+}
+
+table Inner | text: Str {
+  payroll   | "Payroll/payslip"
+  capitals  | "PAYROLL/payslip"
+  person    | "Payroll/Ann/payslip"
+  year      | "Invoices/2023/invoice"
+  month     | "Invoices/2023/03/invoice"
+  april     | "Invoices/2023/04/invoice"
+  typo      | "Invoces/2023/03/invoice"
+  local     | "Raffle/tickets"
+}
+
+// `place` is the struck-out folder's path for these files, in lower case.
+table Strike | pattern: Str                   | place: Str {
+  payroll    | "Finance/Payroll"              | "finance/payroll/"
+  invoices   | "Finance/Invoices"             | "finance/invoices/"
+  years      | "Finance/Invoices/<YYYY>"      | "finance/invoices/2023/"
+  months     | "Finance/Invoices/<YYYY>/<MM>" | "finance/invoices/2023/0"
+}
+
+type Holdings = List<(Top, Inner)> where 2 <= it.size <= 6
+
+test "no two folders become one at or below a struck-out folder" (
+  holdings: Holdings,
+  strike: Strike,
+) {
+  files: List<Text> = holdings.map(((top, inner)) => "{top.text}/{inner.text}.pdf")
+  model: List<Text> = ["Finance/Payroll/payslip.pdf", "Finance/Invoices/2023/03/invoice.pdf"]
+  moves = proposal_for(files, model, strike.pattern).moves
+  folders = branch_of(files).folders
+  for one in folders {
+    destination = moves.destination_of(one.path)
+    if not "{destination}/".lower_ascii().starts_with(strike.place) { continue }
+    expect folders.count(other => moves.destination_of(other.path) == destination) == 1
+  }
 }
 
 test "a near miss is shown to the reviewer" {
