@@ -1,8 +1,5 @@
 # Notes
 
-## Open questions
-- **Does striking out a folder stop its parent's move from filling it?** It doesn't. With `Finance/Payroll` struck out, merging `Finanse` into `Finance` still merges their `Payroll` folders.
-
 ## Rules that must always hold
 1. My files never end up in another branch.
 2. My branch has exactly as many files afterwards as before. None is deleted or overwritten, even if the power fails halfway.
@@ -11,6 +8,7 @@
 5. Nothing is merged or moved until head office has approved that branch's plan, and then only what the plan says.
 6. A proposed move never files something under another year or month.
 7. No proposed move turns a financial year into a calendar year, or the other way round.
+8. No proposed move merges folders where head office has struck the folder out.
 
 ## Other rules
 - A branch is each folder in BRANCHES that isn't hidden. A link there is skipped with a warning. If any folder can't be read, `learn` and `plan` stop, since the shares would be wrong.
@@ -27,6 +25,7 @@
 - Numbers are only months if there's a year or they have leading zeros, and no like-named neighbor is over 12. A folder's neighbors include those in the same place in other years. `1` to `4` may be quarters or copies, so they need a neighbor from `5` to `9`. `2011-12` may be a tax year, so it needs one such as `2011-11`. A copy's number, as in `2023 (2)`, is never a month.
 - Quarters written `01` to `04` read as months, and so do weeks if the branch has none past 12. With no year, the `03` in a lone `03 Takings` is a number for sorting.
 - No move is proposed that would merge folders with different dates, such as week `2023/05` and the month `2023/05`, or that would put one of that month's subfolders in the week.
+- A move that would merge two folders at or below a struck-out folder isn't proposed, and the plan says why. `PAYROLL` and `Payroll` count as merging, as they would on some disks. If two moves each bring one, both stay. Their other subfolders keep any moves of their own. A struck-out folder that meets no other goes along with its parent.
 - A dated folder stays if the template has no level for its date. A folder that only nested dates another way is removed once it's empty, but an emptied wrapper stays.
 - A name with a number that the template's name lacks, such as `Q4` for `Q3`, is never matched. A number for sorting (`01 Finance`) or a copy's, of up to three digits (`Finance (2)`), is allowed. A leading number isn't for sorting if a neighbor has the same name with another, as with `03 Takings` and `04 Takings`.
 - "Old" and "new" are extra words, as "former" is, and not filler. So merging `Old staff` into a `Staff` beside it is only suggested.

@@ -2,6 +2,7 @@
 import unicode
 import ./branches { Branch, Folder, FolderId }
 import ./evidence { Evidence }
+import ./lines { quote }
 import ./matching { Match, Matcher, Survey, Topic }
 import ./moves { Moves }
 import ./names { Period }
@@ -107,7 +108,7 @@ pub fn propose(branch: Branch, matcher: Matcher, wanted: Set<SlotId>) -> Proposa
     proposal.stays.push(explain_stay(folder, found, matcher, wanted))
   }
 
-  proposal.drop_obstructed(branch, matches)
+  proposal.drop_obstructed(branch, matches, struck_folders(branch, matches, wanted))
   proposal.clear_emptied(branch, matches)
   proposal
 }
@@ -131,15 +132,33 @@ fn explain_stay(folder: Folder, found: Match, matcher: Matcher, wanted: Set<Slot
   Stay { path: folder.path, reason: "no convincing match" }
 }
 
+// Returns the paths of the folders that are matched to one that head office struck out.
+fn struck_folders(branch: Branch, matches: [Match], wanted: Set<SlotId>) -> List<Text> {
+  claim every id, folder in branch.folders {
+    if matches.get(id)?.slot is some(slot) and not wanted.has(slot) { result.has(folder.path) }
+  }
+
+  var found = List<Text>()
+  for id, folder in branch.folders {
+    if matches[id].slot is some(slot) and not wanted.has(slot) { found.push(folder.path) }
+  }
+
+  found
+}
+
 // Without one move, another may be obstructed, so this repeats until none is.
-fn Proposal.drop_obstructed(edit self, branch: Branch, matches: [Match]) {
+fn Proposal.drop_obstructed(edit self, branch: Branch, matches: [Match], struck: [Text]) {
   claim every source, target in @moves.targets { (old @moves).targets.get(source) == target }
   claim every folder in branch.folders {
     every other in branch.folders { not mixes(@moves, folder, other) }
   }
 
+  claim every path in struck {
+    every other in branch.folders { not meets(@moves, path, other.path) }
+  }
+
   loop {
-    var reasons = Map<Text, Text>()
+    var reasons = merging_struck(@moves, branch, struck)
     for source, obstacle in @moves.obstacles(branch.entries) {
       reasons[source] = "it can't be moved, since {obstacle.description}"
     }
@@ -162,6 +181,47 @@ fn Proposal.drop_obstructed(edit self, branch: Branch, matches: [Match]) {
     for path, reason in reasons { @stays.push(Stay { path, reason }) }
     @moves.targets.retain((source, _) => not reasons.has(source))
   }
+}
+
+// Returns the moves that would merge a struck-out folder with another, each with its reason.
+fn merging_struck(moves: Moves, branch: Branch, struck: [Text]) -> Map<Text, Text> {
+  claim if result.is_empty() {
+    every path in struck {
+      every other in branch.folders { not meets(moves, path, other.path) }
+    }
+  }
+
+  var found = Map<Text, Text>()
+  if struck.is_empty() { return found }
+
+  var carriers_to = Map<Text, List<Text?>>()
+  for id, folder in branch.folders {
+    invariant every done in branch.folders[..id] {
+      carriers_to.get(landing_of(moves, done.path)) is some(carriers)
+        and carriers.has(moves.carrier_of(done.path))
+    }
+
+    edit carriers = carriers_to.get_or_insert(landing_of(moves, folder.path), [])
+    carriers.push(moves.carrier_of(folder.path))
+  }
+
+  for at, path in struck {
+    invariant if found.is_empty() {
+      every done in struck[..at] {
+        every other in branch.folders { not meets(moves, done, other.path) }
+      }
+    }
+
+    own = moves.carrier_of(path)
+    carriers = carriers_to[landing_of(moves, path)]
+    if carriers.all(carrier => carrier == own) { continue }
+    place = quote(moves.destination_of(path))
+    for source in (carriers + [own]).filter_map(carrier => carrier) {
+      _ = found.get_or_insert(source, "it would merge folders at {place}, which is struck out")
+    }
+  }
+
+  found
 }
 
 // Returns the moves that lead into a folder about something else, as "2023/05/Paid" does if the

@@ -280,6 +280,23 @@ test "nothing is moved to a folder that head office struck out" {
   expect proposal_for(renamed([("Rotas", "Rota")]), struck: "Staff/Rotas").lines().is_empty()
 }
 
+test "a plan says which struck-out folder keeps its parent from moving" {
+  name = each("Payroll", "PAYROLL")
+  files = usual + ["Finance/Payroll/Ann/", "Finanse/{name}/Ann/payslip-ann.xlsx"]
+  proposal = proposal_for(files, struck: "Finance/Payroll")
+  expect proposal.moves.targets.is_empty()
+  expect proposal.stays.has(Stay {
+    path: "Finanse",
+    reason: `it would merge folders at "Finance/Payroll", which is struck out`,
+  })
+}
+
+test "a merge goes ahead if its struck-out folders stay apart" {
+  files = usual + ["Finance/Invoces/2023/05/invoice-7.pdf", "Finance/Invoces/2025/03/invoice-8.pdf"]
+  expect proposal_for(files, struck: "Finance/Invoices/<YYYY>/<MM>").lines()
+    == ["Finance/Invoces -> Finance/Invoices"]
+}
+
 table Top | text: Str {
   usual   | "Finance"
   lower   | "finance"
