@@ -198,7 +198,7 @@ test "folders leave a mere wrapper, but not a local folder in it" with scenarios
       ("Leeds", ["Admin/Clients/card bo.docx", "Admin/Amy/Photos/IMG_2.jpg"]),
       (
         "York",
-        ["Admin/.DS_Store", "Admin/Clients/card bo.docx", "Admin/Marketing/Photos/IMG_2.jpg"],
+        ["Admin/desktop.ini", "Admin/Clients/card bo.docx", "Admin/Marketing/Photos/IMG_2.jpg"],
       ),
     ])
 
@@ -285,6 +285,21 @@ test "a parent's move doesn't merge the folders that head office struck out" wit
     )
 
     expect lines == [`Leeds: move "Finanse" -> "Finance"`, `York: # "Finanse" stays`]
+  })
+}
+
+test "Windows' own files don't make folders alike, or unlike" with scenarios {
+  scenarios.run(main, autostart: false, () => {
+    lines = planned(
+      ["Clients/card amy.docx", "Complaints/desktop.ini"],
+      ["Clients", "Complaints"],
+      [
+        ("Leeds", ["Clients/card bo.docx", "Complaint/THUMBS.DB"]),
+        ("York", ["Clients/card bo.docx", "Lease/desktop.ini"]),
+      ],
+    )
+
+    expect lines == [`Leeds: move "Complaint" -> "Complaints"`, `York: # "Lease" stays`]
   })
 }
 
@@ -410,6 +425,19 @@ test "a merge keeps both of whatever clashes" with scenarios {
       ]
     },
   )
+}
+
+test "Windows' own files are counted, moved and kept like any others" with scenarios {
+  with_york(["Clients/desktop.ini", "Client/desktop.ini", "Client/Thumbs.db"], () => {
+    write_plan(`move "Client" -> "Clients"`)
+    printed = """
+      "York": moved 1 folder, and it still has 3 files
+        "Client/desktop.ini" is now "Clients/desktop (2).ini"
+
+      """
+    expect run_command("apply all plan.txt") == CommandResult { stdout: printed }
+    expect all_files().has("York/Clients/Thumbs.db")
+  })
 }
 
 test "a numbered file is reported where it ends up" with scenarios {
