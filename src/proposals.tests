@@ -520,11 +520,14 @@ table Place | text: Str   | file: Str {
 type PlacePath = List<Place> where 1 <= it.size <= 4
 type PlaceLayout = List<PlacePath> where it.size <= 5
 
+fn files_in(layout: [PlacePath]) -> List<Text> {
+  layout.map(path => "{path.map(place => place.text).join("/")}/{path[path.size - 1].file}")
+}
+
 test "a folder of our own keeps all that's in it, unless it's a mere wrapper" (
   layout: PlaceLayout,
 ) {
-  files: List<Text> =
-    layout.map(path => "{path.map(place => place.text).join("/")}/{path[path.size - 1].file}")
+  files = files_in(layout)
   proposal = proposal_for(files)
   entries = branch_of(files).entries
   for own in entries {
@@ -541,6 +544,30 @@ test "a folder of our own keeps all that's in it, unless it's a mere wrapper" (
       expect not proposal.lines().any(line => line.starts_with("{entry.path} "))
     }
   }
+}
+
+const windows_files: List<Text> = ["desktop.ini", "Thumbs.db", "Desktop.INI", "THUMBS.DB"]
+
+// Adds a file with this name to some of the folders, as `picks` says.
+fn littered(files: [Text], name: Str, picks: u16) -> List<Text> {
+  var all = copy files
+  for at, folder in branch_of(files).folders {
+    if ((picks >> (at % 16)) & 1) == 1 { all.push("{folder.path}/{name}") }
+  }
+
+  all
+}
+
+test "Windows' own files get the plan that hidden ones do, and change no match" (
+  layout: PlaceLayout,
+  picks: u16,
+  model_picks: u16,
+) {
+  files = files_in(layout)
+  name = each(windows_files)
+  (windows, model) = (littered(files, name, picks), littered(usual, name, model_picks))
+  expect plan_text(windows, model) == plan_text(littered(files, ".hidden", picks), usual)
+  expect proposal_for(windows, model).evidence == proposal_for(files).evidence
 }
 
 test "the plan that's written is the one that was proposed, and isn't approved" (layout: Layout) {
