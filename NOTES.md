@@ -13,7 +13,7 @@
 ## Other rules
 - A branch is each folder in BRANCHES that isn't hidden. A link there is skipped with a warning. If any folder can't be read, `learn` and `plan` stop, since the shares would be wrong.
 - Anything that isn't a folder counts as a file, including a link. A link isn't rewritten, so a move can leave it pointing nowhere.
-- Hidden files and folders are counted and move with their parent, but are never matched or learned from. Two hidden folders are never merged, and one is numbered.
+- Hidden files and folders are counted and move with their parent, but are never matched or learned from. A file named `desktop.ini` or `Thumbs.db`, in any case, is hidden too. Two hidden folders are never merged, and one is numbered.
 - The share is 60% unless `--share` gives it, and is always a majority (51 to 100).
 - A branch is behind a folder if it has that name, apart from case and punctuation, in the template's parent or in a folder that's matched to it. A typo doesn't count.
 - The template spells each folder as most branches do. A tie goes to the first branch by name.

@@ -27,7 +27,7 @@ pub fn Branch.new(name: Str, take entries: List<Entry>) -> Branch {
   entries.sort_by(entry => entry.path[..])
   var index = Index { branch_words: names.words_of(name) }
   for entry in entries {
-    if trees.is_hidden(entry.path) { continue }
+    if entry.is_hidden() { continue }
     edit lists = if entry.is_folder { index.subfolders } else { index.files }
     lists.get_or_insert(trees.parent_of(entry.path), []).push(trees.name_of(entry.path))
     if entry.is_folder { index.note_year_of(entry.path) }

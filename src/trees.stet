@@ -20,6 +20,12 @@ pub fn is_within(path: Str, folder: Str) -> Bool {
 // Hidden files and folders belong to programs, and aren't part of anyone's layout.
 pub fn is_hidden(path: Str) -> Bool { path.starts_with(".") or path.contains("/.") }
 
+// Windows hides these files too, though not by their names.
+pub fn Entry.is_hidden(self) -> Bool {
+  is_hidden(@path)
+    or (not @is_folder and name_of(@path).lower_ascii() is "desktop.ini" | "thumbs.db")
+}
+
 test "a path comes apart and goes together again" {
   path = each("a", "a/b", "a/b/c.pdf")
   expect join(parent_of(path), name_of(path)) == path
@@ -27,6 +33,12 @@ test "a path comes apart and goes together again" {
 }
 
 expect is_hidden(".git/hooks") and is_hidden("a/.DS_Store") and not is_hidden("a.b/c.pdf")
+
+test "only a file with just the name that Windows gives it is hidden" {
+  expect Entry { path: each("desktop.ini", "a/THUMBS.DB"), is_folder: false }.is_hidden()
+  expect not Entry { path: each("my desktop.ini", "Thumbs.db/a"), is_folder: false }.is_hidden()
+  expect not Entry { path: "Thumbs.db", is_folder: true }.is_hidden()
+}
 
 expect is_within("a/b", "a")
   and is_within("a", "a")
