@@ -73,6 +73,7 @@ pub fn learn(branches: [Branch], share: Share) -> Template {
 
     // allow(slow-guard): It reads each backer once, which is little next to finding them.
     for kind, sightings in found {
+      // A level's folders are backed by the template as it was before that level.
       invariant every slot in template.slots[known..] { is_backed(slot, branches, before) }
 
       slot = slot_for(kind, sightings, branches, template)

@@ -67,7 +67,7 @@ pub fn propose(branch: Branch, matcher: Matcher, wanted: Set<SlotId>) -> Proposa
     every other in branch.folders { not mixes(result.moves, folder, other) }
   }
 
-  // A folder that head office struck out never becomes one with any other.
+  // No move brings a folder that head office struck out together with another.
   claim every id, folder in branch.folders {
     if matcher.match_folders(branch)[id].slot is some(slot) and not wanted.has(slot) {
       every other in branch.folders { not meets(result.moves, folder.path, other.path) }
