@@ -1,5 +1,9 @@
 # Notes
 
+## Open questions
+- **If the template has one folder in two forms, as with `Photos` and `<YYYY>/Photos`, does a `means` line name both?** It only names the one that it gives, with the date levels below it. So under `name "Pics" means "Photos"`, `Pics 2025` stays unless there's a `Photos/<YYYY>`. Its subfolders are treated as in any match, and may go to either.
+- **Should `strays` count a folder that only moves by its subfolders?** It does. If the template has `<YYYY>/Invoices`, a plan moves `Bills/2025` on the guess for `Bills`, and then removes the empty `Bills`. That counts as going to `<YYYY>/Invoices`.
+
 ## Rules that must always hold
 1. My files never end up in another branch.
 2. My branch has exactly as many files afterwards as before. None is deleted or overwritten, even if the power fails halfway.
@@ -9,9 +13,12 @@
 6. A proposed move never files something under another year or month.
 7. No proposed move turns a financial year into a calendar year, or the other way round.
 8. No proposed move merges folders where head office has struck the folder out.
+9. A folder that head office has called local gets no move of its own, and nothing leaves it.
+10. A `means` line only ever sends a folder to the template folder that it names, under the folder's own year and month.
+11. What `strays` reports is what the plans would do.
 
 ## Other rules
-- A branch is each folder in BRANCHES that isn't hidden. A link there is skipped with a warning. If any folder can't be read, `learn` and `plan` stop, since the shares would be wrong.
+- A branch is each folder in BRANCHES that isn't hidden. A link there is skipped with a warning. If any folder can't be read, `learn`, `strays` and `plan` stop, since the shares would be wrong.
 - Anything that isn't a folder counts as a file, including a link. A link isn't rewritten, so a move can leave it pointing nowhere.
 - Hidden files and folders are counted and move with their parent, but are never matched or learned from. A file named `desktop.ini` or `Thumbs.db`, in any case, is hidden too. Two hidden folders are never merged, and one is numbered.
 - The share is 60% unless `--share` gives it, and is always a majority (51 to 100).
@@ -27,14 +34,20 @@
 - No move is proposed that would merge folders with different dates, such as week `2023/05` and the month `2023/05`, or that would put one of that month's subfolders in the week.
 - A move that would merge two folders at or below a struck-out folder isn't proposed, and the plan says why. `PAYROLL` and `Payroll` count as merging, as they would on some disks. If two moves each bring one, both stay. Their other subfolders keep any moves of their own. A struck-out folder that meets no other goes along with its parent.
 - A dated folder stays if the template has no level for its date. A folder that only nested dates another way is removed once it's empty, but an emptied wrapper stays.
-- A name with a number that the template's name lacks, such as `Q4` for `Q3`, is never matched. A number for sorting (`01 Finance`) or a copy's, of up to three digits (`Finance (2)`), is allowed. A leading number isn't for sorting if a neighbor has the same name with another, as with `03 Takings` and `04 Takings`.
+- A name with a number that the template's name lacks, such as `Q4` for `Q3`, is never matched on a guess. A number for sorting (`01 Finance`) or a copy's, of up to three digits (`Finance (2)`), is allowed. A leading number isn't for sorting if a neighbor has the same name with another, as with `03 Takings` and `04 Takings`.
 - "Old" and "new" are extra words, as "former" is, and not filler. So merging `Old staff` into a `Staff` beside it is only suggested.
-- A name is never matched to its opposite: `Old` and `New`, or a word with and without `un`, `in`, `dis`, `non` or `not` before it.
+- No guess matches a name to its opposite: `Old` and `New`, or a word with and without `un`, `in`, `dis`, `non` or `not` before it.
 - Other numbers and month names in a path, as in `2022-23/Invoices`, `FY23` or `March takings`, may be dates. So an odd folder is only matched to one whose path has the same ones, in the same order. The exception is a single number beside a word that only one of the two paths has, as in `Covid 19`, unless it could be a four-digit year. A number for sorting doesn't count unless the folder has a year, and nor does a copy's.
 - Position and contents alone can convince, even with one file.
 - A local folder goes along with a renamed parent, so `Finanse/Raffle` becomes `Finance/Raffle`.
-- Nothing in a local folder gets a move or is listed in the plan, except in a mere wrapper: a local folder at the top of the branch with no files directly in it, hidden ones aside. A year's folder in a wrapper is local too, so nothing leaves `Admin/2026`.
-- What's in a local folder can still be another folder's rival, and is still matched when the template is learned.
+- Nothing in a local folder gets a move or is listed in the plan, except in a mere wrapper: a local folder at the top of the branch with no files directly in it, hidden ones aside, that no line calls local. A year's folder in a wrapper is local too, so nothing leaves `Admin/2026`.
+- What's in a local folder can still be another folder's rival, unless a line calls that folder local. It's always matched when the template is learned.
+- A month's name can be part of a name in the names file, so `name "May Day" is local` covers `May Day 2025`, though that's read as `Day` in May. If two lines cover a folder that way, one that calls it local comes first, and then the one with the longer name.
+- A name in the names file has a year if it has four digits from 1900 to 2099, or six that begin with those. So no line covers `FY2026` or `Tax 2025-26`, and `strays` leaves them out.
+- A `means` line doesn't cover a folder in a wrapper, such as `Admin/Bills`, or one inside the target, such as `Finance/Invoices/Bills`.
+- A folder that a `means` line covers stays, with the line's number, if the target has no level for its date, or if their paths' other numbers and month names don't agree. It gets no other match, and is still a rival for the target.
+- Whether a line covers a folder can rest on its parent's match, and that on who the rivals are. If those go around in a circle, each folder counts as a rival wherever it was one on the way around.
+- `strays` only counts a folder that stays if the plan lists it, so not one inside another that stays. Where it takes a date out of the middle of a name it leaves a space, and it keeps an `&`, which is a word.
 - Template folders that a branch lacks aren't created, unless a move needs them. Loose files are never sorted into folders.
 - `plan` only proposes, and `apply` carries out approved plans. A move goes ahead even if it has become a merge since the review.
 - A merge keeps both files of one name, even if they're identical. The one that arrives becomes `name (2).ext`.
