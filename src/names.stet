@@ -67,6 +67,9 @@ fn key_of(words: [Text]) -> Text {
   words.map(word => if is_number(word) { "#{word}" } else { word }).join("")
 }
 
+// Returns the key that a folder with this name has, if none of the name is read as a date.
+pub fn key_for(name: Str) -> Text { key_of(words_of(name)) }
+
 pub fn year_of(digits: Str) -> Year? {
   if digits.size == 4 { Year.of(try digits.parse_digits(10)) } else { none }
 }

@@ -1,0 +1,62 @@
+// The names file, in which head office decides a name once for the whole chain.
+import unicode
+import ./lines { Line, Mistake, quote }
+import ./names
+import ./templates { SlotId, Template }
+
+// What a `means` line says.
+pub data Meaning { line_number: Int, target: SlotId }
+
+// Both are by the key of the line's name.
+pub data Decisions { local_lines: Map<Text, Int> = Map(), meanings: Map<Text, Meaning> = Map() }
+
+pub table Flaw | description: Str {
+  slash        | "has a /, but a line is about one folder's own name"
+  year         | "has a year, but a line is about a name without its date"
+  blank        | "has no letter or digit"
+}
+
+// Returns none if a line may have this name.
+pub fn flaw_in(name: Str) -> Flaw? {
+  if name.has('/') { return :slash }
+  if names.year_mentioned(name) is not none { return :year }
+  is_blank = not name.char_list().any(each => unicode.is_letter(each) or unicode.is_digit(each))
+  if is_blank { :blank } else { none }
+}
+
+pub fn parse(text: Str, template: Template) -> Decisions {
+  var decided = Decisions {}
+  patterns = template.slots.map(slot => template.pattern_of(slot))
+  for line in lines.parse(text) {
+    match line.fields {
+      [:word("name"), :name(name), :word("is"), :word("local")] => {
+        key = decided.unused_key(name, line)
+        decided.local_lines[key] = line.number
+      }
+      [:word("name"), :name(name), :word("means"), :name(pattern)] => {
+        key = decided.unused_key(name, line)
+        target = patterns.find(pattern)
+          else fail line.mistake("{quote(pattern)} isn't a template folder, as learn lists them")
+        if template.slots[target].key.is_empty() {
+          fail line.mistake("{quote(pattern)} ends in a level that's only a date")
+        }
+
+        decided.meanings[key] = Meaning { line_number: line.number, target }
+      }
+      else =>
+        fail line.mistake(`expected lines like: name "NAME" means "PATH", or: name "NAME" is local`)
+    }
+  }
+
+  decided
+}
+
+fn Decisions.unused_key(self, name: Str, line: Line) -> Text {
+  if flaw_in(name) is some(flaw) { fail line.mistake("{quote(name)} {flaw.description}") }
+  key = names.key_for(name)
+  if (@local_lines.get(key) else @meanings.get(key)?.line_number) is some(earlier) {
+    fail line.mistake("{quote(name)} was already decided on line {earlier}")
+  }
+
+  key
+}
