@@ -1,7 +1,7 @@
 // The names file, in which head office decides a name once for the whole chain.
 import unicode
 import ./lines { Line, Mistake, quote }
-import ./names
+import ./names { Label }
 import ./templates { SlotId, Template }
 
 // What a `means` line says.
@@ -9,6 +9,18 @@ pub data Meaning { line_number: Int, target: SlotId }
 
 // Both are by the key of the line's name.
 pub data Decisions { local_lines: Map<Text, Int> = Map(), meanings: Map<Text, Meaning> = Map() }
+
+// Returns the keys that a line about this folder could have, the longer name's first.
+fn keys_for(label: Label) -> List<Text> {
+  if label.key.is_empty() { [] } else { [label.key_with_month(), label.key] }
+}
+
+// Returns the number of the line that calls this name local.
+pub fn Decisions.local_line(self, label: Label) -> Int? {
+  keys_for(label).filter_map(key => @local_lines.get(key)).first()
+}
+
+pub fn cite(line_number: Int) -> Text { "line {line_number} of the names file" }
 
 pub table Flaw | description: Str {
   slash        | "has a /, but a line is about one folder's own name"

@@ -1,6 +1,7 @@
 // Works out which template folder each of a branch's folders is.
 import ./branches { Branch, Folder, FolderId }
 import ./date_hints
+import ./decisions { Decisions }
 import ./evidence { Doubt, Evidence, Position }
 import ./resemblance { Gist }
 import ./templates { Slot, SlotId, Template }
@@ -28,13 +29,15 @@ pub type Finding =
   | matched(Candidate)         // an odd folder with a convincing match
   | doubted(Candidate, Doubt)  // an odd folder, and its best match
   | unmatched                  // nothing in the template could be this folder
+  | called_local(Int)          // this line of the names file calls it local, or a folder above it
 
 // A local folder has no topic. Another has no slot if the template doesn't date it that way.
 pub data Match { finding: Finding, topic: Topic? = none, slot: SlotId? = none }
 
-// A template, indexed by topic.
+// A template, indexed by topic, and the names that head office has decided.
 pub type Matcher {
   pub readonly template: read Template,
+  pub readonly decided: Decisions,
   pub readonly topics: List<Topic>,  // one for each slot
   slots: Map<Topic, List<SlotId>>,
 }
@@ -55,7 +58,7 @@ spec fn has_topic(id: Int, parent: Size?, key: Str, topics: [Topic]) -> Bool {
   }
 }
 
-pub fn Matcher.new(template: Template) -> Matcher {
+pub fn Matcher.new(template: Template, take decided: Decisions = Decisions {}) -> Matcher {
   claim identical(result.template, template)
 
   var topics = List<Topic>(), slots = Map<Topic, List<SlotId>>()
@@ -65,7 +68,7 @@ pub fn Matcher.new(template: Template) -> Matcher {
     topics.push(topic)
   }
 
-  Matcher { template, topics, slots }
+  Matcher { template, decided, topics, slots }
 }
 
 // The topic of the folder that this one is in. `earlier` has the matches of the folders before it.
@@ -89,7 +92,7 @@ pub spec fn Matcher.is_placed(self, folder: Folder, earlier: [Match], found: Mat
       and topic_around(folder, earlier) is some(around)
       and topic == topic_in(around, folder.label.key)
     :matched(best) => found.topic == best.topic
-    :doubted(_, _) | :unmatched => found.topic is none
+    :doubted(_, _) | :unmatched | :called_local(_) => found.topic is none
   }
 
   has_its_topic
@@ -184,7 +187,7 @@ pub spec fn Matcher.belongs_in(
     :expected => topic_around(folder, earlier) is some(around)
       and @topics[slot] == topic_in(around, folder.label.key)
     :matched(best) => @topics[slot] == best.topic and @is_convincing(survey, id, earlier, best)
-    :doubted(_, _) | :unmatched => false
+    :doubted(_, _) | :unmatched | :called_local(_) => false
   }
 }
 
@@ -215,6 +218,8 @@ pub fn Matcher.match_folders(self, branch: Branch) -> List<Match> {
     own_topic = around.map(topic => topic_below(topic, folder.label.key))
     var found = if own_topic is some(topic) and (folder.label.key.is_empty() or @slots.has(topic)) {
       Match { finding: :expected, topic }
+    } else if @local_line(folder, matches) is some(number) {
+      Match { finding: :called_local(number) }
     } else {
       @match_odd(survey, id, around, matches)
     }
@@ -234,6 +239,15 @@ pub fn Matcher.match_folders(self, branch: Branch) -> List<Match> {
   }
 
   matches
+}
+
+// Returns the number of the line that calls this odd folder local, or else one that it's in.
+fn Matcher.local_line(self, folder: Folder, earlier: [Match]) -> Int? {
+  if folder.parent is some(parent) and earlier[parent].finding is :called_local(number) {
+    return number
+  }
+
+  @decided.local_line(folder.label)
 }
 
 // Where the template has two slots that would do, a folder stays in the one that it's in.

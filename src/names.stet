@@ -70,6 +70,14 @@ fn key_of(words: [Text]) -> Text {
 // Returns the key that a folder with this name has, if none of the name is read as a date.
 pub fn key_for(name: Str) -> Text { key_of(words_of(name)) }
 
+// "May Day 2025" is read as "Day" in May, but the month may well be part of its name.
+pub fn Label.key_with_month(self) -> Text {
+  key_of(words_in(@tokens.map(token => {
+    is_month_name = token.role is :month and not is_number(token.text)
+    if is_month_name { Token { ..token, role: :word } } else { token }
+  })))
+}
+
 pub fn year_of(digits: Str) -> Year? {
   if digits.size == 4 { Year.of(try digits.parse_digits(10)) } else { none }
 }

@@ -1,6 +1,7 @@
 // Turns a branch's matches into moves, and says why the other odd folders stay.
 import unicode
 import ./branches { Branch, Folder, FolderId }
+import ./decisions
 import ./evidence { Evidence }
 import ./lines { quote }
 import ./matching { Match, Matcher, Survey, Topic }
@@ -89,7 +90,8 @@ pub fn propose(branch: Branch, matcher: Matcher, wanted: Set<SlotId>) -> Proposa
 
     // A local folder keeps all that's in it, unless it's a mere wrapper, such as "Admin".
     found = matches[id]
-    may_be_wrapper = folder.parent is none and not folder.has_files
+    may_be_wrapper =
+      folder.parent is none and not folder.has_files and found.finding is not :called_local(_)
     if found.topic is none and not may_be_wrapper { closed.add(id) }
 
     if found.finding is :matched(best) { proposal.evidence[folder.path] = best.evidence }
@@ -114,6 +116,10 @@ pub fn propose(branch: Branch, matcher: Matcher, wanted: Set<SlotId>) -> Proposa
 }
 
 fn explain_stay(folder: Folder, found: Match, matcher: Matcher, wanted: Set<SlotId>) -> Stay {
+  if found.finding is :called_local(number) {
+    return Stay { path: folder.path, reason: "{decisions.cite(number)} calls it local" }
+  }
+
   if found.topic is not none {
     return Stay { path: folder.path, reason: "the template has no folder that's dated this way" }
   }

@@ -3,7 +3,12 @@ import ./plan_files
 import ./samples { branch_of, renamed, usual }
 
 // `struck` is a folder that head office has deleted from the template, with all that's below it.
-fn proposal_for(files: [Text], model: [Text] = usual, struck: Str = "") -> Proposal {
+fn proposal_for(
+  files: [Text],
+  model: [Text] = usual,
+  struck: Str = "",
+  names_file: Str = "",
+) -> Proposal {
   template = learning.learn([branch_of(model), branch_of(model)], 60)
   var wanted = Set<SlotId>()
   for id, slot in template.slots {
@@ -12,7 +17,7 @@ fn proposal_for(files: [Text], model: [Text] = usual, struck: Str = "") -> Propo
     }
   }
 
-  propose(branch_of(files), Matcher(template), wanted)
+  propose(branch_of(files), Matcher(template, decisions.parse(names_file, template)), wanted)
 }
 
 fn Proposal.lines(self) -> List<Text> {
@@ -632,4 +637,44 @@ test "a date's other spelling is routine, if nothing around it was guessed" {
     move "Finance/Invoices/2023/April" -> "Finance/Invoices/2023/04"  # 1 file
 
     """)
+}
+
+test "a folder that's called local stays, with the line's number and no suggestion" {
+  path = each("CCTV", "Marketing/c.c.t.v.", "Marketing/CCTV 2025", "Marketing/2025-03 cctv")
+  files = renamed([("Marketing/Photos", path)]) + each(["Staff/"], ["Marketing/Photos/"])
+  expect proposal_for(files, names_file: "# Ours\nname \"CCTV\" is local")
+    == Proposal { stays: [Stay { path, reason: "line 2 of the names file calls it local" }] }
+}
+
+test "a line doesn't cover a longer name, a date, or the template's name in its place" {
+  files = renamed([("Finance", "Money"), ("Photos", "Old pics"), ("2023/04", "2023/April")])
+  name = each("Pics", "April", "03", "Payroll", "Marketing")
+  expect proposal_for(files, names_file: "name \"{name}\" is local").lines() == [
+    "Marketing/Old pics -> Marketing/Photos",
+    "Money -> Finance",
+    "Money/Invoices/2023/April -> Finance/Invoices/2023/04",
+  ]
+}
+
+test "a line covers a name with a month in it, even where that's read as the date" {
+  path = each("2025/May Day", "2025/MAY-DAY 2025")
+  model: List<Text> = ["2025/Photos/05/IMG_1.jpg"]
+  files: List<Text> = ["{path}/IMG_2.jpg"]
+  expect proposal_for(files, model).lines() == ["{path} -> 2025/Photos/05"]
+  expect proposal_for(files, model, names_file: `name "May Day" is local`).lines()
+    == ["{path} stays"]
+}
+
+test "a folder that's called local is no wrapper, even inside one" {
+  path = each("Refit/Payroll", "Admin/Refit/Payroll", "2023/Refit/Payroll")
+  files = renamed([("Finance/Payroll", path)])
+  expect proposal_for(files, names_file: `name "Refit" is local`).lines()
+    == ["{path.cut('/').0} stays"]
+}
+
+test "a folder that's called local goes along with a renamed parent" {
+  files = renamed([("Finance", "Finanse"), ("Payroll", "Wages")])
+  proposal = proposal_for(files, names_file: `name "Wages" is local`)
+  expect proposal.lines() == ["Finanse -> Finance", "Finanse/Wages stays"]
+  expect proposal.moves.destination_of("Finanse/Wages") == "Finance/Wages"
 }
