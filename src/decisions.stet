@@ -20,6 +20,10 @@ pub fn Decisions.local_line(self, label: Label) -> Int? {
   keys_for(label).filter_map(key => @local_lines.get(key)).first()
 }
 
+pub fn Decisions.meanings_of(self, label: Label) -> List<Meaning> {
+  keys_for(label).filter_map(key => @meanings.get(key))
+}
+
 pub fn cite(line_number: Int) -> Text { "line {line_number} of the names file" }
 
 pub table Flaw | description: Str {

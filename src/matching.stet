@@ -1,7 +1,7 @@
 // Works out which template folder each of a branch's folders is.
 import ./branches { Branch, Folder, FolderId }
 import ./date_hints
-import ./decisions { Decisions }
+import ./decisions { Decisions, Meaning }
 import ./evidence { Doubt, Evidence, Position }
 import ./resemblance { Gist }
 import ./templates { Slot, SlotId, Template }
@@ -29,6 +29,7 @@ pub type Finding =
   | matched(Candidate)         // an odd folder with a convincing match
   | doubted(Candidate, Doubt)  // an odd folder, and its best match
   | unmatched                  // nothing in the template could be this folder
+  | meant(Meaning)             // an odd folder that a `means` line covers
   | called_local(Int)          // this line of the names file calls it local, or a folder above it
 
 // A local folder has no topic. Another has no slot if the template doesn't date it that way.
@@ -92,6 +93,7 @@ pub spec fn Matcher.is_placed(self, folder: Folder, earlier: [Match], found: Mat
       and topic_around(folder, earlier) is some(around)
       and topic == topic_in(around, folder.label.key)
     :matched(best) => found.topic == best.topic
+    :meant(meaning) => found.topic is none or found.topic == @topics.get(meaning.target)
     :doubted(_, _) | :unmatched | :called_local(_) => found.topic is none
   }
 
@@ -187,6 +189,7 @@ pub spec fn Matcher.belongs_in(
     :expected => topic_around(folder, earlier) is some(around)
       and @topics[slot] == topic_in(around, folder.label.key)
     :matched(best) => @topics[slot] == best.topic and @is_convincing(survey, id, earlier, best)
+    :meant(meaning) => @template.named_slot(slot) == meaning.target
     :doubted(_, _) | :unmatched | :called_local(_) => false
   }
 }
@@ -220,11 +223,13 @@ pub fn Matcher.match_folders(self, branch: Branch) -> List<Match> {
       Match { finding: :expected, topic }
     } else if @local_line(folder, matches) is some(number) {
       Match { finding: :called_local(number) }
+    } else if @meaning_for(folder, around) is some(meaning) {
+      @match_meant(folder, meaning)
     } else {
       @match_odd(survey, id, around, matches)
     }
 
-    if found.topic is some(topic) {
+    if found.topic is some(topic) and found.finding is not :meant(_) {
       found.slot = @slot_for(
         topic,
         folder,
@@ -248,6 +253,29 @@ fn Matcher.local_line(self, folder: Folder, earlier: [Match]) -> Int? {
   }
 
   @decided.local_line(folder.label)
+}
+
+// A line only covers a folder in its target's usual parent, or higher up the same path.
+fn Matcher.meaning_for(self, folder: Folder, around: Topic?) -> Meaning? {
+  parent = try around
+  @decided.meanings_of(folder.label)
+    .first_where(meaning => trees.is_within(trees.parent_of(@topics[meaning.target]), parent))
+}
+
+// A line needs no evidence, but it can't change a date. Of the slots that have its target's topic,
+// it only names the target and the dates below that.
+fn Matcher.match_meant(self, folder: Folder, meaning: Meaning) -> Match {
+  if not date_hints.agree(folder.date_hints, @template.slots[meaning.target].date_hints) {
+    return Match { finding: :meant(meaning) }
+  }
+
+  topic = @topics[meaning.target]
+  slot = @slots[topic].first_where(id => {
+    @template.slots[id].dating == folder.label.period.dating()
+      and @template.named_slot(id) == meaning.target
+  })
+
+  Match { finding: :meant(meaning), topic, slot }
 }
 
 // Where the template has two slots that would do, a folder stays in the one that it's in.

@@ -13,9 +13,19 @@ import ./trees
 // `closest` is where the folder would go if a reviewer thought better of its best match.
 pub data Stay { path: Text, reason: Text, closest: Text? = none }
 
+// What an odd folder's match rests on: a guess, or that line of the names file.
+pub type Grounds = guess(Evidence) | line(Int)
+
+pub fn Grounds.description(self) -> Text {
+  match self {
+    :guess(evidence) => evidence.description()
+    :line(number) => decisions.cite(number)
+  }
+}
+
 pub data Proposal {
   moves: Moves = Moves {},
-  evidence: Map<Text, Evidence> = Map(),  // for each odd folder that was matched, moving or not
+  evidence: Map<Text, Grounds> = Map(),  // for each odd folder that was matched, moving or not
   stays: List<Stay> = [],
   emptied: List<Text> = [],  // such as "March", once "March/2023" has become "2023/03"
 }
@@ -94,7 +104,11 @@ pub fn propose(branch: Branch, matcher: Matcher, wanted: Set<SlotId>) -> Proposa
       folder.parent is none and not folder.has_files and found.finding is not :called_local(_)
     if found.topic is none and not may_be_wrapper { closed.add(id) }
 
-    if found.finding is :matched(best) { proposal.evidence[folder.path] = best.evidence }
+    if found.finding is :matched(best) { proposal.evidence[folder.path] = :guess(best.evidence) }
+    if found.finding is :meant(meaning) and found.topic is not none {
+      proposal.evidence[folder.path] = :line(meaning.line_number)
+    }
+
     if found.slot is some(slot) {
       if not wanted.has(slot) { continue }
       target = matcher.template.path_for(slot, folder.label.period)
@@ -118,6 +132,13 @@ pub fn propose(branch: Branch, matcher: Matcher, wanted: Set<SlotId>) -> Proposa
 fn explain_stay(folder: Folder, found: Match, matcher: Matcher, wanted: Set<SlotId>) -> Stay {
   if found.finding is :called_local(number) {
     return Stay { path: folder.path, reason: "{decisions.cite(number)} calls it local" }
+  }
+
+  if found.finding is :meant(meaning) {
+    return Stay {
+      path: folder.path,
+      reason: "{decisions.cite(meaning.line_number)} gives a folder that isn't dated this way",
+    }
   }
 
   if found.topic is not none {

@@ -678,3 +678,99 @@ test "a folder that's called local goes along with a renamed parent" {
   expect proposal.lines() == ["Finanse -> Finance", "Finanse/Wages stays"]
   expect proposal.moves.destination_of("Finanse/Wages") == "Finance/Wages"
 }
+
+const bills_line = `name "Bills" means "Finance/Invoices"`
+
+test "a means line matches a folder in the usual parent or higher up, whatever it holds" {
+  (path, target) = each(
+    ("Finance/Bills", "Finance/Invoices"),
+    ("BILLS", "Finance/Invoices"),
+    ("Bills 2025", "Finance/Invoices/2025"),
+    ("2025/Finance/Bills", "Finance/Invoices/2025"),
+    ("Finance/Bills 2025-03", "Finance/Invoices/2025/03"),
+  )
+
+  proposal = proposal_for(usual + ["{path}/IMG_1.jpg"], names_file: bills_line)
+  expect proposal.moves.targets.get(path) == target and proposal.evidence[path] == :line(1)
+}
+
+test "the usual parent may have been matched by a guess, by a line or in a wrapper" {
+  (parent, line) =
+    each(("Money", ""), ("Cash", `name "Cash" means "Finance"`), ("Admin/Finance", ""))
+  files = renamed([("Finance", parent)]) + ["{parent}/Bills/gas.txt"]
+  proposal = proposal_for(files, names_file: "{bills_line}\n{line}")
+  expect proposal.moves.targets.get("{parent}/Bills") == "Finance/Invoices"
+}
+
+test "anywhere else, or under a longer name, a folder is judged as without the line" {
+  path = each("Marketing/Bills", "Admin/Bills", "Finance/Invoices/Bills", "Finance/Old bills")
+  files = renamed([("Photos/IMG_", "leaflet")]) + ["{path}/{each("IMG_1.jpg", "invoice.pdf")}"]
+  expect proposal_for(files, names_file: bills_line) == proposal_for(files)
+}
+
+test "the template's name in the template's place isn't sent elsewhere" {
+  expect proposal_for(usual, names_file: `name "Payroll" means "Finance/Invoices"`) == Proposal {}
+}
+
+test "the plan gives the line as its evidence, and says what merges" {
+  files = usual + ["Finance/Bills/2026/March/wella.tif", "Finance/Bills/Wella/order.txt"]
+  expect plan_files.write(branch_of(files), proposal_for(files, names_file: "\n{bills_line}"))
+    .ends_with("""
+      approved no
+
+      # MERGES 2 files: line 2 of the names file
+      move "Finance/Bills" -> "Finance/Invoices"
+
+      # Delete these if you reject the match for "Finance/Bills" (line 2 of the names file).
+      move "Finance/Bills/2026/March" -> "Finance/Invoices/2026/03"  # 1 file
+
+      # "Finance/Bills/Wella" stays: no convincing match
+
+      """)
+}
+
+test "the rules on dates come before a line, which then sends the folder nowhere else" {
+  (name, path, target) = each(
+    ("Wages", "Wages 2025", "Finance/Payroll"),
+    ("March bills", "March bills", "Finance/Invoices"),
+    ("FY23", "FY23", "Finance/Invoices"),
+  )
+
+  files = renamed([("Marketing/Photos", path)])
+  reason = "line 1 of the names file gives a folder that isn't dated this way"
+  proposal = proposal_for(files, names_file: "name \"{name}\" means \"{target}\"")
+  expect proposal.moves.targets.is_empty() and proposal.stays == [Stay { path, reason }]
+}
+
+test "a line moves nothing out of a local folder, or to a struck-out one" {
+  files = renamed([("Finance", "Raffle/Finance"), ("Invoices", "Bills")]) + ["Raffle/tickets.txt"]
+  expect proposal_for(files, names_file: bills_line).lines() == ["Raffle stays"]
+
+  renamed_bills = renamed([("Invoices", "Bills")])
+  expect proposal_for(renamed_bills, usual, "Finance/Invoices", bills_line).lines().is_empty()
+
+  both: List<Text> = ["Finance/Bills/gas.txt", "Finanse/Bills/invoice.pdf"]
+  expect proposal_for(usual + both, usual, "Finance/Invoices", bills_line).moves.targets.is_empty()
+}
+
+test "where the template has a folder in two forms, a line only sends to the one that it names" {
+  model: List<Text> = ["Photos/a.jpg", "2025/Photos/a.jpg", "Photos 2025/a.jpg"]
+  (target, expected): (Str, List<Text>) = each(
+    ("Photos", ["Pics -> Photos", "Pics 2026 stays"]),
+    ("<YYYY>/Photos", ["Pics 2026 -> 2026/Photos", "Pics stays"]),
+    ("Photos <YYYY>", ["Pics 2026 -> Photos 2026", "Pics stays"]),
+  )
+
+  line = "name \"Pics\" means \"{target}\""
+  expect proposal_for(["Pics/b.jpg", "Pics 2026/b.jpg"], model, names_file: line).lines()
+    == expected
+}
+
+test "of two lines that cover a folder, a local one comes first, and then the longer name" {
+  model: List<Text> = ["Photos/2025/05/a.jpg", "Takings/2025/05/a.csv"]
+  (shorter, expected) =
+    each(("is local", "May Day 2025 stays"), (`means "Takings"`, "May Day 2025 -> Photos/2025/05"))
+
+  names_file = "name \"Day\" {shorter}\nname \"May Day\" means \"Photos\""
+  expect proposal_for(["May Day 2025/b.txt"], model, "", names_file).lines() == [expected]
+}

@@ -74,6 +74,12 @@ pub fn Template.pattern_of(self, slot: Slot) -> Text {
   trees.join(above, slot.spelling.pattern())
 }
 
+// Returns this slot if it has a name, or else the nearest above it that isn't only a date.
+pub fn Template.named_slot(self, id: SlotId) -> SlotId? {
+  slot = @slots[id]
+  if slot.key.is_empty() { @named_slot(try slot.parent) } else { id }
+}
+
 // The slot's own name, below those of the slots above it, each spelled for this one period.
 pub spec fn Template.spelled_path(self, id: Int, period: Period) -> [u8] {
   decreases id
