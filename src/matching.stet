@@ -35,6 +35,12 @@ pub type Finding =
 // A local folder has no topic. Another has no slot if the template doesn't date it that way.
 pub data Match { finding: Finding, topic: Topic? = none, slot: SlotId? = none }
 
+// What the names file changes about a branch's rivals.
+pub data Rivalry {
+  excused: Set<FolderId> = Set(),  // the folders whose names and contents make them no rival
+  claimed: Set<Topic> = Set(),     // the places that a `means` line gives to some folder
+}
+
 // A template, indexed by topic, and the names that head office has decided.
 pub type Matcher {
   pub readonly template: read Template,
@@ -111,6 +117,7 @@ pub spec fn Matcher.is_placed(self, folder: Folder, earlier: [Match], found: Mat
 pub spec fn Matcher.is_convincing(
   self,
   survey: Survey,
+  rivalry: Rivalry,
   id: Int,
   earlier: [Match],
   best: Candidate,
@@ -126,7 +133,7 @@ pub spec fn Matcher.is_convincing(
         best.evidence.leads(other)
       }
     }
-    and (best.evidence.outweighs_rival() or not @is_contested(survey, id, earlier, best))
+    and (best.evidence.outweighs_rival() or not @is_contested(survey, rivalry, id, earlier, best))
     and any at, slot in @template.slots {
       @topics[at] == best.topic and date_hints.agree(survey.folders[id].date_hints, slot.date_hints)
     }
@@ -136,12 +143,16 @@ pub spec fn Matcher.is_convincing(
 pub spec fn Matcher.is_contested(
   self,
   survey: Survey,
+  rivalry: Rivalry,
   id: FolderId,
   earlier: [Match],
   best: Candidate,
 ) -> Bool {
   lies_in(survey.folders, id, best.topic, earlier)
-    or any other in 0..survey.own_topics.size { @is_rival(survey, id, other, best) }
+    or rivalry.claimed.has(best.topic)
+    or any other in 0..survey.own_topics.size {
+      not rivalry.excused.has(other) and @is_rival(survey, id, other, best)
+    }
 }
 
 pub spec fn lies_in(folders: [Folder], id: Int, topic: Str, earlier: [Match]) -> Bool {
@@ -188,7 +199,8 @@ pub spec fn Matcher.belongs_in(
   @template.slots[slot].dating == folder.label.period.dating() and match matches[id].finding {
     :expected => topic_around(folder, earlier) is some(around)
       and @topics[slot] == topic_in(around, folder.label.key)
-    :matched(best) => @topics[slot] == best.topic and @is_convincing(survey, id, earlier, best)
+    :matched(best) => @topics[slot] == best.topic
+      and @is_convincing(survey, @rivalry_in(matches), id, earlier, best)
     :meant(meaning) => @template.named_slot(slot) == meaning.target
     :doubted(_, _) | :unmatched | :called_local(_) => false
   }
@@ -199,7 +211,9 @@ pub fn Matcher.match_folders(self, branch: Branch) -> List<Match> {
   claim result.size == branch.folders.size
 
   claim every id, found in result {
-    if found.finding is :matched(best) { @is_convincing(Survey(branch), id, result[..id], best) }
+    if found.finding is :matched(best) {
+      @is_convincing(Survey(branch), @rivalry_in(result), id, result[..id], best)
+    }
   }
 
   claim every id, folder in branch.folders { @is_placed(folder, result[..id], result[id]) }
@@ -208,13 +222,51 @@ pub fn Matcher.match_folders(self, branch: Branch) -> List<Match> {
     if found.slot is some(slot) { @belongs_in(Survey(branch), id, result, slot) }
   }
 
+  // Whether a line covers a folder can rest on its parent's match, and that on the rivals. So this
+  // repeats until the matches give the rivals that they were made with. If it starts to go around
+  // in a circle, it only adds rivals from then on. Without a names file, it takes one round.
   survey = Survey(branch)
+  var assumed = Rivalry {}, tried = List<Rivalry>(), is_circling = false
+  loop {
+    matches = @match_against(survey, assumed)
+    var found = @rivalry_in(matches)
+    is_circling = is_circling or tried.has(found)
+    if is_circling {
+      found.excused = found.excused.intersection(assumed.excused)
+      found.claimed.add_all(assumed.claimed)
+    }
+
+    if found == assumed { return matches }
+    tried.push(replace(edit assumed, found))
+  }
+}
+
+// A folder that a line covers is only a rival for that line's target, if it has one.
+pub fn Matcher.rivalry_in(self, matches: [Match]) -> Rivalry {
+  var rivalry = Rivalry {}
+  for id, found in matches {
+    if found.finding is :meant(_) | :called_local(_) { rivalry.excused.add(id) }
+    if found.finding is :meant(meaning) { rivalry.claimed.add(@topics[meaning.target]) }
+  }
+
+  rivalry
+}
+
+fn Matcher.match_against(self, survey: Survey, rivalry: Rivalry) -> List<Match> {
+  claim result.size == survey.folders.size
+  claim every id, folder in survey.folders { @is_placed(folder, result[..id], result[id]) }
+  claim every id, found in result {
+    if found.finding is :matched(best) { @is_convincing(survey, rivalry, id, result[..id], best) }
+  }
+
   var matches = List<Match>()
-  for id, folder in branch.folders {
+  for id, folder in survey.folders {
     invariant matches.size == id
-    invariant every at in 0..id { @is_placed(branch.folders[at], matches[..at], matches[at]) }
+    invariant every at in 0..id { @is_placed(survey.folders[at], matches[..at], matches[at]) }
     invariant every at in 0..id {
-      if matches[at].finding is :matched(best) { @is_convincing(survey, at, matches[..at], best) }
+      if matches[at].finding is :matched(best) {
+        @is_convincing(survey, rivalry, at, matches[..at], best)
+      }
     }
 
     around: Topic? = if folder.parent is some(parent) { matches[parent].topic } else { "" }
@@ -226,7 +278,7 @@ pub fn Matcher.match_folders(self, branch: Branch) -> List<Match> {
     } else if @meaning_for(folder, around) is some(meaning) {
       @match_meant(folder, meaning)
     } else {
-      @match_odd(survey, id, around, matches)
+      @match_odd(survey, rivalry, id, around, matches)
     }
 
     if found.topic is some(topic) and found.finding is not :meant(_) {
@@ -323,6 +375,7 @@ pub fn Survey.new(branch: Branch) -> Survey {
 fn Matcher.match_odd(
   self,
   survey: Survey,
+  rivalry: Rivalry,
   id: FolderId,
   around: Topic?,
   earlier: [Match],
@@ -330,7 +383,7 @@ fn Matcher.match_odd(
   proved require id < survey.folders.size and around == topic_around(survey.folders[id], earlier)
   claim result.slot is none and result.finding is not :expected
   claim result.topic == if result.finding is :matched(best) { some(best.topic) } else { none }
-  claim if result.finding is :matched(best) { @is_convincing(survey, id, earlier, best) }
+  claim if result.finding is :matched(best) { @is_convincing(survey, rivalry, id, earlier, best) }
 
   var candidates = List<Candidate>()
   for topic, _ in @slots {
@@ -371,7 +424,7 @@ fn Matcher.match_odd(
 
   // Looking for a rival is slow, and can't help a match that's in doubt without one.
   has_rival = evidence.doubt(best.evidence, others, false) is none
-    and (is_inside(survey, id, best.topic, earlier) or @has_rival(survey, id, best))
+    and (is_inside(survey, id, best.topic, earlier) or @has_rival(survey, rivalry, id, best))
   match evidence.doubt(best.evidence, others, has_rival) {
     some(doubt) => Match { finding: :doubted(best, doubt) }
     none => Match { topic: best.topic, finding: :matched(best) }
@@ -404,12 +457,23 @@ fn is_inside(survey: Survey, id: FolderId, topic: Str, earlier: [Match]) -> Bool
   earlier[parent].topic == topic or is_inside(survey, parent, topic, earlier)
 }
 
-// Is another folder the template's, or about as like it as this one?
-fn Matcher.has_rival(self, survey: Survey, id: FolderId, best: Candidate) -> Bool {
-  claim if any other in 0..survey.own_topics.size { @is_rival(survey, id, other, best) } { result }
+// Is another folder the template's, by its name or by a line, or about as like it as this one?
+fn Matcher.has_rival(
+  self,
+  survey: Survey,
+  rivalry: Rivalry,
+  id: FolderId,
+  best: Candidate,
+) -> Bool {
+  claim if rivalry.claimed.has(best.topic) { result }
+  claim every other in 0..survey.own_topics.size {
+    if not rivalry.excused.has(other) and @is_rival(survey, id, other, best) { result }
+  }
 
+  if rivalry.claimed.has(best.topic) { return true }
   mine = survey.own_topics[id]
   for other, theirs in survey.own_topics {
+    if rivalry.excused.has(other) { continue }
     if theirs == best.topic { return true }
     if trees.is_within(mine, theirs) or @slots.has(theirs) { continue }
     rival = @weigh(survey, other, best.topic, :elsewhere) else continue

@@ -2,11 +2,11 @@ import ./learning
 import ./samples { branch_of, renamed, usual }
 
 // Returns the template folder that `path` is matched to, or else why it isn't.
-fn place_of(path: Str, files: [Text], model: [Text] = usual) -> Text {
+fn place_of(path: Str, files: [Text], model: [Text] = usual, names_file: Str = "") -> Text {
   template = learning.learn([branch_of(model), branch_of(model)], 60)
   branch = branch_of(files)
   id = branch.folders.find_where(folder => folder.path == path) else panic("there's no {path}")
-  found = Matcher(template).match_folders(branch)[id]
+  found = Matcher(template, decisions.parse(names_file, template)).match_folders(branch)[id]
   if found.slot is some(slot) { return template.pattern_of(template.slots[slot]) }
   if found.finding is :doubted(_, doubt) { doubt.name } else { "no place" }
 }
@@ -97,4 +97,69 @@ test "a folder that wraps the template's isn't taken for it" {
 test "a folder that fits two places stays" {
   model: List<Text> = ["Staff/Photos/IMG_1.jpg", "Salon/Photos/IMG_2.jpg"]
   expect place_of("Photos", ["Photos/IMG_3.jpg"], model) == "torn"
+}
+
+test "neither a folder that's called local nor anything in it is a rival" {
+  path = each("CCTV", "Marketing/CCTV", "Marketing/CCTV/Photos", "CCTV/Marketing/Pics")
+  files = renamed([("Photos", "Snaps")]) + ["{path}/IMG_9.jpg"]
+  names_file = "name \"CCTV\" is local\nname \"Pics\" means \"Marketing/Photos\""
+  expect place_of("Marketing/Snaps", files) == "contested"
+  expect place_of("Marketing/Snaps", files, usual, names_file) == "Marketing/Photos"
+}
+
+test "the template's folder is still a rival where its name is called local elsewhere" {
+  parent = each("Marketing", "Promo")
+  files = renamed([("Marketing", parent)]) + ["{parent}/Party/IMG_9.jpg"]
+  expect place_of("{parent}/Party", files, usual, `name "Photos" is local`) == "contested"
+}
+
+test "a folder that a means line covers is a rival for that place, whatever it holds" {
+  (parent, guessed) = (each("Finance", "Money"), each("Accounts due", "Suppliers"))
+  files = renamed([("Finance", parent), ("Invoices", guessed)]) + ["{parent}/Bills/"]
+  names_file = `name "Bills" means "Finance/Invoices"`
+  expect place_of("{parent}/{guessed}", files) == "Finance/Invoices"
+  expect place_of("{parent}/{guessed}", files, usual, names_file) == "contested"
+  expect place_of("{parent}/Bills", files, usual, names_file) == "Finance/Invoices"
+}
+
+test "it's a rival for no other place, unless it's where the line doesn't cover it" {
+  (parent, expected) =
+    each(("Finance", "Marketing/Photos"), ("Money", "Marketing/Photos"), ("Staff", "contested"))
+  files = renamed([
+    ("Photos", "Snaps"),
+    ("Finance", if parent == "Money" { parent } else { "Finance" }),
+  ]) + ["{parent}/Bills/IMG_9.jpg"]
+  expect place_of("Marketing/Snaps", files) == "contested"
+  expect place_of("Marketing/Snaps", files, usual, `name "Bills" means "Finance/Invoices"`)
+    == expected
+}
+
+test "a folder isn't a rival by a line once its parent's match has been lost to another line" {
+  model: List<Text> = [
+    "Marketing/Photos/IMG_1.jpg",
+    "Marketing/leaflet 1.png",
+    "Marketing/leaflet 2.png",
+  ]
+  files: List<Text> = ["Old marketing/Pics/", "Old marketing/leaflet.png", "Snaps/IMG_2.jpg"]
+  names_file = "name \"Pics\" means \"Marketing/Photos\"\nname \"Ads\" means \"Marketing\""
+  expect place_of("Snaps", files, model, names_file) == "contested"
+  expect place_of("Snaps", files + ["Ads/"], model, names_file) == "Marketing/Photos"
+}
+
+test "matches that would each undo the next both stay" {
+  // If "Old marketing" is matched, its Pics is a rival to "Old photos". If that isn't matched, its
+  // Marketings is a rival to "Old marketing".
+  model: List<Text> = ["Marketing/Photos/Events/", "Marketing/leaflet.png"]
+  files: List<Text> = [
+    "Old marketing/Pics/",
+    "Old marketing/leaflet.png",
+    "Old photos/Marketings/",
+    "Old photos/Events/",
+  ]
+  pics = `name "Pics" means "Marketing/Photos"`
+  marketings = `name "Marketings" means "Marketing/Photos/Events"`
+  expect place_of("Old marketing", files, model, marketings) == "Marketing"
+  expect place_of("Old photos", files, model, marketings) == "Marketing/Photos"
+  expect place_of(each("Old marketing", "Old photos"), files, model, "{pics}\n{marketings}")
+    == "contested"
 }
