@@ -4,6 +4,7 @@ import io
 import unicode
 import ./applying { Outcome, Problem }
 import ./branches { Branch }
+import ./decisions { Decisions }
 import ./learning
 import ./lines { Mistake, quote }
 import ./matching { Matcher }
@@ -11,14 +12,14 @@ import ./plan_files { Plan }
 import ./proposals
 import ./scanning
 import ./template_files
-import ./templates { Share }
+import ./templates { Share, SlotId, Template }
 
 // Learns the usual folder layout of many branches, and brings the stray ones into line.
 // BRANCHES is a folder that holds one folder for each branch.
 type Command =
   | learn(branches: cli.File, LearnOptions)  // print the layout that most branches share
   // write a plan for each branch in a new folder
-  | plan(branches: cli.File, template: cli.File, plans: cli.File)
+  | plan(branches: cli.File, template: cli.File, plans: cli.File, PlanOptions)
   | apply(branches: cli.File, plan: PlanFiles)  // carry out those plans that are approved
 
 type PlanFiles = List<cli.File> where it.size > 0
@@ -27,8 +28,13 @@ data LearnOptions {
   share: Share = 60,  // the percentage of branches that a folder needs behind it
 }
 
+data PlanOptions {
+  names: cli.File?,  // the names that head office has decided for the whole chain
+}
+
 Command is cli.Cli
 LearnOptions is cli.Cli { share as "--share PERCENT" }
+PlanOptions is cli.Cli { names as "--names FILE" }
 
 // Only the three commands use the disk, and each says what it may do there.
 claim never uses files except [learn, plan, apply]
@@ -75,14 +81,10 @@ fn open_for_plans(plans: cli.File, root: cli.File) -> io.Folder {
   folder
 }
 
-fn plan(root: cli.File, template_file: cli.File, plans: cli.File) {
-  claim never uses files except [
-    files.read,
-    io.Folder.lock,
-    io.Folder.open_or_create,
-    io.Folder.save_new,
-  ]
+// All that the plans are made from.
+data Inputs { chain: List<Branch>, template: Template, wanted: Set<SlotId>, decided: Decisions }
 
+fn read_inputs(root: cli.File, template_file: cli.File, options: PlanOptions) -> Inputs {
   reviewed = template_files.parse(io.read_text(template_file.path())) catch Mistake(mistake) {
     fail refusal_for(template_file, mistake)
   }
@@ -93,11 +95,30 @@ fn plan(root: cli.File, template_file: cli.File, plans: cli.File) {
     fail refusal_for(template_file, mistake)
   }
 
+  var decided = Decisions {}
+  if options.names is some(file) {
+    decided = decisions.parse(io.read_text(file.path()), template) catch Mistake(mistake) {
+      fail refusal_for(file, mistake)
+    }
+  }
+
+  Inputs { chain, template, wanted, decided }
+}
+
+fn plan(root: cli.File, template_file: cli.File, plans: cli.File, options: PlanOptions) {
+  claim never uses files except [
+    files.read,
+    io.Folder.lock,
+    io.Folder.open_or_create,
+    io.Folder.save_new,
+  ]
+
+  inputs = read_inputs(root, template_file, options)
   folder = open_for_plans(plans, root)
-  matcher = Matcher(template)
+  matcher = Matcher(inputs.template, inputs.decided)
   var rows = List<List<Text>>()
-  for branch in chain {
-    proposal = proposals.propose(branch, matcher, wanted)
+  for branch in inputs.chain {
+    proposal = proposals.propose(branch, matcher, inputs.wanted)
     folder.save_new("{branch.name}.txt", plan_files.write(branch, proposal))
     rows.push([
       branch.name,
@@ -188,7 +209,7 @@ fn main() -> u8 {
   command = cli.read<Command>("mender") catch e { return cli.report(e) }
   match command {
     :learn(root, options) => learn(root, options.share)
-    :plan(root, template, plans) => plan(root, template, plans)
+    :plan(root, template, plans, options) => plan(root, template, plans, options)
     :apply(root, files) => apply(root, files)
   } catch e {
     complain(match e {

@@ -303,6 +303,131 @@ test "Windows' own files don't make folders alike, or unlike" with scenarios {
   })
 }
 
+// Runs a test on three branches that never strayed, and Ryde and York with these files.
+fn with_names(ryde: [Text], york: [Text], names: Str, scene: fn()) {
+  model: List<Text> = [
+    "Finance/Invoices/2026/03/invoice 1.pdf",
+    "Finance/Payroll/payslip 1.pdf",
+    "Marketing/Photos/IMG_1.jpg",
+  ]
+
+  scenarios.run(main, autostart: false, () => {
+    for name in ["Bath", "Hull", "Leek"] { add_branch(name, model) }
+    add_branch("Ryde", ryde)
+    add_branch("York", york)
+    write_file("t.txt", run_command("learn all").stdout)
+    write_file("names.txt", names)
+    scene()
+  })
+}
+
+const plan_with_names = "plan all t.txt plans --names names.txt"
+
+fn summary(ryde: Str, york: Str) -> CommandResult {
+  in_line = ["Bath", "Hull", "Leek"].map(name => "{name}  0 to move  0 staying\n").join("")
+  CommandResult { stdout: "{in_line}Ryde  {ryde}\nYork  {york}\n" }
+}
+
+test "plan sends folders where the names file says, once that's approved" with scenarios {
+  york: List<Text> = [
+    "Finance/Invoices/2026/03/invoice 2.pdf",
+    "Finance/BILLS/2026/March/wella.tif",
+    "Bills 2025/sally.tif",
+    "Finance/Old bills/gas.txt",
+  ]
+
+  names = """
+    # Agreed for the whole chain
+    name "Bills" means "Finance/Invoices"
+
+    name "Money" means "Finance"  # mostly in the south
+    """
+  with_names(["Money/Bills/2026/April/wella.tif"], york, names, () => {
+    expect run_command(plan_with_names) == summary("3 to move  0 staying", "3 to move  1 staying")
+    apply_both = "apply all plans/Ryde.txt plans/York.txt"
+    expect run_command(apply_both).exit_code == 0 and changes().is_empty()
+
+    for path in ["plans/Ryde.txt", "plans/York.txt"] {
+      text = read_file(path) else panic("there's no {path}")
+      write_file(path, text.replace("\napproved no", "\napproved yes"))
+    }
+
+    expect run_command(apply_both).exit_code == 0
+    expect changes() == [
+      "Ryde/Money/Bills/2026/April/wella.tif -> Ryde/Finance/Invoices/2026/04/wella.tif",
+      "York/Bills 2025/sally.tif -> York/Finance/Invoices/2025/sally.tif",
+      "York/Finance/BILLS/2026/March/wella.tif -> York/Finance/Invoices/2026/03/wella.tif",
+    ]
+  })
+}
+
+test "plan leaves the folders that the names file calls local" with scenarios {
+  york: List<Text> = ["Finance/Payroll/payslip 3.pdf", "C.C.T.V/IMG_2.jpg"]
+  names = "name \"CCTV\" is local\nname \"Refit\" is local\n"
+  with_names(["Refit/Payroll/payslip 2.pdf"], york, names, () => {
+    expect run_command(plan_with_names) == summary("0 to move  1 staying", "0 to move  1 staying")
+    expect (read_file("plans/Ryde.txt") else "").ends_with(
+      "# \"Refit\" stays: line 2 of the names file calls it local\n"
+    )
+  })
+}
+
+test "a local line takes a rival away, and a means line adds one" with scenarios {
+  ryde: List<Text> = ["Marketing/Snaps/IMG_3.jpg", "CCTV/IMG_2.jpg"]
+  york: List<Text> = ["Marketing/Pics/poster.png", "Xmas party/IMG_4.jpg"]
+  names = "name \"CCTV\" is local\nname \"Pics\" means \"Marketing/Photos\"\n"
+  with_names(ryde, york, names, () => {
+    expect run_command(plan_with_names) == summary("1 to move  1 staying", "1 to move  1 staying")
+  })
+}
+
+test "a line doesn't reach another path, a struck-out folder or the template's own" with scenarios {
+  ryde: List<Text> = ["Marketing/Bills/wella.tif", "Raffle/tickets.xlsx", "Raffle/Bills/prizes.txt"]
+  york: List<Text> = ["Finance/Wages/hours.csv", "Marketing/Photos/IMG_2.jpg", "Photos/IMG_3.jpg"]
+  names = """
+    name "Bills" means "Finance/Invoices"
+    name "Wages" means "Finance/Payroll"
+    name "Photos" is local
+    """
+  with_names(ryde, york, names, () => {
+    write_file("t.txt", (read_file("t.txt") else "").replace(`folder "Finance/Payroll"`, ""))
+    expect run_command(plan_with_names) == summary("0 to move  2 staying", "0 to move  1 staying")
+  })
+}
+
+test "the names file never changes the template" with scenarios {
+  with_york(usual, () => {
+    // Payroll only has the share with the two branches where Money is matched to Finance.
+    for name in ["Kent", "Ryde"] { add_branch(name, renamed([("Finance", "Money")])) }
+    add_branch("Looe", renamed([("Finance/Payroll", "Staff/Contracts")]))
+    add_branch("Mold", renamed([("Finance/Payroll", "Staff/Contracts")]))
+    write_file("t.txt", run_command("learn all").stdout)
+    add_branch("York", ["Finance/Wages/hours.csv"])
+    write_file("names.txt", "name \"Money\" is local\nname \"Wages\" means \"Finance/Payroll\"")
+    expect run_command(plan_with_names).stdout.ends_with("York   1 to move  0 staying\n")
+  })
+}
+
+test "a mistake in the names file is refused before anything is written" with scenarios {
+  (names, message) = each(
+    (
+      "name \"Bills\" means \"Finance/Invoices\"\nname \"Tombola\" means \"Raffle\"\n",
+      `names.txt:2: "Raffle" isn't a template folder, as learn lists them`,
+    ),
+    (
+      "name \"Cash ups\" is local\n# From the second meeting\nname \"CASH-UPS\" means \"Finance/Invoices\"\n",
+      `names.txt:3: "CASH-UPS" was already decided on line 1`,
+    ),
+  )
+
+  with_names([], ["Finance/Bills/wella.tif", "Raffle/tickets.xlsx"], names, () => {
+    expect run_command(plan_with_names) == refused(message)
+    expect run_command("plan all t.txt plans --names other.txt")
+      == refused("other.txt: no such file or folder")
+    expect not main_host().edit_disk(disk => disk.is_folder("plans"))
+  })
+}
+
 // Returns each file of each branch, with the path that it started at.
 fn all_files() -> Map<Text, Text> {
   main_host().edit_disk(disk => {
