@@ -11,6 +11,7 @@ import ./matching { Matcher }
 import ./plan_files { Plan }
 import ./proposals
 import ./scanning
+import ./strays
 import ./template_files
 import ./templates { Share, SlotId, Template }
 
@@ -18,6 +19,8 @@ import ./templates { Share, SlotId, Template }
 // BRANCHES is a folder that holds one folder for each branch.
 type Command =
   | learn(branches: cli.File, LearnOptions)  // print the layout that most branches share
+  // list the names that the plans would guess at or leave
+  | strays(branches: cli.File, template: cli.File, PlanOptions)
   // write a plan for each branch in a new folder
   | plan(branches: cli.File, template: cli.File, plans: cli.File, PlanOptions)
   | apply(branches: cli.File, plan: PlanFiles)  // carry out those plans that are approved
@@ -36,8 +39,8 @@ Command is cli.Cli
 LearnOptions is cli.Cli { share as "--share PERCENT" }
 PlanOptions is cli.Cli { names as "--names FILE" }
 
-// Only the three commands use the disk, and each says what it may do there.
-claim never uses files except [learn, plan, apply]
+// Only the four commands use the disk, and each says what it may do there.
+claim never uses files except [learn, list_strays, plan, apply]
 
 // A reason to stop, in words for the user.
 data Refusal { message: Text }
@@ -103,6 +106,14 @@ fn read_inputs(root: cli.File, template_file: cli.File, options: PlanOptions) ->
   }
 
   Inputs { chain, template, wanted, decided }
+}
+
+fn list_strays(root: cli.File, template_file: cli.File, options: PlanOptions) {
+  claim never uses files except [files.read, io.Folder.lock]
+
+  inputs = read_inputs(root, template_file, options)
+  matcher = Matcher(inputs.template, inputs.decided)
+  io.write_stdout(strays.report(inputs.chain, matcher, inputs.wanted))
 }
 
 fn plan(root: cli.File, template_file: cli.File, plans: cli.File, options: PlanOptions) {
@@ -209,6 +220,7 @@ fn main() -> u8 {
   command = cli.read<Command>("mender") catch e { return cli.report(e) }
   match command {
     :learn(root, options) => learn(root, options.share)
+    :strays(root, template, options) => list_strays(root, template, options)
     :plan(root, template, plans, options) => plan(root, template, plans, options)
     :apply(root, files) => apply(root, files)
   } catch e {

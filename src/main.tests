@@ -428,6 +428,65 @@ test "a mistake in the names file is refused before anything is written" with sc
   })
 }
 
+test "strays counts the names that no line covers, and changes nothing" with scenarios {
+  ryde: List<Text> = [
+    "Finance/Bills 2025/invoice 2.pdf",
+    "Finance/Bills 2026/invoice 3.pdf",
+    "Raffle/tickets.xlsx",
+    "Raffle/Prizes/list.txt",
+    "CCTV/door.mp4",
+  ]
+
+  york: List<Text> = [
+    "Finance/Invoices/2026/March/invoice 4.pdf",
+    "Marketing/BILLS/wella.tif",
+    "CCTV/IMG_2.jpg",
+    "Finance/Payroll 2025/payslip 2.pdf",
+    "Lease/lease.docx",
+  ]
+
+  names = """
+    name "bills" means "Finance/Invoices"
+    name "CCTV" is local
+    name "Raffle" is local
+    """
+  with_names(ryde, york, names, () => {
+    before = main_host().edit_disk(disk => disk.files)
+    undecided = """
+      "Bills" in 2 branches: 1 to "Finance/Invoices", 1 staying
+      "CCTV" in 2 branches: 1 to "Marketing/Photos", 1 staying
+      "Lease" in 1 branch: 1 staying
+      "Raffle" in 1 branch: 1 staying
+
+      """
+    left = """
+      "BILLS" in 1 branch: 1 staying
+      "Lease" in 1 branch: 1 staying
+
+      """
+    expect run_command("strays all t.txt") == CommandResult { stdout: undecided }
+    expect run_command("strays all t.txt --names names.txt") == CommandResult { stdout: left }
+    expect main_host().edit_disk(disk => disk.files) == before
+  })
+}
+
+test "strays refuses the inputs that plan does" with scenarios {
+  with_names([], ["Raffle/tickets.xlsx"], `name "Raffle 2025" is local`, () => {
+    write_file("added.txt", "share 60\nfolder \"Raffle\"\n")
+    inputs = each(
+      "nowhere t.txt",
+      "all/York/Raffle t.txt",
+      "all added.txt",
+      "all names.txt",
+      "all t.txt --names names.txt",
+      "all t.txt --names other.txt",
+    )
+
+    refusal = run_command("plan {inputs} plans")
+    expect refusal.exit_code == 1 and run_command("strays {inputs}") == refusal
+  })
+}
+
 // Returns each file of each branch, with the path that it started at.
 fn all_files() -> Map<Text, Text> {
   main_host().edit_disk(disk => {

@@ -78,6 +78,22 @@ pub fn Label.key_with_month(self) -> Text {
   })))
 }
 
+// Returns the name less its date and the punctuation beside that. A space keeps words apart.
+pub fn Label.undated_name(self) -> Text {
+  var parts: List<Text> = [""]
+  for at, token in @tokens {
+    is_beside_date = [at - 1, at + 1].any(near => @tokens.get(near)?.role is some(:year | :month))
+    if token.role is :year | :month or (token.role is :gap and is_beside_date) {
+      if token.text.trim() == "&" { parts.push("&") }  // It's a word.
+      parts.push("")
+    } else {
+      parts[parts.size - 1].add(token.text)
+    }
+  }
+
+  parts.filter(part => not part.is_empty()).join(" ")
+}
+
 pub fn year_of(digits: Str) -> Year? {
   if digits.size == 4 { Year.of(try digits.parse_digits(10)) } else { none }
 }

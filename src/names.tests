@@ -81,3 +81,20 @@ test "any name can be read, and only a date has no key" (name: Text, above: Peri
   label = read_label("{name}.", Surroundings(above, [name]))
   expect not label.key.is_empty() or label.tokens.any(token => token.role is :year | :month)
 }
+
+test "a name is spelled without its date, and still has its key" {
+  (name, expected) = each(
+    ("_Cash-ups!", "_Cash-ups!"),
+    ("Bills 2023", "Bills"),
+    ("(2023) - BILLS", "BILLS"),
+    ("C.C.T.V. [2023-03]", "C.C.T.V"),
+    ("March bills 2023", "bills"),
+    ("Bills_2023_paid", "Bills paid"),
+    ("Bills 2023 & receipts", "Bills & receipts"),
+    ("Week 5 2023", "Week 5"),
+    ("Tax 2023-24", "Tax 2023-24"),
+  )
+
+  label = read_label(name, Surroundings(Period {}, [name]))
+  expect label.undated_name() == expected and key_for(expected) == label.key
+}

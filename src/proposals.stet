@@ -24,6 +24,7 @@ pub fn Grounds.description(self) -> Text {
 }
 
 pub data Proposal {
+  matches: List<Match> = [],  // one for each of the branch's folders
   moves: Moves = Moves {},
   evidence: Map<Text, Grounds> = Map(),  // for each odd folder that was matched, moving or not
   stays: List<Stay> = [],
@@ -126,6 +127,7 @@ pub fn propose(branch: Branch, matcher: Matcher, wanted: Set<SlotId>) -> Proposa
 
   proposal.drop_obstructed(branch, matches, struck_folders(branch, matches, wanted))
   proposal.clear_emptied(branch, matches)
+  proposal.matches = matches
   proposal
 }
 

@@ -642,8 +642,9 @@ test "a date's other spelling is routine, if nothing around it was guessed" {
 test "a folder that's called local stays, with the line's number and no suggestion" {
   path = each("CCTV", "Marketing/c.c.t.v.", "Marketing/CCTV 2025", "Marketing/2025-03 cctv")
   files = renamed([("Marketing/Photos", path)]) + each(["Staff/"], ["Marketing/Photos/"])
-  expect proposal_for(files, names_file: "# Ours\nname \"CCTV\" is local")
-    == Proposal { stays: [Stay { path, reason: "line 2 of the names file calls it local" }] }
+  proposal = proposal_for(files, names_file: "# Ours\nname \"CCTV\" is local")
+  expect proposal.moves.targets.is_empty()
+  expect proposal.stays == [Stay { path, reason: "line 2 of the names file calls it local" }]
 }
 
 test "a line doesn't cover a longer name, a date, or the template's name in its place" {
@@ -709,7 +710,9 @@ test "anywhere else, or under a longer name, a folder is judged as without the l
 }
 
 test "the template's name in the template's place isn't sent elsewhere" {
-  expect proposal_for(usual, names_file: `name "Payroll" means "Finance/Invoices"`) == Proposal {}
+  expect proposal_for(usual, names_file: `name "Payroll" means "Finance/Invoices"`)
+    .lines()
+    .is_empty()
 }
 
 test "the plan gives the line as its evidence, and says what merges" {
