@@ -2,7 +2,7 @@
 
 ## Open questions
 - **If the template has one folder in two forms, as with `Photos` and `<YYYY>/Photos`, does a `means` line name both?** It only names the one that it gives, with the date levels below it. So under `name "Pics" means "Photos"`, `Pics 2025` stays unless there's a `Photos/<YYYY>`. Its subfolders are treated as in any match, and may go to either.
-- **Should `strays` count a folder that only moves by its subfolders?** It does. If the template has `<YYYY>/Invoices`, a plan moves `Bills/2025` on the guess for `Bills`, and then removes the empty `Bills`. That counts as going to `<YYYY>/Invoices`.
+- **Should `strays` count a folder that only moves by its subfolders?** It doesn't. If the template has `<YYYY>/Invoices`, a plan moves `Bills/2025` on the guess for `Bills`, and then removes the empty `Bills`. So `Bills` is neither moved nor listed as staying, though a line would cover it.
 
 ## Rules that must always hold
 1. My files never end up in another branch.

@@ -1,13 +1,13 @@
 // Counts the names that head office has yet to decide, by what the plans would do with them.
-import ./branches { Branch, FolderId }
+import ./branches { Branch }
 import ./decisions
 import ./lines { quote }
 import ./matching { Matcher }
 import ./proposals { Proposal }
 import ./templates { SlotId }
-import ./trees
 
-// A folder that a line could cover, but none does. It has no target if it stays.
+// A folder that a line could cover, but none does. Its target is the one that a `means` line would
+// give, or none if it stays.
 data Stray { path: Text, key: Text, name: Text, target: SlotId? }
 
 fn strays_in(branch: Branch, matcher: Matcher, proposal: Proposal) -> List<Stray> {
@@ -19,39 +19,16 @@ fn strays_in(branch: Branch, matcher: Matcher, proposal: Proposal) -> List<Stray
     if decisions.flaw_in(name) is not none { continue }
 
     stray = Stray { path: folder.path, key: folder.label.key, name, target: none }
-    if staying.has(folder.path) { found.push(stray) }
-    for target in targets_of(id, branch, matcher, proposal) {
+    if proposal.moves.targets.has(folder.path) {
+      slot = proposal.matches[id].slot else panic("only a folder with a slot gets a move")
+      target = matcher.template.named_slot(slot) else panic("a guess is at a folder with a name")
       found.push(Stray { ..stray, target })
+    } else if staying.has(folder.path) {
+      found.push(stray)
     }
   }
 
   found
-}
-
-// Returns where a folder goes, as a `means` line would give it. If the template has its dates above
-// it, then "Bills" goes by the moves of "Bills/2025" and the like, and is removed once it's empty.
-fn targets_of(id: FolderId, branch: Branch, matcher: Matcher, proposal: Proposal) -> List<SlotId> {
-  topic = proposal.matches[id].topic else return []
-  path = branch.folders[id].path
-  is_emptied = proposal.emptied.has(path)
-  var targets = List<SlotId>()
-  for at, folder in branch.folders {
-    is_part = at == id or (is_emptied and trees.is_within(folder.path, path))
-    if is_part
-        and proposal.moves.targets.has(folder.path)
-        and proposal.matches[at].slot is some(slot)
-        and slot_naming(topic, slot, matcher) is some(target) {
-      targets.push_unique(target)
-    }
-  }
-
-  targets
-}
-
-// Returns the slot at or above `id` that gives this topic its name.
-fn slot_naming(topic: Str, id: SlotId, matcher: Matcher) -> SlotId? {
-  if matcher.topics[id] == topic { return matcher.template.named_slot(id) }
-  slot_naming(topic, try matcher.template.slots[id].parent, matcher)
 }
 
 // The branches that have one name, by their positions.

@@ -60,10 +60,16 @@ test "a folder that leaves a wrapper is counted, and so is the wrapper" {
     == [`"Admin" in 1 branch: 1 staying`, `"Rotas" in 1 branch: 1 to "Staff/Rotas"`]
 }
 
-test "a target has the dates above it or in its name, even if only subfolders move there" {
+test "a target has the dates above it or in its name, but not those below it" {
   (home, target) =
     each(("2025/Invoices/03", "<YYYY>/Invoices"), ("Invoices 2025/03", "Invoices <YYYY>"))
-  path = each("Bills 2026", "Bills 2026-04", "2026/Bills", "Bills/2026/April")
+  path = each("Bills 2026", "Bills 2026-04", "2026/Bills")
   expect report_for([["{path}/invoice.pdf"]], ["{home}/invoice.pdf"])
     == ["\"Bills\" in 1 branch: 1 to \"{target}\""]
+}
+
+test "a folder isn't said to move if only its subfolders do" {
+  expect report_for([["Bills/2026/invoice.pdf"]], ["2025/Invoices/invoice.pdf"]).is_empty()
+  expect report_for([["2024/Finanse/Bills/invoice.pdf"]])
+    == [`"Bills" in 1 branch: 1 to "Finance/Invoices"`]
 }
