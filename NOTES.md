@@ -43,7 +43,7 @@
 - Nothing in a local folder gets a move or is listed in the plan, except in a mere wrapper: a local folder at the top of the branch with no files directly in it, hidden ones aside, that no line calls local. A year's folder in a wrapper is local too, so nothing leaves `Admin/2026`.
 - What's in a local folder can still be another folder's rival, unless a line calls that folder local. It's always matched when the template is learned.
 - A month's name can be part of a name in the names file, so `name "May Day" is local` covers `May Day 2025`, though that's read as `Day` in May. If two lines cover a folder that way, one that calls it local comes first, and then the one with the longer name.
-- A name in the names file has a year if it has four digits from 1900 to 2099, or six that begin with those. So no line covers `FY2026` or `Tax 2025-26`, and `strays` leaves them out.
+- A name in the names file has a year if it has four digits from 1900 to 2099, or six that begin with those. So no line covers a folder whose year isn't its date, such as `FY2026`, `Tax 2025-26` or a `Bills 2024` that holds `2023`, and `strays` leaves them out.
 - A `means` line doesn't cover a folder in a wrapper, such as `Admin/Bills`, or one inside the target, such as `Finance/Invoices/Bills`.
 - A folder that a `means` line covers stays, with the line's number, if the target has no level for its date, or if their paths' other numbers and month names don't agree. It gets no other match, and is still a rival for the target.
 - Whether a line covers a folder can rest on its parent's match, and that on who the rivals are. If those go around in a circle, each folder counts as a rival wherever it was one on the way around.

@@ -1,6 +1,6 @@
 import ./learning
 import ./plan_files
-import ./samples { branch_of, renamed, usual }
+import ./samples { Ruling, Word, WordLayout, branch_of, renamed, usual }
 
 // `struck` is a folder that head office has deleted from the template, with all that's below it.
 fn proposal_for(
@@ -776,4 +776,42 @@ test "of two lines that cover a folder, a local one comes first, and then the lo
 
   names_file = "name \"Day\" {shorter}\nname \"May Day\" means \"Photos\""
   expect proposal_for(["May Day 2025/b.txt"], model, "", names_file).lines() == [expected]
+}
+
+test "whatever the lines say, a local folder stays whole, and no other goes astray or changes date" (
+  layout: WordLayout,
+  rulings: List<(Word, Ruling)>,
+) {
+  (files, targets) = (samples.files_of(layout), samples.targets_by_name(rulings))
+  branch = branch_of(files)
+  proposal = proposal_for(files, names_file: samples.names_file_of(targets))
+  expect proposal.moves.obstacles(branch.entries).is_empty()
+  for file in files {
+    for date in ["2023", "2024", "09"] {
+      expect proposal.moves.destination_of(file).contains(date) == file.contains(date)
+    }
+  }
+
+  for folder in branch.folders {
+    (path, name) = (folder.path, trees.name_of(folder.path).trim_suffix(" 2024"))
+    target = targets.get(name) else continue
+    if not target.is_empty() {
+      if proposal.evidence.get(path) is some(:line(_))
+          and proposal.moves.targets.get(path) is some(destination) {
+        expect destination.replace("/2023", "").replace("/2024", "").replace("/09", "") == target
+      }
+    } else if name is not "Finance" | "Marketing" | "Photos" {  // Those may be the template's own.
+      expect not proposal.moves.targets.any((source, _) => trees.is_within(source, path))
+      expect not proposal.stays.any(
+        stay => trees.is_within(stay.path, path) and stay.closest is not none
+      )
+      expect not proposal.emptied.any(emptied => trees.is_within(emptied, path))
+    }
+  }
+}
+
+test "lines about other names change no plan" (layout: Layout) {
+  files: List<Text> = layout.map(path => "{path.map(name => name.text).join("/")}/invoice.pdf")
+  names_file = "name \"Raffles\" is local\nname \"Old bills\" means \"Finance/Invoices\""
+  expect proposal_for(files, names_file: names_file) == proposal_for(files)
 }

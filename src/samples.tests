@@ -32,6 +32,53 @@ pub const usual: List<Text> = [
   "Staff/Rotas/rota-week-1.csv",
 ]
 
+// The usual names, dates, and names that head office may decide.
+pub table Word | text: Str    | subject: Str | file: Str {
+  finance      | "Finance"    | "Finance"    | "budget.xlsx"
+  finanse      | "Finanse"    | "Finanse"    | "payslip-cy.xlsx"
+  marketing    | "Marketing"  | "Marketing"  | "leaflet.png"
+  photos       | "Photos"     | "Photos"     | "IMG_1.jpg"
+  bills        | "Bills"      | "Bills"      | "invoice.pdf"
+  dated        | "Bills 2024" | "Bills"      | "wella.tif"
+  cctv         | "CCTV"       | "CCTV"       | "IMG_2.jpg"
+  admin        | "Admin"      | "Admin"      | ".DS_Store"
+  year         | "2023"       | ""           | "invoice.pdf"
+  month        | "2024-09"    | ""           | "invoice.pdf"
+}
+
+pub type WordPath = List<Word> where 1 <= it.size <= 3
+pub type WordLayout = List<WordPath> where it.size <= 6
+
+pub fn files_of(layout: [WordPath]) -> List<Text> {
+  layout.map(path => "{path.map(word => word.text).join("/")}/{path[path.size - 1].file}")
+}
+
+// What a line says of a name. The target is empty if it calls it local.
+pub table Ruling | target: Str {
+  local          | ""
+  finance        | "Finance"
+  invoices       | "Finance/Invoices"
+  photos         | "Marketing/Photos"
+}
+
+// Returns each name's target, by its last ruling.
+pub fn targets_by_name(rulings: [(Word, Ruling)]) -> Map<Text, Text> {
+  var targets = Map<Text, Text>()
+  for (word, ruling) in rulings {
+    if not word.subject.is_empty() { targets[word.subject] = ruling.target }
+  }
+
+  targets
+}
+
+pub fn names_file_of(targets: Map<Text, Text>) -> Text {
+  targets
+    .map((name, target) => {
+      "name \"{name}\" {if target.is_empty() { "is local" } else { "means \"{target}\"" }}\n"
+    })
+    .join("")
+}
+
 // The usual files, with each text replaced by another in turn.
 pub fn renamed(changes: [(Str, Str)]) -> List<Text> {
   var paths = usual

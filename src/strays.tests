@@ -1,14 +1,21 @@
 import ./learning
-import ./samples { branch_of, renamed, usual }
+import ./plan_files
+import ./samples { Ruling, Word, WordLayout, branch_of, renamed, usual }
+import ./trees
 
-fn report_for(chain: [List<Text>], model: [Text] = usual, struck: Str = "") -> List<Text> {
-  template = learning.learn([branch_of(model)], 60)
+fn slots_kept(template: templates.Template, struck: Str = "") -> Set<SlotId> {
   var wanted = Set<SlotId>()
   for id, slot in template.slots {
     if template.pattern_of(slot) != struck { wanted.add(id) }
   }
 
-  text = report(chain.map(files => branch_of(files)), Matcher(template), wanted)
+  wanted
+}
+
+fn report_for(chain: [List<Text>], model: [Text] = usual, struck: Str = "") -> List<Text> {
+  template = learning.learn([branch_of(model)], 60)
+  text =
+    report(chain.map(files => branch_of(files)), Matcher(template), slots_kept(template, struck))
   text.lines().map(line => copy line)
 }
 
@@ -40,7 +47,16 @@ test "a name is spelled as the first folder that's counted, by branch and then b
 }
 
 test "a folder that no line could cover isn't counted" {
-  path = each("FY2026", "Tax 2025-26", "Before 2020", "---", "2021", "Staff/Rotas 2025", ".git")
+  path = each(
+    "FY2026",
+    "Tax 2025-26",
+    "Before 2020",
+    "---",
+    "2021",
+    "Staff/Rotas 2025",
+    ".git",
+    "Bills 2024/2023",
+  )
   expect report_for([usual + ["{path}/a.txt"]]).is_empty()
 }
 
@@ -72,4 +88,72 @@ test "a folder isn't said to move if only its subfolders do" {
   expect report_for([["Bills/2026/invoice.pdf"]], ["2025/Invoices/invoice.pdf"]).is_empty()
   expect report_for([["2024/Finanse/Bills/invoice.pdf"]])
     == [`"Bills" in 1 branch: 1 to "Finance/Invoices"`]
+}
+
+// Reads what a written plan does with each name that it guesses at or leaves. The template's own
+// names are left out, since only their places tell whether they're odd.
+fn outcomes_in(proposal: Proposal, files: [Text]) -> Set<(Text, Text)> {
+  var outcomes = Set<(Text, Text)>(), comment = ""
+  for line in plan_files.write(branch_of(files), proposal).lines() {
+    outcome: (Str, Text)? = match line.split('"').list() {
+      ["move ", source, " -> ", target, ""]
+        if comment.ends_with("alike") or comment.ends_with("compare") =>
+          (source, "to \"{target.cut_text("/20").0}\"")
+      ["# ", path, reason, ..]
+        if reason.starts_with(" stays: ") and not reason.contains("names file") => (path, "staying")
+      else => none
+    }
+
+    comment = line
+    (path, fate) = outcome else continue
+
+    // If a line's move is blocked, the plan gives the obstacle and not the line.
+    if proposal.evidence.get(path) is some(:line(_)) { continue }
+
+    // The year isn't the folder's date if one above or below it has another, and a line's name
+    // can't have one.
+    has_other_year = files.any(
+      file => file.strip_prefix(path) is some(rest)
+        and rest.starts_with("/")
+        and rest.contains("2023")
+    )
+    if path.ends_with(" 2024") and (has_other_year or path.contains("2023")) { continue }
+    name = trees.name_of(path).trim_suffix(" 2024")
+    if name is "Finanse" | "Bills" | "CCTV" | "Admin" { outcomes.add((name, fate)) }
+  }
+
+  outcomes
+}
+
+fn expect_report_of_plan(layout: WordLayout, rulings: [(Word, Ruling)]) {
+  template = learning.learn([branch_of(usual)], 60)
+  wanted = slots_kept(template)
+  names_file = samples.names_file_of(samples.targets_by_name(rulings))
+  matcher = Matcher(template, decisions.parse(names_file, template))
+  files = samples.files_of(layout)
+  branch = branch_of(files)
+
+  var reported = Set<(Text, Text)>()
+  for line in report([branch], matcher, wanted).lines() {
+    (quoted, some(outcomes)) = line.cut_text(" in 1 branch: 1 ") else panic("it's about one branch")
+    name = quoted.trim_chars("\"")
+    if name is "Finance" | "Marketing" | "Photos" { continue }
+    for fate in outcomes.split_text(", 1 ") { reported.add((name, fate)) }
+  }
+
+  expect reported == outcomes_in(proposals.propose(branch, matcher, wanted), files)
+}
+
+test "the report says what the written plan does" (
+  layout: WordLayout,
+  rulings: List<(Word, Ruling)>,
+) {
+  expect_report_of_plan(layout, rulings)
+}
+
+test "a folder that a line covers isn't counted, even if its move is blocked" {
+  expect_report_of_plan(
+    [[:admin, :dated, :year], [:bills, :dated]],
+    [(:admin, :finance), (:bills, :finance)],
+  )
 }
