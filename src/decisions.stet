@@ -15,12 +15,29 @@ fn keys_for(label: Label) -> List<Text> {
   if label.key.is_empty() { [] } else { [label.key_with_month(), label.key] }
 }
 
+// A line with this key has the folder's name, and the folder isn't only a date.
+pub spec fn is_about(key: Str, label: Label) -> Bool {
+  label.key.size > 0 and (key == label.key or key == label.key_with_month())
+}
+
 // Returns the number of the line that calls this name local.
 pub fn Decisions.local_line(self, label: Label) -> Int? {
+  claim every key, _ in @local_lines {
+    if is_about(key, label) { result is not none }
+  }
+
   keys_for(label).filter_map(key => @local_lines.get(key)).first()
 }
 
 pub fn Decisions.meanings_of(self, label: Label) -> List<Meaning> {
+  claim every key, meaning in @meanings {
+    if is_about(key, label) { result.has(meaning) }
+  }
+
+  claim every found in result {
+    any key, meaning in @meanings { is_about(key, label) and meaning == found }
+  }
+
   keys_for(label).filter_map(key => @meanings.get(key))
 }
 
@@ -40,10 +57,31 @@ pub fn flaw_in(name: Str) -> Flaw? {
   if is_blank { :blank } else { none }
 }
 
+// What the line says has been recorded, under its name's key.
+spec fn Decisions.records(self, line: Line, template: Template) -> Bool {
+  match line.fields {
+    [_, :name(name), _, :word(_)] => @local_lines.get(names.key_for(name)) == line.number
+    [_, :name(name), _, :name(pattern)] => @meanings.get(names.key_for(name)) is some(meaning)
+      and meaning.line_number == line.number
+      and template.slots.get(meaning.target) is some(slot)
+      and template.pattern_of(slot) == pattern
+    else => false
+  }
+}
+
 pub fn parse(text: Str, template: Template) -> Decisions {
+  // No line is skipped or overridden, and each target is the folder that its line gives.
+  claim if succeeds {
+    lines.parse(text) succeeds
+      and every line in lines.parse(text) { result.records(line, template) }
+  }
+
   var decided = Decisions {}
   patterns = template.slots.map(slot => template.pattern_of(slot))
-  for line in lines.parse(text) {
+  written = lines.parse(text)
+  for at, line in written {
+    invariant every done in written[..at] { decided.records(done, template) }
+
     match line.fields {
       [:word("name"), :name(name), :word("is"), :word("local")] => {
         key = decided.unused_key(name, line)

@@ -91,8 +91,41 @@ pub spec fn Matcher.expects(self, folder: Folder, earlier: [Match]) -> Bool {
       or any topic in @topics { topic == topic_in(around, folder.label.key) })
 }
 
-// An expected folder has the topic that its own name spells, a matched one has its match's, and no
-// other has any. Any slot that it gets is about that topic, and is dated as the folder is.
+// A line calls the folder's name local, and the template doesn't have that name in its place.
+pub spec fn Matcher.calls_local(self, folder: Folder, earlier: [Match]) -> Bool {
+  not @expects(folder, earlier)
+    and any key, _ in @decided.local_lines { decisions.is_about(key, folder.label) }
+}
+
+// The line has this odd folder's name, and the folder is in its target's usual parent or higher up.
+pub spec fn Matcher.covers(self, meaning: Meaning, folder: Folder, earlier: [Match]) -> Bool {
+  not @expects(folder, earlier)
+    and any key, given in @decided.meanings {
+      given == meaning and decisions.is_about(key, folder.label)
+    }
+    and topic_around(folder, earlier) is some(around)
+    and @topics.get(meaning.target) is some(topic)
+    and trees.is_within(trees.parent_of(topic), around)
+}
+
+// Nothing is guessed about a folder that a line covers. A `means` line only gives it the slot that
+// it names, or a date below that, and only if the two paths hint at the same dates.
+pub spec fn Matcher.follows_lines(self, folder: Folder, earlier: [Match], found: Match) -> Bool {
+  (not @calls_local(folder, earlier) or found.finding is :called_local(_))
+    and every _, meaning in @decided.meanings {
+      if @covers(meaning, folder, earlier) { found.finding is :meant(_) | :called_local(_) }
+    }
+    and if found.finding is :meant(meaning) and found.slot is some(slot) {
+      @covers(meaning, folder, earlier)
+        and @template.is_dated_form(slot, meaning.target)
+        and @template.slots.get(meaning.target) is some(target)
+        and date_hints.agree(folder.date_hints, target.date_hints)
+    }
+}
+
+// An expected folder has the topic that its own name spells, a matched one has its match's, one
+// that a line covers may have its target's, and no other has any. Any slot that it gets is about
+// that topic, and is dated as the folder is.
 pub spec fn Matcher.is_placed(self, folder: Folder, earlier: [Match], found: Match) -> Bool {
   has_its_topic = match found.finding {
     :expected => found.topic is some(topic)
@@ -104,6 +137,7 @@ pub spec fn Matcher.is_placed(self, folder: Folder, earlier: [Match], found: Mat
   }
 
   has_its_topic
+    and @follows_lines(folder, earlier, found)
     and (found.finding is :expected) == @expects(folder, earlier)
     and if found.slot is some(slot) {
       slot < @topics.size
@@ -181,8 +215,8 @@ pub spec fn Matcher.is_rival(
       and (rival.name is :same | :nearly or rival.likeness() + 10 > best.evidence.likeness()))
 }
 
-// The slot has the topic that the folder is expected in or convincingly matched to, and it has a
-// year and a month just if the folder does.
+// The slot has the topic that the folder is expected in or convincingly matched to, or a line
+// that covers the folder names it. It has a year and a month just if the folder does.
 pub spec fn Matcher.belongs_in(
   self,
   survey: Survey,
@@ -201,7 +235,8 @@ pub spec fn Matcher.belongs_in(
       and @topics[slot] == topic_in(around, folder.label.key)
     :matched(best) => @topics[slot] == best.topic
       and @is_convincing(survey, @rivalry_in(matches), id, earlier, best)
-    :meant(meaning) => @template.named_slot(slot) == meaning.target
+    :meant(meaning) =>
+      @covers(meaning, folder, earlier) and @template.is_dated_form(slot, meaning.target)
     :doubted(_, _) | :unmatched | :called_local(_) => false
   }
 }
@@ -243,6 +278,16 @@ pub fn Matcher.match_folders(self, branch: Branch) -> List<Match> {
 
 // A folder that a line covers is only a rival for that line's target, if it has one.
 pub fn Matcher.rivalry_in(self, matches: [Match]) -> Rivalry {
+  claim every id in result.excused {
+    matches.get(id)?.finding is some(:meant(_) | :called_local(_))
+  }
+
+  claim every found in matches {
+    if found.finding is :meant(meaning) and @topics.get(meaning.target) is some(topic) {
+      result.claimed.has(topic)
+    }
+  }
+
   var rivalry = Rivalry {}
   for id, found in matches {
     if found.finding is :meant(_) | :called_local(_) { rivalry.excused.add(id) }

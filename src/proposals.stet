@@ -58,11 +58,23 @@ pub spec fn is_closed(folders: [Folder], id: Int, matches: [Match]) -> Bool {
     or (folder.parent is some(parent) and parent < id and is_closed(folders, parent, matches))
 }
 
+// A line calls this folder local, or one above it.
+pub spec fn is_kept_local(folders: [Folder], id: Int, matcher: Matcher, matches: [Match]) -> Bool {
+  decreases id
+
+  folder = folders.get(id) else return false
+  (id <= matches.size and matcher.calls_local(folder, matches[..id]))
+    or (folder.parent is some(parent)
+      and parent < id
+      and is_kept_local(folders, parent, matcher, matches))
+}
+
 // `wanted` has the template's folders that head office kept.
 pub fn propose(branch: Branch, matcher: Matcher, wanted: Set<SlotId>) -> Proposal {
-  // A folder only gets a move if it's expected or has a convincing match. It goes to the slot that
-  // it was matched to, which head office kept, under its own year and month. It never leaves a
-  // local folder, other than a mere wrapper.
+  // A folder only gets a move if it's expected, or has a convincing match or a `means` line. It
+  // goes to the slot that it was matched to, which head office kept, under its own year and month.
+  // It never leaves a local folder, other than a mere wrapper, and never if a line calls that
+  // local.
   claim every source, target in result.moves.targets {
     any id, folder in branch.folders {
       folder.path == source
@@ -71,8 +83,11 @@ pub fn propose(branch: Branch, matcher: Matcher, wanted: Set<SlotId>) -> Proposa
         and matcher.belongs_in(Survey(branch), id, matcher.match_folders(branch), slot)
         and target == matcher.template.spelled_path(slot, folder.label.period)
         and not is_closed(branch.folders, id, matcher.match_folders(branch))
+        and not is_kept_local(branch.folders, id, matcher, matcher.match_folders(branch))
     }
   }
+
+  claim identical(result.matches, matcher.match_folders(branch))
 
   // No folder that moves, or is taken along, becomes one with a folder of another year or month.
   claim every folder in branch.folders {
@@ -91,7 +106,10 @@ pub fn propose(branch: Branch, matcher: Matcher, wanted: Set<SlotId>) -> Proposa
   var closed = Set<FolderId>()  // the folders that nothing may leave
   for id, folder in branch.folders {
     invariant every at in 0..id {
-      if is_closed(branch.folders, at, matches) { closed.has(at) }
+      if is_closed(branch.folders, at, matches)
+          or is_kept_local(branch.folders, at, matcher, matches) {
+        closed.has(at)
+      }
     }
 
     if folder.parent is some(parent) and closed.has(parent) {

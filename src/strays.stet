@@ -2,7 +2,7 @@
 import ./branches { Branch }
 import ./decisions
 import ./lines { quote }
-import ./matching { Matcher }
+import ./matching { Match, Matcher }
 import ./proposals { Proposal }
 import ./templates { SlotId }
 
@@ -10,7 +10,27 @@ import ./templates { SlotId }
 // give, or none if it stays.
 data Stray { path: Text, key: Text, name: Text, target: SlotId? }
 
+// No line covers the folder. The plan moves it to the target or a date below that, or if there's no
+// target, lists it as staying.
+spec fn is_reported(stray: Stray, found: Match, matcher: Matcher, proposal: Proposal) -> Bool {
+  found.finding is :matched(_) | :doubted(_, _) | :unmatched and match stray.target {
+    some(target) => proposal.moves.targets.has(stray.path)
+      and found.slot is some(slot)
+      and matcher.template.is_dated_form(slot, target)
+    none => not proposal.moves.targets.has(stray.path)
+      and any stay in proposal.stays { stay.path == stray.path }
+  }
+}
+
 fn strays_in(branch: Branch, matcher: Matcher, proposal: Proposal) -> List<Stray> {
+  claim every stray in result {
+    any id, folder in branch.folders {
+      folder.path == stray.path
+        and id < proposal.matches.size
+        and is_reported(stray, proposal.matches[id], matcher, proposal)
+    }
+  }
+
   staying = Set.of(proposal.stays.map(stay => stay.path))
   var found = List<Stray>()
   for id, folder in branch.folders {

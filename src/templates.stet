@@ -74,8 +74,22 @@ pub fn Template.pattern_of(self, slot: Slot) -> Text {
   trees.join(above, slot.spelling.pattern())
 }
 
+// The slot is `named`, or is below it with only dates in between.
+pub spec fn Template.is_dated_form(self, id: Int, named: Int) -> Bool {
+  decreases id
+
+  slot = @slots.get(id) else return false
+  id == named
+    or (slot.key.size == 0
+      and slot.parent is some(parent)
+      and parent < id
+      and @is_dated_form(parent, named))
+}
+
 // Returns this slot if it has a name, or else the nearest above it that isn't only a date.
 pub fn Template.named_slot(self, id: SlotId) -> SlotId? {
+  claim if result is some(named) { @is_dated_form(id, named) }
+
   slot = @slots[id]
   if slot.key.is_empty() { @named_slot(try slot.parent) } else { id }
 }
