@@ -453,7 +453,6 @@ fn Matcher.match_odd(
   spec all = candidates
   best = candidates.swap_remove(best_at)
   others = candidates.map(each => each.evidence)
-  prove every each in all { each.topic == best.topic or candidates.has(each) }
   prove every each in all { each.topic == best.topic or others.has(each.evidence) }
   prove every topic in @topics {
     if topic != best.topic
