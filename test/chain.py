@@ -3,6 +3,8 @@
 import calendar
 import os
 import random
+import re
+import shutil
 import subprocess
 import sys
 import time
@@ -71,13 +73,36 @@ def make_branch(branch):
             add_files(branch, folder, folder, pattern)
 
 
-def survey():
+def survey(root="all"):
     """Returns each file's branch and folder, and the three things that it holds."""
     return [
         (path.parts[1], "/".join(path.parts[2:-1]), *path.read_text().split("\n"))
-        for path in Path("all").rglob("*")
+        for path in Path(root).rglob("*")
         if path.is_file()
     ]
+
+
+def strays_in(plans):
+    """Returns what strays should print, from the words of the plans alone."""
+    spellings, outcomes = {}, {}
+    for plan in sorted(plans, key=lambda plan: plan.stem):
+        text = plan.read_text()
+        guessed = re.findall(r'^# (?:Moves|MERGES) [^"\n]* position, .*\nmove "(.*)" -> "(.*)"', text, re.M)
+        staying = re.findall(r'^# "(.*)" stays: (?!line |the template has no)', text, re.M)
+        for path, target in sorted(guessed + [(path, None) for path in staying]):
+            name = re.sub(r" 20\d\d$", "", os.path.basename(path))
+            key = re.sub(r"\W", "", name.lower().replace("&", "and"))
+            spellings.setdefault(key, name)
+            outcomes.setdefault(key, {}).setdefault(target, set()).add(plan.stem)
+
+    rows = []
+    for key, by_target in outcomes.items():
+        count = len(set.union(*by_target.values()))
+        parts = [f'{len(by_target[target])} to "{target}"' for target in sorted(filter(None, by_target))]
+        parts += [f"{len(by_target[None])} staying"] if None in by_target else []
+        noun = "branch" if count == 1 else "branches"
+        rows.append((-count, spellings[key], f'"{spellings[key]}" in {count} {noun}: {", ".join(parts)}\n'))
+    return "".join(line for _, _, line in sorted(rows))
 
 
 def mender(*arguments):
@@ -98,26 +123,44 @@ dated = [home for home, (_, _, is_dated) in LAYOUT.items() if is_dated]
 levels = {home + level for home in dated for level in ["/<YYYY>", "/<YYYY>/<MM>"]}
 assert learned == set(LAYOUT) | levels, template
 
-mender("plan", "all", "template.txt", "plans")
-assert sorted(survey()) == sorted(before), "something moved before it was approved"
-plans = sorted(Path("plans").iterdir())
-assert len(plans) == BRANCHES
-for plan in plans:
-    plan.write_text(plan.read_text().replace("\napproved no", "\napproved yes"))
-mender("apply", "all", *plans)
-after = survey()
 
-assert sorted(file[2:] for file in after) == sorted(file[2:] for file in before)
-for branch, folder, first_branch, first_folder, home in after:
-    assert branch == first_branch
-    if home in LOCAL:
-        assert folder == home, f"{branch}: the local folder {home} is now {folder}"
-    elif folder != home:
-        # A folder that wasn't recognized may stay, but mustn't end up as some other folder.
-        assert folder not in LAYOUT, f"{branch}: {first_folder} went to {folder}, and not {home}"
-        assert os.path.basename(folder) == os.path.basename(first_folder), (branch, folder)
+def mend(root, *options):
+    """Returns the fraction of the stray files that are still astray."""
+    report = mender("strays", root, "template.txt", *options)
+    mender("plan", root, "template.txt", f"{root} plans", *options)
+    assert sorted(survey(root)) == sorted(before), "something moved before it was approved"
+    plans = sorted(Path(f"{root} plans").iterdir())
+    assert len(plans) == BRANCHES
+    assert report == strays_in(plans), report
+    for plan in plans:
+        plan.write_text(plan.read_text().replace("\napproved no", "\napproved yes"))
+    mender("apply", root, *plans)
+    after = survey(root)
 
-stray_before = sum(folder != home for _, folder, _, _, home in before)
-stray_after = sum(folder != home for _, folder, _, _, home in after)
-print(f"{len(after)} files, of which {stray_before} were astray and {stray_after} still are")
-assert stray_after <= stray_before * 0.02
+    assert sorted(file[2:] for file in after) == sorted(file[2:] for file in before)
+    for branch, folder, first_branch, first_folder, home in after:
+        assert branch == first_branch
+        if home in LOCAL:
+            assert folder == home, f"{branch}: the local folder {home} is now {folder}"
+        elif folder != home:
+            # A folder that wasn't recognized may stay, but mustn't end up as some other folder.
+            assert folder not in LAYOUT, f"{branch}: {first_folder} went to {folder}, and not {home}"
+            assert os.path.basename(folder) == os.path.basename(first_folder), (branch, folder)
+
+    stray_before = sum(folder != home for _, folder, _, _, home in before)
+    stray_after = sum(folder != home for _, folder, _, _, home in after)
+    print(f"{len(after)} files, of which {stray_before} were astray and {stray_after} still are")
+    return stray_after / stray_before
+
+
+shutil.copytree("all", "decided")
+left_by_guesses = mend("all")
+assert left_by_guesses <= 0.02
+
+# Head office decides every name, but only once if it differs just in case or punctuation.
+names = [f'name "{name}" is local' for name in ["Raffle", "Xmas party", "Refit", "Landlord"]]
+for home, (other_names, _, _) in LAYOUT.items():
+    names += [f'name "{name}" means "{home}"' for name in other_names + [os.path.basename(home)]
+              if name not in ["takings", "Pay roll", "STAFF", "Pricelists", "Health and Safety"]]
+Path("names.txt").write_text("\n".join(names))
+assert mend("decided", "--names", "names.txt") < left_by_guesses
