@@ -66,7 +66,7 @@ spec fn has_topic(id: Int, parent: Size?, key: Str, topics: [Topic]) -> Bool {
 }
 
 pub fn Matcher.new(template: Template, take decided: Decisions = Decisions {}) -> Matcher {
-  claim identical(result.template, template)
+  claim identical(result.template, template) and identical(result.decided, old decided)
 
   var topics = List<Topic>(), slots = Map<Topic, List<SlotId>>()
   for id, slot in template.slots {
