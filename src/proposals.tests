@@ -778,7 +778,7 @@ test "of two lines that cover a folder, a local one comes first, and then the lo
   expect proposal_for(["May Day 2025/b.txt"], model, "", names_file).lines() == [expected]
 }
 
-test "whatever the lines say, a local folder stays whole, and no other goes astray or changes date" (
+test "under any lines, a local folder stays whole, and no other goes astray or changes date" (
   layout: WordLayout,
   rulings: List<(Word, Ruling)>,
 ) {

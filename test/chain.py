@@ -87,7 +87,7 @@ def strays_in(plans):
     spellings, outcomes = {}, {}
     for plan in sorted(plans, key=lambda plan: plan.stem):
         text = plan.read_text()
-        guessed = re.findall(r'^# (?:Moves|MERGES) [^"\n]* position, .*\nmove "(.*)" -> "(.*)"', text, re.M)
+        guessed = re.findall(r'^# [^"\n]* position, .*\nmove "(.*)" -> "(.*)"', text, re.M)
         staying = re.findall(r'^# "(.*)" stays: (?!line |the template has no)', text, re.M)
         for path, target in sorted(guessed + [(path, None) for path in staying]):
             name = re.sub(r" 20\d\d$", "", os.path.basename(path))
@@ -98,10 +98,12 @@ def strays_in(plans):
     rows = []
     for key, by_target in outcomes.items():
         count = len(set.union(*by_target.values()))
-        parts = [f'{len(by_target[target])} to "{target}"' for target in sorted(filter(None, by_target))]
+        targets = sorted(filter(None, by_target))
+        parts = [f'{len(by_target[target])} to "{target}"' for target in targets]
         parts += [f"{len(by_target[None])} staying"] if None in by_target else []
         noun = "branch" if count == 1 else "branches"
-        rows.append((-count, spellings[key], f'"{spellings[key]}" in {count} {noun}: {", ".join(parts)}\n'))
+        name = spellings[key]
+        rows.append((-count, name, f'"{name}" in {count} {noun}: {", ".join(parts)}\n'))
     return "".join(line for _, _, line in sorted(rows))
 
 
@@ -144,7 +146,7 @@ def mend(root, *options):
             assert folder == home, f"{branch}: the local folder {home} is now {folder}"
         elif folder != home:
             # A folder that wasn't recognized may stay, but mustn't end up as some other folder.
-            assert folder not in LAYOUT, f"{branch}: {first_folder} went to {folder}, and not {home}"
+            assert folder not in LAYOUT, f"{branch}: {first_folder} went to {folder}, not {home}"
             assert os.path.basename(folder) == os.path.basename(first_folder), (branch, folder)
 
     stray_before = sum(folder != home for _, folder, _, _, home in before)
