@@ -48,8 +48,11 @@ data Index {
   years_below: Map<Text, Set<Year>> = Map(),  // in the names of its folders, at any depth
 }
 
+// A name is only ever read with its year in full, so no rule can tell "Mar 25" from "Mar 2025".
+fn name_to_read(path: Str) -> Text { names.in_full(trees.name_of(path)) }
+
 fn Index.note_year_of(edit self, path: Str) {
-  year = names.year_mentioned(trees.name_of(path)) else return
+  year = names.year_mentioned(name_to_read(path)) else return
   var above = trees.parent_of(path)
   while not above.is_empty() {
     @years_below.get_or_insert(above, Set()).add(year)
@@ -59,7 +62,7 @@ fn Index.note_year_of(edit self, path: Str) {
 
 // If "Restored 2025" holds "2023", then its year doesn't say when its files are from.
 fn Index.label_for(self, path: Str, around: Surroundings) -> Label {
-  name = trees.name_of(path)
+  name = name_to_read(path)
   label = names.read_label(name, around)
   if not label.key.is_empty()
       and label.period.year is some(own)
@@ -76,7 +79,8 @@ fn Index.label_for(self, path: Str, around: Surroundings) -> Label {
 fn read_labels(edit index: Index, parents: [(Text, Period)], is_month_unsure: Bool = false) {
   var neighbors = List<Text>()
   for (path, _) in parents {
-    if index.subfolders.get(path) is some(inside) { neighbors.extend(inside) }
+    inside = index.subfolders.get(path) else continue
+    for name in inside { neighbors.push(name_to_read(name)) }
   }
 
   if neighbors.is_empty() { return }

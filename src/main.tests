@@ -303,6 +303,72 @@ test "Windows' own files don't make folders alike, or unlike" with scenarios {
   })
 }
 
+// Runs a test on three branches that file by year and month, and Ryde and York with these files.
+fn with_invoices(ryde: [Text], york: [Text], scene: fn()) {
+  scenarios.run(main, autostart: false, () => {
+    for name in ["Bath", "Hull", "Leek"] { add_branch(name, ["Invoices/2026/03/invoice 1.pdf"]) }
+    add_branch("Ryde", ryde)
+    add_branch("York", york)
+    write_file(
+      "t.txt",
+      """
+        share 60
+        folder "Invoices"
+        folder "Invoices/<YYYY>"
+        folder "Invoices/<YYYY>/<MM>"
+        """,
+    )
+    scene()
+  })
+}
+
+fn invoices_for(months: [Str]) -> List<Text> {
+  List.filled_by(months.size, at => "Invoices/{months[at]}/invoice {at + 2}.pdf")
+}
+
+test "plan files the months that have short years" with scenarios {
+  ryde = invoices_for(["Sep 99", "Oct 99", "Nov 99", "Dec 99"])
+  with_invoices(ryde, invoices_for(["Oct 25", "Nov 25", "Dec 25", "Jan 26", "Feb 26"]), () => {
+    expect run_command("plan all t.txt plans")
+      == summary("4 to move  0 staying", "5 to move  0 staying")
+    expect (read_file("plans/Ryde.txt") else "").contains(`"Invoices/Dec 99" -> "Invoices/1999/12"`)
+    expect (read_file("plans/York.txt") else "").contains(`"Invoices/Nov 25" -> "Invoices/2025/11"`)
+  })
+}
+
+test "strays leaves out the months that have short years" with scenarios {
+  ryde = invoices_for(["Sept '25", "Oct '25", "Nov '25", "Dec '25"])
+  york = invoices_for(["JAN-25", "FEB-25", "MAR-25", "April25", "May25", "June25"])
+  with_invoices(ryde, york + ["Raffle/tickets.xlsx"], () => {
+    expect run_command("strays all t.txt")
+      == CommandResult { stdout: "\"Raffle\" in 1 branch: 1 staying\n" }
+  })
+}
+
+test "months with short years follow the line for the folder that they're in" with scenarios {
+  months = ["Jan 25", "Feb 25", "Mar 25", "Apr 25"]
+  ryde: List<Text> = months.map(month => "Refit/{month}/quote.docx")
+  with_invoices(ryde, months.map(month => "Bills/{month}/wella.tif"), () => {
+    write_file("names.txt", "name \"Bills\" means \"Invoices\"\nname \"Refit\" is local\n")
+    expect run_command(plan_with_names) == summary("0 to move  1 staying", "5 to move  0 staying")
+  })
+}
+
+test "two digits aren't a year in any other name" with scenarios {
+  york: List<Text> =
+    ["Takings Mar 25", "25 Mar", "03-25", "25"].map(name => "Invoices/{name}/note.txt")
+  with_invoices([], york, () => {
+    expected = """
+      "03-25" in 1 branch: 1 staying
+      "25" in 1 branch: 1 staying
+      "25 Mar" in 1 branch: 1 staying
+      "Takings Mar 25" in 1 branch: 1 staying
+
+      """
+    expect run_command("strays all t.txt") == CommandResult { stdout: expected }
+  })
+}
+
 // Runs a test on three branches that never strayed, and Ryde and York with these files.
 fn with_names(ryde: [Text], york: [Text], names: Str, scene: fn()) {
   model: List<Text> = [

@@ -113,6 +113,32 @@ pub fn month_named(word: Str) -> time.Month? {
   at + 1
 }
 
+// Returns the year that two digits stand for, as in "Mar 25".
+pub fn year_ending_in(digits: Int) -> Year {
+  require 0 <= digits <= 99
+  claim 1970 <= result <= 2069 and result % 100 == digits
+
+  digits + if digits < 70 { 2000 } else { 1900 }
+}
+
+// Returns the year of a name that's just a month's name and two digits, such as "Sept '25".
+pub fn short_year_in(name: Str) -> Year? {
+  digits = name.last_bytes(2)
+  if digits.size != 2 or not is_number(digits) { return none }
+  month = match tokenize(name[..name.size - 2]) {
+    [word] | [word, Token { role: :gap, .. }] => month_named(word.text)
+    else => none
+  }
+
+  if month is none { none } else { year_ending_in(try digits.parse_digits(10)) }
+}
+
+// Returns "Mar 2025" for "Mar 25", and any other name as it is.
+pub fn in_full(name: Str) -> Text {
+  year = short_year_in(name) else return name
+  "{name[..name.size - 2]}{year}"
+}
+
 // A salon is likely to have a folder for a stylist with one of these names.
 const first_names: List<Text> = ["jan", "april", "may", "june", "august"]
 

@@ -1,6 +1,6 @@
 import ./learning
 import ./plan_files
-import ./samples { Ruling, Word, WordLayout, branch_of, renamed, usual }
+import ./samples { MonthLayout, Ruling, Word, WordLayout, branch_of, renamed, usual }
 
 // `struck` is a folder that head office has deleted from the template, with all that's below it.
 fn proposal_for(
@@ -814,4 +814,41 @@ test "lines about other names change no plan" (layout: Layout) {
   files: List<Text> = layout.map(path => "{path.map(name => name.text).join("/")}/invoice.pdf")
   names_file = "name \"Raffles\" is local\nname \"Old bills\" means \"Finance/Invoices\""
   expect proposal_for(files, names_file: names_file) == proposal_for(files)
+}
+
+test "a month with a short year is filed under that year" {
+  (name, target) = each(("Nov 25", "2025/11"), ("Dec 99", "1999/12"), ("JAN00", "2000/01"))
+  expect proposal_for(usual + ["Finance/Invoices/{name}/invoice.pdf"]).lines()
+    == ["Finance/Invoices/{name} -> Finance/Invoices/{target}"]
+}
+
+test "a short year is doubted wherever the full one would be" {
+  folders = each(
+    "Invoices/2026/Mar 25",
+    "Invoices/2025/04/Mar 25",
+    "Invoices/Jan 25,Invoices/Tom",
+    "Invoices 2026/Mar 25",
+  )
+
+  files: List<Text> = folders.split(',').map(folder => "{folder}/invoice.pdf")
+  expect proposal_for(files, ["Invoices/2025/10/invoice.pdf"]).moves.targets.is_empty()
+}
+
+test "a branch with short years is filed as it would be with the years in full" (
+  layout: MonthLayout,
+  drawn_model: MonthLayout,
+) {
+  files = samples.short_files(layout)
+  model: List<Text> = each(
+    ["Invoices/2025/03/invoice.pdf"],
+    ["2025/Invoices/March/invoice.pdf"],
+    samples.short_files(drawn_model).map(file => samples.with_full_years(file)),
+  )
+
+  short = proposal_for(files, model)
+  full = proposal_for(files.map(file => samples.with_full_years(file)), model)
+  for file in files {
+    expect samples.with_full_years(short.moves.destination_of(file))
+      == full.moves.destination_of(samples.with_full_years(file))
+  }
 }

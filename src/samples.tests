@@ -53,6 +53,36 @@ pub fn files_of(layout: [WordPath]) -> List<Text> {
   layout.map(path => "{path.map(word => word.text).join("/")}/{path[path.size - 1].file}")
 }
 
+// Months with short years, and the neighbors and parents that change how a month is read.
+pub table MonthName | short: Str   | full: Str {
+  march             | "Mar 25"     | "Mar 2025"
+  joined            | "MARCH24"    | "MARCH2024"
+  old               | "Sept '99"   | "Sept '1999"
+  stylist           | "Jan-25"     | "Jan-2025"
+  person            | "Tom"        | "Tom"
+  year              | "2025"       | "2025"
+  named             | "Bills 2024" | "Bills 2024"
+  month             | "March"      | "March"
+  number            | "03"         | "03"
+  both              | "03 Mar"     | "03 Mar"
+  invoices          | "Invoices"   | "Invoices"
+  typo              | "Invoces"    | "Invoces"
+}
+
+pub type MonthPath = List<MonthName> where 1 <= it.size <= 3
+pub type MonthLayout = List<MonthPath> where 1 <= it.size <= 5
+
+pub fn short_files(layout: [MonthPath]) -> List<Text> {
+  layout.map(path => "{path.map(name => name.short).join("/")}/invoice.pdf")
+}
+
+// Writes out the years in a text, without the code that reads names.
+pub fn with_full_years(text: Str) -> Text {
+  var full = copy text
+  for name in MonthName.all { full = full.replace(name.short, name.full) }
+  full
+}
+
 // What a line says of a name. The target is empty if it calls it local.
 pub table Ruling | target: Str {
   local          | ""

@@ -56,6 +56,8 @@ test "a folder that no line could cover isn't counted" {
     "Staff/Rotas 2025",
     ".git",
     "Bills 2024/2023",
+    "Staff/Mar 25",
+    "Finance/Invoices/2023/Mar 25",
   )
   expect report_for([usual + ["{path}/a.txt"]]).is_empty()
 }
