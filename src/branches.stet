@@ -92,7 +92,8 @@ fn read_labels(edit index: Index, parents: [(Text, Period)], is_month_unsure: Bo
     inside = index.subfolders.get(parent) else continue
     for name in inside {
       path = trees.join(parent, name)
-      label = index.label_for(path, around)
+      var label = index.label_for(path, around)
+      label.has_short_year = names.short_year_in(name) is not none
       counterparts.get_or_insert((label.key, label.period.dating()), []).push((path, label.period))
       index.labels[path] = label
     }

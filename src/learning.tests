@@ -95,3 +95,20 @@ test "a year is learned as a level just if it isn't a financial one" {
   pattern = name.replace("*", if is_level { "<YYYY>" } else { "2026" })
   expect learned([[path], [path]]) == ["{pattern} 2"]
 }
+
+test "the template has a short year if that's the usual spelling" {
+  (name, pattern) = each(
+    ("Mar 25", "<Mon> <YY>"),
+    ("MAR-25", "<MON>-<YY>"),
+    ("March25", "<Month><YY>"),
+    ("Sept '25", "<Mon> '<YY>"),
+  )
+
+  expect learned([["Oct 2024/"], ["{name}/"], ["{name}/"]]) == ["{pattern} 3"]
+  expect learned([["{name}/"], ["Oct 2024/"], ["Nov 2024/"]]) == ["<Mon> <YYYY> 3"]
+}
+
+test "a short year that contradicts the folder above is spelled as it's written" {
+  expect learned([["2026/Mar 25/"], ["2026/Mar 25/"], ["2026/Mar 2025/"]])
+    == ["<YYYY> 3", "<YYYY>/Mar 25 3"]
+}

@@ -345,6 +345,36 @@ test "strays leaves out the months that have short years" with scenarios {
   })
 }
 
+test "short years are learned, and other months are filed that way" with scenarios {
+  scenarios.run(main, autostart: false, () => {
+    for name in ["Bath", "Hull", "Leek"] {
+      add_branch(name, invoices_for(["Jan 25", "Feb 25", "Mar 25", "Apr 25"]))
+    }
+
+    add_branch("York", invoices_for(["2025/01", "2025/02", "2025/03", "2025/04"]))
+    template = """
+      # The usual folder layout. <YYYY> stands for each year, and <MM> or the like for each month.
+      # Delete a folder's line if nothing should be moved to it or below it.
+
+      share 60  # a folder needs 3 of 4 branches
+
+      folder "Invoices"             # 4 branches
+      folder "Invoices/<Mon> <YY>"  # 3 branches
+
+      """
+    expected = """
+      Bath  0 to move  0 staying
+      Hull  0 to move  0 staying
+      Leek  0 to move  0 staying
+      York  4 to move  0 staying
+
+      """
+    expect run_command("learn all") == CommandResult { stdout: template }
+    expect learn_and_plan() == CommandResult { stdout: expected }
+    expect (read_file("plans/York.txt") else "").contains(`"Invoices/2025/01" -> "Invoices/Jan 25"`)
+  })
+}
+
 test "months with short years follow the line for the folder that they're in" with scenarios {
   months = ["Jan 25", "Feb 25", "Mar 25", "Apr 25"]
   ryde: List<Text> = months.map(month => "Refit/{month}/quote.docx")

@@ -24,6 +24,7 @@ pub data Label {
   period: Period = Period {},
   tokens: List<Token> = [],
   has_sort_number: Bool = false,  // as the first of its words, as in "01 Finance"
+  has_short_year: Bool = false,   // it's written "Mar 25", and all the above is about "Mar 2025"
 }
 
 pub type Role = gap | word | number | year | month

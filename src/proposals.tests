@@ -822,6 +822,21 @@ test "a month with a short year is filed under that year" {
     == ["Finance/Invoices/{name} -> Finance/Invoices/{target}"]
 }
 
+test "a template with short years files every year where it's read as that year again" {
+  (month, model): (Str, List<Text>) =
+    each(("Mar ", ["Invoices/Oct 25/invoice.pdf"]), ("MARCH", ["Invoices/OCTOBER25/invoice.pdf"]))
+
+  years = List.filled_by(200, at => 1900 + at)
+  moves = proposal_for(years.map(year => "Invoices/{year}/03/invoice.pdf"), model).moves
+  targets = years.map(year => moves.destination_of("Invoices/{year}/03"))
+  after = branch_of(targets.map(target => "{target}/"))
+  for at, year in years {
+    digits = "{year}".last_bytes(if 1970 <= year <= 2069 { 2 } else { 4 })
+    expect targets[at] == "Invoices/{month}{digits}"
+    expect period_at(targets[at], after) == Period { year, month: 3 }
+  }
+}
+
 test "a short year is doubted wherever the full one would be" {
   folders = each(
     "Invoices/2026/Mar 25",
@@ -842,6 +857,7 @@ test "a branch with short years is filed as it would be with the years in full" 
   model: List<Text> = each(
     ["Invoices/2025/03/invoice.pdf"],
     ["2025/Invoices/March/invoice.pdf"],
+    ["Invoices/Mar 25/invoice.pdf"],
     samples.short_files(drawn_model).map(file => samples.with_full_years(file)),
   )
 
@@ -849,6 +865,6 @@ test "a branch with short years is filed as it would be with the years in full" 
   full = proposal_for(files.map(file => samples.with_full_years(file)), model)
   for file in files {
     expect samples.with_full_years(short.moves.destination_of(file))
-      == full.moves.destination_of(samples.with_full_years(file))
+      == samples.with_full_years(full.moves.destination_of(samples.with_full_years(file)))
   }
 }

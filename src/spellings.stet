@@ -1,6 +1,6 @@
 // How a folder's name is written, apart from its date, so that it can be written for another date.
 import time
-import ./names { Label, Period }
+import ./names { Label, Period, Year }
 
 // Where several fit a name, as for "10" or "May", the earlier one is preferred.
 pub table MonthStyle | placeholder: Str {
@@ -28,7 +28,12 @@ fn MonthStyle.spell(self, month: time.Month) -> Text {
   }
 }
 
-pub type Piece = text(Text) | year | month(MonthStyle)
+// "Dec 69" is in 2069, so 1969 has to keep its century.
+fn shortened(year: Year) -> Text {
+  if names.year_ending_in(year % 100) == year { (year % 100).zero_pad(2) } else { "{year}" }
+}
+
+pub type Piece = text(Text) | year | short_year | month(MonthStyle)
 pub data Spelling { pieces: List<Piece> }
 
 // The name has the spelling's own text, and no year or month but the period's.
@@ -40,6 +45,11 @@ spec fn Piece.spelled(self, period: Period) -> [u8] {
   match self {
     :text(text) => text.bytes
     :year => if period.year is some(year) { signed_decimal(year) } else { [] }
+    :short_year => match period.year {
+      some(year) if 1970 <= year <= 2069 => zero_padded(year % 100, 2)
+      some(year) => signed_decimal(year)
+      none => []
+    }
     :month(style) => if period.month is some(month) { style.spell(month).bytes } else { [] }
   }
 }
@@ -52,6 +62,8 @@ pub fn Spelling.name_for(self, period: Period) -> Text {
     .map(piece => match piece {
       :text(text) => text
       :year => "{period.year else panic("a year's folder is only named for a known year")}"
+      :short_year =>
+        shortened(period.year else panic("a year's folder is only named for a known year"))
       :month(style) => {
         style.spell(period.month else panic("a month's folder is only named for a known month"))
       }
@@ -65,6 +77,7 @@ pub fn Spelling.pattern(self) -> Text {
     .map(piece => match piece {
       :text(text) => text
       :year => "<YYYY>"
+      :short_year => "<YY>"
       :month(style) => style.placeholder
     })
     .join("")
@@ -75,6 +88,8 @@ pub fn spellings_of(label: Label) -> List<Spelling> {
   var found: List<Spelling> = [Spelling { pieces: [] }]
   for token in label.tokens {
     choices: List<Piece> = match token.role {
+      :year if label.has_short_year => [:short_year]
+      :number if label.has_short_year => [:text(token.text.last_bytes(2))]  // as in "2026/Mar 25"
       :gap | :word | :number => [:text(token.text)]
       :year => [:year]
       :month => {
