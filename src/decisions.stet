@@ -1,8 +1,10 @@
 // The names file, in which head office decides a name once for the whole chain.
 import unicode
+import ./branches { Branch }
 import ./lines { Line, Mistake, quote }
 import ./names { Label }
 import ./templates { SlotId, Template }
+import ./trees
 
 // What a `means` line says.
 pub data Meaning { line_number: Int, target: SlotId }
@@ -69,7 +71,21 @@ spec fn Decisions.records(self, line: Line, template: Template) -> Bool {
   }
 }
 
-pub fn parse(text: Str, template: Template) -> Decisions {
+// Returns the keys of the names such as "Mar 25" that the branches have. A line for one of those
+// would seem to cover the folder, and wouldn't. Any other may be about a day, as in "Mar 25 2026".
+pub fn keys_with_short_years(chain: [Branch]) -> Set<Text> {
+  var keys = Set<Text>()
+  for branch in chain {
+    for folder in branch.folders {
+      if folder.label.has_short_year { keys.add(names.key_for(trees.name_of(folder.path))) }
+    }
+  }
+
+  keys
+}
+
+// No line's name may have one of `dated_keys`.
+pub fn parse(text: Str, template: Template, dated_keys: Set<Text> = Set()) -> Decisions {
   // No line is skipped or overridden, and each target is the folder that its line gives.
   claim if succeeds {
     lines.parse(text) succeeds
@@ -84,11 +100,11 @@ pub fn parse(text: Str, template: Template) -> Decisions {
 
     match line.fields {
       [:word("name"), :name(name), :word("is"), :word("local")] => {
-        key = decided.unused_key(name, line)
+        key = decided.unused_key(name, line, dated_keys)
         decided.local_lines[key] = line.number
       }
       [:word("name"), :name(name), :word("means"), :name(pattern)] => {
-        key = decided.unused_key(name, line)
+        key = decided.unused_key(name, line, dated_keys)
         target = patterns.find(pattern)
           else fail line.mistake("{quote(pattern)} isn't a template folder, as learn lists them")
         if template.slots[target].key.is_empty() {
@@ -105,9 +121,10 @@ pub fn parse(text: Str, template: Template) -> Decisions {
   decided
 }
 
-fn Decisions.unused_key(self, name: Str, line: Line) -> Text {
+fn Decisions.unused_key(self, name: Str, line: Line, dated_keys: Set<Text>) -> Text {
   if flaw_in(name) is some(flaw) { fail line.mistake("{quote(name)} {flaw.description}") }
   key = names.key_for(name)
+  if dated_keys.has(key) { fail line.mistake("{quote(name)} {Flaw.year.description}") }
   if (@local_lines.get(key) else @meanings.get(key)?.line_number) is some(earlier) {
     fail line.mistake("{quote(name)} was already decided on line {earlier}")
   }

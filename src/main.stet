@@ -100,7 +100,12 @@ fn read_inputs(root: cli.File, template_file: cli.File, options: PlanOptions) ->
 
   var decided = Decisions {}
   if options.names is some(file) {
-    decided = decisions.parse(io.read_text(file.path()), template) catch Mistake(mistake) {
+    text = io.read_text(file.path())
+    decided = decisions.parse(
+      text,
+      template,
+      decisions.keys_with_short_years(chain),
+    ) catch Mistake(mistake) {
       fail refusal_for(file, mistake)
     }
   }
