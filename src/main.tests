@@ -582,6 +582,23 @@ test "strays counts the names that no line covers, and changes nothing" with sce
   })
 }
 
+test "strays warns of a guess that only moves a folder's subfolders" with scenarios {
+  scenarios.run(main, autostart: false, () => {
+    for name in ["Bath", "Hull", "Leek"] {
+      add_branch(name, ["2025/Invoices/invoice 1.pdf", "2025/Photos/IMG_1.jpg"])
+    }
+
+    add_branch("Ryde", ["2025/Photos/IMG_3.jpg", "CCTV/door.mp4"])
+    add_branch("York", ["2025/Invoices/invoice 2.pdf", "CCTV/2025/IMG_2.jpg"])
+    write_file("t.txt", run_command("learn all").stdout)
+    expect run_command("strays all t.txt")
+      == CommandResult { stdout: "\"CCTV\" in 2 branches: 1 to \"<YYYY>/Photos\", 1 staying\n" }
+
+    write_file("names.txt", `name "CCTV" ` + each("is local", `means "<YYYY>/Photos"`))
+    expect run_command("strays all t.txt --names names.txt") == CommandResult {}
+  })
+}
+
 test "strays refuses the inputs that plan does" with scenarios {
   with_names([], ["Raffle/tickets.xlsx"], `name "Raffle 2025" is local`, () => {
     write_file("added.txt", "share 60\nfolder \"Raffle\"\n")

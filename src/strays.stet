@@ -5,18 +5,34 @@ import ./lines { quote }
 import ./matching { Match, Matcher }
 import ./proposals { Proposal }
 import ./templates { SlotId }
+import ./trees
 
 // A folder that a line could cover, but none does. Its target is the one that a `means` line would
 // give, or none if it stays.
 data Stray { path: Text, key: Text, name: Text, target: SlotId? }
 
-// No line covers the folder. The plan moves it to the target or a date below that, or if there's no
-// target, lists it as staying.
-spec fn is_reported(stray: Stray, found: Match, matcher: Matcher, proposal: Proposal) -> Bool {
+// The plan has a move for this folder, or for one inside it.
+spec fn has_move_in(path: Str, branch: Branch, proposal: Proposal) -> Bool {
+  any inner in branch.folders {
+    trees.is_within(inner.path, path) and proposal.moves.targets.has(inner.path)
+  }
+}
+
+// No line covers the folder. The plan moves it to the target or a date below that, or guesses that
+// it's the target and only moves its subfolders. If there's no target, it lists it as staying.
+spec fn is_reported(
+  stray: Stray,
+  found: Match,
+  branch: Branch,
+  matcher: Matcher,
+  proposal: Proposal,
+) -> Bool {
   found.finding is :matched(_) | :doubted(_, _) | :unmatched and match stray.target {
-    some(target) => proposal.moves.targets.has(stray.path)
-      and found.slot is some(slot)
-      and matcher.template.is_dated_form(slot, target)
+    some(target) if proposal.moves.targets.has(stray.path) =>
+      found.slot is some(slot) and matcher.template.is_dated_form(slot, target)
+    some(target) => found.finding is :matched(best)
+      and matcher.topics.get(target) == best.topic
+      and has_move_in(stray.path, branch, proposal)
     none => not proposal.moves.targets.has(stray.path)
       and any stay in proposal.stays { stay.path == stray.path }
   }
@@ -27,7 +43,7 @@ fn strays_in(branch: Branch, matcher: Matcher, proposal: Proposal) -> List<Stray
     any id, folder in branch.folders {
       folder.path == stray.path
         and id < proposal.matches.size
-        and is_reported(stray, proposal.matches[id], matcher, proposal)
+        and is_reported(stray, proposal.matches[id], branch, matcher, proposal)
     }
   }
 
@@ -43,12 +59,45 @@ fn strays_in(branch: Branch, matcher: Matcher, proposal: Proposal) -> List<Stray
       slot = proposal.matches[id].slot else panic("only a folder with a slot gets a move")
       target = matcher.template.named_slot(slot) else panic("a guess is at a folder with a name")
       found.push(Stray { ..stray, target })
-    } else if staying.has(folder.path) {
-      found.push(stray)
+      continue
     }
+
+    is_listed = staying.has(folder.path)
+    if is_listed { found.push(stray) }
+
+    :matched(best) = proposal.matches[id].finding else continue
+    reached = slots_reached_from(folder.path, branch, proposal)
+    var targets = reached.filter_map(slot => form_around(slot, best.topic, matcher))
+
+    // Even subfolders that go elsewhere may only be free to leave because of the guess.
+    if targets.is_empty() and not reached.is_empty() and not is_listed {
+      targets.push(matcher.topics.find(best.topic) else panic("a guess is at a template folder"))
+    }
+
+    for target in targets { found.push(Stray { ..stray, target }) }
   }
 
   found
+}
+
+// Returns the slot of each folder in this one that has a move.
+fn slots_reached_from(path: Str, branch: Branch, proposal: Proposal) -> List<SlotId> {
+  var slots = List<SlotId>()
+  for id, inner in branch.folders {
+    if trees.is_within(inner.path, path) and proposal.moves.targets.has(inner.path) {
+      slots.push(proposal.matches[id].slot else panic("only a folder with a slot gets a move"))
+    }
+  }
+
+  slots
+}
+
+// Returns the slot that names this topic, if it's `id` or is above it. The template may have a
+// topic in several forms, such as "Photos" and "<YYYY>/Photos".
+fn form_around(id: SlotId, topic: Str, matcher: Matcher) -> SlotId? {
+  named = try matcher.template.named_slot(id)
+  if matcher.topics[named] == topic { return named }
+  form_around(try matcher.template.slots[named].parent, topic, matcher)
 }
 
 // The branches that have one name, by their positions.

@@ -1,7 +1,6 @@
 import ./learning
 import ./plan_files
 import ./samples { Ruling, Word, WordLayout, branch_of, renamed, usual }
-import ./trees
 
 fn slots_kept(template: templates.Template, struck: Str = "") -> Set<SlotId> {
   var wanted = Set<SlotId>()
@@ -86,16 +85,71 @@ test "a target has the dates above it or in its name, but not those below it" {
     == ["\"Bills\" in 1 branch: 1 to \"{target}\""]
 }
 
-test "a folder isn't said to move if only its subfolders do" {
-  expect report_for([["Bills/2026/invoice.pdf"]], ["2025/Invoices/invoice.pdf"]).is_empty()
+test "a guess that only moves subfolders is counted under its own target" {
+  expect report_for([["Bills/2026/invoice.pdf"]], ["2025/Invoices/invoice.pdf"])
+    == [`"Bills" in 1 branch: 1 to "<YYYY>/Invoices"`]
   expect report_for([["2024/Finanse/Bills/invoice.pdf"]])
-    == [`"Bills" in 1 branch: 1 to "Finance/Invoices"`]
+    == [`"Bills" in 1 branch: 1 to "Finance/Invoices"`, `"Finanse" in 1 branch: 1 to "Finance"`]
+  expect report_for([["Finanse/Invoices/2026/03/a.pdf"]], ["2025/Finance/Invoices/03/a.pdf"])
+    == [`"Finanse" in 1 branch: 1 to "<YYYY>/Finance"`]
+}
+
+test "such a folder counts as staying too, if it has loose files or its own move is blocked" {
+  expect report_for([["CCTV/2026/IMG_2.jpg", "CCTV/IMG_3.jpg"]], ["2025/Photos/IMG_1.jpg"])
+    == [`"CCTV" in 1 branch: 1 to "<YYYY>/Photos", 1 staying`]
+  expect report_for([["Photos", "Photo/2026/a.jpg"]], ["Photos/a.jpg", "2025/Photos/a.jpg"])
+    == [`"Photo" in 1 branch: 1 to "<YYYY>/Photos", 1 staying`]
+}
+
+test "such a folder is counted under each form of the target that its subfolders go to" {
+  model: List<Text> = ["Photos/a.jpg", "2025/Photos/a.jpg", "Photos 2025-03/a.jpg"]
+  chain: List<List<Text>> = [["CCTV/2026/a.jpg", "CCTV/Mar 24/a.jpg"]]
+  expect report_for(chain, model, "Photos")
+    == [`"CCTV" in 1 branch: 1 to "<YYYY>/Photos", 1 to "Photos <YYYY>-<MM>"`]
+  expect report_for(chain, model) == [`"CCTV" in 1 branch: 1 to "Photos"`]
+}
+
+test "a guess whose subfolders only go elsewhere is counted, as staying if the plan says so" {
+  model: List<Text> = ["2025/Photos/IMG_1.jpg", "Rotas/rota.csv"]
+  leaving = `"Rotas" in 1 branch: 1 to "Rotas"`
+  expect report_for([["Photo/IMG_2.jpg", "Photo/Rotas/rota.csv"]], model)
+    == [`"Photo" in 1 branch: 1 staying`, leaving]
+  expect report_for([["Photo/Rotas/rota.jpg"]], model)
+    == [`"Photo" in 1 branch: 1 to "<YYYY>/Photos"`, leaving]
+}
+
+test "a guess isn't counted under its target if nothing in the folder moves" {
+  model: List<Text> = ["2025/Photos/IMG_1.jpg"]
+  expect report_for([["CCTV/IMG_2.jpg", "CCTV 2/2026/"]], model)
+    .has(`"CCTV" in 1 branch: 1 staying`)
+  expect report_for([["CCTV/2026/IMG_2.jpg"]], model, "<YYYY>/Photos")
+    == [`"CCTV" in 1 branch: 1 staying`]
+}
+
+test "nothing moves from a folder with an odd name unless that name is counted" (
+  layout: WordLayout,
+) {
+  model: List<Text> = each(
+    usual,
+    usual.map(file => "2023/{file.replace("2023/", "").replace("2024/", "")}"),
+    ["Photos/IMG_1.jpg", "2023/Photos/IMG_1.jpg", "Invoices 2023-09/invoice.pdf"],
+  )
+
+  template = learning.learn([branch_of(model)], 60)
+  (matcher, wanted) = (Matcher(template), slots_kept(template, each("", "Photos")))
+  branch = branch_of(samples.files_of(layout))
+  text = report([branch], matcher, wanted)
+  for source, _ in proposals.propose(branch, matcher, wanted).moves.targets {
+    for name in source.split('/') {
+      if name is "Finanse" | "Bills" | "CCTV" | "Admin" { expect text.contains("\"{name}\" in") }
+    }
+  }
 }
 
 // Reads what a written plan does with each name that it guesses at or leaves. The template's own
 // names are left out, since only their places tell whether they're odd.
 fn outcomes_in(proposal: Proposal, files: [Text]) -> Set<(Text, Text)> {
-  var outcomes = Set<(Text, Text)>(), comment = ""
+  var fates = List<(Text, Text)>(), comment = ""
   for line in plan_files.write(branch_of(files), proposal).lines() {
     outcome: (Str, Text)? = match line.split('"').list() {
       ["move ", source, " -> ", target, ""]
@@ -107,8 +161,25 @@ fn outcomes_in(proposal: Proposal, files: [Text]) -> Set<(Text, Text)> {
     }
 
     comment = line
-    (path, fate) = outcome else continue
+    if outcome is some((path, fate)) { fates.push((path, fate)) }
+  }
 
+  // A plan doesn't write out the target of a guess that only moves subfolders.
+  for id, folder in branch_of(files).folders {
+    :matched(best) = proposal.matches[id].finding else continue
+    if proposal.moves.targets.has(folder.path) { continue }
+    place = branch_of(usual).folders
+        .first_where(each => each.path.lower_ascii() == best.topic)?.path
+      else panic("a guess is at a usual folder")
+    inner = proposal.moves.targets.filter((source, _) => source.starts_with("{folder.path}/"))
+    if inner.any((_, target) => "{target}/".starts_with("{place}/"))
+        or (not inner.is_empty() and not fates.has((folder.path, "staying"))) {
+      fates.push((folder.path, "to \"{place}\""))
+    }
+  }
+
+  var outcomes = Set<(Text, Text)>()
+  for (path, fate) in fates {
     // If a line's move is blocked, the plan gives the obstacle and not the line.
     if proposal.evidence.get(path) is some(:line(_)) { continue }
 
