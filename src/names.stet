@@ -124,6 +124,11 @@ pub fn year_ending_in(digits: Int) -> Year {
 
 // Returns the year of a name that's just a month's name and two digits, such as "Sept '25".
 pub fn short_year_in(name: Str) -> Year? {
+  // It's the one year from 1970 to 2069 that ends as the name does.
+  claim if result is some(year) {
+    1970 <= year <= 2069 and name.last_bytes(2).parse_digits(10) == year % 100
+  }
+
   digits = name.last_bytes(2)
   if digits.size != 2 or not is_number(digits) { return none }
   month = match tokenize(name[..name.size - 2]) {

@@ -18,6 +18,12 @@ spec fn has_move_in(path: Str, branch: Branch, proposal: Proposal) -> Bool {
   }
 }
 
+spec fn is_acted_on(id: Int, branch: Branch, proposal: Proposal) -> Bool {
+  proposal.matches.get(id)?.finding is some(:matched(_))
+    and branch.folders.get(id) is some(folder)
+    and has_move_in(folder.path, branch, proposal)
+}
+
 // No line covers the folder. The plan moves it to the target or a date below that, or guesses that
 // it's the target and only moves its subfolders. If there's no target, it lists it as staying.
 spec fn is_reported(
@@ -44,6 +50,15 @@ fn strays_in(branch: Branch, matcher: Matcher, proposal: Proposal) -> List<Stray
       folder.path == stray.path
         and id < proposal.matches.size
         and is_reported(stray, proposal.matches[id], branch, matcher, proposal)
+    }
+  }
+
+  // If a plan moves a folder that was guessed at, or anything in it, that folder is counted, unless
+  // no line could have its name.
+  claim every id, folder in branch.folders {
+    if is_acted_on(id, branch, proposal)
+        and decisions.flaw_in(folder.label.undated_name()) is none {
+      any stray in result { stray.path == folder.path and stray.key == folder.label.key }
     }
   }
 
@@ -82,6 +97,8 @@ fn strays_in(branch: Branch, matcher: Matcher, proposal: Proposal) -> List<Stray
 
 // Returns the slot of each folder in this one that has a move.
 fn slots_reached_from(path: Str, branch: Branch, proposal: Proposal) -> List<SlotId> {
+  claim (result.size > 0) == has_move_in(path, branch, proposal)
+
   var slots = List<SlotId>()
   for id, inner in branch.folders {
     if trees.is_within(inner.path, path) and proposal.moves.targets.has(inner.path) {
@@ -95,6 +112,8 @@ fn slots_reached_from(path: Str, branch: Branch, proposal: Proposal) -> List<Slo
 // Returns the slot that names this topic, if it's `id` or is above it. The template may have a
 // topic in several forms, such as "Photos" and "<YYYY>/Photos".
 fn form_around(id: SlotId, topic: Str, matcher: Matcher) -> SlotId? {
+  claim if result is some(found) { matcher.topics.get(found) == topic }
+
   named = try matcher.template.named_slot(id)
   if matcher.topics[named] == topic { return named }
   form_around(try matcher.template.slots[named].parent, topic, matcher)
