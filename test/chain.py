@@ -40,6 +40,8 @@ ODD_DATES = [
     lambda year, month: f"Year {year}/{month:02} {calendar.month_abbr[month]}",
     lambda year, month: f"{year}-{month:02}",
     lambda year, month: f"{calendar.month_abbr[month]}/{year}",
+    lambda year, month: f"{calendar.month_abbr[month]} {year % 100}",
+    lambda year, month: f"{calendar.month_name[month].upper()}{year % 100}",
 ]
 
 
