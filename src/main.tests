@@ -415,6 +415,48 @@ test "two digits aren't a year in any other name" with scenarios {
   })
 }
 
+const signed: List<Text> = [
+  "Consent/16+/form.docx",
+  "Consent/<16/form.docx",
+  "Patch tests/+ve/test.pdf",
+  "Patch tests/-ve/test.pdf",
+]
+
+test "folders that only a sign tells apart are both in the template, and stay" with scenarios {
+  scenarios.run(main, autostart: false, () => {
+    folders: List<Text> = [
+      "Consent", "Consent/16+", "Consent/<16", "Patch tests", "Patch tests/+ve", "Patch tests/-ve",
+    ]
+    expect planned(signed, folders, [("York", signed)]).is_empty()
+  })
+}
+
+test "a folder with another sign is a stray, and only a line merges it" with scenarios {
+  scenarios.run(main, autostart: false, () => {
+    model: List<Text> = ["Cash ups/till.csv", "Consent/16+/form.docx", "Patch tests/+ve/test.pdf"]
+    for name in ["Bath", "Hull", "Leek"] { add_branch(name, model) }
+    add_branch("York", signed.filter(file => not file.contains("+ve")) + ["Cash-ups/till.csv"])
+    write_file("t.txt", run_command("learn all").stdout)
+    expect run_command("strays all t.txt").stdout
+      == "\"-ve\" in 1 branch: 1 staying\n\"<16\" in 1 branch: 1 staying\n"
+
+    write_file(
+      "names.txt",
+      """
+        name "-ve" is local
+        name "+ve" means "Cash ups"
+        name "16" is local
+        name "<16" means "Consent/16+"
+        """,
+    )
+
+    expect run_command(plan_with_names).exit_code == 0
+    text = read_file("plans/York.txt") else ""
+    expect text.contains(`"Patch tests/-ve" stays: line 1 of the names file calls it local`)
+    expect text.contains("line 4 of the names file\nmove \"Consent/<16\" -> \"Consent/16+\"")
+  })
+}
+
 // Runs a test on three branches that never strayed, and Ryde and York with these files.
 fn with_names(ryde: [Text], york: [Text], names: Str, scene: fn()) {
   model: List<Text> = [
