@@ -210,6 +210,61 @@ test "no folder is moved to its opposite, though each is still found under a typ
   expect proposal_for(own + [misspelled], model).moves.destination_of(misspelled) == model[0]
 }
 
+// Names that are alike but for their signs, and some to go above and below them.
+table Signed | text: Str     | signs: Str {
+  positive   | "+ve"         | "+"
+  negative   | "-VE"         | "-"
+  unsigned   | "ve"          | ""
+  dated      | "2025 -ve"    | "-"
+  tests      | "Tests"       | ""
+  passed     | "Test-ve"     | "-"
+  failed     | "Tests (+ve)" | "+"
+  under      | "<16"         | "<"
+  over       | "> 16"        | ">"
+  plus       | "16 +"        | "+"
+  age        | "16"          | ""
+  joined     | "Cut+color"   | "+"
+  spaced     | "Cut + color" | ""
+  year       | "2025"        | ""
+}
+
+// Finds the signs in a path made of those names, without the code that reads names.
+fn signs_along(path: Str) -> Text {
+  path.split('/')
+    .map(name => Signed.all.first_where(each => each.text == name)?.signs else "")
+    .join("")
+}
+
+fn tests_in(layout: [List<Signed>]) -> List<Text> {
+  layout.map(path => "{path.map(name => name.text).join("/")}/test.pdf")
+}
+
+fn expect_signs_kept(files: [Text], model: [Text]) {
+  moves = proposal_for(files, model).moves
+  for file in files {
+    expect signs_along(moves.destination_of(file)) == signs_along(file)
+  }
+}
+
+type SignedPath = List<Signed> where 1 <= it.size <= 3
+type SignedLayout = List<SignedPath> where 1 <= it.size <= 3
+
+test "no file's path gains, loses or changes a sign, whatever the template" (
+  layout: SignedLayout,
+  model: SignedLayout,
+) {
+  expect_signs_kept(tests_in(layout), tests_in(model))
+  expect_signs_kept(tests_in(layout) + tests_in(model), tests_in(model))
+}
+
+test "no file's path gains, loses or changes a sign, with any name above or below another" {
+  (name, usual_name) = (each(Signed.all), each(Signed.all))
+  for other in Signed.all {
+    expect_signs_kept(tests_in([[name, other]]), tests_in([[usual_name, other]]))
+    expect_signs_kept(tests_in([[other, name]]), tests_in([[other, usual_name]]))
+  }
+}
+
 test "a partly named folder isn't merged with the template's, if that has a typo" {
   files: List<Text> = [
     "Invoice/wella credit.pdf",
