@@ -20,6 +20,7 @@
 12. A month's folder with a short year is filed as it would be with the year in full.
 13. Reading short years changes nothing in the template or the plans of a chain with no such folder.
 14. If a plan moves anything on a guess about a folder that a line could cover, `strays` counts that folder.
+15. Only a `means` line can have a plan merge folders with different signs.
 
 ## Other rules
 - A branch is each folder in BRANCHES that isn't hidden. A link there is skipped with a warning. If any folder can't be read, `learn`, `strays` and `plan` stop, since the shares would be wrong.
@@ -27,6 +28,8 @@
 - Hidden files and folders are counted and move with their parent, but are never matched or learned from. A file named `desktop.ini` or `Thumbs.db`, in any case, is hidden too. Two hidden folders are never merged, and one is numbered.
 - The share is 60% unless `--share` gives it, and is always a majority (51 to 100).
 - A branch is behind a folder if it has that name, apart from case and punctuation, in the template's parent or in a folder that's matched to it. A typo doesn't count.
+- A sign isn't mere punctuation, in any rule here or in README.md. Two names have the same signs if those come in the same order, wherever they are, so `+16` is `16+`. There's no sign between a year and its month, or in a name that's only a date, such as `+2025`. `Payroll+2025` has one.
+- No guess changes the signs in a folder's path either, so neither `-ve/Photos` nor `Photos` becomes `+ve/Photos`, unless a `means` line has sent its parent to `+ve`. A number with a sign, as in `16+ forms`, isn't for sorting.
 - The template spells each folder as most branches do. A tie goes to the first branch by name.
 - `plan` learns the template again, and refuses a template file that lists a folder without the share. A folder can be struck out by hand, but not added or renamed.
 - Years are 1900 to 2099, and month names are English. `2025-26`, `Tax 2025-26` and full dates aren't dates.

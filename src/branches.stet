@@ -12,6 +12,7 @@ pub data Folder {
   parent: FolderId?,  // none at the top of the branch
   label: Label,
   date_hints: List<DateHint>,  // including those of the folders above it
+  signs: Text,                 // the same
   has_files: Bool,             // directly in it, hidden ones aside
   contents: Contents,          // left empty for a year or a month, whose name is all that matters
 }
@@ -100,7 +101,8 @@ fn read_labels(edit index: Index, parents: [(Text, Period)], is_month_unsure: Bo
   }
 
   for (key, dating), group in counterparts {
-    may_be_month = dating.has_year and not dating.has_month and names.month_named(key) is not none
+    is_month_name = names.month_named(key.trim_chars(names.sign_marks)) is not none
+    may_be_month = dating.has_year and not dating.has_month and is_month_name
     read_labels(edit index, group, is_month_unsure or may_be_month)
   }
 }
@@ -109,6 +111,7 @@ fn read_labels(edit index: Index, parents: [(Text, Period)], is_month_unsure: Bo
 fn add_subfolders(edit folders: List<Folder>, index: Index, parent: FolderId?) -> Tally {
   path: Text = if parent is some(id) { folders[id].path } else { "" }
   hints: List<DateHint> = if parent is some(id) { folders[id].date_hints } else { [] }
+  signs: Text = if parent is some(id) { folders[id].signs } else { "" }
   var tally = Tally()
   if index.files.get(path) is some(files) {
     for file in files {
@@ -125,6 +128,7 @@ fn add_subfolders(edit folders: List<Folder>, index: Index, parent: FolderId?) -
       path: own_path,
       parent,
       date_hints: hints + date_hints.hints_in(label),
+      signs: signs + label.signs,
       label,
       has_files: index.files.has(own_path),
       contents: Contents(),

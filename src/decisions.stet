@@ -77,7 +77,10 @@ pub fn keys_with_short_years(chain: [Branch]) -> Set<Text> {
   var keys = Set<Text>()
   for branch in chain {
     for folder in branch.folders {
-      if folder.label.has_short_year { keys.add(names.key_for(trees.name_of(folder.path))) }
+      if not folder.label.has_short_year { continue }
+      name = trees.name_of(folder.path)
+      keys.add(names.key_for(name))
+      keys.add(names.key_for(names.words_of(name).join(" ")))  // "Mar+25" is "Mar 25" too.
     }
   }
 

@@ -65,7 +65,8 @@ test "a name is only decided once, apart from case and punctuation" {
   first = `name "Cash ups" ` + each("is local", `means "Finance"`)
   second = `name "CASH-UPS" ` + each("is local", `means "Finance"`)
   expect mistake_in("{first}\n# Again\n{second}") == `3: "CASH-UPS" was already decided on line 1`
-  expect mistake_in("name \"1-1\" is local\nname \"11\" is local") == "none"
+  (name, other) = each(("1-1", "11"), ("+ve", "-ve"), ("16+", "16"))
+  expect mistake_in("name {quote(name)} is local\nname {quote(other)} is local") == "none"
 }
 
 test "a target is a template folder, written as learn lists it" {

@@ -142,11 +142,13 @@ fn slot_for(kind: Kind, sightings: Sightings, branches: [Branch], template: Temp
   })
 
   hints: List<DateHint> = if kind.parent is some(id) { template.slots[id].date_hints } else { [] }
+  signs: Text = if kind.parent is some(id) { template.slots[id].signs } else { "" }
   Slot {
     parent: kind.parent,
     key: kind.key,
     dating: kind.dating,
     date_hints: hints + date_hints.hints_in(example),
+    signs: signs + example.signs,
     spelling,
     gist: Gist(example),
     contents: contents.average(contents_by_branch),

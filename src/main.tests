@@ -385,7 +385,7 @@ test "months with short years follow the line for the folder that they're in" wi
 }
 
 test "a line for a month's folder is refused, and not ignored" with scenarios {
-  with_invoices([], invoices_for([each("Mar 25", "MAR25", "2026/Mar-25")]), () => {
+  with_invoices([], invoices_for([each("Mar 25", "MAR25", "Mar+25", "2026/Mar-25")]), () => {
     write_file("names.txt", `name "Mar 25" ` + each("is local", `means "Invoices"`))
     expect run_command(each(plan_with_names, "strays all t.txt --names names.txt"))
       == refused(`names.txt:1: "Mar 25" has a year, but a line is about a name without its date`)

@@ -147,7 +147,8 @@ pub spec fn Matcher.is_placed(self, folder: Folder, earlier: [Match], found: Mat
 }
 
 // The evidence is this folder's own, and it's strong. It leads that for every other template
-// folder, and is enough for a merge if there's a rival. The two paths hint at the same dates.
+// folder, and is enough for a merge if there's a rival. The two paths hint at the same dates. The
+// two names have the same signs, and so do the paths, unless the folder is in the usual parent.
 pub spec fn Matcher.is_convincing(
   self,
   survey: Survey,
@@ -169,7 +170,10 @@ pub spec fn Matcher.is_convincing(
     }
     and (best.evidence.outweighs_rival() or not @is_contested(survey, rivalry, id, earlier, best))
     and any at, slot in @template.slots {
-      @topics[at] == best.topic and date_hints.agree(survey.folders[id].date_hints, slot.date_hints)
+      @topics[at] == best.topic
+        and date_hints.agree(survey.folders[id].date_hints, slot.date_hints)
+        and survey.gists.get(id)?.signs == slot.gist.signs
+        and (best.evidence.position is :usual or survey.folders[id].signs == slot.signs)
     }
 }
 
@@ -462,7 +466,13 @@ fn Matcher.match_odd(
   }
 
   // "2022-23/Invoices" isn't "2025-26/Invoices", however alike they are.
-  if not date_hints.agree(survey.folders[id].date_hints, @slot_naming(best.topic).date_hints) {
+  usual = @slot_naming(best.topic)
+  if not date_hints.agree(survey.folders[id].date_hints, usual.date_hints) {
+    return Match { finding: :unmatched }
+  }
+
+  // Nor is "-ve/Photos" "+ve/Photos", unless a line has made "-ve" the usual parent.
+  if best.evidence.position is not :usual and survey.folders[id].signs != usual.signs {
     return Match { finding: :unmatched }
   }
 

@@ -20,7 +20,8 @@ pub fn Period.dating(self) -> Dating {
 // A name with its date taken out.
 pub data Label {
   words: List<Text> = [],  // in lower case, and empty if the name is only a date
-  key: Text = "",          // the same for names that differ only in case, punctuation or date
+  signs: Text = "",        // in their order, such as the "<" of "<16"
+  key: Text = "",          // the same for names that differ only in case, date or other punctuation
   period: Period = Period {},
   tokens: List<Token> = [],
   has_sort_number: Bool = false,  // as the first of its words, as in "01 Finance"
@@ -68,25 +69,65 @@ fn key_of(words: [Text]) -> Text {
   words.map(word => if is_number(word) { "#{word}" } else { word }).join("")
 }
 
+pub const sign_marks = ascii_set("<>+-")
+
+fn is_date_at(tokens: [Token], at: Int) -> Bool { tokens.get(at)?.role is some(:year | :month) }
+
+// Returns the signs in one token. The "+" is none in "Cut + color", or in the date "2025+03".
+fn signs_at(tokens: [Token], at: Int) -> Text {
+  if tokens[at].role is not :gap or (is_date_at(tokens, at - 1) and is_date_at(tokens, at + 1)) {
+    return ""
+  }
+
+  var signs = ""
+  marks = tokens[at].text.char_list()
+  for place, mark in marks {
+    is_sign = match mark {
+      '<' | '>' => true
+      '+' => not [place - 1, place + 1].all(near => marks.get(near) is some(c) and c.is_space())
+      '-' => place == marks.size - 1
+        and tokens.get(at + 1) is some(next)
+        and next.text.equals_no_case_ascii("ve")
+      else => false
+    }
+
+    if is_sign { signs.push_char(mark) }
+  }
+
+  signs
+}
+
+fn signs_in(tokens: [Token]) -> Text {
+  var signs = ""
+  for at in 0..tokens.size { signs.add(signs_at(tokens, at)) }
+  signs
+}
+
 // Returns the key that a folder with this name has, if none of the name is read as a date.
-pub fn key_for(name: Str) -> Text { key_of(words_of(name)) }
+pub fn key_for(name: Str) -> Text {
+  tokens = tokenize(name)
+  key_of(words_in(tokens)) + signs_in(tokens)
+}
 
 // "May Day 2025" is read as "Day" in May, but the month may well be part of its name.
 pub fn Label.key_with_month(self) -> Text {
   key_of(words_in(@tokens.map(token => {
     is_month_name = token.role is :month and not is_number(token.text)
     if is_month_name { Token { ..token, role: :word } } else { token }
-  })))
+  }))) + @signs
 }
 
-// Returns the name less its date and the punctuation beside that. A space keeps words apart.
+// Returns the name less its date and the punctuation beside that, apart from signs. A space keeps
+// words apart.
 pub fn Label.undated_name(self) -> Text {
   var parts: List<Text> = [""]
   for at, token in @tokens {
-    is_beside_date = [at - 1, at + 1].any(near => @tokens.get(near)?.role is some(:year | :month))
-    if token.role is :year | :month or (token.role is :gap and is_beside_date) {
-      if token.text.trim() == "&" { parts.push("&") }  // It's a word.
+    is_beside_date = is_date_at(@tokens, at - 1) or is_date_at(@tokens, at + 1)
+    if is_date_at(@tokens, at) {
       parts.push("")
+    } else if token.role is :gap and is_beside_date {
+      parts[parts.size - 1].add(signs_at(@tokens, at))
+      if token.text.trim() == "&" { parts.append(["&", ""]) }  // It's a word.
     } else {
       parts[parts.size - 1].add(token.text)
     }
@@ -210,7 +251,7 @@ pub fn Surroundings.new(above: Period, neighbors: [Str]) -> Surroundings {
       around.has_plain_names = true
     }
 
-    if split_leading_number(words_in(tokens)) is some((number, rest)) {
+    if split_leading_number(words_in(tokens), tokens) is some((number, rest)) {
       around.leading_numbers.get_or_insert(rest, Set()).add(number)
     }
 
@@ -230,19 +271,27 @@ fn Surroundings.counts_months(self, numbered: Numbered) -> Bool {
     and not @other_series.has(numbered.series)
 }
 
-// Returns the short number that some words begin with, and the key of the others.
-fn split_leading_number(words: [Text]) -> (Text, Text)? {
+// Returns the short number that a name's words begin with, and the key of the others. A number with
+// a sign, as in "<16 forms" or "16+ forms", is part of the name.
+fn split_leading_number(words: [Text], tokens: [Token]) -> (Text, Text)? {
   [first, _, ..] = words else return none
-  if is_number(first) and first.size <= 2 { (first, key_of(words[1..])) } else { none }
+  if not is_number(first) or first.size > 2 { return none }
+  at = try tokens.find_where(token => token.role is :number)
+  has_sign = (at > 0 and not signs_at(tokens, at - 1).is_empty())
+    or tokens.get(at + 1)?.text.get(0) is some('+' | '<' | '>')
+  if has_sign { none } else { (first, key_of(words[1..]) + signs_in(tokens)) }
 }
 
 // Beside "04 Takings", the number in "03 Takings" isn't for sorting, since it tells them apart.
 fn Surroundings.label_of(self, words: [Text], period: Period, tokens: [Token]) -> Label {
   claim result.period == period
 
-  has_sort_number = split_leading_number(words) is some((_, rest))
+  has_sort_number = split_leading_number(words, tokens) is some((_, rest))
     and (@leading_numbers.get(rest)?.size else 0) <= 1
-  Label { key: key_of(words), words, period, tokens, has_sort_number }
+
+  // If a name is only a date, then all of its punctuation is the date's.
+  signs = if words.is_empty() { "" } else { signs_in(tokens) }
+  Label { key: key_of(words) + signs, words, signs, period, tokens, has_sort_number }
 }
 
 // Even with a year, "April" may be a stylist if she's beside "Tom" and no sure month.

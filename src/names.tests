@@ -21,6 +21,21 @@ test "case, spacing and punctuation don't change a key" {
   expect read_one("---") != read_one("___")
 }
 
+test "a sign is part of a key" {
+  expect read_one(each("+ve", "+ VE", "(+ve)")) == "ve+ - -"
+  expect read_one(each("Test -ve", "TEST-VE", "test - (-ve)")) == "testve- - -"
+  expect read_all(["<16", "> 16", "16 +", "16"]) == ["#16< - -", "#16> - -", "#16+ - -", "#16 - -"]
+  expect read_one(each("Cut+color", "Cut +color", "Cut+ color")) == "cutcolor+ - -"
+  expect read_one(each("2023-ve", "-ve 2023")) == "ve- 2023 -"
+}
+
+test "a spaced plus, another dash and a date's punctuation aren't signs" {
+  expect read_one(each("Cut + color", "Cut\u{a0}+\u{a0}color", "-Cut-color-")) == "cutcolor - -"
+  expect read_all(["Hair-vendors", "- ve"]) == ["hairvendors - -", "ve - -"]
+  expect read_one(each("2023+03", "March>2023", "+2023-03")) == " 2023 3"
+  expect read_one("Invoices 2023+03") == "invoices 2023 3"
+}
+
 test "years" {
   expect read_one(each("2023", "Year 2023", "_2023")) == " 2023 -"
   expect read_one(each("Invoices 2023", "2023_invoices")) == "invoices 2023 -"
@@ -91,6 +106,10 @@ test "a name is spelled without its date, and still has its key" {
     ("March bills 2023", "bills"),
     ("Bills_2023_paid", "Bills paid"),
     ("Bills 2023 & receipts", "Bills & receipts"),
+    ("2023-ve", "-ve"),
+    ("Consent 16+ (2023)", "Consent 16+"),
+    ("Cut 2023+ color", "Cut +color"),
+    ("Cut 2023 + color", "Cut color"),
     ("Week 5 2023", "Week 5"),
     ("Tax 2023-24", "Tax 2023-24"),
   )

@@ -265,6 +265,27 @@ test "no file's path gains, loses or changes a sign, with any name above or belo
   }
 }
 
+test "a folder with the template's signs is still matched" {
+  model: List<Text> = ["Tests/+ve/Photos/a.jpg", "Tests/-ve/test.pdf"]
+  expect proposal_for(["Tests/01 +ve/Photo/a.jpg", "Tests/02 -ve/test.pdf"], model).lines() == [
+    "Tests/01 +ve -> Tests/+ve",
+    "Tests/01 +ve/Photo -> Tests/+ve/Photos",
+    "Tests/02 -ve -> Tests/-ve",
+  ]
+}
+
+test "a number with a sign isn't for sorting" {
+  files: List<Text> = ["18+ forms/form.docx", "<18 forms/form.docx"]
+  expect proposal_for(files, ["16+ forms/form.docx", "<16 forms/form.docx"]).moves.targets
+    .is_empty()
+}
+
+test "if a line changes a folder's sign, the folders in it are matched as usual" {
+  line = `name "Positive" means "+ve"`
+  expect proposal_for(["Positive/Form/a.pdf"], ["+ve/Forms/a.pdf"], names_file: line).lines()
+    == ["Positive -> +ve", "Positive/Form -> +ve/Forms"]
+}
+
 test "a partly named folder isn't merged with the template's, if that has a typo" {
   files: List<Text> = [
     "Invoice/wella credit.pdf",

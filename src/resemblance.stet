@@ -17,6 +17,7 @@ const filler: List<Text> = [
 // Each is compared with the whole template, so it keeps every form that a comparison needs.
 pub type Gist {
   key: Text,
+  pub readonly signs: Text,
   words: List<Word>,
   joined: Text,
   initials: Text,
@@ -36,6 +37,8 @@ fn Word.new(text: Str) -> Word {
 }
 
 pub fn Gist.new(label: Label) -> Gist {
+  claim result.signs == label.signs
+
   var words = copy label.words
   if label.has_sort_number { _ = words.remove(0) }
   if names.has_copy_number(label.tokens) and words.size > 1 { _ = words.pop() }
@@ -47,6 +50,7 @@ pub fn Gist.new(label: Label) -> Gist {
 
   Gist {
     key: label.key,
+    signs: label.signs,
     words: words.map(word => Word(word)),
     joined: words.join(""),
     initials: words.map(word => word.first_bytes(1)).join(""),
@@ -76,8 +80,11 @@ fn Gist.contradicts(self, other: Gist) -> Bool {
 }
 
 // Returns none if the names can't mean the same folder, whatever it holds, as with "Q1" and "Q2",
-// or "Paid" and "Unpaid".
+// "Paid" and "Unpaid", or "+ve" and "-ve".
 pub fn compare(found: Gist, usual: Gist) -> NameMatch? {
+  claim if result is not none { found.signs == usual.signs }
+
+  if found.signs != usual.signs { return none }
   if found.key == usual.key { return :same }
   if found.words.any(word => word.is_number and not usual.words.has(word)) { return none }
   if found.words.is_empty() or usual.words.is_empty() { return none }

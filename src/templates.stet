@@ -18,6 +18,7 @@ pub data Slot {
   key: Text,
   dating: Dating,              // including what the folders above it say
   date_hints: List<DateHint>,  // the same
+  signs: Text,                 // the same
   spelling: Spelling,
   gist: Gist,
   contents: Contents,  // what it typically holds
