@@ -415,6 +415,48 @@ test "two digits aren't a year in any other name" with scenarios {
   })
 }
 
+// Plans for Ryde and York with these folders in `top`, where "<YYYY>/<MM>" is usual there.
+fn planned_by_month(top: Str, file: Str, ryde: [Text], york: [Text]) -> List<Text> {
+  planned(
+    ["{top}/2025/05/{file}", "{top}/2025/06/{file}"],
+    [top, "{top}/<YYYY>", "{top}/<YYYY>/<MM>"],
+    [("Ryde", ryde.map(path => "{path}/{file}")), ("York", york.map(path => "{path}/{file}"))],
+  )
+}
+
+fn takings_in(paths: [Str]) -> List<Text> { paths.map(path => "Takings/{path}") }
+
+test "weeks and days aren't filed as years" with scenarios {
+  scenarios.run(main, autostart: false, () => {
+    days = takings_in(["2026/03/Mar 24", "2026/03/Mar 25", "2026/03/Mar 26"])
+    weeks = takings_in(["Apr 07", "Mar 03", "Mar 10", "Mar 17", "Mar 24", "Mar 31"])
+    expect planned_by_month("Takings", "till.csv", days, weeks)
+      == days.map(day => "Ryde: # \"{day}\" stays") + weeks.map(week => "York: # \"{week}\" stays")
+  })
+}
+
+test "two digits up to 31 are years among more months than numbers, and not alone" with scenarios {
+  scenarios.run(main, autostart: false, () => {
+    months = takings_in(["Nov 24", "Dec 24", "Jan 25", "Nov 25"])
+    expect planned_by_month("Takings", "till.csv", ["Takings/June 14"], months) == [
+      `Ryde: # "Takings/June 14" stays`,
+      `York: move "Takings/Dec 24" -> "Takings/2024/12"`,
+      `York: move "Takings/Jan 25" -> "Takings/2025/01"`,
+      `York: move "Takings/Nov 24" -> "Takings/2024/11"`,
+      `York: move "Takings/Nov 25" -> "Takings/2025/11"`,
+    ]
+  })
+}
+
+test "a neighbor with one digit counts, and 99 is a year by itself" with scenarios {
+  scenarios.run(main, autostart: false, () => {
+    days = takings_in(["Apr 10", "Apr 9", "Mar 10", "Mar 9"])
+    lines = planned_by_month("Takings", "till.csv", ["Takings/Dec 99"], days)
+    expect lines[0] == `Ryde: move "Takings/Dec 99" -> "Takings/1999/12"`
+    expect lines[1..] == days.map(day => "York: # \"{day}\" stays")
+  })
+}
+
 const signed: List<Text> = [
   "Consent/16+/form.docx",
   "Consent/<16/form.docx",
