@@ -1,3 +1,4 @@
+import time
 import ./learning
 import ./plan_files
 import ./samples { MonthLayout, Ruling, Word, WordLayout, branch_of, renamed, usual }
@@ -942,5 +943,30 @@ test "a branch with short years is filed as it would be with the years in full" 
   for file in files {
     expect samples.with_full_years(short.moves.destination_of(file))
       == samples.with_full_years(full.moves.destination_of(samples.with_full_years(file)))
+  }
+}
+
+type DayOfYear = Int where 0 <= it <= 364
+type RunLength = Int where 1 <= it <= 40
+
+test "a run of days or weeks keeps its names, wherever it starts and however it's nested" (
+  start: DayOfYear,
+  length: RunLength,
+  is_weekly: Bool,
+  is_padded: Bool,
+) {
+  layout = each("Till/", "Till/Y/", "Till/Y/M/", "Till Y/", "Y/Till/")
+  folders = List.filled_by(length, at => {
+    day = time.Date { year: 2025, month: 1, day: 1 }.plus_days(
+      start + at * if is_weekly { 7 } else { 1 }
+    ) else panic("it's in 2025 or 2026")
+    above = layout.replace("Y", "{day.year}").replace("M", day.month.zero_pad(2))
+    month = time.month_names[day.month - 1].first_bytes(3)
+    "{above}{month} {day.day.zero_pad(if is_padded { 2 } else { 1 })}"
+  })
+
+  moves = proposal_for(folders.map(path => "{path}/till.csv"), ["Till/2025/10/till.csv"]).moves
+  for path in folders {
+    expect trees.name_of(moves.destination_of(path)) == trees.name_of(path)
   }
 }
