@@ -1,9 +1,7 @@
 # Notes
 
 ## Open questions
-- **Can `Mar 14` be a day?** It's always taken for `Mar 2014`, even beside `Mar 13` and `Mar 15`. So a branch that keeps a folder for each day, with no year above, gets a move for each into another year. Under `2026` they stay, except that `Mar 26` is the month.
-- **Where does 1969 go, if the template has `<YY>`?** `Dec 69` would be read as 2069, against rule 6. So a year before 1970 or after 2069 is written in full, as `Dec 1969`.
-- **What becomes of an earlier line such as `name "Mar 25" is local`?** It can't cover the month's folder any more, and ignoring it would break rule 9. So it's refused, as `Mar 2025` is, if any branch has a month's folder of that name. Otherwise it's still allowed, and covers a day such as `Mar 25 2026`.
+- **Who are a day's neighbors?** As for numbered months, they include the folders in the same place under other dates. So `2026/03/Mar 26` is a day if April's folder has several days, but a month if all that there is beside it is `2026/04/Apr 26`. A name with its digits first, such as `9 Mar`, isn't counted.
 
 ## Rules that must always hold
 1. My files never end up in another branch.
@@ -17,7 +15,7 @@
 9. A folder that head office has called local gets no move of its own, and nothing leaves it.
 10. A `means` line only ever sends a folder to the template folder that it names, under the folder's own year and month.
 11. What `strays` reports is what the plans would do.
-12. A month's folder with a short year is filed as it would be with the year in full.
+12. A month's folder with a short year is filed as it would be with the year in full. `01` to `31` is only a short year if the folder and its neighbors have more different months than different numbers.
 13. Reading short years changes nothing in the template or the plans of a chain with no such folder.
 14. If a plan moves anything on a guess about a folder that a line could cover, `strays` counts that folder.
 15. Only a `means` line can have a plan merge folders with different signs.
@@ -34,8 +32,9 @@
 - `plan` learns the template again, and refuses a template file that lists a folder without the share. A folder can be struck out by hand, but not added or renamed.
 - Years are 1900 to 2099, and month names are English. `2025-26`, `Tax 2025-26` and full dates aren't dates.
 - Nor is a year whose name also has `FY`, `financial year`, `fiscal year` or `tax year`, in any case or punctuation, as in `F.Y. 2026` or `TaxYear2026`. It's an ordinary name, and is never matched to one with a calendar year that isn't read, such as `Before 2026`.
-- Two digits are only a year if the whole name is a month's name and then those digits, with any spaces or punctuation between. So `Takings Mar 25`, `25 Mar`, `03-25`, `Mar 25.` and `Mar (25)` have no year. `00` to `69` are 2000 to 2069, and `70` to `99` are 1970 to 1999.
-- `Mar 25` and `Mar 2025` are two spellings of one name, and every other rule treats them alike. So `Jan 25` beside `Tom` may be a stylist, and `2026/Mar 25` stays and isn't counted by `strays`. A template file that lists `Mar 25` where `learn` now gives `<Mon> <YY>` is refused, and has to be learned again.
+- Two digits are only a year if the whole name is a month's name and then those digits, with any spaces or punctuation between. So `Takings Mar 25`, `25 Mar`, `03-25`, `Mar 25.` and `Mar (25)` have no year. `00` to `69` are 2000 to 2069, and `70` to `99` are 1970 to 1999. Any other year is written in full, even where the template has `<YY>`.
+- Where `25` is a year, `Mar 25` and `Mar 2025` are two spellings of one name, and every other rule treats them alike. So `Jan 25` and `May 25` beside `Tom` may be stylists, and `2026/Mar 25` stays and isn't counted by `strays`. Where it's a day, `Mar 25` is an ordinary name, which `strays` counts and a line can cover. `Mar 09` and `March 9` have one month and one number.
+- A template file that lists a folder which `learn` no longer gives, such as `<Mon> <YY>` for what are now days, is refused, and has to be learned again.
 - A range such as `Before 2020` or `2020+` isn't a date either. Nor is the year beside a name, as in `Restored 2025`, if any folder in it mentions another year.
 - April, May, June, Jan and August may be stylists, so they're only months beside another month's folder, or if they have a year and no neighbor with a plain name, such as `Tom`.
 - Numbers are only months if there's a year or they have leading zeros, and no like-named neighbor is over 12. A folder's neighbors include those in the same place in other years. `1` to `4` may be quarters or copies, so they need a neighbor from `5` to `9`. `2011-12` may be a tax year, so it needs one such as `2011-11`. A copy's number, as in `2023 (2)`, is never a month.
@@ -53,6 +52,7 @@
 - What's in a local folder can still be another folder's rival, unless a line calls that folder local. It's always matched when the template is learned.
 - A month's name can be part of a name in the names file, so `name "May Day" is local` covers `May Day 2025`, though that's read as `Day` in May. If two lines cover a folder that way, one that calls it local comes first, and then the one with the longer name.
 - A name in the names file has a year if it has four digits from 1900 to 2099, or six that begin with those. So no line covers a folder whose year isn't its date, such as `FY2026`, `Tax 2025-26` or a `Bills 2024` that holds `2023`, and `strays` leaves them out.
+- A line such as `name "Mar 25" is local` is refused, as `Mar 2025` is, if any branch has a month's folder of that name, even if another has such a day. Otherwise it covers days, including `Mar 25 2026`.
 - If the template has one folder in two forms, as with `Photos` and `<YYYY>/Photos`, a `means` line only names the one that it gives, with the date levels below it. So under `name "Pics" means "Photos"`, `Pics 2025` stays unless there's a `Photos/<YYYY>`. Its subfolders are treated as in any match, and may go to either.
 - A `means` line doesn't cover a folder in a wrapper, such as `Admin/Bills`, or one inside the target, such as `Finance/Invoices/Bills`.
 - A folder that a `means` line covers stays, with the line's number, if the target has no level for its date, or if their paths' other numbers and month names don't agree. It gets no other match, and is still a rival for the target.

@@ -31,10 +31,17 @@ pub fn Branch.new(name: Str, take entries: List<Entry>) -> Branch {
     if entry.is_hidden() { continue }
     edit lists = if entry.is_folder { index.subfolders } else { index.files }
     lists.get_or_insert(trees.parent_of(entry.path), []).push(trees.name_of(entry.path))
-    if entry.is_folder { index.note_year_of(entry.path) }
+    if entry.is_folder and names.year_mentioned(trees.name_of(entry.path)) is some(year) {
+      index.note_year(entry.path, year)
+    }
   }
 
-  read_labels(edit index, [("", Period {})])
+  // Only its neighbors tell that "Mar 25" has a year, which can change how a name above it is read.
+  while index.needs_reading {
+    index.needs_reading = false
+    read_labels(edit index, [("", Period {})])
+  }
+
   var folders = List<Folder>()
   _ = add_subfolders(edit folders, index, none)
   Branch { name, entries, folders }
@@ -47,23 +54,21 @@ data Index {
   files: Map<Text, List<Text>> = Map(),
   labels: Map<Text, Label> = Map(),
   years_below: Map<Text, Set<Year>> = Map(),  // in the names of its folders, at any depth
+  needs_reading: Bool = true,                 // `labels` is older than `years_below`
 }
 
-// A name is only ever read with its year in full, so no rule can tell "Mar 25" from "Mar 2025".
-fn name_to_read(path: Str) -> Text { names.in_full(trees.name_of(path)) }
-
-fn Index.note_year_of(edit self, path: Str) {
-  year = names.year_mentioned(name_to_read(path)) else return
+// Tells the folders above `path` that its name has this year.
+fn Index.note_year(edit self, path: Str, year: Year) {
   var above = trees.parent_of(path)
-  while not above.is_empty() {
+  while not above.is_empty() and @years_below.get(above)?.has(year) != true {
     @years_below.get_or_insert(above, Set()).add(year)
+    @needs_reading = true
     above = trees.parent_of(above)
   }
 }
 
 // If "Restored 2025" holds "2023", then its year doesn't say when its files are from.
-fn Index.label_for(self, path: Str, around: Surroundings) -> Label {
-  name = name_to_read(path)
+fn Index.label_for(self, path: Str, name: Str, around: Surroundings) -> Label {
   label = names.read_label(name, around)
   if not label.key.is_empty()
       and label.period.year is some(own)
@@ -81,10 +86,14 @@ fn read_labels(edit index: Index, parents: [(Text, Period)], is_month_unsure: Bo
   var neighbors = List<Text>()
   for (path, _) in parents {
     inside = index.subfolders.get(path) else continue
-    for name in inside { neighbors.push(name_to_read(name)) }
+    neighbors.extend(inside)
   }
 
   if neighbors.is_empty() { return }
+
+  // A name is only ever read with its year in full, so no rule can tell "Mar 25" from "Mar 2025".
+  are_months = names.have_more_months_than_numbers(neighbors)
+  neighbors = neighbors.map(name => names.in_full(name, are_months))
   var around = Surroundings(parents[0].1, neighbors.map(name => name[..]))
   around.is_month_unsure = is_month_unsure
   var counterparts = Map<(Text, Dating), List<(Text, Period)>>()
@@ -93,8 +102,12 @@ fn read_labels(edit index: Index, parents: [(Text, Period)], is_month_unsure: Bo
     inside = index.subfolders.get(parent) else continue
     for name in inside {
       path = trees.join(parent, name)
-      var label = index.label_for(path, around)
-      label.has_short_year = names.short_year_in(name) is not none
+      var label = index.label_for(path, names.in_full(name, are_months), around)
+      if names.short_year_in(name, are_months) is some(year) {
+        label.has_short_year = true
+        index.note_year(path, year)
+      }
+
       counterparts.get_or_insert((label.key, label.period.dating()), []).push((path, label.period))
       index.labels[path] = label
     }

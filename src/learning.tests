@@ -97,18 +97,19 @@ test "a year is learned as a level just if it isn't a financial one" {
 }
 
 test "the template has a short year if that's the usual spelling" {
-  (name, pattern) = each(
-    ("Mar 25", "<Mon> <YY>"),
-    ("MAR-25", "<MON>-<YY>"),
-    ("March25", "<Month><YY>"),
-    ("Sept '25", "<Mon> '<YY>"),
+  (first, second, pattern) = each(
+    ("Mar 25", "Apr 25", "<Mon> <YY>"),
+    ("MAR-25", "APR-25", "<MON>-<YY>"),
+    ("March25", "April25", "<Month><YY>"),
+    ("Sept '25", "Oct '25", "<Mon> '<YY>"),
   )
 
-  expect learned([["Oct 2024/"], ["{name}/"], ["{name}/"]]) == ["{pattern} 3"]
-  expect learned([["{name}/"], ["Oct 2024/"], ["Nov 2024/"]]) == ["<Mon> <YYYY> 3"]
+  months: List<Text> = ["{first}/", "{second}/"]
+  expect learned([["Oct 2024/"], months, months]) == ["{pattern} 3"]
+  expect learned([months, ["Oct 2024/"], ["Nov 2024/"]]) == ["<Mon> <YYYY> 3"]
 }
 
 test "a short year that contradicts the folder above is spelled as it's written" {
-  expect learned([["2026/Mar 25/"], ["2026/Mar 25/"], ["2026/Mar 2025/"]])
-    == ["<YYYY> 3", "<YYYY>/Mar 25 3"]
+  expect learned([["2026/Mar 99/"], ["2026/Mar 99/"], ["2026/Mar 1999/"]])
+    == ["<YYYY> 3", "<YYYY>/Mar 99 3"]
 }

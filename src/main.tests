@@ -385,19 +385,28 @@ test "months with short years follow the line for the folder that they're in" wi
 }
 
 test "a line for a month's folder is refused, and not ignored" with scenarios {
-  with_invoices([], invoices_for([each("Mar 25", "MAR25", "Mar+25", "2026/Mar-25")]), () => {
-    write_file("names.txt", `name "Mar 25" ` + each("is local", `means "Invoices"`))
-    expect run_command(each(plan_with_names, "strays all t.txt --names names.txt"))
-      == refused(`names.txt:1: "Mar 25" has a year, but a line is about a name without its date`)
-  })
+  march = each("Mar 25", "MAR25", "Mar+25", "2026/Mar-25")
+  with_invoices(
+    [],
+    invoices_for([march, march.replace("Mar", "Apr").replace("MAR", "APR")]),
+    () => {
+      write_file("names.txt", `name "Mar 25" ` + each("is local", `means "Invoices"`))
+      expect run_command(each(plan_with_names, "strays all t.txt --names names.txt"))
+        == refused(`names.txt:1: "Mar 25" has a year, but a line is about a name without its date`)
+    },
+  )
 }
 
 test "where no month's folder has its name, such a line covers a day" with scenarios {
-  with_invoices(invoices_for(["Apr 25"]), invoices_for(["Mar 25 2026"]), () => {
-    expect run_command("strays all t.txt").stdout == "\"Mar 25\" in 1 branch: 1 staying\n"
-    write_file("names.txt", `name "Mar 25" is local`)
-    expect run_command("strays all t.txt --names names.txt") == CommandResult {}
-  })
+  with_invoices(
+    invoices_for(["Apr 25", "May 25"]),
+    invoices_for([each("Mar 25 2026", "Mar 25")]),
+    () => {
+      expect run_command("strays all t.txt").stdout == "\"Mar 25\" in 1 branch: 1 staying\n"
+      write_file("names.txt", `name "Mar 25" is local`)
+      expect run_command("strays all t.txt --names names.txt") == CommandResult {}
+    },
+  )
 }
 
 test "two digits aren't a year in any other name" with scenarios {

@@ -163,26 +163,41 @@ pub fn year_ending_in(digits: Int) -> Year {
   digits + if digits < 70 { 2000 } else { 1900 }
 }
 
+// Reads a name that's just a month's name and one or two digits, such as "Mar 9" or "Sept '25".
+fn month_and_number(name: Str) -> (time.Month, Int)? {
+  if not is_number(name.last_bytes(1)) { return none }
+  tokens = tokenize(name)
+  if tokens is not [_, _] | [_, Token { role: :gap, .. }, _] { return none }
+  digits = tokens[tokens.size - 1].text
+  if digits.size > 2 { return none }
+  (try month_named(tokens[0].text), try digits.parse_digits(10))
+}
+
+// Days and weeks have several numbers to a month, and months have several months to a number.
+pub fn have_more_months_than_numbers(neighbors: [Text]) -> Bool {
+  found = neighbors.filter_map(name => month_and_number(name))
+  Set.of(found.map(((month, _)) => month)).size > Set.of(found.map(((_, number)) => number)).size
+}
+
 // Returns the year of a name that's just a month's name and two digits, such as "Sept '25".
-pub fn short_year_in(name: Str) -> Year? {
+pub fn short_year_in(name: Str, is_among_months: Bool) -> Year? {
   // It's the one year from 1970 to 2069 that ends as the name does.
   claim if result is some(year) {
     1970 <= year <= 2069 and name.last_bytes(2).parse_digits(10) == year % 100
   }
 
-  digits = name.last_bytes(2)
-  if digits.size != 2 or not is_number(digits) { return none }
-  month = match tokenize(name[..name.size - 2]) {
-    [word] | [word, Token { role: :gap, .. }] => month_named(word.text)
-    else => none
-  }
+  // Digits that may be a day are only a year among months.
+  claim if result is some(year) and not is_among_months { not (2001 <= year <= 2031) }
 
-  if month is none { none } else { year_ending_in(try digits.parse_digits(10)) }
+  digits = name.last_bytes(2)
+  if digits.size != 2 or not is_number(digits) or month_and_number(name) is none { return none }
+  number = try digits.parse_digits(10)
+  if 1 <= number <= 31 and not is_among_months { none } else { year_ending_in(number) }
 }
 
-// Returns "Mar 2025" for "Mar 25", and any other name as it is.
-pub fn in_full(name: Str) -> Text {
-  year = short_year_in(name) else return name
+// Returns "Mar 2025" for "Mar 25" if that has a short year, and any other name as it is.
+pub fn in_full(name: Str, is_among_months: Bool) -> Text {
+  year = short_year_in(name, is_among_months) else return name
   "{name[..name.size - 2]}{year}"
 }
 

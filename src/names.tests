@@ -121,7 +121,9 @@ test "a name is spelled without its date, and still has its key" {
 test "a month's name and two digits have a short year" {
   start = each("Mar ", "MAR-", "March", "Sept '", "sept ’", "may_", "December - ", "Jan.")
   (digits, year) = each(("00", 2000), ("25", 2025), ("69", 2069), ("70", 1970), ("99", 1999))
-  expect in_full(start + digits) == "{start}{year}"
+  expect in_full(start + digits, is_among_months: true) == "{start}{year}"
+  expect in_full(start + digits, is_among_months: false)
+    == if digits == "25" { start + digits } else { "{start}{year}" }
 }
 
 test "no other name has a short year" {
@@ -148,5 +150,5 @@ test "no other name has a short year" {
     "",
   )
 
-  expect in_full(name) == name
+  expect in_full(name, is_among_months: true) == name
 }

@@ -894,36 +894,49 @@ test "lines about other names change no plan" (layout: Layout) {
 }
 
 test "a month with a short year is filed under that year" {
-  (name, target) = each(("Nov 25", "2025/11"), ("Dec 99", "1999/12"), ("JAN00", "2000/01"))
+  (name, target) = each(("Nov 32", "2032/11"), ("Dec 99", "1999/12"), ("JAN00", "2000/01"))
   expect proposal_for(usual + ["Finance/Invoices/{name}/invoice.pdf"]).lines()
     == ["Finance/Invoices/{name} -> Finance/Invoices/{target}"]
 }
 
 test "a template with short years files every year where it's read as that year again" {
   (month, model): (Str, List<Text>) =
-    each(("Mar ", ["Invoices/Oct 25/invoice.pdf"]), ("MARCH", ["Invoices/OCTOBER25/invoice.pdf"]))
+    each(("Mar ", ["Invoices/Oct 99/invoice.pdf"]), ("MARCH", ["Invoices/OCTOBER99/invoice.pdf"]))
 
   years = List.filled_by(200, at => 1900 + at)
   moves = proposal_for(years.map(year => "Invoices/{year}/03/invoice.pdf"), model).moves
   targets = years.map(year => moves.destination_of("Invoices/{year}/03"))
-  after = branch_of(targets.map(target => "{target}/"))
   for at, year in years {
     digits = "{year}".last_bytes(if 1970 <= year <= 2069 { 2 } else { 4 })
     expect targets[at] == "Invoices/{month}{digits}"
+    after = branch_of(["{targets[at]}/", "Invoices/Apr {digits}/"])
     expect period_at(targets[at], after) == Period { year, month: 3 }
   }
 }
 
 test "a short year is doubted wherever the full one would be" {
   folders = each(
-    "Invoices/2026/Mar 25",
-    "Invoices/2025/04/Mar 25",
-    "Invoices/Jan 25,Invoices/Tom",
-    "Invoices 2026/Mar 25",
+    "Invoices/2026/Mar 25,Invoices/2026/Apr 25",
+    "Invoices/2025/04/Mar 25,Invoices/2025/04/Feb 25",
+    "Invoices/Jan 25,Invoices/May 25,Invoices/Tom",
+    "Invoices 2026/Mar 25,Invoices 2026/Apr 25",
+    "Invoices 2026/Mar 99",
   )
 
   files: List<Text> = folders.split(',').map(folder => "{folder}/invoice.pdf")
   expect proposal_for(files, ["Invoices/2025/10/invoice.pdf"]).moves.targets.is_empty()
+}
+
+test "a day says nothing of the year of the folder that it's in" {
+  files: List<Text> = ["Invoices 2026/{each("Mar 9", "Mar 25")}/invoice.pdf"]
+  expect proposal_for(files, ["Invoices/2025/10/invoice.pdf"]).moves.targets
+    == Map.of_pairs([("Invoices 2026", "Invoices/2026")])
+}
+
+test "a month isn't merged into a day that has the template's name for it" {
+  model: List<Text> = ["Invoices/Oct 25/invoice.pdf", "Invoices/Nov 25/invoice.pdf"]
+  files: List<Text> = ["Invoices/2025/03/invoice.pdf", "Invoices/Mar 25/invoice.pdf"]
+  expect proposal_for(files, model).moves.targets.is_empty()
 }
 
 test "a branch with short years is filed as it would be with the years in full" (
@@ -934,7 +947,7 @@ test "a branch with short years is filed as it would be with the years in full" 
   model: List<Text> = each(
     ["Invoices/2025/03/invoice.pdf"],
     ["2025/Invoices/March/invoice.pdf"],
-    ["Invoices/Mar 25/invoice.pdf"],
+    ["Invoices/Mar 35/invoice.pdf"],
     samples.short_files(drawn_model).map(file => samples.with_full_years(file)),
   )
 

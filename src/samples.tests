@@ -53,15 +53,16 @@ pub fn files_of(layout: [WordPath]) -> List<Text> {
   layout.map(path => "{path.map(word => word.text).join("/")}/{path[path.size - 1].file}")
 }
 
-// Months with short years, and the neighbors and parents that change how a month is read.
+// Months with short years, and the neighbors and parents that change how a month is read. None
+// of the years can be a day.
 pub table MonthName | short: Str   | full: Str {
-  march             | "Mar 25"     | "Mar 2025"
-  joined            | "MARCH24"    | "MARCH2024"
+  march             | "Mar 35"     | "Mar 2035"
+  joined            | "MARCH34"    | "MARCH2034"
   old               | "Sept '99"   | "Sept '1999"
-  stylist           | "Jan-25"     | "Jan-2025"
+  stylist           | "Jan-35"     | "Jan-2035"
   person            | "Tom"        | "Tom"
-  year              | "2025"       | "2025"
-  named             | "Bills 2024" | "Bills 2024"
+  year              | "2035"       | "2035"
+  named             | "Bills 2034" | "Bills 2034"
   month             | "March"      | "March"
   number            | "03"         | "03"
   both              | "03 Mar"     | "03 Mar"

@@ -55,8 +55,8 @@ test "a folder that no line could cover isn't counted" {
     "Staff/Rotas 2025",
     ".git",
     "Bills 2024/2023",
-    "Staff/Mar 25",
-    "Finance/Invoices/2023/Mar 25",
+    "Staff/Mar 99",
+    "Finance/Invoices/2023/Mar 99",
   )
   expect report_for([usual + ["{path}/a.txt"]]).is_empty()
 }
@@ -103,7 +103,7 @@ test "such a folder counts as staying too, if it has loose files or its own move
 
 test "such a folder is counted under each form of the target that its subfolders go to" {
   model: List<Text> = ["Photos/a.jpg", "2025/Photos/a.jpg", "Photos 2025-03/a.jpg"]
-  chain: List<List<Text>> = [["CCTV/2026/a.jpg", "CCTV/Mar 24/a.jpg"]]
+  chain: List<List<Text>> = [["CCTV/2026/a.jpg", "CCTV/Mar 99/a.jpg"]]
   expect report_for(chain, model, "Photos")
     == [`"CCTV" in 1 branch: 1 to "<YYYY>/Photos", 1 to "Photos <YYYY>-<MM>"`]
   expect report_for(chain, model) == [`"CCTV" in 1 branch: 1 to "Photos"`]
