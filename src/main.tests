@@ -466,6 +466,42 @@ test "a neighbor with one digit counts, and 99 is a year by itself" with scenari
   })
 }
 
+const payslip = "Payroll/Payroll documents/2025/payslip.pdf"
+
+fn add_chain_with_like_named_subfolders() {
+  for name in ["Bath", "Hull", "Leek"] {
+    add_branch(name, ["Clients/Client files/Consent forms/consent.pdf", payslip])
+  }
+
+  add_branch("York", ["Consent forms/consent.pdf", payslip, "Payroll 2024/payslip.pdf"])
+}
+
+test "a subfolder that's named like its parent adds nothing to the template" with scenarios {
+  scenarios.run(main, autostart: false, () => {
+    add_chain_with_like_named_subfolders()
+    expect run_command("learn all").stdout.lines()[3..] == [
+      "share 60  # a folder needs 3 of 4 branches",
+      "",
+      `folder "Clients"                             # 3 branches`,
+      `folder "Clients/Client files"                # 3 branches`,
+      `folder "Clients/Client files/Consent forms"  # 3 branches`,
+      `folder "Payroll"                             # 4 branches`,
+      `folder "Payroll/Payroll documents"           # 4 branches`,
+      `folder "Payroll/Payroll documents/<YYYY>"    # 4 branches`,
+    ]
+  })
+}
+
+test "strays only go to the folders that the other branches have" with scenarios {
+  scenarios.run(main, autostart: false, () => {
+    add_chain_with_like_named_subfolders()
+    expect learn_and_plan().exit_code == 0
+    plan = read_file("plans/York.txt") else ""
+    expect plan.contains("\nmove \"Consent forms\" -> \"Clients/Client files/Consent forms\"")
+    expect plan.contains(`# "Payroll 2024" stays`)
+  })
+}
+
 const signed: List<Text> = [
   "Consent/16+/form.docx",
   "Consent/<16/form.docx",
