@@ -6,13 +6,10 @@ import ./matching { Match, Matcher }
 import ./names { Dating }
 import ./resemblance { Gist }
 import ./spellings
-import ./templates { Share, Slot, SlotId, Template }
+import ./templates { Share, Sightings, Slot, SlotId, Template }
 
 // Folders are the same folder, in different branches or years, if they agree on all of this.
 pub data Kind { parent: SlotId?, key: Text, dating: Dating }
-
-// The folders of one kind, by the position of their branch.
-type Sightings = Map<Size, List<FolderId>>
 
 // The folder has this key and dating. It's at the top if `parent` is none, and otherwise in a
 // folder that's matched to that slot.
@@ -32,7 +29,7 @@ pub spec fn has_kind(branch: Branch, kind: Kind, template: Template) -> Bool {
 }
 
 pub spec fn is_backed(slot: Slot, branches: [Branch], template: Template) -> Bool {
-  every backer in slot.backers {
+  every backer, _ in slot.backers {
     backer < branches.size
       and has_kind(
         branches[backer],
@@ -56,6 +53,11 @@ pub fn learn(branches: [Branch], share: Share) -> Template {
     any earlier: Template {
       grows_from(result.slots, earlier) and is_backed(slot, branches, earlier)
     }
+  }
+
+  // One folder of a branch is behind one template folder at most.
+  claim every id, slot in result.slots {
+    every other in result.slots[..id] { slot.is_apart_from(other) }
   }
 
   var template = Template(share, branches.size)
@@ -130,7 +132,7 @@ fn sight_next_level(
 
 fn slot_for(kind: Kind, sightings: Sightings, branches: [Branch], template: Template) -> Slot {
   claim result.parent == kind.parent and result.key == kind.key and result.dating == kind.dating
-  claim every backer in result.backers { sightings.has(backer) }
+  claim every backer, _ in result.backers { sightings.has(backer) }
 
   labels = sightings.map((position, ids) => ids.map(id => branches[position].folders[id].label))
   spelling = spellings.usual_spelling(labels) else panic("a kind has at least one folder")
@@ -152,6 +154,6 @@ fn slot_for(kind: Kind, sightings: Sightings, branches: [Branch], template: Temp
     spelling,
     gist: Gist(example),
     contents: contents.average(contents_by_branch),
-    backers: Set.of(sightings.keys()),
+    backers: sightings,
   }
 }

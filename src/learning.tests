@@ -113,3 +113,26 @@ test "a short year that contradicts the folder above is spelled as it's written"
   expect learned([["2026/Mar 99/"], ["2026/Mar 99/"], ["2026/Mar 1999/"]])
     == ["<YYYY> 3", "<YYYY>/Mar 99 3"]
 }
+
+// Names that pass for each other, and others.
+table Alike | text: Str {
+  payroll   | "Payroll"
+  documents | "Payroll documents"
+  files     | "Payroll files"
+  forms     | "Forms"
+  form      | "Form"
+  year      | "2025"
+}
+
+type AlikePath = List<Alike> where 1 <= it.size <= 5
+type AlikeLayout = List<AlikePath> where it.size <= 4
+
+fn files_in(layout: [AlikePath]) -> List<Text> {
+  layout.map(path => "{path.map(name => name.text).join("/")}/payslip.pdf")
+}
+
+test "if the branches are all alike, the template is just their folders" (layout: AlikeLayout) {
+  files = files_in(layout)
+  expected = branch_of(files).folders.map(folder => "{folder.path.replace("2025", "<YYYY>")} 2")
+  expect learned([files, files]) == expected.sorted()
+}

@@ -1,4 +1,5 @@
 // The common layout. Only this module can add a folder to it.
+import ./branches { FolderId }
 import ./contents { Contents }
 import ./date_hints { DateHint }
 import ./names { Dating, Period }
@@ -12,6 +13,9 @@ pub type Share = Int where 51 <= it <= 100
 // A position in a template's `slots`.
 pub type SlotId = Size
 
+// The folders of one kind, by the position of their branch.
+pub type Sightings = Map<Size, List<FolderId>>
+
 // A folder of the template. One with a date in its name stands for every year or month.
 pub data Slot {
   parent: SlotId?,
@@ -22,7 +26,16 @@ pub data Slot {
   spelling: Spelling,
   gist: Gist,
   contents: Contents,  // what it typically holds
-  backers: Set<Size>,  // the positions of the branches that have it
+  backers: Sightings,  // the branches that have it
+}
+
+// No folder of a branch is behind both.
+pub spec fn Slot.is_apart_from(self, other: Slot) -> Bool {
+  every backer, ids in @backers {
+    if other.backers.get(backer) is some(others) {
+      every id in ids { not others.has(id) }
+    }
+  }
 }
 
 pub type Template {
@@ -34,7 +47,7 @@ pub type Template {
   // Every folder has the required share of branches behind it, each of them real and counted once.
   claim every slot in @slots { slot.backers.size * 100 >= @share * @branch_count }
   claim every slot in @slots {
-    every backer in slot.backers { backer < @branch_count }
+    every backer, _ in slot.backers { backer < @branch_count }
   }
 
   // Each folder comes after its parent.
@@ -52,7 +65,7 @@ pub fn Template.new(share: Share, branch_count: Size) -> Template {
 }
 
 pub fn Template.consider(edit self, take slot: Slot) {
-  require every backer in slot.backers { backer < @branch_count }
+  require every backer, _ in slot.backers { backer < @branch_count }
   require (slot.parent else -1) < @slots.size
 
   // A folder that has the share always gets in.
