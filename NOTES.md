@@ -6,7 +6,7 @@
 ## Rules that must always hold
 1. My files never end up in another branch.
 2. My branch has exactly as many files afterwards as before. None is deleted or overwritten, even if the power fails halfway.
-3. A folder is only in the template if the required share of branches is behind it.
+3. A folder is only in the template if the required share of branches is behind it, and no folder of a branch is counted behind two.
 4. A folder of our own, with no convincing match, stays where we put it. Unless it's a mere wrapper, it keeps everything that's in it.
 5. Nothing is merged or moved until head office has approved that branch's plan, and then only what the plan says.
 6. A proposed move never files something under another year or month.
@@ -26,6 +26,7 @@
 - Hidden files and folders are counted and move with their parent, but are never matched or learned from. A file named `desktop.ini` or `Thumbs.db`, in any case, is hidden too. Two hidden folders are never merged, and one is numbered.
 - The share is 60% unless `--share` gives it, and is always a majority (51 to 100).
 - A branch is behind a folder if it has that name, apart from case and punctuation, in the template's parent or in a folder that's matched to it. A typo doesn't count.
+- A folder that could count in two places counts in the deeper one, if that gets into the template or the folder's own parent is behind its parent. So `Clients/Client files/Forms` only counts as `Clients/Forms` if `Client files` isn't in the template. The folders that `learn` lists as common count each folder once too.
 - A sign isn't mere punctuation, in any rule here or in README.md. Two names have the same signs if those come in the same order, wherever they are, so `+16` is `16+`. There's no sign between a year and its month, or in a name that's only a date, such as `+2025`. `Payroll+2025` has one.
 - No guess changes the signs in a folder's path either, so neither `-ve/Photos` nor `Photos` becomes `+ve/Photos`, unless a `means` line has sent its parent to `+ve`. A number with a sign, as in `16+ forms`, isn't for sorting.
 - The template spells each folder as most branches do. A tie goes to the first branch by name.

@@ -22,16 +22,19 @@ pub spec fn is_of_kind(folder: Folder, kind: Kind, matches: [Match]) -> Bool {
     }
 }
 
-pub spec fn has_kind(branch: Branch, kind: Kind, template: Template) -> Bool {
-  any folder in branch.folders {
-    is_of_kind(folder, kind, Matcher(template).match_folders(branch))
+// There's at least one of these folders of the branch, and each is of this kind.
+pub spec fn are_of_kind(ids: [FolderId], branch: Branch, kind: Kind, template: Template) -> Bool {
+  ids.size > 0 and every id in ids {
+    id < branch.folders.size
+      and is_of_kind(branch.folders[id], kind, Matcher(template).match_folders(branch))
   }
 }
 
 pub spec fn is_backed(slot: Slot, branches: [Branch], template: Template) -> Bool {
-  every backer, _ in slot.backers {
+  every backer, ids in slot.backers {
     backer < branches.size
-      and has_kind(
+      and are_of_kind(
+        ids,
         branches[backer],
         Kind { parent: slot.parent, key: slot.key, dating: slot.dating },
         template,
@@ -60,49 +63,89 @@ pub fn learn(branches: [Branch], share: Share) -> Template {
     every other in result.slots[..id] { slot.is_apart_from(other) }
   }
 
+  // Until "Clients/Client files" is learned it passes for "Clients", so its "Forms" is sighted as
+  // "Clients/Forms". Once that turns up deeper, the levels that counted it are learned again.
   var template = Template(share, branches.size)
-  var first_new: SlotId? = none
+  var least_depths = Map<(Size, FolderId), Size>()
+  var depth: Size = 0
   loop {
-    invariant every slot in template.slots {
+    invariant every id, slot in template.slots {
       any earlier: Template {
-        grows_from(template.slots, earlier) and is_backed(slot, branches, earlier)
+        grows_from(template.slots[..id], earlier) and is_backed(slot, branches, earlier)
       }
     }
 
     spec before = template
-    found = sight_next_level(branches, template, first_new)
+    found = sight_level(branches, template, depth, least_depths)
     known = template.slots.size
+    var next = depth + 1
 
     // allow(slow-guard): It reads each backer once, which is little next to finding them.
     for kind, sightings in found {
       // A level's folders are backed by the template as it was before that level.
       invariant every slot in template.slots[known..] { is_backed(slot, branches, before) }
 
-      slot = slot_for(kind, sightings, branches, template)
+      misplaced = counted_too_high(kind, sightings, branches, template)
+      for folder in misplaced {
+        least_depths[folder] = depth
+        next = min(next, template.slots[template.behind[folder]].depth)
+      }
+
+      if not misplaced.is_empty() { continue }
+      slot = slot_for(kind, sightings, depth, branches, template)
       prove is_backed(slot, branches, before)
       template.consider(slot)
     }
 
-    if template.slots.size == known { return template }
-    first_new = known
+    if next > depth and template.slots.size == known { return template }
+    template.forget_from(next)
+    depth = next
   }
+}
+
+// Returns those of these folders that are behind a slot already, but belong here. They do if this
+// kind has the share, or if their parent is itself behind its parent, and not just matched to that.
+fn counted_too_high(
+  kind: Kind,
+  sightings: Sightings,
+  branches: [Branch],
+  template: Template,
+) -> List<(Size, FolderId)> {
+  claim if template.has_share(sightings) and result.is_empty() {
+    every position, ids in sightings {
+      every id in ids { not template.behind.has((position, id)) }
+    }
+  }
+
+  var found = List<(Size, FolderId)>()
+  for position, ids in sightings {
+    for id in ids {
+      if not template.behind.has((position, id)) { continue }
+      is_in_place = branches[position].folders[id].parent is some(above)
+        and template.behind.get((position, above)) == kind.parent
+      if is_in_place or template.has_share(sightings) { found.push((position, id)) }
+    }
+  }
+
+  found
 }
 
 spec fn are_sighted(found: Map<Kind, Sightings>, branches: [Branch], template: Template) -> Bool {
   every kind, sightings in found {
-    every position, _ in sightings {
-      position < branches.size and has_kind(branches[position], kind, template)
+    every position, ids in sightings {
+      position < branches.size and are_of_kind(ids, branches[position], kind, template)
     }
   }
 }
 
-// Finds the folders that are directly inside the slots from `first_new` on, or else at the top.
+// Finds the folders that would be at this depth of the template, unless they belong deeper.
 // A renamed folder fills its slot too, so a branch with "Money/Payroll" is behind
 // "Finance/Payroll", though not behind "Finance".
-fn sight_next_level(
+fn sight_level(
   branches: [Branch],
   template: Template,
-  first_new: SlotId?,
+  depth: Size,
+  least_depths: Map<(Size, FolderId), Size>,
 ) -> Map<Kind, Sightings> {
   claim are_sighted(result, branches, template)
 
@@ -119,10 +162,10 @@ fn sight_next_level(
         none
       }
 
-      if first_new is some(first) and (parent else -1) < first { continue }
+      own_depth = if parent is some(slot) { template.slots[slot].depth + 1 } else { 0 }
+      if own_depth != depth or depth < (least_depths.get((position, id)) else 0) { continue }
       kind = Kind { parent, key: folder.label.key, dating: folder.label.period.dating() }
       prove is_of_kind(folder, kind, matches)
-      prove has_kind(branch, kind, template)
       found.get_or_insert(kind, Map()).get_or_insert(position, []).push(id)
     }
   }
@@ -130,9 +173,15 @@ fn sight_next_level(
   found
 }
 
-fn slot_for(kind: Kind, sightings: Sightings, branches: [Branch], template: Template) -> Slot {
+fn slot_for(
+  kind: Kind,
+  sightings: Sightings,
+  depth: Size,
+  branches: [Branch],
+  template: Template,
+) -> Slot {
   claim result.parent == kind.parent and result.key == kind.key and result.dating == kind.dating
-  claim every backer, _ in result.backers { sightings.has(backer) }
+  claim identical(result.backers, sightings)
 
   labels = sightings.map((position, ids) => ids.map(id => branches[position].folders[id].label))
   spelling = spellings.usual_spelling(labels) else panic("a kind has at least one folder")
@@ -147,6 +196,7 @@ fn slot_for(kind: Kind, sightings: Sightings, branches: [Branch], template: Temp
   signs: Text = if kind.parent is some(id) { template.slots[id].signs } else { "" }
   Slot {
     parent: kind.parent,
+    depth,
     key: kind.key,
     dating: kind.dating,
     date_hints: hints + date_hints.hints_in(example),

@@ -136,3 +136,28 @@ test "if the branches are all alike, the template is just their folders" (layout
   expected = branch_of(files).folders.map(folder => "{folder.path.replace("2025", "<YYYY>")} 2")
   expect learned([files, files]) == expected.sorted()
 }
+
+test "a folder that too few keep in a like-named subfolder isn't counted for the parent" {
+  nested: List<Text> = ["Payroll/Payroll files/Forms/a.pdf"]
+  direct: List<Text> = ["Payroll/Payroll files/a.pdf", "Payroll/Forms/a.pdf"]
+  plain: List<Text> = ["Payroll/Payroll files/a.pdf"]
+  expect learned([nested, nested, direct, plain, plain]) == ["Payroll 5", "Payroll/Payroll files 5"]
+}
+
+test "it is counted for the parent if that subfolder isn't in the template" {
+  direct: List<Text> = ["Payroll/Forms/a.pdf"]
+  expect learned([["Payroll/Payroll files/Forms/a.pdf"], direct, direct])
+    == ["Payroll 3", "Payroll/Forms 3"]
+}
+
+type AlikeChain = List<AlikeLayout> where it.size <= 5
+
+test "no folder is counted twice, even among those that are left out" (layouts: AlikeChain) {
+  template = learn(layouts.map(layout => branch_of(files_in(layout))), 51)
+  var counted = List<(Size, FolderId)>()
+  for slot in template.slots + template.near_misses() {
+    for backer, ids in slot.backers { counted.extend(ids.map(id => (backer, id))) }
+  }
+
+  expect Set.of(counted).size == counted.size
+}

@@ -16,7 +16,7 @@ pub fn write(template: Template) -> Text {
   )
   text.add(list(template, template.slots, "folder"))
 
-  close = template.left_out.filter(slot => slot.backers.size > max(needed / 2, 1))
+  close = template.near_misses().filter(slot => slot.backers.size > max(needed / 2, 1))
   if not close.is_empty() {
     text.add("\n# These are common, but have too few branches behind them.\n")
     text.add(list(template, close, "# folder"))

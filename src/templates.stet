@@ -19,6 +19,7 @@ pub type Sightings = Map<Size, List<FolderId>>
 // A folder of the template. One with a date in its name stands for every year or month.
 pub data Slot {
   parent: SlotId?,
+  depth: Size,  // 0 at the top
   key: Text,
   dating: Dating,              // including what the folders above it say
   date_hints: List<DateHint>,  // the same
@@ -42,12 +43,20 @@ pub type Template {
   pub readonly share: Share,
   pub readonly branch_count: Size,
   pub readonly slots: List<Slot>,
-  pub readonly left_out: List<Slot>,  // those with too few branches behind them
+  left_out: List<Slot>,                                // those with too few branches behind them
+  pub readonly behind: Map<(Size, FolderId), SlotId>,  // by the position of the folder's branch
 }
   // Every folder has the required share of branches behind it, each of them real and counted once.
   claim every slot in @slots { slot.backers.size * 100 >= @share * @branch_count }
   claim every slot in @slots {
     every backer, _ in slot.backers { backer < @branch_count }
+  }
+
+  // `behind` has one slot for each folder of a branch, so none is behind two.
+  claim every id, slot in @slots {
+    every backer, ids in slot.backers {
+      every folder in ids { @behind.get((backer, folder)) == id }
+    }
   }
 
   // Each folder comes after its parent.
@@ -61,12 +70,17 @@ pub type Template {
 pub fn Template.new(share: Share, branch_count: Size) -> Template {
   claim result.share == share and result.branch_count == branch_count
 
-  Template { share, branch_count, slots: [], left_out: [] }
+  Template { share, branch_count, slots: [], left_out: [], behind: Map() }
 }
 
 pub fn Template.consider(edit self, take slot: Slot) {
   require every backer, _ in slot.backers { backer < @branch_count }
   require (slot.parent else -1) < @slots.size
+  proved require if @has_share(slot.backers) {
+    every backer, ids in slot.backers {
+      every folder in ids { not @behind.has((backer, folder)) }
+    }
+  }
 
   // A folder that has the share always gets in.
   claim if (old slot).backers.size * 100 >= @share * @branch_count {
@@ -77,7 +91,61 @@ pub fn Template.consider(edit self, take slot: Slot) {
 
   claim @share == old @share and @branch_count == old @branch_count
 
-  if slot.backers.size >= @backers_needed() { @slots.push(slot) } else { @left_out.push(slot) }
+  if not @has_share(slot.backers) {
+    @left_out.push(slot)
+    return
+  }
+
+  record(edit @behind, slot.backers, @slots.size)
+  @slots.push(slot)
+}
+
+fn record(edit behind: Map<(Size, FolderId), SlotId>, backers: Sightings, id: SlotId) {
+  claim every backer, ids in backers {
+    every folder in ids { behind.get((backer, folder)) == id }
+  }
+
+  claim every key, slot in old behind {
+    behind.get(key) == slot or (backers.get(key.0) is some(ids) and ids.has(key.1))
+  }
+
+  for backer, ids in backers {
+    for folder in ids { behind[(backer, folder)] = id }
+  }
+}
+
+// Takes back the levels from this depth on.
+pub fn Template.forget_from(edit self, depth: Size) {
+  claim @slots.size <= old @slots.size and identical(@slots[..], (old @slots)[..@slots.size])
+  claim @share == old @share and @branch_count == old @branch_count
+
+  kept = @slots.find_where(slot => slot.depth >= depth) else @slots.size
+  @slots.truncate(kept)
+  @behind.retain((_, id) => id < kept)
+  @left_out.retain(slot => slot.depth < depth)
+}
+
+pub fn Template.has_share(self, backers: Sightings) -> Bool {
+  claim result == (backers.size * 100 >= @share * @branch_count)
+
+  backers.size >= @backers_needed()
+}
+
+// Returns the folders that were left out. A branch's folder that's behind a slot isn't counted in
+// any of them, and another only where it was sighted last.
+pub fn Template.near_misses(self) -> List<Slot> {
+  var counted = Set.of(@behind.keys())
+  var misses = @left_out
+  for edit slot in reverse misses {
+    for backer, edit ids in slot.backers {
+      ids.retain(folder => not counted.has((backer, folder)))
+      for folder in ids { counted.add((backer, folder)) }
+    }
+
+    slot.backers.retain((_, ids) => not ids.is_empty())
+  }
+
+  misses
 }
 
 pub fn Template.backers_needed(self) -> Int { (@share * @branch_count).ceil_div(100) }
