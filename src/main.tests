@@ -466,6 +466,29 @@ test "a neighbor with one digit counts, and 99 is a year by itself" with scenari
   })
 }
 
+test "a month's copy that holds a year's folder stays whole" with scenarios {
+  scenarios.run(main, autostart: false, () => {
+    york: List<Text> = [
+      "Payroll/2025/03",
+      "Payroll copy March 2025/2025/01",
+      "Payroll copy March 2025/2025/02",
+    ]
+    expect planned_by_month("Payroll", "payslip.pdf", ["Backup March 2025/Payroll/2025/01"], york)
+        .filter(line => not line.contains("# move"))
+      == [`Ryde: # "Backup March 2025" stays`, `York: # "Payroll copy March 2025" stays`]
+  })
+}
+
+test "a month's name isn't a date if a folder in it names another month" with scenarios {
+  scenarios.run(main, autostart: false, () => {
+    ryde: List<Text> = ["Payroll March 2025/Jan 25", "Payroll February 2025"]
+    expect planned_by_month("Payroll", "payslip.pdf", ryde, ["Payroll/2025/03"]) == [
+      `Ryde: move "Payroll February 2025" -> "Payroll/2025/02"`,
+      `Ryde: # "Payroll March 2025" stays`,
+    ]
+  })
+}
+
 const payslip = "Payroll/Payroll documents/2025/payslip.pdf"
 
 fn add_chain_with_like_named_subfolders() {
