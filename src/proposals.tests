@@ -983,3 +983,54 @@ test "a run of days or weeks keeps its names, wherever it starts and however it'
     expect trees.name_of(moves.destination_of(path)) == trees.name_of(path)
   }
 }
+
+// What a folder's name says about the files in it. "01" is January in a year, and otherwise a day.
+type Says = nothing | march | january | year | first
+
+table Held   | text: Str      | says: Says {
+  payroll    | "Payroll"      | :nothing
+  person     | "Ann"          | :nothing
+  march      | "2025-03"      | :march
+  march_day  | "Mar 9"        | :march
+  march_date | "1-3-2025"     | :march
+  january    | "January"      | :january
+  short      | "Jan 25"       | :january
+  named      | "Bonus Jan"    | :january
+  numbered   | "2025-01"      | :january
+  with_word  | "Month 01"     | :january
+  day        | "2025-01-03"   | :january
+  day_first  | "03.01.2025"   | :january
+  year       | "2025"         | :year
+  named_year | "Payroll 2025" | :year
+  quarter    | "Q3 2025"      | :year
+  first      | "01"           | :first
+}
+
+type HeldPath = List<Held> where it.size <= 4
+
+const monthly: List<Text> = ["Payroll/2025/05/payslip.pdf"]
+
+fn file_in(outer: Str, inner: [Held]) -> Text {
+  "{outer}/{inner.map(name => "{name.text}/").join("")}payslip.pdf"
+}
+
+test "a named month is filed just if all that's in it is from that month" (inner: HeldPath) {
+  outer = each("Payroll March 2025", "Payroll copy 2025-03", "2025/March payroll")
+  file = file_in(outer, inner)
+  destination = proposal_for([file], monthly).moves.destination_of(file)
+  expect destination.starts_with("Payroll/2025/03/")
+    == not inner.any(name => name.says is :january | :year)
+}
+
+test "a year's January never becomes the first of the month that it's kept in" {
+  outer = each(
+    "Payroll/March 2025",
+    "Payroll/2025/03",
+    "Backup March 2025",
+    "Payroll/March/2025",
+    "March/Payroll 2025",
+  )
+  file = "{outer}/{each("", "Payroll/")}{each("2025", "Payroll 2025")}/{each("01", "Jan")}/a.pdf"
+  destination = proposal_for([file], monthly).moves.destination_of(file)
+  expect destination == file or not destination.starts_with("Payroll/2025/03/")
+}
