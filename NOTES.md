@@ -2,6 +2,8 @@
 
 ## Open questions
 - **Who are a day's neighbors?** As for numbered months, they include the folders in the same place under other dates. So `2026/03/Mar 26` is a day if April's folder has several days, but a month if all that there is beside it is `2026/04/Apr 26`. A name with its digits first, such as `9 Mar`, isn't counted.
+- **Is `01` in `Payroll March 2025` January?** It's taken for a day, and goes along to `Payroll/2025/03/01`.
+- **Should a plain month's folder that holds another month stay?** The rule is only for a name with other words. So `March 2025/Jan 25` becomes `2025/03/Jan 25`, where it's still under March as it was.
 
 ## Rules that must always hold
 1. My files never end up in another branch.
@@ -9,7 +11,7 @@
 3. A folder is only in the template if the required share of branches is behind it, and no folder of a branch is counted behind two.
 4. A folder of our own, with no convincing match, stays where we put it. Unless it's a mere wrapper, it keeps everything that's in it.
 5. Nothing is merged or moved until head office has approved that branch's plan, and then only what the plan says.
-6. A proposed move never files something under another year or month.
+6. A proposed move never files something under another year or month, including the subfolders that go along.
 7. No proposed move turns a financial year into a calendar year, or the other way round.
 8. No proposed move merges folders where head office has struck the folder out.
 9. A folder that head office has called local gets no move of its own, and nothing leaves it.
@@ -37,6 +39,8 @@
 - Where `25` is a year, `Mar 25` and `Mar 2025` are two spellings of one name, and every other rule treats them alike. So `Jan 25` and `May 25` beside `Tom` may be stylists, and `2026/Mar 25` stays and isn't counted by `strays`. Where it's a day, `Mar 25` is an ordinary name, which `strays` counts and a line can cover. `Mar 09` and `March 9` have one month and one number.
 - A template file that lists a folder which `learn` no longer gives, such as `<Mon> <YY>` for what are now days, is refused, and has to be learned again.
 - A range such as `Before 2020` or `2020+` isn't a date either. Nor is the year beside a name, as in `Restored 2025`, if any folder in it mentions another year.
+- A name with a month beside other words, as in `Backup March 2025`, isn't a date if any folder in it, at any depth, is a year's folder or names another month. A year's folder is any name with a year and no month, such as `Payroll 2025` or `Q3 2025`. A month is named by its name, even a stylist's, by `Month 01`, or by a number beside a year, as in `2025-01-15` or `15-01-2025`.
+- Any other month's folder isn't a date if it holds its own year's folder with another month in that, as in `March 2025/2025/01`.
 - April, May, June, Jan and August may be stylists, so they're only months beside another month's folder, or if they have a year and no neighbor with a plain name, such as `Tom`.
 - Numbers are only months if there's a year or they have leading zeros, and no like-named neighbor is over 12. A folder's neighbors include those in the same place in other years. `1` to `4` may be quarters or copies, so they need a neighbor from `5` to `9`. `2011-12` may be a tax year, so it needs one such as `2011-11`. A copy's number, as in `2023 (2)`, is never a month.
 - Quarters written `01` to `04` read as months, and so do weeks if the branch has none past 12. With no year, the `03` in a lone `03 Takings` is a number for sorting.

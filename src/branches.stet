@@ -1,4 +1,5 @@
 // One branch's folders, with their names read.
+import time
 import ./contents { Contents, Tally }
 import ./date_hints { DateHint }
 import ./names { Dating, Label, Period, Surroundings, Year }
@@ -67,17 +68,59 @@ fn Index.note_year(edit self, path: Str, year: Year) {
   }
 }
 
-// If "Restored 2025" holds "2023", then its year doesn't say when its files are from.
+// A name isn't a date if what's in the folder shows that its files aren't all from then.
 fn Index.label_for(self, path: Str, name: Str, around: Surroundings) -> Label {
   label = names.read_label(name, around)
-  if not label.key.is_empty()
-      and label.period.year is some(own)
-      and @years_below.get(path) is some(years)
-      and years.any(year => year != own) {
+  if @holds_other_year(path, label) or @holds_other_month(path, label, around.above) {
     return names.undated_label(name, around)
   }
 
   label
+}
+
+// If "Restored 2025" holds "2023", then its year doesn't say when its files are from.
+fn Index.holds_other_year(self, path: Str, label: Label) -> Bool {
+  not label.key.is_empty()
+    and label.period.year is some(own)
+    and @years_below.get(path) is some(years)
+    and years.any(year => year != own)
+}
+
+// Nor does the month in "Backup March 2025", if that holds "2025" or "Jan 25".
+fn Index.holds_other_month(self, path: Str, label: Label, above: Period) -> Bool {
+  month = label.period.month else return false
+  if not label.key.is_empty() and label.tokens.any(token => token.role is :month) {
+    return @holds(path, inner => whole_year_of(inner) is not none or names_other(inner, month))
+  }
+
+  // Any other month is only doubted if it holds its own year, with other months in that. Otherwise
+  // "March 2025/2025/01" would become "2025/03/01".
+  year = label.period.year else return false
+  label.period != above and @holds(path, inner => {
+    whole_year_of(inner) == year and @holds(inner, below => {
+      names_other(below, month) or (names.month_numbered(trees.name_of(below)) else month) != month
+    })
+  })
+}
+
+// Does the path of any folder in this one, at any depth, pass the test?
+fn Index.holds(self, path: Str, passes: fn(Str) -> Bool) -> Bool {
+  inside = @subfolders.get(path) else return false
+  inside.any(name => {
+    inner = trees.join(path, name)
+    passes(inner) or @holds(inner, passes)
+  })
+}
+
+// Returns the year of a folder whose name has one and no month, such as "2025" or "Payroll 2025".
+fn whole_year_of(path: Str) -> Year? {
+  name = trees.name_of(path)
+  year = try names.year_mentioned(name)
+  if names.months_mentioned(name).is_empty() { year } else { none }
+}
+
+fn names_other(path: Str, month: time.Month) -> Bool {
+  names.months_mentioned(trees.name_of(path)).any(each => each != month)
 }
 
 // Reads the names of all the folders below `parents`, which are the paths and periods of one folder

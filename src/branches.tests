@@ -118,7 +118,9 @@ test "a named folder only has its year if the year folders in it agree" {
   outer = each("Restored 2025", "2025 takings", "Backup March 2025")
   between = each("", "Takings/", "Finance/Takings/")
   inner = each("Y", "FyY", "Y-03", "March Y", "Takings Y", "03/Y")
-  expect period_of(outer, ["{outer}/{between}{inner.replace("Y", "2025")}/"]).year == 2025
+  is_dated = outer != "Backup March 2025" or inner is "Y-03" | "March Y"
+  expect period_of(outer, ["{outer}/{between}{inner.replace("Y", "2025")}/"]).year
+    == if is_dated { some(2025) } else { none }
   expect period_of(outer, ["{outer}/{between}{inner.replace("Y", "2023")}/"]).year is none
 }
 

@@ -140,7 +140,7 @@ pub fn year_of(digits: Str) -> Year? {
   if digits.size == 4 { Year.of(try digits.parse_digits(10)) } else { none }
 }
 
-fn month_numbered(digits: Str) -> time.Month? {
+pub fn month_numbered(digits: Str) -> time.Month? {
   if digits.size <= 2 { time.Month.of(try digits.parse_digits(10)) } else { none }
 }
 
@@ -339,6 +339,24 @@ fn year_in(tokens: [Token]) -> Year? {
 }
 
 pub fn year_mentioned(name: Str) -> Year? { year_in(dated_tokens(name)) }
+
+// Returns the months that a name may give, whatever its neighbors are: by name, as in "Month 03",
+// or by a number beside its year, as in "2025-03-15" or "15-03-2025".
+pub fn months_mentioned(name: Str) -> List<time.Month> {
+  parts = dated_tokens(name).filter(token => token.role is not :gap)
+  var months = List<time.Month>()
+  for at, part in parts {
+    previous = parts.get(at - 1)
+    ends_at_year = parts.get(at + 1)?.role == :year
+      and at + 2 == parts.size
+      and parts.all(each => each.role is not :word)
+    is_placed = previous?.role == :year or previous?.text.lower_ascii() == "month" or ends_at_year
+    month = month_named(part.text) else if is_placed { month_numbered(part.text) } else { none }
+    if month is some(known) { months.push(known) }
+  }
+
+  months
+}
 
 fn positions_of(tokens: [Token], role: Role) -> List<Int> {
   var found = List<Int>()
