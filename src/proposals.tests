@@ -1034,3 +1034,51 @@ test "a year's January never becomes the first of the month that it's kept in" {
   destination = proposal_for([file], monthly).moves.destination_of(file)
   expect destination == file or not destination.starts_with("Payroll/2025/03/")
 }
+
+// The wordings of a range, by the way that it runs from its date.
+table Wording | text: Str       | is_later: Bool {
+  before      | "before D"      | false
+  up_to       | "up to D"       | false
+  and_earlier | "D and earlier" | false
+  and_before  | "D and before"  | false
+  ampersand   | "D & before"    | false
+  since       | "since D"       | true
+  post        | "post D"        | true
+  onwards     | "D onwards"     | true
+  and_after   | "D and after"   | true
+  present     | "D present"     | true
+  now         | "D now"         | true
+  to_present  | "D to present"  | true
+  to_now      | "D to now"      | true
+  to_date     | "D to date"     | true
+  dash        | "D -"           | true
+  long_dash   | "D –"           | true
+}
+
+test "no range is filed under its date, however it's punctuated" (
+  wording: Wording,
+  is_upper: Bool,
+) {
+  spaced = wording.text.replace("D", each("2020", "March 2020", "2020-03"))
+  text = if wording is :ampersand {
+    spaced
+  } else {
+    spaced.replace(" ", each(" ", "-", " - ", "_"))
+  }
+
+  range = if is_upper { text.upper_ascii() } else { text }
+  folder = each("Payroll R", "Payroll/R", "Payroll (R)").replace("R", range)
+  expect proposal_for(["{folder}/payslip.pdf"], monthly).moves.targets.is_empty()
+}
+
+test "a decade isn't filed under its first year" {
+  decade = "{each(190..210)}0{each("s", "'s", "’s", "S")}"
+  folder = each("Payroll D", "Payroll/D", "D payroll").replace("D", decade)
+  expect proposal_for(["{folder}/payslip.pdf"], monthly).moves.targets.is_empty()
+}
+
+test "no range is matched to one that runs the other way" (own: Wording, usual_one: Wording) {
+  file = "Payroll {own.text.replace("D", "2020")}/payslip.pdf"
+  model: List<Text> = ["Payroll {usual_one.text.replace("D", "2020")}/payslip.pdf"]
+  expect own.is_later == usual_one.is_later or proposal_for([file], model).moves.targets.is_empty()
+}
