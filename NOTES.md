@@ -38,7 +38,8 @@
 - Two digits are only a year if the whole name is a month's name and then those digits, with any spaces or punctuation between. So `Takings Mar 25`, `25 Mar`, `03-25`, `Mar 25.` and `Mar (25)` have no year. `00` to `69` are 2000 to 2069, and `70` to `99` are 1970 to 1999. Any other year is written in full, even where the template has `<YY>`.
 - Where `25` is a year, `Mar 25` and `Mar 2025` are two spellings of one name, and every other rule treats them alike. So `Jan 25` and `May 25` beside `Tom` may be stylists, and `2026/Mar 25` stays and isn't counted by `strays`. Where it's a day, `Mar 25` is an ordinary name, which `strays` counts and a line can cover. `Mar 09` and `March 9` have one month and one number.
 - A template file that lists a folder which `learn` no longer gives, such as `<Mon> <YY>` for what are now days, is refused, and has to be learned again.
-- A range such as `Before 2020` or `2020+` isn't a date either. Nor is the year beside a name, as in `Restored 2025`, if any folder in it mentions another year.
+- A range isn't a date either, and no guess matches it to one that runs another way, as `Before 2020` and `Since 2020` do. A decade's year ends in 0, so `2025's takings` is 2025. A dash at the end may be of any length, or in brackets, as in `(2020 –)`.
+- The year beside a name, as in `Restored 2025`, isn't a date if any folder in it mentions another year.
 - A name with a month beside other words, as in `Backup March 2025`, isn't a date if any folder in it, at any depth, is a year's folder or names another month. A year's folder is any name with a year and no month, such as `Payroll 2025` or `Q3 2025`. A month is named by its name, even a stylist's, by `Month 01`, or by a number beside a year, as in `2025-01-15` or `15-01-2025`.
 - Any other month's folder isn't a date if it holds its own year's folder with another month in that, as in `March 2025/2025/01`.
 - April, May, June, Jan and August may be stylists, so they're only months beside another month's folder, or if they have a year and no neighbor with a plain name, such as `Tom`.

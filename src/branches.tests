@@ -107,11 +107,32 @@ test "an open-ended range isn't read as the date at its end" {
     "D onwards",
     "D and older",
     "D+",
+    "post D",
+    "D to date",
+    "D-",
   )
 
   name = each("", "Takings ") + range.replace("D", each("2020", "FY2020", "March 2020", "2020-03"))
   expect period_of(name) == Period {}
   expect period_of(each("Takings from Wella 2020", "Cut + color 2020")) == Period { year: 2020 }
+}
+
+test "a range's words make no range elsewhere in a name" {
+  name = each(
+    "2020 presents",
+    "Present list 2020",
+    "2020 to do now",
+    "2020 photos before and after",
+    "2020 post",
+    "Post office 2020",
+    "2020 - takings",
+    "-2020",
+    "2020 s",
+    "2020sales",
+  )
+
+  expect period_of(name) == Period { year: 2020 }
+  expect period_of("2025's takings") == Period { year: 2025 }
 }
 
 test "a named folder only has its year if the year folders in it agree" {

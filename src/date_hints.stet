@@ -1,7 +1,7 @@
 // What a name such as "2022-23", "FY23" or "March takings" may say about when its files are from.
 // These aren't read as a year or a month, so a match has to leave them as they are.
 import time
-import ./names { Label }
+import ./names { Label, Reach }
 
 pub type DateHint =
   | year(Text)
@@ -10,9 +10,16 @@ pub type DateHint =
   | fiscal_year
   | number(Text)
   | numbered_folder(Text)  // A name that's only "23" is likely to be a year, a week or a day.
+  | range(Reach)           // "Before 2020" isn't "Since 2020".
 
 // Returns the hints in one folder's own name, in their order.
 pub fn hints_in(label: Label) -> List<DateHint> {
+  var hints = hints_in_words(label)
+  if label.reach is some(reach) { hints.push(:range(reach)) }
+  hints
+}
+
+fn hints_in_words(label: Label) -> List<DateHint> {
   var words = label.words[..]
   if names.has_copy_number(label.tokens) and words.size > 1 { words = words[..words.size - 1] }
 

@@ -492,12 +492,12 @@ test "a month's name isn't a date if a folder in it names another month" with sc
 test "a range of years isn't filed under one of them" with scenarios {
   scenarios.run(main, autostart: false, () => {
     york: List<Text> = [
+      "Payroll/2022-",
       "Payroll 2010s",
       "Payroll 2018 and before",
       "Payroll 2019 to date",
       "Payroll 2020 - present",
       "Payroll post 2021",
-      "Payroll/2022-",
     ]
 
     lines = planned_by_month("Payroll", "payslip.pdf", ["Payroll 2020"], york)

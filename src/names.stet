@@ -24,6 +24,7 @@ pub data Label {
   key: Text = "",          // the same for names that differ only in case, date or other punctuation
   period: Period = Period {},
   tokens: List<Token> = [],
+  reach: Reach? = none,           // if it's a range, such as "Before 2020"
   has_sort_number: Bool = false,  // as the first of its words, as in "01 Finance"
   has_short_year: Bool = false,   // it's written "Mar 25", and all the above is about "Mar 2025"
 }
@@ -429,17 +430,63 @@ fn year_runs_on(tokens: [Token]) -> Bool {
     and not has_copy_number(tokens[at..])
 }
 
-const range_openers: List<Text> = ["after", "before", "from", "pre", "since", "to", "until"]
-const range_closers: List<Text> = ["earlier", "later", "older", "onward", "onwards"]
+// Which way a range runs from the date in its name.
+pub type Reach = earlier | later | decade
 
-// The date in "Before 2020", "2020 onwards" or "2020+" is only one end of a range.
-fn is_open_range(tokens: [Token]) -> Bool {
-  at = tokens.find_where(token => token.role is :year | :month) else return false
-  opener = words_in(tokens[..at]).last_where(word => not is_date_word(word)) else ""
-  range_openers.has(opener)
-    or words_in(tokens[at..]).any(word => range_closers.has(word))
-    or tokens[..at].any(token => token.text.trim() is "<" | ">")
-    or tokens[tokens.size - 1].text.trim() == "+"
+fn reach_of_opener(word: Str) -> Reach? {
+  match word {
+    "before" | "pre" | "to" | "until" | "<" => :earlier
+    "after" | "from" | "post" | "since" | ">" => :later
+    else => none
+  }
+}
+
+// `words` come after the date. Some only make a range if they come next.
+fn reach_of_closer(words: [Text]) -> Reach? {
+  match words {
+    ["and", "before", ..] => :earlier
+    ["and", "after", ..] | ["present" | "now", ..] | ["to", "present" | "now" | "date", ..] =>
+      :later
+    _ if words.any(word => word is "earlier" | "older") => :earlier
+    _ if words.any(word => word is "later" | "onward" | "onwards") => :later
+    else => none
+  }
+}
+
+// The name ends in a dash after this date, as in "2020-" or "Payroll (2020 -)".
+fn ends_in_dash(tokens: [Token], at: Int) -> Bool {
+  [gap] = tokens[at + 1..] else return false
+  marks = gap.text.char_list().filter(mark => not mark.is_space() and mark is not '_' | ')' | ']')
+  not marks.is_empty() and marks.all(mark => mark is '-' | '‐'..='―')
+}
+
+fn is_decade(tokens: [Token], at: Int) -> Bool {
+  suffix = match tokens[at + 1..] {
+    [gap, word, ..] if gap.text is "'" | "’" => word
+    [word, ..] => word
+    [] => return false
+  }
+
+  tokens[at].role is :year and tokens[at].text.ends_with("0") and suffix.text is "s" | "S"
+}
+
+// The date in "Before 2020", "2020 to date", "2020+" or "2020s" is only one end of a range.
+fn reach_of(tokens: [Token]) -> Reach? {
+  first = try tokens.find_where(token => token.role is :year | :month)
+  opener = words_in(tokens[..first]).last_where(word => not is_date_word(word)) else ""
+  if reach_of_opener(opener) is some(reach) { return reach }
+  for token in tokens[..first] {
+    if token.role is :gap and reach_of_opener(token.text.trim()) is some(reach) { return reach }
+  }
+
+  for at in first..tokens.size {
+    if not is_date_at(tokens, at) { continue }
+    if reach_of_closer(words_in(tokens[at..])) is some(reach) { return reach }
+    if ends_in_dash(tokens, at) { return :later }
+    if is_decade(tokens, at) { return :decade }
+  }
+
+  if tokens[tokens.size - 1].text.trim() == "+" { :later } else { none }
 }
 
 // The year in "FY2026" or "Tax year 2026" isn't the calendar's.
@@ -455,7 +502,8 @@ pub fn has_financial_term(tokens: [Token]) -> Bool {
   false
 }
 
-// Returns none if the name has no date, or one that contradicts the folders above it.
+// Returns none if the name has no date, or one that contradicts the folders above it. A range is
+// read as words.
 fn read_dated(name: Str, around: Surroundings) -> Label? {
   claim if result is some(label) { label.period.is_within(around.above) }
 
@@ -463,8 +511,9 @@ fn read_dated(name: Str, around: Surroundings) -> Label? {
   month = mark_month(edit tokens, around)
   year = year_in(tokens)
   if year is none and month is none { return none }
-  if year_runs_on(tokens) or is_open_range(tokens) { return none }
+  if year_runs_on(tokens) { return none }
   if year is not none and has_financial_term(tokens) { return none }
+  if reach_of(tokens) is some(reach) { return Label { ..undated_label(name, around), reach } }
   period = Period { year: year else around.above.year, month: month else around.above.month }
   if not period.is_within(around.above) { return none }
 
