@@ -1,5 +1,7 @@
 # Reviews
 
+Bugs 1 and 2 of each review have since been fixed. Bugs 3 and 4 of each are open.
+
 ## 2027-01-07, of 837cd91
 Four bugs, all in how dates are read. The first three propose wrong moves, which `apply` makes once they're approved. No file was lost, overwritten or moved to another branch in anything that I tried.
 
