@@ -939,6 +939,19 @@ test "a month isn't merged into a day that has the template's name for it" {
   expect proposal_for(files, model).moves.targets.is_empty()
 }
 
+// Writing out a branch's "Jan-35" could put it in the way of a move to "Jan-2035", so a drawn
+// template has "Jan_2035".
+fn with_own_spelling(path: Str) -> Text {
+  var spelled = copy path
+  for name in samples.MonthName.all {
+    if name.short != name.full {
+      spelled = spelled.replace(name.short, "{name.full.first_bytes(3)}_{name.full.last_bytes(4)}")
+    }
+  }
+
+  spelled
+}
+
 test "a branch with short years is filed as it would be with the years in full" (
   layout: MonthLayout,
   drawn_model: MonthLayout,
@@ -948,7 +961,8 @@ test "a branch with short years is filed as it would be with the years in full" 
     ["Invoices/2025/03/invoice.pdf"],
     ["2025/Invoices/March/invoice.pdf"],
     ["Invoices/Mar 35/invoice.pdf"],
-    samples.short_files(drawn_model).map(file => samples.with_full_years(file)),
+    ["Invoices/Mar 2035/invoice.pdf"],
+    samples.short_files(drawn_model).map(file => with_own_spelling(file)),
   )
 
   short = proposal_for(files, model)
@@ -957,6 +971,14 @@ test "a branch with short years is filed as it would be with the years in full" 
     expect samples.with_full_years(short.moves.destination_of(file))
       == samples.with_full_years(full.moves.destination_of(samples.with_full_years(file)))
   }
+}
+
+test "a stylist is only in a month's way if she has the template's name for it" {
+  (name, destination) = each(("Jan-35", "Jan-2035/Invoices"), ("Jan-2035", "Invoices/Jan-2035"))
+  files: List<Text> = ["{name}/card.docx", "Invoices/{name}/invoice.pdf"]
+  moves = proposal_for(files, ["Jan-2035/Invoices/invoice.pdf"]).moves
+  expect moves.destination_of("Invoices/{name}") == destination
+  expect moves.destination_of(name) == name
 }
 
 type DayOfYear = Int where 0 <= it <= 364
