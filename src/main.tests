@@ -3,28 +3,15 @@ import sim
 import server/scenarios {
   CommandResult, check_concurrent, power_loss, main_host, read_file, run_command, write_file,
 }
+import ./chains {
+  add_branch, all_files, approve, by_month, changes, learn_and_plan, learn_template, plan_all,
+  plan_of, plan_with_names, planned, refused, strays_with_names, summary, with_chain,
+  write_template,
+}
 import ./samples { renamed, usual }
 
-// Each file holds the path that it started at, so that a test can tell where it came from.
-fn add_branch(name: Str, paths: [Text]) {
-  for path in paths { write_file("all/{name}/{path}", "{name}/{path}") }
-}
-
-// Runs a test on three branches that never strayed, and York with these files.
-fn with_york(paths: [Text], scene: fn()) {
-  scenarios.run(main, autostart: false, () => {
-    for name in ["Bath", "Hull", "Leeds"] { add_branch(name, usual) }
-    add_branch("York", paths)
-    scene()
-  })
-}
-
-fn refused(message: Str) -> CommandResult {
-  CommandResult { exit_code: 1, stderr: "mender: {message}\n" }
-}
-
 test "learn prints the template" with scenarios {
-  with_york(renamed([("Rotas", "Shifts")]) + ["Raffle/tickets.txt"], () => {
+  with_chain(york: renamed([("Rotas", "Shifts")]) + ["Raffle/tickets.txt"], () => {
     add_branch("Hull", ["Raffle/prizes.txt"])
     write_file("all/readme.txt", "not a branch")
     write_file("all/.Trash/old.txt", "not a branch")
@@ -55,7 +42,7 @@ test "learn prints the template" with scenarios {
 }
 
 test "learn refuses a minority share, and branches that it can't read" with scenarios {
-  with_york(usual, () => {
+  with_chain(york: usual, () => {
     expect run_command("learn all --share {each(50, 101)}").exit_code == 2
     expect run_command("learn nowhere") == refused("nowhere: no such file or folder")
     expect run_command("learn all/York/Staff/Rotas")
@@ -64,11 +51,6 @@ test "learn refuses a minority share, and branches that it can't read" with scen
     main_host().edit_disk(disk => disk.denied.push("all/York/Staff"))
     expect run_command("learn all") == refused("all/York: access is denied")
   })
-}
-
-fn learn_and_plan() -> CommandResult {
-  write_file("template.txt", run_command("learn all").stdout)
-  run_command("plan all template.txt plans")
 }
 
 // A branch with a renamed folder, a second copy of another, an odd month and two local folders.
@@ -82,12 +64,12 @@ fn stray() -> List<Text> {
 }
 
 test "plan writes a plan for each branch" with scenarios {
-  with_york(stray(), () => {
-    summary = """
-      Bath   0 to move  0 staying
-      Hull   0 to move  0 staying
-      Leeds  0 to move  0 staying
-      York   3 to move  2 staying
+  with_chain(york: stray(), () => {
+    printed = """
+      Bath  0 to move  0 staying
+      Hull  0 to move  0 staying
+      Leek  0 to move  0 staying
+      York  3 to move  2 staying
 
       """
     expected = """
@@ -112,14 +94,14 @@ test "plan writes a plan for each branch" with scenarios {
       # "Raffle" stays: no convincing match
 
       """
-    expect learn_and_plan() == CommandResult { stdout: summary }
+    expect learn_and_plan() == CommandResult { stdout: printed }
     expect read_file("plans/York.txt") == expected
-    expect (read_file("plans/Bath.txt") else "").ends_with("no\n\n# There's nothing to move.\n")
+    expect plan_of("Bath").ends_with("no\n\n# There's nothing to move.\n")
   })
 }
 
 test "plan replaces no plan, and writes nothing among the branches" with scenarios {
-  with_york(stray(), () => {
+  with_chain(york: stray(), () => {
     write_file("plans/York.txt", "reviewed")
     expect learn_and_plan() == refused("plans: it isn't empty")
     expect read_file("plans/York.txt") == "reviewed"
@@ -131,19 +113,19 @@ test "plan replaces no plan, and writes nothing among the branches" with scenari
 }
 
 test "plan refuses a template folder that the branches aren't behind" with scenarios {
-  with_york(stray(), () => {
+  with_chain(york: stray(), () => {
     write_file("template.txt", "share 60\nfolder \"Raffle\"\n")
-    expect run_command("plan all template.txt plans")
+    expect run_command(plan_all)
       == refused(`template.txt:2: "Raffle" doesn't have 60% of the branches behind it`)
   })
 }
 
 test "plan follows the template's review and its share" with scenarios {
-  with_york(renamed([("Rotas", "Rota"), ("Photos", "Photo")]), () => {
+  with_chain(york: renamed([("Rotas", "Rota"), ("Photos", "Photo")]), () => {
     template = run_command("learn all").stdout
     write_file("template.txt", template.replace(`folder "Staff/Rotas"`, ""))
-    expect run_command("plan all template.txt plans").exit_code == 0
-    expect (read_file("plans/York.txt") else "").lines().filter(line => line.starts_with("move"))
+    expect run_command(plan_all).exit_code == 0
+    expect plan_of("York").lines().filter(line => line.starts_with("move"))
       == [`move "Marketing/Photo" -> "Marketing/Photos"`]
 
     write_file("template.txt", "share 76\nfolder \"Staff/Rotas\"\n")
@@ -156,55 +138,28 @@ test "plan follows the template's review and its share" with scenarios {
   })
 }
 
-// Plans for these branches and for others that each have the files in `model`, with a template that
-// lists `folders`. Returns the moves in their plans, and what's said to stay.
-fn planned(model: [Text], folders: [Text], strays: [(Text, List<Text>)]) -> List<Text> {
-  for name in ["Bath", "Hull", "Kent"] { add_branch(name, model) }
-  for (name, paths) in strays { add_branch(name, paths) }
-  write_file("template.txt", "share 60\n" + folders.map(path => "folder \"{path}\"\n").join(""))
-  expect run_command("plan all template.txt plans").exit_code == 0
-
-  var found = List<Text>()
-  for (name, _) in strays {
-    text = read_file("plans/{name}.txt") else panic("{name} has no plan")
-    for line in text.lines() {
-      if line.starts_with("move ") { found.push("{name}: {line.cut_text("  #").0}") }
-      if line.starts_with("# move ") { found.push("{name}: {line}") }
-      if line.cut_text(" stays: ") is (folder, some(_)) { found.push("{name}: {folder} stays") }
-    }
-  }
-
-  found
-}
-
 const salon: List<Text> = ["Clients/card amy.docx", "Marketing/Photos/IMG_1.jpg"]
 const salon_folders: List<Text> = ["Clients", "Marketing", "Marketing/Photos"]
 
 test "photos stay in a client's folder, and in a party's" with scenarios {
-  scenarios.run(main, autostart: false, () => {
-    lines = planned(salon, salon_folders, [
-      ("Leeds", ["Clients/card bo.docx", "Xmas party/Photos/IMG_2.jpg", "Xmas party/menu.pdf"]),
-      ("York", ["Clients/card bo.docx", "Clients/Amy/Photos/IMG_2.jpg"]),
-    ])
-
-    expect lines.filter(line => not line.contains("# move"))
-      == [`Leeds: # "Xmas party" stays`, `York: # "Clients/Amy" stays`]
+  ryde: List<Text> = ["Clients/card bo.docx", "Xmas party/Photos/IMG_2.jpg", "Xmas party/menu.pdf"]
+  with_chain(salon, ryde, ["Clients/card bo.docx", "Clients/Amy/Photos/IMG_2.jpg"], () => {
+    expect planned(salon_folders).filter(line => not line.contains("# move"))
+      == [`Ryde: # "Xmas party" stays`, `York: # "Clients/Amy" stays`]
   })
 }
 
 test "folders leave a mere wrapper, but not a local folder in it" with scenarios {
-  scenarios.run(main, autostart: false, () => {
-    lines = planned(salon, salon_folders, [
-      ("Leeds", ["Admin/Clients/card bo.docx", "Admin/Amy/Photos/IMG_2.jpg"]),
-      (
-        "York",
-        ["Admin/desktop.ini", "Admin/Clients/card bo.docx", "Admin/Marketing/Photos/IMG_2.jpg"],
-      ),
-    ])
-
-    expect lines.filter(line => not line.contains("# move")) == [
-      `Leeds: move "Admin/Clients" -> "Clients"`,
-      `Leeds: # "Admin" stays`,
+  ryde: List<Text> = ["Admin/Clients/card bo.docx", "Admin/Amy/Photos/IMG_2.jpg"]
+  york: List<Text> = [
+    "Admin/desktop.ini",
+    "Admin/Clients/card bo.docx",
+    "Admin/Marketing/Photos/IMG_2.jpg",
+  ]
+  with_chain(salon, ryde, york, () => {
+    expect planned(salon_folders).filter(line => not line.contains("# move")) == [
+      `Ryde: move "Admin/Clients" -> "Clients"`,
+      `Ryde: # "Admin" stays`,
       `York: move "Admin/Clients" -> "Clients"`,
       `York: move "Admin/Marketing" -> "Marketing"`,
       `York: # "Admin" stays`,
@@ -213,25 +168,16 @@ test "folders leave a mere wrapper, but not a local folder in it" with scenarios
 }
 
 test "a financial year isn't filed as a calendar year" with scenarios {
-  scenarios.run(main, autostart: false, () => {
-    lines = planned(
-      ["Invoices/2026/03/invoice 1.pdf", "Invoices/2026/11/invoice 2.pdf"],
-      ["Invoices", "Invoices/<YYYY>", "Invoices/<YYYY>/<MM>"],
-      [
-        ("Leeds", ["Tax year 2026/Invoices/invoice 3.pdf"]),
-        (
-          "York",
-          [
-            "Invoices/FY2026/Nov/invoice 3.pdf",
-            "Invoices/FY2026/Mar/invoice 4.pdf",
-            "Invoices/2024/March/invoice 5.pdf",
-          ],
-        ),
-      ],
-    )
+  model: List<Text> = ["Invoices/2026/03/invoice 1.pdf", "Invoices/2026/11/invoice 2.pdf"]
+  york: List<Text> = [
+    "Invoices/FY2026/Nov/invoice 3.pdf",
+    "Invoices/FY2026/Mar/invoice 4.pdf",
+    "Invoices/2024/March/invoice 5.pdf",
+  ]
 
-    expect lines == [
-      `Leeds: # "Tax year 2026" stays`,
+  with_chain(model, ["Tax year 2026/Invoices/invoice 3.pdf"], york, () => {
+    expect planned(by_month("Invoices")) == [
+      `Ryde: # "Tax year 2026" stays`,
       `York: move "Invoices/2024/March" -> "Invoices/2024/03"`,
       `York: # "Invoices/FY2026" stays`,
     ]
@@ -239,10 +185,9 @@ test "a financial year isn't filed as a calendar year" with scenarios {
 }
 
 test "a financial year isn't learned as a year level" with scenarios {
-  scenarios.run(main, autostart: false, () => {
+  with_chain([], york: ["Invoices/2026/invoice 3.pdf"], () => {
     add_branch("Bath", ["Invoices/FY2026/invoice 1.pdf"])
     add_branch("Hull", ["Invoices/FY2026/invoice 2.pdf"])
-    add_branch("York", ["Invoices/2026/invoice 3.pdf"])
     expect run_command("learn all").stdout.ends_with("""
       share 60  # a folder needs 2 of 3 branches
 
@@ -254,15 +199,15 @@ test "a financial year isn't learned as a year level" with scenarios {
 }
 
 test "merging old or new clients with the others is only suggested" with scenarios {
-  scenarios.run(main, autostart: false, () => {
-    files: List<Text> = [
-      "Clients/card bo.docx",
-      "Old clients/card cy.docx",
-      "New clients/card dee.docx",
-      "Clients - Copy/card eli.docx",
-    ]
+  york: List<Text> = [
+    "Clients/card bo.docx",
+    "Old clients/card cy.docx",
+    "New clients/card dee.docx",
+    "Clients - Copy/card eli.docx",
+  ]
 
-    expect planned(salon, salon_folders, [("York", files)]) == [
+  with_chain(salon, york: york, () => {
+    expect planned(salon_folders) == [
       `York: move "Clients - Copy" -> "Clients"`,
       `York: # "New clients" stays`,
       `York: # move "New clients" -> "Clients"`,
@@ -273,54 +218,24 @@ test "merging old or new clients with the others is only suggested" with scenari
 }
 
 test "a parent's move doesn't merge the folders that head office struck out" with scenarios {
-  scenarios.run(main, autostart: false, () => {
-    model: List<Text> = ["Finance/Payroll/payslip 1.pdf", "Finance/Invoices/invoice 1.pdf"]
-    lines = planned(
-      model,
-      ["Finance", "Finance/Invoices"],
-      [
-        ("Leeds", ["Finance/Invoices/invoice 2.pdf", "Finanse/Payroll/payslip 2.pdf"]),
-        ("York", model + ["Finanse/Payroll/payslip 2.pdf"]),
-      ],
-    )
-
-    expect lines == [`Leeds: move "Finanse" -> "Finance"`, `York: # "Finanse" stays`]
+  model: List<Text> = ["Finance/Payroll/payslip 1.pdf", "Finance/Invoices/invoice 1.pdf"]
+  ryde: List<Text> = ["Finance/Invoices/invoice 2.pdf", "Finanse/Payroll/payslip 2.pdf"]
+  with_chain(model, ryde, model + ["Finanse/Payroll/payslip 2.pdf"], () => {
+    expect planned(["Finance", "Finance/Invoices"])
+      == [`Ryde: move "Finanse" -> "Finance"`, `York: # "Finanse" stays`]
   })
 }
 
 test "Windows' own files don't make folders alike, or unlike" with scenarios {
-  scenarios.run(main, autostart: false, () => {
-    lines = planned(
-      ["Clients/card amy.docx", "Complaints/desktop.ini"],
-      ["Clients", "Complaints"],
-      [
-        ("Leeds", ["Clients/card bo.docx", "Complaint/THUMBS.DB"]),
-        ("York", ["Clients/card bo.docx", "Lease/desktop.ini"]),
-      ],
-    )
-
-    expect lines == [`Leeds: move "Complaint" -> "Complaints"`, `York: # "Lease" stays`]
+  model: List<Text> = ["Clients/card amy.docx", "Complaints/desktop.ini"]
+  ryde: List<Text> = ["Clients/card bo.docx", "Complaint/THUMBS.DB"]
+  with_chain(model, ryde, ["Clients/card bo.docx", "Lease/desktop.ini"], () => {
+    expect planned(["Clients", "Complaints"])
+      == [`Ryde: move "Complaint" -> "Complaints"`, `York: # "Lease" stays`]
   })
 }
 
-// Runs a test on three branches that file by year and month, and Ryde and York with these files.
-fn with_invoices(ryde: [Text], york: [Text], scene: fn()) {
-  scenarios.run(main, autostart: false, () => {
-    for name in ["Bath", "Hull", "Leek"] { add_branch(name, ["Invoices/2026/03/invoice 1.pdf"]) }
-    add_branch("Ryde", ryde)
-    add_branch("York", york)
-    write_file(
-      "t.txt",
-      """
-        share 60
-        folder "Invoices"
-        folder "Invoices/<YYYY>"
-        folder "Invoices/<YYYY>/<MM>"
-        """,
-    )
-    scene()
-  })
-}
+const march_invoice: List<Text> = ["Invoices/2026/03/invoice 1.pdf"]
 
 fn invoices_for(months: [Str]) -> List<Text> {
   List.filled_by(months.size, at => "Invoices/{months[at]}/invoice {at + 2}.pdf")
@@ -328,30 +243,32 @@ fn invoices_for(months: [Str]) -> List<Text> {
 
 test "plan files the months that have short years" with scenarios {
   ryde = invoices_for(["Sep 99", "Oct 99", "Nov 99", "Dec 99"])
-  with_invoices(ryde, invoices_for(["Oct 25", "Nov 25", "Dec 25", "Jan 26", "Feb 26"]), () => {
-    expect run_command("plan all t.txt plans")
-      == summary("4 to move  0 staying", "5 to move  0 staying")
-    expect (read_file("plans/Ryde.txt") else "").contains(`"Invoices/Dec 99" -> "Invoices/1999/12"`)
-    expect (read_file("plans/York.txt") else "").contains(`"Invoices/Nov 25" -> "Invoices/2025/11"`)
-  })
+  with_chain(
+    march_invoice,
+    ryde,
+    invoices_for(["Oct 25", "Nov 25", "Dec 25", "Jan 26", "Feb 26"]),
+    () => {
+      write_template(by_month("Invoices"))
+      expect run_command(plan_all) == summary("4 to move  0 staying", "5 to move  0 staying")
+      expect plan_of("Ryde").contains(`"Invoices/Dec 99" -> "Invoices/1999/12"`)
+      expect plan_of("York").contains(`"Invoices/Nov 25" -> "Invoices/2025/11"`)
+    },
+  )
 }
 
 test "strays leaves out the months that have short years" with scenarios {
   ryde = invoices_for(["Sept '25", "Oct '25", "Nov '25", "Dec '25"])
   york = invoices_for(["JAN-25", "FEB-25", "MAR-25", "April25", "May25", "June25"])
-  with_invoices(ryde, york + ["Raffle/tickets.xlsx"], () => {
-    expect run_command("strays all t.txt")
+  with_chain(march_invoice, ryde, york + ["Raffle/tickets.xlsx"], () => {
+    write_template(by_month("Invoices"))
+    expect run_command("strays all template.txt")
       == CommandResult { stdout: "\"Raffle\" in 1 branch: 1 staying\n" }
   })
 }
 
 test "short years are learned, and other months are filed that way" with scenarios {
-  scenarios.run(main, autostart: false, () => {
-    for name in ["Bath", "Hull", "Leek"] {
-      add_branch(name, invoices_for(["Jan 25", "Feb 25", "Mar 25", "Apr 25"]))
-    }
-
-    add_branch("York", invoices_for(["2025/01", "2025/02", "2025/03", "2025/04"]))
+  model = invoices_for(["Jan 25", "Feb 25", "Mar 25", "Apr 25"])
+  with_chain(model, york: invoices_for(["2025/01", "2025/02", "2025/03", "2025/04"]), () => {
     template = """
       # The usual folder layout. <YYYY> stands for each year, and <MM> or the like for each month.
       # Delete a folder's line if nothing should be moved to it or below it.
@@ -371,14 +288,15 @@ test "short years are learned, and other months are filed that way" with scenari
       """
     expect run_command("learn all") == CommandResult { stdout: template }
     expect learn_and_plan() == CommandResult { stdout: expected }
-    expect (read_file("plans/York.txt") else "").contains(`"Invoices/2025/01" -> "Invoices/Jan 25"`)
+    expect plan_of("York").contains(`"Invoices/2025/01" -> "Invoices/Jan 25"`)
   })
 }
 
 test "months with short years follow the line for the folder that they're in" with scenarios {
   months = ["Jan 25", "Feb 25", "Mar 25", "Apr 25"]
   ryde: List<Text> = months.map(month => "Refit/{month}/quote.docx")
-  with_invoices(ryde, months.map(month => "Bills/{month}/wella.tif"), () => {
+  with_chain(march_invoice, ryde, months.map(month => "Bills/{month}/wella.tif"), () => {
+    write_template(by_month("Invoices"))
     write_file("names.txt", "name \"Bills\" means \"Invoices\"\nname \"Refit\" is local\n")
     expect run_command(plan_with_names) == summary("0 to move  1 staying", "5 to move  0 staying")
   })
@@ -386,33 +304,30 @@ test "months with short years follow the line for the folder that they're in" wi
 
 test "a line for a month's folder is refused, and not ignored" with scenarios {
   march = each("Mar 25", "MAR25", "Mar+25", "2026/Mar-25")
-  with_invoices(
-    [],
-    invoices_for([march, march.replace("Mar", "Apr").replace("MAR", "APR")]),
-    () => {
-      write_file("names.txt", `name "Mar 25" ` + each("is local", `means "Invoices"`))
-      expect run_command(each(plan_with_names, "strays all t.txt --names names.txt"))
-        == refused(`names.txt:1: "Mar 25" has a year, but a line is about a name without its date`)
-    },
-  )
+  york = invoices_for([march, march.replace("Mar", "Apr").replace("MAR", "APR")])
+  with_chain(march_invoice, york: york, () => {
+    write_template(by_month("Invoices"))
+    write_file("names.txt", `name "Mar 25" ` + each("is local", `means "Invoices"`))
+    expect run_command(each(plan_with_names, strays_with_names))
+      == refused(`names.txt:1: "Mar 25" has a year, but a line is about a name without its date`)
+  })
 }
 
 test "where no month's folder has its name, such a line covers a day" with scenarios {
-  with_invoices(
-    invoices_for(["Apr 25", "May 25"]),
-    invoices_for([each("Mar 25 2026", "Mar 25")]),
-    () => {
-      expect run_command("strays all t.txt").stdout == "\"Mar 25\" in 1 branch: 1 staying\n"
-      write_file("names.txt", `name "Mar 25" is local`)
-      expect run_command("strays all t.txt --names names.txt") == CommandResult {}
-    },
-  )
+  york = invoices_for([each("Mar 25 2026", "Mar 25")])
+  with_chain(march_invoice, invoices_for(["Apr 25", "May 25"]), york, () => {
+    write_template(by_month("Invoices"))
+    expect run_command("strays all template.txt").stdout == "\"Mar 25\" in 1 branch: 1 staying\n"
+    write_file("names.txt", `name "Mar 25" is local`)
+    expect run_command(strays_with_names) == CommandResult {}
+  })
 }
 
 test "two digits aren't a year in any other name" with scenarios {
   york: List<Text> =
     ["Takings Mar 25", "25 Mar", "03-25", "25"].map(name => "Invoices/{name}/note.txt")
-  with_invoices([], york, () => {
+  with_chain(march_invoice, york: york, () => {
+    write_template(by_month("Invoices"))
     expected = """
       "03-25" in 1 branch: 1 staying
       "25" in 1 branch: 1 staying
@@ -420,34 +335,28 @@ test "two digits aren't a year in any other name" with scenarios {
       "Takings Mar 25" in 1 branch: 1 staying
 
       """
-    expect run_command("strays all t.txt") == CommandResult { stdout: expected }
+    expect run_command("strays all template.txt") == CommandResult { stdout: expected }
   })
 }
 
-// Plans for Ryde and York with these folders in `top`, where "<YYYY>/<MM>" is usual there.
-fn planned_by_month(top: Str, file: Str, ryde: [Text], york: [Text]) -> List<Text> {
-  planned(
-    ["{top}/2025/05/{file}", "{top}/2025/06/{file}"],
-    [top, "{top}/<YYYY>", "{top}/<YYYY>/<MM>"],
-    [("Ryde", ryde.map(path => "{path}/{file}")), ("York", york.map(path => "{path}/{file}"))],
-  )
-}
+const takings: List<Text> = ["Takings/2025/05/till.csv", "Takings/2025/06/till.csv"]
 
-fn takings_in(paths: [Str]) -> List<Text> { paths.map(path => "Takings/{path}") }
+fn takings_for(names: [Str]) -> List<Text> { names.map(name => "Takings/{name}/till.csv") }
 
 test "weeks and days aren't filed as years" with scenarios {
-  scenarios.run(main, autostart: false, () => {
-    days = takings_in(["2026/03/Mar 24", "2026/03/Mar 25", "2026/03/Mar 26"])
-    weeks = takings_in(["Apr 07", "Mar 03", "Mar 10", "Mar 17", "Mar 24", "Mar 31"])
-    expect planned_by_month("Takings", "till.csv", days, weeks)
-      == days.map(day => "Ryde: # \"{day}\" stays") + weeks.map(week => "York: # \"{week}\" stays")
+  days = ["2026/03/Mar 24", "2026/03/Mar 25", "2026/03/Mar 26"]
+  weeks = ["Apr 07", "Mar 03", "Mar 10", "Mar 17", "Mar 24", "Mar 31"]
+  with_chain(takings, takings_for(days), takings_for(weeks), () => {
+    expect planned(by_month("Takings"))
+      == days.map(day => "Ryde: # \"Takings/{day}\" stays")
+        + weeks.map(week => "York: # \"Takings/{week}\" stays")
   })
 }
 
 test "two digits up to 31 are years among more months than numbers, and not alone" with scenarios {
-  scenarios.run(main, autostart: false, () => {
-    months = takings_in(["Nov 24", "Dec 24", "Jan 25", "Nov 25"])
-    expect planned_by_month("Takings", "till.csv", ["Takings/June 14"], months) == [
+  york = takings_for(["Nov 24", "Dec 24", "Jan 25", "Nov 25"])
+  with_chain(takings, takings_for(["June 14"]), york, () => {
+    expect planned(by_month("Takings")) == [
       `Ryde: # "Takings/June 14" stays`,
       `York: move "Takings/Dec 24" -> "Takings/2024/12"`,
       `York: move "Takings/Jan 25" -> "Takings/2025/01"`,
@@ -458,31 +367,35 @@ test "two digits up to 31 are years among more months than numbers, and not alon
 }
 
 test "a neighbor with one digit counts, and 99 is a year by itself" with scenarios {
-  scenarios.run(main, autostart: false, () => {
-    days = takings_in(["Apr 10", "Apr 9", "Mar 10", "Mar 9"])
-    lines = planned_by_month("Takings", "till.csv", ["Takings/Dec 99"], days)
+  days = ["Apr 10", "Apr 9", "Mar 10", "Mar 9"]
+  with_chain(takings, takings_for(["Dec 99"]), takings_for(days), () => {
+    lines = planned(by_month("Takings"))
     expect lines[0] == `Ryde: move "Takings/Dec 99" -> "Takings/1999/12"`
-    expect lines[1..] == days.map(day => "York: # \"{day}\" stays")
+    expect lines[1..] == days.map(day => "York: # \"Takings/{day}\" stays")
   })
 }
 
+const payroll: List<Text> = ["Payroll/2025/05/payslip.pdf", "Payroll/2025/06/payslip.pdf"]
+
+fn payslips_in(folders: [Str]) -> List<Text> { folders.map(folder => "{folder}/payslip.pdf") }
+
 test "a month's copy that holds a year's folder stays whole" with scenarios {
-  scenarios.run(main, autostart: false, () => {
-    york: List<Text> = [
-      "Payroll/2025/03",
-      "Payroll copy March 2025/2025/01",
-      "Payroll copy March 2025/2025/02",
-    ]
-    expect planned_by_month("Payroll", "payslip.pdf", ["Backup March 2025/Payroll/2025/01"], york)
-        .filter(line => not line.contains("# move"))
+  york = payslips_in([
+    "Payroll/2025/03",
+    "Payroll copy March 2025/2025/01",
+    "Payroll copy March 2025/2025/02",
+  ])
+
+  with_chain(payroll, payslips_in(["Backup March 2025/Payroll/2025/01"]), york, () => {
+    expect planned(by_month("Payroll")).filter(line => not line.contains("# move"))
       == [`Ryde: # "Backup March 2025" stays`, `York: # "Payroll copy March 2025" stays`]
   })
 }
 
 test "a month's name isn't a date if a folder in it names another month" with scenarios {
-  scenarios.run(main, autostart: false, () => {
-    ryde: List<Text> = ["Payroll March 2025/Jan 25", "Payroll February 2025"]
-    expect planned_by_month("Payroll", "payslip.pdf", ryde, ["Payroll/2025/03"]) == [
+  ryde = payslips_in(["Payroll March 2025/Jan 25", "Payroll February 2025"])
+  with_chain(payroll, ryde, payslips_in(["Payroll/2025/03"]), () => {
+    expect planned(by_month("Payroll")) == [
       `Ryde: move "Payroll February 2025" -> "Payroll/2025/02"`,
       `Ryde: # "Payroll March 2025" stays`,
     ]
@@ -490,17 +403,17 @@ test "a month's name isn't a date if a folder in it names another month" with sc
 }
 
 test "a range of years isn't filed under one of them" with scenarios {
-  scenarios.run(main, autostart: false, () => {
-    york: List<Text> = [
-      "Payroll/2022-",
-      "Payroll 2010s",
-      "Payroll 2018 and before",
-      "Payroll 2019 to date",
-      "Payroll 2020 - present",
-      "Payroll post 2021",
-    ]
+  york = [
+    "Payroll/2022-",
+    "Payroll 2010s",
+    "Payroll 2018 and before",
+    "Payroll 2019 to date",
+    "Payroll 2020 - present",
+    "Payroll post 2021",
+  ]
 
-    lines = planned_by_month("Payroll", "payslip.pdf", ["Payroll 2020"], york)
+  with_chain(payroll, payslips_in(["Payroll 2020"]), payslips_in(york), () => {
+    lines = planned(by_month("Payroll"))
     expect lines[0] == `Ryde: move "Payroll 2020" -> "Payroll/2020"`
     expect lines[1..] == york.map(range => "York: # \"{range}\" stays")
   })
@@ -508,17 +421,11 @@ test "a range of years isn't filed under one of them" with scenarios {
 
 const payslip = "Payroll/Payroll documents/2025/payslip.pdf"
 
-fn add_chain_with_like_named_subfolders() {
-  for name in ["Bath", "Hull", "Leek"] {
-    add_branch(name, ["Clients/Client files/Consent forms/consent.pdf", payslip])
-  }
-
-  add_branch("York", ["Consent forms/consent.pdf", payslip, "Payroll 2024/payslip.pdf"])
-}
+const like_named: List<Text> = ["Clients/Client files/Consent forms/consent.pdf", payslip]
+const flattened: List<Text> = ["Consent forms/consent.pdf", payslip, "Payroll 2024/payslip.pdf"]
 
 test "a subfolder that's named like its parent adds nothing to the template" with scenarios {
-  scenarios.run(main, autostart: false, () => {
-    add_chain_with_like_named_subfolders()
+  with_chain(like_named, york: flattened, () => {
     expect run_command("learn all").stdout.lines()[3..] == [
       "share 60  # a folder needs 3 of 4 branches",
       "",
@@ -533,10 +440,9 @@ test "a subfolder that's named like its parent adds nothing to the template" wit
 }
 
 test "strays only go to the folders that the other branches have" with scenarios {
-  scenarios.run(main, autostart: false, () => {
-    add_chain_with_like_named_subfolders()
+  with_chain(like_named, york: flattened, () => {
     expect learn_and_plan().exit_code == 0
-    plan = read_file("plans/York.txt") else ""
+    plan = plan_of("York")
     expect plan.contains("\nmove \"Consent forms\" -> \"Clients/Client files/Consent forms\"")
     expect plan.contains(`# "Payroll 2024" stays`)
   })
@@ -550,21 +456,20 @@ const signed: List<Text> = [
 ]
 
 test "folders that only a sign tells apart are both in the template, and stay" with scenarios {
-  scenarios.run(main, autostart: false, () => {
+  with_chain(signed, york: signed, () => {
     folders: List<Text> = [
       "Consent", "Consent/16+", "Consent/<16", "Patch tests", "Patch tests/+ve", "Patch tests/-ve",
     ]
-    expect planned(signed, folders, [("York", signed)]).is_empty()
+    expect planned(folders).is_empty()
   })
 }
 
 test "a folder with another sign is a stray, and only a line merges it" with scenarios {
-  scenarios.run(main, autostart: false, () => {
-    model: List<Text> = ["Cash ups/till.csv", "Consent/16+/form.docx", "Patch tests/+ve/test.pdf"]
-    for name in ["Bath", "Hull", "Leek"] { add_branch(name, model) }
-    add_branch("York", signed.filter(file => not file.contains("+ve")) + ["Cash-ups/till.csv"])
-    write_file("t.txt", run_command("learn all").stdout)
-    expect run_command("strays all t.txt").stdout
+  model: List<Text> = ["Cash ups/till.csv", "Consent/16+/form.docx", "Patch tests/+ve/test.pdf"]
+  york = signed.filter(file => not file.contains("+ve")) + ["Cash-ups/till.csv"]
+  with_chain(model, york: york, () => {
+    learn_template()
+    expect run_command("strays all template.txt").stdout
       == "\"-ve\" in 1 branch: 1 staying\n\"<16\" in 1 branch: 1 staying\n"
 
     write_file(
@@ -578,36 +483,17 @@ test "a folder with another sign is a stray, and only a line merges it" with sce
     )
 
     expect run_command(plan_with_names).exit_code == 0
-    text = read_file("plans/York.txt") else ""
+    text = plan_of("York")
     expect text.contains(`"Patch tests/-ve" stays: line 1 of the names file calls it local`)
     expect text.contains("line 4 of the names file\nmove \"Consent/<16\" -> \"Consent/16+\"")
   })
 }
 
-// Runs a test on three branches that never strayed, and Ryde and York with these files.
-fn with_names(ryde: [Text], york: [Text], names: Str, scene: fn()) {
-  model: List<Text> = [
-    "Finance/Invoices/2026/03/invoice 1.pdf",
-    "Finance/Payroll/payslip 1.pdf",
-    "Marketing/Photos/IMG_1.jpg",
-  ]
-
-  scenarios.run(main, autostart: false, () => {
-    for name in ["Bath", "Hull", "Leek"] { add_branch(name, model) }
-    add_branch("Ryde", ryde)
-    add_branch("York", york)
-    write_file("t.txt", run_command("learn all").stdout)
-    write_file("names.txt", names)
-    scene()
-  })
-}
-
-const plan_with_names = "plan all t.txt plans --names names.txt"
-
-fn summary(ryde: Str, york: Str) -> CommandResult {
-  in_line = ["Bath", "Hull", "Leek"].map(name => "{name}  0 to move  0 staying\n").join("")
-  CommandResult { stdout: "{in_line}Ryde  {ryde}\nYork  {york}\n" }
-}
+const office: List<Text> = [
+  "Finance/Invoices/2026/03/invoice 1.pdf",
+  "Finance/Payroll/payslip 1.pdf",
+  "Marketing/Photos/IMG_1.jpg",
+]
 
 test "plan sends folders where the names file says, once that's approved" with scenarios {
   york: List<Text> = [
@@ -623,16 +509,15 @@ test "plan sends folders where the names file says, once that's approved" with s
 
     name "Money" means "Finance"  # mostly in the south
     """
-  with_names(["Money/Bills/2026/April/wella.tif"], york, names, () => {
+  with_chain(office, ["Money/Bills/2026/April/wella.tif"], york, () => {
+    learn_template()
+    write_file("names.txt", names)
     expect run_command(plan_with_names) == summary("3 to move  0 staying", "3 to move  1 staying")
     apply_both = "apply all plans/Ryde.txt plans/York.txt"
     expect run_command(apply_both).exit_code == 0 and changes().is_empty()
 
-    for path in ["plans/Ryde.txt", "plans/York.txt"] {
-      text = read_file(path) else panic("there's no {path}")
-      write_file(path, text.replace("\napproved no", "\napproved yes"))
-    }
-
+    approve("Ryde")
+    approve("York")
     expect run_command(apply_both).exit_code == 0
     expect changes() == [
       "Ryde/Money/Bills/2026/April/wella.tif -> Ryde/Finance/Invoices/2026/04/wella.tif",
@@ -645,11 +530,11 @@ test "plan sends folders where the names file says, once that's approved" with s
 test "plan leaves the folders that the names file calls local" with scenarios {
   york: List<Text> = ["Finance/Payroll/payslip 3.pdf", "C.C.T.V/IMG_2.jpg"]
   names = "name \"CCTV\" is local\nname \"Refit\" is local\n"
-  with_names(["Refit/Payroll/payslip 2.pdf"], york, names, () => {
+  with_chain(office, ["Refit/Payroll/payslip 2.pdf"], york, () => {
+    learn_template()
+    write_file("names.txt", names)
     expect run_command(plan_with_names) == summary("0 to move  1 staying", "0 to move  1 staying")
-    expect (read_file("plans/Ryde.txt") else "").ends_with(
-      "# \"Refit\" stays: line 2 of the names file calls it local\n"
-    )
+    expect plan_of("Ryde").ends_with("# \"Refit\" stays: line 2 of the names file calls it local\n")
   })
 }
 
@@ -657,7 +542,9 @@ test "a local line takes a rival away, and a means line adds one" with scenarios
   ryde: List<Text> = ["Marketing/Snaps/IMG_3.jpg", "CCTV/IMG_2.jpg"]
   york: List<Text> = ["Marketing/Pics/poster.png", "Xmas party/IMG_4.jpg"]
   names = "name \"CCTV\" is local\nname \"Pics\" means \"Marketing/Photos\"\n"
-  with_names(ryde, york, names, () => {
+  with_chain(office, ryde, york, () => {
+    learn_template()
+    write_file("names.txt", names)
     expect run_command(plan_with_names) == summary("1 to move  1 staying", "1 to move  1 staying")
   })
 }
@@ -670,22 +557,27 @@ test "a line doesn't reach another path, a struck-out folder or the template's o
     name "Wages" means "Finance/Payroll"
     name "Photos" is local
     """
-  with_names(ryde, york, names, () => {
-    write_file("t.txt", (read_file("t.txt") else "").replace(`folder "Finance/Payroll"`, ""))
+  with_chain(office, ryde, york, () => {
+    learn_template()
+    write_file("names.txt", names)
+    write_file(
+      "template.txt",
+      (read_file("template.txt") else "").replace(`folder "Finance/Payroll"`, ""),
+    )
     expect run_command(plan_with_names) == summary("0 to move  2 staying", "0 to move  1 staying")
   })
 }
 
 test "the names file never changes the template" with scenarios {
-  with_york(usual, () => {
+  with_chain(york: usual, () => {
     // Payroll only has the share with the two branches where Money is matched to Finance.
     for name in ["Kent", "Ryde"] { add_branch(name, renamed([("Finance", "Money")])) }
     add_branch("Looe", renamed([("Finance/Payroll", "Staff/Contracts")]))
     add_branch("Mold", renamed([("Finance/Payroll", "Staff/Contracts")]))
-    write_file("t.txt", run_command("learn all").stdout)
+    learn_template()
     add_branch("York", ["Finance/Wages/hours.csv"])
     write_file("names.txt", "name \"Money\" is local\nname \"Wages\" means \"Finance/Payroll\"")
-    expect run_command(plan_with_names).stdout.ends_with("York   1 to move  0 staying\n")
+    expect run_command(plan_with_names).stdout.ends_with("York  1 to move  0 staying\n")
   })
 }
 
@@ -701,9 +593,11 @@ test "a mistake in the names file is refused before anything is written" with sc
     ),
   )
 
-  with_names([], ["Finance/Bills/wella.tif", "Raffle/tickets.xlsx"], names, () => {
+  with_chain(office, york: ["Finance/Bills/wella.tif", "Raffle/tickets.xlsx"], () => {
+    learn_template()
+    write_file("names.txt", names)
     expect run_command(plan_with_names) == refused(message)
-    expect run_command("plan all t.txt plans --names other.txt")
+    expect run_command("plan all template.txt plans --names other.txt")
       == refused("other.txt: no such file or folder")
     expect not main_host().edit_disk(disk => disk.is_folder("plans"))
   })
@@ -731,7 +625,9 @@ test "strays counts the names that no line covers, and changes nothing" with sce
     name "CCTV" is local
     name "Raffle" is local
     """
-  with_names(ryde, york, names, () => {
+  with_chain(office, ryde, york, () => {
+    learn_template()
+    write_file("names.txt", names)
     before = main_host().edit_disk(disk => disk.files)
     undecided = """
       "Bills" in 2 branches: 1 to "Finance/Invoices", 1 staying
@@ -745,39 +641,37 @@ test "strays counts the names that no line covers, and changes nothing" with sce
       "Lease" in 1 branch: 1 staying
 
       """
-    expect run_command("strays all t.txt") == CommandResult { stdout: undecided }
-    expect run_command("strays all t.txt --names names.txt") == CommandResult { stdout: left }
+    expect run_command("strays all template.txt") == CommandResult { stdout: undecided }
+    expect run_command(strays_with_names) == CommandResult { stdout: left }
     expect main_host().edit_disk(disk => disk.files) == before
   })
 }
 
 test "strays warns of a guess that only moves a folder's subfolders" with scenarios {
-  scenarios.run(main, autostart: false, () => {
-    for name in ["Bath", "Hull", "Leek"] {
-      add_branch(name, ["2025/Invoices/invoice 1.pdf", "2025/Photos/IMG_1.jpg"])
-    }
-
-    add_branch("Ryde", ["2025/Photos/IMG_3.jpg", "CCTV/door.mp4"])
-    add_branch("York", ["2025/Invoices/invoice 2.pdf", "CCTV/2025/IMG_2.jpg"])
-    write_file("t.txt", run_command("learn all").stdout)
-    expect run_command("strays all t.txt")
+  model: List<Text> = ["2025/Invoices/invoice 1.pdf", "2025/Photos/IMG_1.jpg"]
+  ryde: List<Text> = ["2025/Photos/IMG_3.jpg", "CCTV/door.mp4"]
+  with_chain(model, ryde, ["2025/Invoices/invoice 2.pdf", "CCTV/2025/IMG_2.jpg"], () => {
+    learn_template()
+    expect run_command("strays all template.txt")
       == CommandResult { stdout: "\"CCTV\" in 2 branches: 1 to \"<YYYY>/Photos\", 1 staying\n" }
 
     write_file("names.txt", `name "CCTV" ` + each("is local", `means "<YYYY>/Photos"`))
-    expect run_command("strays all t.txt --names names.txt") == CommandResult {}
+    expect run_command(strays_with_names) == CommandResult {}
   })
 }
 
 test "strays refuses the inputs that plan does" with scenarios {
-  with_names([], ["Raffle/tickets.xlsx"], `name "Raffle 2025" is local`, () => {
+  with_chain(office, york: ["Raffle/tickets.xlsx"], () => {
+    learn_template()
+    write_file("names.txt", `name "Raffle 2025" is local`)
     write_file("added.txt", "share 60\nfolder \"Raffle\"\n")
     inputs = each(
-      "nowhere t.txt",
-      "all/York/Raffle t.txt",
+      "nowhere template.txt",
+      "all/York/Raffle template.txt",
       "all added.txt",
       "all names.txt",
-      "all t.txt --names names.txt",
-      "all t.txt --names other.txt",
+      "all template.txt --names names.txt",
+      "all template.txt --names other.txt",
     )
 
     refusal = run_command("plan {inputs} plans")
@@ -785,40 +679,15 @@ test "strays refuses the inputs that plan does" with scenarios {
   })
 }
 
-// Returns each file of each branch, with the path that it started at.
-fn all_files() -> Map<Text, Text> {
-  main_host().edit_disk(disk => {
-    var files = Map<Text, Text>()
-    for path, bytes in disk.files {
-      if path.strip_prefix("all/") is some(inner) { files[inner] = bytes.utf8_lossy() }
-    }
-
-    files
-  })
-}
-
-// Returns where each file that has moved came from, and where it is.
-fn changes() -> List<Text> {
-  all_files()
-    .filter((path, origin) => path != origin)
-    .map((path, origin) => "{origin} -> {path}")
-    .sorted()
-}
-
-fn approve_york() {
-  _ = learn_and_plan()
-  text = read_file("plans/York.txt") else panic("York has no plan")
-  write_file("plans/York.txt", text.replace("\napproved no", "\napproved yes"))
-}
-
 fn write_plan(moves: Str) {
   write_file("plan.txt", "branch \"York\"\napproved yes\n{moves}")
 }
 
 test "apply carries out an approved plan, and a second run changes nothing" with scenarios {
-  with_york(stray(), () => {
+  with_chain(york: stray(), () => {
     before = all_files()
-    approve_york()
+    _ = learn_and_plan()
+    approve("York")
     printed = """
       "Bath": skipped, since its plan isn't approved
       "York": moved 3 folders, and it still has 14 files
@@ -841,12 +710,12 @@ test "apply carries out an approved plan, and a second run changes nothing" with
     after = all_files()
     expect run_command("apply all plans/York.txt").stdout.contains(`"Money" had already gone`)
     expect all_files() == after
-    expect run_command("plan all template.txt again").stdout.contains("York   0 to move  2 staying")
+    expect run_command("plan all template.txt again").stdout.contains("York  0 to move  2 staying")
   })
 }
 
 test "nothing moves without approval" with scenarios {
-  with_york(stray(), () => {
+  with_chain(york: stray(), () => {
     before = all_files()
     _ = learn_and_plan()
     expect run_command("apply all plans/York.txt")
@@ -856,7 +725,7 @@ test "nothing moves without approval" with scenarios {
 }
 
 test "an approval or a move in a comment counts for nothing" with scenarios {
-  with_york(["a/f", "b/f"], () => {
+  with_chain(york: ["a/f", "b/f"], () => {
     write_file(
       "plan.txt",
       "branch \"York\"\n# approved yes\napproved no # yes\nmove \"a\" -> \"x\"",
@@ -870,8 +739,9 @@ test "an approval or a move in a comment counts for nothing" with scenarios {
 }
 
 test "nothing moves if any plan is damaged" with scenarios {
-  with_york(stray(), () => {
-    approve_york()
+  with_chain(york: stray(), () => {
+    _ = learn_and_plan()
+    approve("York")
     write_plan(`move "Raffle" -> "../Hull/Raffle"`)
     expect run_command("apply all plans/York.txt plan.txt")
       == refused(`plan.txt:3: "../Hull/Raffle" isn't a path inside the branch`)
@@ -880,7 +750,7 @@ test "nothing moves if any plan is damaged" with scenarios {
 }
 
 test "a plan that's out of date is refused, and the other plans go ahead" with scenarios {
-  with_york(stray(), () => {
+  with_chain(york: stray(), () => {
     write_plan("move \"Raffle\" -> \"Fun\"\nmove \"Cash\" -> \"Finance\"")
     write_file("hull.txt", "branch \"Hull\"\napproved yes\nmove \"Staff/Rotas\" -> \"Rotas\"")
     result = run_command("apply all plan.txt hull.txt")
@@ -893,24 +763,24 @@ test "a plan that's out of date is refused, and the other plans go ahead" with s
 }
 
 test "a merge keeps both of whatever clashes" with scenarios {
-  with_york(
-    ["a/f", "a/f (2)", "a/m/g", "a/n/g", "a/.git/x", "b/f", "b/m/h", "b/n", "b/.git/y"],
-    () => {
-      write_plan(`move "a" -> "b"`)
-      expect run_command("apply all plan.txt").exit_code == 0
-      expect changes() == [
-        "York/a/.git/x -> York/b/.git (2)/x",
-        "York/a/f (2) -> York/b/f (2)",
-        "York/a/f -> York/b/f (3)",
-        "York/a/m/g -> York/b/m/g",
-        "York/a/n/g -> York/b/n (2)/g",
-      ]
-    },
-  )
+  york: List<Text> = [
+    "a/f", "a/f (2)", "a/m/g", "a/n/g", "a/.git/x", "b/f", "b/m/h", "b/n", "b/.git/y",
+  ]
+  with_chain(york: york, () => {
+    write_plan(`move "a" -> "b"`)
+    expect run_command("apply all plan.txt").exit_code == 0
+    expect changes() == [
+      "York/a/.git/x -> York/b/.git (2)/x",
+      "York/a/f (2) -> York/b/f (2)",
+      "York/a/f -> York/b/f (3)",
+      "York/a/m/g -> York/b/m/g",
+      "York/a/n/g -> York/b/n (2)/g",
+    ]
+  })
 }
 
 test "Windows' own files are counted, moved and kept like any others" with scenarios {
-  with_york(["Clients/desktop.ini", "Client/desktop.ini", "Client/Thumbs.db"], () => {
+  with_chain(york: ["Clients/desktop.ini", "Client/desktop.ini", "Client/Thumbs.db"], () => {
     write_plan(`move "Client" -> "Clients"`)
     printed = """
       "York": moved 1 folder, and it still has 3 files
@@ -923,7 +793,7 @@ test "Windows' own files are counted, moved and kept like any others" with scena
 }
 
 test "a numbered file is reported where it ends up" with scenarios {
-  with_york(["Money/Invoices/f", "Money/Old invoices/f"], () => {
+  with_chain(york: ["Money/Invoices/f", "Money/Old invoices/f"], () => {
     write_plan("move \"Money\" -> \"Finance\"\nmove \"Money/Old invoices\" -> \"Finance/Invoices\"")
     expect run_command("apply all plan.txt").stdout.lines()[1]
       == `  "Money/Old invoices/f" is now "Finance/Invoices/f (2)"`
@@ -931,8 +801,9 @@ test "a numbered file is reported where it ends up" with scenarios {
 }
 
 test "a folder is only removed if it's still empty" with scenarios {
-  with_york(renamed([("2023/03", "March/2023"), ("2023/04", "April/2023")]), () => {
-    approve_york()
+  with_chain(york: renamed([("2023/03", "March/2023"), ("2023/04", "April/2023")]), () => {
+    _ = learn_and_plan()
+    approve("York")
     add_branch("York", ["Finance/Invoices/April/new.pdf"])
     expect run_command("apply all plans/York.txt").exit_code == 0
     expect changes().size == 2 and all_files().has("York/Finance/Invoices/April/new.pdf")
@@ -941,7 +812,7 @@ test "a folder is only removed if it's still empty" with scenarios {
 }
 
 test "remove-if-empty never removes a file, or a folder that holds one" with scenarios {
-  with_york(["a/f"], () => {
+  with_chain(york: ["a/f"], () => {
     before = all_files()
     write_plan("remove-if-empty \"{each("a", "a/f")}\"")
     expect run_command("apply all plan.txt").exit_code == 0 and all_files() == before
@@ -949,9 +820,10 @@ test "remove-if-empty never removes a file, or a folder that holds one" with sce
 }
 
 test "a disk that ignores case doesn't merge a folder with itself" with scenarios {
-  with_york(renamed([("Rotas", "ROTAS")]), () => {
+  with_chain(york: renamed([("Rotas", "ROTAS")]), () => {
     main_host().edit_disk(disk => { disk.ignores_case = true })
-    approve_york()
+    _ = learn_and_plan()
+    approve("York")
     expect run_command("apply all plans/York.txt").exit_code == 0
     expect changes() == ["York/Staff/ROTAS/rota-week-1.csv -> York/Staff/Rotas/rota-week-1.csv"]
   })
@@ -968,17 +840,10 @@ fn expect_same_files_as(before: Map<Text, Text>) {
 const tangle: List<Text> = ["a/b/f", "a/g", "c/f", "c/g", "c/m/f", "d/f", "d/m/g"]
 const untangling = "move \"a\" -> \"x/y\"\nmove \"a/b\" -> \"x/y/z\"\nmove \"c\" -> \"d\""
 
-fn with_tangle(scene: fn()) {
-  scenarios.run(main, autostart: false, () => {
-    add_branch("Hull", ["a/f"])
-    add_branch("York", tangle)
-    write_plan(untangling)
-    scene()
-  })
-}
-
 test "whatever fails, no file is lost, and a second run finishes the plan" with scenarios {
-  with_tangle(() => {
+  with_chain([], york: tangle, () => {
+    add_branch("Hull", ["a/f"])
+    write_plan(untangling)
     before = all_files()
     first = simulate(() => run_command("apply all plan.txt"))
     expect Set.of(all_files().values()) == Set.of(before.values())
@@ -1010,7 +875,9 @@ test "whatever fails, no file is lost, and a second run finishes the plan" with 
 
 test "two commands at once act as if one ran after the other" with scenarios {
   set_time_limit(120s)
-  with_tangle(() => {
+  with_chain([], york: tangle, () => {
+    add_branch("Hull", ["a/f"])
+    write_plan(untangling)
     write_file("other.txt", "branch \"York\"\napproved yes\nmove \"d\" -> \"e\"")
     check_concurrent(
       "apply all plan.txt",
@@ -1021,7 +888,7 @@ test "two commands at once act as if one ran after the other" with scenarios {
 
 test "a file that someone saves during a merge is never replaced" with scenarios {
   set_time_limit(120s)
-  with_york(["c/f", "d/g"], () => {
+  with_chain(york: ["c/f", "d/g"], () => {
     write_plan(`move "c" -> "d"`)
     path = each("c/new", "d/f")
     operation = each(1..=100)
@@ -1046,7 +913,7 @@ test "a file that someone saves during a merge is never replaced" with scenarios
 }
 
 test "a change in the number of files is reported" with scenarios {
-  with_york(["c/f"], () => {
+  with_chain(york: ["c/f"], () => {
     write_plan(`move "c" -> "d"`)
     var complaints = Set<Text>()
     for operation in 1..=40 {
@@ -1092,8 +959,7 @@ test "any plan is either refused or followed" (
   }
 
   moves = Map.of(drawn, ((pick, target)) => (folders[Int(pick) % folders.size], spelled(target)))
-  scenarios.run(main, autostart: false, () => {
-    add_branch("York", files)
+  with_chain([], york: files, () => {
     before = all_files()
     write_plan(moves.map((from, to) => "move \"{from}\" -> \"{to}\"\n").join(""))
     result = run_command("apply all plan.txt")
@@ -1131,8 +997,7 @@ test "each file that takes a new name is reported, at the place where it is" wit
     if each(true, false) { moves.add("move \"{source}\" -> \"x/m\"\n") }
   }
 
-  scenarios.run(main, autostart: false, () => {
-    add_branch("York", files)
+  with_chain([], york: files, () => {
     write_plan(moves)
     result = run_command("apply all plan.txt")
     expect result.exit_code == 0
