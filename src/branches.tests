@@ -1,5 +1,5 @@
 import ./names { Period, Year }
-import ./samples { branch_of }
+import ./samples { branch_of, period_of }
 
 // How a branch splits up a year, and the ways that it may write one of the parts.
 table Scheme   | parts: Int | is_padded: Bool {
@@ -86,12 +86,6 @@ test "a name among people is a person, and among months a month" {
   other = each("Leavers", "December bonus", "Sept starters")
   expect months_of(named_folders(layout, [name, person, other]))[0] is none
   expect months_of(named_folders(layout, [name, "October", other]))[0] == month
-}
-
-fn period_of(path: Str, beside: [Text] = []) -> Period {
-  branch = branch_of(beside + ["{path}/"])
-  (branch.folders.first_where(folder => folder.path == path)
-    else panic("it was added")).label.period
 }
 
 test "an open-ended range isn't read as the date at its end" {

@@ -1,10 +1,4 @@
-import ./learning
-import ./samples { branch_of, usual }
-
-// One branch in three has a raffle, which is too few.
-fn usual_template() -> Template {
-  learning.learn([branch_of(usual), branch_of(usual), branch_of(usual + ["Raffle/"])], 60)
-}
+import ./samples { template_of, usual_template }
 
 fn mistake_in(text: Str) -> Text {
   _ = parse(text, usual_template()) catch mistake {
@@ -80,7 +74,7 @@ test "a target may have a date in it, but its last level isn't only a date" {
   expect mistake_in("name \"Bills\" means {target}")
     == "1: {target} ends in a level that's only a date"
 
-  dated = learning.learn([branch_of(["2025/Invoices/", "Takings 2025/"])], 60)
+  dated = template_of(["2025/Invoices/", "Takings 2025/"])
   expect parse(
     `name "Bills" means ` + quote(each("<YYYY>/Invoices", "Takings <YYYY>")),
     dated,

@@ -1,4 +1,4 @@
-import ./samples { branch_of, renamed, usual }
+import ./samples { FolderName, branch_of, files_of, renamed, usual }
 
 // Returns each folder of the template, with the number of branches behind it.
 fn learned(chain: [List<Text>], share: Share = 60) -> List<Text> {
@@ -61,12 +61,17 @@ test "a folder inside a local one isn't behind anything" {
 }
 
 type Name = tax | photos | rotas
+
+Name is FolderName {
+  fn folder(self) -> Str { @name }
+  fn file_name(self) -> Str { "" }
+}
+
 type FolderPath = List<Name> where 1 <= it.size <= 2
 type Layout = List<FolderPath> where it.size <= 4
 
 test "the top of the template matches a plain count" (layouts: List<Layout>, share: Share) {
-  chain: List<List<Text>> =
-    layouts.map(layout => layout.map(path => path.map(name => "{name.name}/").join("")))
+  chain = layouts.map(layout => files_of(layout))
   var expected = List<Text>()
   for name in Name.all {
     having = layouts.count(layout => layout.any(path => path[0] == name))
@@ -124,15 +129,16 @@ table Alike | text: Str {
   year      | "2025"
 }
 
+Alike is FolderName {
+  fn folder(self) -> Str { @text }
+  fn file_name(self) -> Str { "payslip.pdf" }
+}
+
 type AlikePath = List<Alike> where 1 <= it.size <= 5
 type AlikeLayout = List<AlikePath> where it.size <= 4
 
-fn files_in(layout: [AlikePath]) -> List<Text> {
-  layout.map(path => "{path.map(name => name.text).join("/")}/payslip.pdf")
-}
-
 test "if the branches are all alike, the template is just their folders" (layout: AlikeLayout) {
-  files = files_in(layout)
+  files = files_of(layout)
   expected = branch_of(files).folders.map(folder => "{folder.path.replace("2025", "<YYYY>")} 2")
   expect learned([files, files]) == expected.sorted()
 }
@@ -153,7 +159,7 @@ test "it is counted for the parent if that subfolder isn't in the template" {
 type AlikeChain = List<AlikeLayout> where it.size <= 5
 
 test "no folder is counted twice, even among those that are left out" (layouts: AlikeChain) {
-  template = learn(layouts.map(layout => branch_of(files_in(layout))), 51)
+  template = learn(layouts.map(layout => branch_of(files_of(layout))), 51)
   var counted = List<(Size, FolderId)>()
   for slot in template.slots + template.near_misses() {
     for backer, ids in slot.backers { counted.extend(ids.map(id => (backer, id))) }

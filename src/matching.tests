@@ -1,9 +1,8 @@
-import ./learning
-import ./samples { branch_of, renamed, usual }
+import ./samples { branch_of, renamed, template_of, usual }
 
 // Returns the template folder that `path` is matched to, or else why it isn't.
 fn place_of(path: Str, files: [Text], model: [Text] = usual, names_file: Str = "") -> Text {
-  template = learning.learn([branch_of(model), branch_of(model)], 60)
+  template = template_of(model)
   branch = branch_of(files)
   id = branch.folders.find_where(folder => folder.path == path) else panic("there's no {path}")
   found = Matcher(template, decisions.parse(names_file, template)).match_folders(branch)[id]

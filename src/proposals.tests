@@ -1,24 +1,20 @@
 import time
-import ./learning
 import ./plan_files
-import ./samples { MonthLayout, Ruling, Word, WordLayout, branch_of, renamed, usual }
+import ./samples {
+  FolderName, MonthLayout, Ruling, Word, WordLayout, branch_of, files_of, period_of, renamed,
+  slots_kept, template_of, usual,
+}
 
-// `struck` is a folder that head office has deleted from the template, with all that's below it.
+// Returns what's proposed for a branch with these files, if the others have those in `model`.
 fn proposal_for(
   files: [Text],
   model: [Text] = usual,
   struck: Str = "",
   names_file: Str = "",
 ) -> Proposal {
-  template = learning.learn([branch_of(model), branch_of(model)], 60)
-  var wanted = Set<SlotId>()
-  for id, slot in template.slots {
-    if struck.is_empty() or not trees.is_within(template.pattern_of(slot), struck) {
-      wanted.add(id)
-    }
-  }
-
-  propose(branch_of(files), Matcher(template, decisions.parse(names_file, template)), wanted)
+  template = template_of(model)
+  matcher = Matcher(template, decisions.parse(names_file, template))
+  propose(branch_of(files), matcher, slots_kept(template, struck))
 }
 
 fn Proposal.lines(self) -> List<Text> {
@@ -229,15 +225,16 @@ table Signed | text: Str     | signs: Str {
   year       | "2025"        | ""
 }
 
+Signed is FolderName {
+  fn folder(self) -> Str { @text }
+  fn file_name(self) -> Str { "test.pdf" }
+}
+
 // Finds the signs in a path made of those names, without the code that reads names.
 fn signs_along(path: Str) -> Text {
   path.split('/')
     .map(name => Signed.all.first_where(each => each.text == name)?.signs else "")
     .join("")
-}
-
-fn tests_in(layout: [List<Signed>]) -> List<Text> {
-  layout.map(path => "{path.map(name => name.text).join("/")}/test.pdf")
 }
 
 fn expect_signs_kept(files: [Text], model: [Text]) {
@@ -254,15 +251,15 @@ test "no file's path gains, loses or changes a sign, whatever the template" (
   layout: SignedLayout,
   model: SignedLayout,
 ) {
-  expect_signs_kept(tests_in(layout), tests_in(model))
-  expect_signs_kept(tests_in(layout) + tests_in(model), tests_in(model))
+  expect_signs_kept(files_of(layout), files_of(model))
+  expect_signs_kept(files_of(layout) + files_of(model), files_of(model))
 }
 
 test "no file's path gains, loses or changes a sign, with any name above or below another" {
   (name, usual_name) = (each(Signed.all), each(Signed.all))
   for other in Signed.all {
-    expect_signs_kept(tests_in([[name, other]]), tests_in([[usual_name, other]]))
-    expect_signs_kept(tests_in([[other, name]]), tests_in([[other, usual_name]]))
+    expect_signs_kept(files_of([[name, other]]), files_of([[usual_name, other]]))
+    expect_signs_kept(files_of([[other, name]]), files_of([[other, usual_name]]))
   }
 }
 
@@ -449,30 +446,28 @@ table Name   | text: Str {
   local      | "Raffle"
 }
 
+Name is FolderName {
+  fn folder(self) -> Str { @text }
+}
+
 type FolderPath = List<Name> where 1 <= it.size <= 5
 type Layout = List<FolderPath> where it.size <= 6
 
-fn period_at(path: Str, branch: Branch) -> Period {
-  (branch.folders.first_where(folder => folder.path == path)
-    else panic("there's no {path}")).label.period
-}
-
 fn expect_sound_moves(layout: Layout) {
-  files: List<Text> = layout.map(path => "{path.map(name => name.text).join("/")}/invoice.pdf")
+  files = files_of(layout)
   moves = proposal_for(files).moves
-  before = branch_of(files)
-  after = branch_of(files.map(file => moves.destination_of(file)))
-  expect moves.obstacles(before.entries).is_empty()
+  after = files.map(file => moves.destination_of(file))
+  expect moves.obstacles(branch_of(files).entries).is_empty()
   for source, target in moves.targets {
-    if after.folders.any(folder => folder.path == target) {
-      expect period_at(target, after) == period_at(source, before)
+    if after.any(file => trees.is_within(file, target)) {
+      expect period_of(target, after) == period_of(source, files)
     }
   }
 
   for file in files {
-    was = period_at(trees.parent_of(file), before)
+    was = period_of(trees.parent_of(file), files)
     destination = moves.destination_of(file)
-    var now = period_at(trees.parent_of(destination), after)
+    var now = period_of(trees.parent_of(destination), after)
 
     // "April" still says its month, even if the neighbors that showed it to be one have moved out.
     if was.month == 4 and now.month is none and destination.contains("/April/") { now.month = 4 }
@@ -509,12 +504,12 @@ table DatedName | text: Str {
   day           | "2021-07-09"
 }
 
+DatedName is FolderName {
+  fn folder(self) -> Str { @text }
+}
+
 type DatedPath = List<DatedName> where 1 <= it.size <= 3
 type DatedLayout = List<DatedPath> where 1 <= it.size <= 3
-
-fn invoices_in(layout: [DatedPath]) -> List<Text> {
-  layout.map(path => "{path.map(name => name.text).join("/")}/invoice.pdf")
-}
 
 // Finds the dates in a path made of those names, without the code that reads names.
 fn dates_in(path: Str) -> List<Bool> {
@@ -534,13 +529,13 @@ test "no file's path gains or loses a date, whatever the template" (
   layout: DatedLayout,
   model: DatedLayout,
 ) {
-  expect_dates_kept(invoices_in(layout), invoices_in(model))
+  expect_dates_kept(files_of(layout), files_of(model))
 }
 
 test "no file's path gains or loses a date, with any two names on each side" {
-  model = invoices_in([[each(DatedName.all), each(DatedName.all)]])
+  model = files_of([[each(DatedName.all), each(DatedName.all)]])
   for outer in DatedName.all {
-    for inner in DatedName.all { expect_dates_kept(invoices_in([[outer, inner]]), model) }
+    for inner in DatedName.all { expect_dates_kept(files_of([[outer, inner]]), model) }
   }
 }
 
@@ -579,9 +574,9 @@ test "a local folder keeps its name and its place, whatever is around it" (
   layout: DatedLayout,
   model: DatedLayout,
 ) {
-  parents: List<Text> = invoices_in(layout).map(file => trees.parent_of(file))
+  parents: List<Text> = files_of(layout).map(file => trees.parent_of(file))
   tickets: List<Text> = parents.map(parent => "{parent}/Raffle/tickets.txt")
-  moves = proposal_for(invoices_in(layout) + tickets, invoices_in(model)).moves
+  moves = proposal_for(files_of(layout) + tickets, files_of(model)).moves
   for parent in parents {
     expect moves.destination_of("{parent}/Raffle") == "{moves.destination_of(parent)}/Raffle"
   }
@@ -599,17 +594,18 @@ table Place | text: Str   | file: Str {
   party     | "Party"     | ".DS_Store"
 }
 
+Place is FolderName {
+  fn folder(self) -> Str { @text }
+  fn file_name(self) -> Str { @file }
+}
+
 type PlacePath = List<Place> where 1 <= it.size <= 4
 type PlaceLayout = List<PlacePath> where it.size <= 5
-
-fn files_in(layout: [PlacePath]) -> List<Text> {
-  layout.map(path => "{path.map(place => place.text).join("/")}/{path[path.size - 1].file}")
-}
 
 test "a folder of our own keeps all that's in it, unless it's a mere wrapper" (
   layout: PlaceLayout,
 ) {
-  files = files_in(layout)
+  files = files_of(layout)
   proposal = proposal_for(files)
   entries = branch_of(files).entries
   for own in entries {
@@ -645,7 +641,7 @@ test "Windows' own files get the plan that hidden ones do, and change no match" 
   picks: u16,
   model_picks: u16,
 ) {
-  files = files_in(layout)
+  files = files_of(layout)
   name = each(windows_files)
   (windows, model) = (littered(files, name, picks), littered(usual, name, model_picks))
   expect plan_text(windows, model) == plan_text(littered(files, ".hidden", picks), usual)
@@ -653,7 +649,7 @@ test "Windows' own files get the plan that hidden ones do, and change no match" 
 }
 
 test "the plan that's written is the one that was proposed, and isn't approved" (layout: Layout) {
-  files: List<Text> = layout.map(path => "{path.map(name => name.text).join("/")}/invoice.pdf")
+  files = files_of(layout)
   proposal = proposal_for(files)
   plan = plan_files.parse(plan_files.write(branch_of(files), proposal))
   expect plan.branch == "Leeds" and not plan.is_approved and plan.moves == proposal.moves
@@ -698,7 +694,7 @@ test "each move that changes more than a date's spelling is shown with evidence"
   layout: Layout,
   is_year_first: Bool,
 ) {
-  files: List<Text> = layout.map(path => "{path.map(name => name.text).join("/")}/invoice.pdf")
+  files = files_of(layout)
   home = if is_year_first { "2023/Finance/Invoices/03" } else { "Finance/Invoices/2023/03" }
   var comment = ""
   for line in plan_text(files, ["{home}/invoice.pdf"]).lines() {
@@ -859,7 +855,7 @@ test "under any lines, a local folder stays whole, and no other goes astray or c
   layout: WordLayout,
   rulings: List<(Word, Ruling)>,
 ) {
-  (files, targets) = (samples.files_of(layout), samples.targets_by_name(rulings))
+  (files, targets) = (files_of(layout), samples.targets_by_name(rulings))
   branch = branch_of(files)
   proposal = proposal_for(files, names_file: samples.names_file_of(targets))
   expect proposal.moves.obstacles(branch.entries).is_empty()
@@ -888,7 +884,7 @@ test "under any lines, a local folder stays whole, and no other goes astray or c
 }
 
 test "lines about other names change no plan" (layout: Layout) {
-  files: List<Text> = layout.map(path => "{path.map(name => name.text).join("/")}/invoice.pdf")
+  files = files_of(layout)
   names_file = "name \"Raffles\" is local\nname \"Old bills\" means \"Finance/Invoices\""
   expect proposal_for(files, names_file: names_file) == proposal_for(files)
 }
@@ -909,8 +905,7 @@ test "a template with short years files every year where it's read as that year 
   for at, year in years {
     digits = "{year}".last_bytes(if 1970 <= year <= 2069 { 2 } else { 4 })
     expect targets[at] == "Invoices/{month}{digits}"
-    after = branch_of(["{targets[at]}/", "Invoices/Apr {digits}/"])
-    expect period_at(targets[at], after) == Period { year, month: 3 }
+    expect period_of(targets[at], ["Invoices/Apr {digits}/"]) == Period { year, month: 3 }
   }
 }
 
@@ -956,13 +951,13 @@ test "a branch with short years is filed as it would be with the years in full" 
   layout: MonthLayout,
   drawn_model: MonthLayout,
 ) {
-  files = samples.short_files(layout)
+  files = files_of(layout)
   model: List<Text> = each(
     ["Invoices/2025/03/invoice.pdf"],
     ["2025/Invoices/March/invoice.pdf"],
     ["Invoices/Mar 35/invoice.pdf"],
     ["Invoices/Mar 2035/invoice.pdf"],
-    samples.short_files(drawn_model).map(file => with_own_spelling(file)),
+    files_of(drawn_model).map(file => with_own_spelling(file)),
   )
 
   short = proposal_for(files, model)

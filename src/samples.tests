@@ -1,5 +1,8 @@
-// Branches for the tests.
+// Branches and templates for the tests.
 import ./branches { Branch }
+import ./learning
+import ./names { Period }
+import ./templates { SlotId, Template }
 import ./trees { Entry }
 
 // Lists these paths and the folders above them. A path that ends in a slash is an empty folder.
@@ -18,6 +21,13 @@ pub fn entries_of(paths: [Text]) -> List<Entry> {
 
 pub fn branch_of(paths: [Text]) -> Branch { Branch("Leeds", entries_of(paths)) }
 
+// Returns the period that a folder is read to have, in a branch that also has the paths `beside`.
+pub fn period_of(path: Str, beside: [Text] = []) -> Period {
+  branch = branch_of(beside + ["{path}/"])
+  (branch.folders.first_where(folder => folder.path == path)
+    else panic("it was added")).label.period
+}
+
 // The files of a branch that never strayed.
 pub const usual: List<Text> = [
   "Finance/Invoices/2023/03/invoice-101.pdf",
@@ -31,6 +41,48 @@ pub const usual: List<Text> = [
   "Staff/Contracts/contract-ann.docx",
   "Staff/Rotas/rota-week-1.csv",
 ]
+
+// The usual files, with each text replaced by another in turn.
+pub fn renamed(changes: [(Str, Str)]) -> List<Text> {
+  var paths = usual
+  for (from, to) in changes { paths = paths.map(path => path.replace(from, to)) }
+  paths
+}
+
+// The template of a chain whose branches all have these files.
+pub fn template_of(model: [Text]) -> Template {
+  learning.learn([branch_of(model), branch_of(model)], 60)
+}
+
+// The usual folders, from a chain in which too few branches have a raffle.
+pub fn usual_template() -> Template {
+  learning.learn([usual, usual, usual, usual + ["Raffle/"]].map(files => branch_of(files)), 75)
+}
+
+// `struck` is a folder that head office has deleted from the template, with all that's below it.
+pub fn slots_kept(template: Template, struck: Str = "") -> Set<SlotId> {
+  var wanted = Set<SlotId>()
+  for id, slot in template.slots {
+    if struck.is_empty() or not trees.is_within(template.pattern_of(slot), struck) {
+      wanted.add(id)
+    }
+  }
+
+  wanted
+}
+
+// A test draws a layout as a list of paths, from a few names that suit its subject.
+pub trait FolderName {
+  folder(self) -> Str
+  file_name(self) -> Str { "invoice.pdf" }
+}
+
+// Returns one file for each path of a layout, in its last folder.
+pub fn files_of<T: FolderName>(layout: [List<T>]) -> List<Text> {
+  layout.map(path => {
+    "{path.map(name => name.folder()).join("/")}/{path[path.size - 1].file_name()}"
+  })
+}
 
 // The usual names, dates, and names that head office may decide.
 pub table Word | text: Str    | subject: Str | file: Str {
@@ -46,12 +98,13 @@ pub table Word | text: Str    | subject: Str | file: Str {
   month        | "2024-09"    | ""           | "invoice.pdf"
 }
 
+pub Word is FolderName {
+  fn folder(self) -> Str { @text }
+  fn file_name(self) -> Str { @file }
+}
+
 pub type WordPath = List<Word> where 1 <= it.size <= 3
 pub type WordLayout = List<WordPath> where it.size <= 6
-
-pub fn files_of(layout: [WordPath]) -> List<Text> {
-  layout.map(path => "{path.map(word => word.text).join("/")}/{path[path.size - 1].file}")
-}
 
 // Months with short years, and the neighbors and parents that change how a month is read. None
 // of the years can be a day.
@@ -70,12 +123,12 @@ pub table MonthName | short: Str   | full: Str {
   typo              | "Invoces"    | "Invoces"
 }
 
+pub MonthName is FolderName {
+  fn folder(self) -> Str { @short }
+}
+
 pub type MonthPath = List<MonthName> where 1 <= it.size <= 3
 pub type MonthLayout = List<MonthPath> where 1 <= it.size <= 5
-
-pub fn short_files(layout: [MonthPath]) -> List<Text> {
-  layout.map(path => "{path.map(name => name.short).join("/")}/invoice.pdf")
-}
 
 // Writes out the years in a text, without the code that reads names.
 pub fn with_full_years(text: Str) -> Text {
@@ -108,11 +161,4 @@ pub fn names_file_of(targets: Map<Text, Text>) -> Text {
       "name \"{name}\" {if target.is_empty() { "is local" } else { "means \"{target}\"" }}\n"
     })
     .join("")
-}
-
-// The usual files, with each text replaced by another in turn.
-pub fn renamed(changes: [(Str, Str)]) -> List<Text> {
-  var paths = usual
-  for (from, to) in changes { paths = paths.map(path => path.replace(from, to)) }
-  paths
 }

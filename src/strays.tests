@@ -1,18 +1,10 @@
-import ./learning
 import ./plan_files
-import ./samples { Ruling, Word, WordLayout, branch_of, renamed, usual }
-
-fn slots_kept(template: templates.Template, struck: Str = "") -> Set<SlotId> {
-  var wanted = Set<SlotId>()
-  for id, slot in template.slots {
-    if template.pattern_of(slot) != struck { wanted.add(id) }
-  }
-
-  wanted
+import ./samples {
+  Ruling, Word, WordLayout, branch_of, files_of, renamed, slots_kept, template_of, usual,
 }
 
 fn report_for(chain: [List<Text>], model: [Text] = usual, struck: Str = "") -> List<Text> {
-  template = learning.learn([branch_of(model)], 60)
+  template = template_of(model)
   text =
     report(chain.map(files => branch_of(files)), Matcher(template), slots_kept(template, struck))
   text.lines().map(line => copy line)
@@ -135,9 +127,9 @@ test "nothing moves from a folder with an odd name unless that name is counted" 
     ["Photos/IMG_1.jpg", "2023/Photos/IMG_1.jpg", "Invoices 2023-09/invoice.pdf"],
   )
 
-  template = learning.learn([branch_of(model)], 60)
+  template = template_of(model)
   (matcher, wanted) = (Matcher(template), slots_kept(template, each("", "Photos")))
-  branch = branch_of(samples.files_of(layout))
+  branch = branch_of(files_of(layout))
   text = report([branch], matcher, wanted)
   for source, _ in proposals.propose(branch, matcher, wanted).moves.targets {
     for name in source.split('/') {
@@ -199,11 +191,11 @@ fn outcomes_in(proposal: Proposal, files: [Text]) -> Set<(Text, Text)> {
 }
 
 fn expect_report_of_plan(layout: WordLayout, rulings: [(Word, Ruling)]) {
-  template = learning.learn([branch_of(usual)], 60)
+  template = template_of(usual)
   wanted = slots_kept(template)
   names_file = samples.names_file_of(samples.targets_by_name(rulings))
   matcher = Matcher(template, decisions.parse(names_file, template))
-  files = samples.files_of(layout)
+  files = files_of(layout)
   branch = branch_of(files)
 
   var reported = Set<(Text, Text)>()

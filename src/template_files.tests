@@ -1,7 +1,4 @@
-import ./learning
-import ./samples { branch_of, usual }
-
-fn usual_template() -> Template { learning.learn([branch_of(usual), branch_of(usual)], 75) }
+import ./samples { template_of, usual_template }
 
 fn wanted_by(text: Str) -> List<Text> {
   template = usual_template()
@@ -32,7 +29,6 @@ test "a damaged template is refused" {
 }
 
 test "a folder with invisible characters in its name reads back" {
-  branch = branch_of(["a{each("\u{200e}", "\u{200f}", "\u{61c}", "\u{202e}", "\t", "\n")}b/"])
-  template = learning.learn([branch, branch], 60)
+  template = template_of(["a{each("\u{200e}", "\u{200f}", "\u{61c}", "\u{202e}", "\t", "\n")}b/"])
   expect parse(write(template)).wanted_slots(template).size == 1
 }
