@@ -41,6 +41,23 @@ test "learn prints the template" with scenarios {
   })
 }
 
+test "a folder that could be common in two places is only listed in the deeper one" with scenarios {
+  model: List<Text> = ["Payroll/Payroll files/Forms/form.pdf", "Rotas/rota.xlsx"]
+  plain: List<Text> = ["Payroll/Payroll files/form.pdf"]
+  with_chain(model, plain, plain, () => {
+    expect run_command("learn all --share 80").stdout.lines()[3..] == [
+      "share 80  # a folder needs 4 of 5 branches",
+      "",
+      `folder "Payroll"                # 5 branches`,
+      `folder "Payroll/Payroll files"  # 5 branches`,
+      "",
+      "# These are common, but have too few branches behind them.",
+      `# folder "Payroll/Payroll files/Forms"  # 3 branches`,
+      `# folder "Rotas"                        # 3 branches`,
+    ]
+  })
+}
+
 test "learn refuses a minority share, and branches that it can't read" with scenarios {
   with_chain(york: usual, () => {
     expect run_command("learn all --share {each(50, 101)}").exit_code == 2
@@ -402,6 +419,35 @@ test "a month's name isn't a date if a folder in it names another month" with sc
   })
 }
 
+test "a dated folder stays if it holds another year or month, but not a day" with scenarios {
+  ryde = payslips_in(["Payroll/March 2025/2025/01"])
+  with_chain(payroll, ryde, payslips_in(["Payroll 2026/Mar 99"]), () => {
+    for name in ["Looe", "Mold"] { add_branch(name, payroll) }
+    add_branch("Kent", payslips_in(["Payroll 2026/Mar 25"]))
+    expect planned(by_month("Payroll"))
+      == [`Ryde: # "Payroll/March 2025" stays`, `York: # "Payroll 2026" stays`]
+    expect plan_of("Kent").contains("\nmove \"Payroll 2026\" -> \"Payroll/2026\"")
+    expect plan_of("Kent").contains(`# "Payroll 2026/Mar 25" stays`)
+  })
+}
+
+test "weeks and stylists stay, but April is a month beside March" with scenarios {
+  ryde = payslips_in(["Payroll/2026/April", "Payroll/2026/Tom"])
+  with_chain(payroll, ryde, payslips_in(["Payroll/March/2026", "Payroll/April/2026"]), () => {
+    for name in ["Looe", "Mold"] { add_branch(name, payroll) }
+    add_branch("Kent", payslips_in(["Payroll/2026/01", "Payroll/2026/13"]))
+    expect planned(by_month("Payroll")).filter(line => not line.contains("# move")) == [
+      `Ryde: # "Payroll/2026/April" stays`,
+      `Ryde: # "Payroll/2026/Tom" stays`,
+      `York: move "Payroll/April/2026" -> "Payroll/2026/04"`,
+      `York: move "Payroll/March/2026" -> "Payroll/2026/03"`,
+    ]
+
+    expect plan_of("Kent").contains("There's nothing to move")
+      and plan_of("Kent").count(" stays: ") == 2
+  })
+}
+
 test "a range of years isn't filed under one of them" with scenarios {
   york = [
     "Payroll/2022-",
@@ -416,6 +462,25 @@ test "a range of years isn't filed under one of them" with scenarios {
     lines = planned(by_month("Payroll"))
     expect lines[0] == `Ryde: move "Payroll 2020" -> "Payroll/2020"`
     expect lines[1..] == york.map(range => "York: # \"{range}\" stays")
+  })
+}
+
+test "a range is matched to one that runs the same way" with scenarios {
+  (ryde, york) = (payslips_in(["Payroll from 2020"]), payslips_in(["Payroll before 2020"]))
+  with_chain(payslips_in(["Payroll since 2020"]), ryde, york, () => {
+    expect planned(["Payroll since 2020"]) == [
+      `Ryde: move "Payroll from 2020" -> "Payroll since 2020"`,
+      `York: # "Payroll before 2020" stays`,
+    ]
+  })
+}
+
+test "a sign in a month's folder doesn't hide its year from the names file" with scenarios {
+  with_chain(payroll, york: payslips_in(["Payroll/Mar+25", "Payroll/Apr+25"]), () => {
+    write_template(by_month("Payroll"))
+    write_file("names.txt", "name \"Raffle\" is local\nname \"Mar 25\" is local\n")
+    expect run_command(plan_with_names)
+      == refused(`names.txt:2: "Mar 25" has a year, but a line is about a name without its date`)
   })
 }
 
@@ -486,6 +551,27 @@ test "a folder with another sign is a stray, and only a line merges it" with sce
     text = plan_of("York")
     expect text.contains(`"Patch tests/-ve" stays: line 1 of the names file calls it local`)
     expect text.contains("line 4 of the names file\nmove \"Consent/<16\" -> \"Consent/16+\"")
+  })
+}
+
+test "a guess may drop a copy's number or a spaced plus, but not a number with a sign"
+    with scenarios {
+  model: List<Text> = [
+    "16+ forms/consent.docx",
+    "Hair & Beauty/prices.xlsx",
+    "Payroll since 2020/payslip.pdf",
+  ]
+  ryde: List<Text> = ["02 Hair & Beauty/prices.xlsx", "18+ forms/consent.docx"]
+  with_chain(model, ryde, ["Hair + Beauty/prices.xlsx", "16+ forms (2)/consent.docx"], () => {
+    write_template(["16+ forms", "Hair & Beauty", "Payroll since 2020"])
+    expected = """
+      "02 Hair & Beauty" in 1 branch: 1 to "Hair & Beauty"
+      "16+ forms (2)" in 1 branch: 1 to "16+ forms"
+      "18+ forms" in 1 branch: 1 staying
+      "Hair + Beauty" in 1 branch: 1 to "Hair & Beauty"
+
+      """
+    expect run_command("strays all template.txt") == CommandResult { stdout: expected }
   })
 }
 
@@ -759,6 +845,32 @@ test "a plan that's out of date is refused, and the other plans go ahead" with s
       == `mender: "York": nothing was moved, because of "Cash": there's no such folder`
         + "\nmender: 1 plan failed\n"
     expect changes() == ["Hull/Staff/Rotas/rota-week-1.csv -> Hull/Rotas/rota-week-1.csv"]
+  })
+}
+
+test "one run can skip a plan, refuse another and carry out a third" with scenarios {
+  york: List<Text> = ["Payroll/March/2026/payslip.pdf", "Payroll/2026/03/payslip.pdf"]
+  with_chain(["Payroll/2025/05/payslip.pdf"], york: york, () => {
+    write_file("bath.txt", "branch \"Bath\"\napproved no\nmove \"Payroll\" -> \"Wages\"\n")
+    write_file("hull.txt", "branch \"Hull\"\napproved yes\nmove \"Shifts\" -> \"Rotas\"\n")
+    write_plan(
+      `move "Payroll/March/2026" -> "Payroll/2026/03"` + "\n" + `remove-if-empty "Payroll/March"`
+    )
+    printed = """
+      "Bath": skipped, since its plan isn't approved
+      "York": moved 1 folder, and it still has 2 files
+        "Payroll/March/2026/payslip.pdf" is now "Payroll/2026/03/payslip (2).pdf"
+
+      """
+    first = run_command("apply all bath.txt hull.txt plan.txt")
+    expect first.exit_code == 1 and first.stdout == printed and first.stderr.contains("Shifts")
+
+    printed_again = """
+      "York": moved 0 folders, and it still has 2 files
+        "Payroll/March/2026" had already gone
+
+      """
+    expect run_command("apply all plan.txt") == CommandResult { stdout: printed_again }
   })
 }
 
