@@ -2,8 +2,11 @@
 import time
 import ./contents { Contents, Tally }
 import ./date_hints { DateHint }
-import ./names { Dating, Label, Period, Surroundings, Year }
+import ./dates { Dating, Period, Year }
+import ./names { Label, Surroundings }
+import ./signs { sign_marks }
 import ./trees { Entry }
+import ./words { words_of }
 
 // A position in a branch's `folders`.
 pub type FolderId = Size
@@ -27,12 +30,12 @@ pub type Branch {
 // `entries` lists everything in the branch, in any order.
 pub fn Branch.new(name: Str, take entries: List<Entry>) -> Branch {
   entries.sort_by(entry => entry.path[..])
-  var index = Index { branch_words: names.words_of(name) }
+  var index = Index { branch_words: words_of(name) }
   for entry in entries {
     if entry.is_hidden() { continue }
     edit lists = if entry.is_folder { index.subfolders } else { index.files }
     lists.get_or_insert(trees.parent_of(entry.path), []).push(trees.name_of(entry.path))
-    if entry.is_folder and names.year_mentioned(trees.name_of(entry.path)) is some(year) {
+    if entry.is_folder and dates.year_mentioned(trees.name_of(entry.path)) is some(year) {
       index.note_year(entry.path, year)
     }
   }
@@ -98,7 +101,7 @@ fn Index.holds_other_month(self, path: Str, label: Label, above: Period) -> Bool
   year = label.period.year else return false
   label.period != above and @holds(path, inner => {
     whole_year_of(inner) == year and @holds(inner, below => {
-      names_other(below, month) or (names.month_numbered(trees.name_of(below)) else month) != month
+      names_other(below, month) or (dates.month_numbered(trees.name_of(below)) else month) != month
     })
   })
 }
@@ -115,12 +118,12 @@ fn Index.holds(self, path: Str, passes: fn(Str) -> Bool) -> Bool {
 // Returns the year of a folder whose name has one and no month, such as "2025" or "Payroll 2025".
 fn whole_year_of(path: Str) -> Year? {
   name = trees.name_of(path)
-  year = try names.year_mentioned(name)
-  if names.months_mentioned(name).is_empty() { year } else { none }
+  year = try dates.year_mentioned(name)
+  if dates.months_mentioned(name).is_empty() { year } else { none }
 }
 
 fn names_other(path: Str, month: time.Month) -> Bool {
-  names.months_mentioned(trees.name_of(path)).any(each => each != month)
+  dates.months_mentioned(trees.name_of(path)).any(each => each != month)
 }
 
 // Reads the names of all the folders below `parents`, which are the paths and periods of one folder
@@ -157,7 +160,7 @@ fn read_labels(edit index: Index, parents: [(Text, Period)], is_month_unsure: Bo
   }
 
   for (key, dating), group in counterparts {
-    is_month_name = names.month_named(key.trim_chars(names.sign_marks)) is not none
+    is_month_name = dates.month_named(key.trim_chars(sign_marks)) is not none
     may_be_month = dating.has_year and not dating.has_month and is_month_name
     read_labels(edit index, group, is_month_unsure or may_be_month)
   }

@@ -1,4 +1,4 @@
-import ./names { Period, Year }
+import ./dates { Period, Year }
 import ./samples { branch_of, period_of }
 
 // How a branch splits up a year, and the ways that it may write one of the parts.

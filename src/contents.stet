@@ -1,5 +1,6 @@
 // What a folder typically holds, judged by the names of everything below it.
-import ./names
+import ./dates
+import ./words { is_number, words_of }
 
 pub type Percent = Int where 0 <= it <= 100
 
@@ -52,10 +53,8 @@ pub fn features_of(file_name: Str, branch_words: [Text]) -> List<Feature> {
   (stem, extension) = file_name.cut_last('.')
   var features = List<Feature>()
   if extension is some(text) { features.push(:extension(text.lower_ascii())) }
-  for word in names.words_of(stem) {
-    if names.is_number(word) or names.month_named(word) is not none or branch_words.has(word) {
-      continue
-    }
+  for word in words_of(stem) {
+    if is_number(word) or dates.month_named(word) is not none or branch_words.has(word) { continue }
 
     features.push_unique(:word(word))
   }

@@ -1,7 +1,10 @@
 // What a name such as "2022-23", "FY23" or "March takings" may say about when its files are from.
 // These aren't read as a year or a month, so a match has to leave them as they are.
 import time
-import ./names { Label, Reach }
+import ./dates
+import ./names { Label }
+import ./ranges { Reach }
+import ./words { has_copy_number, is_number }
 
 pub type DateHint =
   | year(Text)
@@ -21,7 +24,7 @@ pub fn hints_in(label: Label) -> List<DateHint> {
 
 fn hints_in_words(label: Label) -> List<DateHint> {
   var words = label.words[..]
-  if names.has_copy_number(label.tokens) and words.size > 1 { words = words[..words.size - 1] }
+  if has_copy_number(label.tokens) and words.size > 1 { words = words[..words.size - 1] }
 
   // "01 Finance" is numbered for sorting, but "2023/03 Takings" and "03-15-2023" may be March.
   if label.has_sort_number
@@ -36,21 +39,21 @@ fn hints_in_words(label: Label) -> List<DateHint> {
   }
 
   hints = words.filter_map(word => hint_for(word))
-  if not names.has_financial_term(label.tokens) or is_span(hints) { return hints }
+  if not dates.has_financial_term(label.tokens) or is_span(hints) { return hints }
   hints.map(hint => if hint is :year(digits) { DateHint.financial_year(digits) } else { hint })
 }
 
 // "2025-26" is no calendar year, so it's the same with "Tax year" before it as without.
 fn is_span(hints: [DateHint]) -> Bool {
   [:year(first), :year(last) | :number(last)] = hints else return false
-  names.year_of(first) is some(year) and last.size >= 2 and "{year + 1}".ends_with(last)
+  dates.year_of(first) is some(year) and last.size >= 2 and "{year + 1}".ends_with(last)
 }
 
 fn hint_for(word: Str) -> DateHint? {
-  if names.month_named(word) is some(month) { return :month(month) }
+  if dates.month_named(word) is some(month) { return :month(month) }
   if word == "fy" { return :fiscal_year }
-  if not names.is_number(word) { return none }
-  if names.year_of(word.first_bytes(4)) is none { :number(word) } else { :year(word) }
+  if not is_number(word) { return none }
+  if dates.year_of(word.first_bytes(4)) is none { :number(word) } else { :year(word) }
 }
 
 // Can a folder with the hints `found` in its path go to one with `usual`? They may only differ by

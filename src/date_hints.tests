@@ -1,4 +1,5 @@
-import ./names { Period, Surroundings, read_label }
+import ./dates { Period }
+import ./names { Surroundings, read_label }
 
 fn hints_of(name: Str, above: Period = Period {}) -> List<DateHint> {
   hints_in(read_label(name, Surroundings(above, [name])))

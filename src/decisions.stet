@@ -1,10 +1,12 @@
 // The names file, in which head office decides a name once for the whole chain.
 import unicode
 import ./branches { Branch }
+import ./dates
 import ./lines { Line, Mistake, quote }
 import ./names { Label }
 import ./templates { SlotId, Template }
 import ./trees
+import ./words { words_of }
 
 // What a `means` line says.
 pub data Meaning { line_number: Int, target: SlotId }
@@ -54,7 +56,7 @@ pub table Flaw | description: Str {
 // Returns none if a line may have this name.
 pub fn flaw_in(name: Str) -> Flaw? {
   if name.has('/') { return :slash }
-  if names.year_mentioned(name) is not none { return :year }
+  if dates.year_mentioned(name) is not none { return :year }
   is_blank = not name.char_list().any(each => unicode.is_letter(each) or unicode.is_digit(each))
   if is_blank { :blank } else { none }
 }
@@ -80,7 +82,7 @@ pub fn keys_with_short_years(chain: [Branch]) -> Set<Text> {
       if not folder.label.has_short_year { continue }
       name = trees.name_of(folder.path)
       keys.add(names.key_for(name))
-      keys.add(names.key_for(names.words_of(name).join(" ")))  // "Mar+25" is "Mar 25" too.
+      keys.add(names.key_for(words_of(name).join(" ")))  // "Mar+25" is "Mar 25" too.
     }
   }
 

@@ -2,8 +2,8 @@
 import ./branches { Branch, Folder, FolderId }
 import ./contents
 import ./date_hints { DateHint }
+import ./dates { Dating }
 import ./matching { Match, Matcher }
-import ./names { Dating }
 import ./resemblance { Gist }
 import ./spellings
 import ./templates { Share, Sightings, Slot, SlotId, Template }

@@ -1,20 +1,13 @@
 // Reads a folder's name as words and a date.
 import time
-import unicode
-
-pub type Year = Int where 1900 <= it <= 2099
-
-// What a folder's name and the names above it say about when its files are from.
-pub data Period { year: Year? = none, month: time.Month? = none }
-
-// Which parts of a period are known.
-pub data Dating { has_year: Bool = false, has_month: Bool = false }
-
-pub fn Period.dating(self) -> Dating {
-  // The claims on where a folder goes rely on this.
-  claim result.has_year == (@year is not none) and result.has_month == (@month is not none)
-
-  Dating { has_year: @year is not none, has_month: @month is not none }
+import ./dates {
+  Period, Year, dated_tokens, has_financial_term, is_date_word, month_named, month_numbered,
+  year_in, year_runs_on,
+}
+import ./ranges { Reach, reach_of }
+import ./signs { signs_at, signs_in }
+import ./words {
+  Token, has_copy_number, is_date_at, is_number, key_of, positions_of, tokenize, words_in,
 }
 
 // A name with its date taken out.
@@ -27,81 +20,6 @@ pub data Label {
   reach: Reach? = none,           // if it's a range, such as "Before 2020"
   has_sort_number: Bool = false,  // as the first of its words, as in "01 Finance"
   has_short_year: Bool = false,   // it's written "Mar 25", and all the above is about "Mar 2025"
-}
-
-pub type Role = gap | word | number | year | month
-pub data Token { text: Text, role: Role }
-
-fn role_of(letter: Char) -> Role {
-  match letter {
-    '0'..='9' => :number
-    'a'..='z' | 'A'..='Z' => :word
-    else => if Int(letter) < 128 or letter.is_space() or letter is '‐'..='…' { :gap } else { :word }
-  }
-}
-
-// Splits a name into runs of letters, of digits and of anything else.
-fn tokenize(name: Str) -> List<Token> {
-  var tokens = List<Token>()
-  for letter in name.chars {
-    role = role_of(letter)
-    if tokens.last()?.role != role { tokens.push(Token { text: "", role }) }
-    tokens[tokens.size - 1].text.push_char(letter)
-  }
-
-  tokens
-}
-
-fn words_in(tokens: [Token]) -> List<Text> {
-  tokens.filter_map(token => match token.role {
-    :word | :number => some(unicode.name_key(token.text))
-    :gap => if token.text.trim() == "&" { some("and") } else { none }
-    :year | :month => none
-  })
-}
-
-// Returns the words and numbers in a name, in lower case.
-pub fn words_of(name: Str) -> List<Text> { words_in(tokenize(name)) }
-
-pub fn is_number(word: Str) -> Bool { not word.is_empty() and word.bytes.all(b => b.is_digit()) }
-
-// "Pay roll" and "Payroll" share a key, but "1-1" and "11" don't.
-fn key_of(words: [Text]) -> Text {
-  words.map(word => if is_number(word) { "#{word}" } else { word }).join("")
-}
-
-pub const sign_marks = ascii_set("<>+-")
-
-fn is_date_at(tokens: [Token], at: Int) -> Bool { tokens.get(at)?.role is some(:year | :month) }
-
-// Returns the signs in one token. The "+" is none in "Cut + color", or in the date "2025+03".
-fn signs_at(tokens: [Token], at: Int) -> Text {
-  if tokens[at].role is not :gap or (is_date_at(tokens, at - 1) and is_date_at(tokens, at + 1)) {
-    return ""
-  }
-
-  var signs = ""
-  marks = tokens[at].text.char_list()
-  for place, mark in marks {
-    is_sign = match mark {
-      '<' | '>' => true
-      '+' => not [place - 1, place + 1].all(near => marks.get(near) is some(c) and c.is_space())
-      '-' => place == marks.size - 1
-        and tokens.get(at + 1) is some(next)
-        and next.text.equals_no_case_ascii("ve")
-      else => false
-    }
-
-    if is_sign { signs.push_char(mark) }
-  }
-
-  signs
-}
-
-fn signs_in(tokens: [Token]) -> Text {
-  var signs = ""
-  for at in 0..tokens.size { signs.add(signs_at(tokens, at)) }
-  signs
 }
 
 // Returns the key that a folder with this name has, if none of the name is read as a date.
@@ -135,25 +53,6 @@ pub fn Label.undated_name(self) -> Text {
   }
 
   parts.filter(part => not part.is_empty()).join(" ")
-}
-
-pub fn year_of(digits: Str) -> Year? {
-  if digits.size == 4 { Year.of(try digits.parse_digits(10)) } else { none }
-}
-
-pub fn month_numbered(digits: Str) -> time.Month? {
-  if digits.size <= 2 { time.Month.of(try digits.parse_digits(10)) } else { none }
-}
-
-pub fn month_named(word: Str) -> time.Month? {
-  lower = word.lower_ascii()
-  if lower == "sept" { return 9 }
-  if lower.size < 3 { return none }
-  at = try time.month_names.find_where(full => {
-    word.equals_no_case_ascii(full) or word.equals_no_case_ascii(full.first_bytes(3))
-  })
-
-  at + 1
 }
 
 // Returns the year that two digits stand for, as in "Mar 25".
@@ -204,12 +103,6 @@ pub fn in_full(name: Str, is_among_months: Bool) -> Text {
 
 // A salon is likely to have a folder for a stylist with one of these names.
 const first_names: List<Text> = ["jan", "april", "may", "june", "august"]
-
-// Words that add nothing to a date, as in "Year 2023" or "FY March".
-const date_words: List<Text> = ["fy", "year", "month"]
-
-// Without their punctuation, so that "F.Y." and "TaxYear" count too.
-const financial_terms: List<Text> = ["fy", "financialyear", "fiscalyear", "taxyear"]
 
 // A name whose one number is short enough for a month's, such as "03" or "Takings 2023-03". Names
 // with the same other words are a series, whose numbers all count the same thing.
@@ -316,69 +209,6 @@ fn Surroundings.may_list_people(self) -> Bool {
   @has_plain_names and not @has_month_words and not has_month_numbers
 }
 
-// Tokenizes a name and marks its first year. "202303" is a year and a number.
-fn dated_tokens(name: Str) -> List<Token> {
-  var tokens = tokenize(name)
-  for at in 0..tokens.size {
-    digits = copy tokens[at].text
-    if tokens[at].role is not :number or year_of(digits.first_bytes(4)) is none { continue }
-    if digits.size == 6 {
-      tokens.insert(at + 1, Token { text: digits[4..], role: :number })
-    } else if digits.size != 4 {
-      continue
-    }
-
-    tokens[at] = Token { text: digits[..4], role: :year }
-    break
-  }
-
-  tokens
-}
-
-fn year_in(tokens: [Token]) -> Year? {
-  year_of((try tokens.first_where(token => token.role is :year)).text)
-}
-
-pub fn year_mentioned(name: Str) -> Year? { year_in(dated_tokens(name)) }
-
-// Returns the months that a name may give, whatever its neighbors are: by name, as in "Month 03",
-// or by a number beside its year, as in "2025-03-15" or "15-03-2025".
-pub fn months_mentioned(name: Str) -> List<time.Month> {
-  parts = dated_tokens(name).filter(token => token.role is not :gap)
-  var months = List<time.Month>()
-  for at, part in parts {
-    previous = parts.get(at - 1)
-    ends_at_year = parts.get(at + 1)?.role == :year
-      and at + 2 == parts.size
-      and parts.all(each => each.role is not :word)
-    is_placed = previous?.role == :year or previous?.text.lower_ascii() == "month" or ends_at_year
-    month = month_named(part.text) else if is_placed { month_numbered(part.text) } else { none }
-    if month is some(known) { months.push(known) }
-  }
-
-  months
-}
-
-fn positions_of(tokens: [Token], role: Role) -> List<Int> {
-  var found = List<Int>()
-  for at, token in tokens {
-    if token.role == role { found.push(at) }
-  }
-
-  found
-}
-
-fn is_date_word(word: Str) -> Bool { date_words.has(word.lower_ascii()) }
-
-// Does the name end as "Finance (2)" does?
-pub fn has_copy_number(tokens: [Token]) -> Bool {
-  tokens is [_, .., open, number, close]
-    and open.text.ends_with("(")
-    and close.text == ")"
-    and number.role is :number
-    and number.text.size <= 3
-}
-
 // Marks the tokens that spell a month, and returns the month.
 fn mark_month(edit tokens: List<Token>, around: Surroundings) -> time.Month? {
   if around.is_month_unsure { return none }
@@ -423,85 +253,6 @@ fn mark_month(edit tokens: List<Token>, around: Surroundings) -> time.Month? {
   month
 }
 
-// In "Tax 2012-13" and "Till 200113", the year is only the start of a date that isn't read.
-fn year_runs_on(tokens: [Token]) -> Bool {
-  at = tokens.find_where(token => token.role is :year) else return false
-  tokens[at + 1..].first_where(token => token.role is not :gap)?.role == :number
-    and not has_copy_number(tokens[at..])
-}
-
-// Which way a range runs from the date in its name.
-pub type Reach = earlier | later | decade
-
-fn reach_of_opener(word: Str) -> Reach? {
-  match word {
-    "before" | "pre" | "to" | "until" | "<" => :earlier
-    "after" | "from" | "post" | "since" | ">" => :later
-    else => none
-  }
-}
-
-// `words` come after the date. Some only make a range if they come next.
-fn reach_of_closer(words: [Text]) -> Reach? {
-  match words {
-    ["and", "before", ..] => :earlier
-    ["and", "after", ..] | ["present" | "now", ..] | ["to", "present" | "now" | "date", ..] =>
-      :later
-    _ if words.any(word => word is "earlier" | "older") => :earlier
-    _ if words.any(word => word is "later" | "onward" | "onwards") => :later
-    else => none
-  }
-}
-
-// The name ends in a dash after this date, as in "2020-" or "Payroll (2020 -)".
-fn ends_in_dash(tokens: [Token], at: Int) -> Bool {
-  [gap] = tokens[at + 1..] else return false
-  marks = gap.text.char_list().filter(mark => not mark.is_space() and mark is not '_' | ')' | ']')
-  not marks.is_empty() and marks.all(mark => mark is '-' | '‐'..='―')
-}
-
-fn is_decade(tokens: [Token], at: Int) -> Bool {
-  suffix = match tokens[at + 1..] {
-    [gap, word, ..] if gap.text is "'" | "’" => word
-    [word, ..] => word
-    [] => return false
-  }
-
-  tokens[at].role is :year and tokens[at].text.ends_with("0") and suffix.text is "s" | "S"
-}
-
-// The date in "Before 2020", "2020 to date", "2020+" or "2020s" is only one end of a range.
-fn reach_of(tokens: [Token]) -> Reach? {
-  first = try tokens.find_where(token => token.role is :year | :month)
-  opener = words_in(tokens[..first]).last_where(word => not is_date_word(word)) else ""
-  if reach_of_opener(opener) is some(reach) { return reach }
-  for token in tokens[..first] {
-    if token.role is :gap and reach_of_opener(token.text.trim()) is some(reach) { return reach }
-  }
-
-  for at in first..tokens.size {
-    if not is_date_at(tokens, at) { continue }
-    if reach_of_closer(words_in(tokens[at..])) is some(reach) { return reach }
-    if ends_in_dash(tokens, at) { return :later }
-    if is_decade(tokens, at) { return :decade }
-  }
-
-  if tokens[tokens.size - 1].text.trim() == "+" { :later } else { none }
-}
-
-// The year in "FY2026" or "Tax year 2026" isn't the calendar's.
-pub fn has_financial_term(tokens: [Token]) -> Bool {
-  var previous = ""
-  for token in tokens {
-    if token.role is :gap { continue }
-    word = token.text.lower_ascii()
-    if financial_terms.has(word) or financial_terms.has(previous + word) { return true }
-    previous = word
-  }
-
-  false
-}
-
 // Returns none if the name has no date, or one that contradicts the folders above it. A range is
 // read as words.
 fn read_dated(name: Str, around: Surroundings) -> Label? {
@@ -526,10 +277,6 @@ fn read_dated(name: Str, around: Surroundings) -> Label? {
   }
 
   around.label_of(words, period, tokens)
-}
-
-pub fn Period.is_within(self, outer: Period) -> Bool {
-  (outer.year is none or @year == outer.year) and (outer.month is none or @month == outer.month)
 }
 
 pub fn read_label(name: Str, around: Surroundings) -> Label {

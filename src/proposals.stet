@@ -1,12 +1,12 @@
 // Turns a branch's matches into moves, and says why the other odd folders stay.
 import unicode
 import ./branches { Branch, Folder, FolderId }
+import ./dates { Period }
 import ./decisions
 import ./evidence { Evidence }
 import ./lines { quote }
 import ./matching { Match, Matcher, Survey, Topic }
 import ./moves { Moves }
-import ./names { Period }
 import ./templates { SlotId }
 import ./trees
 

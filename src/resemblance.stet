@@ -1,5 +1,6 @@
 // How closely a folder's name resembles one in the template.
 import ./names { Label }
+import ./words { has_copy_number, is_number }
 
 pub table NameMatch | points: Int | description: Str {
   same              | 40          | "same name"
@@ -28,12 +29,7 @@ pub type Gist {
 data Word { text: Text, singular: Text, letters: List<Char>, is_number: Bool }
 
 fn Word.new(text: Str) -> Word {
-  Word {
-    text,
-    singular: singular(text),
-    letters: text.char_list(),
-    is_number: names.is_number(text),
-  }
+  Word { text, singular: singular(text), letters: text.char_list(), is_number: is_number(text) }
 }
 
 pub fn Gist.new(label: Label) -> Gist {
@@ -41,7 +37,7 @@ pub fn Gist.new(label: Label) -> Gist {
 
   var words = copy label.words
   if label.has_sort_number { _ = words.remove(0) }
-  if names.has_copy_number(label.tokens) and words.size > 1 { _ = words.pop() }
+  if has_copy_number(label.tokens) and words.size > 1 { _ = words.pop() }
 
   // A name with no subject keeps its filler, or "New folder" would be nearly "News".
   if words.any(word => not filler.has(word) and word is not "new" | "old") {

@@ -1,4 +1,5 @@
-import ./names { Period, Surroundings, read_label }
+import ./dates { Period }
+import ./names { Surroundings, read_label }
 
 fn gist_of(name: Str) -> Gist { Gist(read_label(name, Surroundings(Period {}, [name]))) }
 

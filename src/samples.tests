@@ -1,7 +1,7 @@
 // Branches and templates for the tests.
 import ./branches { Branch }
+import ./dates { Period }
 import ./learning
-import ./names { Period }
 import ./templates { SlotId, Template }
 import ./trees { Entry }
 

@@ -1,6 +1,7 @@
 // How a folder's name is written, apart from its date, so that it can be written for another date.
 import time
-import ./names { Label, Period, Year }
+import ./dates { Period, Year }
+import ./names { Label }
 
 // Where several fit a name, as for "10" or "May", the earlier one is preferred.
 pub table MonthStyle | placeholder: Str {

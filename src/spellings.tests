@@ -1,4 +1,5 @@
-import ./names { Surroundings, Year, read_label }
+import ./dates { Year }
+import ./names { Surroundings, read_label }
 
 // The "5" beside it shows that "1" to "4" aren't quarters.
 fn label_of(name: Str, year: Year = 2023) -> Label {

@@ -2,7 +2,7 @@
 import ./branches { FolderId }
 import ./contents { Contents }
 import ./date_hints { DateHint }
-import ./names { Dating, Period }
+import ./dates { Dating, Period }
 import ./resemblance { Gist }
 import ./spellings { Spelling }
 import ./trees

@@ -1,0 +1,63 @@
+// Splits a name into tokens and words, and gives like names one key.
+import unicode
+
+pub type Role = gap | word | number | year | month
+pub data Token { text: Text, role: Role }
+
+fn role_of(letter: Char) -> Role {
+  match letter {
+    '0'..='9' => :number
+    'a'..='z' | 'A'..='Z' => :word
+    else => if Int(letter) < 128 or letter.is_space() or letter is '‐'..='…' { :gap } else { :word }
+  }
+}
+
+// Splits a name into runs of letters, of digits and of anything else.
+pub fn tokenize(name: Str) -> List<Token> {
+  var tokens = List<Token>()
+  for letter in name.chars {
+    role = role_of(letter)
+    if tokens.last()?.role != role { tokens.push(Token { text: "", role }) }
+    tokens[tokens.size - 1].text.push_char(letter)
+  }
+
+  tokens
+}
+
+pub fn is_date_at(tokens: [Token], at: Int) -> Bool { tokens.get(at)?.role is some(:year | :month) }
+
+pub fn positions_of(tokens: [Token], role: Role) -> List<Int> {
+  var found = List<Int>()
+  for at, token in tokens {
+    if token.role == role { found.push(at) }
+  }
+
+  found
+}
+
+pub fn words_in(tokens: [Token]) -> List<Text> {
+  tokens.filter_map(token => match token.role {
+    :word | :number => some(unicode.name_key(token.text))
+    :gap => if token.text.trim() == "&" { some("and") } else { none }
+    :year | :month => none
+  })
+}
+
+// Returns the words and numbers in a name, in lower case.
+pub fn words_of(name: Str) -> List<Text> { words_in(tokenize(name)) }
+
+pub fn is_number(word: Str) -> Bool { not word.is_empty() and word.bytes.all(b => b.is_digit()) }
+
+// "Pay roll" and "Payroll" share a key, but "1-1" and "11" don't.
+pub fn key_of(words: [Text]) -> Text {
+  words.map(word => if is_number(word) { "#{word}" } else { word }).join("")
+}
+
+// Does the name end as "Finance (2)" does?
+pub fn has_copy_number(tokens: [Token]) -> Bool {
+  tokens is [_, .., open, number, close]
+    and open.text.ends_with("(")
+    and close.text == ")"
+    and number.role is :number
+    and number.text.size <= 3
+}
