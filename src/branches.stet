@@ -3,7 +3,7 @@ import time
 import ./contents { Contents, Tally }
 import ./date_hints { DateHint }
 import ./dates { Dating, Period, Year }
-import ./names { Label, Surroundings }
+import ./names { Label, Neighbors, Surroundings }
 import ./signs { sign_marks }
 import ./trees { Entry }
 import ./words { words_of }
@@ -129,22 +129,21 @@ fn names_other(path: Str, month: time.Month) -> Bool {
 // Reads the names of all the folders below `parents`, which are the paths and periods of one folder
 // for each date, such as "2023/Rotas" and "2024/Rotas". The names in those are judged together.
 fn read_labels(edit index: Index, parents: [(Text, Period)], is_month_unsure: Bool = false) {
-  var neighbors = List<Text>()
+  var all_names = List<Text>()
   for (path, _) in parents {
     inside = index.subfolders.get(path) else continue
-    neighbors.extend(inside)
+    all_names.extend(inside)
   }
 
-  if neighbors.is_empty() { return }
+  if all_names.is_empty() { return }
 
   // A name is only ever read with its year in full, so no rule can tell "Mar 25" from "Mar 2025".
-  are_months = names.have_more_months_than_numbers(neighbors)
-  neighbors = neighbors.map(name => names.in_full(name, are_months))
-  var around = Surroundings(parents[0].1, neighbors.map(name => name[..]))
-  around.is_month_unsure = is_month_unsure
+  are_months = names.have_more_months_than_numbers(all_names)
+  in_full = all_names.map(name => names.in_full(name, are_months))
+  neighbors = Neighbors(in_full.map(name => name[..]), parents[0].1.year is not none)
   var counterparts = Map<(Text, Dating), List<(Text, Period)>>()
   for (parent, period) in parents {
-    around.above = period
+    around = Surroundings { neighbors, above: period, is_month_unsure }
     inside = index.subfolders.get(parent) else continue
     for name in inside {
       path = trees.join(parent, name)

@@ -1,8 +1,8 @@
 import ./dates { Period }
-import ./names { Surroundings, read_label }
+import ./samples { label_of }
 
 fn hints_of(name: Str, above: Period = Period {}) -> List<DateHint> {
-  hints_in(read_label(name, Surroundings(above, [name])))
+  hints_in(label_of(name, above))
 }
 
 test "a date that isn't read leaves hints" {

@@ -4,6 +4,7 @@ import ./dates {
   Period, Year, dated_tokens, has_financial_term, is_date_word, month_named, month_numbered,
   year_in, year_runs_on,
 }
+import ./months { MonthClues, mark_month }
 import ./ranges { Reach, reach_of }
 import ./signs { signs_at, signs_in }
 import ./words {
@@ -101,83 +102,31 @@ pub fn in_full(name: Str, is_among_months: Bool) -> Text {
   "{name[..name.size - 2]}{year}"
 }
 
-// A salon is likely to have a folder for a stylist with one of these names.
-const first_names: List<Text> = ["jan", "april", "may", "june", "august"]
-
-// A name whose one number is short enough for a month's, such as "03" or "Takings 2023-03". Names
-// with the same other words are a series, whose numbers all count the same thing.
-data Numbered { series: Text, digits: Text, year_before: Year? }
-
-fn Numbered.of(tokens: [Token]) -> Numbered? {
-  [at] = positions_of(tokens, :number) else return none
-  if tokens[at].text.size > 2 or has_copy_number(tokens) { return none }
-  Numbered {
-    series: key_of(words_in(tokens.filter(token => token.role is :word))),
-    digits: tokens[at].text,
-    year_before: year_in(tokens[..at]),
-  }
+// What the names in one folder show about each other.
+pub type Neighbors {
+  month_clues: MonthClues,
+  leading_numbers: Map<Text, Set<Text>>,  // by the key of the words that follow
 }
 
-// "52" is a week, and "02 Mar" a day.
-fn Numbered.rules_out_months(self) -> Bool {
-  month = month_numbered(@digits) else return true
-  month_named(@series) is some(named) and named != month
-}
-
-// "3" may be a quarter, "2023 2" a copy and "2011-12" a tax year.
-fn Numbered.is_ambiguous(self) -> Bool {
-  @digits is "1" | "2" | "3" | "4"
-    or (@year_before is some(year) and @digits == ((year + 1) % 100).zero_pad(2))
-}
-
-// What a name alone can't tell: "April" may be a person, and "7" a week or a chair.
-pub data Surroundings {
-  above: Period,
-  is_month_unsure: Bool = false,  // a folder above may be a month, so none is read below it
-  has_month_words: Bool = false,  // a folder for a month that isn't also a first name
-  has_plain_names: Bool = false,  // one with no month's name or number in it, such as "Tom"
-  month_series: Set<(Text, Int)> = Set(),  // each with a number of digits that it uses for a month
-  other_series: Set<Text> = Set(),
-  leading_numbers: Map<Text, Set<Text>> = Map(),  // by the key of the words that follow
-}
-
-// `neighbors` are the names of all the folders in one folder, whose own period is `above`, and in
-// its counterparts for other dates. A new year's first weeks would look like months by themselves.
-pub fn Surroundings.new(above: Period, neighbors: [Str]) -> Surroundings {
-  all_tokens = neighbors.map(name => dated_tokens(name))
-  has_year = above.year is not none or all_tokens.any(tokens => year_in(tokens) is not none)
-  var around = Surroundings { above }
+// `names` are those of all the folders in one folder, and in its counterparts for other dates. A
+// new year's first weeks would look like months by themselves.
+pub fn Neighbors.new(names: [Str], is_in_year: Bool) -> Neighbors {
+  all_tokens = names.map(name => dated_tokens(name))
+  var leading_numbers = Map<Text, Set<Text>>()
   for tokens in all_tokens {
-    words = words_in(tokens).filter(word => not is_date_word(word))
-    if words.filter(word => not is_number(word)) is [only]
-        and month_named(only) is not none
-        and not first_names.has(only) {
-      around.has_month_words = true
-    }
-
-    if not words.is_empty()
-        and words.all(word => not is_number(word) and month_named(word) is none) {
-      around.has_plain_names = true
-    }
-
     if split_leading_number(words_in(tokens), tokens) is some((number, rest)) {
-      around.leading_numbers.get_or_insert(rest, Set()).add(number)
-    }
-
-    numbered = Numbered.of(tokens) else continue
-    if numbered.rules_out_months() {
-      around.other_series.add(numbered.series)
-    } else if not numbered.is_ambiguous() and (has_year or numbered.digits.starts_with("0")) {
-      around.month_series.add((numbered.series, numbered.digits.size))
+      leading_numbers.get_or_insert(rest, Set()).add(number)
     }
   }
 
-  around
+  Neighbors { month_clues: MonthClues(all_tokens, is_in_year), leading_numbers }
 }
 
-fn Surroundings.counts_months(self, numbered: Numbered) -> Bool {
-  @month_series.has((numbered.series, numbered.digits.size))
-    and not @other_series.has(numbered.series)
+// All that a name is read by, apart from the name itself.
+pub data Surroundings {
+  neighbors: read Neighbors,
+  above: Period,                  // that of the folder that it's in
+  is_month_unsure: Bool = false,  // a folder above may be a month, so none is read below it
 }
 
 // Returns the short number that a name's words begin with, and the key of the others. A number with
@@ -196,61 +145,11 @@ fn Surroundings.label_of(self, words: [Text], period: Period, tokens: [Token]) -
   claim result.period == period
 
   has_sort_number = split_leading_number(words, tokens) is some((_, rest))
-    and (@leading_numbers.get(rest)?.size else 0) <= 1
+    and (@neighbors.leading_numbers.get(rest)?.size else 0) <= 1
 
   // If a name is only a date, then all of its punctuation is the date's.
   signs = if words.is_empty() { "" } else { signs_in(tokens) }
   Label { key: key_of(words) + signs, words, signs, period, tokens, has_sort_number }
-}
-
-// Even with a year, "April" may be a stylist if she's beside "Tom" and no sure month.
-fn Surroundings.may_list_people(self) -> Bool {
-  has_month_numbers = @month_series.has(("", 2)) and not @other_series.has("")
-  @has_plain_names and not @has_month_words and not has_month_numbers
-}
-
-// Marks the tokens that spell a month, and returns the month.
-fn mark_month(edit tokens: List<Token>, around: Surroundings) -> time.Month? {
-  if around.is_month_unsure { return none }
-  year_at = positions_of(tokens, :year).first()
-  numbers = positions_of(tokens, :number)
-  words = positions_of(tokens, :word).filter(at => not is_date_word(tokens[at].text))
-  has_year = year_at is not none or around.above.year is not none
-
-  if words.filter(at => month_named(tokens[at].text) is not none) is [at] {
-    month = try month_named(tokens[at].text)
-    if not has_year and not (words.size == 1 and around.has_month_words) { return none }
-    is_first_name = words.size == 1 and first_names.has(tokens[at].text.lower_ascii())
-    if is_first_name and numbers.is_empty() and around.may_list_people() { return none }
-
-    // "05 May" and "2023-05 May" number the month, but "5 May 2023" and "May 5" are days.
-    if numbers.size > 1 { return none }
-    if numbers is [number_at] {
-      is_in_order = (year_at else -1) < number_at < at
-      if not is_in_order or month_numbered(tokens[number_at].text) != month { return none }
-      if around.other_series.has((try Numbered.of(tokens)).series) { return none }
-      tokens[number_at].role = :month
-    }
-
-    tokens[at].role = :month
-    return month
-  }
-
-  [at] = numbers else return none
-  numbered = try Numbered.of(tokens)
-  if not around.counts_months(numbered) { return none }
-  month = try month_numbered(numbered.digits)
-  is_month = if year_at is some(year) {
-    // Beside other words it has to follow the year, or "Week 5 2023" would be May.
-    follows_year = year < at and not words.any(word => year < word < at)
-    words.is_empty() or (follows_year and numbered.digits.size == 2)
-  } else {
-    numbered.series is "" | "month" and around.above.month is none
-  }
-
-  if not is_month { return none }
-  tokens[at].role = :month
-  month
 }
 
 // Returns none if the name has no date, or one that contradicts the folders above it. A range is
@@ -259,7 +158,12 @@ fn read_dated(name: Str, around: Surroundings) -> Label? {
   claim if result is some(label) { label.period.is_within(around.above) }
 
   var tokens = dated_tokens(name)
-  month = mark_month(edit tokens, around)
+  month = if around.is_month_unsure {
+    none
+  } else {
+    mark_month(edit tokens, around.above, around.neighbors.month_clues)
+  }
+
   year = year_in(tokens)
   if year is none and month is none { return none }
   if year_runs_on(tokens) { return none }

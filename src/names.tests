@@ -1,8 +1,9 @@
+import ./samples { label_of }
+
 // Describes each folder in a folder of that period, as "key year month".
 fn read_all(siblings: [Str], above: Period = Period {}) -> List<Text> {
-  around = Surroundings(above, siblings)
   siblings.map(name => {
-    label = read_label(name, around)
+    label = label_of(name, above, siblings)
     year = if label.period.year is some(known) { "{known}" } else { "-" }
     month = if label.period.month is some(known) { "{known}" } else { "-" }
     "{label.key} {year} {month}"
@@ -93,7 +94,8 @@ test "a date that contradicts the folder above is an ordinary name" {
 }
 
 test "any name can be read, and only a date has no key" (name: Text, above: Period) {
-  label = read_label("{name}.", Surroundings(above, [name]))
+  neighbors = Neighbors([name], above.year is not none)
+  label = read_label("{name}.", Surroundings { neighbors, above })
   expect not label.key.is_empty() or label.tokens.any(token => token.role is :year | :month)
 }
 
@@ -114,7 +116,7 @@ test "a name is spelled without its date, and still has its key" {
     ("Tax 2023-24", "Tax 2023-24"),
   )
 
-  label = read_label(name, Surroundings(Period {}, [name]))
+  label = label_of(name)
   expect label.undated_name() == expected and key_for(expected) == label.key
 }
 

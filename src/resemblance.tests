@@ -1,7 +1,6 @@
-import ./dates { Period }
-import ./names { Surroundings, read_label }
+import ./samples { label_of }
 
-fn gist_of(name: Str) -> Gist { Gist(read_label(name, Surroundings(Period {}, [name]))) }
+fn gist_of(name: Str) -> Gist { Gist(label_of(name)) }
 
 fn compared(found: Str, usual: Str) -> NameMatch? { compare(gist_of(found), gist_of(usual)) }
 

@@ -2,6 +2,7 @@
 import ./branches { Branch }
 import ./dates { Period }
 import ./learning
+import ./names { Label, Neighbors, Surroundings }
 import ./templates { SlotId, Template }
 import ./trees { Entry }
 
@@ -20,6 +21,12 @@ pub fn entries_of(paths: [Text]) -> List<Entry> {
 }
 
 pub fn branch_of(paths: [Text]) -> Branch { Branch("Leeds", entries_of(paths)) }
+
+// Reads a name in a folder of that period, which also has the folders `beside`.
+pub fn label_of(name: Str, above: Period = Period {}, beside: [Str] = []) -> Label {
+  neighbors = Neighbors(beside + [name], above.year is not none)
+  names.read_label(name, Surroundings { neighbors, above })
+}
 
 // Returns the period that a folder is read to have, in a branch that also has the paths `beside`.
 pub fn period_of(path: Str, beside: [Text] = []) -> Period {
