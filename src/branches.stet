@@ -4,7 +4,6 @@ import ./contents { Contents, Tally }
 import ./date_hints { DateHint }
 import ./dates { Dating, Period, Year }
 import ./names { Label, Neighbors, Surroundings }
-import ./signs { sign_marks }
 import ./trees { Entry }
 import ./words { words_of }
 
@@ -158,9 +157,8 @@ fn read_labels(edit index: Index, parents: [(Text, Period)], is_month_unsure: Bo
     }
   }
 
-  for (key, dating), group in counterparts {
-    is_month_name = dates.month_named(key.trim_chars(sign_marks)) is not none
-    may_be_month = dating.has_year and not dating.has_month and is_month_name
+  for _, group in counterparts {
+    may_be_month = index.labels[group[0].0].may_be_month()
     read_labels(edit index, group, is_month_unsure or may_be_month)
   }
 }

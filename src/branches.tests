@@ -141,7 +141,8 @@ test "a named folder only has its year if the year folders in it agree" {
 
 test "if April may be a stylist, nothing in her folder is read as another month" {
   inside = each("03", "March", "2023-03", "Takings/03")
-  expect period_of("2023/April/{inside}", ["2023/Tom/"]) == Period { year: 2023 }
+  expect period_of("2023/{each("April", "April+")}/{inside}", ["2023/Tom/"])
+    == Period { year: 2023 }
 }
 
 table Month | text: Str | number: Int {

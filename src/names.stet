@@ -26,15 +26,22 @@ pub data Label {
 // Returns the key that a folder with this name has, if none of the name is read as a date.
 pub fn key_for(name: Str) -> Text {
   tokens = tokenize(name)
-  key_of(words_in(tokens)) + signs_in(tokens)
+  key_of(words_in(tokens), signs_in(tokens))
 }
 
 // "May Day 2025" is read as "Day" in May, but the month may well be part of its name.
 pub fn Label.key_with_month(self) -> Text {
-  key_of(words_in(@tokens.map(token => {
+  tokens = @tokens.map(token => {
     is_month_name = token.role is :month and not is_number(token.text)
     if is_month_name { Token { ..token, role: :word } } else { token }
-  }))) + @signs
+  })
+
+  key_of(words_in(tokens), @signs)
+}
+
+// "2023/April" wasn't read as a month if it's beside "Tom", but it may still be one.
+pub fn Label.may_be_month(self) -> Bool {
+  @period.year is not none and @period.month is none and month_named(key_of(@words)) is not none
 }
 
 // Returns the name less its date and the punctuation beside that, apart from signs. A space keeps
@@ -137,7 +144,7 @@ fn split_leading_number(words: [Text], tokens: [Token]) -> (Text, Text)? {
   at = try tokens.find_where(token => token.role is :number)
   has_sign = (at > 0 and not signs_at(tokens, at - 1).is_empty())
     or tokens.get(at + 1)?.text.get(0) is some('+' | '<' | '>')
-  if has_sign { none } else { (first, key_of(words[1..]) + signs_in(tokens)) }
+  if has_sign { none } else { (first, key_of(words[1..], signs_in(tokens))) }
 }
 
 // Beside "04 Takings", the number in "03 Takings" isn't for sorting, since it tells them apart.
@@ -149,7 +156,7 @@ fn Surroundings.label_of(self, words: [Text], period: Period, tokens: [Token]) -
 
   // If a name is only a date, then all of its punctuation is the date's.
   signs = if words.is_empty() { "" } else { signs_in(tokens) }
-  Label { key: key_of(words) + signs, words, signs, period, tokens, has_sort_number }
+  Label { key: key_of(words, signs), words, signs, period, tokens, has_sort_number }
 }
 
 // Returns none if the name has no date, or one that contradicts the folders above it. A range is

@@ -1,8 +1,6 @@
 // The marks that tell "+ve" from "-ve", or "<16" from "16+". Other punctuation tells nothing apart.
 import ./words { Token, is_date_at }
 
-pub const sign_marks = ascii_set("<>+-")
-
 // Returns the signs in one token. The "+" is none in "Cut + color", or in the date "2025+03".
 pub fn signs_at(tokens: [Token], at: Int) -> Text {
   if tokens[at].role is not :gap or (is_date_at(tokens, at - 1) and is_date_at(tokens, at + 1)) {

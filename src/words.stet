@@ -48,9 +48,9 @@ pub fn words_of(name: Str) -> List<Text> { words_in(tokenize(name)) }
 
 pub fn is_number(word: Str) -> Bool { not word.is_empty() and word.bytes.all(b => b.is_digit()) }
 
-// "Pay roll" and "Payroll" share a key, but "1-1" and "11" don't.
-pub fn key_of(words: [Text]) -> Text {
-  words.map(word => if is_number(word) { "#{word}" } else { word }).join("")
+// "Pay roll" and "Payroll" share a key, but "1-1" and "11" don't, and nor do "+ve" and "-ve".
+pub fn key_of(words: [Text], signs: Str = "") -> Text {
+  words.map(word => if is_number(word) { "#{word}" } else { word }).join("") + signs
 }
 
 // Does the name end as "Finance (2)" does?
