@@ -4,6 +4,7 @@ import ./contents { Contents, Tally }
 import ./date_hints { DateHint }
 import ./dates { Dating, Period, Year }
 import ./names { Label, Neighbors, Surroundings }
+import ./short_years
 import ./trees { Entry }
 import ./words { words_of }
 
@@ -136,22 +137,15 @@ fn read_labels(edit index: Index, parents: [(Text, Period)], is_month_unsure: Bo
 
   if all_names.is_empty() { return }
 
-  // A name is only ever read with its year in full, so no rule can tell "Mar 25" from "Mar 2025".
-  are_months = names.have_more_months_than_numbers(all_names)
-  in_full = all_names.map(name => names.in_full(name, are_months))
-  neighbors = Neighbors(in_full.map(name => name[..]), parents[0].1.year is not none)
+  neighbors = Neighbors(all_names.map(name => name[..]), parents[0].1.year is not none)
   var counterparts = Map<(Text, Dating), List<(Text, Period)>>()
   for (parent, period) in parents {
     around = Surroundings { neighbors, above: period, is_month_unsure }
     inside = index.subfolders.get(parent) else continue
     for name in inside {
       path = trees.join(parent, name)
-      var label = index.label_for(path, names.in_full(name, are_months), around)
-      if names.short_year_in(name, are_months) is some(year) {
-        label.has_short_year = true
-        index.note_year(path, year)
-      }
-
+      label = index.label_for(path, name, around)
+      if short_years.found_in(label.tokens) is some(year) { index.note_year(path, year) }
       counterparts.get_or_insert((label.key, label.period.dating()), []).push((path, label.period))
       index.labels[path] = label
     }

@@ -45,19 +45,18 @@ const date_words: List<Text> = ["fy", "year", "month"]
 
 pub fn is_date_word(word: Str) -> Bool { date_words.has(word.lower_ascii()) }
 
-// Tokenizes a name and marks its first year. "202303" is a year and a number.
-pub fn dated_tokens(name: Str) -> List<Token> {
-  var tokens = tokenize(name)
+// Marks a name's first year. "202303" is a year and a number.
+pub fn with_year_marked(take tokens: List<Token>) -> List<Token> {
   for at in 0..tokens.size {
-    digits = copy tokens[at].text
-    if tokens[at].role is not :number or year_of(digits.first_bytes(4)) is none { continue }
+    if tokens[at].role is not :number { continue }
+    digits = tokens[at].in_full()
+    if digits.size is not 4 | 6 or year_of(digits[..4]) is none { continue }
     if digits.size == 6 {
+      tokens[at].text.truncate(4)
       tokens.insert(at + 1, Token { text: digits[4..], role: :number })
-    } else if digits.size != 4 {
-      continue
     }
 
-    tokens[at] = Token { text: digits[..4], role: :year }
+    tokens[at].role = :year
     break
   }
 
@@ -65,15 +64,15 @@ pub fn dated_tokens(name: Str) -> List<Token> {
 }
 
 pub fn year_in(tokens: [Token]) -> Year? {
-  year_of((try tokens.first_where(token => token.role is :year)).text)
+  year_of((try tokens.first_where(token => token.role is :year)).in_full())
 }
 
-pub fn year_mentioned(name: Str) -> Year? { year_in(dated_tokens(name)) }
+pub fn year_mentioned(name: Str) -> Year? { year_in(with_year_marked(tokenize(name))) }
 
 // Returns the months that a name may give, whatever its neighbors are: by name, as in "Month 03",
 // or by a number beside its year, as in "2025-03-15" or "15-03-2025".
 pub fn months_mentioned(name: Str) -> List<time.Month> {
-  parts = dated_tokens(name).filter(token => token.role is not :gap)
+  parts = with_year_marked(tokenize(name)).filter(token => token.role is not :gap)
   var months = List<time.Month>()
   for at, part in parts {
     previous = parts.get(at - 1)

@@ -4,9 +4,8 @@ import ./branches { Branch }
 import ./dates
 import ./lines { Line, Mistake, quote }
 import ./names { Label }
+import ./short_years
 import ./templates { SlotId, Template }
-import ./trees
-import ./words { words_of }
 
 // What a `means` line says.
 pub data Meaning { line_number: Int, target: SlotId }
@@ -78,12 +77,7 @@ spec fn Decisions.records(self, line: Line, template: Template) -> Bool {
 pub fn keys_with_short_years(chain: [Branch]) -> Set<Text> {
   var keys = Set<Text>()
   for branch in chain {
-    for folder in branch.folders {
-      if not folder.label.has_short_year { continue }
-      name = trees.name_of(folder.path)
-      keys.add(names.key_for(name))
-      keys.add(names.key_for(words_of(name).join(" ")))  // "Mar+25" is "Mar 25" too.
-    }
+    for folder in branch.folders { keys.extend(short_years.keys_as_day(folder.label.tokens)) }
   }
 
   keys

@@ -1,14 +1,15 @@
 // Reads a folder's name as words and a date.
-import time
 import ./dates {
-  Period, Year, dated_tokens, has_financial_term, is_date_word, month_named, month_numbered,
+  Period, Year, with_year_marked, has_financial_term, is_date_word, month_named, month_numbered,
   year_in, year_runs_on,
 }
 import ./months { MonthClues, mark_month }
 import ./ranges { Reach, reach_of }
+import ./short_years
 import ./signs { signs_at, signs_in }
 import ./words {
-  Token, has_copy_number, is_date_at, is_number, key_of, positions_of, tokenize, words_in,
+  Token, has_copy_number, is_date_at, is_number, key_of, name_from, positions_of, tokenize,
+  words_in,
 }
 
 // A name with its date taken out.
@@ -20,7 +21,6 @@ pub data Label {
   tokens: List<Token> = [],
   reach: Reach? = none,           // if it's a range, such as "Before 2020"
   has_sort_number: Bool = false,  // as the first of its words, as in "01 Finance"
-  has_short_year: Bool = false,   // it's written "Mar 25", and all the above is about "Mar 2025"
 }
 
 // Returns the key that a folder with this name has, if none of the name is read as a date.
@@ -56,61 +56,16 @@ pub fn Label.undated_name(self) -> Text {
       parts[parts.size - 1].add(signs_at(@tokens, at))
       if token.text.trim() == "&" { parts.append(["&", ""]) }  // It's a word.
     } else {
-      parts[parts.size - 1].add(token.text)
+      parts[parts.size - 1].add(token.in_full())
     }
   }
 
   parts.filter(part => not part.is_empty()).join(" ")
 }
 
-// Returns the year that two digits stand for, as in "Mar 25".
-pub fn year_ending_in(digits: Int) -> Year {
-  require 0 <= digits <= 99
-  claim 1970 <= result <= 2069 and result % 100 == digits
-
-  digits + if digits < 70 { 2000 } else { 1900 }
-}
-
-// Reads a name that's just a month's name and one or two digits, such as "Mar 9" or "Sept '25".
-fn month_and_number(name: Str) -> (time.Month, Int)? {
-  if not is_number(name.last_bytes(1)) { return none }
-  tokens = tokenize(name)
-  if tokens is not [_, _] | [_, Token { role: :gap, .. }, _] { return none }
-  digits = tokens[tokens.size - 1].text
-  if digits.size > 2 { return none }
-  (try month_named(tokens[0].text), try digits.parse_digits(10))
-}
-
-// Days and weeks have several numbers to a month, and months have several months to a number.
-pub fn have_more_months_than_numbers(neighbors: [Text]) -> Bool {
-  found = neighbors.filter_map(name => month_and_number(name))
-  Set.of(found.map(((month, _)) => month)).size > Set.of(found.map(((_, number)) => number)).size
-}
-
-// Returns the year of a name that's just a month's name and two digits, such as "Sept '25".
-pub fn short_year_in(name: Str, is_among_months: Bool) -> Year? {
-  // It's the one year from 1970 to 2069 that ends as the name does.
-  claim if result is some(year) {
-    1970 <= year <= 2069 and name.last_bytes(2).parse_digits(10) == year % 100
-  }
-
-  // Digits that may be a day are only a year among months.
-  claim if result is some(year) and not is_among_months { not (2001 <= year <= 2031) }
-
-  digits = name.last_bytes(2)
-  if digits.size != 2 or not is_number(digits) or month_and_number(name) is none { return none }
-  number = try digits.parse_digits(10)
-  if 1 <= number <= 31 and not is_among_months { none } else { year_ending_in(number) }
-}
-
-// Returns "Mar 2025" for "Mar 25" if that has a short year, and any other name as it is.
-pub fn in_full(name: Str, is_among_months: Bool) -> Text {
-  year = short_year_in(name, is_among_months) else return name
-  "{name[..name.size - 2]}{year}"
-}
-
 // What the names in one folder show about each other.
 pub type Neighbors {
+  are_months: Bool,  // those named like "Mar 25" aren't days
   month_clues: MonthClues,
   leading_numbers: Map<Text, Set<Text>>,  // by the key of the words that follow
 }
@@ -118,7 +73,8 @@ pub type Neighbors {
 // `names` are those of all the folders in one folder, and in its counterparts for other dates. A
 // new year's first weeks would look like months by themselves.
 pub fn Neighbors.new(names: [Str], is_in_year: Bool) -> Neighbors {
-  all_tokens = names.map(name => dated_tokens(name))
+  are_months = short_years.have_more_months_than_numbers(names)
+  all_tokens = names.map(name => with_year_marked(short_years.tokens_of(name, are_months)))
   var leading_numbers = Map<Text, Set<Text>>()
   for tokens in all_tokens {
     if split_leading_number(words_in(tokens), tokens) is some((number, rest)) {
@@ -126,7 +82,7 @@ pub fn Neighbors.new(names: [Str], is_in_year: Bool) -> Neighbors {
     }
   }
 
-  Neighbors { month_clues: MonthClues(all_tokens, is_in_year), leading_numbers }
+  Neighbors { are_months, month_clues: MonthClues(all_tokens, is_in_year), leading_numbers }
 }
 
 // All that a name is read by, apart from the name itself.
@@ -134,6 +90,10 @@ pub data Surroundings {
   neighbors: read Neighbors,
   above: Period,                  // that of the folder that it's in
   is_month_unsure: Bool = false,  // a folder above may be a month, so none is read below it
+}
+
+fn Surroundings.tokens_of(self, name: Str) -> List<Token> {
+  short_years.tokens_of(name, @neighbors.are_months)
 }
 
 // Returns the short number that a name's words begin with, and the key of the others. A number with
@@ -164,7 +124,7 @@ fn Surroundings.label_of(self, words: [Text], period: Period, tokens: [Token]) -
 fn read_dated(name: Str, around: Surroundings) -> Label? {
   claim if result is some(label) { label.period.is_within(around.above) }
 
-  var tokens = dated_tokens(name)
+  var tokens = with_year_marked(around.tokens_of(name))
   month = if around.is_month_unsure {
     none
   } else {
@@ -202,7 +162,7 @@ pub fn read_label(name: Str, around: Surroundings) -> Label {
 pub fn undated_label(name: Str, around: Surroundings) -> Label {
   claim result.period == around.above
 
-  tokens = tokenize(name)
+  tokens = around.tokens_of(name)
   var words = words_in(tokens)
   if words.is_empty() { words.push(name) }
   around.label_of(words, around.above, tokens)

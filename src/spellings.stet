@@ -1,7 +1,8 @@
 // How a folder's name is written, apart from its date, so that it can be written for another date.
 import time
-import ./dates { Period, Year }
+import ./dates { Period }
 import ./names { Label }
+import ./short_years
 
 // Where several fit a name, as for "10" or "May", the earlier one is preferred.
 pub table MonthStyle | placeholder: Str {
@@ -27,11 +28,6 @@ fn MonthStyle.spell(self, month: time.Month) -> Text {
     :full_lower => name.lower_ascii()
     :short_lower => name.first_bytes(3).lower_ascii()
   }
-}
-
-// "Dec 69" is in 2069, so 1969 has to keep its century.
-fn shortened(year: Year) -> Text {
-  if names.year_ending_in(year % 100) == year { (year % 100).zero_pad(2) } else { "{year}" }
 }
 
 pub type Piece = text(Text) | year | short_year | month(MonthStyle)
@@ -63,8 +59,9 @@ pub fn Spelling.name_for(self, period: Period) -> Text {
     .map(piece => match piece {
       :text(text) => text
       :year => "{period.year else panic("a year's folder is only named for a known year")}"
-      :short_year =>
-        shortened(period.year else panic("a year's folder is only named for a known year"))
+      :short_year => short_years.shortened(
+        period.year else panic("a year's folder is only named for a known year")
+      )
       :month(style) => {
         style.spell(period.month else panic("a month's folder is only named for a known month"))
       }
@@ -89,10 +86,8 @@ pub fn spellings_of(label: Label) -> List<Spelling> {
   var found: List<Spelling> = [Spelling { pieces: [] }]
   for token in label.tokens {
     choices: List<Piece> = match token.role {
-      :year if label.has_short_year => [:short_year]
-      :number if label.has_short_year => [:text(token.text.last_bytes(2))]  // as in "2026/Mar 25"
       :gap | :word | :number => [:text(token.text)]
-      :year => [:year]
+      :year => if token.century is none { [:year] } else { [:short_year] }
       :month => {
         month = label.period.month else panic("a name with a month in it has that month")
         styles = MonthStyle.all.filter(style => style.spell(month) == token.text)

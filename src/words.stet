@@ -2,7 +2,17 @@
 import unicode
 
 pub type Role = gap | word | number | year | month
-pub data Token { text: Text, role: Role }
+
+pub data Token {
+  text: Text,  // as it's written
+  role: Role,
+  century: u8? = none,  // the 20 that a short year leaves out, as in "Mar 25"
+}
+
+// Returns what the token stands for, which is "2025" for the year in "Mar 25".
+pub fn Token.in_full(self) -> Text {
+  if @century is some(century) { "{century}{@text}" } else { @text }
+}
 
 fn role_of(letter: Char) -> Role {
   match letter {
@@ -24,6 +34,8 @@ pub fn tokenize(name: Str) -> List<Token> {
   tokens
 }
 
+pub fn name_from(tokens: [Token]) -> Text { tokens.map(token => token.text[..]).join("") }
+
 pub fn is_date_at(tokens: [Token], at: Int) -> Bool { tokens.get(at)?.role is some(:year | :month) }
 
 pub fn positions_of(tokens: [Token], role: Role) -> List<Int> {
@@ -37,7 +49,8 @@ pub fn positions_of(tokens: [Token], role: Role) -> List<Int> {
 
 pub fn words_in(tokens: [Token]) -> List<Text> {
   tokens.filter_map(token => match token.role {
-    :word | :number => some(unicode.name_key(token.text))
+    :word => some(unicode.name_key(token.text))
+    :number => some(token.in_full())
     :gap => if token.text.trim() == "&" { some("and") } else { none }
     :year | :month => none
   })
