@@ -178,3 +178,10 @@ test "01 to 31 is a year just if the neighbors have more months than numbers" (
       == if is_year { digits.year } else { none }
   }
 }
+
+test "a short year still counts after it has parted its folder from its neighbors" {
+  // Together they're months, so "Pay 2026" holds another year. Apart, each is a lone day.
+  paths: List<Text> = ["Pay 2025/Mar 25/", "Pay 2026/Apr 25/"]
+  expect period_of("Pay 2026", paths) == Period {}
+  expect period_of("Pay 2025/Mar 25", paths) == Period { year: 2025 }
+}

@@ -30,11 +30,10 @@ pub fn month_numbered(digits: Str) -> time.Month? {
 }
 
 pub fn month_named(word: Str) -> time.Month? {
-  lower = word.lower_ascii()
-  if lower == "sept" { return 9 }
-  if lower.size < 3 { return none }
+  if word.size < 3 or word[0].is_digit() { return none }
+  if word.equals_no_case_ascii("sept") { return 9 }
   at = try time.month_names.find_where(full => {
-    word.equals_no_case_ascii(full) or word.equals_no_case_ascii(full.first_bytes(3))
+    word.equals_no_case_ascii(if word.size == 3 { full.first_bytes(3) } else { full })
   })
 
   at + 1
@@ -43,7 +42,7 @@ pub fn month_named(word: Str) -> time.Month? {
 // Words that add nothing to a date, as in "Year 2023" or "FY March".
 const date_words: List<Text> = ["fy", "year", "month"]
 
-pub fn is_date_word(word: Str) -> Bool { date_words.has(word.lower_ascii()) }
+pub fn is_date_word(word: Str) -> Bool { date_words.any(each => word.equals_no_case_ascii(each)) }
 
 // Marks a name's first year. "202303" is a year and a number.
 pub fn with_year_marked(take tokens: List<Token>) -> List<Token> {
@@ -70,16 +69,17 @@ pub fn year_in(tokens: [Token]) -> Year? {
 pub fn year_mentioned(name: Str) -> Year? { year_in(with_year_marked(tokenize(name))) }
 
 // Returns the months that a name may give, whatever its neighbors are: by name, as in "Month 03",
-// or by a number beside its year, as in "2025-03-15" or "15-03-2025".
-pub fn months_mentioned(name: Str) -> List<time.Month> {
-  parts = with_year_marked(tokenize(name)).filter(token => token.role is not :gap)
+// or by a number beside its year, as in "2025-03-15" or "15-03-2025". That year has been marked.
+pub fn months_mentioned(tokens: [Token]) -> List<time.Month> {
+  parts = tokens.filter(token => token.role is not :gap)
   var months = List<time.Month>()
   for at, part in parts {
     previous = parts.get(at - 1)
     ends_at_year = parts.get(at + 1)?.role == :year
       and at + 2 == parts.size
       and parts.all(each => each.role is not :word)
-    is_placed = previous?.role == :year or previous?.text.lower_ascii() == "month" or ends_at_year
+    follows_month = previous?.text.equals_no_case_ascii("month") == true
+    is_placed = previous?.role == :year or follows_month or ends_at_year
     month = month_named(part.text) else if is_placed { month_numbered(part.text) } else { none }
     if month is some(known) { months.push(known) }
   }

@@ -63,7 +63,14 @@ pub fn is_number(word: Str) -> Bool { not word.is_empty() and word.bytes.all(b =
 
 // "Pay roll" and "Payroll" share a key, but "1-1" and "11" don't, and nor do "+ve" and "-ve".
 pub fn key_of(words: [Text], signs: Str = "") -> Text {
-  words.map(word => if is_number(word) { "#{word}" } else { word }).join("") + signs
+  var key = ""
+  for word in words {
+    if is_number(word) { key.push('#') }
+    key.add(word)
+  }
+
+  key.add(signs)
+  key
 }
 
 // Does the name end as "Finance (2)" does?
