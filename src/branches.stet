@@ -1,9 +1,9 @@
 // One branch's folders, with their names read.
 import ./contents { Contents, Tally }
-import ./date_hints { DateHint }
 import ./dates { Dating, Period }
 import ./held_dates { HeldDates }
 import ./names { Label, Neighbors, Surroundings }
+import ./path_marks { PathMarks }
 import ./trees { Entry }
 import ./words { words_of }
 
@@ -14,10 +14,9 @@ pub data Folder {
   path: Text,
   parent: FolderId?,  // none at the top of the branch
   label: Label,
-  date_hints: List<DateHint>,  // including those of the folders above it
-  signs: Text,                 // the same
-  has_files: Bool,             // directly in it, hidden ones aside
-  contents: Contents,          // left empty for a year or a month, whose name is all that matters
+  marks: PathMarks,
+  has_files: Bool,     // directly in it, hidden ones aside
+  contents: Contents,  // left empty for a year or a month, whose name is all that matters
 }
 
 pub type Branch {
@@ -108,8 +107,7 @@ fn add_subfolders(
   parent: FolderId?,
 ) -> Tally {
   path: Text = if parent is some(id) { folders[id].path } else { "" }
-  hints: List<DateHint> = if parent is some(id) { folders[id].date_hints } else { [] }
-  signs: Text = if parent is some(id) { folders[id].signs } else { "" }
+  marks = if parent is some(id) { folders[id].marks } else { PathMarks {} }
   var tally = Tally()
   if listing.files.get(path) is some(files) {
     for file in files {
@@ -125,8 +123,7 @@ fn add_subfolders(
     folders.push(Folder {
       path: own_path,
       parent,
-      date_hints: hints + date_hints.hints_in(label),
-      signs: signs + label.signs,
+      marks: marks.below(label),
       label,
       has_files: listing.files.has(own_path),
       contents: Contents(),

@@ -1,9 +1,9 @@
 // Infers the template from the branches, a level at a time.
 import ./branches { Branch, Folder, FolderId }
 import ./contents
-import ./date_hints { DateHint }
 import ./dates { Dating }
 import ./matching { Match, Matcher }
+import ./path_marks { PathMarks }
 import ./resemblance { Gist }
 import ./spellings
 import ./templates { Share, Sightings, Slot, SlotId, Template }
@@ -192,15 +192,13 @@ fn slot_for(
     contents.average(ids.map(id => branches[position].folders[id].contents))
   })
 
-  hints: List<DateHint> = if kind.parent is some(id) { template.slots[id].date_hints } else { [] }
-  signs: Text = if kind.parent is some(id) { template.slots[id].signs } else { "" }
+  marks = if kind.parent is some(id) { template.slots[id].marks } else { PathMarks {} }
   Slot {
     parent: kind.parent,
     depth,
     key: kind.key,
     dating: kind.dating,
-    date_hints: hints + date_hints.hints_in(example),
-    signs: signs + example.signs,
+    marks: marks.below(example),
     spelling,
     gist: Gist(example),
     contents: contents.average(contents_by_branch),

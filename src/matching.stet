@@ -119,7 +119,7 @@ pub spec fn Matcher.follows_lines(self, folder: Folder, earlier: [Match], found:
       @covers(meaning, folder, earlier)
         and @template.is_dated_form(slot, meaning.target)
         and @template.slots.get(meaning.target) is some(target)
-        and date_hints.agree(folder.date_hints, target.date_hints)
+        and date_hints.agree(folder.marks.date_hints, target.marks.date_hints)
     }
 }
 
@@ -171,9 +171,9 @@ pub spec fn Matcher.is_convincing(
     and (best.evidence.outweighs_rival() or not @is_contested(survey, rivalry, id, earlier, best))
     and any at, slot in @template.slots {
       @topics[at] == best.topic
-        and date_hints.agree(survey.folders[id].date_hints, slot.date_hints)
+        and date_hints.agree(survey.folders[id].marks.date_hints, slot.marks.date_hints)
         and survey.gists.get(id)?.signs == slot.gist.signs
-        and (best.evidence.position is :usual or survey.folders[id].signs == slot.signs)
+        and (best.evidence.position is :usual or survey.folders[id].marks.signs == slot.marks.signs)
     }
 }
 
@@ -366,7 +366,7 @@ fn Matcher.meaning_for(self, folder: Folder, around: Topic?) -> Meaning? {
 // A line needs no evidence, but it can't change a date. Of the slots that have its target's topic,
 // it only names the target and the dates below that.
 fn Matcher.match_meant(self, folder: Folder, meaning: Meaning) -> Match {
-  if not date_hints.agree(folder.date_hints, @template.slots[meaning.target].date_hints) {
+  if not folder.marks.are_kept_by(@template.slots[meaning.target].marks, may_change_signs: true) {
     return Match { finding: :meant(meaning) }
   }
 
@@ -465,14 +465,9 @@ fn Matcher.match_odd(
     }
   }
 
-  // "2022-23/Invoices" isn't "2025-26/Invoices", however alike they are.
-  usual = @slot_naming(best.topic)
-  if not date_hints.agree(survey.folders[id].date_hints, usual.date_hints) {
-    return Match { finding: :unmatched }
-  }
-
-  // Nor is "-ve/Photos" "+ve/Photos", unless a line has made "-ve" the usual parent.
-  if best.evidence.position is not :usual and survey.folders[id].signs != usual.signs {
+  // The usual parent only has other signs if a line has matched it, and then those may change.
+  is_in_usual_parent = best.evidence.position is :usual
+  if not survey.folders[id].marks.are_kept_by(@slot_naming(best.topic).marks, is_in_usual_parent) {
     return Match { finding: :unmatched }
   }
 

@@ -1,8 +1,8 @@
 // The common layout. Only this module can add a folder to it.
 import ./branches { FolderId }
 import ./contents { Contents }
-import ./date_hints { DateHint }
 import ./dates { Dating, Period }
+import ./path_marks { PathMarks }
 import ./resemblance { Gist }
 import ./spellings { Spelling }
 import ./trees
@@ -21,9 +21,8 @@ pub data Slot {
   parent: SlotId?,
   depth: Size,  // 0 at the top
   key: Text,
-  dating: Dating,              // including what the folders above it say
-  date_hints: List<DateHint>,  // the same
-  signs: Text,                 // the same
+  dating: Dating,  // including what the folders above it say
+  marks: PathMarks,
   spelling: Spelling,
   gist: Gist,
   contents: Contents,  // what it typically holds
