@@ -4,7 +4,7 @@ import time
 import ./dates
 import ./names { Label }
 import ./ranges { Reach }
-import ./words { has_copy_number, is_number }
+import ./words { is_number }
 
 pub type DateHint =
   | year(Text)
@@ -23,17 +23,7 @@ pub fn hints_in(label: Label) -> List<DateHint> {
 }
 
 fn hints_in_words(label: Label) -> List<DateHint> {
-  var words = label.words[..]
-  if has_copy_number(label.tokens) and words.size > 1 { words = words[..words.size - 1] }
-
-  // "01 Finance" is numbered for sorting, but "2023/03 Takings" and "03-15-2023" may be March.
-  if label.has_sort_number
-      and words is [_, second, ..]
-      and hint_for(second) is none
-      and label.period.year is none {
-    words = words[1..]
-  }
-
+  words = label.unnumbered_words(keeps_sort_number: may_start_with_date(label))
   if words is [only] and hint_for(only) is some(:number(digits)) {
     return [:numbered_folder(digits)]
   }
@@ -41,6 +31,13 @@ fn hints_in_words(label: Label) -> List<DateHint> {
   hints = words.filter_map(word => hint_for(word))
   if not dates.has_financial_term(label.tokens) or is_span(hints) { return hints }
   hints.map(hint => if hint is :year(digits) { DateHint.financial_year(digits) } else { hint })
+}
+
+// A number that looks like one for sorting may be March, in "2023/03 Takings" or "03-15-2023". Such
+// a name still resembles "Takings", so a Gist drops the number, and it's the hint that stops the
+// match.
+fn may_start_with_date(label: Label) -> Bool {
+  label.has_sort_number and (label.period.year is not none or hint_for(label.words[1]) is not none)
 }
 
 // "2025-26" is no calendar year, so it's the same with "Tax year" before it as without.

@@ -9,7 +9,7 @@ test "a date that isn't read leaves hints" {
   expect hints_of("2022-23") == [:year("2022"), :number("23")]
   expect hints_of("FY23") == [:fiscal_year, :number("23")]
   expect hints_of("03-15-23") == [:number("03"), :number("15"), :number("23")]
-  expect hints_of("23") == [:numbered_folder("23")]
+  expect hints_of(each("23", "23 (2)")) == [:numbered_folder("23")]
   expect hints_of("Till 20230315") == [:year("20230315")]
   expect hints_of(each("March takings", "Takings MAR")) == [:month(3)]
   expect hints_of("5 May 2023") == [:number("5"), :month(5)]

@@ -39,6 +39,13 @@ pub fn Label.key_with_month(self) -> Text {
   key_of(words_in(tokens), @signs)
 }
 
+// Returns the words without a number for sorting ("01 Finance") or a copy's ("Finance (2)"). It
+// never drops the last that's left.
+pub fn Label.unnumbered_words(self, keeps_sort_number: Bool = false) -> [Text] {
+  words = if @has_sort_number and not keeps_sort_number { @words[1..] } else { @words[..] }
+  if has_copy_number(@tokens) and words.size > 1 { words[..words.size - 1] } else { words }
+}
+
 // "2023/April" wasn't read as a month if it's beside "Tom", but it may still be one.
 pub fn Label.may_be_month(self) -> Bool {
   @period.year is not none and @period.month is none and month_named(key_of(@words)) is not none

@@ -1,6 +1,6 @@
 // How closely a folder's name resembles one in the template.
 import ./names { Label }
-import ./words { has_copy_number, is_number }
+import ./words { is_number }
 
 pub table NameMatch | points: Int | description: Str {
   same              | 40          | "same name"
@@ -35,9 +35,7 @@ fn Word.new(text: Str) -> Word {
 pub fn Gist.new(label: Label) -> Gist {
   claim result.signs == label.signs
 
-  var words = copy label.words
-  if label.has_sort_number { _ = words.remove(0) }
-  if has_copy_number(label.tokens) and words.size > 1 { _ = words.pop() }
+  var words = copy label.unnumbered_words()
 
   // A name with no subject keeps its filler, or "New folder" would be nearly "News".
   if words.any(word => not filler.has(word) and word is not "new" | "old") {
