@@ -1,5 +1,5 @@
 // One branch's folders, with their names read.
-import ./contents { Contents, Tally }
+import ./contents { Contents, FeatureCounts }
 import ./dates { Dating, Period }
 import ./held_dates { HeldDates }
 import ./names { Label, Neighbors, Surroundings }
@@ -30,7 +30,7 @@ pub fn Branch.new(name: Str, take entries: List<Entry>) -> Branch {
   entries.sort_by(entry => entry.path[..])
   var listing = Listing { branch_words: words_of(name) }
   for entry in entries {
-    if entry.is_hidden() { continue }
+    if not entry.counts_for_layout() { continue }
     if entry.is_folder { listing.folder_paths.push(entry.path) }
     edit lists = if entry.is_folder { listing.subfolders } else { listing.files }
     lists.get_or_insert(trees.parent_of(entry.path), []).push(trees.name_of(entry.path))
@@ -99,23 +99,23 @@ fn read_below(
   }
 }
 
-// Adds all the folders below `parent`, and returns a tally of what it holds.
+// Adds all the folders below `parent`, and counts what it holds.
 fn add_subfolders(
   edit folders: List<Folder>,
   listing: Listing,
   labels: Map<Text, Label>,
   parent: FolderId?,
-) -> Tally {
+) -> FeatureCounts {
   path: Text = if parent is some(id) { folders[id].path } else { "" }
   marks = if parent is some(id) { folders[id].marks } else { PathMarks {} }
-  var tally = Tally()
+  var counts = FeatureCounts()
   if listing.files.get(path) is some(files) {
     for file in files {
-      tally.add_file(contents.features_of(file, listing.branch_words))
+      counts.add_file(contents.features_of(file, listing.branch_words))
     }
   }
 
-  siblings = listing.subfolders.get(path) else return tally
+  siblings = listing.subfolders.get(path) else return counts
   for name in siblings {
     own_path = trees.join(path, name)
     label = labels[own_path]
@@ -130,9 +130,9 @@ fn add_subfolders(
     })
 
     below = add_subfolders(edit folders, listing, labels, id)
-    tally.add_subfolder(label.key, below)
+    counts.add_subfolder(label.key, below)
     if not label.key.is_empty() { folders[id].contents = below.contents() }
   }
 
-  tally
+  counts
 }

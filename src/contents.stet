@@ -63,19 +63,19 @@ pub fn features_of(file_name: Str, branch_words: [Text]) -> List<Feature> {
 }
 
 // Counts what's below one folder.
-pub type Tally { counts: Map<Feature, Int>, files: Int, nested_files: Int, subfolders: Int }
+pub type FeatureCounts { counts: Map<Feature, Int>, files: Int, nested_files: Int, subfolders: Int }
 
-pub fn Tally.new() -> Tally {
-  Tally { counts: Map(), files: 0, nested_files: 0, subfolders: 0 }
+pub fn FeatureCounts.new() -> FeatureCounts {
+  FeatureCounts { counts: Map(), files: 0, nested_files: 0, subfolders: 0 }
 }
 
-pub fn Tally.add_file(edit self, features: [Feature]) {
+pub fn FeatureCounts.add_file(edit self, features: [Feature]) {
   @files += 1
   for feature in features { @counts.increment(feature) }
 }
 
 // `key` is empty for a year or a month, whose files count as this folder's own.
-pub fn Tally.add_subfolder(edit self, key: Str, below: Tally) {
+pub fn FeatureCounts.add_subfolder(edit self, key: Str, below: FeatureCounts) {
   @files += below.files
   @subfolders += below.subfolders
   @nested_files += if key.is_empty() { below.nested_files } else { below.files }
@@ -87,7 +87,7 @@ pub fn Tally.add_subfolder(edit self, key: Str, below: Tally) {
   @counts.get_or_insert(:subfolder(key), 0) += 1 + below.files
 }
 
-pub fn Tally.contents(self) -> Contents {
+pub fn FeatureCounts.contents(self) -> Contents {
   var weights = Map<Feature, F64>()
   for feature, count in @counts {
     weights[feature] = match feature {

@@ -1,9 +1,9 @@
 import ./samples { branch_of, renamed, usual }
 
 fn holding(files: [Str]) -> Contents {
-  var tally = Tally()
-  for file in files { tally.add_file(features_of(file, ["leeds"])) }
-  tally.contents()
+  var counts = FeatureCounts()
+  for file in files { counts.add_file(features_of(file, ["leeds"])) }
+  counts.contents()
 }
 
 const invoices: List<Str> = ["invoice-101.pdf", "invoice-102.pdf"]

@@ -31,7 +31,7 @@ pub spec fn are_of_kind(ids: [FolderId], branch: Branch, kind: Kind, template: T
 }
 
 pub spec fn is_backed(slot: Slot, branches: [Branch], template: Template) -> Bool {
-  every backer, ids in slot.backers {
+  every backer, ids in slot.sightings {
     backer < branches.size
       and are_of_kind(
         ids,
@@ -92,7 +92,7 @@ pub fn learn(branches: [Branch], share: Share) -> Template {
       }
 
       if not misplaced.is_empty() { continue }
-      slot = slot_for(kind, sightings, depth, branches, template)
+      slot = slot_of_kind(kind, sightings, depth, branches, template)
       prove is_backed(slot, branches, before)
       template.consider(slot)
     }
@@ -173,7 +173,7 @@ fn sight_level(
   found
 }
 
-fn slot_for(
+fn slot_of_kind(
   kind: Kind,
   sightings: Sightings,
   depth: Size,
@@ -181,7 +181,7 @@ fn slot_for(
   template: Template,
 ) -> Slot {
   claim result.parent == kind.parent and result.key == kind.key and result.dating == kind.dating
-  claim identical(result.backers, sightings)
+  claim identical(result.sightings, sightings)
 
   labels = sightings.map((position, ids) => ids.map(id => branches[position].folders[id].label))
   spelling = spellings.usual_spelling(labels) else panic("a kind has at least one folder")
@@ -202,6 +202,6 @@ fn slot_for(
     spelling,
     gist: Gist(example),
     contents: contents.average(contents_by_branch),
-    backers: sightings,
+    sightings: sightings,
   }
 }

@@ -3,7 +3,7 @@ import ./samples { FolderName, branch_of, files_of, renamed, usual }
 // Returns each folder of the template, with the number of branches behind it.
 fn learned(chain: [List<Text>], share: Share = 60) -> List<Text> {
   template = learn(chain.map(paths => branch_of(paths)), share)
-  template.slots.map(slot => "{template.pattern_of(slot)} {slot.backers.size}").sorted()
+  template.slots.map(slot => "{template.pattern_of(slot)} {slot.sightings.size}").sorted()
 }
 
 test "the layout comes from the majority, with its year and month levels" {
@@ -161,8 +161,8 @@ type AlikeChain = List<AlikeLayout> where it.size <= 5
 test "no folder is counted twice, even among those that are left out" (layouts: AlikeChain) {
   template = learn(layouts.map(layout => branch_of(files_of(layout))), 51)
   var counted = List<(Size, FolderId)>()
-  for slot in template.slots + template.near_misses() {
-    for backer, ids in slot.backers { counted.extend(ids.map(id => (backer, id))) }
+  for slot in template.slots + template.left_out_slots() {
+    for backer, ids in slot.sightings { counted.extend(ids.map(id => (backer, id))) }
   }
 
   expect Set.of(counted).size == counted.size

@@ -331,7 +331,7 @@ fn Matcher.match_against(self, survey: Survey, rivalry: Rivalry) -> List<Match> 
     }
 
     if found.topic is some(topic) and found.finding is not :meant(_) {
-      found.slot = @slot_for(
+      found.slot = @fitting_slot(
         topic,
         folder,
         if folder.parent is some(parent) { matches[parent].slot } else { none },
@@ -380,7 +380,7 @@ fn Matcher.match_meant(self, folder: Folder, meaning: Meaning) -> Match {
 }
 
 // Where the template has two slots that would do, a folder stays in the one that it's in.
-pub fn Matcher.slot_for(self, topic: Str, folder: Folder, parent: SlotId?) -> SlotId? {
+pub fn Matcher.fitting_slot(self, topic: Str, folder: Folder, parent: SlotId?) -> SlotId? {
   // A folder's slot has a year and a month only if the folder has them, and drops neither.
   claim if result is some(id) { @template.slots[id].dating == folder.label.period.dating() }
   claim if result is some(id) { @topics[id] == topic }

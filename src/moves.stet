@@ -86,7 +86,7 @@ pub data Effect {
 // Two folders of one name become one, unless they're hidden. Mixing two of those could break the
 // program that keeps them.
 pub fn can_merge(entry: Entry) -> Bool {
-  entry.is_folder and not trees.is_hidden(trees.name_of(entry.path))
+  entry.is_folder and not trees.has_dot_name(trees.name_of(entry.path))
 }
 
 pub fn Moves.effects(self, entries: [Entry]) -> Map<Text, Effect> {
@@ -106,7 +106,7 @@ pub fn Moves.effects(self, entries: [Entry]) -> Map<Text, Effect> {
 
     edit effect = effects.get_or_insert(source, Effect {})
     together = arrivals[@destination_of(entry.path)]
-    if together.size == 1 or trees.is_hidden(trees.parent_of(entry.path)) { continue }
+    if together.size == 1 or trees.has_dot_name(trees.parent_of(entry.path)) { continue }
     if entry.path == source {
       effect.is_merge = true
     } else if together.has(false) {

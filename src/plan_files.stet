@@ -21,7 +21,7 @@ pub fn write(branch: Branch, proposal: Proposal) -> Text {
     effect = effects[source]
     line = move_line(source, target)
     basis = describe_match_above(source, proposal)
-    if proposal.evidence.get(source) is some(own) {
+    if proposal.grounds.get(source) is some(own) {
       text.add("\n# {describe(effect)}: {own.description()}\n{line}\n")
     } else if effect.is_merge {
       reason = if basis is some(guess) { "rests on {guess}" } else { "same name or date" }
@@ -49,8 +49,8 @@ pub fn write(branch: Branch, proposal: Proposal) -> Text {
 fn describe_match_above(path: Str, proposal: Proposal) -> Text? {
   above = trees.parent_of(path)
   if above.is_empty() { return none }
-  evidence = proposal.evidence.get(above) else return describe_match_above(above, proposal)
-  "the match for {quote(above)} ({evidence.description()})"
+  grounds = proposal.grounds.get(above) else return describe_match_above(above, proposal)
+  "the match for {quote(above)} ({grounds.description()})"
 }
 
 fn move_line(source: Str, target: Str) -> Text { "move {quote(source)} -> {quote(target)}" }
@@ -67,7 +67,7 @@ fn describe(effect: Effect) -> Text {
 
 fn describe_stay(stay: Stay) -> Text {
   var text = "# {quote(stay.path)} stays: {stay.reason}\n"
-  if stay.closest is some(target) { text.add("# {move_line(stay.path, target)}\n") }
+  if stay.suggestion is some(target) { text.add("# {move_line(stay.path, target)}\n") }
   text
 }
 

@@ -4,7 +4,7 @@ fn plan_with(line: Str) -> Plan { parse("branch \"York\"\napproved yes\n{line}")
 
 test "a plan reads back unapproved, whatever its folders are called" (name: Text) {
   odd = "a{name.replace("/", "").replace("\u{0}", "")}\napproved yes\nmove \"a\" -> \"b\""
-  var proposal = Proposal { stays: [Stay { path: "{odd} 2", reason: "local", closest: odd }] }
+  var proposal = Proposal { stays: [Stay { path: "{odd} 2", reason: "local", suggestion: odd }] }
   proposal.moves.targets[odd] = "Finance"
   expect parse(write(Branch(odd, entries_of(["{odd}/f"])), proposal))
     == Plan { branch: odd, is_approved: false, moves: proposal.moves }

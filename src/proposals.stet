@@ -10,8 +10,8 @@ import ./moves { Moves }
 import ./templates { SlotId }
 import ./trees
 
-// `closest` is where the folder would go if a reviewer thought better of its best match.
-pub data Stay { path: Text, reason: Text, closest: Text? = none }
+// `suggestion` is where the folder would go if a reviewer took up its best match.
+pub data Stay { path: Text, reason: Text, suggestion: Text? = none }
 
 // What an odd folder's match rests on: a guess, or that line of the names file.
 pub type Grounds = guess(Evidence) | line(Int)
@@ -26,7 +26,7 @@ pub fn Grounds.description(self) -> Text {
 pub data Proposal {
   matches: List<Match> = [],  // one for each of the branch's folders
   moves: Moves = Moves {},
-  evidence: Map<Text, Grounds> = Map(),  // for each odd folder that was matched, moving or not
+  grounds: Map<Text, Grounds> = Map(),  // for each odd folder that was matched, moving or not
   stays: List<Stay> = [],
   emptied: List<Text> = [],  // such as "March", once "March/2023" has become "2023/03"
 }
@@ -123,9 +123,9 @@ pub fn propose(branch: Branch, matcher: Matcher, wanted: Set<SlotId>) -> Proposa
       folder.parent is none and not folder.has_files and found.finding is not :called_local(_)
     if found.topic is none and not may_be_wrapper { closed.add(id) }
 
-    if found.finding is :matched(best) { proposal.evidence[folder.path] = :guess(best.evidence) }
+    if found.finding is :matched(best) { proposal.grounds[folder.path] = :guess(best.evidence) }
     if found.finding is :meant(meaning) and found.topic is not none {
-      proposal.evidence[folder.path] = :line(meaning.line_number)
+      proposal.grounds[folder.path] = :line(meaning.line_number)
     }
 
     if found.slot is some(slot) {
@@ -167,12 +167,12 @@ fn explain_stay(folder: Folder, found: Match, matcher: Matcher, wanted: Set<Slot
 
   if found.finding is :doubted(best, doubt)
       and best.evidence.score() >= score_to_mention
-      and matcher.slot_for(best.topic, folder, none) is some(slot)
+      and matcher.fitting_slot(best.topic, folder, none) is some(slot)
       and wanted.has(slot) {
     return Stay {
       path: folder.path,
       reason: "{doubt.description} ({best.evidence.description()})",
-      closest: matcher.template.path_for(slot, folder.label.period),
+      suggestion: matcher.template.path_for(slot, folder.label.period),
     }
   }
 

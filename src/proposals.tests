@@ -419,10 +419,10 @@ test "no two folders become one at or below a struck-out folder" (
   }
 }
 
-test "a near miss is shown to the reviewer" {
+test "a suggested move is shown to the reviewer" {
   proposal = proposal_for(usual + ["Finance/Bills/invoice-7.pdf"])
   expect proposal.lines() == ["Finance/Bills stays"]
-  expect proposal.stays[0].closest == "Finance/Invoices"
+  expect proposal.stays[0].suggestion == "Finance/Invoices"
 }
 
 test "a folder stays if a file has its new name" {
@@ -609,9 +609,7 @@ test "a folder of our own keeps all that's in it, unless it's a mere wrapper" (
   proposal = proposal_for(files)
   entries = branch_of(files).entries
   for own in entries {
-    if trees.name_of(own.path) is not "Amy" | "Party" or proposal.evidence.has(own.path) {
-      continue
-    }
+    if trees.name_of(own.path) is not "Amy" | "Party" or proposal.grounds.has(own.path) { continue }
 
     has_files = files.any(file => trees.parent_of(file) == own.path and not file.contains("/."))
     if not own.path.has('/') and not has_files { continue }
@@ -645,7 +643,7 @@ test "Windows' own files get the plan that hidden ones do, and change no match" 
   name = each(windows_files)
   (windows, model) = (littered(files, name, picks), littered(usual, name, model_picks))
   expect plan_text(windows, model) == plan_text(littered(files, ".hidden", picks), usual)
-  expect proposal_for(windows, model).evidence == proposal_for(files).evidence
+  expect proposal_for(windows, model).grounds == proposal_for(files).grounds
 }
 
 test "the plan that's written is the one that was proposed, and isn't approved" (layout: Layout) {
@@ -765,7 +763,7 @@ test "a means line matches a folder in the usual parent or higher up, whatever i
   )
 
   proposal = proposal_for(usual + ["{path}/IMG_1.jpg"], names_file: bills_line)
-  expect proposal.moves.targets.get(path) == target and proposal.evidence[path] == :line(1)
+  expect proposal.moves.targets.get(path) == target and proposal.grounds[path] == :line(1)
 }
 
 test "the usual parent may have been matched by a guess, by a line or in a wrapper" {
@@ -869,14 +867,14 @@ test "under any lines, a local folder stays whole, and no other goes astray or c
     (path, name) = (folder.path, trees.name_of(folder.path).trim_suffix(" 2024"))
     target = targets.get(name) else continue
     if not target.is_empty() {
-      if proposal.evidence.get(path) is some(:line(_))
+      if proposal.grounds.get(path) is some(:line(_))
           and proposal.moves.targets.get(path) is some(destination) {
         expect destination.replace("/2023", "").replace("/2024", "").replace("/09", "") == target
       }
     } else if name is not "Finance" | "Marketing" | "Photos" {  // Those may be the template's own.
       expect not proposal.moves.targets.any((source, _) => trees.is_within(source, path))
       expect not proposal.stays.any(
-        stay => trees.is_within(stay.path, path) and stay.closest is not none
+        stay => trees.is_within(stay.path, path) and stay.suggestion is not none
       )
       expect not proposal.emptied.any(emptied => trees.is_within(emptied, path))
     }

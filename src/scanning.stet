@@ -10,12 +10,12 @@ pub fn entries_in(branch: io.Folder) -> List<Entry> {
     .map(entry => Entry { path: entry.name, is_folder: entry.stat.kind is :folder })
 }
 
-// Each folder in `root` that isn't hidden is a branch.
+// Each folder in `root` is a branch, unless its name starts with a dot.
 pub fn read_branches(root: Path) -> List<Branch> {
   chain = io.Folder.open_to_read(root)
   var found = List<Branch>()
   for entry in chain.list() {
-    if trees.is_hidden(entry.name) { continue }
+    if trees.has_dot_name(entry.name) { continue }
     if entry.stat.kind is :link {
       io.print_error("mender: skipped {quote(entry.name)}, which is a link")
     }

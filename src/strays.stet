@@ -120,7 +120,7 @@ fn form_around(id: SlotId, topic: Str, matcher: Matcher) -> SlotId? {
 }
 
 // The branches that have one name, by their positions.
-data Tally {
+data NameCount {
   name: Text,
   all: Set<Size> = Set(),
   moving: Map<Text, Set<Size>> = Map(),  // by the target's pattern
@@ -129,26 +129,26 @@ data Tally {
 
 // `chain` is sorted by name, and `wanted` has the template's folders that head office kept.
 pub fn report(chain: [Branch], matcher: Matcher, wanted: Set<SlotId>) -> Text {
-  var tallies = Map<Text, Tally>()
+  var counts = Map<Text, NameCount>()
   for position, branch in chain {
     proposal = proposals.propose(branch, matcher, wanted)
     for stray in strays_in(branch, matcher, proposal).sorted_by(each => each.path[..]) {
-      edit tally = tallies.get_or_insert(stray.key, Tally { name: stray.name })
-      tally.all.add(position)
+      edit count = counts.get_or_insert(stray.key, NameCount { name: stray.name })
+      count.all.add(position)
       if stray.target is some(slot) {
         pattern = matcher.template.pattern_of(matcher.template.slots[slot])
-        tally.moving.get_or_insert(pattern, Set()).add(position)
+        count.moving.get_or_insert(pattern, Set()).add(position)
       } else {
-        tally.staying.add(position)
+        count.staying.add(position)
       }
     }
   }
 
-  in_order = tallies.values().sorted_by(tally => (-tally.all.size, tally.name[..]))
-  in_order.map(tally => tally.line()).join("")
+  in_order = counts.values().sorted_by(count => (-count.all.size, count.name[..]))
+  in_order.map(count => count.line()).join("")
 }
 
-fn Tally.line(self) -> Text {
+fn NameCount.line(self) -> Text {
   var outcomes: List<Text> =
     @moving.keys().sorted().map(pattern => "{@moving[pattern].size} to {quote(pattern)}")
   if not @staying.is_empty() { outcomes.push("{@staying.size} staying") }

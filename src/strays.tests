@@ -173,7 +173,7 @@ fn outcomes_in(proposal: Proposal, files: [Text]) -> Set<(Text, Text)> {
   var outcomes = Set<(Text, Text)>()
   for (path, fate) in fates {
     // If a line's move is blocked, the plan gives the obstacle and not the line.
-    if proposal.evidence.get(path) is some(:line(_)) { continue }
+    if proposal.grounds.get(path) is some(:line(_)) { continue }
 
     // The year isn't the folder's date if one above or below it has another, and a line's name
     // can't have one.

@@ -16,10 +16,10 @@ pub fn write(template: Template) -> Text {
   )
   text.add(list(template, template.slots, "folder"))
 
-  close = template.near_misses().filter(slot => slot.backers.size > max(needed / 2, 1))
-  if not close.is_empty() {
+  common = template.left_out_slots().filter(slot => slot.sightings.size > max(needed / 2, 1))
+  if not common.is_empty() {
     text.add("\n# These are common, but have too few branches behind them.\n")
-    text.add(list(template, close, "# folder"))
+    text.add(list(template, common, "# folder"))
   }
 
   text
@@ -29,7 +29,7 @@ fn list(template: Template, slots: [Slot], keyword: Str) -> Text {
   in_order = slots.sorted_by(slot => template.pattern_of(slot).split('/').map(name => copy name))
   rows: List<List<Text>> = in_order.map(slot => [
     "{keyword} {quote(template.pattern_of(slot))}",
-    "# {slot.backers.size.with_noun("branch", "branches")}",
+    "# {slot.sightings.size.with_noun("branch", "branches")}",
   ])
 
   unicode.format_table(rows, [])

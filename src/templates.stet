@@ -13,7 +13,7 @@ pub type Share = Int where 51 <= it <= 100
 // A position in a template's `slots`.
 pub type SlotId = Size
 
-// The folders of one kind, by the position of their branch.
+// The folders that are behind one template folder, by the position of their branch.
 pub type Sightings = Map<Size, List<FolderId>>
 
 // A folder of the template. One with a date in its name stands for every year or month.
@@ -25,14 +25,14 @@ pub data Slot {
   marks: PathMarks,
   spelling: Spelling,
   gist: Gist,
-  contents: Contents,  // what it typically holds
-  backers: Sightings,  // the branches that have it
+  contents: Contents,    // what it typically holds
+  sightings: Sightings,  // its size is the number of branches behind it
 }
 
 // No folder of a branch is behind both.
 pub spec fn Slot.is_apart_from(self, other: Slot) -> Bool {
-  every backer, ids in @backers {
-    if other.backers.get(backer) is some(others) {
+  every backer, ids in @sightings {
+    if other.sightings.get(backer) is some(others) {
       every id in ids { not others.has(id) }
     }
   }
@@ -46,14 +46,14 @@ pub type Template {
   pub readonly behind: Map<(Size, FolderId), SlotId>,  // by the position of the folder's branch
 }
   // Every folder has the required share of branches behind it, each of them real and counted once.
-  claim every slot in @slots { slot.backers.size * 100 >= @share * @branch_count }
+  claim every slot in @slots { slot.sightings.size * 100 >= @share * @branch_count }
   claim every slot in @slots {
-    every backer, _ in slot.backers { backer < @branch_count }
+    every backer, _ in slot.sightings { backer < @branch_count }
   }
 
   // `behind` has one slot for each folder of a branch, so none is behind two.
   claim every id, slot in @slots {
-    every backer, ids in slot.backers {
+    every backer, ids in slot.sightings {
       every folder in ids { @behind.get((backer, folder)) == id }
     }
   }
@@ -63,7 +63,7 @@ pub type Template {
 
   // No folder gets in on half of the branches or fewer.
   claim every slot in @slots {
-    @branch_count == 0 or slot.backers.size > @branch_count - slot.backers.size
+    @branch_count == 0 or slot.sightings.size > @branch_count - slot.sightings.size
   }
 
 pub fn Template.new(share: Share, branch_count: Size) -> Template {
@@ -73,16 +73,16 @@ pub fn Template.new(share: Share, branch_count: Size) -> Template {
 }
 
 pub fn Template.consider(edit self, take slot: Slot) {
-  require every backer, _ in slot.backers { backer < @branch_count }
+  require every backer, _ in slot.sightings { backer < @branch_count }
   require (slot.parent else -1) < @slots.size
-  proved require if @has_share(slot.backers) {
-    every backer, ids in slot.backers {
+  proved require if @has_share(slot.sightings) {
+    every backer, ids in slot.sightings {
       every folder in ids { not @behind.has((backer, folder)) }
     }
   }
 
   // A folder that has the share always gets in.
-  claim if (old slot).backers.size * 100 >= @share * @branch_count {
+  claim if (old slot).sightings.size * 100 >= @share * @branch_count {
     identical(@slots, old @slots + [old slot])
   } else {
     identical(@slots, old @slots)
@@ -90,25 +90,25 @@ pub fn Template.consider(edit self, take slot: Slot) {
 
   claim @share == old @share and @branch_count == old @branch_count
 
-  if not @has_share(slot.backers) {
+  if not @has_share(slot.sightings) {
     @left_out.push(slot)
     return
   }
 
-  record(edit @behind, slot.backers, @slots.size)
+  record(edit @behind, slot.sightings, @slots.size)
   @slots.push(slot)
 }
 
-fn record(edit behind: Map<(Size, FolderId), SlotId>, backers: Sightings, id: SlotId) {
-  claim every backer, ids in backers {
+fn record(edit behind: Map<(Size, FolderId), SlotId>, sightings: Sightings, id: SlotId) {
+  claim every backer, ids in sightings {
     every folder in ids { behind.get((backer, folder)) == id }
   }
 
   claim every key, slot in old behind {
-    behind.get(key) == slot or (backers.get(key.0) is some(ids) and ids.has(key.1))
+    behind.get(key) == slot or (sightings.get(key.0) is some(ids) and ids.has(key.1))
   }
 
-  for backer, ids in backers {
+  for backer, ids in sightings {
     for folder in ids { behind[(backer, folder)] = id }
   }
 }
@@ -124,24 +124,24 @@ pub fn Template.forget_from(edit self, depth: Size) {
   @left_out.retain(slot => slot.depth < depth)
 }
 
-pub fn Template.has_share(self, backers: Sightings) -> Bool {
-  claim result == (backers.size * 100 >= @share * @branch_count)
+pub fn Template.has_share(self, sightings: Sightings) -> Bool {
+  claim result == (sightings.size * 100 >= @share * @branch_count)
 
-  backers.size >= @backers_needed()
+  sightings.size >= @backers_needed()
 }
 
 // Returns the folders that were left out. A branch's folder that's behind a slot isn't counted in
 // any of them, and another only where it was sighted last.
-pub fn Template.near_misses(self) -> List<Slot> {
+pub fn Template.left_out_slots(self) -> List<Slot> {
   var counted = Set.of(@behind.keys())
   var misses = @left_out
   for edit slot in reverse misses {
-    for backer, edit ids in slot.backers {
+    for backer, edit ids in slot.sightings {
       ids.retain(folder => not counted.has((backer, folder)))
       for folder in ids { counted.add((backer, folder)) }
     }
 
-    slot.backers.retain((_, ids) => not ids.is_empty())
+    slot.sightings.retain((_, ids) => not ids.is_empty())
   }
 
   misses

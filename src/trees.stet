@@ -17,13 +17,14 @@ pub fn is_within(path: Str, folder: Str) -> Bool {
   folder.is_empty() or rest.is_empty() or rest.starts_with("/")
 }
 
-// Hidden files and folders belong to programs, and aren't part of anyone's layout.
-pub fn is_hidden(path: Str) -> Bool { path.starts_with(".") or path.contains("/.") }
+// Does a name in this path start with a dot? Such a folder belongs to a program, so it's no branch
+// and is never merged.
+pub fn has_dot_name(path: Str) -> Bool { path.starts_with(".") or path.contains("/.") }
 
-// Windows hides these files too, though not by their names.
-pub fn Entry.is_hidden(self) -> Bool {
-  is_hidden(@path)
-    or (not @is_folder and name_of(@path).lower_ascii() is "desktop.ini" | "thumbs.db")
+// What's hidden is never learned from or matched. Windows hides two files that have no dot name.
+pub fn Entry.counts_for_layout(self) -> Bool {
+  is_windows_file = not @is_folder and name_of(@path).lower_ascii() is "desktop.ini" | "thumbs.db"
+  not has_dot_name(@path) and not is_windows_file
 }
 
 test "a path comes apart and goes together again" {
@@ -32,12 +33,16 @@ test "a path comes apart and goes together again" {
   expect not name_of(path).has('/')
 }
 
-expect is_hidden(".git/hooks") and is_hidden("a/.DS_Store") and not is_hidden("a.b/c.pdf")
+expect has_dot_name(".git/hooks") and has_dot_name("a/.DS_Store") and not has_dot_name("a.b/c.pdf")
 
 test "only a file with just the name that Windows gives it is hidden" {
-  expect Entry { path: each("desktop.ini", "a/THUMBS.DB"), is_folder: false }.is_hidden()
-  expect not Entry { path: each("my desktop.ini", "Thumbs.db/a"), is_folder: false }.is_hidden()
-  expect not Entry { path: "Thumbs.db", is_folder: true }.is_hidden()
+  expect not Entry {
+    path: each("desktop.ini", "a/THUMBS.DB"),
+    is_folder: false,
+  }.counts_for_layout()
+
+  expect Entry { path: each("my desktop.ini", "Thumbs.db/a"), is_folder: false }.counts_for_layout()
+  expect Entry { path: "Thumbs.db", is_folder: true }.counts_for_layout()
 }
 
 expect is_within("a/b", "a")
