@@ -10,6 +10,12 @@ import ./words { words_of }
 // A position in a branch's `folders`.
 pub type FolderId = Size
 
+// A position in the list of all the branches.
+pub type BranchId = Size
+
+// One folder of one branch.
+pub data BranchFolder { branch: BranchId, id: FolderId }
+
 pub data Folder {
   path: Text,
   parent: FolderId?,  // none at the top of the branch

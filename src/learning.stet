@@ -1,5 +1,5 @@
 // Infers the template from the branches, a level at a time.
-import ./branches { Branch, Folder, FolderId }
+import ./branches { Branch, BranchFolder, Folder, FolderId }
 import ./contents
 import ./dates { Dating }
 import ./matching { Match, Matcher }
@@ -66,7 +66,7 @@ pub fn learn(branches: [Branch], share: Share) -> Template {
   // Until "Clients/Client files" is learned it passes for "Clients", so its "Forms" is sighted as
   // "Clients/Forms". Once that turns up deeper, the levels that counted it are learned again.
   var template = Template(share, branches.size)
-  var least_depths = Map<(Size, FolderId), Size>()
+  var least_depths = Map<BranchFolder, Size>()
   var depth: Size = 0
   loop {
     invariant every id, slot in template.slots {
@@ -110,20 +110,24 @@ fn counted_too_high(
   sightings: Sightings,
   branches: [Branch],
   template: Template,
-) -> List<(Size, FolderId)> {
+) -> List<BranchFolder> {
   claim if template.has_share(sightings) and result.is_empty() {
     every position, ids in sightings {
-      every id in ids { not template.behind.has((position, id)) }
+      every id in ids {
+        not template.behind.has(BranchFolder { branch: position, id })
+      }
     }
   }
 
-  var found = List<(Size, FolderId)>()
+  var found = List<BranchFolder>()
   for position, ids in sightings {
     for id in ids {
-      if not template.behind.has((position, id)) { continue }
+      if not template.behind.has(BranchFolder { branch: position, id }) { continue }
       is_in_place = branches[position].folders[id].parent is some(above)
-        and template.behind.get((position, above)) == kind.parent
-      if is_in_place or template.has_share(sightings) { found.push((position, id)) }
+        and template.behind.get(BranchFolder { branch: position, id: above }) == kind.parent
+      if is_in_place or template.has_share(sightings) {
+        found.push(BranchFolder { branch: position, id })
+      }
     }
   }
 
@@ -145,7 +149,7 @@ fn sight_level(
   branches: [Branch],
   template: Template,
   depth: Size,
-  least_depths: Map<(Size, FolderId), Size>,
+  least_depths: Map<BranchFolder, Size>,
 ) -> Map<Kind, Sightings> {
   claim are_sighted(result, branches, template)
 
@@ -163,7 +167,11 @@ fn sight_level(
       }
 
       own_depth = if parent is some(slot) { template.slots[slot].depth + 1 } else { 0 }
-      if own_depth != depth or depth < (least_depths.get((position, id)) else 0) { continue }
+      if own_depth != depth
+          or depth < (least_depths.get(BranchFolder { branch: position, id }) else 0) {
+        continue
+      }
+
       kind = Kind { parent, key: folder.label.key, dating: folder.label.period.dating() }
       prove is_of_kind(folder, kind, matches)
       found.get_or_insert(kind, Map()).get_or_insert(position, []).push(id)

@@ -160,9 +160,9 @@ type AlikeChain = List<AlikeLayout> where it.size <= 5
 
 test "no folder is counted twice, even among those that are left out" (layouts: AlikeChain) {
   template = learn(layouts.map(layout => branch_of(files_of(layout))), 51)
-  var counted = List<(Size, FolderId)>()
+  var counted = List<BranchFolder>()
   for slot in template.slots + template.left_out_slots() {
-    for backer, ids in slot.sightings { counted.extend(ids.map(id => (backer, id))) }
+    for branch, ids in slot.sightings { counted.extend(ids.map(id => BranchFolder { branch, id })) }
   }
 
   expect Set.of(counted).size == counted.size

@@ -1,5 +1,5 @@
 // The common layout. Only this module can add a folder to it.
-import ./branches { FolderId }
+import ./branches { BranchFolder, BranchId, FolderId }
 import ./contents { Contents }
 import ./dates { Dating, Period }
 import ./path_marks { PathMarks }
@@ -13,8 +13,12 @@ pub type Share = Int where 51 <= it <= 100
 // A position in a template's `slots`.
 pub type SlotId = Size
 
-// The folders that are behind one template folder, by the position of their branch.
-pub type Sightings = Map<Size, List<FolderId>>
+// The folders that are behind one template folder, by their branch.
+pub type Sightings = Map<BranchId, List<FolderId>>
+
+pub spec fn includes(sightings: Sightings, folder: BranchFolder) -> Bool {
+  sightings.get(folder.branch) is some(ids) and ids.has(folder.id)
+}
 
 // A folder of the template. One with a date in its name stands for every year or month.
 pub data Slot {
@@ -31,8 +35,8 @@ pub data Slot {
 
 // No folder of a branch is behind both.
 pub spec fn Slot.is_apart_from(self, other: Slot) -> Bool {
-  every backer, ids in @sightings {
-    if other.sightings.get(backer) is some(others) {
+  every branch, ids in @sightings {
+    if other.sightings.get(branch) is some(others) {
       every id in ids { not others.has(id) }
     }
   }
@@ -42,19 +46,19 @@ pub type Template {
   pub readonly share: Share,
   pub readonly branch_count: Size,
   pub readonly slots: List<Slot>,
-  left_out: List<Slot>,                                // those with too few branches behind them
-  pub readonly behind: Map<(Size, FolderId), SlotId>,  // by the position of the folder's branch
+  left_out: List<Slot>,  // those with too few branches behind them
+  pub readonly behind: Map<BranchFolder, SlotId>,
 }
   // Every folder has the required share of branches behind it, each of them real and counted once.
   claim every slot in @slots { slot.sightings.size * 100 >= @share * @branch_count }
   claim every slot in @slots {
-    every backer, _ in slot.sightings { backer < @branch_count }
+    every branch, _ in slot.sightings { branch < @branch_count }
   }
 
   // `behind` has one slot for each folder of a branch, so none is behind two.
-  claim every id, slot in @slots {
-    every backer, ids in slot.sightings {
-      every folder in ids { @behind.get((backer, folder)) == id }
+  claim every at, slot in @slots {
+    every branch, ids in slot.sightings {
+      every id in ids { @behind.get(BranchFolder { branch, id }) == at }
     }
   }
 
@@ -73,11 +77,11 @@ pub fn Template.new(share: Share, branch_count: Size) -> Template {
 }
 
 pub fn Template.consider(edit self, take slot: Slot) {
-  require every backer, _ in slot.sightings { backer < @branch_count }
+  require every branch, _ in slot.sightings { branch < @branch_count }
   require (slot.parent else -1) < @slots.size
   proved require if @has_share(slot.sightings) {
-    every backer, ids in slot.sightings {
-      every folder in ids { not @behind.has((backer, folder)) }
+    every branch, ids in slot.sightings {
+      every id in ids { not @behind.has(BranchFolder { branch, id }) }
     }
   }
 
@@ -99,17 +103,18 @@ pub fn Template.consider(edit self, take slot: Slot) {
   @slots.push(slot)
 }
 
-fn record(edit behind: Map<(Size, FolderId), SlotId>, sightings: Sightings, id: SlotId) {
-  claim every backer, ids in sightings {
-    every folder in ids { behind.get((backer, folder)) == id }
+// Counts each of these folders at this place, and no longer at any other.
+fn record(edit places: Map<BranchFolder, Size>, sightings: Sightings, place: Size) {
+  claim every branch, ids in sightings {
+    every id in ids { places.get(BranchFolder { branch, id }) == place }
   }
 
-  claim every key, slot in old behind {
-    behind.get(key) == slot or (sightings.get(key.0) is some(ids) and ids.has(key.1))
+  claim every folder, earlier in old places {
+    places.get(folder) == earlier or includes(sightings, folder)
   }
 
-  for backer, ids in sightings {
-    for folder in ids { behind[(backer, folder)] = id }
+  for branch, ids in sightings {
+    for id in ids { places[BranchFolder { branch, id }] = place }
   }
 }
 
@@ -130,21 +135,25 @@ pub fn Template.has_share(self, sightings: Sightings) -> Bool {
   sightings.size >= @backers_needed()
 }
 
-// Returns the folders that were left out. A branch's folder that's behind a slot isn't counted in
-// any of them, and another only where it was sighted last.
+// Returns the folders that have too few branches behind them. As with the slots, each folder of a
+// branch counts once: in the slot that it's behind, or else where it was sighted last.
 pub fn Template.left_out_slots(self) -> List<Slot> {
-  var counted = Set.of(@behind.keys())
-  var misses = @left_out
-  for edit slot in reverse misses {
-    for backer, edit ids in slot.sightings {
-      ids.retain(folder => not counted.has((backer, folder)))
-      for folder in ids { counted.add((backer, folder)) }
+  var counted_in = Map<BranchFolder, Size>()
+  for at, slot in @left_out { record(edit counted_in, slot.sightings, at) }
+
+  var slots = @left_out
+  for at, edit slot in slots {
+    for branch, edit ids in slot.sightings {
+      ids.retain(id => {
+        folder = BranchFolder { branch, id }
+        not @behind.has(folder) and counted_in[folder] == at
+      })
     }
 
     slot.sightings.retain((_, ids) => not ids.is_empty())
   }
 
-  misses
+  slots
 }
 
 pub fn Template.backers_needed(self) -> Int { (@share * @branch_count).ceil_div(100) }
