@@ -46,7 +46,8 @@ pub fn MonthClues.new(neighbors: [List<Token>], is_in_year: Bool) -> MonthClues 
   has_year = is_in_year or neighbors.any(tokens => year_in(tokens) is not none)
   var clues = MonthClues {}
   for tokens in neighbors {
-    words = words_in(tokens).filter(word => not is_date_word(word))
+    var words = words_in(tokens)
+    words.retain(word => not is_date_word(word))
     if words.filter(word => not is_number(word)) is [only]
         and month_named(only) is not none
         and not first_names.has(only) {

@@ -20,6 +20,15 @@ pub spec fn includes(sightings: Sightings, folder: BranchFolder) -> Bool {
   sightings.get(folder.branch) is some(ids) and ids.has(folder.id)
 }
 
+// No folder of a branch is in both.
+pub spec fn are_apart(one: Sightings, other: Sightings) -> Bool {
+  every branch, ids in one {
+    if other.get(branch) is some(others) {
+      every id in ids { not others.has(id) }
+    }
+  }
+}
+
 // A folder of the template. One with a date in its name stands for every year or month.
 pub data Slot {
   parent: SlotId?,
@@ -31,15 +40,6 @@ pub data Slot {
   gist: Gist,
   contents: Contents,    // what it typically holds
   sightings: Sightings,  // its size is the number of branches behind it
-}
-
-// No folder of a branch is behind both.
-pub spec fn Slot.is_apart_from(self, other: Slot) -> Bool {
-  every branch, ids in @sightings {
-    if other.sightings.get(branch) is some(others) {
-      every id in ids { not others.has(id) }
-    }
-  }
 }
 
 pub type Template {
@@ -93,6 +93,9 @@ pub fn Template.consider(edit self, take slot: Slot) {
   }
 
   claim @share == old @share and @branch_count == old @branch_count
+  claim every folder, _ in @behind {
+    (old @behind).has(folder) or includes((old slot).sightings, folder)
+  }
 
   if not @has_share(slot.sightings) {
     @left_out.push(slot)
@@ -113,16 +116,24 @@ fn record(edit places: Map<BranchFolder, Size>, sightings: Sightings, place: Siz
     places.get(folder) == earlier or includes(sightings, folder)
   }
 
+  claim every folder, _ in places { (old places).has(folder) or includes(sightings, folder) }
+
   for branch, ids in sightings {
     for id in ids { places[BranchFolder { branch, id }] = place }
   }
 }
 
-// Takes back the levels from this depth on.
-pub fn Template.forget_from(edit self, depth: Size) {
+// The number of levels so far, which is the depth of the next. The slots are in order of depth.
+pub fn Template.level_count(self) -> Size {
+  if @slots.last() is some(slot) { slot.depth + 1 } else { 0 }
+}
+
+// Takes back the level that this folder is behind, if it still is, and all the levels below that.
+pub fn Template.take_back(edit self, folder: BranchFolder) {
   claim @slots.size <= old @slots.size and identical(@slots[..], (old @slots)[..@slots.size])
   claim @share == old @share and @branch_count == old @branch_count
 
+  depth = @slots[@behind.get(folder) else return].depth
   kept = @slots.find_where(slot => slot.depth >= depth) else @slots.size
   @slots.truncate(kept)
   @behind.retain((_, id) => id < kept)
