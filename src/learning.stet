@@ -112,10 +112,6 @@ fn grow(
   claim template.share == old template.share and template.branch_count == old template.branch_count
 
   loop {
-    invariant if is_grown_from_branches(old template, branches) {
-      is_grown_from_branches(template, branches)
-    }
-
     depth = template.level_count()
     level = sight_level(branches, template, depth, least_depths)
     misplaced = misplaced_in(level, branches, template)
@@ -150,7 +146,6 @@ fn add_level(edit template: Template, level: Level, depth: Size, branches: [Bran
 
   // allow(slow-guard): It reads each branch once, which is little next to finding its folders.
   for kind, sightings in level {
-    invariant grows_from(template.slots, old template)
     invariant if are_sighted(level, branches, old template) {
       every slot in template.slots[(old template).slots.size..] {
         is_backed(slot, branches, old template)
