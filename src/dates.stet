@@ -49,10 +49,10 @@ pub fn with_year_marked(take tokens: List<Token>) -> List<Token> {
   for at in 0..tokens.size {
     if tokens[at].role is not :number { continue }
     digits = tokens[at].in_full()
-    if digits.size is not 4 | 6 or year_of(digits[..4]) is none { continue }
+    if digits.size is not 4 | 6 or year_of(digits.first_bytes(4)) is none { continue }
     if digits.size == 6 {
-      tokens[at].text.truncate(4)
-      tokens.insert(at + 1, Token { text: digits[4..], role: :number })
+      tokens[at].text = digits.first_bytes(4)
+      tokens.insert(at + 1, Token { text: digits.last_bytes(2), role: :number })
     }
 
     tokens[at].role = :year
