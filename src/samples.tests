@@ -56,6 +56,16 @@ pub fn renamed(changes: [(Str, Str)]) -> List<Text> {
   paths
 }
 
+// A branch with a renamed folder, a second copy of another, an odd month and two local folders.
+pub fn stray() -> List<Text> {
+  renamed([("Finance", "Money"), ("2023/04", "2023/April")]) + [
+    "Marketing/Party/IMG_7.jpg",
+    "Raffle/tickets.txt",
+    "Staff/Our rotas/rota-week-1.csv",
+    "Staff/Our rotas/rota-week-2.csv",
+  ]
+}
+
 // The template of a chain whose branches all have these files.
 pub fn template_of(model: [Text]) -> Template {
   learning.learn([branch_of(model), branch_of(model)], 60)
