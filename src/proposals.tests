@@ -17,24 +17,27 @@ fn proposal_for(
   propose(branch_of(files), matcher, slots_kept(template, struck))
 }
 
-fn Proposal.lines(self) -> List<Text> {
-  moved: List<Text> = @moves.targets.map((from, to) => "{from} -> {to}")
-  moved + @emptied.map(path => "{path} goes") + @stays.map(stay => "{stay.path} stays")
+// Returns a line for each folder that moves, goes or stays.
+pub fn outline(proposal: Proposal) -> List<Text> {
+  moved: List<Text> = proposal.moves.targets.map((from, to) => "{from} -> {to}")
+  moved
+    + proposal.emptied.map(path => "{path} goes")
+    + proposal.stays.map(stay => "{stay.path} stays")
 }
 
 test "a branch that's in line has nothing to do" {
-  expect proposal_for(usual + ["Finance/Invoices/2031/12/"]).lines().is_empty()
+  expect outline(proposal_for(usual + ["Finance/Invoices/2031/12/"])).is_empty()
 }
 
 test "a renamed folder takes along the subfolders that are in line, and the local ones" {
   files = renamed([("Finance", "Money"), ("Payroll", "Payrol")]) + ["Money/Raffle/2023/"]
-  expect proposal_for(files).lines()
+  expect outline(proposal_for(files))
     == ["Money -> Finance", "Money/Payrol -> Finance/Payroll", "Money/Raffle stays"]
 }
 
 test "dates are spelled and nested as the template's are" {
   files = renamed([("2023/03", "Year 2023/March"), ("2023/04", "2023-04")])
-  expect proposal_for(files).lines() == [
+  expect outline(proposal_for(files)) == [
     "Finance/Invoices/2023-04 -> Finance/Invoices/2023/04",
     "Finance/Invoices/Year 2023 -> Finance/Invoices/2023",
     "Finance/Invoices/Year 2023/March -> Finance/Invoices/2023/03",
@@ -50,7 +53,7 @@ test "a folder that only nested dates goes once it's empty, but a local one does
     "Office/Rotas/rota-week-1.csv",
   ]
 
-  expect proposal_for(files).lines() == [
+  expect outline(proposal_for(files)) == [
     "2022/Finance/Invoices -> Finance/Invoices/2022",
     "Finance/Invoices/June/2021 -> Finance/Invoices/2021/06",
     "Finance/Invoices/March/2021 -> Finance/Invoices/2021/03",
@@ -77,12 +80,12 @@ test "only a folder at the top, with no files of its own, is a mere wrapper" {
 }
 
 test "a quarter's invoices stay in the quarter" {
-  expect proposal_for(["2026/Q4/Invoices/invoice.pdf"], ["Invoices/2025/invoice.pdf"]).lines()
+  expect outline(proposal_for(["2026/Q4/Invoices/invoice.pdf"], ["Invoices/2025/invoice.pdf"]))
     == ["2026 stays"]
 }
 
 test "a copy of a year's folder isn't filed under February" {
-  expect proposal_for(usual + ["Finance/Invoices/2023 (2)/invoice-7.pdf"]).lines()
+  expect outline(proposal_for(usual + ["Finance/Invoices/2023 (2)/invoice-7.pdf"]))
     == ["Finance/Invoices/2023 (2) stays"]
 }
 
@@ -164,7 +167,7 @@ test "a folder isn't merged with the one that has the next number" {
   (folder, usual_folder) =
     each(("03 Takings", "04 Takings"), ("12 month reviews", "6 month reviews"))
   model: List<Text> = ["{usual_folder}/report.pdf"]
-  expect proposal_for(model + ["{folder}/report.pdf"], model).lines() == ["{folder} stays"]
+  expect outline(proposal_for(model + ["{folder}/report.pdf"], model)) == ["{folder} stays"]
 }
 
 test "two folders that only a number tells apart never become one" {
@@ -181,7 +184,7 @@ test "two folders that only a number tells apart never become one" {
 test "a folder isn't merged with its opposite" {
   (folder, usual_folder) = each(("Unreconciled", "Reconciled"), ("Old prices", "New prices"))
   model: List<Text> = ["{usual_folder}/report.pdf"]
-  expect proposal_for(model + ["{folder}/report.pdf"], model).lines() == ["{folder} stays"]
+  expect outline(proposal_for(model + ["{folder}/report.pdf"], model)) == ["{folder} stays"]
 }
 
 test "no folder is moved to its opposite, though each is still found under a typo" {
@@ -265,7 +268,7 @@ test "no file's path gains, loses or changes a sign, with any name above or belo
 
 test "a folder with the template's signs is still matched" {
   model: List<Text> = ["Tests/+ve/Photos/a.jpg", "Tests/-ve/test.pdf"]
-  expect proposal_for(["Tests/01 +ve/Photo/a.jpg", "Tests/02 -ve/test.pdf"], model).lines() == [
+  expect outline(proposal_for(["Tests/01 +ve/Photo/a.jpg", "Tests/02 -ve/test.pdf"], model)) == [
     "Tests/01 +ve -> Tests/+ve",
     "Tests/01 +ve/Photo -> Tests/+ve/Photos",
     "Tests/02 -ve -> Tests/-ve",
@@ -280,7 +283,7 @@ test "a number with a sign isn't for sorting" {
 
 test "if a line changes a folder's sign, the folders in it are matched as usual" {
   line = `name "Positive" means "+ve"`
-  expect proposal_for(["Positive/Form/a.pdf"], ["+ve/Forms/a.pdf"], names_file: line).lines()
+  expect outline(proposal_for(["Positive/Form/a.pdf"], ["+ve/Forms/a.pdf"], names_file: line))
     == ["Positive -> +ve", "Positive/Form -> +ve/Forms"]
 }
 
@@ -292,7 +295,7 @@ test "a partly named folder isn't merged with the template's, if that has a typo
     "Disputed invoices/invoice.pdf",
   ]
 
-  expect proposal_for(files, ["Invoices/invoice.pdf"]).lines()
+  expect outline(proposal_for(files, ["Invoices/invoice.pdf"]))
     == ["Invoice -> Invoices", "Disputed invoices stays"]
 }
 
@@ -331,8 +334,8 @@ test "a word that picks out some of the staff gets the plan that \"former\" does
   (name, former) = (pattern.replace("*", word), pattern.replace("*", "Former"))
   proposal = proposal_for(beside + ["{name}/{held}"], ["Staff/contract.docx"])
   expected = proposal_for(beside + ["{former}/{held}"], ["Staff/contract.docx"])
-  expect proposal.lines().sorted()
-    == expected.lines().map(line => line.replace(former, name)).sorted()
+  expect outline(proposal).sorted()
+    == outline(expected).map(line => line.replace(former, name)).sorted()
   if beside[0] != "Raffle/" { expect not proposal.moves.targets.has(name) }
 }
 
@@ -356,7 +359,7 @@ test "a week isn't merged with the month that has its number" {
 }
 
 test "nothing is moved to a folder that head office struck out" {
-  expect proposal_for(renamed([("Rotas", "Rota")]), struck: "Staff/Rotas").lines().is_empty()
+  expect outline(proposal_for(renamed([("Rotas", "Rota")]), struck: "Staff/Rotas")).is_empty()
 }
 
 test "a plan says which struck-out folder keeps its parent from moving" {
@@ -372,7 +375,7 @@ test "a plan says which struck-out folder keeps its parent from moving" {
 
 test "a merge goes ahead if its struck-out folders stay apart" {
   files = usual + ["Finance/Invoces/2023/05/invoice-7.pdf", "Finance/Invoces/2025/03/invoice-8.pdf"]
-  expect proposal_for(files, struck: "Finance/Invoices/<YYYY>/<MM>").lines()
+  expect outline(proposal_for(files, struck: "Finance/Invoices/<YYYY>/<MM>"))
     == ["Finance/Invoces -> Finance/Invoices"]
 }
 
@@ -421,7 +424,7 @@ test "no two folders become one at or below a struck-out folder" (
 
 test "a suggested move is shown to the reviewer" {
   proposal = proposal_for(usual + ["Finance/Bills/invoice-7.pdf"])
-  expect proposal.lines() == ["Finance/Bills stays"]
+  expect outline(proposal) == ["Finance/Bills stays"]
   expect proposal.stays[0].suggestion == "Finance/Invoices"
 }
 
@@ -617,7 +620,7 @@ test "a folder of our own keeps all that's in it, unless it's a mere wrapper" (
     for entry in entries {
       inner = entry.path.strip_prefix("{own.path}/") else continue
       expect proposal.moves.destination_of(entry.path) == "{home}/{inner}"
-      expect not proposal.lines().any(line => line.starts_with("{entry.path} "))
+      expect not outline(proposal).any(line => line.starts_with("{entry.path} "))
     }
   }
 }
@@ -721,7 +724,7 @@ test "a folder that's called local stays, with the line's number and no suggesti
 test "a line doesn't cover a longer name, a date, or the template's name in its place" {
   files = renamed([("Finance", "Money"), ("Photos", "Old pics"), ("2023/04", "2023/April")])
   name = each("Pics", "April", "03", "Payroll", "Marketing")
-  expect proposal_for(files, names_file: "name \"{name}\" is local").lines() == [
+  expect outline(proposal_for(files, names_file: "name \"{name}\" is local")) == [
     "Marketing/Old pics -> Marketing/Photos",
     "Money -> Finance",
     "Money/Invoices/2023/April -> Finance/Invoices/2023/04",
@@ -732,22 +735,22 @@ test "a line covers a name with a month in it, even where that's read as the dat
   path = each("2025/May Day", "2025/MAY-DAY 2025")
   model: List<Text> = ["2025/Photos/05/IMG_1.jpg"]
   files: List<Text> = ["{path}/IMG_2.jpg"]
-  expect proposal_for(files, model).lines() == ["{path} -> 2025/Photos/05"]
-  expect proposal_for(files, model, names_file: `name "May Day" is local`).lines()
+  expect outline(proposal_for(files, model)) == ["{path} -> 2025/Photos/05"]
+  expect outline(proposal_for(files, model, names_file: `name "May Day" is local`))
     == ["{path} stays"]
 }
 
 test "a folder that's called local is no wrapper, even inside one" {
   path = each("Refit/Payroll", "Admin/Refit/Payroll", "2023/Refit/Payroll")
   files = renamed([("Finance/Payroll", path)])
-  expect proposal_for(files, names_file: `name "Refit" is local`).lines()
+  expect outline(proposal_for(files, names_file: `name "Refit" is local`))
     == ["{path.cut('/').0} stays"]
 }
 
 test "a folder that's called local goes along with a renamed parent" {
   files = renamed([("Finance", "Finanse"), ("Payroll", "Wages")])
   proposal = proposal_for(files, names_file: `name "Wages" is local`)
-  expect proposal.lines() == ["Finanse -> Finance", "Finanse/Wages stays"]
+  expect outline(proposal) == ["Finanse -> Finance", "Finanse/Wages stays"]
   expect proposal.moves.destination_of("Finanse/Wages") == "Finance/Wages"
 }
 
@@ -781,8 +784,7 @@ test "anywhere else, or under a longer name, a folder is judged as without the l
 }
 
 test "the template's name in the template's place isn't sent elsewhere" {
-  expect proposal_for(usual, names_file: `name "Payroll" means "Finance/Invoices"`)
-    .lines()
+  expect outline(proposal_for(usual, names_file: `name "Payroll" means "Finance/Invoices"`))
     .is_empty()
 }
 
@@ -818,10 +820,10 @@ test "the rules on dates come before a line, which then sends the folder nowhere
 
 test "a line moves nothing out of a local folder, or to a struck-out one" {
   files = renamed([("Finance", "Raffle/Finance"), ("Invoices", "Bills")]) + ["Raffle/tickets.txt"]
-  expect proposal_for(files, names_file: bills_line).lines() == ["Raffle stays"]
+  expect outline(proposal_for(files, names_file: bills_line)) == ["Raffle stays"]
 
   renamed_bills = renamed([("Invoices", "Bills")])
-  expect proposal_for(renamed_bills, usual, "Finance/Invoices", bills_line).lines().is_empty()
+  expect outline(proposal_for(renamed_bills, usual, "Finance/Invoices", bills_line)).is_empty()
 
   both: List<Text> = ["Finance/Bills/gas.txt", "Finanse/Bills/invoice.pdf"]
   expect proposal_for(usual + both, usual, "Finance/Invoices", bills_line).moves.targets.is_empty()
@@ -836,7 +838,7 @@ test "where the template has a folder in two forms, a line only sends to the one
   )
 
   line = "name \"Pics\" means \"{target}\""
-  expect proposal_for(["Pics/b.jpg", "Pics 2026/b.jpg"], model, names_file: line).lines()
+  expect outline(proposal_for(["Pics/b.jpg", "Pics 2026/b.jpg"], model, names_file: line))
     == expected
 }
 
@@ -846,7 +848,7 @@ test "of two lines that cover a folder, a local one comes first, and then the lo
     each(("is local", "May Day 2025 stays"), (`means "Takings"`, "May Day 2025 -> Photos/2025/05"))
 
   names_file = "name \"Day\" {shorter}\nname \"May Day\" means \"Photos\""
-  expect proposal_for(["May Day 2025/b.txt"], model, "", names_file).lines() == [expected]
+  expect outline(proposal_for(["May Day 2025/b.txt"], model, "", names_file)) == [expected]
 }
 
 test "under any lines, a local folder stays whole, and no other goes astray or changes date" (
@@ -889,7 +891,7 @@ test "lines about other names change no plan" (layout: Layout) {
 
 test "a month with a short year is filed under that year" {
   (name, target) = each(("Nov 32", "2032/11"), ("Dec 99", "1999/12"), ("JAN00", "2000/01"))
-  expect proposal_for(usual + ["Finance/Invoices/{name}/invoice.pdf"]).lines()
+  expect outline(proposal_for(usual + ["Finance/Invoices/{name}/invoice.pdf"]))
     == ["Finance/Invoices/{name} -> Finance/Invoices/{target}"]
 }
 
