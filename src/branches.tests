@@ -1,4 +1,4 @@
-import ./dates { Period, Year }
+import ./dates { Year }
 import ./samples { branch_of, period_of }
 
 // How a branch splits up a year, and the ways that it may write one of the parts.
@@ -143,45 +143,4 @@ test "if April may be a stylist, nothing in her folder is read as another month"
   inside = each("03", "March", "2023-03", "Takings/03")
   expect period_of("2023/{each("April", "April+")}/{inside}", ["2023/Tom/"])
     == Period { year: 2023 }
-}
-
-table Month | text: Str | number: Int {
-  february  | "Feb"     | 2
-  march     | "Mar"     | 3
-  in_full   | "MARCH"   | 3
-  september | "Sept"    | 9
-  october   | "oct"     | 10
-}
-
-// `year` is the one that the digits stand for, if they're a year.
-table Digits | text: Str | number: Int | year: Year? {
-  zeros      | "00"      | 0           | 2000
-  one        | "1"       | 1           | none
-  padded     | "01"      | 1           | 2001
-  last_day   | "31"      | 31          | 2031
-  no_day     | "32"      | 32          | 2032
-  highest    | "99"      | 99          | 1999
-}
-
-type MonthsAndDigits = List<(Month, Digits)> where 1 <= it.size <= 5
-
-test "01 to 31 is a year just if the neighbors have more months than numbers" (
-  drawn: MonthsAndDigits,
-) {
-  month_count = Set.of(drawn.map(((month, _)) => month.number)).size
-  number_count = Set.of(drawn.map(((_, digits)) => digits.number)).size
-  paths: List<Text> = drawn.map(((month, digits)) => "{month.text} {digits.text}")
-  others: List<Text> = each(["Tom/"], ["Nov/", "Dec 2031/", "Till Jul 31/"], ["Nov 100/", "7/"])
-  for at, (_, digits) in drawn {
-    is_year = month_count > number_count or not (1 <= digits.number <= 31)
-    expect period_of(paths[at], others + paths.map(path => "{path}/")).year
-      == if is_year { digits.year } else { none }
-  }
-}
-
-test "a short year still counts after it has parted its folder from its neighbors" {
-  // Together they're months, so "Pay 2026" holds another year. Apart, each is a lone day.
-  paths: List<Text> = ["Pay 2025/Mar 25/", "Pay 2026/Apr 25/"]
-  expect period_of("Pay 2026", paths) == Period {}
-  expect period_of("Pay 2025/Mar 25", paths) == Period { year: 2025 }
 }

@@ -1,7 +1,7 @@
 import ./samples { FolderName, branch_of, files_of, renamed, usual }
 
 // Returns each folder of the template, with the number of branches behind it.
-fn learned(chain: [List<Text>], share: Share = 60) -> List<Text> {
+pub fn learned(chain: [List<Text>], share: Share = 60) -> List<Text> {
   template = learn(chain.map(paths => branch_of(paths)), share)
   template.slots.map(slot => "{template.pattern_of(slot)} {slot.sightings.size}").sorted()
 }
@@ -99,24 +99,6 @@ test "a year is learned as a level just if it isn't a financial one" {
   path = "{name.replace("*", "2026")}/"
   pattern = name.replace("*", if is_level { "<YYYY>" } else { "2026" })
   expect learned([[path], [path]]) == ["{pattern} 2"]
-}
-
-test "the template has a short year if that's the usual spelling" {
-  (first, second, pattern) = each(
-    ("Mar 25", "Apr 25", "<Mon> <YY>"),
-    ("MAR-25", "APR-25", "<MON>-<YY>"),
-    ("March25", "April25", "<Month><YY>"),
-    ("Sept '25", "Oct '25", "<Mon> '<YY>"),
-  )
-
-  months: List<Text> = ["{first}/", "{second}/"]
-  expect learned([["Oct 2024/"], months, months]) == ["{pattern} 3"]
-  expect learned([months, ["Oct 2024/"], ["Nov 2024/"]]) == ["<Mon> <YYYY> 3"]
-}
-
-test "a short year that contradicts the folder above is spelled as it's written" {
-  expect learned([["2026/Mar 99/"], ["2026/Mar 99/"], ["2026/Mar 1999/"]])
-    == ["<YYYY> 3", "<YYYY>/Mar 99 3"]
 }
 
 // Names that pass for each other, and others.

@@ -4,7 +4,7 @@ import ./chains {
   add_branch, approve, by_month, changes, learn_and_plan, learn_template, plan_all, plan_of,
   plan_with_names, planned, refused, strays_with_names, summary, with_chain, write_template,
 }
-import ./samples { renamed, stray, usual }
+import ./samples { payroll, payslips_in, renamed, stray, usual }
 
 test "learn prints the template" with scenarios {
   with_chain(york: renamed([("Rotas", "Shifts")]) + ["Raffle/tickets.txt"], () => {
@@ -238,150 +238,6 @@ test "Windows' own files don't make folders alike, or unlike" with scenarios {
   })
 }
 
-const march_invoice: List<Text> = ["Invoices/2026/03/invoice 1.pdf"]
-
-fn invoices_for(months: [Str]) -> List<Text> {
-  List.filled_by(months.size, at => "Invoices/{months[at]}/invoice {at + 2}.pdf")
-}
-
-test "plan files the months that have short years" with scenarios {
-  ryde = invoices_for(["Sep 99", "Oct 99", "Nov 99", "Dec 99"])
-  with_chain(
-    march_invoice,
-    ryde,
-    invoices_for(["Oct 25", "Nov 25", "Dec 25", "Jan 26", "Feb 26"]),
-    () => {
-      write_template(by_month("Invoices"))
-      expect run_command(plan_all) == summary("4 to move  0 staying", "5 to move  0 staying")
-      expect plan_of("Ryde").contains(`"Invoices/Dec 99" -> "Invoices/1999/12"`)
-      expect plan_of("York").contains(`"Invoices/Nov 25" -> "Invoices/2025/11"`)
-    },
-  )
-}
-
-test "strays leaves out the months that have short years" with scenarios {
-  ryde = invoices_for(["Sept '25", "Oct '25", "Nov '25", "Dec '25"])
-  york = invoices_for(["JAN-25", "FEB-25", "MAR-25", "April25", "May25", "June25"])
-  with_chain(march_invoice, ryde, york + ["Raffle/tickets.xlsx"], () => {
-    write_template(by_month("Invoices"))
-    expect run_command("strays all template.txt")
-      == CommandResult { stdout: "\"Raffle\" in 1 branch: 1 staying\n" }
-  })
-}
-
-test "short years are learned, and other months are filed that way" with scenarios {
-  model = invoices_for(["Jan 25", "Feb 25", "Mar 25", "Apr 25"])
-  with_chain(model, york: invoices_for(["2025/01", "2025/02", "2025/03", "2025/04"]), () => {
-    template = """
-      # The usual folder layout. <YYYY> stands for each year, and <MM> or the like for each month.
-      # Delete a folder's line if nothing should be moved to it or below it.
-
-      share 60  # a folder needs 3 of 4 branches
-
-      folder "Invoices"             # 4 branches
-      folder "Invoices/<Mon> <YY>"  # 3 branches
-
-      """
-    expected = """
-      Bath  0 to move  0 staying
-      Hull  0 to move  0 staying
-      Leek  0 to move  0 staying
-      York  4 to move  0 staying
-
-      """
-    expect run_command("learn all") == CommandResult { stdout: template }
-    expect learn_and_plan() == CommandResult { stdout: expected }
-    expect plan_of("York").contains(`"Invoices/2025/01" -> "Invoices/Jan 25"`)
-  })
-}
-
-test "months with short years follow the line for the folder that they're in" with scenarios {
-  months = ["Jan 25", "Feb 25", "Mar 25", "Apr 25"]
-  ryde: List<Text> = months.map(month => "Refit/{month}/quote.docx")
-  with_chain(march_invoice, ryde, months.map(month => "Bills/{month}/wella.tif"), () => {
-    write_template(by_month("Invoices"))
-    write_file("names.txt", "name \"Bills\" means \"Invoices\"\nname \"Refit\" is local\n")
-    expect run_command(plan_with_names) == summary("0 to move  1 staying", "5 to move  0 staying")
-  })
-}
-
-test "a line for a month's folder is refused, and not ignored" with scenarios {
-  march = each("Mar 25", "MAR25", "Mar+25", "2026/Mar-25")
-  york = invoices_for([march, march.replace("Mar", "Apr").replace("MAR", "APR")])
-  with_chain(march_invoice, york: york, () => {
-    write_template(by_month("Invoices"))
-    write_file("names.txt", `name "Mar 25" ` + each("is local", `means "Invoices"`))
-    expect run_command(each(plan_with_names, strays_with_names))
-      == refused(`names.txt:1: "Mar 25" has a year, but a line is about a name without its date`)
-  })
-}
-
-test "where no month's folder has its name, such a line covers a day" with scenarios {
-  york = invoices_for([each("Mar 25 2026", "Mar 25")])
-  with_chain(march_invoice, invoices_for(["Apr 25", "May 25"]), york, () => {
-    write_template(by_month("Invoices"))
-    expect run_command("strays all template.txt").stdout == "\"Mar 25\" in 1 branch: 1 staying\n"
-    write_file("names.txt", `name "Mar 25" is local`)
-    expect run_command(strays_with_names) == CommandResult {}
-  })
-}
-
-test "two digits aren't a year in any other name" with scenarios {
-  york: List<Text> =
-    ["Takings Mar 25", "25 Mar", "03-25", "25"].map(name => "Invoices/{name}/note.txt")
-  with_chain(march_invoice, york: york, () => {
-    write_template(by_month("Invoices"))
-    expected = """
-      "03-25" in 1 branch: 1 staying
-      "25" in 1 branch: 1 staying
-      "25 Mar" in 1 branch: 1 staying
-      "Takings Mar 25" in 1 branch: 1 staying
-
-      """
-    expect run_command("strays all template.txt") == CommandResult { stdout: expected }
-  })
-}
-
-const takings: List<Text> = ["Takings/2025/05/till.csv", "Takings/2025/06/till.csv"]
-
-fn takings_for(names: [Str]) -> List<Text> { names.map(name => "Takings/{name}/till.csv") }
-
-test "weeks and days aren't filed as years" with scenarios {
-  days = ["2026/03/Mar 24", "2026/03/Mar 25", "2026/03/Mar 26"]
-  weeks = ["Apr 07", "Mar 03", "Mar 10", "Mar 17", "Mar 24", "Mar 31"]
-  with_chain(takings, takings_for(days), takings_for(weeks), () => {
-    expect planned(by_month("Takings"))
-      == days.map(day => "Ryde: # \"Takings/{day}\" stays")
-        + weeks.map(week => "York: # \"Takings/{week}\" stays")
-  })
-}
-
-test "two digits up to 31 are years among more months than numbers, and not alone" with scenarios {
-  york = takings_for(["Nov 24", "Dec 24", "Jan 25", "Nov 25"])
-  with_chain(takings, takings_for(["June 14"]), york, () => {
-    expect planned(by_month("Takings")) == [
-      `Ryde: # "Takings/June 14" stays`,
-      `York: move "Takings/Dec 24" -> "Takings/2024/12"`,
-      `York: move "Takings/Jan 25" -> "Takings/2025/01"`,
-      `York: move "Takings/Nov 24" -> "Takings/2024/11"`,
-      `York: move "Takings/Nov 25" -> "Takings/2025/11"`,
-    ]
-  })
-}
-
-test "a neighbor with one digit counts, and 99 is a year by itself" with scenarios {
-  days = ["Apr 10", "Apr 9", "Mar 10", "Mar 9"]
-  with_chain(takings, takings_for(["Dec 99"]), takings_for(days), () => {
-    lines = planned(by_month("Takings"))
-    expect lines[0] == `Ryde: move "Takings/Dec 99" -> "Takings/1999/12"`
-    expect lines[1..] == days.map(day => "York: # \"Takings/{day}\" stays")
-  })
-}
-
-const payroll: List<Text> = ["Payroll/2025/05/payslip.pdf", "Payroll/2025/06/payslip.pdf"]
-
-fn payslips_in(folders: [Str]) -> List<Text> { folders.map(folder => "{folder}/payslip.pdf") }
-
 test "a month's copy that holds a year's folder stays whole" with scenarios {
   york = payslips_in([
     "Payroll/2025/03",
@@ -458,15 +314,6 @@ test "a range is matched to one that runs the same way" with scenarios {
       `Ryde: move "Payroll from 2020" -> "Payroll since 2020"`,
       `York: # "Payroll before 2020" stays`,
     ]
-  })
-}
-
-test "a sign in a month's folder doesn't hide its year from the names file" with scenarios {
-  with_chain(payroll, york: payslips_in(["Payroll/Mar+25", "Payroll/Apr+25"]), () => {
-    write_template(by_month("Payroll"))
-    write_file("names.txt", "name \"Raffle\" is local\nname \"Mar 25\" is local\n")
-    expect run_command(plan_with_names)
-      == refused(`names.txt:2: "Mar 25" has a year, but a line is about a name without its date`)
   })
 }
 

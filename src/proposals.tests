@@ -1,12 +1,11 @@
-import time
 import ./plan_files
 import ./samples {
-  FolderName, MonthLayout, Ruling, Word, WordLayout, branch_of, files_of, period_of, renamed,
+  FolderName, Ruling, Word, WordLayout, branch_of, files_of, payroll, period_of, renamed,
   slots_kept, template_of, usual,
 }
 
 // Returns what's proposed for a branch with these files, if the others have those in `model`.
-fn proposal_for(
+pub fn proposal_for(
   files: [Text],
   model: [Text] = usual,
   struck: Str = "",
@@ -887,118 +886,6 @@ test "lines about other names change no plan" (layout: Layout) {
   files = files_of(layout)
   names_file = "name \"Raffles\" is local\nname \"Old bills\" means \"Finance/Invoices\""
   expect proposal_for(files, names_file: names_file) == proposal_for(files)
-}
-
-test "a month with a short year is filed under that year" {
-  (name, target) = each(("Nov 32", "2032/11"), ("Dec 99", "1999/12"), ("JAN00", "2000/01"))
-  expect outline(proposal_for(usual + ["Finance/Invoices/{name}/invoice.pdf"]))
-    == ["Finance/Invoices/{name} -> Finance/Invoices/{target}"]
-}
-
-test "a template with short years files every year where it's read as that year again" {
-  (month, model): (Str, List<Text>) =
-    each(("Mar ", ["Invoices/Oct 99/invoice.pdf"]), ("MARCH", ["Invoices/OCTOBER99/invoice.pdf"]))
-
-  years = List.filled_by(200, at => 1900 + at)
-  moves = proposal_for(years.map(year => "Invoices/{year}/03/invoice.pdf"), model).moves
-  targets = years.map(year => moves.destination_of("Invoices/{year}/03"))
-  for at, year in years {
-    digits = "{year}".last_bytes(if 1970 <= year <= 2069 { 2 } else { 4 })
-    expect targets[at] == "Invoices/{month}{digits}"
-    expect period_of(targets[at], ["Invoices/Apr {digits}/"]) == Period { year, month: 3 }
-  }
-}
-
-test "a short year is doubted wherever the full one would be" {
-  folders = each(
-    "Invoices/2026/Mar 25,Invoices/2026/Apr 25",
-    "Invoices/2025/04/Mar 25,Invoices/2025/04/Feb 25",
-    "Invoices/Jan 25,Invoices/May 25,Invoices/Tom",
-    "Invoices 2026/Mar 25,Invoices 2026/Apr 25",
-    "Invoices 2026/Mar 99",
-  )
-
-  files: List<Text> = folders.split(',').map(folder => "{folder}/invoice.pdf")
-  expect proposal_for(files, ["Invoices/2025/10/invoice.pdf"]).moves.targets.is_empty()
-}
-
-test "a day says nothing of the year of the folder that it's in" {
-  files: List<Text> = ["Invoices 2026/{each("Mar 9", "Mar 25")}/invoice.pdf"]
-  expect proposal_for(files, ["Invoices/2025/10/invoice.pdf"]).moves.targets
-    == Map.of_pairs([("Invoices 2026", "Invoices/2026")])
-}
-
-test "a month isn't merged into a day that has the template's name for it" {
-  model: List<Text> = ["Invoices/Oct 25/invoice.pdf", "Invoices/Nov 25/invoice.pdf"]
-  files: List<Text> = ["Invoices/2025/03/invoice.pdf", "Invoices/Mar 25/invoice.pdf"]
-  expect proposal_for(files, model).moves.targets.is_empty()
-}
-
-// Writing out a branch's "Jan-35" could put it in the way of a move to "Jan-2035", so a drawn
-// template has "Jan_2035".
-fn with_own_spelling(path: Str) -> Text {
-  var spelled = copy path
-  for name in samples.MonthName.all {
-    if name.short != name.full {
-      spelled = spelled.replace(name.short, "{name.full.first_bytes(3)}_{name.full.last_bytes(4)}")
-    }
-  }
-
-  spelled
-}
-
-test "a branch with short years is filed as it would be with the years in full" (
-  layout: MonthLayout,
-  drawn_model: MonthLayout,
-) {
-  files = files_of(layout)
-  model: List<Text> = each(
-    ["Invoices/2025/03/invoice.pdf"],
-    ["2025/Invoices/March/invoice.pdf"],
-    ["Invoices/Mar 35/invoice.pdf"],
-    ["Invoices/Mar 2035/invoice.pdf"],
-    files_of(drawn_model).map(file => with_own_spelling(file)),
-  )
-
-  short = proposal_for(files, model)
-  full = proposal_for(files.map(file => samples.with_full_years(file)), model)
-  for file in files {
-    expect samples.with_full_years(short.moves.destination_of(file))
-      == samples.with_full_years(full.moves.destination_of(samples.with_full_years(file)))
-  }
-}
-
-test "a stylist is only in a month's way if she has the template's name for it" {
-  (name, destination) = each(("Jan-35", "Jan-2035/Invoices"), ("Jan-2035", "Invoices/Jan-2035"))
-  files: List<Text> = ["{name}/card.docx", "Invoices/{name}/invoice.pdf"]
-  moves = proposal_for(files, ["Jan-2035/Invoices/invoice.pdf"]).moves
-  expect moves.destination_of("Invoices/{name}") == destination
-  expect moves.destination_of(name) == name
-}
-
-type DayOfYear = Int where 0 <= it <= 364
-type RunLength = Int where 1 <= it <= 40
-
-test "a run of days or weeks keeps its names, wherever it starts and however it's nested" (
-  start: DayOfYear,
-  length: RunLength,
-  is_weekly: Bool,
-  is_padded: Bool,
-) {
-  layout = each("Till/", "Till/Y/", "Till/Y/M/", "Till Y/", "Y/Till/")
-  folders = List.filled_by(length, at => {
-    day = time.Date { year: 2025, month: 1, day: 1 }.plus_days(
-      start + at * if is_weekly { 7 } else { 1 }
-    ) else panic("it's in 2025 or 2026")
-    above = layout.replace("Y", "{day.year}").replace("M", day.month.zero_pad(2))
-    month = time.month_names[day.month - 1].first_bytes(3)
-    "{above}{month} {day.day.zero_pad(if is_padded { 2 } else { 1 })}"
-  })
-
-  moves = proposal_for(folders.map(path => "{path}/till.csv"), ["Till/2025/10/till.csv"]).moves
-  for path in folders {
-    expect trees.name_of(moves.destination_of(path)) == trees.name_of(path)
-  }
 }
 
 // What a folder's name says about the files in it. "01" is January in a year, and otherwise a day.

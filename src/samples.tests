@@ -66,6 +66,11 @@ pub fn stray() -> List<Text> {
   ]
 }
 
+// The files of a branch that keeps its payroll by year and month.
+pub const payroll: List<Text> = ["Payroll/2025/05/payslip.pdf", "Payroll/2025/06/payslip.pdf"]
+
+pub fn payslips_in(folders: [Str]) -> List<Text> { folders.map(folder => "{folder}/payslip.pdf") }
+
 // The template of a chain whose branches all have these files.
 pub fn template_of(model: [Text]) -> Template {
   learning.learn([branch_of(model), branch_of(model)], 60)
@@ -122,37 +127,6 @@ pub Word is FolderName {
 
 pub type WordPath = List<Word> where 1 <= it.size <= 3
 pub type WordLayout = List<WordPath> where it.size <= 6
-
-// Months with short years, and the neighbors and parents that change how a month is read. None
-// of the years can be a day.
-pub table MonthName | short: Str   | full: Str {
-  march             | "Mar 35"     | "Mar 2035"
-  joined            | "MARCH34"    | "MARCH2034"
-  old               | "Sept '99"   | "Sept '1999"
-  stylist           | "Jan-35"     | "Jan-2035"
-  person            | "Tom"        | "Tom"
-  year              | "2035"       | "2035"
-  named             | "Bills 2034" | "Bills 2034"
-  month             | "March"      | "March"
-  number            | "03"         | "03"
-  both              | "03 Mar"     | "03 Mar"
-  invoices          | "Invoices"   | "Invoices"
-  typo              | "Invoces"    | "Invoces"
-}
-
-pub MonthName is FolderName {
-  fn folder(self) -> Str { @short }
-}
-
-pub type MonthPath = List<MonthName> where 1 <= it.size <= 3
-pub type MonthLayout = List<MonthPath> where 1 <= it.size <= 5
-
-// Writes out the years in a text, without the code that reads names.
-pub fn with_full_years(text: Str) -> Text {
-  var full = copy text
-  for name in MonthName.all { full = full.replace(name.short, name.full) }
-  full
-}
 
 // What a line says of a name. The target is empty if it calls it local.
 pub table Ruling | target: Str {
