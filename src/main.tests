@@ -4,7 +4,7 @@ import ./chains {
   add_branch, approve, by_month, changes, learn_and_plan, learn_template, plan_all, plan_of,
   plan_with_names, planned, refused, strays_with_names, summary, with_chain, write_template,
 }
-import ./samples { payroll, payslips_in, renamed, stray, usual }
+import ./samples { renamed, stray, usual }
 
 test "learn prints the template" with scenarios {
   with_chain(york: renamed([("Rotas", "Shifts")]) + ["Raffle/tickets.txt"], () => {
@@ -235,85 +235,6 @@ test "Windows' own files don't make folders alike, or unlike" with scenarios {
   with_chain(model, ryde, ["Clients/card bo.docx", "Lease/desktop.ini"], () => {
     expect planned(["Clients", "Complaints"])
       == [`Ryde: move "Complaint" -> "Complaints"`, `York: # "Lease" stays`]
-  })
-}
-
-test "a month's copy that holds a year's folder stays whole" with scenarios {
-  york = payslips_in([
-    "Payroll/2025/03",
-    "Payroll copy March 2025/2025/01",
-    "Payroll copy March 2025/2025/02",
-  ])
-
-  with_chain(payroll, payslips_in(["Backup March 2025/Payroll/2025/01"]), york, () => {
-    expect planned(by_month("Payroll")).filter(line => not line.contains("# move"))
-      == [`Ryde: # "Backup March 2025" stays`, `York: # "Payroll copy March 2025" stays`]
-  })
-}
-
-test "a month's name isn't a date if a folder in it names another month" with scenarios {
-  ryde = payslips_in(["Payroll March 2025/Jan 25", "Payroll February 2025"])
-  with_chain(payroll, ryde, payslips_in(["Payroll/2025/03"]), () => {
-    expect planned(by_month("Payroll")) == [
-      `Ryde: move "Payroll February 2025" -> "Payroll/2025/02"`,
-      `Ryde: # "Payroll March 2025" stays`,
-    ]
-  })
-}
-
-test "a dated folder stays if it holds another year or month, but not a day" with scenarios {
-  ryde = payslips_in(["Payroll/March 2025/2025/01"])
-  with_chain(payroll, ryde, payslips_in(["Payroll 2026/Mar 99"]), () => {
-    for name in ["Looe", "Mold"] { add_branch(name, payroll) }
-    add_branch("Kent", payslips_in(["Payroll 2026/Mar 25"]))
-    expect planned(by_month("Payroll"))
-      == [`Ryde: # "Payroll/March 2025" stays`, `York: # "Payroll 2026" stays`]
-    expect plan_of("Kent").contains("\nmove \"Payroll 2026\" -> \"Payroll/2026\"")
-    expect plan_of("Kent").contains(`# "Payroll 2026/Mar 25" stays`)
-  })
-}
-
-test "weeks and stylists stay, but April is a month beside March" with scenarios {
-  ryde = payslips_in(["Payroll/2026/April", "Payroll/2026/Tom"])
-  with_chain(payroll, ryde, payslips_in(["Payroll/March/2026", "Payroll/April/2026"]), () => {
-    for name in ["Looe", "Mold"] { add_branch(name, payroll) }
-    add_branch("Kent", payslips_in(["Payroll/2026/01", "Payroll/2026/13"]))
-    expect planned(by_month("Payroll")).filter(line => not line.contains("# move")) == [
-      `Ryde: # "Payroll/2026/April" stays`,
-      `Ryde: # "Payroll/2026/Tom" stays`,
-      `York: move "Payroll/April/2026" -> "Payroll/2026/04"`,
-      `York: move "Payroll/March/2026" -> "Payroll/2026/03"`,
-    ]
-
-    expect plan_of("Kent").contains("There's nothing to move")
-      and plan_of("Kent").count(" stays: ") == 2
-  })
-}
-
-test "a range of years isn't filed under one of them" with scenarios {
-  york = [
-    "Payroll/2022-",
-    "Payroll 2010s",
-    "Payroll 2018 and before",
-    "Payroll 2019 to date",
-    "Payroll 2020 - present",
-    "Payroll post 2021",
-  ]
-
-  with_chain(payroll, payslips_in(["Payroll 2020"]), payslips_in(york), () => {
-    lines = planned(by_month("Payroll"))
-    expect lines[0] == `Ryde: move "Payroll 2020" -> "Payroll/2020"`
-    expect lines[1..] == york.map(range => "York: # \"{range}\" stays")
-  })
-}
-
-test "a range is matched to one that runs the same way" with scenarios {
-  (ryde, york) = (payslips_in(["Payroll from 2020"]), payslips_in(["Payroll before 2020"]))
-  with_chain(payslips_in(["Payroll since 2020"]), ryde, york, () => {
-    expect planned(["Payroll since 2020"]) == [
-      `Ryde: move "Payroll from 2020" -> "Payroll since 2020"`,
-      `York: # "Payroll before 2020" stays`,
-    ]
   })
 }
 

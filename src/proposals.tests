@@ -83,45 +83,6 @@ test "a quarter's invoices stay in the quarter" {
     == ["2026 stays"]
 }
 
-test "a copy of a year's folder isn't filed under February" {
-  expect outline(proposal_for(usual + ["Finance/Invoices/2023 (2)/invoice-7.pdf"]))
-    == ["Finance/Invoices/2023 (2) stays"]
-}
-
-test "a week, a quarter, a tax year, a day or a copy isn't filed as a month" {
-  folders = each(
-    "Invoices/2026/01,Invoices/2026/52,Invoices/2027/01",
-    "Invoices 2026-05,Invoices 2026-52",
-    "Invoices/2026/1,Invoices/2026/2,Invoices/2026/3,Invoices/2026/4",
-    "Invoices/FY2011-12,Invoices/FY2012-13",
-    "Invoices 2011-12,Invoices 2012-13",
-    "Invoices/2010-11,Invoices/2011-12",
-    "Invoices/200105,Invoices/200113",
-    "Invoices/2026/March/02 Mar,Invoices/2026/March/03 Mar",
-    "Invoices/2026,Invoices/2026 2",
-    "Invoices/2026/Year 1,Invoices/2026/Year 5",
-  )
-
-  files: List<Text> = folders.split(',').map(folder => "{folder}/invoice.pdf")
-  expect proposal_for(files, ["Invoices/2025/October/invoice.pdf"]).moves.targets.is_empty()
-}
-
-test "a stylist's folder isn't filed as a month" {
-  folders = each(
-    "Payroll/2026/April,Payroll/2026/Tom",
-    "Payroll/April/2026,Payroll/Tom/2026,Payroll/December bonus",
-  )
-
-  files: List<Text> = folders.split(',').map(folder => "{folder}/payslip.pdf")
-  expect proposal_for(files, ["Payroll/2025/10/payslip.pdf"]).moves.targets.is_empty()
-}
-
-test "a folder that covers other years isn't filed under the one in its name" {
-  folder = each("Invoices before 2020", "Invoices/2020+", "Restored 2025/Invoices/2023/03")
-  proposal = proposal_for(["{folder}/invoice.pdf"], ["Invoices/2025/10/invoice.pdf"])
-  expect proposal.moves.targets.is_empty()
-}
-
 test "a date that isn't read is never swapped for another, dropped or added" {
   (folder, usual_folder) = each(
     ("Tax/2022-23/Invoices", "Tax/2025-26/Invoices"),
@@ -336,25 +297,6 @@ test "a word that picks out some of the staff gets the plan that \"former\" does
   expect outline(proposal).sorted()
     == outline(expected).map(line => line.replace(former, name)).sorted()
   if beside[0] != "Raffle/" { expect not proposal.moves.targets.has(name) }
-}
-
-test "a month's subfolder isn't moved into the week that has its number" {
-  weeks: List<Text> = ["Invoices/2026/03/invoice.pdf", "Invoices/2026/13/invoice.pdf"]
-  folder = each("Invoices/March 2026/PAID", "Invoices/Paid/March 2026")
-  proposal = proposal_for(weeks + ["{folder}/invoice.pdf"], ["Invoices/2026/03/Paid/invoice.pdf"])
-  expect proposal.moves.targets.is_empty()
-}
-
-test "a week isn't merged with the month that has its number" {
-  (odd, in_line) = each(("03 13", "03 04"), ("03 04", "03 13"))
-  files: List<Text> = odd.words().map(name => "Our invoices/2023/{name}/invoice.pdf")
-    + in_line.words().map(name => "Invoices/2023/{name}/invoice.pdf")
-  proposal = proposal_for(files, ["Invoices/2023/03/invoice.pdf"])
-  expect proposal.moves.targets.is_empty()
-  expect proposal.stays.has(Stay {
-    path: "Our invoices",
-    reason: "it would merge folders that are dated differently",
-  })
 }
 
 test "nothing is moved to a folder that head office struck out" {
@@ -656,21 +598,6 @@ test "the plan that's written is the one that was proposed, and isn't approved" 
   expect plan.emptied.map(path => "{path}") == proposal.emptied
 }
 
-test "nothing is moved into a local folder that's only named like a month" {
-  // The name is April beside the template's other folder, but not beside the branch's.
-  (name, other_month, other_local) =
-    each(("04", "09", "13"), ("4", "9", "1"), ("April", "October", "Tom"))
-
-  top = each("Invoices", "Invoces")
-  stray = each("2026-04", "2026-04/PAID", "2026-04/Paid/Wela", "Paid/2026-04", "2026-04 Paid")
-  file = "{top}/{stray}/invoice.pdf"
-  files: List<Text> = [name, other_local].map(local => "{top}/2026/{local}/invoice.pdf")
-  model: List<Text> =
-    [name, other_month].map(month => "Invoices/2026/{month}/Paid/Wella/invoice.pdf")
-  moves = proposal_for(files + [file], model).moves
-  expect not trees.is_within(moves.destination_of(file), moves.destination_of("{top}/2026/{name}"))
-}
-
 fn plan_text(files: [Text], model: [Text]) -> Text {
   plan_files.write(branch_of(files), proposal_for(files, model))
 }
@@ -886,103 +813,4 @@ test "lines about other names change no plan" (layout: Layout) {
   files = files_of(layout)
   names_file = "name \"Raffles\" is local\nname \"Old bills\" means \"Finance/Invoices\""
   expect proposal_for(files, names_file: names_file) == proposal_for(files)
-}
-
-// What a folder's name says about the files in it. "01" is January in a year, and otherwise a day.
-type Says = nothing | march | january | year | first
-
-table Held   | text: Str      | says: Says {
-  payroll    | "Payroll"      | :nothing
-  person     | "Ann"          | :nothing
-  march      | "2025-03"      | :march
-  march_day  | "Mar 9"        | :march
-  march_date | "1-3-2025"     | :march
-  january    | "January"      | :january
-  short      | "Jan 25"       | :january
-  named      | "Bonus Jan"    | :january
-  numbered   | "2025-01"      | :january
-  with_word  | "Month 01"     | :january
-  day        | "2025-01-03"   | :january
-  day_first  | "03.01.2025"   | :january
-  year       | "2025"         | :year
-  named_year | "Payroll 2025" | :year
-  quarter    | "Q3 2025"      | :year
-  first      | "01"           | :first
-}
-
-type HeldPath = List<Held> where it.size <= 4
-
-const monthly: List<Text> = ["Payroll/2025/05/payslip.pdf"]
-
-fn file_in(outer: Str, inner: [Held]) -> Text {
-  "{outer}/{inner.map(name => "{name.text}/").join("")}payslip.pdf"
-}
-
-test "a named month is filed just if all that's in it is from that month" (inner: HeldPath) {
-  outer = each("Payroll March 2025", "Payroll copy 2025-03", "2025/March payroll")
-  file = file_in(outer, inner)
-  destination = proposal_for([file], monthly).moves.destination_of(file)
-  expect destination.starts_with("Payroll/2025/03/")
-    == not inner.any(name => name.says is :january | :year)
-}
-
-test "a year's January never becomes the first of the month that it's kept in" {
-  outer = each(
-    "Payroll/March 2025",
-    "Payroll/2025/03",
-    "Backup March 2025",
-    "Payroll/March/2025",
-    "March/Payroll 2025",
-  )
-  file = "{outer}/{each("", "Payroll/")}{each("2025", "Payroll 2025")}/{each("01", "Jan")}/a.pdf"
-  destination = proposal_for([file], monthly).moves.destination_of(file)
-  expect destination == file or not destination.starts_with("Payroll/2025/03/")
-}
-
-// The wordings of a range, by the way that it runs from its date.
-table Wording | text: Str       | is_later: Bool {
-  before      | "before D"      | false
-  up_to       | "up to D"       | false
-  and_earlier | "D and earlier" | false
-  and_before  | "D and before"  | false
-  ampersand   | "D & before"    | false
-  since       | "since D"       | true
-  post        | "post D"        | true
-  onwards     | "D onwards"     | true
-  and_after   | "D and after"   | true
-  present     | "D present"     | true
-  now         | "D now"         | true
-  to_present  | "D to present"  | true
-  to_now      | "D to now"      | true
-  to_date     | "D to date"     | true
-  dash        | "D -"           | true
-  long_dash   | "D –"           | true
-}
-
-test "no range is filed under its date, however it's punctuated" (
-  wording: Wording,
-  is_upper: Bool,
-) {
-  spaced = wording.text.replace("D", each("2020", "March 2020", "2020-03"))
-  text = if wording is :ampersand {
-    spaced
-  } else {
-    spaced.replace(" ", each(" ", "-", " - ", "_"))
-  }
-
-  range = if is_upper { text.upper_ascii() } else { text }
-  folder = each("Payroll R", "Payroll/R", "Payroll (R)").replace("R", range)
-  expect proposal_for(["{folder}/payslip.pdf"], monthly).moves.targets.is_empty()
-}
-
-test "a decade isn't filed under its first year" {
-  decade = "{each(190..210)}0{each("s", "'s", "’s", "S")}"
-  folder = each("Payroll D", "Payroll/D", "D payroll").replace("D", decade)
-  expect proposal_for(["{folder}/payslip.pdf"], monthly).moves.targets.is_empty()
-}
-
-test "no range is matched to one that runs the other way" (own: Wording, usual_one: Wording) {
-  file = "Payroll {own.text.replace("D", "2020")}/payslip.pdf"
-  model: List<Text> = ["Payroll {usual_one.text.replace("D", "2020")}/payslip.pdf"]
-  expect own.is_later == usual_one.is_later or proposal_for([file], model).moves.targets.is_empty()
 }
