@@ -1,4 +1,5 @@
-import ./dates { Period }
+import ./dates { Period, Year }
+import ./proposals { proposal_for }
 import ./samples { label_of }
 
 fn hints_of(name: Str, above: Period = Period {}) -> List<DateHint> {
@@ -33,4 +34,44 @@ test "a financial year only agrees with the same financial year" {
   other = each("Tax year 2025", "Before 2026", "2026 (2)", "Tax")
   expect not agree(hints_of("Tax year 2026"), hints_of(other))
   expect not agree(hints_of("Tax year 2026-53"), hints_of("2026-53"))
+}
+
+test "a date that isn't read is never swapped for another, dropped or added" {
+  (folder, usual_folder) = each(
+    ("Tax/2022-23/Invoices", "Tax/2025-26/Invoices"),
+    ("FY23/Invoices", "FY26/Invoices"),
+    ("Tax 2012-13/Invoices", "Invoices/2012"),
+    ("Q4 2023/Invoices", "Q1 2023/Invoices"),
+    ("Till/2023-03-04", "Till/2023-04-03"),
+    ("Till/03-15-2023", "Till/04-15-2023"),
+    ("Till/5 May 2023", "Till/5 March 2023"),
+    ("Till/October takings", "Till/March takings"),
+    ("Till/2023/03 Takings", "Till/2023/04 Takings"),
+    ("Archive 2025/2023/Invoices", "Invoices/2023"),
+    ("2024/Invoices (2023)", "Invoices/2023"),
+    ("2023/03/April invoices", "Invoices/2023/03"),
+    ("Tax/Older", "Tax/2025-26"),
+    ("Tax/Older", "Tax/26"),
+    ("09/Invoices", "07/07"),
+    ("Archive 2025/23/Invoices", "Invoices/2023"),
+  )
+
+  proposal = proposal_for(["{folder}/invoice.pdf"], ["{usual_folder}/invoice.pdf"])
+  expect proposal.moves.targets.is_empty()
+}
+
+test "a folder is still matched beside such a date, or a plain number" {
+  (folder, usual_folder) = each(
+    ("Tax/2025-26/Bills", "Tax/2025-26/Invoices"),
+    ("Till/Mar takings", "Till/March takings"),
+    ("Salon 12/Invoices", "Invoices"),
+    ("2023/01 Invoices", "Invoices/2023"),
+    ("2023 Invoces", "Invoices/2023"),
+    ("FY2023/Invoces", "FY2023/Invoices"),
+    ("fy 2023", "FY2023"),
+    ("Covid", "Covid 19"),
+  )
+
+  proposal = proposal_for(["{folder}/invoice.pdf"], ["{usual_folder}/invoice.pdf"])
+  expect proposal.moves.destination_of(folder) == usual_folder
 }

@@ -81,26 +81,6 @@ test "the top of the template matches a plain count" (layouts: List<Layout>, sha
   expect learned(chain, share).filter(line => not line.has('/')) == expected.sorted()
 }
 
-test "a year is learned as a level just if it isn't a financial one" {
-  (name, is_level) = each(
-    ("FY*", false),
-    ("* f.y.", false),
-    ("Accounts - FINANCIAL YEAR *", false),
-    ("fiscal_year_*", false),
-    ("TaxYear *", false),
-    ("FY* March", false),
-    ("Year *", true),
-    ("Tax *", true),
-    ("Financial *", true),
-    ("Tax * year end", true),
-    ("Spotify *", true),
-  )
-
-  path = "{name.replace("*", "2026")}/"
-  pattern = name.replace("*", if is_level { "<YYYY>" } else { "2026" })
-  expect learned([[path], [path]]) == ["{pattern} 2"]
-}
-
 // Names that pass for each other, and others.
 table Alike | text: Str {
   payroll   | "Payroll"

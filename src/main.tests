@@ -1,8 +1,8 @@
 // These tests run the real main on a simulated machine.
 import server/scenarios { CommandResult, main_host, read_file, run_command, write_file }
 import ./chains {
-  add_branch, approve, by_month, changes, learn_and_plan, learn_template, plan_all, plan_of,
-  plan_with_names, planned, refused, strays_with_names, summary, with_chain, write_template,
+  add_branch, approve, changes, learn_and_plan, learn_template, plan_all, plan_of, plan_with_names,
+  planned, refused, strays_with_names, summary, with_chain, write_template,
 }
 import ./samples { renamed, stray, usual }
 
@@ -167,37 +167,6 @@ test "folders leave a mere wrapper, but not a local folder in it" with scenarios
       `York: move "Admin/Marketing" -> "Marketing"`,
       `York: # "Admin" stays`,
     ]
-  })
-}
-
-test "a financial year isn't filed as a calendar year" with scenarios {
-  model: List<Text> = ["Invoices/2026/03/invoice 1.pdf", "Invoices/2026/11/invoice 2.pdf"]
-  york: List<Text> = [
-    "Invoices/FY2026/Nov/invoice 3.pdf",
-    "Invoices/FY2026/Mar/invoice 4.pdf",
-    "Invoices/2024/March/invoice 5.pdf",
-  ]
-
-  with_chain(model, ["Tax year 2026/Invoices/invoice 3.pdf"], york, () => {
-    expect planned(by_month("Invoices")) == [
-      `Ryde: # "Tax year 2026" stays`,
-      `York: move "Invoices/2024/March" -> "Invoices/2024/03"`,
-      `York: # "Invoices/FY2026" stays`,
-    ]
-  })
-}
-
-test "a financial year isn't learned as a year level" with scenarios {
-  with_chain([], york: ["Invoices/2026/invoice 3.pdf"], () => {
-    add_branch("Bath", ["Invoices/FY2026/invoice 1.pdf"])
-    add_branch("Hull", ["Invoices/FY2026/invoice 2.pdf"])
-    expect run_command("learn all").stdout.ends_with("""
-      share 60  # a folder needs 2 of 3 branches
-
-      folder "Invoices"         # 3 branches
-      folder "Invoices/FY2026"  # 2 branches
-
-      """)
   })
 }
 

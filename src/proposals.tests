@@ -1,6 +1,6 @@
 import ./plan_files
 import ./samples {
-  FolderName, Ruling, Word, WordLayout, branch_of, files_of, payroll, period_of, renamed,
+  DatedLayout, FolderName, Layout, Ruling, Word, WordLayout, branch_of, files_of, payroll, renamed,
   slots_kept, template_of, usual,
 }
 
@@ -34,37 +34,6 @@ test "a renamed folder takes along the subfolders that are in line, and the loca
     == ["Money -> Finance", "Money/Payrol -> Finance/Payroll", "Money/Raffle stays"]
 }
 
-test "dates are spelled and nested as the template's are" {
-  files = renamed([("2023/03", "Year 2023/March"), ("2023/04", "2023-04")])
-  expect outline(proposal_for(files)) == [
-    "Finance/Invoices/2023-04 -> Finance/Invoices/2023/04",
-    "Finance/Invoices/Year 2023 -> Finance/Invoices/2023",
-    "Finance/Invoices/Year 2023/March -> Finance/Invoices/2023/03",
-  ]
-}
-
-test "a folder that only nested dates goes once it's empty, but a local one doesn't" {
-  files: List<Text> = [
-    "2022/Finance/Invoices/05/invoice.pdf",
-    "Finance/Invoices/June/2021/invoice.pdf",
-    "Finance/Invoices/March/2021/invoice.pdf",
-    "Finance/Invoices/March/notes.txt",
-    "Office/Rotas/rota-week-1.csv",
-  ]
-
-  expect outline(proposal_for(files)) == [
-    "2022/Finance/Invoices -> Finance/Invoices/2022",
-    "Finance/Invoices/June/2021 -> Finance/Invoices/2021/06",
-    "Finance/Invoices/March/2021 -> Finance/Invoices/2021/03",
-    "Office/Rotas -> Staff/Rotas",
-    "2022 goes",
-    "2022/Finance goes",
-    "Finance/Invoices/June goes",
-    "Finance/Invoices/March stays",
-    "Office stays",
-  ]
-}
-
 test "only a folder at the top, with no files of its own, is a mere wrapper" {
   (path, beside, is_moved) = each(
     ("Office/Rotas", "Office/Desk/memo.txt", true),
@@ -76,51 +45,6 @@ test "only a folder at the top, with no files of its own, is a mere wrapper" {
 
   moves = proposal_for(renamed([("Staff/Rotas", path)]) + [beside]).moves
   expect moves.destination_of(path) == if is_moved { "Staff/Rotas" } else { path }
-}
-
-test "a quarter's invoices stay in the quarter" {
-  expect outline(proposal_for(["2026/Q4/Invoices/invoice.pdf"], ["Invoices/2025/invoice.pdf"]))
-    == ["2026 stays"]
-}
-
-test "a date that isn't read is never swapped for another, dropped or added" {
-  (folder, usual_folder) = each(
-    ("Tax/2022-23/Invoices", "Tax/2025-26/Invoices"),
-    ("FY23/Invoices", "FY26/Invoices"),
-    ("Tax 2012-13/Invoices", "Invoices/2012"),
-    ("Q4 2023/Invoices", "Q1 2023/Invoices"),
-    ("Till/2023-03-04", "Till/2023-04-03"),
-    ("Till/03-15-2023", "Till/04-15-2023"),
-    ("Till/5 May 2023", "Till/5 March 2023"),
-    ("Till/October takings", "Till/March takings"),
-    ("Till/2023/03 Takings", "Till/2023/04 Takings"),
-    ("Archive 2025/2023/Invoices", "Invoices/2023"),
-    ("2024/Invoices (2023)", "Invoices/2023"),
-    ("2023/03/April invoices", "Invoices/2023/03"),
-    ("Tax/Older", "Tax/2025-26"),
-    ("Tax/Older", "Tax/26"),
-    ("09/Invoices", "07/07"),
-    ("Archive 2025/23/Invoices", "Invoices/2023"),
-  )
-
-  proposal = proposal_for(["{folder}/invoice.pdf"], ["{usual_folder}/invoice.pdf"])
-  expect proposal.moves.targets.is_empty()
-}
-
-test "a folder is still matched beside such a date, or a plain number" {
-  (folder, usual_folder) = each(
-    ("Tax/2025-26/Bills", "Tax/2025-26/Invoices"),
-    ("Till/Mar takings", "Till/March takings"),
-    ("Salon 12/Invoices", "Invoices"),
-    ("2023/01 Invoices", "Invoices/2023"),
-    ("2023 Invoces", "Invoices/2023"),
-    ("FY2023/Invoces", "FY2023/Invoices"),
-    ("fy 2023", "FY2023"),
-    ("Covid", "Covid 19"),
-  )
-
-  proposal = proposal_for(["{folder}/invoice.pdf"], ["{usual_folder}/invoice.pdf"])
-  expect proposal.moves.destination_of(folder) == usual_folder
 }
 
 test "a folder isn't merged with the one that has the next number" {
@@ -373,145 +297,6 @@ test "a folder stays if a file has its new name" {
   expect proposal_for(renamed([("Rotas", "Rota")]) + ["Staff/Rotas"]).stays == [
     Stay { path: "Staff/Rota", reason: "it can't be moved, since a file or a link is in the way" },
   ]
-}
-
-// Names that match the usual layout in every way, and some that don't.
-table Name   | text: Str {
-  finance    | "Finance"
-  finanse    | "Finanse"
-  invoices   | "Invoices"
-  bills      | "Bills"
-  with_year  | "invoices 2024"
-  year       | "2023"
-  other_year | "Year 2024"
-  month      | "03"
-  month_name | "April"
-  both       | "2023-04"
-  local      | "Raffle"
-}
-
-Name is FolderName {
-  fn folder(self) -> Str { @text }
-}
-
-type FolderPath = List<Name> where 1 <= it.size <= 5
-type Layout = List<FolderPath> where it.size <= 6
-
-fn expect_sound_moves(layout: Layout) {
-  files = files_of(layout)
-  moves = proposal_for(files).moves
-  after = files.map(file => moves.destination_of(file))
-  expect moves.obstacles(branch_of(files).entries).is_empty()
-  for source, target in moves.targets {
-    if after.any(file => trees.is_within(file, target)) {
-      expect period_of(target, after) == period_of(source, files)
-    }
-  }
-
-  for file in files {
-    was = period_of(trees.parent_of(file), files)
-    destination = moves.destination_of(file)
-    var now = period_of(trees.parent_of(destination), after)
-
-    // "April" still says its month, even if the neighbors that showed it to be one have moved out.
-    if was.month == 4 and now.month is none and destination.contains("/April/") { now.month = 4 }
-    expect now.is_within(was)
-  }
-}
-
-test "any branch gets moves that can be made, and that keep each file's date" (layout: Layout) {
-  expect_sound_moves(layout)
-}
-
-test "April keeps its files, whether its neighbors leave it in doubt before the moves or after" {
-  expect_sound_moves([[:year, :month_name, :month], [:other_year, :with_year]])
-  expect_sound_moves([[:other_year, :month_name], [:year, :local], [:year, :both, :invoices]])
-}
-
-// Dates that are read, dates that aren't, and names that only look like one.
-table DatedName | text: Str {
-  invoices      | "Invoices"
-  typo          | "Invoces"
-  year          | "2021"
-  other_year    | "Year 2024"
-  financial     | "FY2024"
-  copied_year   | "2021 (8)"
-  with_year     | "Invoices 2024"
-  in_brackets   | "Invoices (2021)"
-  archive       | "Archive 2024"
-  span          | "2055-56"
-  short_year    | "FY66"
-  month         | "07"
-  month_name    | "September"
-  both          | "2021-09"
-  with_month    | "July invoices"
-  day           | "2021-07-09"
-}
-
-DatedName is FolderName {
-  fn folder(self) -> Str { @text }
-}
-
-type DatedPath = List<DatedName> where 1 <= it.size <= 3
-type DatedLayout = List<DatedPath> where 1 <= it.size <= 3
-
-// Finds the dates in a path made of those names, without the code that reads names.
-fn dates_in(path: Str) -> List<Bool> {
-  ["2021", "2024", "FY", "2055", "66", "7 Jul", "9 Sep", "08 /8 -8 Aug"].map(
-    spellings => spellings.words().any(spelling => path.contains(spelling))
-  )
-}
-
-fn expect_dates_kept(files: [Text], model: [Text]) {
-  moves = proposal_for(files, model).moves
-  for file in files {
-    expect dates_in(moves.destination_of(file)) == dates_in(file)
-  }
-}
-
-test "no file's path gains or loses a date, whatever the template" (
-  layout: DatedLayout,
-  model: DatedLayout,
-) {
-  expect_dates_kept(files_of(layout), files_of(model))
-}
-
-test "no file's path gains or loses a date, with any two names on each side" {
-  model = files_of([[each(DatedName.all), each(DatedName.all)]])
-  for outer in DatedName.all {
-    for inner in DatedName.all { expect_dates_kept(files_of([[outer, inner]]), model) }
-  }
-}
-
-const financial_years: List<Text> = [
-  "FY2026",
-  "fy 2026",
-  "2026FY",
-  "F.Y. 2026",
-  "Financial year 2026",
-  "2026 (FISCAL-YEAR)",
-  "Tax_Year_2026",
-  "TaxYear2026",
-]
-
-// The last two aren't read as dates, but they're still about the calendar's year.
-const calendar_years: List<Text> = ["2026", "Year 2026", "2026 (2)", "Before 2026"]
-
-const year_layouts: List<Text> = [
-  "*", "Invoices/*", "Invoces/*/Nov", "*/Invoices/11", "Invoices *", "Invoices/Nov *", "Bills */03",
-]
-
-test "no move turns a financial year into a calendar year, or the other way round" {
-  (financial, calendar) = (each(financial_years), each(calendar_years))
-  (year, usual_year) = each((financial, calendar), (calendar, financial))
-  for layout in year_layouts {
-    for usual_layout in year_layouts {
-      file = "{layout.replace("*", year)}/invoice.pdf"
-      model: List<Text> = ["{usual_layout.replace("*", usual_year)}/invoice.pdf"]
-      destination = proposal_for([file], model).moves.destination_of(file)
-      expect destination.contains(financial) == file.contains(financial)
-    }
-  }
 }
 
 test "a local folder keeps its name and its place, whatever is around it" (

@@ -106,6 +106,55 @@ pub fn files_of<T: FolderName>(layout: [List<T>]) -> List<Text> {
   })
 }
 
+// Names that match the usual layout in every way, and some that don't.
+pub table Name | text: Str {
+  finance      | "Finance"
+  finanse      | "Finanse"
+  invoices     | "Invoices"
+  bills        | "Bills"
+  with_year    | "invoices 2024"
+  year         | "2023"
+  other_year   | "Year 2024"
+  month        | "03"
+  month_name   | "April"
+  both         | "2023-04"
+  local        | "Raffle"
+}
+
+pub Name is FolderName {
+  fn folder(self) -> Str { @text }
+}
+
+pub type FolderPath = List<Name> where 1 <= it.size <= 5
+pub type Layout = List<FolderPath> where it.size <= 6
+
+// Dates that are read, dates that aren't, and names that only look like one.
+pub table DatedName | text: Str {
+  invoices          | "Invoices"
+  typo              | "Invoces"
+  year              | "2021"
+  other_year        | "Year 2024"
+  financial         | "FY2024"
+  copied_year       | "2021 (8)"
+  with_year         | "Invoices 2024"
+  in_brackets       | "Invoices (2021)"
+  archive           | "Archive 2024"
+  span              | "2055-56"
+  short_year        | "FY66"
+  month             | "07"
+  month_name        | "September"
+  both              | "2021-09"
+  with_month        | "July invoices"
+  day               | "2021-07-09"
+}
+
+pub DatedName is FolderName {
+  fn folder(self) -> Str { @text }
+}
+
+pub type DatedPath = List<DatedName> where 1 <= it.size <= 3
+pub type DatedLayout = List<DatedPath> where 1 <= it.size <= 3
+
 // The usual names, dates, and names that head office may decide.
 pub table Word | text: Str    | subject: Str | file: Str {
   finance      | "Finance"    | "Finance"    | "budget.xlsx"
