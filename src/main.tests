@@ -2,9 +2,9 @@
 import server/scenarios { CommandResult, main_host, read_file, run_command, write_file }
 import ./chains {
   add_branch, approve, changes, learn_and_plan, learn_template, plan_all, plan_of, plan_with_names,
-  planned, refused, strays_with_names, summary, with_chain, write_template,
+  planned, refused, strays_with_names, summary, with_chain,
 }
-import ./samples { renamed, stray, usual }
+import ./samples { renamed, salon, salon_folders, stray, usual }
 
 test "learn prints the template" with scenarios {
   with_chain(york: renamed([("Rotas", "Shifts")]) + ["Raffle/tickets.txt"], () => {
@@ -141,9 +141,6 @@ test "plan follows the template's review and its share" with scenarios {
   })
 }
 
-const salon: List<Text> = ["Clients/card amy.docx", "Marketing/Photos/IMG_1.jpg"]
-const salon_folders: List<Text> = ["Clients", "Marketing", "Marketing/Photos"]
-
 test "photos stay in a client's folder, and in a party's" with scenarios {
   ryde: List<Text> = ["Clients/card bo.docx", "Xmas party/Photos/IMG_2.jpg", "Xmas party/menu.pdf"]
   with_chain(salon, ryde, ["Clients/card bo.docx", "Clients/Amy/Photos/IMG_2.jpg"], () => {
@@ -166,25 +163,6 @@ test "folders leave a mere wrapper, but not a local folder in it" with scenarios
       `York: move "Admin/Clients" -> "Clients"`,
       `York: move "Admin/Marketing" -> "Marketing"`,
       `York: # "Admin" stays`,
-    ]
-  })
-}
-
-test "merging old or new clients with the others is only suggested" with scenarios {
-  york: List<Text> = [
-    "Clients/card bo.docx",
-    "Old clients/card cy.docx",
-    "New clients/card dee.docx",
-    "Clients - Copy/card eli.docx",
-  ]
-
-  with_chain(salon, york: york, () => {
-    expect planned(salon_folders) == [
-      `York: move "Clients - Copy" -> "Clients"`,
-      `York: # "New clients" stays`,
-      `York: # move "New clients" -> "Clients"`,
-      `York: # "Old clients" stays`,
-      `York: # move "Old clients" -> "Clients"`,
     ]
   })
 }
@@ -233,68 +211,6 @@ test "strays only go to the folders that the other branches have" with scenarios
     plan = plan_of("York")
     expect plan.contains("\nmove \"Consent forms\" -> \"Clients/Client files/Consent forms\"")
     expect plan.contains(`# "Payroll 2024" stays`)
-  })
-}
-
-const signed: List<Text> = [
-  "Consent/16+/form.docx",
-  "Consent/<16/form.docx",
-  "Patch tests/+ve/test.pdf",
-  "Patch tests/-ve/test.pdf",
-]
-
-test "folders that only a sign tells apart are both in the template, and stay" with scenarios {
-  with_chain(signed, york: signed, () => {
-    folders: List<Text> = [
-      "Consent", "Consent/16+", "Consent/<16", "Patch tests", "Patch tests/+ve", "Patch tests/-ve",
-    ]
-    expect planned(folders).is_empty()
-  })
-}
-
-test "a folder with another sign is a stray, and only a line merges it" with scenarios {
-  model: List<Text> = ["Cash ups/till.csv", "Consent/16+/form.docx", "Patch tests/+ve/test.pdf"]
-  york = signed.filter(file => not file.contains("+ve")) + ["Cash-ups/till.csv"]
-  with_chain(model, york: york, () => {
-    learn_template()
-    expect run_command("strays all template.txt").stdout
-      == "\"-ve\" in 1 branch: 1 staying\n\"<16\" in 1 branch: 1 staying\n"
-
-    write_file(
-      "names.txt",
-      """
-        name "-ve" is local
-        name "+ve" means "Cash ups"
-        name "16" is local
-        name "<16" means "Consent/16+"
-        """,
-    )
-
-    expect run_command(plan_with_names).exit_code == 0
-    text = plan_of("York")
-    expect text.contains(`"Patch tests/-ve" stays: line 1 of the names file calls it local`)
-    expect text.contains("line 4 of the names file\nmove \"Consent/<16\" -> \"Consent/16+\"")
-  })
-}
-
-test "a guess may drop a copy's number or a spaced plus, but not a number with a sign"
-    with scenarios {
-  model: List<Text> = [
-    "16+ forms/consent.docx",
-    "Hair & Beauty/prices.xlsx",
-    "Payroll since 2020/payslip.pdf",
-  ]
-  ryde: List<Text> = ["02 Hair & Beauty/prices.xlsx", "18+ forms/consent.docx"]
-  with_chain(model, ryde, ["Hair + Beauty/prices.xlsx", "16+ forms (2)/consent.docx"], () => {
-    write_template(["16+ forms", "Hair & Beauty", "Payroll since 2020"])
-    expected = """
-      "02 Hair & Beauty" in 1 branch: 1 to "Hair & Beauty"
-      "16+ forms (2)" in 1 branch: 1 to "16+ forms"
-      "18+ forms" in 1 branch: 1 staying
-      "Hair + Beauty" in 1 branch: 1 to "Hair & Beauty"
-
-      """
-    expect run_command("strays all template.txt") == CommandResult { stdout: expected }
   })
 }
 

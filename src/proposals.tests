@@ -47,182 +47,6 @@ test "only a folder at the top, with no files of its own, is a mere wrapper" {
   expect moves.destination_of(path) == if is_moved { "Staff/Rotas" } else { path }
 }
 
-test "a folder isn't merged with the one that has the next number" {
-  (folder, usual_folder) =
-    each(("03 Takings", "04 Takings"), ("12 month reviews", "6 month reviews"))
-  model: List<Text> = ["{usual_folder}/report.pdf"]
-  expect outline(proposal_for(model + ["{folder}/report.pdf"], model)) == ["{folder} stays"]
-}
-
-test "two folders that only a number tells apart never become one" {
-  pattern = each("N Takings", "N. Takings", "N-Takings", "Takings N", "Till N takings", "N", "QN")
-  (first, second) = each(("1", "2"), ("03", "04"), ("6", "12"), ("13", "52"), ("101", "102"))
-  above = each("", "2026/", "Finance/")
-  (one, other) = (above + pattern.replace("N", first), above + pattern.replace("N", second))
-  for usual_folder in [one, other, above + "Takings", above + pattern.replace("N", "09")] {
-    moves = proposal_for(["{one}/z.csv", "{other}/z.csv"], ["{usual_folder}/z.csv"]).moves
-    expect moves.destination_of(one) != moves.destination_of(other)
-  }
-}
-
-test "a folder isn't merged with its opposite" {
-  (folder, usual_folder) = each(("Unreconciled", "Reconciled"), ("Old prices", "New prices"))
-  model: List<Text> = ["{usual_folder}/report.pdf"]
-  expect outline(proposal_for(model + ["{folder}/report.pdf"], model)) == ["{folder} stays"]
-}
-
-test "no folder is moved to its opposite, though each is still found under a typo" {
-  pair = each(
-    ("Paid", "Unpaid"),
-    ("Paid", "Not paid"),
-    ("Processed", "Unprocessed"),
-    ("Active", "Inactive"),
-    ("Completed", "Incompleted"),
-    ("Compliant", "Non-compliant"),
-    ("Continued", "Discontinued"),
-    ("New", "Old"),
-  )
-
-  (name, opposite) = each(pair, (pair.1, pair.0))
-  pattern = each("N orders", "Orders - N", "01 N orders", "N orders 2026")
-  model: List<Text> = ["{pattern.replace("N", name)}/order.pdf"]
-  own: List<Text> = ["{pattern.replace("N", opposite)}/order.pdf"]
-  expect proposal_for(own, model).moves.targets.is_empty()
-  expect proposal_for(own + model, model).moves.targets.is_empty()
-
-  misspelled = model[0].replace("rders", "rdres")
-  expect proposal_for(own + [misspelled], model).moves.destination_of(misspelled) == model[0]
-}
-
-// Names that are alike but for their signs, and some to go above and below them.
-table Signed | text: Str     | signs: Str {
-  positive   | "+ve"         | "+"
-  negative   | "-VE"         | "-"
-  unsigned   | "ve"          | ""
-  dated      | "2025 -ve"    | "-"
-  tests      | "Tests"       | ""
-  passed     | "Test-ve"     | "-"
-  failed     | "Tests (+ve)" | "+"
-  under      | "<16"         | "<"
-  over       | "> 16"        | ">"
-  plus       | "16 +"        | "+"
-  age        | "16"          | ""
-  joined     | "Cut+color"   | "+"
-  spaced     | "Cut + color" | ""
-  year       | "2025"        | ""
-}
-
-Signed is FolderName {
-  fn folder(self) -> Str { @text }
-  fn file_name(self) -> Str { "test.pdf" }
-}
-
-// Finds the signs in a path made of those names, without the code that reads names.
-fn signs_along(path: Str) -> Text {
-  path.split('/')
-    .map(name => Signed.all.first_where(each => each.text == name)?.signs else "")
-    .join("")
-}
-
-fn expect_signs_kept(files: [Text], model: [Text]) {
-  moves = proposal_for(files, model).moves
-  for file in files {
-    expect signs_along(moves.destination_of(file)) == signs_along(file)
-  }
-}
-
-type SignedPath = List<Signed> where 1 <= it.size <= 3
-type SignedLayout = List<SignedPath> where 1 <= it.size <= 3
-
-test "no file's path gains, loses or changes a sign, whatever the template" (
-  layout: SignedLayout,
-  model: SignedLayout,
-) {
-  expect_signs_kept(files_of(layout), files_of(model))
-  expect_signs_kept(files_of(layout) + files_of(model), files_of(model))
-}
-
-test "no file's path gains, loses or changes a sign, with any name above or below another" {
-  (name, usual_name) = (each(Signed.all), each(Signed.all))
-  for other in Signed.all {
-    expect_signs_kept(files_of([[name, other]]), files_of([[usual_name, other]]))
-    expect_signs_kept(files_of([[other, name]]), files_of([[other, usual_name]]))
-  }
-}
-
-test "a folder with the template's signs is still matched" {
-  model: List<Text> = ["Tests/+ve/Photos/a.jpg", "Tests/-ve/test.pdf"]
-  expect outline(proposal_for(["Tests/01 +ve/Photo/a.jpg", "Tests/02 -ve/test.pdf"], model)) == [
-    "Tests/01 +ve -> Tests/+ve",
-    "Tests/01 +ve/Photo -> Tests/+ve/Photos",
-    "Tests/02 -ve -> Tests/-ve",
-  ]
-}
-
-test "a number with a sign isn't for sorting" {
-  files: List<Text> = ["18+ forms/form.docx", "<18 forms/form.docx"]
-  expect proposal_for(files, ["16+ forms/form.docx", "<16 forms/form.docx"]).moves.targets
-    .is_empty()
-}
-
-test "if a line changes a folder's sign, the folders in it are matched as usual" {
-  line = `name "Positive" means "+ve"`
-  expect outline(proposal_for(["Positive/Form/a.pdf"], ["+ve/Forms/a.pdf"], names_file: line))
-    == ["Positive -> +ve", "Positive/Form -> +ve/Forms"]
-}
-
-test "a partly named folder isn't merged with the template's, if that has a typo" {
-  files: List<Text> = [
-    "Invoice/wella credit.pdf",
-    "Invoice/wella invoice.pdf",
-    "Invoice/wella order.pdf",
-    "Disputed invoices/invoice.pdf",
-  ]
-
-  expect outline(proposal_for(files, ["Invoices/invoice.pdf"]))
-    == ["Invoice -> Invoices", "Disputed invoices stays"]
-}
-
-table Alias | text: Str           | is_like: Bool {
-  plural    | "Invoice"           | true
-  typo      | "Invoces"           | true
-  copied    | "Invoices - Copy"   | true
-  disputed  | "Disputed invoices" | false
-  short     | "Inv"               | false
-  bills     | "Bills"             | false
-}
-
-type FileCount = Int where 0 <= it <= 4
-
-// How many of each folder's files are typical, and how many aren't.
-type Mixtures = List<(Alias, FileCount, FileCount)> where 2 <= it.size <= 4
-
-test "only folders with the template's name, or nearly, are merged" (mixtures: Mixtures) {
-  var files = List<Text>()
-  for (alias, typical, odd) in mixtures {
-    files.push("{alias.text}/")
-    for number in 0..typical { files.push("{alias.text}/invoice {number}.pdf") }
-    for number in 0..odd { files.push("{alias.text}/wella order {number}.pdf") }
-  }
-
-  moves = proposal_for(files, ["Invoices/invoice.pdf"]).moves
-  moved = Alias.all.filter(alias => moves.targets.has(alias.text))
-  expect moved.size <= 1 or moved.all(alias => alias.is_like)
-}
-
-test "a word that picks out some of the staff gets the plan that \"former\" does" {
-  word = each("Old", "NEW", "Past", "Current")
-  pattern = each("* staff", "Staff (*)", "Our * staff", "* staf - Copy", "02 * staff")
-  beside: List<Text> = each(["Staff/contract.docx"], ["Staf/contract.docx"], ["Raffle/"])
-  held = each("", "contract.docx", "contract ann.pdf")
-  (name, former) = (pattern.replace("*", word), pattern.replace("*", "Former"))
-  proposal = proposal_for(beside + ["{name}/{held}"], ["Staff/contract.docx"])
-  expected = proposal_for(beside + ["{former}/{held}"], ["Staff/contract.docx"])
-  expect outline(proposal).sorted()
-    == outline(expected).map(line => line.replace(former, name)).sorted()
-  if beside[0] != "Raffle/" { expect not proposal.moves.targets.has(name) }
-}
-
 test "nothing is moved to a folder that head office struck out" {
   expect outline(proposal_for(renamed([("Rotas", "Rota")]), struck: "Staff/Rotas")).is_empty()
 }

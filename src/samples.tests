@@ -71,6 +71,10 @@ pub const payroll: List<Text> = ["Payroll/2025/05/payslip.pdf", "Payroll/2025/06
 
 pub fn payslips_in(folders: [Str]) -> List<Text> { folders.map(folder => "{folder}/payslip.pdf") }
 
+// The files of a branch with clients and photos, and its template's folders.
+pub const salon: List<Text> = ["Clients/card amy.docx", "Marketing/Photos/IMG_1.jpg"]
+pub const salon_folders: List<Text> = ["Clients", "Marketing", "Marketing/Photos"]
+
 // The template of a chain whose branches all have these files.
 pub fn template_of(model: [Text]) -> Template {
   learning.learn([branch_of(model), branch_of(model)], 60)
