@@ -1,3 +1,5 @@
+import server/scenarios { run_command }
+import ./chains { learn_and_plan, plan_of, with_chain }
 import ./samples { FolderName, branch_of, files_of, renamed, usual }
 
 // Returns each folder of the template, with the number of branches behind it.
@@ -128,4 +130,50 @@ test "no folder is counted twice, even among those that are left out" (layouts: 
   }
 
   expect Set.of(counted).size == counted.size
+}
+
+test "a folder that could be common in two places is only listed in the deeper one" with scenarios {
+  model: List<Text> = ["Payroll/Payroll files/Forms/form.pdf", "Rotas/rota.xlsx"]
+  plain: List<Text> = ["Payroll/Payroll files/form.pdf"]
+  with_chain(model, plain, plain, () => {
+    expect run_command("learn all --share 80").stdout.lines()[3..] == [
+      "share 80  # a folder needs 4 of 5 branches",
+      "",
+      `folder "Payroll"                # 5 branches`,
+      `folder "Payroll/Payroll files"  # 5 branches`,
+      "",
+      "# These are common, but have too few branches behind them.",
+      `# folder "Payroll/Payroll files/Forms"  # 3 branches`,
+      `# folder "Rotas"                        # 3 branches`,
+    ]
+  })
+}
+
+const payslip = "Payroll/Payroll documents/2025/payslip.pdf"
+
+const like_named: List<Text> = ["Clients/Client files/Consent forms/consent.pdf", payslip]
+const flattened: List<Text> = ["Consent forms/consent.pdf", payslip, "Payroll 2024/payslip.pdf"]
+
+test "a subfolder that's named like its parent adds nothing to the template" with scenarios {
+  with_chain(like_named, york: flattened, () => {
+    expect run_command("learn all").stdout.lines()[3..] == [
+      "share 60  # a folder needs 3 of 4 branches",
+      "",
+      `folder "Clients"                             # 3 branches`,
+      `folder "Clients/Client files"                # 3 branches`,
+      `folder "Clients/Client files/Consent forms"  # 3 branches`,
+      `folder "Payroll"                             # 4 branches`,
+      `folder "Payroll/Payroll documents"           # 4 branches`,
+      `folder "Payroll/Payroll documents/<YYYY>"    # 4 branches`,
+    ]
+  })
+}
+
+test "strays only go to the folders that the other branches have" with scenarios {
+  with_chain(like_named, york: flattened, () => {
+    expect learn_and_plan().exit_code == 0
+    plan = plan_of("York")
+    expect plan.contains("\nmove \"Consent forms\" -> \"Clients/Client files/Consent forms\"")
+    expect plan.contains(`# "Payroll 2024" stays`)
+  })
 }

@@ -75,6 +75,13 @@ pub fn payslips_in(folders: [Str]) -> List<Text> { folders.map(folder => "{folde
 pub const salon: List<Text> = ["Clients/card amy.docx", "Marketing/Photos/IMG_1.jpg"]
 pub const salon_folders: List<Text> = ["Clients", "Marketing", "Marketing/Photos"]
 
+// The files of a branch with a few folders for a names file to name.
+pub const office: List<Text> = [
+  "Finance/Invoices/2026/03/invoice 1.pdf",
+  "Finance/Payroll/payslip 1.pdf",
+  "Marketing/Photos/IMG_1.jpg",
+]
+
 // The template of a chain whose branches all have these files.
 pub fn template_of(model: [Text]) -> Template {
   learning.learn([branch_of(model), branch_of(model)], 60)

@@ -1,6 +1,8 @@
+import server/scenarios { CommandResult, main_host, run_command, write_file }
+import ./chains { learn_template, strays_with_names, with_chain }
 import ./plan_files
 import ./samples {
-  Ruling, Word, WordLayout, branch_of, files_of, renamed, slots_kept, template_of, usual,
+  Ruling, Word, WordLayout, branch_of, files_of, office, renamed, slots_kept, template_of, usual,
 }
 
 fn report_for(chain: [List<Text>], model: [Text] = usual, struck: Str = "") -> List<Text> {
@@ -221,4 +223,80 @@ test "a folder that a line covers isn't counted, even if its move is blocked" {
     [[:admin, :dated, :year], [:bills, :dated]],
     [(:admin, :finance), (:bills, :finance)],
   )
+}
+
+test "strays counts the names that no line covers, and changes nothing" with scenarios {
+  ryde: List<Text> = [
+    "Finance/Bills 2025/invoice 2.pdf",
+    "Finance/Bills 2026/invoice 3.pdf",
+    "Raffle/tickets.xlsx",
+    "Raffle/Prizes/list.txt",
+    "CCTV/door.mp4",
+  ]
+
+  york: List<Text> = [
+    "Finance/Invoices/2026/March/invoice 4.pdf",
+    "Marketing/BILLS/wella.tif",
+    "CCTV/IMG_2.jpg",
+    "Finance/Payroll 2025/payslip 2.pdf",
+    "Lease/lease.docx",
+  ]
+
+  names = """
+    name "bills" means "Finance/Invoices"
+    name "CCTV" is local
+    name "Raffle" is local
+    """
+  with_chain(office, ryde, york, () => {
+    learn_template()
+    write_file("names.txt", names)
+    before = main_host().edit_disk(disk => disk.files)
+    undecided = """
+      "Bills" in 2 branches: 1 to "Finance/Invoices", 1 staying
+      "CCTV" in 2 branches: 1 to "Marketing/Photos", 1 staying
+      "Lease" in 1 branch: 1 staying
+      "Raffle" in 1 branch: 1 staying
+
+      """
+    left = """
+      "BILLS" in 1 branch: 1 staying
+      "Lease" in 1 branch: 1 staying
+
+      """
+    expect run_command("strays all template.txt") == CommandResult { stdout: undecided }
+    expect run_command(strays_with_names) == CommandResult { stdout: left }
+    expect main_host().edit_disk(disk => disk.files) == before
+  })
+}
+
+test "strays warns of a guess that only moves a folder's subfolders" with scenarios {
+  model: List<Text> = ["2025/Invoices/invoice 1.pdf", "2025/Photos/IMG_1.jpg"]
+  ryde: List<Text> = ["2025/Photos/IMG_3.jpg", "CCTV/door.mp4"]
+  with_chain(model, ryde, ["2025/Invoices/invoice 2.pdf", "CCTV/2025/IMG_2.jpg"], () => {
+    learn_template()
+    expect run_command("strays all template.txt")
+      == CommandResult { stdout: "\"CCTV\" in 2 branches: 1 to \"<YYYY>/Photos\", 1 staying\n" }
+
+    write_file("names.txt", `name "CCTV" ` + each("is local", `means "<YYYY>/Photos"`))
+    expect run_command(strays_with_names) == CommandResult {}
+  })
+}
+
+test "strays refuses the inputs that plan does" with scenarios {
+  with_chain(office, york: ["Raffle/tickets.xlsx"], () => {
+    learn_template()
+    write_file("names.txt", `name "Raffle 2025" is local`)
+    write_file("added.txt", "share 60\nfolder \"Raffle\"\n")
+    inputs = each(
+      "nowhere template.txt",
+      "all/York/Raffle template.txt",
+      "all added.txt",
+      "all names.txt",
+      "all template.txt --names names.txt",
+      "all template.txt --names other.txt",
+    )
+
+    refusal = run_command("plan {inputs} plans")
+    expect refusal.exit_code == 1 and run_command("strays {inputs}") == refusal
+  })
 }
