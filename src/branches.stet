@@ -50,7 +50,7 @@ pub fn Branch.new(name: Str, take entries: List<Entry>) -> Branch {
 // What's in a branch, apart from what's hidden.
 data Listing {
   branch_words: List<Text>,
-  folder_paths: List<Text> = [],
+  folder_paths: List<Str> = [],
   subfolders: Map<Text, List<Text>> = Map(),  // their names, by the path of the folder they're in
   files: Map<Text, List<Text>> = Map(),       // the same
 }

@@ -2,7 +2,7 @@
 import unicode
 import ./branches { Branch }
 import ./dates
-import ./lines { Line, Mistake, quote }
+import ./lines { Line, quote }
 import ./names { Label }
 import ./short_years
 import ./templates { SlotId, Template }

@@ -40,7 +40,7 @@ fn has_month_beside_words(label: Label) -> Bool {
 pub type HeldDates { clues: Map<Text, Set<Clue>>, year_folders: Map<Text, Year> }
 
 // `paths` has all of a branch's folders, each after its parent.
-pub fn HeldDates.new(paths: [Text]) -> HeldDates {
+pub fn HeldDates.new(paths: [Str]) -> HeldDates {
   var held = HeldDates { clues: Map(), year_folders: Map() }
   for path in paths {
     name = trees.name_of(path)

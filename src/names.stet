@@ -1,16 +1,12 @@
 // Reads a folder's name as words and a date.
 import ./dates {
-  Period, Year, with_year_marked, has_financial_term, is_date_word, month_named, month_numbered,
-  year_in, year_runs_on,
+  Period, has_financial_term, is_date_word, month_named, with_year_marked, year_in, year_runs_on,
 }
 import ./months { MonthClues, mark_month }
 import ./ranges { Reach, reach_of }
 import ./short_years
 import ./signs { signs_at, signs_in }
-import ./words {
-  Token, has_copy_number, is_date_at, is_number, key_of, name_from, positions_of, tokenize,
-  words_in,
-}
+import ./words { Token, has_copy_number, is_date_at, is_number, key_of, tokenize, words_in }
 
 // A name with its date taken out.
 pub data Label {
@@ -39,8 +35,8 @@ pub fn Label.key_with_month(self) -> Text {
   key_of(words_in(tokens), @signs)
 }
 
-// Returns the words without a number for sorting ("01 Finance") or a copy's ("Finance (2)"). It
-// never drops the last that's left.
+// Returns the words without a number for sorting ("01 Finance") or a copy's ("Finance (2)"). A
+// name always keeps one word.
 pub fn Label.unnumbered_words(self, keeps_sort_number: Bool = false) -> [Text] {
   words = if @has_sort_number and not keeps_sort_number { @words[1..] } else { @words[..] }
   if has_copy_number(@tokens) and words.size > 1 { words[..words.size - 1] } else { words }

@@ -17,7 +17,7 @@ fn year_ending_in(digits: Int) -> Year {
 
 // Reads a name that's just a month's name and one or two digits, such as "Mar 9" or "Sept '25".
 fn month_and_number(name: Str) -> (time.Month, Int)? {
-  if not is_number(name.last_bytes(1)) { return none }
+  if is_number(name.first_bytes(1)) or not is_number(name.last_bytes(1)) { return none }
   tokens = tokenize(name)
   if tokens is not [_, _] | [_, Token { role: :gap, .. }, _] { return none }
   digits = tokens[tokens.size - 1].text
